@@ -1,0 +1,3 @@
+# Sharing downloads across a mesh
+
+An HTTP file server for a village network. SPEC.md says what it's for.

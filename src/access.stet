@@ -1,0 +1,11 @@
+// Who may do what. A handler's first parameter is one of these callers, or any signed-in member.
+import server/http
+
+// `rank` is the member's role in server/members, where a higher one includes those below it.
+pub table Role | rank: Int {
+  household    | 0
+  librarian    | 1
+  operator     | 2
+}
+
+pub type Operator = http.Staff<Text>

@@ -1,0 +1,20 @@
+// Tests that find every route by themselves, including any that's added later.
+import server/access_test { Customer }
+import server/request_search
+import server/scenarios
+import ./village { log_in, put_link, sign_up, with_server }
+
+fn set_up_household(name: Str) -> Customer {
+  (operator, household) = (log_in("olga"), sign_up(name))
+  _ = put_link(operator, "server/hill", 256, 4096)
+  Customer { people: [household], staff: [operator], staff_only: ["PUT /links/:a/:b"] }
+}
+
+test "each route keeps households apart, and out of the staff's work" with scenarios {
+  set_time_limit(5m)
+  access_test.run(with_server, set_up_household)
+}
+
+test "no sequence of requests breaks a rule" (seed: request_search.Seed) with scenarios {
+  request_search.run(with_server, seed, set_up_household)
+}

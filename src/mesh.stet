@@ -1,0 +1,19 @@
+// The village's network: named nodes, and the radio links between them.
+
+pub type Node = Text where is_node_name(it), "must be 1 to 40 lower-case letters, digits and dashes"
+
+fn is_node_name(name: Str) -> Bool {
+  1 <= name.size <= 40 and name.bytes.all(c => c is 'a'..='z' | '0'..='9' | '-')
+}
+
+// A link works in both directions, so it's known by its two ends in alphabetical order.
+pub type LinkId = (Text, Text)
+
+pub fn link_between(a: Str, b: Str) -> LinkId {
+  if a <= b { (a, b) } else { (b, a) }
+}
+
+pub type Kbps = Int where 1 <= it <= 100_000_000
+pub type Allowance = Int where 0 <= it <= 1 << 40
+
+pub data Link { kbps: Kbps, allowance_bytes: Allowance }

@@ -1,0 +1,17 @@
+// These tests break each rule in `State.rules` on purpose. The routes never do, so nothing else
+// would notice if a rule were weakened or removed.
+
+// Returns whether the rules let this member make this edit.
+fn is_allowed(user_id: Str, role: Role, make_edit: fn(edit State)) -> Bool {
+  before = State {}
+  var after = copy before, tx = saved_state.fake_tx(user_id, Moment.epoch(), role: role.rank)
+  make_edit(edit after)
+  saved_state.run_rules(before, after, edit tx)
+  tx.broken_rule is none
+}
+
+test "only an operator describes the mesh" {
+  role = each(Role.all)
+  link = Link { kbps: 1, allowance_bytes: 1 }
+  expect is_allowed("ann", role, state => state.links.put(("a", "b"), link)) == (role is :operator)
+}

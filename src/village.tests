@@ -1,0 +1,24 @@
+// Helpers for tests that run the real server on a simulated network, disk and clock.
+import json
+import server/scenarios { Reply, TestClient, anonymous, as_user }
+import ./main
+
+pub fn with_server(scene: fn()) {
+  settings = ["OPERATOR_NAME=olga", "OPERATOR_PASSWORD=olga password"]
+  scenarios.run(main.main, settings: settings, scene)
+}
+
+pub fn sign_up(name: Str) -> TestClient {
+  as_user(name).with_login(anonymous().post("/join", "name={name}&password={name}+password", :form))
+}
+
+pub fn log_in(name: Str) -> TestClient {
+  as_user(name)
+    .with_login(anonymous().post("/login", "name={name}&password={name}+password", :form))
+}
+
+// `ends` is the link's two nodes, as in "server/hill".
+pub fn put_link(operator: TestClient, ends: Str, kbps: Int, allowance_bytes: Int) -> Reply {
+  body = json.object().put("kbps", kbps).put("allowance_bytes", allowance_bytes).finish()
+  operator.put("/links/{ends}", body)
+}
