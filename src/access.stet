@@ -8,4 +8,8 @@ pub table Role | rank: Int {
   operator     | 2
 }
 
+pub fn Role.of_rank(rank: Int) -> Role {
+  Role.all.first_where(role => role.rank == rank) else panic("a member is only given a Role's rank")
+}
+
 pub type Operator = http.Staff<Text>

@@ -10,11 +10,13 @@ import server/members
 import server/saved_state
 import ./access { Role }
 import ./accounts
+import ./households
 import ./links
 import ./state { database }
 
 fn add_routes(edit router: http.Router<Text>) {
   accounts.add_routes(edit router)
+  households.add_routes(edit router)
   links.add_routes(edit router)
   router.health("/healthz", () => true)
 }

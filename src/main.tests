@@ -2,12 +2,19 @@
 import server/access_test { Customer }
 import server/request_search
 import server/scenarios
-import ./village { log_in, put_link, sign_up, with_server }
+import ./village { log_in, place, put_link, sign_up, with_server }
 
 fn set_up_household(name: Str) -> Customer {
-  (operator, household) = (log_in("olga"), sign_up(name))
+  (operator, household, spare) = (log_in("olga"), sign_up(name), log_in(name))
+  _ = place(operator, name, "hill")
+  _ = operator.put("/members/{name}/role", `{"role":"household"}`)
   _ = put_link(operator, "server/hill", 256, 4096)
-  Customer { people: [household], staff: [operator], staff_only: ["PUT /links/:a/:b"] }
+  Customer {
+    people: [household],
+    staff: [operator],
+    staff_only: ["PUT /links/:a/:b", "/members/*"],
+    leavers: [(spare, spare.new_request("POST", "/logout", ""))],
+  }
 }
 
 test "each route keeps households apart, and out of the staff's work" with scenarios {

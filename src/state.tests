@@ -15,3 +15,8 @@ test "only an operator describes the mesh" {
   link = Link { kbps: 1, allowance_bytes: 1 }
   expect is_allowed("ann", role, state => state.links.put(("a", "b"), link)) == (role is :operator)
 }
+
+test "only an operator places a household" {
+  role = each(Role.all)
+  expect is_allowed("ann", role, state => state.homes.put("ann", "hill")) == (role is :operator)
+}

@@ -22,3 +22,7 @@ pub fn put_link(operator: TestClient, ends: Str, kbps: Int, allowance_bytes: Int
   body = json.object().put("kbps", kbps).put("allowance_bytes", allowance_bytes).finish()
   operator.put("/links/{ends}", body)
 }
+
+pub fn place(operator: TestClient, name: Str, node: Str) -> Reply {
+  operator.put("/members/{name}/node", json.object().put("node", node).finish())
+}

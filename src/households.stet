@@ -1,0 +1,70 @@
+// The routes for who the members are, and where their households sit in the mesh.
+import error
+import json { Json }
+import server/http { Request, Response, SignedIn }
+import server/members { Member }
+import server/verbs { Verbs }
+import ./access { Operator, Role }
+import ./mesh { Node }
+import ./state { database, State }
+
+pub fn add_routes(edit router: http.Router<Text>) {
+  router.read("GET /me", show_me)
+  router.read("GET /members", list)
+  router.write("PUT /members/:name/role", set_role)
+  router.write("PUT /members/:name/node", set_node)
+  router.write("DELETE /members/:name/node", clear_node)
+}
+
+data MemberView { name: Text, role: Role, node: Text? }
+MemberView is Json { writes_null = true }
+
+fn view(state: State, member: Member) -> MemberView {
+  MemberView {
+    name: member.name,
+    role: Role.of_rank(member.role),
+    node: state.homes.get(member.id),
+  }
+}
+
+fn show_me(caller: SignedIn<Text>) -> MemberView {
+  view(database.state(), error.found(database.members().get(caller.id)))
+}
+
+data Wanted is http.Query { from: Text = "" }
+data MemberPage { members: List<MemberView>, next: Text? }
+MemberPage is Json { writes_null = true }
+
+fn list(_: Operator, request: Request, wanted: Wanted) -> MemberPage {
+  page = database.members().list(after: wanted.from, limit: 200)
+  database.read(request, state => {
+    MemberPage { members: page.items.map(member => view(state, member)), next: page.next }
+  })
+}
+
+data NewRole is Json { role: Role }
+
+fn set_role(caller: Operator, request: Request, name: Str, given: NewRole) -> Response {
+  database.write(request, caller, (_, tx) => {
+    member = error.found(tx.members.by_name(name))
+    members.set_role(edit tx, member.id, given.role.rank, members.as_staff(caller), database)
+    http.empty(204)
+  })
+}
+
+data Placement is Json { node: Node }
+
+// Anyone who can reach the server may join, so this is also how a household is let in.
+fn set_node(caller: Operator, request: Request, name: Str, given: Placement) -> Response {
+  database.write(request, caller, (state, tx) => {
+    state.homes.put(error.found(tx.members.by_name(name)).id, given.node)
+    http.empty(204)
+  })
+}
+
+fn clear_node(caller: Operator, request: Request, name: Str) -> Response {
+  database.write(request, caller, (state, tx) => {
+    state.homes.remove(error.found(tx.members.by_name(name)).id)
+    http.empty(204)
+  })
+}

@@ -1,0 +1,26 @@
+import server/scenarios
+import ./village { log_in, place, sign_up, with_server }
+
+test "an operator places a household, and can take it off the mesh" with scenarios {
+  with_server(() => {
+    (olga, ann) = (log_in("olga"), sign_up("ann"))
+    expect ann.get("/me").json_at("node") == "null"
+    expect place(ann, "ann", "hill").status() == 403
+    expect place(olga, "nobody", "hill").status() == 404
+    expect place(olga, "ann", "hill").status() == 204
+    expect ann.get("/me").text_at("node") == "hill"
+    expect olga.get("/members").text_at("members.1.node") == "hill"
+    expect olga.delete("/members/ann/node").status() == 204
+    expect ann.get("/me").json_at("node") == "null"
+  })
+}
+
+test "an operator appoints a librarian" with scenarios {
+  with_server(() => {
+    (olga, lin) = (log_in("olga"), sign_up("lin"))
+    expect lin.get("/me").text_at("role") == "household"
+    expect olga.put("/members/lin/role", `{"role":"librarian"}`).status() == 204
+    expect lin.get("/me").text_at("role") == "librarian"
+    expect lin.put("/members/lin/role", `{"role":"operator"}`).status() == 403
+  })
+}
