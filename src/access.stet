@@ -1,5 +1,6 @@
 // Who may do what. A handler's first parameter is one of these callers, or any signed-in member.
 import server/http
+import server/verbs
 
 // `rank` is the member's role in server/members, where a higher one includes those below it.
 pub table Role | rank: Int {
@@ -13,3 +14,4 @@ pub fn Role.of_rank(rank: Int) -> Role {
 }
 
 pub type Operator = http.Staff<Text>
+pub type Librarian = verbs.HasRole<Text, 1>

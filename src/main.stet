@@ -3,6 +3,7 @@
 import cores
 import settings
 import system
+import server/attachments
 import server/auth
 import server/config
 import server/http
@@ -10,12 +11,14 @@ import server/members
 import server/saved_state
 import ./access { Role }
 import ./accounts
+import ./files
 import ./households
 import ./links
 import ./state { database }
 
 fn add_routes(edit router: http.Router<Text>) {
   accounts.add_routes(edit router)
+  files.add_routes(edit router)
   households.add_routes(edit router)
   links.add_routes(edit router)
   router.health("/healthz", () => true)
@@ -23,6 +26,12 @@ fn add_routes(edit router: http.Router<Text>) {
 
 fn sign_in(request: http.SignInRequest) -> auth.SignIn<Text> {
   members.identify_caller(request, database.members())
+}
+
+// Only librarians upload, so the disk is the limit.
+const no_quota = attachments.Options {
+  max_bytes_per_owner: system.no_limit,
+  max_files_per_owner: system.no_limit,
 }
 
 fn main() {
@@ -33,7 +42,7 @@ fn main() {
 
   // Check the settings first, since opening the data may upgrade it, and that can't be undone.
   http_config.validate(host)
-  with saved_state.Store = database.open() {
+  with saved_state.Store = database.open(saved_state.Options { files: no_quota }) {
     members.add_admin_from_env("OPERATOR_NAME", "OPERATOR_PASSWORD", database, Role.operator.rank)
     cores.each(config.core_count(port), _ => {
       http.serve(

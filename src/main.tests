@@ -2,24 +2,25 @@
 import server/access_test { Customer }
 import server/request_search
 import server/scenarios
-import ./village { log_in, place, put_link, sign_up, with_server }
+import ./village { log_in, place, post_file, put_link, sign_up, with_server }
 
 fn set_up_household(name: Str) -> Customer {
   (operator, household, spare) = (log_in("olga"), sign_up(name), log_in(name))
   _ = place(operator, name, "hill")
   _ = operator.put("/members/{name}/role", `{"role":"household"}`)
   _ = put_link(operator, "server/hill", 256, 4096)
+  _ = post_file(operator, "atlas-{operator.get("/files").int_at("files.size")}", 2000)
   Customer {
     people: [household],
     staff: [operator],
-    staff_only: ["PUT /links/:a/:b", "/members/*"],
+    staff_only: ["PUT /links/:a/:b", "/members/*", "POST /files", "DELETE /files/:id"],
     leavers: [(spare, spare.new_request("POST", "/logout", ""))],
   }
 }
 
 test "each route keeps households apart, and out of the staff's work" with scenarios {
   set_time_limit(5m)
-  access_test.run(with_server, set_up_household)
+  access_test.run(with_server, set_up_household, [:shared("/files/*")])
 }
 
 test "no sequence of requests breaks a rule" (seed: request_search.Seed) with scenarios {

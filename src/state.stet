@@ -1,27 +1,39 @@
 // The stored data, and the rules that every change to it has to follow.
+import server/attachments
 import server/saved_state { Tx }
 import server/store
 import ./access { Role }
+import ./catalog { File, FileIndexes, Upload, UploadIndexes }
 import ./mesh { Link, LinkId, Node }
 
 pub type State {
   pub links: store.Table<LinkId, Link> = store.Table(),
   pub homes: store.Table<Text, Node> = store.Table(),  // by member
+  pub files: store.Table<Text, File, store.InMemory, FileIndexes> = store.Table(),
+  pub uploads: store.Table<Text, Upload, store.InMemory, UploadIndexes> = store.Table(),
+  pub pieces: store.Table<(Text, Int), attachments.File> = store.Table(),  // by file and number
 }
 
 pub State is store.Tables
 
 pub const database = saved_state.Database<State>.new()
 
+pub fn State.remove_file(edit self, id: Str) {
+  @files.remove(id)
+  _ = @pieces.remove_range(:under(id))
+}
+
 // Forgets a member who has left. The library calls it as that member.
 pub fn State.remove_member(edit self, edit tx: Tx, _member_id: Str) { @homes.remove(tx.user_id) }
 
 pub State is saved_state.Stored {
   keeps_members = true
+  keeps_files = true
 
   // This runs after every change. If a rule is broken, nothing is saved.
   fn rules(before: State, after: State, edit tx: Tx) {
-    State { links, homes } = after  // A new table won't compile until it's listed here.
+    // A new table won't compile until it's listed here.
+    State { links, homes, files, uploads: _, pieces } = after
     is_operator = tx.role >= Role.operator.rank
 
     same_mesh = links.all_changes(before.links, (_, _, _) => false)
@@ -30,5 +42,12 @@ pub State is saved_state.Stored {
     only_leaves =
       homes.all_changes(before.homes, (id, _, node) => id == tx.user_id and node is none)
     tx.guard_rule("only an operator places a household", is_operator or only_leaves)
+
+    same_files = files.all_changes(before.files, (_, _, _) => false)
+    is_librarian = tx.role >= Role.librarian.rank
+    tx.guard_rule("only a librarian adds or removes a file", is_librarian or same_files)
+
+    pieces_are_fixed = pieces.all_changes(before.pieces, ((id, _), _, _) => not files.has(id))
+    tx.guard_rule("the pieces of a file in the catalog never change", pieces_are_fixed)
   }
 }

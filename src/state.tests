@@ -1,9 +1,13 @@
 // These tests break each rule in `State.rules` on purpose. The routes never do, so nothing else
 // would notice if a rule were weakened or removed.
 
+const atlas = File { name: "atlas", bytes: 1, piece_bytes: 1024, sha256: "" }
+
 // Returns whether the rules let this member make this edit.
 fn is_allowed(user_id: Str, role: Role, make_edit: fn(edit State)) -> Bool {
-  before = State {}
+  var before = State {}
+  before.files.insert("f", atlas)
+  before.pieces.insert(("f", 0), attachments.fake_file("a"))
   var after = copy before, tx = saved_state.fake_tx(user_id, Moment.epoch(), role: role.rank)
   make_edit(edit after)
   saved_state.run_rules(before, after, edit tx)
@@ -19,4 +23,15 @@ test "only an operator describes the mesh" {
 test "only an operator places a household" {
   role = each(Role.all)
   expect is_allowed("ann", role, state => state.homes.put("ann", "hill")) == (role is :operator)
+}
+
+test "only a librarian or an operator removes a file" {
+  role = each(Role.all)
+  expect is_allowed("ann", role, state => state.remove_file("f")) == (role is not :household)
+}
+
+test "nobody changes a piece of a file in the catalog" {
+  other = attachments.fake_file("b")
+  expect not is_allowed("olga", :operator, state => state.pieces.put(("f", 0), other))
+  expect not is_allowed("olga", :operator, state => state.pieces.remove(("f", 0)))
 }

@@ -26,3 +26,10 @@ pub fn put_link(operator: TestClient, ends: Str, kbps: Int, allowance_bytes: Int
 pub fn place(operator: TestClient, name: Str, node: Str) -> Reply {
   operator.put("/members/{name}/node", json.object().put("node", node).finish())
 }
+
+// A file's contents, in which no two pieces of 1,024 bytes are alike.
+pub fn contents(bytes: Int) -> List<u8> { List.filled_by(bytes, i => u8(i % 251)) }
+
+pub fn post_file(librarian: TestClient, name: Str, bytes: Int) -> Reply {
+  librarian.call_with_bytes("POST", "/files?name={name}&piece_bytes=1024", contents(bytes))
+}

@@ -1,0 +1,41 @@
+// What's known of a file, and how it's cut into numbered pieces.
+import server/store
+
+pub const max_pieces = 16_384
+pub const max_piece_bytes = 1 << 20
+pub const max_file_bytes = max_pieces * max_piece_bytes
+
+pub type PieceBytes = Int where 1024 <= it <= max_piece_bytes
+
+pub type FileName = Text
+  where is_file_name(it), "must be 1 to 200 bytes, with no slash or control character"
+
+// A household is likely to save the file under this name.
+fn is_file_name(name: Str) -> Bool {
+  not name.is_blank()
+    and name.size <= 200
+    and name is not "." | ".."
+    and name.chars.all(c => c is not '/' | '\\' and not c.is_unsafe_to_print())
+}
+
+// A file never changes once it's in the catalog. Its pieces are numbered from 0, and all but the
+// last have `piece_bytes` bytes.
+pub data File { name: FileName, bytes: Size, piece_bytes: PieceBytes, sha256: Text }
+
+pub fn File.piece_count(self) -> Size { @bytes.ceil_div(@piece_bytes) }
+
+pub data FileIndexes { name: store.Index<Text> }
+
+pub FileIndexes is store.Indexes<Text, File> {
+  fn add_keys(edit self, _id: Text, file: File) { @name.add_unique(file.name) }
+}
+
+// An upload that's under way. Its pieces are saved as they arrive, so they have to be removed if
+// it's never finished, as after a power cut.
+pub data Upload { abandon_at: Moment }
+
+pub data UploadIndexes { abandon_at: store.Due }
+
+pub UploadIndexes is store.Indexes<Text, Upload> {
+  fn add_keys(edit self, _id: Text, upload: Upload) { @abandon_at.add(upload.abandon_at) }
+}

@@ -1,0 +1,64 @@
+import tasks
+import server/scenarios { power_loss, start, stored_rows, wait }
+import ./village { contents, log_in, post_file, sign_up, with_server }
+
+test "an upload is cut into pieces, and outlasts a power cut" with scenarios {
+  // A batch is 64 pieces.
+  (bytes, pieces) = each((1, 1), (1024, 1), (1025, 2), (65_536, 64), (65_537, 65))
+  with_server(() => {
+    id = post_file(log_in("olga"), "atlas.pdf", bytes).text_at("id")
+    power_loss()
+    start([])
+    shown = sign_up("ann").get("/files/{id}")
+    expect shown.int_at("bytes") == bytes and shown.int_at("pieces") == pieces
+    expect shown.text_at("sha256") == codec.hex(sha256.sha256(contents(bytes)))
+  })
+}
+
+test "a librarian adds and removes files, and a household only lists them" with scenarios {
+  with_server(() => {
+    (lin, ann) = (sign_up("lin"), sign_up("ann"))
+    _ = log_in("olga").put("/members/lin/role", `{"role":"librarian"}`)
+    id = post_file(lin, "songs", 10).text_at("id")
+    expect post_file(lin, "atlas", 10).status() == 201
+    expect post_file(ann, "mine", 10).status() == 403
+    expect ann.get("/files").text_at("files.1.name") == "songs"
+    expect ann.delete("/files/{id}").status() == 403
+    expect lin.delete("/files/{id}").status() == 204
+    expect lin.delete("/files/{id}").status() == 404
+    expect ann.get("/files").int_at("files.size") == 1
+  })
+}
+
+test "an upload needs a safe name and some bytes" with scenarios {
+  with_server(() => {
+    olga = log_in("olga")
+    for name in ["", "..", "a%2Fb", "a%5Cb", "a%0Ab"] {
+      expect post_file(olga, name, 10).status() == 400
+    }
+
+    expect post_file(olga, "atlas", 0).text_at("error") == "empty_file"
+  })
+}
+
+expect check_size(max_pieces * 1024, 1024) succeeds
+expect check_size(max_pieces * 1024 + 1, 1024) fails error.Error { status: 413, .. }
+
+test "of two uploads with one name, one is kept" with scenarios {
+  with_server(() => {
+    olga = log_in("olga")
+    statuses = simulate(only: [], () => tasks.map_index(2, _ => post_file(olga, "a", 10).status()))
+    expect statuses.sorted() == [201, 409]
+  })
+}
+
+test "whatever fails during an upload, it's kept whole or leaves nothing behind" with scenarios {
+  with_server(() => {
+    olga = log_in("olga")
+    reply = simulate(() => post_file(olga, "atlas", 2000))
+    kept = olga.get("/files").int_at("files.size")
+    if reply.end is :status(201) { expect kept == 1 }
+    wait(2h, jumps: 10)
+    expect stored_rows("pieces").size == 2 * kept and stored_rows("uploads").is_empty()
+  })
+}
