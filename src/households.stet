@@ -16,7 +16,7 @@ pub fn add_routes(edit router: http.Router<Text>) {
   router.write("DELETE /members/:name/node", clear_node)
 }
 
-data MemberView { name: Text, role: Role, node: Text? }
+data MemberView { name: Text, role: Role, node: Text?, shares_at: Text? }
 MemberView is Json { writes_null = true }
 
 fn view(state: State, member: Member) -> MemberView {
@@ -24,6 +24,7 @@ fn view(state: State, member: Member) -> MemberView {
     name: member.name,
     role: Role.of_rank(member.role),
     node: state.homes.get(member.id),
+    shares_at: state.sharers.get(member.id),
   }
 }
 

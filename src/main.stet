@@ -12,6 +12,7 @@ import server/saved_state
 import ./access { Role }
 import ./accounts
 import ./files
+import ./holdings
 import ./households
 import ./links
 import ./state { database }
@@ -19,6 +20,7 @@ import ./state { database }
 fn add_routes(edit router: http.Router<Text>) {
   accounts.add_routes(edit router)
   files.add_routes(edit router)
+  holdings.add_routes(edit router)
   households.add_routes(edit router)
   links.add_routes(edit router)
   router.health("/healthz", () => true)

@@ -2,14 +2,17 @@
 import server/access_test { Customer }
 import server/request_search
 import server/scenarios
-import ./village { log_in, place, post_file, put_link, sign_up, with_server }
+import ./village { log_in, place, post_file, put_link, report, share, sign_up, with_server }
 
 fn set_up_household(name: Str) -> Customer {
   (operator, household, spare) = (log_in("olga"), sign_up(name), log_in(name))
   _ = place(operator, name, "hill")
   _ = operator.put("/members/{name}/role", `{"role":"household"}`)
   _ = put_link(operator, "server/hill", 256, 4096)
-  _ = post_file(operator, "atlas-{operator.get("/files").int_at("files.size")}", 2000)
+  count = operator.get("/files").int_at("files.size")
+  file = post_file(operator, "atlas-{count}", 2000).text_at("id")
+  _ = share(household)
+  _ = report(household, file, [0])
   Customer {
     people: [household],
     staff: [operator],

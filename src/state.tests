@@ -35,3 +35,10 @@ test "nobody changes a piece of a file in the catalog" {
   expect not is_allowed("olga", :operator, state => state.pieces.put(("f", 0), other))
   expect not is_allowed("olga", :operator, state => state.pieces.remove(("f", 0)))
 }
+
+test "only a household says whether it shares, and what it holds" {
+  (id, role) = each(("ann", Role.household), ("olga", Role.operator))
+  expect is_allowed(id, role, state => state.sharers.put("ann", "http://a")) == (id == "ann")
+  expect is_allowed(id, role, state => state.holdings.put(("f", "ann"), BitSet.of([0])))
+    == (id == "ann")
+}

@@ -33,3 +33,15 @@ pub fn contents(bytes: Int) -> List<u8> { List.filled_by(bytes, i => u8(i % 251)
 pub fn post_file(librarian: TestClient, name: Str, bytes: Int) -> Reply {
   librarian.call_with_bytes("POST", "/files?name={name}&piece_bytes=1024", contents(bytes))
 }
+
+pub fn share(household: TestClient) -> Reply {
+  household.put(
+    "/me/sharing",
+    json.object().put("address", "http://{household.name}.mesh").finish(),
+  )
+}
+
+// Adds to what the household holds.
+pub fn report(household: TestClient, file: Str, pieces: [Int]) -> Reply {
+  household.post("/files/{file}/holdings", json.object().put("pieces", pieces).finish())
+}

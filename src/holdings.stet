@@ -1,0 +1,74 @@
+// The routes by which a household says which pieces it holds, and whether it will share them.
+import bitset { BitSet }
+import error
+import json { Json }
+import server/http { Request, Response, SignedIn }
+import server/verbs { Verbs }
+import ./catalog { File }
+import ./mesh { Address }
+import ./state { database }
+
+pub fn add_routes(edit router: http.Router<Text>) {
+  router.write("PUT /me/sharing", start_sharing)
+  router.write("DELETE /me/sharing", stop_sharing)
+  router.read("GET /files/:id/holdings", show)
+
+  // A report may list every piece of the largest file.
+  router.with(http.Options { max_body: 512 << 10 }, group => {
+    group.write("PUT /files/:id/holdings", replace_pieces)
+    group.write("POST /files/:id/holdings", add_pieces)
+  })
+}
+
+data Consent is Json { address: Address }
+
+fn start_sharing(caller: SignedIn<Text>, request: Request, given: Consent) -> Response {
+  database.write(request, caller, (state, tx) => {
+    state.sharers.put(tx.user_id, given.address)
+    http.empty(204)
+  })
+}
+
+fn stop_sharing(caller: SignedIn<Text>, request: Request) -> Response {
+  database.write(request, caller, (state, tx) => {
+    tx.allow_when_full()
+    state.sharers.remove(tx.user_id)
+    http.empty(204)
+  })
+}
+
+data Report is Json { pieces: List<Size> }
+
+fn Report.pieces_of(self, file: File) -> BitSet {
+  count = file.piece_count()
+  error.check(
+    @pieces.all(piece => piece < count),
+    "the last piece is {count - 1}",
+    code: "no_such_piece",
+  )
+  BitSet.of(@pieces)
+}
+
+fn show(caller: SignedIn<Text>, id: Str) -> Report {
+  state = database.state()
+  if not state.files.has(id) { fail error.not_found() }
+  Report { pieces: state.held_by(caller.id, id).list() }
+}
+
+fn replace_pieces(caller: SignedIn<Text>, request: Request, id: Str, report: Report) -> Response {
+  database.write(request, caller, (state, tx) => {
+    _ = state.home_of(tx.user_id)
+    state.set_holdings(tx.user_id, id, report.pieces_of(error.found(state.files.get(id))))
+    http.empty(204)
+  })
+}
+
+fn add_pieces(caller: SignedIn<Text>, request: Request, id: Str, report: Report) -> Response {
+  database.write(request, caller, (state, tx) => {
+    _ = state.home_of(tx.user_id)
+    var pieces = report.pieces_of(error.found(state.files.get(id)))
+    pieces.add_all(state.held_by(tx.user_id, id))
+    state.set_holdings(tx.user_id, id, pieces)
+    http.empty(204)
+  })
+}

@@ -1,0 +1,56 @@
+import tasks
+import server/scenarios { kill, start, stored_rows, wait }
+import ./village { log_in, place, post_file, report, share, sign_up, with_server }
+
+// Ann lives on the hill, and there's a file of three pieces.
+fn set_up() -> (scenarios.TestClient, Text) {
+  (olga, ann) = (log_in("olga"), sign_up("ann"))
+  _ = place(olga, "ann", "hill")
+  (ann, post_file(olga, "atlas", 3000).text_at("id"))
+}
+
+test "a household adds to what it holds, or replaces it" with scenarios {
+  with_server(() => {
+    (ann, file) = set_up()
+    path = "/files/{file}/holdings"
+    expect ann.get(path).json_at("pieces") == "[]"
+    _ = simulate(only: [], () => tasks.map_index(2, i => report(ann, file, [2 * i, 2 * i])))
+    kill()
+    start([])
+    expect ann.get(path).json_at("pieces") == "[0,2]"
+    expect ann.put(path, `{"pieces":[1]}`).status() == 204
+    expect ann.get(path).json_at("pieces") == "[1]"
+  })
+}
+
+test "a report needs a placed household, and pieces that exist" with scenarios {
+  with_server(() => {
+    (ann, file) = set_up()
+    expect report(sign_up("bo"), file, [0]).text_at("error") == "not_placed"
+    expect report(ann, file, [0, 3]).text_at("error") == "no_such_piece"
+    expect report(ann, file, [-1]).status() == 400
+    expect report(ann, "other", [0]).status() == 404
+    expect ann.get("/files/{file}/holdings").json_at("pieces") == "[]"
+  })
+}
+
+test "a household shares only while it agrees to" with scenarios {
+  with_server(() => {
+    ann = sign_up("ann")
+    expect ann.get("/me").json_at("shares_at") == "null"
+    expect share(ann).status() == 204
+    expect ann.get("/me").text_at("shares_at") == "http://ann.mesh"
+    expect ann.delete("/me/sharing").status() == 204
+    expect ann.get("/me").json_at("shares_at") == "null"
+  })
+}
+
+test "a household that leaves is forgotten" with scenarios {
+  with_server(() => {
+    (ann, file) = set_up()
+    _ = (share(ann), report(ann, file, [0]))
+    expect ann.delete("/me").status() == 204
+    wait(10s)
+    for name in ["homes", "sharers", "holdings"] { expect stored_rows(name).is_empty() }
+  })
+}
