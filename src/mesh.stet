@@ -1,6 +1,10 @@
 // The village's network: named nodes, and the radio links between them.
 
+import graph
 import url
+
+// The node where this service runs.
+pub const server_node = "server"
 
 pub type Node = Text where is_node_name(it), "must be 1 to 40 lower-case letters, digits and dashes"
 
@@ -31,3 +35,52 @@ pub type Kbps = Int where 1 <= it <= 100_000_000
 pub type Allowance = Int where 0 <= it <= 1 << 40
 
 pub data Link { kbps: Kbps, allowance_bytes: Allowance }
+
+// The microseconds that the link takes to carry a megabit.
+fn Link.cost(self) -> u32 { u32(1_000_000_000.ceil_div(@kbps)) }
+
+// The way between two nodes. Within one node it has no links, costs nothing and has no limits.
+pub data Route {
+  links: Set<LinkId> = Set(),
+  cost: Int = 0,
+  slowest_kbps: Int = Int.max_value(),
+  least_allowance: Int = Int.max_value(),
+}
+
+// The fastest routes between one node and all the others. They ignore how busy a link is, since the
+// mesh's own routers choose the way, and know nothing of allowances.
+pub type Routes {
+  links: List<(LinkId, Link)>,
+  numbers: Map<Text, Int>,  // each node's number in `paths`
+  paths: graph.ShortestPaths,
+}
+
+pub fn routes_from(start: Str, take links: List<(LinkId, Link)>) -> Routes {
+  var numbers = Map<Text, Int>(), edges = List<(Int, Int)>()
+  numbers[start] = 0
+  for ((a, b), _) in links {
+    for node in [a, b] {
+      if not numbers.has(node) { numbers[node] = numbers.size }
+    }
+
+    edges.push((numbers[a], numbers[b]))
+  }
+
+  network = graph.Network.undirected(numbers.size, edges) else panic("every node has a number")
+  paths = network.shortest_paths([0], links.map(((_, link)) => link.cost()))
+  Routes { links, numbers, paths }
+}
+
+// Returns none if no chain of links leads there.
+pub fn Routes.to(self, node: Str) -> Route? {
+  path = try @paths.path(try @numbers.get(node))
+  var route = Route { cost: path.cost }
+  for edge in path.edges {
+    (id, link) = @links[edge]
+    route.links.add(id)
+    route.slowest_kbps = min(route.slowest_kbps, link.kbps)
+    route.least_allowance = min(route.least_allowance, link.allowance_bytes)
+  }
+
+  route
+}
