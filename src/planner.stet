@@ -1,0 +1,67 @@
+// Which piece a household should fetch next, and from whom. This only decides, and saves nothing.
+import bitset { BitSet }
+import ./mesh { Route }
+
+// The server or a sharing neighbor, as one household sees it for one file.
+pub data Source {
+  neighbor: Text?,  // none for the server
+  route: Route,
+  held: BitSet,
+  coming: BitSet = BitSet(),  // the pieces that are on their way to it
+  complaints: Size = 0,       // how many households have lately failed to fetch from it
+  serving: Size = 0,          // how many outstanding assignments name it
+  room_bytes: Int = 0,        // what may still be assigned on the fullest link of its route
+}
+
+// Complaints only make a neighbor dearer, so that no one household can shut it out for the rest.
+// The 1 lets them count against a neighbor whose route is free.
+pub fn Source.cost(self) -> Int { (@route.cost + 1) * (@complaints + 1) }
+
+// Whether it can supply the piece, if not now then after a wait.
+fn Source.will_offer(self, piece: Int, bytes: Int) -> Bool {
+  bytes <= @route.least_allowance and (@held.has(piece) or @coming.has(piece))
+}
+
+fn Source.offers_now(self, piece: Int, bytes: Int) -> Bool {
+  bytes <= @room_bytes and @held.has(piece)
+}
+
+// Puts the cheapest first. Among equals, neighbors come before the server, and idle ones before
+// busy ones.
+pub fn rank(edit sources: List<Source>) {
+  sources.sort_by(source => (source.cost(), source.neighbor is none, source.serving))
+}
+
+// Returns the position of the source to ask, among ranked ones, or none if the piece should wait.
+//
+// If the cheapest source is busy, or is still fetching the piece itself, the next one will do, but
+// not across a slower link. That's what keeps a piece from crossing the weakest link twice.
+pub fn choose(sources: [Source], piece: Int, bytes: Int) -> Size? {
+  best = try sources.first_where(source => source.will_offer(piece, bytes))
+  sources.find_where(source => {
+    source.offers_now(piece, bytes) and source.route.slowest_kbps >= best.route.slowest_kbps
+  })
+}
+
+// Returns how many of the sources hold or are fetching each piece.
+pub fn count_copies(sources: [Source], piece_count: Size) -> List<Int> {
+  var copies = List.filled(piece_count, 0)
+  for source in sources {
+    var pieces = copy source.held
+    pieces.add_all(source.coming)
+    for piece in pieces.iter() { copies[piece] += 1 }
+  }
+
+  copies
+}
+
+// Returns the pieces that aren't `covered`, from the rarest to the commonest.
+pub fn rarest_first(copies: [Int], covered: BitSet) -> List<Size> {
+  var wanted = List<Size>()
+  for piece in 0..copies.size {
+    if not covered.has(piece) { wanted.push(piece) }
+  }
+
+  wanted.sort_by(piece => copies[piece])
+  wanted
+}

@@ -1,0 +1,57 @@
+// A source that holds piece 0 and has room for it, one hop away.
+fn holder(neighbor: Text?, kbps: Int) -> Source {
+  route = Route { cost: 1_000_000 / kbps, slowest_kbps: kbps, least_allowance: 100 }
+  Source { neighbor, route, held: BitSet.of([0]), room_bytes: 100 }
+}
+
+// Says who is asked for piece 0, which has 10 bytes.
+fn asked(take sources: List<Source>) -> Text {
+  rank(edit sources)
+  at = choose(sources, 0, 10) else return "nobody yet"
+  sources[at].neighbor else "server"
+}
+
+test "the cheapest holder is asked, even if that's the server" {
+  expect asked([holder(none, 10), holder("ann", 50), holder("bo", 100)]) == "bo"
+  expect asked([holder(none, 100), holder("ann", 50)]) == "server"
+  expect asked([holder(none, 10), Source { ..holder("ann", 50), held: BitSet.of([1]) }]) == "server"
+}
+
+test "a tie goes to a neighbor, and then to the least busy one" {
+  expect asked([holder(none, 10), holder("ann", 10)]) == "ann"
+  expect asked([Source { ..holder("ann", 10), serving: 1 }, holder("bo", 10)]) == "bo"
+}
+
+test "a piece waits for a busy neighbor rather than cross a slower link" {
+  busy = Source { ..holder("ann", 100), room_bytes: 9 }
+  fetching = Source { ..holder("ann", 100), held: BitSet(), coming: BitSet.of([0]) }
+  ann = each(busy, fetching)
+  expect asked([holder(none, 99), ann]) == "nobody yet"
+
+  var farther = holder("bo", 100)
+  farther.route.cost *= 2
+  expect asked([holder(none, 99), ann, farther]) == "bo"
+}
+
+test "nobody waits for a route whose allowance is smaller than the piece" {
+  var ann = Source { ..holder("ann", 100), room_bytes: 9 }
+  ann.route.least_allowance = 9
+  expect asked([holder(none, 10), ann]) == "server"
+}
+
+test "complaints make a neighbor dearer" {
+  ann = Source { ..holder("ann", 100), complaints: 1 }
+  expect asked([ann, holder("bo", 60)]) == "bo"
+  expect asked([ann, holder("bo", 40)]) == "ann"
+}
+
+test "rare pieces come first, counting those that are on their way" {
+  sources = [
+    Source { ..holder("ann", 1), held: BitSet.of([0, 1]), coming: BitSet.of([2]) },
+    Source { ..holder("bo", 1), held: BitSet.of([0]) },
+  ]
+
+  copies = count_copies(sources, 5)
+  expect copies == [2, 1, 1, 0, 0]
+  expect rarest_first(copies, BitSet.of([3])) == [4, 1, 2, 0]
+}
