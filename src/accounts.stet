@@ -3,7 +3,7 @@ import server/account
 import server/http { Anyone, NoLimit, Request, Response, SignedIn }
 import server/members
 import server/verbs { Verbs }
-import ./state { database, State }
+import ./state { database }
 
 pub fn add_routes(edit router: http.Router<Text>) {
   router.write("POST /logout", log_out)
@@ -14,8 +14,6 @@ pub fn add_routes(edit router: http.Router<Text>) {
     group.write("POST /login", log_in)
     group.write("DELETE /me", leave)
   })
-
-  members.on_removed(edit router, database, State.remove_member)
 }
 
 // server/members limits the rate of these two itself.
@@ -31,8 +29,12 @@ fn log_out(caller: SignedIn<Text>, request: Request) -> Response {
   members.log_out(request, caller, database)
 }
 
-// Ten minutes after logging in, a member has to send their password to do this.
+// The household's rows go in the same change as its account, so nobody is sent to it afterward.
 fn leave(caller: SignedIn<Text>, request: Request) -> Response {
-  password = account.password_if_sent(request)
-  members.delete_account(request, caller, password, database, password_grace: 600s)
+  members.confirm_password(request, caller, account.password_in(request), database)
+  database.write(request, caller, (state, tx) => {
+    state.remove_member(tx.user_id)
+    members.remove_account(edit tx, caller.id, members.as_self(), database)
+    http.empty(204)
+  })
 }

@@ -24,6 +24,12 @@ pub data File { name: FileName, bytes: Size, piece_bytes: PieceBytes, sha256: Te
 
 pub fn File.piece_count(self) -> Size { @bytes.ceil_div(@piece_bytes) }
 
+pub fn File.size_of(self, piece: Size) -> Size {
+  require piece < @piece_count()
+
+  min(@piece_bytes, @bytes - piece * @piece_bytes)
+}
+
 pub data FileIndexes { name: store.Index<Text> }
 
 pub FileIndexes is store.Indexes<Text, File> {

@@ -24,7 +24,7 @@ data Consent is Json { address: Address }
 
 fn start_sharing(caller: SignedIn<Text>, request: Request, given: Consent) -> Response {
   database.write(request, caller, (state, tx) => {
-    state.sharers.put(tx.user_id, given.address)
+    state.start_sharing(tx.user_id, given.address)
     http.empty(204)
   })
 }
@@ -32,7 +32,7 @@ fn start_sharing(caller: SignedIn<Text>, request: Request, given: Consent) -> Re
 fn stop_sharing(caller: SignedIn<Text>, request: Request) -> Response {
   database.write(request, caller, (state, tx) => {
     tx.allow_when_full()
-    state.sharers.remove(tx.user_id)
+    state.stop_sharing(tx.user_id)
     http.empty(204)
   })
 }

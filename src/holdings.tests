@@ -1,5 +1,5 @@
 import tasks
-import server/scenarios { kill, start, stored_rows, wait }
+import server/scenarios { kill, start, stored_rows }
 import ./village { log_in, place, post_file, report, share, sign_up, with_server }
 
 // Ann lives on the hill, and there's a file of three pieces.
@@ -49,8 +49,8 @@ test "a household that leaves is forgotten" with scenarios {
   with_server(() => {
     (ann, file) = set_up()
     _ = (share(ann), report(ann, file, [0]))
-    expect ann.delete("/me").status() == 204
-    wait(10s)
+    expect ann.call("DELETE", "/me", `{"password":"not hers"}`).status() == 403
+    expect ann.call("DELETE", "/me", `{"password":"ann password"}`).status() == 204
     for name in ["homes", "sharers", "holdings"] { expect stored_rows(name).is_empty() }
   })
 }

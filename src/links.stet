@@ -19,10 +19,10 @@ fn view(id: LinkId, link: Link) -> LinkView {
 fn describe(caller: Operator, request: Request, a: Node, b: Node, given: Description) -> Response {
   error.check(a != b, "a link joins two different nodes", code: "same_node")
   id = mesh.link_between(a, b)
-  database.write(request, caller, (state, _) => {
+  database.write(request, caller, (state, tx) => {
     status: u16 = if state.links.has(id) { 200 } else { 201 }
-    link = Link { kbps: given.kbps, allowance_bytes: given.allowance_bytes }
-    state.links.put(id, link)
-    http.json_of(status, view(id, link))
+    state.expire(tx.now)
+    state.set_link(id, given.kbps, given.allowance_bytes)
+    http.json_of(status, view(id, state.link(id)))
   })
 }

@@ -15,6 +15,7 @@ import ./files
 import ./holdings
 import ./households
 import ./links
+import ./plans
 import ./state { database }
 
 fn add_routes(edit router: http.Router<Text>) {
@@ -23,6 +24,7 @@ fn add_routes(edit router: http.Router<Text>) {
   holdings.add_routes(edit router)
   households.add_routes(edit router)
   links.add_routes(edit router)
+  plans.add_routes(edit router)
   router.health("/healthz", () => true)
 }
 

@@ -2,7 +2,7 @@
 import server/access_test { Customer }
 import server/request_search
 import server/scenarios
-import ./village { log_in, place, post_file, put_link, report, share, sign_up, with_server }
+import ./village { ask, log_in, place, post_file, put_link, report, share, sign_up, with_server }
 
 fn set_up_household(name: Str) -> Customer {
   (operator, household, spare) = (log_in("olga"), sign_up(name), log_in(name))
@@ -13,6 +13,7 @@ fn set_up_household(name: Str) -> Customer {
   file = post_file(operator, "atlas-{count}", 2000).text_at("id")
   _ = share(household)
   _ = report(household, file, [0])
+  _ = ask(household, file)
   Customer {
     people: [household],
     staff: [operator],

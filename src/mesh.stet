@@ -34,7 +34,9 @@ pub fn link_between(a: Str, b: Str) -> LinkId {
 pub type Kbps = Int where 1 <= it <= 100_000_000
 pub type Allowance = Int where 0 <= it <= 1 << 40
 
-pub data Link { kbps: Kbps, allowance_bytes: Allowance }
+// `outstanding_bytes` is the total of the assignments whose routes cross the link.
+pub data Link { kbps: Kbps, allowance_bytes: Allowance, outstanding_bytes: Size = 0 }
+  where outstanding_bytes <= allowance_bytes
 
 // The microseconds that the link takes to carry a megabit.
 fn Link.cost(self) -> u32 { u32(1_000_000_000.ceil_div(@kbps)) }

@@ -1,4 +1,6 @@
 // The stored data, and the rules that every change to it has to follow.
+part ledger
+
 import bitset { BitSet }
 import error
 import server/attachments
@@ -6,16 +8,19 @@ import server/saved_state { Tx }
 import server/store
 import ./access { Role }
 import ./catalog { File, FileIndexes, Upload, UploadIndexes }
-import ./mesh { Address, Link, LinkId, Node }
+import ./mesh { Address, Allowance, Kbps, Link, LinkId, Node }
 
 pub type State {
-  pub links: store.Table<LinkId, Link> = store.Table(),
-  pub homes: store.Table<Text, Node> = store.Table(),  // by member
+  pub readonly links: store.Table<LinkId, Link> = store.Table(),
+  pub readonly homes: store.Table<Text, Node> = store.Table(),  // by member
   pub files: store.Table<Text, File, store.InMemory, FileIndexes> = store.Table(),
   pub uploads: store.Table<Text, Upload, store.InMemory, UploadIndexes> = store.Table(),
   pub pieces: store.Table<(Text, Int), attachments.File> = store.Table(),  // by file and number
-  pub sharers: store.Table<Text, Address> = store.Table(),  // the members who have agreed to share
-  pub holdings: store.Table<(Text, Text), BitSet> = store.Table(),  // by file and member
+  // the members who have agreed to share
+  pub readonly sharers: store.Table<Text, Address> = store.Table(),
+  pub readonly holdings: store.Table<(Text, Text), BitSet> = store.Table(),  // by file and member
+  pub readonly assignments: store.Table<Text, Assignment, store.InMemory, AssignmentIndexes> =
+    store.Table(),
 }
 
 pub State is store.Tables
@@ -32,23 +37,6 @@ pub fn State.held_by(self, member: Str, file: Str) -> BitSet {
   @holdings.get((file, member)) else BitSet()
 }
 
-pub fn State.set_holdings(edit self, member: Str, file: Str, take pieces: BitSet) {
-  @holdings.put((file, member), pieces)
-}
-
-pub fn State.remove_file(edit self, id: Str) {
-  @files.remove(id)
-  _ = @pieces.remove_range(:under(id))
-  for key in @holdings.keys_in(:under(id)) { @holdings.remove(key) }
-}
-
-// Forgets a member who has left. The library calls it as that member.
-pub fn State.remove_member(edit self, edit tx: Tx, _member_id: Str) {
-  @homes.remove(tx.user_id)
-  @sharers.remove(tx.user_id)
-  for file in @files.keys_in(:all) { @holdings.remove((file, tx.user_id)) }
-}
-
 pub State is saved_state.Stored {
   keeps_members = true
   keeps_files = true
@@ -56,10 +44,13 @@ pub State is saved_state.Stored {
   // This runs after every change. If a rule is broken, nothing is saved.
   fn rules(before: State, after: State, edit tx: Tx) {
     // A new table won't compile until it's listed here.
-    State { links, homes, files, uploads: _, pieces, sharers, holdings } = after
+    State { links, homes, files, uploads: _, pieces, sharers, holdings, assignments } = after
     is_operator = tx.role >= Role.operator.rank
 
-    same_mesh = links.all_changes(before.links, (_, _, _) => false)
+    same_mesh = links.all_changes(before.links, (_, was, link) => {
+      was?.kbps == link?.kbps and was?.allowance_bytes == link?.allowance_bytes
+    })
+
     tx.guard_rule("only an operator describes the mesh", is_operator or same_mesh)
 
     only_leaves =
@@ -81,5 +72,11 @@ pub State is saved_state.Stored {
     })
 
     tx.guard_rule("only a household says what it holds", own_reports)
+
+    own_plans = assignments.all_changes(before.assignments, (_, was, assignment) => {
+      assignment is none or (was is none and assignment?.household == tx.user_id)
+    })
+
+    tx.guard_rule("a household is only given the assignments that it asks for", own_plans)
   }
 }

@@ -42,3 +42,19 @@ test "only a household says whether it shares, and what it holds" {
   expect is_allowed(id, role, state => state.holdings.put(("f", "ann"), BitSet.of([0])))
     == (id == "ann")
 }
+
+test "a household is only given the assignments that it asks for" {
+  id = each("ann", "bo")
+  expires_at = Moment.epoch()
+  row = Assignment {
+    household: "ann",
+    file: "f",
+    piece: 0,
+    bytes: 1,
+    neighbor: none,
+    route: Set(),
+    expires_at,
+  }
+
+  expect is_allowed(id, :household, state => state.assign("1", row)) == (id == "ann")
+}

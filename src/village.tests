@@ -2,6 +2,7 @@
 import json
 import server/scenarios { Reply, TestClient, anonymous, as_user }
 import ./main
+import ./plans { Plan }
 
 pub fn with_server(scene: fn()) {
   settings = ["OPERATOR_NAME=olga", "OPERATOR_PASSWORD=olga password"]
@@ -44,4 +45,29 @@ pub fn share(household: TestClient) -> Reply {
 // Adds to what the household holds.
 pub fn report(household: TestClient, file: Str, pieces: [Int]) -> Reply {
   household.post("/files/{file}/holdings", json.object().put("pieces", pieces).finish())
+}
+
+pub fn ask(household: TestClient, file: Str) -> Plan {
+  reply = household.post("/files/{file}/plan", "")
+  json.decode<Plan>(reply.body) catch _ { panic("there's no plan: {reply.body}") }
+}
+
+// Asks for a plan, and says it in short, as in "0:server 1:ann".
+pub fn planned(household: TestClient, file: Str) -> Text {
+  steps = ask(household, file).assignments.map(step => {
+    "{step.piece}:{(step.neighbor else "server").trim_prefix("http://").trim_suffix(".mesh")}"
+  })
+
+  steps.join(" ")
+}
+
+pub data Village { olga: TestClient, ann: TestClient, bo: TestClient, file: Text }
+
+// Ann lives on the hill, behind a slow link that allows two pieces at once. Bo lives beyond her, by
+// a fast link that allows four. The file has three pieces, and nobody shares yet.
+pub fn small_village() -> Village {
+  (olga, ann, bo) = (log_in("olga"), sign_up("ann"), sign_up("bo"))
+  _ = (put_link(olga, "server/hill", 64, 2048), put_link(olga, "hill/farm", 10_000, 4096))
+  _ = (place(olga, "ann", "hill"), place(olga, "bo", "farm"))
+  Village { olga, ann, bo, file: post_file(olga, "atlas", 3000).text_at("id") }
 }

@@ -1,0 +1,142 @@
+// The outstanding assignments, and every edit that could leave one without the household, the
+// consent, the piece or the room that it rests on. Only this module can edit those tables, and
+// each edit here withdraws the assignments that it undermines.
+part of state
+
+// A household has been told to fetch one piece, and room is reserved for it until it arrives, fails
+// or expires.
+pub data Assignment {
+  household: Text,
+  file: Text,
+  piece: Size,
+  bytes: Size,
+  neighbor: Text?,  // none if the server supplies it
+  route: Set<LinkId>,
+  expires_at: Moment,
+}
+
+pub fn Assignment.is_live(self, now: Moment) -> Bool { now < @expires_at }
+
+pub data AssignmentIndexes {
+  file: store.Index<Text>,
+  download: store.Index<(Text, Text)>,  // by household and file
+  expires_at: store.Index<Moment>,
+}
+
+pub AssignmentIndexes is store.Indexes<Text, Assignment> {
+  fn add_keys(edit self, _id: Text, assignment: Assignment) {
+    @file.add(assignment.file)
+    @download.add((assignment.household, assignment.file))
+    @expires_at.add(assignment.expires_at)
+  }
+}
+
+// Returns them with their ids, oldest first. Some may have expired.
+pub fn State.assignments_of(self, household: Str, file: Str) -> List<(Text, Assignment)> {
+  @assignments.all_with_key(it => it.download, (household, file)).to_list()
+}
+
+pub fn State.link(self, id: LinkId) -> Link {
+  @links.get(id) else panic("a route only has links that exist")
+}
+
+// How many more bytes may be assigned along this route.
+pub fn State.room_on(self, route: Set<LinkId>) -> Int {
+  var room = Int.max_value()
+  for id in route {
+    link = @link(id)
+    room = min(room, link.allowance_bytes - link.outstanding_bytes)
+  }
+
+  room
+}
+
+// ## Making and ending assignments
+
+pub fn State.assign(edit self, id: Str, take assignment: Assignment) {
+  @add_load(assignment.route, assignment.bytes)
+  @assignments.insert(id, assignment)
+}
+
+fn State.release(edit self, id: Str) {
+  assignment = @assignments.get(id) else panic("only an outstanding assignment is released")
+  @add_load(assignment.route, -assignment.bytes)
+  @assignments.remove(id)
+}
+
+fn State.add_load(edit self, route: Set<LinkId>, bytes: Int) {
+  for id in route {
+    link = @link(id)
+    @links.put(id, Link { ..link, outstanding_bytes: link.outstanding_bytes + bytes })
+  }
+}
+
+fn State.release_where(edit self, is_withdrawn: pure fn(Assignment) -> Bool) {
+  for (id, assignment) in @assignments.all().to_list() {
+    if is_withdrawn(assignment) { @release(id) }
+  }
+}
+
+// Each plan begins with this, so an expiry never waits for a background job.
+pub fn State.expire(edit self, now: Moment) {
+  for id in @assignments.all_by(it => it.expires_at).through(now).keys() { @release(id) }
+}
+
+// ## Edits that assignments depend on
+
+// If the allowance is lowered, the newest assignments on the link are withdrawn until the rest fit.
+pub fn State.set_link(edit self, id: LinkId, kbps: Kbps, allowance_bytes: Allowance) {
+  if not @links.has(id) { return @links.insert(id, Link { kbps, allowance_bytes }) }
+
+  for (assignment_id, assignment) in reverse @assignments.all().to_list() {
+    if @link(id).outstanding_bytes <= allowance_bytes { break }
+    if assignment.route.has(id) { @release(assignment_id) }
+  }
+
+  @links.put(id, Link { ..@link(id), kbps, allowance_bytes })
+}
+
+// A node of none takes the household off the mesh.
+pub fn State.set_home(edit self, member: Str, node: Node?) {
+  if @homes.get(member) == node { return }
+  @release_where(assignment => assignment.household == member or assignment.neighbor == member)
+  if node is some(name) { @homes.put(member, name) } else { @homes.remove(member) }
+}
+
+pub fn State.start_sharing(edit self, member: Str, address: Address) {
+  @sharers.put(member, address)
+}
+
+pub fn State.stop_sharing(edit self, member: Str) {
+  @release_where(assignment => assignment.neighbor == member)
+  @sharers.remove(member)
+}
+
+// Records a household's report that it holds exactly these pieces. That's also how an assignment is
+// completed.
+pub fn State.set_holdings(edit self, member: Str, file: Str, take pieces: BitSet) {
+  if not pieces.has_all(@held_by(member, file)) {
+    @release_where(assignment => {
+      assignment.neighbor == member and assignment.file == file and not pieces.has(assignment.piece)
+    })
+  }
+
+  for (id, assignment) in @assignments_of(member, file) {
+    if pieces.has(assignment.piece) { @release(id) }
+  }
+
+  @holdings.put((file, member), pieces)
+}
+
+pub fn State.remove_file(edit self, id: Str) {
+  @release_where(assignment => assignment.file == id)
+  @files.remove(id)
+  _ = @pieces.remove_range(:under(id))
+  for key in @holdings.keys_in(:under(id)) { @holdings.remove(key) }
+}
+
+pub fn State.remove_member(edit self, member: Str) {
+  @set_home(member, none)
+  @stop_sharing(member)
+  for file in @files.keys_in(:all) { @holdings.remove((file, member)) }
+}

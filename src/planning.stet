@@ -1,0 +1,97 @@
+// Makes a household's plan, by asking the planner and reserving room for what it chooses.
+import bitset { BitSet }
+import error
+import server/saved_state { Tx }
+import ./catalog { File }
+import ./mesh { LinkId, Routes }
+import ./planner { Source }
+import ./state { Assignment, State }
+
+// The most assignments that a household has at once for one file.
+pub const plan_size = 8
+
+// Tops up the household's assignments for this file. Those that it already has are kept.
+pub fn top_up(edit state: State, edit tx: Tx, household: Str, file_id: Str) {
+  state.expire(tx.now)
+  home = state.home_of(household)
+  file = error.found(state.files.get(file_id))
+  outstanding = state.assignments_of(household, file_id)
+  var covered = state.held_by(household, file_id)
+  for (_, assignment) in outstanding { covered.add(assignment.piece) }
+
+  routes = mesh.routes_from(home, state.links.all().to_list())
+  var sources = [server_source(routes, file)] + neighbor_sources(state, routes, household, file_id)
+  wanted = planner.rarest_first(planner.count_copies(sources, file.piece_count()), covered)
+  var count = outstanding.size, is_ranked = false
+  for piece in wanted {
+    if count >= plan_size { break }
+    if not is_ranked {
+      for edit source in sources { source.room_bytes = state.room_on(source.route.links) }
+      planner.rank(edit sources)
+      is_ranked = true
+    }
+
+    bytes = file.size_of(piece)
+    edit source = sources[planner.choose(sources, piece, bytes) else continue]
+    state.assign(tx.new_id(), Assignment {
+      household,
+      file: file_id,
+      piece,
+      bytes,
+      neighbor: source.neighbor,
+      route: source.route.links,
+      expires_at: tx.now + time_allowed(state, source.route.links, bytes),
+    })
+
+    source.serving += 1
+    count += 1
+    is_ranked = false
+  }
+}
+
+fn server_source(routes: Routes, file: File) -> Source {
+  route = routes.to(mesh.server_node)
+    else fail error.conflict("no links lead from your node to the server", code: "no_route")
+  var held = BitSet()
+  _ = held.add_range(0, file.piece_count())
+  Source { neighbor: none, route, held }
+}
+
+// Returns the other households that share, can be reached, and hold or are fetching some of the
+// file.
+fn neighbor_sources(state: State, routes: Routes, household: Str, file: Str) -> List<Source> {
+  var coming = Map<Text, BitSet>(), serving = Map<Text, Int>()
+  for row in state.assignments.all_with_key(it => it.file, file) {
+    assignment = row.value()
+    coming.get_or_insert(assignment.household, BitSet()).add(assignment.piece)
+    if assignment.neighbor is some(neighbor) { serving.increment(neighbor) }
+  }
+
+  var sources = List<Source>()
+  for neighbor in state.sharers.all().keys() {
+    held = state.held_by(neighbor, file)
+    if neighbor == household or (held.is_empty() and not coming.has(neighbor)) { continue }
+    route = routes.to(state.homes.get(neighbor) else continue) else continue
+    sources.push(Source {
+      neighbor,
+      route,
+      held,
+      coming: coming.get(neighbor) else BitSet(),
+      serving: serving.get(neighbor) else 0,
+    })
+  }
+
+  sources
+}
+
+// Five minutes, and twice as long as the route's busiest link needs for this piece and all that's
+// ahead of it. A fixed time would expire on the slowest links before their pieces could arrive.
+fn time_allowed(state: State, route: Set<LinkId>, bytes: Size) -> Duration {
+  var longest_ms = 0
+  for id in route {
+    link = state.link(id)
+    longest_ms = max(longest_ms, (link.outstanding_bytes + bytes) * 8 / link.kbps)
+  }
+
+  5m + Duration.from_ms(2 * longest_ms)
+}

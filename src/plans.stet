@@ -1,0 +1,49 @@
+// The routes by which a household gets its plan and follows it.
+import error
+import json { Json }
+import server/http { Request, Response, SignedIn }
+import server/rules
+import server/verbs { Verbs }
+import ./planning
+import ./state { Assignment, database, State }
+
+pub fn add_routes(edit router: http.Router<Text>) { router.write("POST /files/:id/plan", plan) }
+
+pub data Step {
+  id: Text,
+  piece: Int,
+  bytes: Int,
+  sha256: Text,
+  neighbor: Text?,  // its address, or null for this server
+  path: Text,
+  expires_at: Moment,
+}
+
+pub data Plan { missing: Int, assignments: List<Step> }
+pub Step is Json { writes_null = true }
+pub Plan is Json
+
+fn step(state: State, id: Str, assignment: Assignment) -> Step {
+  Assignment { file, piece, bytes, expires_at, .. } = assignment
+  stored = state.pieces.get((file, piece)) else panic("an assigned piece is stored")
+  neighbor = assignment.neighbor.map(member => {
+    state.sharers.get(member) else panic("an assigned neighbor shares")
+  })
+
+  path = "/files/{file}/pieces/{piece}"
+  Step { id, piece, bytes, sha256: stored.sha256, neighbor, path, expires_at }
+}
+
+// Asking again is harmless, and a stored reply could name a neighbor who has since stopped sharing.
+// So this ignores an idempotency key.
+fn plan(caller: SignedIn<Text>, request: Request, id: Str) -> Response {
+  database.write(request, rules.caller(caller).ignore_idempotency_key(), (state, tx) => {
+    household = tx.user_id
+    planning.top_up(edit state, edit tx, household, id)
+    file = error.found(state.files.get(id))
+    http.json_of(200, Plan {
+      missing: file.piece_count() - state.held_by(household, id).count(),
+      assignments: state.assignments_of(household, id).map(((key, row)) => step(state, key, row)),
+    })
+  })
+}

@@ -1,0 +1,110 @@
+import tasks
+import server/scenarios { kill, move_clock, start }
+import ./village {
+  Village, ask, place, planned, post_file, put_link, report, share, sign_up, small_village,
+  with_server,
+}
+
+test "a plan stays within the allowance, is the same when asked again, and outlasts a crash"
+    with scenarios {
+  with_server(() => {
+    Village { ann, bo, file, .. } = small_village()
+    first = ask(ann, file)
+    expect first.missing == 3 and planned(ann, file) == "0:server 1:server"
+    kill()
+    start([])
+    expect ask(ann, file) == first and planned(bo, file) == ""
+    _ = report(ann, file, [0])
+    expect planned(ann, file) == "1:server 2:server"
+    _ = report(ann, file, [1, 2])
+    expect ask(ann, file) == Plan { missing: 0, assignments: [] }
+  })
+}
+
+test "a plan is short" with scenarios {
+  with_server(() => {
+    Village { olga, ann, .. } = small_village()
+    _ = place(olga, "ann", "server")
+    expect ask(ann, post_file(olga, "long", 20_000).text_at("id")).assignments.size == 8
+  })
+}
+
+test "the rare piece comes first, and a neighbor is only named once it agrees" with scenarios {
+  with_server(() => {
+    Village { ann, bo, file, .. } = small_village()
+    _ = report(ann, file, [0, 1])
+    expect planned(bo, file) == "0:server 1:server"
+    move_clock(1h)
+    _ = share(ann)
+    expect planned(bo, file) == "2:server 0:ann 1:ann"
+  })
+}
+
+test "a neighbor isn't named once it stops sharing, drops the piece, moves or leaves"
+    with scenarios {
+  way = each(0..5)
+  with_server(() => {
+    Village { olga, ann, bo, file } = small_village()
+    _ = (share(ann), report(ann, file, [0]), report(bo, file, [1, 2]))
+    again = bo.with_header("idempotency-key", "k")
+    expect planned(again, file) == "0:ann"
+    reply = match way {
+      0 => ann.delete("/me/sharing")
+      1 => ann.put("/files/{file}/holdings", `{"pieces":[1]}`)
+      2 => place(olga, "ann", "island")
+      3 => olga.delete("/members/ann/node")
+      else => ann.call("DELETE", "/me", `{"password":"ann password"}`)
+    }
+
+    expect reply.status() == 204 and planned(again, file) == "0:server"
+  })
+}
+
+test "an assignment holds its room until it expires, which takes longer on a slow link"
+    with scenarios {
+  with_server(() => {
+    Village { olga, ann, bo, file } = small_village()
+    _ = put_link(olga, "server/hill", 1, 2048)  // A piece takes just over 8 seconds.
+    expect planned(ann, file) == "0:server 1:server"
+    move_clock(5m + 10s)
+    expect planned(bo, file) == ""
+    move_clock(10s)
+    expect planned(bo, file) == "0:server"
+    move_clock(1h)
+    expect planned(ann, file) == "0:server 1:server"
+  })
+}
+
+test "lowering an allowance or removing a file withdraws assignments" with scenarios {
+  with_server(() => {
+    Village { olga, ann, file, .. } = small_village()
+    other = post_file(olga, "songs", 10).text_at("id")
+    expect planned(ann, file) == "0:server 1:server"
+    expect put_link(olga, "server/hill", 64, 1024).status() == 200
+    expect planned(ann, file) == "0:server" and planned(ann, other) == ""
+    expect olga.delete("/files/{file}").status() == 204
+    expect planned(ann, other) == "0:server"
+  })
+}
+
+test "households that ask at once share the allowance, and get different pieces" with scenarios {
+  (allowance, assigned) = each((2048, 2), (9999, 3))
+  with_server(() => {
+    Village { olga, ann, bo, file } = small_village()
+    _ = (share(ann), share(bo), put_link(olga, "server/hill", 64, allowance))
+    plans = simulate(only: [], () => tasks.map([ann, bo], household => ask(household, file)))
+    pieces = plans.flat_map(each_plan => each_plan.assignments.map(row => row.piece))
+    expect pieces == List.filled_by(assigned, piece => piece)
+  })
+}
+
+test "a plan needs a placed household, a way to the server and a file" with scenarios {
+  with_server(() => {
+    Village { olga, ann, file, .. } = small_village()
+    cy = sign_up("cy")
+    expect cy.post("/files/{file}/plan", "").text_at("error") == "not_placed"
+    _ = place(olga, "cy", "island")
+    expect cy.post("/files/{file}/plan", "").text_at("error") == "no_route"
+    expect ann.post("/files/other/plan", "").status() == 404
+  })
+}
