@@ -13,7 +13,8 @@ fn set_up_household(name: Str) -> Customer {
   file = post_file(operator, "atlas-{count}", 2000).text_at("id")
   _ = share(household)
   _ = report(household, file, [0])
-  _ = ask(household, file)
+  for step in ask(household, file).assignments { _ = household.get(step.path) }
+  _ = sign_up("{name}-gone").call("DELETE", "/me", "password={name}-gone+password", :form)
   Customer {
     people: [household],
     staff: [operator],

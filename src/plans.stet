@@ -1,13 +1,17 @@
 // The routes by which a household gets its plan and follows it.
 import error
 import json { Json }
+import server/attachments
 import server/http { Request, Response, SignedIn }
 import server/rules
 import server/verbs { Verbs }
 import ./planning
 import ./state { Assignment, database, State }
 
-pub fn add_routes(edit router: http.Router<Text>) { router.write("POST /files/:id/plan", plan) }
+pub fn add_routes(edit router: http.Router<Text>) {
+  router.write("POST /files/:id/plan", plan)
+  router.stream("GET /files/:id/pieces/:piece", send_piece)
+}
 
 pub data Step {
   id: Text,
@@ -46,4 +50,30 @@ fn plan(caller: SignedIn<Text>, request: Request, id: Str) -> Response {
       assignments: state.assignments_of(household, id).map(((key, row)) => step(state, key, row)),
     })
   })
+}
+
+// The server only sends a piece that it's assigned to, or anyone could go around the allowances.
+fn send_piece(
+  caller: SignedIn<Text>,
+  edit out: http.Stream,
+  request: Request,
+  id: Str,
+  piece: Int,
+) {
+  now = Clock.now()
+  stored = database.read(request, state => {
+    found = error.found(state.pieces.get((id, piece)))
+    is_assigned = state.assignments_of(caller.id, id).any(((_, assignment)) => {
+      assignment.piece == piece and assignment.neighbor is none and assignment.is_live(now)
+    })
+
+    if not is_assigned {
+      fail error.conflict("your plan doesn't name the server for this piece", code: "not_assigned")
+    }
+
+    found
+  })
+
+  folder = database.upload_folder()
+  attachments.send(request, folder, stored, "application/octet-stream", "piece-{piece}", edit out)
 }

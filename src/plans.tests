@@ -1,8 +1,10 @@
+import codec
+import sha256
 import tasks
 import server/scenarios { kill, move_clock, start }
 import ./village {
-  Village, ask, place, planned, post_file, put_link, report, share, sign_up, small_village,
-  with_server,
+  Village, ask, contents, place, planned, post_file, put_link, report, share, sign_up,
+  small_village, with_server,
 }
 
 test "a plan stays within the allowance, is the same when asked again, and outlasts a crash"
@@ -106,5 +108,35 @@ test "a plan needs a placed household, a way to the server and a file" with scen
     _ = place(olga, "cy", "island")
     expect cy.post("/files/{file}/plan", "").text_at("error") == "no_route"
     expect ann.post("/files/other/plan", "").status() == 404
+  })
+}
+
+test "the pieces that the server sends match their hashes, and make up the file" with scenarios {
+  with_server(() => {
+    Village { olga, ann, .. } = small_village()
+    _ = put_link(olga, "server/hill", 64, 9999)
+    file = post_file(olga, "two-batches", 66_000).text_at("id")
+    var joined = List<u8>()
+    while ask(ann, file).assignments.first() is some(row) {
+      bytes = ann.get(row.path).bytes()
+      expect bytes.size == row.bytes and codec.hex(sha256.sha256(bytes)) == row.sha256
+      joined.extend(bytes)
+      _ = report(ann, file, [row.piece])
+    }
+
+    expect joined == contents(66_000)
+  })
+}
+
+test "the server only sends a piece while it's assigned to" with scenarios {
+  with_server(() => {
+    Village { ann, bo, file, .. } = small_village()
+    _ = (share(ann), report(ann, file, [0]), report(bo, file, [2]))
+    expect planned(bo, file) == "1:server 0:ann"
+    statuses = List.filled_by(4, piece => bo.get("/files/{file}/pieces/{piece}").status())
+    expect statuses == [409, 200, 409, 404]
+    expect ann.get("/files/{file}/pieces/1").status() == 409
+    move_clock(1h)
+    expect bo.get("/files/{file}/pieces/1").status() == 409
   })
 }
