@@ -58,7 +58,7 @@ fn show(caller: SignedIn<Text>, id: Str) -> Report {
 fn replace_pieces(caller: SignedIn<Text>, request: Request, id: Str, report: Report) -> Response {
   database.write(request, caller, (state, tx) => {
     _ = state.home_of(tx.user_id)
-    state.set_holdings(tx.user_id, id, report.pieces_of(error.found(state.files.get(id))))
+    state.set_holdings(tx.user_id, id, report.pieces_of(error.found(state.files.get(id))), tx.now)
     http.empty(204)
   })
 }
@@ -68,7 +68,7 @@ fn add_pieces(caller: SignedIn<Text>, request: Request, id: Str, report: Report)
     _ = state.home_of(tx.user_id)
     var pieces = report.pieces_of(error.found(state.files.get(id)))
     pieces.add_all(state.held_by(tx.user_id, id))
-    state.set_holdings(tx.user_id, id, pieces)
+    state.set_holdings(tx.user_id, id, pieces, tx.now)
     http.empty(204)
   })
 }

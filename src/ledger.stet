@@ -79,7 +79,17 @@ fn State.release_where(edit self, is_withdrawn: pure fn(Assignment) -> Bool) {
 
 // Each plan begins with this, so an expiry never waits for a background job.
 pub fn State.expire(edit self, now: Moment) {
-  for id in @assignments.all_by(it => it.expires_at).through(now).keys() { @release(id) }
+  for id in @assignments.all_by(it => it.expires_at).through(now).keys() {
+    assignment = @assignments.get(id) else panic("it's in the index")
+    @stalled.put(assignment.household, now)
+    @release(id)
+  }
+}
+
+pub fn State.report_failure(edit self, id: Str, reason: Reason, now: Moment) {
+  assignment = @assignments.get(id) else panic("only an outstanding assignment fails")
+  @learn_from_failure(assignment, reason, now)
+  @release(id)
 }
 
 // ## Edits that assignments depend on
@@ -114,15 +124,21 @@ pub fn State.stop_sharing(edit self, member: Str) {
 
 // Records a household's report that it holds exactly these pieces. That's also how an assignment is
 // completed.
-pub fn State.set_holdings(edit self, member: Str, file: Str, take pieces: BitSet) {
-  if not pieces.has_all(@held_by(member, file)) {
+pub fn State.set_holdings(edit self, member: Str, file: Str, take pieces: BitSet, now: Moment) {
+  @expire(now)
+  held = @held_by(member, file)
+  if not held.has_all(pieces) { @stalled.remove(member) }
+  if not pieces.has_all(held) {
     @release_where(assignment => {
       assignment.neighbor == member and assignment.file == file and not pieces.has(assignment.piece)
     })
   }
 
   for (id, assignment) in @assignments_of(member, file) {
-    if pieces.has(assignment.piece) { @release(id) }
+    if pieces.has(assignment.piece) {
+      @learn_from_delivery(assignment)
+      @release(id)
+    }
   }
 
   @holdings.put((file, member), pieces)
@@ -132,11 +148,13 @@ pub fn State.remove_file(edit self, id: Str) {
   @release_where(assignment => assignment.file == id)
   @files.remove(id)
   _ = @pieces.remove_range(:under(id))
+  for key in @bad_copies.keys_in(:under(id)) { @bad_copies.remove(key) }
   for key in @holdings.keys_in(:under(id)) { @holdings.remove(key) }
 }
 
 pub fn State.remove_member(edit self, member: Str) {
   @set_home(member, none)
   @stop_sharing(member)
+  @forget_failures_of(member)
   for file in @files.keys_in(:all) { @holdings.remove((file, member)) }
 }

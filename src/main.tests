@@ -2,7 +2,9 @@
 import server/access_test { Customer }
 import server/request_search
 import server/scenarios
-import ./village { ask, log_in, place, post_file, put_link, report, share, sign_up, with_server }
+import ./village {
+  ask, log_in, place, post_file, put_link, report, report_failure, share, sign_up, with_server,
+}
 
 fn set_up_household(name: Str) -> Customer {
   (operator, household, spare) = (log_in("olga"), sign_up(name), log_in(name))
@@ -14,6 +16,8 @@ fn set_up_household(name: Str) -> Customer {
   _ = share(household)
   _ = report(household, file, [0])
   for step in ask(household, file).assignments { _ = household.get(step.path) }
+  _ = report_failure(household, ask(household, file).assignments[0].id, "unreachable")
+  _ = ask(household, file)
   _ = sign_up("{name}-gone").call("DELETE", "/me", "password={name}-gone+password", :form)
   Customer {
     people: [household],

@@ -8,6 +8,7 @@ pub data Source {
   route: Route,
   held: BitSet,
   coming: BitSet = BitSet(),  // the pieces that are on their way to it
+  is_stalled: Bool = false,   // whether its own downloads have been expiring or failing
   complaints: Size = 0,       // how many households have lately failed to fetch from it
   serving: Size = 0,          // how many outstanding assignments name it
   room_bytes: Int = 0,        // what may still be assigned on the fullest link of its route
@@ -17,9 +18,10 @@ pub data Source {
 // The 1 lets them count against a neighbor whose route is free.
 pub fn Source.cost(self) -> Int { (@route.cost + 1) * (@complaints + 1) }
 
-// Whether it can supply the piece, if not now then after a wait.
+// Whether it can supply the piece, if not now then after a wait. Nobody waits for a stalled
+// neighbor, which could otherwise keep a piece from everyone by asking for it again and again.
 fn Source.will_offer(self, piece: Int, bytes: Int) -> Bool {
-  bytes <= @route.least_allowance and (@held.has(piece) or @coming.has(piece))
+  bytes <= @route.least_allowance and (@held.has(piece) or (@coming.has(piece) and not @is_stalled))
 }
 
 fn Source.offers_now(self, piece: Int, bytes: Int) -> Bool {

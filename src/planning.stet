@@ -20,7 +20,8 @@ pub fn top_up(edit state: State, edit tx: Tx, household: Str, file_id: Str) {
   for (_, assignment) in outstanding { covered.add(assignment.piece) }
 
   routes = mesh.routes_from(home, state.links.all().to_list())
-  var sources = [server_source(routes, file)] + neighbor_sources(state, routes, household, file_id)
+  var sources =
+    [server_source(routes, file)] + neighbor_sources(state, routes, household, file_id, tx.now)
   wanted = planner.rarest_first(planner.count_copies(sources, file.piece_count()), covered)
   var count = outstanding.size, is_ranked = false
   for piece in wanted {
@@ -58,8 +59,14 @@ fn server_source(routes: Routes, file: File) -> Source {
 }
 
 // Returns the other households that share, can be reached, and hold or are fetching some of the
-// file.
-fn neighbor_sources(state: State, routes: Routes, household: Str, file: Str) -> List<Source> {
+// file. It leaves out the neighbors and the copies that have failed this household.
+fn neighbor_sources(
+  state: State,
+  routes: Routes,
+  household: Str,
+  file: Str,
+  now: Moment,
+) -> List<Source> {
   var coming = Map<Text, BitSet>(), serving = Map<Text, Int>()
   for row in state.assignments.all_with_key(it => it.file, file) {
     assignment = row.value()
@@ -67,16 +74,22 @@ fn neighbor_sources(state: State, routes: Routes, household: Str, file: Str) -> 
     if assignment.neighbor is some(neighbor) { serving.increment(neighbor) }
   }
 
+  avoiders = state.avoiders(now)
   var sources = List<Source>()
   for neighbor in state.sharers.all().keys() {
-    held = state.held_by(neighbor, file)
+    var held = state.held_by(neighbor, file)
     if neighbor == household or (held.is_empty() and not coming.has(neighbor)) { continue }
+    complainers = avoiders.get(neighbor) else []
+    if complainers.has(household) { continue }
+    if state.bad_copies.get((file, household, neighbor)) is some(bad) { held.remove_all(bad) }
     route = routes.to(state.homes.get(neighbor) else continue) else continue
     sources.push(Source {
       neighbor,
       route,
       held,
       coming: coming.get(neighbor) else BitSet(),
+      is_stalled: state.stalled.has(neighbor),
+      complaints: complainers.size,
       serving: serving.get(neighbor) else 0,
     })
   }

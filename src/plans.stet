@@ -6,11 +6,12 @@ import server/http { Request, Response, SignedIn }
 import server/rules
 import server/verbs { Verbs }
 import ./planning
-import ./state { Assignment, database, State }
+import ./state { Assignment, database, Reason, State }
 
 pub fn add_routes(edit router: http.Router<Text>) {
   router.write("POST /files/:id/plan", plan)
   router.stream("GET /files/:id/pieces/:piece", send_piece)
+  router.write("POST /assignments/:id/failure", report_failure)
 }
 
 pub data Step {
@@ -76,4 +77,19 @@ fn send_piece(
 
   folder = database.upload_folder()
   attachments.send(request, folder, stored, "application/octet-stream", "piece-{piece}", edit out)
+}
+
+data Failure is Json { reason: Reason }
+
+fn report_failure(caller: SignedIn<Text>, request: Request, id: Str, failure: Failure) -> Response {
+  database.write(request, caller, (state, tx) => {
+    assignment = error.found(state.assignments.get(id))
+    if assignment.household != tx.user_id or not assignment.is_live(tx.now) {
+      fail error.not_found()
+    }
+
+    tx.allow_when_full()
+    state.report_failure(id, failure.reason, tx.now)
+    http.empty(204)
+  })
 }

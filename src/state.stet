@@ -1,5 +1,5 @@
 // The stored data, and the rules that every change to it has to follow.
-part ledger
+part failures, ledger
 
 import bitset { BitSet }
 import error
@@ -21,6 +21,16 @@ pub type State {
   pub readonly holdings: store.Table<(Text, Text), BitSet> = store.Table(),  // by file and member
   pub readonly assignments: store.Table<Text, Assignment, store.InMemory, AssignmentIndexes> =
     store.Table(),
+
+  // By the household that complained, and the neighbor.
+  complaints: store.Table<(Text, Text), Complaint, store.InMemory, ComplaintIndexes> =
+    store.Table(),
+
+  // The pieces that a neighbor lacked or sent damaged, by file, household and neighbor.
+  pub readonly bad_copies: store.Table<(Text, Text, Text), BitSet> = store.Table(),
+
+  // The households that have got no new piece since an assignment expired or failed, and when.
+  pub readonly stalled: store.Table<Text, Moment> = store.Table(),
 }
 
 pub State is store.Tables
@@ -44,7 +54,20 @@ pub State is saved_state.Stored {
   // This runs after every change. If a rule is broken, nothing is saved.
   fn rules(before: State, after: State, edit tx: Tx) {
     // A new table won't compile until it's listed here.
-    State { links, homes, files, uploads: _, pieces, sharers, holdings, assignments } = after
+    State {
+      links,
+      homes,
+      files,
+      uploads: _,
+      pieces,
+      sharers,
+      holdings,
+      assignments,
+      complaints,
+      bad_copies,
+      stalled: _,
+    } = after
+
     is_operator = tx.role >= Role.operator.rank
 
     same_mesh = links.all_changes(before.links, (_, was, link) => {
@@ -78,5 +101,15 @@ pub State is saved_state.Stored {
     })
 
     tx.guard_rule("a household is only given the assignments that it asks for", own_plans)
+
+    own_complaints = complaints.all_changes(
+      before.complaints,
+      ((id, _), _, complaint) => id == tx.user_id or complaint is none,
+    )
+      and bad_copies.all_changes(
+        before.bad_copies,
+        ((_, id, _), _, bad) => id == tx.user_id or bad is none,
+      )
+    tx.guard_rule("a household only reports its own failures", own_complaints)
   }
 }

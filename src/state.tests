@@ -58,3 +58,12 @@ test "a household is only given the assignments that it asks for" {
 
   expect is_allowed(id, :household, state => state.assign("1", row)) == (id == "ann")
 }
+
+test "a household only reports its own failures" {
+  id = each("ann", "bo")
+  complaint = Complaint { strikes: 1, avoid_until: Moment.epoch() }
+  expect is_allowed(id, :household, state => state.complaints.put(("ann", "bo"), complaint))
+    == (id == "ann")
+  expect is_allowed(id, :household, state => state.bad_copies.put(("f", "ann", "bo"), BitSet()))
+    == (id == "ann")
+}

@@ -71,3 +71,7 @@ pub fn small_village() -> Village {
   _ = (place(olga, "ann", "hill"), place(olga, "bo", "farm"))
   Village { olga, ann, bo, file: post_file(olga, "atlas", 3000).text_at("id") }
 }
+
+pub fn report_failure(household: TestClient, assignment: Str, reason: Str) -> Reply {
+  household.post("/assignments/{assignment}/failure", json.object().put("reason", reason).finish())
+}

@@ -1,0 +1,69 @@
+// What's learned from failed assignments. A report only rules a neighbor out for the household that
+// made it, since the fault may be that household's own, or the report may be false.
+part of state
+
+pub type Reason = unreachable | bad_piece
+
+type Strikes = Int where 1 <= it <= 6
+
+// A household couldn't reach a neighbor, and hasn't had a piece from it since.
+pub data Complaint { strikes: Strikes, avoid_until: Moment }
+
+pub data ComplaintIndexes { avoid_until: store.Index<Moment> }
+
+pub ComplaintIndexes is store.Indexes<(Text, Text), Complaint> {
+  fn add_keys(edit self, _key: (Text, Text), complaint: Complaint) {
+    @avoid_until.add(complaint.avoid_until)
+  }
+}
+
+// The time doubles with each strike. One outage fails several pieces, so it's only one strike.
+fn next_complaint(last: Complaint?, now: Moment) -> Complaint {
+  if last is some(current) and now < current.avoid_until { return current }
+  strikes = min((last?.strikes else 0) + 1, 6)
+  Complaint { strikes, avoid_until: now + 5m * (1 << (strikes - 1)) }
+}
+
+fn State.learn_from_failure(edit self, assignment: Assignment, reason: Reason, now: Moment) {
+  Assignment { household, file, piece, .. } = assignment
+  @stalled.put(household, now)
+
+  // The server is the last resort, so it's never ruled out.
+  neighbor = assignment.neighbor else return
+  match reason {
+    :unreachable => {
+      key = (household, neighbor)
+      @complaints.put(key, next_complaint(@complaints.get(key), now))
+    }
+    :bad_piece => {
+      var pieces = @bad_copies.get((file, household, neighbor)) else BitSet()
+      pieces.add(piece)
+      @bad_copies.put((file, household, neighbor), pieces)
+    }
+  }
+}
+
+fn State.learn_from_delivery(edit self, assignment: Assignment) {
+  if assignment.neighbor is some(neighbor) { @complaints.remove((assignment.household, neighbor)) }
+}
+
+fn State.forget_failures_of(edit self, member: Str) {
+  @stalled.remove(member)
+  for key in @complaints.all().keys() {
+    if key.0 == member or key.1 == member { @complaints.remove(key) }
+  }
+
+  for key in @bad_copies.all().keys() {
+    if key.1 == member or key.2 == member { @bad_copies.remove(key) }
+  }
+}
+
+// Returns the households that are avoiding each neighbor.
+pub fn State.avoiders(self, now: Moment) -> Map<Text, List<Text>> {
+  var avoiders = Map<Text, List<Text>>()
+  for (household, neighbor) in @complaints.all_by(it => it.avoid_until).after(now).keys() {
+    avoiders.get_or_insert(neighbor, []).push(household)
+  }
+
+  avoiders
+}

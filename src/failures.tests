@@ -1,0 +1,87 @@
+import server/scenarios { TestClient, move_clock }
+import ./village {
+  Village, ask, place, planned, report, report_failure, share, sign_up, small_village, with_server,
+}
+
+fn fail_first(household: TestClient, file: Str, reason: Str) {
+  expect report_failure(household, ask(household, file).assignments[0].id, reason).status() == 204
+}
+
+test "the time that a neighbor is avoided doubles with each outage, up to a limit" {
+  var now = Moment.epoch(), last: Complaint? = none
+  for minutes in [5, 10, 20, 40, 80, 160, 160] {
+    complaint = next_complaint(last, now)
+    expect complaint.avoid_until == now + 1m * minutes
+    expect next_complaint(complaint, complaint.avoid_until - 1ms) == complaint
+    last = complaint
+    now = complaint.avoid_until
+  }
+}
+
+test "an unreachable neighbor is avoided for a while, and forgiven once it delivers"
+    with scenarios {
+  with_server(() => {
+    Village { ann, bo, file, .. } = small_village()
+    _ = (share(ann), report(ann, file, [0, 1, 2]), report(bo, file, [2]))
+    fail_first(bo, file, "unreachable")
+    expect planned(bo, file) == "1:ann 0:server"
+    move_clock(6m)
+    expect planned(bo, file) == "0:ann 1:ann"
+
+    // A second strike would last for ten minutes.
+    _ = report(bo, file, [0])
+    fail_first(bo, file, "unreachable")
+    move_clock(6m)
+    expect planned(bo, file) == "1:ann"
+  })
+}
+
+test "a bad copy isn't asked for again, but the neighbor's other pieces are" with scenarios {
+  with_server(() => {
+    Village { ann, bo, file, .. } = small_village()
+    _ = (share(ann), report(ann, file, [0, 1, 2]))
+    fail_first(bo, file, "bad_piece")
+    move_clock(24h)
+    expect planned(bo, file) == "0:server 1:ann 2:ann"
+  })
+}
+
+test "one household's complaint steers the others, but doesn't shut the neighbor out"
+    with scenarios {
+  (has_rival, expected) = each((false, "0:ann"), (true, "0:di"))
+  with_server(() => {
+    Village { olga, ann, bo, file } = small_village()
+    (cy, di) = (sign_up("cy"), sign_up("di"))
+    _ = (place(olga, "cy", "farm"), place(olga, "di", "hill"), share(ann))
+    _ = (report(ann, file, [0]), report(di, file, [0]))
+    _ = (report(bo, file, [1, 2]), report(cy, file, [1, 2]))
+    fail_first(bo, file, "unreachable")
+    if has_rival { _ = share(di) }
+    expect planned(cy, file) == expected
+  })
+}
+
+test "a neighbor that keeps failing or expiring can't keep a piece from the others" with scenarios {
+  does_expire = each(false, true)
+  with_server(() => {
+    Village { ann, bo, file, .. } = small_village()
+    _ = (share(ann), report(ann, file, [1, 2]), report(bo, file, [1, 2]))
+    expect planned(ann, file) == "0:server" and planned(bo, file) == ""
+    if does_expire { move_clock(1h) } else { fail_first(ann, file, "unreachable") }
+    expect planned(ann, file) == "0:server" and planned(bo, file) == "0:server"
+  })
+}
+
+test "a failure is reported once, in time, by the household that it befell" with scenarios {
+  with_server(() => {
+    Village { ann, bo, file, .. } = small_village()
+    ids = ask(ann, file).assignments.map(row => row.id)
+    expect report_failure(bo, ids[0], "unreachable").status() == 404
+    expect report_failure(ann, ids[0], "bored").status() == 400
+    expect report_failure(ann, ids[0], "unreachable").status() == 204
+    expect report_failure(ann, ids[0], "unreachable").status() == 404
+    expect planned(bo, file) == "0:server"
+    move_clock(1h)
+    expect report_failure(ann, ids[1], "unreachable").status() == 404
+  })
+}
