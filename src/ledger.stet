@@ -12,6 +12,7 @@ pub data Assignment {
   bytes: Size,
   neighbor: Text?,  // none if the server supplies it
   route: Set<LinkId>,
+  server_route: Set<LinkId>,  // the links that it would cross if the server supplied it
   expires_at: Moment,
 }
 
@@ -89,6 +90,7 @@ pub fn State.expire(edit self, now: Moment) {
 pub fn State.report_failure(edit self, id: Str, reason: Reason, now: Moment) {
   assignment = @assignments.get(id) else panic("only an outstanding assignment fails")
   @learn_from_failure(assignment, reason, now)
+  @count_failure(assignment)
   @release(id)
 }
 
@@ -104,6 +106,12 @@ pub fn State.set_link(edit self, id: LinkId, kbps: Kbps, allowance_bytes: Allowa
   }
 
   @links.put(id, Link { ..@link(id), kbps, allowance_bytes })
+}
+
+pub fn State.remove_link(edit self, id: LinkId) {
+  @release_where(assignment => assignment.route.has(id))
+  @links.remove(id)
+  @traffic.remove(id)
 }
 
 // A node of none takes the household off the mesh.
@@ -137,6 +145,7 @@ pub fn State.set_holdings(edit self, member: Str, file: Str, take pieces: BitSet
   for (id, assignment) in @assignments_of(member, file) {
     if pieces.has(assignment.piece) {
       @learn_from_delivery(assignment)
+      @count_delivery(assignment)
       @release(id)
     }
   }

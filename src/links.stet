@@ -1,20 +1,66 @@
-// The routes by which an operator describes the mesh.
+// The routes by which an operator describes the mesh, and every member sees its traffic.
 import error
 import json { Json }
-import server/http { Request, Response }
+import server/http { Request, Response, SignedIn }
 import server/verbs { Verbs }
 import ./access { Operator }
-import ./mesh { Allowance, Kbps, Link, LinkId, Node }
-import ./state { database }
+import ./mesh { Allowance, Kbps, LinkId, Node }
+import ./state { database, State, Traffic }
 
-pub fn add_routes(edit router: http.Router<Text>) { router.write("PUT /links/:a/:b", describe) }
+pub fn add_routes(edit router: http.Router<Text>) {
+  router.read("GET /links", list)
+  router.write("PUT /links/:a/:b", describe)
+  router.write("DELETE /links/:a/:b", delete)
+}
+
+pub data LinkView {
+  a: Text,
+  b: Text,
+  kbps: Int,
+  allowance_bytes: Int,
+  outstanding_bytes: Int,
+  carried_bytes: Int,
+  spared_bytes: Int,
+  added_bytes: Int,
+  failures: Int,
+}
+
+pub data LinkList { links: List<LinkView> }
+pub LinkList is Json
+pub LinkView is Json
+
+// `expired_bytes` are still reserved on the link, and the next plan will free them.
+fn view(state: State, id: LinkId, expired_bytes: Int) -> LinkView {
+  link = state.link(id)
+  Traffic { carried_bytes, spared_bytes, added_bytes, failures } = state.traffic_on(id)
+  LinkView {
+    a: id.0,
+    b: id.1,
+    kbps: link.kbps,
+    allowance_bytes: link.allowance_bytes,
+    outstanding_bytes: link.outstanding_bytes - expired_bytes,
+    carried_bytes,
+    spared_bytes,
+    added_bytes,
+    failures,
+  }
+}
+
+// The slowest links come first.
+fn list(_: SignedIn<Text>, request: Request) -> LinkList {
+  now = Clock.now()
+  database.read(request, state => {
+    var expired = Map<LinkId, Int>()
+    for assignment in state.assignments.all_by(it => it.expires_at).through(now).values() {
+      for id in assignment.route { expired.get_or_insert(id, 0) += assignment.bytes }
+    }
+
+    links = state.links.all().keys().map(id => view(state, id, expired.get(id) else 0))
+    LinkList { links: links.sorted_by(link => link.kbps) }
+  })
+}
 
 data Description is Json { kbps: Kbps, allowance_bytes: Allowance }
-data LinkView is Json { a: Text, b: Text, kbps: Int, allowance_bytes: Int }
-
-fn view(id: LinkId, link: Link) -> LinkView {
-  LinkView { a: id.0, b: id.1, kbps: link.kbps, allowance_bytes: link.allowance_bytes }
-}
 
 fn describe(caller: Operator, request: Request, a: Node, b: Node, given: Description) -> Response {
   error.check(a != b, "a link joins two different nodes", code: "same_node")
@@ -23,6 +69,15 @@ fn describe(caller: Operator, request: Request, a: Node, b: Node, given: Descrip
     status: u16 = if state.links.has(id) { 200 } else { 201 }
     state.expire(tx.now)
     state.set_link(id, given.kbps, given.allowance_bytes)
-    http.json_of(status, view(id, state.link(id)))
+    http.json_of(status, view(state, id, 0))
+  })
+}
+
+fn delete(caller: Operator, request: Request, a: Node, b: Node) -> Response {
+  id = mesh.link_between(a, b)
+  database.write(request, caller, (state, _) => {
+    if not state.links.has(id) { fail error.not_found() }
+    state.remove_link(id)
+    http.empty(204)
   })
 }

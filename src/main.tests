@@ -10,7 +10,8 @@ fn set_up_household(name: Str) -> Customer {
   (operator, household, spare) = (log_in("olga"), sign_up(name), log_in(name))
   _ = place(operator, name, "hill")
   _ = operator.put("/members/{name}/role", `{"role":"household"}`)
-  _ = put_link(operator, "server/hill", 256, 4096)
+  _ = (put_link(operator, "server/hill", 256, 4096), put_link(operator, "hill/mill", 1, 1))
+  _ = operator.delete("/links/hill/mill")
   count = operator.get("/files").int_at("files.size")
   file = post_file(operator, "atlas-{count}", 2000).text_at("id")
   _ = share(household)
@@ -22,14 +23,14 @@ fn set_up_household(name: Str) -> Customer {
   Customer {
     people: [household],
     staff: [operator],
-    staff_only: ["PUT /links/:a/:b", "/members/*", "POST /files", "DELETE /files/:id"],
+    staff_only: ["PUT DELETE /links/:a/:b", "/members/*", "POST /files", "DELETE /files/:id"],
     leavers: [(spare, spare.new_request("POST", "/logout", ""))],
   }
 }
 
 test "each route keeps households apart, and out of the staff's work" with scenarios {
   set_time_limit(5m)
-  access_test.run(with_server, set_up_household, [:shared("/files/*")])
+  access_test.run(with_server, set_up_household, [:shared("/files/*"), :shared("GET /links")])
 }
 
 test "no sequence of requests breaks a rule" (seed: request_search.Seed) with scenarios {

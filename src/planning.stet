@@ -20,8 +20,8 @@ pub fn top_up(edit state: State, edit tx: Tx, household: Str, file_id: Str) {
   for (_, assignment) in outstanding { covered.add(assignment.piece) }
 
   routes = mesh.routes_from(home, state.links.all().to_list())
-  var sources =
-    [server_source(routes, file)] + neighbor_sources(state, routes, household, file_id, tx.now)
+  server = server_source(routes, file)
+  var sources = [server] + neighbor_sources(state, routes, household, file_id, tx.now)
   wanted = planner.rarest_first(planner.count_copies(sources, file.piece_count()), covered)
   var count = outstanding.size, is_ranked = false
   for piece in wanted {
@@ -41,6 +41,7 @@ pub fn top_up(edit state: State, edit tx: Tx, household: Str, file_id: Str) {
       bytes,
       neighbor: source.neighbor,
       route: source.route.links,
+      server_route: server.route.links,
       expires_at: tx.now + time_allowed(state, source.route.links, bytes),
     })
 

@@ -1,5 +1,5 @@
 // The stored data, and the rules that every change to it has to follow.
-part failures, ledger
+part failures, ledger, traffic
 
 import bitset { BitSet }
 import error
@@ -12,6 +12,7 @@ import ./mesh { Address, Allowance, Kbps, Link, LinkId, Node }
 
 pub type State {
   pub readonly links: store.Table<LinkId, Link> = store.Table(),
+  traffic: store.Table<LinkId, Traffic> = store.Table(),
   pub readonly homes: store.Table<Text, Node> = store.Table(),  // by member
   pub files: store.Table<Text, File, store.InMemory, FileIndexes> = store.Table(),
   pub uploads: store.Table<Text, Upload, store.InMemory, UploadIndexes> = store.Table(),
@@ -56,6 +57,7 @@ pub State is saved_state.Stored {
     // A new table won't compile until it's listed here.
     State {
       links,
+      traffic: _,
       homes,
       files,
       uploads: _,

@@ -53,6 +53,7 @@ test "a household is only given the assignments that it asks for" {
     bytes: 1,
     neighbor: none,
     route: Set(),
+    server_route: Set(),
     expires_at,
   }
 
