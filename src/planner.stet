@@ -34,15 +34,21 @@ pub fn rank(edit sources: List<Source>) {
   sources.sort_by(source => (source.cost(), source.neighbor is none, source.serving))
 }
 
-// Returns the position of the source to ask, among ranked ones, or none if the piece should wait.
+// `ask` has the source's position. `blocked` means that waiting won't help, since every source is
+// behind a link whose whole allowance is smaller than the piece.
+pub type Choice = ask(Size) | wait | blocked
+
+// Chooses among sources that have been ranked.
 //
 // If the cheapest source is busy, or is still fetching the piece itself, the next one will do, but
 // not across a slower link. That's what keeps a piece from crossing the weakest link twice.
-pub fn choose(sources: [Source], piece: Int, bytes: Int) -> Size? {
-  best = try sources.first_where(source => source.will_offer(piece, bytes))
-  sources.find_where(source => {
+pub fn choose(sources: [Source], piece: Int, bytes: Int) -> Choice {
+  best = sources.first_where(source => source.will_offer(piece, bytes)) else return :blocked
+  found = sources.find_where(source => {
     source.offers_now(piece, bytes) and source.route.slowest_kbps >= best.route.slowest_kbps
   })
+
+  if found is some(at) { :ask(at) } else { :wait }
 }
 
 // Returns how many of the sources hold or are fetching each piece.

@@ -7,8 +7,11 @@ fn holder(neighbor: Text?, kbps: Int) -> Source {
 // Says who is asked for piece 0, which has 10 bytes.
 fn asked(take sources: List<Source>) -> Text {
   rank(edit sources)
-  at = choose(sources, 0, 10) else return "nobody yet"
-  sources[at].neighbor else "server"
+  match choose(sources, 0, 10) {
+    :ask(at) => sources[at].neighbor else "server"
+    :wait => "nobody yet"
+    :blocked => "nobody"
+  }
 }
 
 test "the cheapest holder is asked, even if that's the server" {
@@ -37,6 +40,7 @@ test "nobody waits for a route whose allowance is smaller than the piece" {
   var ann = Source { ..holder("ann", 100), room_bytes: 9 }
   ann.route.least_allowance = 9
   expect asked([holder(none, 10), ann]) == "server"
+  expect asked([ann]) == "nobody"
 }
 
 test "complaints make a neighbor dearer" {

@@ -10,8 +10,11 @@ import ./state { Assignment, State }
 // The most assignments that a household has at once for one file.
 pub const plan_size = 8
 
+// What the household should do next. If it's `blocked`, an operator has to raise an allowance.
+pub type Status = fetch | wait | blocked | complete
+
 // Tops up the household's assignments for this file. Those that it already has are kept.
-pub fn top_up(edit state: State, edit tx: Tx, household: Str, file_id: Str) {
+pub fn top_up(edit state: State, edit tx: Tx, household: Str, file_id: Str) -> Status {
   state.expire(tx.now)
   home = state.home_of(household)
   file = error.found(state.files.get(file_id))
@@ -23,7 +26,7 @@ pub fn top_up(edit state: State, edit tx: Tx, household: Str, file_id: Str) {
   server = server_source(routes, file)
   var sources = [server] + neighbor_sources(state, routes, household, file_id, tx.now)
   wanted = planner.rarest_first(planner.count_copies(sources, file.piece_count()), covered)
-  var count = outstanding.size, is_ranked = false
+  var count = outstanding.size, is_ranked = false, is_waiting = false
   for piece in wanted {
     if count >= plan_size { break }
     if not is_ranked {
@@ -33,7 +36,10 @@ pub fn top_up(edit state: State, edit tx: Tx, household: Str, file_id: Str) {
     }
 
     bytes = file.size_of(piece)
-    edit source = sources[planner.choose(sources, piece, bytes) else continue]
+    choice = planner.choose(sources, piece, bytes)
+    if choice is :wait { is_waiting = true }
+    :ask(at) = choice else continue
+    edit source = sources[at]
     state.assign(tx.new_id(), Assignment {
       household,
       file: file_id,
@@ -49,6 +55,9 @@ pub fn top_up(edit state: State, edit tx: Tx, household: Str, file_id: Str) {
     count += 1
     is_ranked = false
   }
+
+  if count > 0 { return :fetch }
+  if wanted.is_empty() { :complete } else if is_waiting { :wait } else { :blocked }
 }
 
 fn server_source(routes: Routes, file: File) -> Source {

@@ -5,7 +5,7 @@ import server/attachments
 import server/http { Request, Response, SignedIn }
 import server/rules
 import server/verbs { Verbs }
-import ./planning
+import ./planning { Status }
 import ./state { Assignment, database, Reason, State }
 
 pub fn add_routes(edit router: http.Router<Text>) {
@@ -24,7 +24,7 @@ pub data Step {
   expires_at: Moment,
 }
 
-pub data Plan { missing: Int, assignments: List<Step> }
+pub data Plan { status: Status, missing: Int, assignments: List<Step> }
 pub Step is Json { writes_null = true }
 pub Plan is Json
 
@@ -44,9 +44,10 @@ fn step(state: State, id: Str, assignment: Assignment) -> Step {
 fn plan(caller: SignedIn<Text>, request: Request, id: Str) -> Response {
   database.write(request, rules.caller(caller).ignore_idempotency_key(), (state, tx) => {
     household = tx.user_id
-    planning.top_up(edit state, edit tx, household, id)
+    status = planning.top_up(edit state, edit tx, household, id)
     file = error.found(state.files.get(id))
     http.json_of(200, Plan {
+      status,
       missing: file.piece_count() - state.held_by(household, id).count(),
       assignments: state.assignments_of(household, id).map(((key, row)) => step(state, key, row)),
     })

@@ -19,7 +19,7 @@ test "a plan stays within the allowance, is the same when asked again, and outla
     _ = report(ann, file, [0])
     expect planned(ann, file) == "1:server 2:server"
     _ = report(ann, file, [1, 2])
-    expect ask(ann, file) == Plan { missing: 0, assignments: [] }
+    expect ask(ann, file) == Plan { status: :complete, missing: 0, assignments: [] }
   })
 }
 
@@ -138,5 +138,16 @@ test "the server only sends a piece while it's assigned to" with scenarios {
     expect ann.get("/files/{file}/pieces/1").status() == 409
     move_clock(1h)
     expect bo.get("/files/{file}/pieces/1").status() == 409
+  })
+}
+
+test "an empty plan says whether waiting will help" with scenarios {
+  with_server(() => {
+    Village { olga, ann, bo, file } = small_village()
+    expect ask(ann, file).status == :fetch and ask(bo, file).status == :wait
+    _ = put_link(olga, "server/hill", 64, 0)
+    expect ask(bo, file) == Plan { status: :blocked, missing: 3, assignments: [] }
+    _ = (share(ann), report(ann, file, [1]))
+    expect planned(bo, file) == "1:ann"
   })
 }
