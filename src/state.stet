@@ -38,6 +38,8 @@ pub State is store.Tables
 
 pub const database = saved_state.Database<State>.new()
 
+pub fn State.new() -> State { State {} }
+
 // Only a household that an operator has placed may take part.
 pub fn State.home_of(self, member: Str) -> Node {
   @homes.get(member)

@@ -1,0 +1,168 @@
+// Whole downloads, and generated histories that are checked against a plain model.
+import random
+
+type World { state: State, now: Moment = Moment.epoch() }
+
+fn World.new(file_bytes: Size) -> World {
+  var state = State()
+  state.files.insert("f", File { name: "f", bytes: file_bytes, piece_bytes: 1024, sha256: "" })
+  World { state }
+}
+
+fn World.plan(edit self, household: Str) -> Status {
+  @now += 1ms
+  var tx = saved_state.fake_tx(household, @now)
+  top_up(edit @state, edit tx, household, "f")
+}
+
+// Fetches the household's oldest assignment, if it has one.
+fn World.fetch_one(edit self, household: Str) {
+  (_, assignment) = @state.assignments_of(household, "f").first() else return
+  var pieces = @state.held_by(household, "f")
+  pieces.add(assignment.piece)
+  @state.set_holdings(household, "f", pieces, @now)
+}
+
+test "when thirty households fetch a file, the slow link carries it once" (seed: u64) {
+  var world = World(20 * 1024), rng = random.new(seed)
+  slow = mesh.link_between("server", "hill")
+  world.state.set_link(slow, 64, 6 * 1024)
+  var waiting = List.filled_by(30, i => "house-{i}")
+  for i, name in waiting {
+    world.state.set_link(mesh.link_between("hill", "mast-{i % 3}"), 2000, 16 * 1024)
+    world.state.set_home(name, "mast-{i % 3}")
+    world.state.start_sharing(name, "http://{name}")
+  }
+
+  while not waiting.is_empty() {
+    at = rng.below(waiting.size)
+    world.fetch_one(waiting[at])
+    if world.plan(waiting[at]) is :complete { _ = waiting.remove(at) }
+  }
+
+  traffic = world.state.traffic_on(slow)
+  expect traffic.carried_bytes == 20 * 1024 and traffic.spared_bytes == 29 * 20 * 1024
+}
+
+// ## The model
+// The mesh is a line, from the server at 0 to node 3, and link n joins nodes n and n + 1. The file
+// has pieces of 1,024, 1,024 and 100 bytes.
+
+type Who = ann | bo | cy
+type Place = Int where 0 <= it <= 3
+type Hop = Int where 0 <= it <= 2
+type Few = Int where 0 <= it <= 3
+
+type Action =
+  | plan(Who)
+  | fetch(Who)
+  | fail_first(Who, state.Reason)
+  | hold(Who, [Bool; 3])
+  | share(Who, Bool)
+  | move(Who, Place)
+  | allow(Hop, Few)
+  | pass_minutes(Few)
+
+data House { place: Int, shares: Bool = true, holds: [Bool; 3] = [false; 3] }
+data Model { houses: List<House>, allowances: List<Int> }
+
+fn node_at(place: Int) -> Text {
+  if place == 0 { "server" } else { "n{place}" }
+}
+
+fn link_at(hop: Int) -> LinkId { mesh.link_between(node_at(hop), node_at(hop + 1)) }
+const speeds = [64, 2000, 500]
+
+fn Model.house(self, name: Str) -> House {
+  @houses[Int(Who.from_name(name) else panic("there are three households"))]
+}
+
+fn Model.crosses(self, assignment: Assignment, hop: Int) -> Bool {
+  (to, from) =
+    (@house(assignment.household).place, assignment.neighbor.map(name => @house(name).place) else 0)
+  min(to, from) <= hop < max(to, from)
+}
+
+fn Model.check(self, state: State) {
+  all = state.assignments.all().values()
+  for assignment in all {
+    expect assignment.bytes == if assignment.piece == 2 { 100 } else { 1024 }
+    expect not @house(assignment.household).holds[assignment.piece]
+    expect all.count(
+      other => (other.household, other.piece) == (assignment.household, assignment.piece)
+    ) == 1
+    if assignment.neighbor is some(name) {
+      expect @house(name).shares and @house(name).holds[assignment.piece]
+    }
+  }
+
+  for hop in 0..3 {
+    load = all.filter(assignment => @crosses(assignment, hop)).sum(assignment => assignment.bytes)
+    expect load <= @allowances[hop] and load == state.link(link_at(hop)).outstanding_bytes
+  }
+}
+
+fn take_action(edit world: World, edit model: Model, action: Action) {
+  match action {
+    :plan(who) => {
+      _ = world.plan(who.name)
+      expect world.state.assignments.all().values().all(row => row.expires_at > world.now)
+    }
+    :fetch(who) => if world.state.assignments_of(who.name, "f").first() is some((_, row)) {
+      model.houses[Int(who)].holds[row.piece] = true
+      world.fetch_one(who.name)
+    }
+    :fail_first(who, reason) => if world.state.assignments_of(who.name, "f").first()
+        is some((id, _)) {
+      world.state.report_failure(id, reason, world.now)
+    }
+    :hold(who, holds) => {
+      model.houses[Int(who)].holds = holds
+      var pieces = BitSet()
+      for piece in 0..3 {
+        if holds[piece] { pieces.add(piece) }
+      }
+
+      world.state.set_holdings(who.name, "f", pieces, world.now)
+    }
+    :share(who, shares) => {
+      model.houses[Int(who)].shares = shares
+      if shares {
+        world.state.start_sharing(who.name, "http://a")
+      } else {
+        world.state.stop_sharing(who.name)
+      }
+    }
+    :move(who, place) => {
+      model.houses[Int(who)].place = place
+      world.state.set_home(who.name, node_at(place))
+    }
+    :allow(hop, pieces) => {
+      model.allowances[hop] = pieces * 1024
+      world.state.set_link(link_at(hop), speeds[hop], pieces * 1024)
+    }
+    :pass_minutes(n) => world.now += 2m * n
+  }
+}
+
+test "the rules hold after any history, and everyone can still finish" (history: List<Action>) {
+  var world = World(2148)
+  var model = Model { houses: List.filled(3, House { place: 0 }), allowances: [0, 0, 0] }
+  open_links: List<Action> = [:allow(0, 2), :allow(1, 2), :allow(2, 2)]
+  settle: List<Action> =
+    Who.all.flat_map(who => [Action.move(who, Int(who) + 1), :share(who, true)])
+  for action in open_links + settle { take_action(edit world, edit model, action) }
+  for action in history + open_links {
+    take_action(edit world, edit model, action)
+    model.check(world.state)
+  }
+
+  // The others fall silent, so all that they were assigned has to come free by expiring.
+  who = each(Who.all)
+  world.now += 1h
+  for _ in 0..3 {
+    for action in [Action.plan(who), :fetch(who)] { take_action(edit world, edit model, action) }
+  }
+
+  expect world.plan(who.name) is :complete
+}
