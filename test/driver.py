@@ -1,0 +1,63 @@
+"""Starts the built server for a script, and calls it. PROGRAM is its path, and PORT a free port."""
+import contextlib
+import http.client
+import json
+import os
+import subprocess
+import tempfile
+import time
+
+PORT = int(os.environ["PORT"])
+
+
+def fetch(port, method, path, body=None, headers={}):
+    with contextlib.closing(http.client.HTTPConnection("127.0.0.1", port, timeout=300)) as connection:
+        connection.request(method, path, body, headers)
+        response = connection.getresponse()
+        return response.status, response.read()
+
+
+class Member:
+    def __init__(self, name, door="/join"):
+        self.name, self.headers = name, {}
+        token = self.call("POST", door, {"name": name, "password": f"{name} password"})["token"]
+        self.headers = {"authorization": f"Bearer {token}"}
+
+    def send(self, method, path, body=None, headers={}):
+        status, reply = fetch(PORT, method, path, body, self.headers | headers)
+        assert status < 300, (method, path, status, reply)
+        return reply
+
+    def call(self, method, path, body=None):
+        text = None if body is None else json.dumps(body)
+        return json.loads(self.send(method, path, text, {"content-type": "application/json"}) or "null")
+
+
+@contextlib.contextmanager
+def server():
+    """Yields the operator of a new server, which has to stop cleanly afterward."""
+    with tempfile.TemporaryDirectory() as folder:
+        settings = {"DATA": f"{folder}/data", "OPERATOR_NAME": "olga", "OPERATOR_PASSWORD": "olga password"}
+        with open(f"{folder}/log", "w+") as log:
+            process = subprocess.Popen(
+                [os.environ["PROGRAM"]], env=os.environ | settings, stdout=subprocess.PIPE, stderr=log
+            )
+            try:
+                assert process.stdout.readline(), "the server didn't start"
+                yield Member("olga", "/login")
+                process.terminate()
+                assert process.wait(60) == 0
+            except BaseException:
+                log.seek(0)
+                print("".join(log.readlines()[-20:]))
+                raise
+            finally:
+                process.kill()
+                process.wait()
+
+
+@contextlib.contextmanager
+def timed(what):
+    start = time.monotonic()
+    yield
+    print(f"{what}: {time.monotonic() - start:.3f} s", flush=True)
