@@ -28,9 +28,20 @@ fn Source.offers_now(self, piece: Int, bytes: Int) -> Bool {
   bytes <= @room_bytes and @held.has(piece)
 }
 
+pub spec fn is_ranked(sources: [Source]) -> Bool {
+  every i in 0..sources.size {
+    every j in i..sources.size { cost_of(sources[i]) <= cost_of(sources[j]) }
+  }
+}
+
+spec fn cost_of(source: Source) -> Int { (source.route.cost + 1) * (source.complaints + 1) }
+
 // Puts the cheapest first. Among equals, neighbors come before the server, and idle ones before
 // busy ones.
 pub fn rank(edit sources: List<Source>) {
+  claim is_permutation(sources, old sources)
+  claim is_ranked(sources)
+
   sources.sort_by(source => (source.cost(), source.neighbor is none, source.serving))
 }
 
@@ -43,6 +54,33 @@ pub type Choice = ask(Size) | wait | blocked
 // If the cheapest source is busy, or is still fetching the piece itself, the next one will do, but
 // not across a slower link. That's what keeps a piece from crossing the weakest link twice.
 pub fn choose(sources: [Source], piece: Int, bytes: Int) -> Choice {
+  proved require is_ranked(sources)
+  claim if result is :ask(at) {
+    at < sources.size and sources[at].held.has(piece) and bytes <= sources[at].room_bytes
+  }
+
+  // A cheaper holder with room is only passed over for one whose slowest link is faster.
+  claim if result is :ask(at) {
+    every other in sources {
+      if other.held.has(piece)
+          and bytes <= other.room_bytes
+          and cost_of(other) < cost_of(sources[at]) {
+        other.route.slowest_kbps < sources[at].route.slowest_kbps
+      }
+    }
+  }
+
+  // The first source that has the piece or is getting it is asked, if it's ready.
+  claim every at in 0..sources.size {
+    if sources[at].held.has(piece)
+        and bytes <= sources[at].room_bytes <= sources[at].route.least_allowance
+        and every other in sources[..at] {
+          not other.held.has(piece) and not other.coming.has(piece)
+        } {
+      result == :ask(at)
+    }
+  }
+
   best = sources.first_where(source => source.will_offer(piece, bytes)) else return :blocked
   found = sources.find_where(source => {
     source.offers_now(piece, bytes) and source.route.slowest_kbps >= best.route.slowest_kbps
@@ -65,6 +103,10 @@ pub fn count_copies(sources: [Source], piece_count: Size) -> List<Int> {
 
 // Returns the pieces that aren't `covered`, from the rarest to the commonest.
 pub fn rarest_first(copies: [Int], covered: BitSet) -> List<Size> {
+  claim every piece in result { piece < copies.size and not covered.has(piece) }
+  claim every piece in 0..copies.size { covered.has(piece) or result.has(piece) }
+  claim every i in 1..result.size { copies[result[i - 1]] <= copies[result[i]] }
+
   var wanted = List<Size>()
   for piece in 0..copies.size {
     if not covered.has(piece) { wanted.push(piece) }
