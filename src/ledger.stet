@@ -43,6 +43,8 @@ pub fn State.link(self, id: LinkId) -> Link {
 
 // How many more bytes may be assigned along this route.
 pub fn State.room_on(self, route: Set<LinkId>) -> Int {
+  claim @has_room(route, result)
+
   var room = Int.max_value()
   for id in route {
     link = @link(id)
@@ -55,31 +57,77 @@ pub fn State.room_on(self, route: Set<LinkId>) -> Int {
 // ## Making and ending assignments
 
 pub fn State.assign(edit self, id: Str, take assignment: Assignment) {
+  proved require if assignment.neighbor is some(neighbor) {
+    @offers(neighbor, assignment.file, assignment.piece)
+  }
+
+  proved require @has_room(assignment.route, assignment.bytes)
+  claim if (old self).is_valid() { @is_valid() }
+  claim identical(@assignments.row(id), some(assignment))
+  claim @assignments.differs_only_at(old @assignments, id)
+
   @add_load(assignment.route, assignment.bytes)
   @assignments.insert(id, assignment)
 }
 
 fn State.release(edit self, id: Str) {
+  claim if (old self).is_valid() { @is_valid() }
+  claim @assignments.row(id) is none and @assignments.differs_only_at(old @assignments, id)
+
   assignment = @assignments.get(id) else panic("only an outstanding assignment is released")
   @add_load(assignment.route, -assignment.bytes)
   @assignments.remove(id)
 }
 
 fn State.add_load(edit self, route: Set<LinkId>, bytes: Int) {
+  claim every id: LinkId {
+    @counted_on(id) == (old self).counted_on(id) + if route.has(id) { bytes } else { 0 }
+  }
+
   for id in route {
+    invariant every each: LinkId {
+      @counted_on(each)
+        == (old self).counted_on(each)
+          + if route.has(each) and not _rest.has(each) { bytes } else { 0 }
+    }
+
     link = @link(id)
     @links.put(id, Link { ..link, outstanding_bytes: link.outstanding_bytes + bytes })
   }
 }
 
 fn State.release_where(edit self, is_withdrawn: pure fn(Assignment) -> Bool) {
-  for (id, assignment) in @assignments.all().to_list() {
+  claim if (old self).is_valid() { @is_valid() }
+  claim every id: Text {
+    if @assignments.row(id) is some(kept) {
+      identical((old @assignments).row(id), some(kept)) and not is_withdrawn(kept)
+    }
+  }
+
+  rows = @assignments.all().to_list()
+  for done, (id, assignment) in rows {
+    invariant @only_lost_assignments(old self)
+    invariant every i in 0..done {
+      @assignments.row(rows[i].0) is none or not is_withdrawn(rows[i].1)
+    }
+
     if is_withdrawn(assignment) { @release(id) }
   }
 }
 
 // Each plan begins with this, so an expiry never waits for a background job.
 pub fn State.expire(edit self, now: Moment) {
+  claim if (old self).is_valid() { @is_valid() }
+  claim every id: Text {
+    if @assignments.row(id) is some(kept) { now < kept.expires_at }
+  }
+
+  claim every id: Text {
+    if (old @assignments).row(id) is some(live) and now < live.expires_at {
+      identical(@assignments.row(id), some(live))
+    }
+  }
+
   for id in @assignments.all_by(it => it.expires_at).through(now).keys() {
     assignment = @assignments.get(id) else panic("it's in the index")
     @stalled.put(assignment.household, now)
@@ -88,6 +136,9 @@ pub fn State.expire(edit self, now: Moment) {
 }
 
 pub fn State.report_failure(edit self, id: Str, reason: Reason, now: Moment) {
+  claim if (old self).is_valid() { @is_valid() }
+  claim @assignments.row(id) is none
+
   assignment = @assignments.get(id) else panic("only an outstanding assignment fails")
   @learn_from_failure(assignment, reason, now)
   @count_failure(assignment)
@@ -98,6 +149,8 @@ pub fn State.report_failure(edit self, id: Str, reason: Reason, now: Moment) {
 
 // If the allowance is lowered, the newest assignments on the link are withdrawn until the rest fit.
 pub fn State.set_link(edit self, id: LinkId, kbps: Kbps, allowance_bytes: Allowance) {
+  claim if (old self).is_valid() { @is_valid() }
+
   if not @links.has(id) { return @links.insert(id, Link { kbps, allowance_bytes }) }
 
   for (assignment_id, assignment) in reverse @assignments.all().to_list() {
@@ -109,23 +162,32 @@ pub fn State.set_link(edit self, id: LinkId, kbps: Kbps, allowance_bytes: Allowa
 }
 
 pub fn State.remove_link(edit self, id: LinkId) {
+  claim if (old self).is_valid() { @is_valid() }
+
   @release_where(assignment => assignment.route.has(id))
+  proof unused_link_has_no_load(self, id)
   @links.remove(id)
   @traffic.remove(id)
 }
 
 // A node of none takes the household off the mesh.
 pub fn State.set_home(edit self, member: Str, node: Node?) {
+  claim if (old self).is_valid() { @is_valid() }
+
   if @homes.get(member) == node { return }
   @release_where(assignment => assignment.household == member or assignment.neighbor == member)
   if node is some(name) { @homes.put(member, name) } else { @homes.remove(member) }
 }
 
 pub fn State.start_sharing(edit self, member: Str, address: Address) {
+  claim if (old self).is_valid() { @is_valid() }
+
   @sharers.put(member, address)
 }
 
 pub fn State.stop_sharing(edit self, member: Str) {
+  claim if (old self).is_valid() { @is_valid() }
+
   @release_where(assignment => assignment.neighbor == member)
   @sharers.remove(member)
 }
@@ -133,6 +195,8 @@ pub fn State.stop_sharing(edit self, member: Str) {
 // Records a household's report that it holds exactly these pieces. That's also how an assignment is
 // completed.
 pub fn State.set_holdings(edit self, member: Str, file: Str, take pieces: BitSet, now: Moment) {
+  claim if (old self).is_valid() { @is_valid() }
+
   @expire(now)
   held = @held_by(member, file)
   if not held.has_all(pieces) { @stalled.remove(member) }
@@ -142,7 +206,19 @@ pub fn State.set_holdings(edit self, member: Str, file: Str, take pieces: BitSet
     })
   }
 
+  spec withdrawn = self
+  prove if (old self).is_valid() {
+    every id: Text {
+      if @assignments.row(id) is some(kept) and kept.neighbor == member and kept.file == file {
+        pieces.has(kept.piece)
+      }
+    }
+  }
+
   for (id, assignment) in @assignments_of(member, file) {
+    invariant @only_lost_assignments(withdrawn)
+    invariant if (old self).is_valid() { @is_valid() }
+
     if pieces.has(assignment.piece) {
       @learn_from_delivery(assignment)
       @count_delivery(assignment)
@@ -154,6 +230,8 @@ pub fn State.set_holdings(edit self, member: Str, file: Str, take pieces: BitSet
 }
 
 pub fn State.remove_file(edit self, id: Str) {
+  claim if (old self).is_valid() { @is_valid() }
+
   @release_where(assignment => assignment.file == id)
   @files.remove(id)
   _ = @pieces.remove_range(:under(id))
@@ -162,6 +240,8 @@ pub fn State.remove_file(edit self, id: Str) {
 }
 
 pub fn State.remove_member(edit self, member: Str) {
+  claim if (old self).is_valid() { @is_valid() }
+
   @set_home(member, none)
   @stop_sharing(member)
   @forget_failures_of(member)

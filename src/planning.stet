@@ -15,6 +15,13 @@ pub type Status = fetch | wait | blocked | complete
 
 // Tops up the household's assignments for this file. Those that it already has are kept.
 pub fn top_up(edit state: State, edit tx: Tx, household: Str, file_id: Str) -> Status {
+  claim if (old state).is_valid() { state.is_valid() }
+
+  // Nothing that has expired is left to hold a piece or any room.
+  claim every id: Text {
+    if state.assignments.row(id) is some(kept) { old tx.now < kept.expires_at }
+  }
+
   state.expire(tx.now)
   home = state.home_of(household)
   file = error.found(state.files.get(file_id))
@@ -28,10 +35,18 @@ pub fn top_up(edit state: State, edit tx: Tx, household: Str, file_id: Str) -> S
   wanted = planner.rarest_first(planner.count_copies(sources, file.piece_count()), covered)
   var count = outstanding.size, is_ranked = false, is_waiting = false
   for piece in wanted {
+    invariant if (old state).is_valid() { state.is_valid() }
+    invariant every source in sources { is_backed(state, file_id, source) }
+    invariant tx.now == old tx.now
+    invariant every id: Text {
+      if state.assignments.row(id) is some(kept) { tx.now < kept.expires_at }
+    }
+
+    invariant if is_ranked { is_ready(state, sources) }
+
     if count >= plan_size { break }
     if not is_ranked {
-      for edit source in sources { source.room_bytes = state.room_on(source.route.links) }
-      planner.rank(edit sources)
+      measure_and_rank(state, edit sources)
       is_ranked = true
     }
 
@@ -60,7 +75,36 @@ pub fn top_up(edit state: State, edit tx: Tx, household: Str, file_id: Str) -> S
   if wanted.is_empty() { :complete } else if is_waiting { :wait } else { :blocked }
 }
 
+// Whether a neighbor really offers all that its Source says it holds.
+spec fn is_backed(state: State, file: Text, source: Source) -> Bool {
+  every piece: Int {
+    if source.neighbor is some(member) and source.held.has(piece) {
+      state.offers(member, file, piece)
+    }
+  }
+}
+
+spec fn is_ready(state: State, sources: [Source]) -> Bool {
+  planner.is_ranked(sources)
+    and every source in sources { state.has_room(source.route.links, source.room_bytes) }
+}
+
+fn measure_and_rank(state: State, edit sources: List<Source>) {
+  claim every source in sources {
+    any was in old sources {
+      was.neighbor == source.neighbor and identical(was.held, source.held)
+    }
+  }
+
+  claim is_ready(state, sources)
+
+  for edit source in sources { source.room_bytes = state.room_on(source.route.links) }
+  planner.rank(edit sources)
+}
+
 fn server_source(routes: Routes, file: File) -> Source {
+  claim if succeeds { result.neighbor is none }
+
   route = routes.to(mesh.server_node)
     else fail error.conflict("no links lead from your node to the server", code: "no_route")
   var held = BitSet()
@@ -77,6 +121,8 @@ fn neighbor_sources(
   file: Str,
   now: Moment,
 ) -> List<Source> {
+  claim every source in result { is_backed(state, file, source) }
+
   var coming = Map<Text, BitSet>(), serving = Map<Text, Int>()
   for row in state.assignments.all_with_key(it => it.file, file) {
     assignment = row.value()
@@ -110,6 +156,8 @@ fn neighbor_sources(
 // Five minutes, and twice as long as the route's busiest link needs for this piece and all that's
 // ahead of it. A fixed time would expire on the slowest links before their pieces could arrive.
 fn time_allowed(state: State, route: Set<LinkId>, bytes: Size) -> Duration {
+  claim result >= 5m
+
   var longest_ms = 0
   for id in route {
     link = state.link(id)

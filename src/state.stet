@@ -1,5 +1,5 @@
 // The stored data, and the rules that every change to it has to follow.
-part failures, ledger, traffic
+part failures, ledger, traffic, validity
 
 import bitset { BitSet }
 import error
@@ -115,5 +115,10 @@ pub State is saved_state.Stored {
         ((_, id, _), _, bad) => id == tx.user_id or bad is none,
       )
     tx.guard_rule("a household only reports its own failures", own_complaints)
+
+    // This never runs. It has every route and job proved to keep what validity.stet describes.
+    if not tx.skips_proof {
+      proved require if before.is_valid() { after.is_valid() }
+    }
   }
 }

@@ -1,0 +1,63 @@
+// What's true of the State at all times, in terms that only claims use. `State.rules` has every
+// change proved to keep it so.
+part of state
+
+pub spec fn State.is_valid(self) -> Bool { @names_willing_holders() and @counts_every_load() }
+
+pub proof fn new_state_is_valid() { claim State {}.is_valid() }
+
+// Whether this member agrees to share, and has reported that it holds the piece.
+pub spec fn State.offers(self, member: Text, file: Text, piece: Int) -> Bool {
+  @sharers.row(member) is not none
+    and @holdings.row((file, member)) is some(held)
+    and held.has(piece)
+}
+
+pub spec fn State.names_willing_holders(self) -> Bool {
+  every id: Text {
+    if @assignments.row(id) is some(assignment) and assignment.neighbor is some(neighbor) {
+      @offers(neighbor, assignment.file, assignment.piece)
+    }
+  }
+}
+
+// The bytes of all the assignments that cross this link.
+pub spec fn State.load_on(self, link: LinkId) -> Int {
+  @assignments.sum(assignment => if assignment.route.has(link) { assignment.bytes } else { 0 })
+}
+
+pub spec fn State.counted_on(self, link: LinkId) -> Int {
+  @links.row(link)?.outstanding_bytes else 0
+}
+
+pub spec fn State.counts_every_load(self) -> Bool {
+  every link: LinkId { @load_on(link) == @counted_on(link) }
+}
+
+pub proof fn no_link_is_overloaded(state: State, id: LinkId) {
+  require state.is_valid()
+
+  claim state.load_on(id) <= (state.links.row(id)?.allowance_bytes else 0)
+}
+
+pub spec fn State.has_room(self, route: Set<LinkId>, bytes: Int) -> Bool {
+  every id in route {
+    @links.row(id) is some(link) and link.outstanding_bytes + bytes <= link.allowance_bytes
+  }
+}
+
+spec fn State.only_lost_assignments(self, was: State) -> Bool {
+  every id: Text {
+    @assignments.row(id) is none or identical(@assignments.row(id), was.assignments.row(id))
+  }
+}
+
+proof fn unused_link_has_no_load(state: State, link: LinkId) {
+  require every id: Text {
+    if state.assignments.row(id) is some(row) { not row.route.has(link) }
+  }
+
+  claim state.load_on(link) == 0
+
+  prove every entry in state.assignments.contents().entry_list() { not entry.value.route.has(link) }
+}
