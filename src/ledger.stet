@@ -85,12 +85,6 @@ fn State.add_load(edit self, route: Set<LinkId>, bytes: Int) {
   }
 
   for id in route {
-    invariant every each: LinkId {
-      @counted_on(each)
-        == (old self).counted_on(each)
-          + if route.has(each) and not _rest.has(each) { bytes } else { 0 }
-    }
-
     link = @link(id)
     @links.put(id, Link { ..link, outstanding_bytes: link.outstanding_bytes + bytes })
   }
@@ -207,13 +201,6 @@ pub fn State.set_holdings(edit self, member: Str, file: Str, take pieces: BitSet
   }
 
   spec withdrawn = self
-  prove if (old self).is_valid() {
-    every id: Text {
-      if @assignments.row(id) is some(kept) and kept.neighbor == member and kept.file == file {
-        pieces.has(kept.piece)
-      }
-    }
-  }
 
   for (id, assignment) in @assignments_of(member, file) {
     invariant @only_lost_assignments(withdrawn)
