@@ -18,3 +18,36 @@
 5. Only I can say what I hold and whether I share. Only an operator describes the mesh, and only a
    librarian or an operator adds or removes a file.
 6. A piece from the server is exactly the bytes that the librarian uploaded.
+
+## Other rules
+**Choosing a source**
+- A route costs the time that its links take to carry a piece. The server is a source like any other,
+  so it's asked where it's cheaper than every neighbor. A tie goes to the least busy neighbor.
+- If the cheapest source's route is full, or it's a neighbor who is still fetching the piece, the next
+  cheapest is asked, unless its slowest link is slower. Then the piece waits.
+- A piece's rarity counts the copies that the household's reachable, sharing neighbors hold or are
+  fetching. A tie goes to the lower number.
+- Room on a link goes to whoever asks first. There's no queue.
+- A household with no chain of links to the server gets no plan, but 409 `no_route`.
+
+**Expiry and failures**
+- An assignment lasts five minutes, and twice the time that its busiest link needs for all that was
+  then assigned on it. A piece that's reported later is held, but isn't counted as traffic.
+- After `unreachable`, that household avoids the neighbor for 5 minutes, doubling with each outage up
+  to 160, until the neighbor delivers. For the others, its cost is multiplied by one more than the
+  number of households avoiding it.
+- After `bad_piece`, that household never asks that neighbor for that piece again.
+- The server is never avoided, and an expiry isn't held against a neighbor.
+- Nobody waits for a household whose assignment expired or failed, until it reports a new piece.
+
+**Changes under way**
+- An assignment is withdrawn if its neighbor stops sharing or drops the piece, either household moves
+  or leaves, or its file or one of its links is removed. Reporting its failure then gets 404.
+- Lowering an allowance withdraws the newest assignments on the link until the rest fit.
+- Adding a link or changing a speed only affects later assignments. Removing one erases its figures.
+
+**Files**
+- A file can't be empty or be changed, and no two have one name. An upload ignores idempotency keys,
+  so a repeat of one that was saved gets 409 `name_taken`.
+- An upload can't be resumed. It's dropped after a day, or an hour without a new batch of pieces (64
+  of them, or 4 MiB if that's less).

@@ -1,3 +1,106 @@
 # Sharing downloads across a mesh
 
-An HTTP file server for a village network. SPEC.md says what it's for.
+An HTTP file server for a village network. It sends each household to its neighbors for the pieces
+of a file, so that the slowest radio links are spared. In its test, thirty households behind one
+slow link fetch a 10 MB file at once, and that link carries 10 MB in place of 300.
+
+## Running it
+
+    stet build
+    OPERATOR_NAME=olga OPERATOR_PASSWORD='a long password' tmp/main
+
+It listens on `HOST` (127.0.0.1) and `PORT` (8080), and keeps its data in `DATA` (data/). The other
+two settings make the first operator. It speaks plain HTTP, so put a TLS proxy in front of it if the
+radios can be overheard. In another shell:
+
+```sh
+url=http://127.0.0.1:8080
+field() { python3 -c 'import json, sys; print(json.load(sys.stdin)[sys.argv[1]])' "$1"; }
+token() { curl -s $url/$1 --json "{\"name\":\"$2\",\"password\":\"a long password\"}" | field token; }
+call() { curl -s -w '\n' -H "Authorization: Bearer $1" -X "$2" "$url$3" "${@:4}"; }
+olga=$(token login olga) ann=$(token join ann) bo=$(token join bo)
+
+# The operator describes the mesh, in which this service is the node "server", and uploads a file.
+call $olga PUT /links/server/hill --json '{"kbps": 256, "allowance_bytes": 3000000}'
+call $olga PUT /links/hill/farm --json '{"kbps": 20000, "allowance_bytes": 8000000}'
+call $olga PUT /members/ann/node --json '{"node": "hill"}'
+call $olga PUT /members/bo/node --json '{"node": "farm"}'
+file=$(call $olga POST '/files?name=spec.md' --data-binary @SPEC.md | field id)
+
+# Ann agrees to share, and gets the file's one piece from the server.
+call $ann PUT /me/sharing --json '{"address": "http://10.0.0.7:8000"}'
+call $ann POST /files/$file/plan
+call $ann GET /files/$file/pieces/0
+call $ann POST /files/$file/holdings --json '{"pieces": [0]}'
+
+# Bo is sent to Ann, and the slow link is spared.
+call $bo POST /files/$file/plan
+call $bo POST /files/$file/holdings --json '{"pieces": [0]}'
+call $bo GET /links
+```
+
+## What a household does
+
+1. Ask for a plan. It has up to eight assignments, each with a `piece`, its `sha256`, a `neighbor`, a
+   `path` and an `expires_at`.
+2. Fetch `path` from the `neighbor`'s address, **without your token**. If `neighbor` is null, fetch it
+   from this server, with your token.
+3. If the hash matches, add the piece to your holdings, which completes the assignment. Otherwise
+   report the failure: `unreachable`, or `bad_piece` if the piece was missing or damaged.
+4. Ask again, until the `status` is `complete`. At `wait`, pause a few seconds first. At `blocked`, a
+   link's whole allowance is smaller than a piece, and the operator has to raise it.
+
+A household that shares serves the same paths at its own address. That program isn't part of this
+one, but test/thirty_households.py has a small one.
+
+## Routes
+
+| Who | Route | |
+|-|-|-|
+| Anyone | `POST /join`, `POST /login` | `{name, password}` gives a bearer `token` |
+| Any member | `GET /me`, `POST /logout`, `DELETE /me` | Leaving takes `{password}` |
+| | `PUT`, `DELETE /me/sharing` | `{address}` |
+| | `GET /files`, `GET /files/:id` | Pass a page's `next` as `?from=` |
+| | `GET /links` | Slowest first, with the traffic of each |
+| A placed household | `GET`, `PUT`, `POST /files/:id/holdings` | `{pieces}`. PUT replaces, and POST adds |
+| | `POST /files/:id/plan` | Keeps what's outstanding, and adds the rarest pieces next |
+| | `GET /files/:id/pieces/:piece` | Only while the plan names the server for it |
+| | `POST /assignments/:id/failure` | `{reason}` |
+| Librarian | `POST /files?name=&piece_bytes=` | The body is the file |
+| | `DELETE /files/:id` | |
+| Operator | `PUT`, `DELETE /links/:a/:b` | `{kbps, allowance_bytes}` |
+| | `GET /members` | In pages, like the files |
+| | `PUT`, `DELETE /members/:name/node` | `{node}` lets a household in |
+| | `PUT /members/:name/role` | `{role}`: `household`, `librarian` or `operator` |
+
+An operator may do all that a librarian may. A piece is 256 KiB unless `piece_bytes` says otherwise,
+from 1 KiB to 1 MiB. A file has at most 16,384 pieces, so the largest is 16 GiB.
+
+A link's allowance is the most that may be assigned across it at one time. Make it more than eight
+pieces, so that one household's plan can't fill it, but no more than it carries in a few minutes.
+Its `spared_bytes` would have crossed it had they come from the server, and didn't. Its
+`added_bytes` are the part of its `carried_bytes` that only crossed it because a neighbor sent them.
+
+## What's proved, and what isn't
+
+**Proved,** taking the store library's word for how its tables behave:
+- After any request, an outstanding assignment only names a neighbor who agrees to share and whose
+  holdings include that piece. Saving a report as it was sent, and writing the plan's reply, are
+  only tested.
+- After any request, the bytes of the assignments whose routes cross a link add up to no more than
+  its allowance. Finding an assignment's route and its size is only tested.
+- Making a plan first ends every expired assignment, a reported failure ends its assignment, and
+  either frees its room. That the piece is then planned again, until the download finishes, is only
+  tested.
+- The planner sorts the wanted pieces from rarest to commonest, with none left out. It only passes
+  over a cheaper holder with room for one whose slowest link is faster. Counting the copies, costing
+  the routes and building a plan from those answers are only tested.
+
+**Checked on every change:** only a household sets its own consent and holdings, or reports its own
+failures. Only an operator changes the mesh, only a librarian or an operator changes the catalog,
+and a listed file's pieces never change.
+
+**Only tested:** everything else, including that the pieces make up the uploaded file, what's learned
+from failures, the traffic figures, who may read what, and surviving crashes. Nothing can check that
+a household's reports are true. With 500 households sharing a file of 16,384 pieces, a plan took
+about 40 ms. slow/largest_file.py uploads the largest file.

@@ -16,9 +16,8 @@ pub type State {
   pub readonly homes: store.Table<Text, Node> = store.Table(),  // by member
   pub files: store.Table<Text, File, store.InMemory, FileIndexes> = store.Table(),
   pub uploads: store.Table<Text, Upload, store.InMemory, UploadIndexes> = store.Table(),
-  pub pieces: store.Table<(Text, Int), attachments.File> = store.Table(),  // by file and number
-  // the members who have agreed to share
-  pub readonly sharers: store.Table<Text, Address> = store.Table(),
+  pub pieces: store.Table<(Text, Int), attachments.File> = store.Table(),    // by file and number
+  pub readonly sharers: store.Table<Text, Address> = store.Table(),          // by member
   pub readonly holdings: store.Table<(Text, Text), BitSet> = store.Table(),  // by file and member
   pub readonly assignments: store.Table<Text, Assignment, store.InMemory, AssignmentIndexes> =
     store.Table(),
