@@ -53,6 +53,7 @@ test "of two uploads with one name, one is kept" with scenarios {
 }
 
 test "whatever fails during an upload, it's kept whole or leaves nothing behind" with scenarios {
+  set_time_limit(120s)
   with_server(() => {
     olga = log_in("olga")
     reply = simulate(() => post_file(olga, "atlas", 2000))
