@@ -36,7 +36,8 @@
 - After `unreachable`, that household avoids the neighbor for 5 minutes, doubling with each outage up
   to 160, until the neighbor delivers. For the others, its cost is multiplied by one more than the
   number of households avoiding it.
-- After `bad_piece`, that household never asks that neighbor for that piece again.
+- After `bad_piece`, that household never asks that neighbor for that piece again, nor waits for it
+  to fetch a new copy.
 - The server is never avoided, and an expiry isn't held against a neighbor.
 - Nobody waits for a household whose assignment expired or failed, until it reports a new piece.
 

@@ -46,6 +46,19 @@ test "a bad copy isn't asked for again, but the neighbor's other pieces are" wit
   })
 }
 
+test "a household doesn't wait for a copy that it would never ask for" with scenarios {
+  with_server(() => {
+    Village { ann, bo, file, .. } = small_village()
+    _ = (share(ann), report(ann, file, [0, 1, 2]), report(bo, file, [1, 2]))
+    fail_first(bo, file, "bad_piece")
+
+    // Ann throws her damaged piece away, and fetches it again.
+    _ = ann.put("/files/{file}/holdings", `{"pieces":[1,2]}`)
+    expect planned(ann, file) == "0:server"
+    expect planned(bo, file) == "0:server"
+  })
+}
+
 test "one household's complaint steers the others, but doesn't shut the neighbor out"
     with scenarios {
   (has_rival, expected) = each((false, "0:ann"), (true, "0:di"))

@@ -137,13 +137,18 @@ fn neighbor_sources(
     if neighbor == household or (held.is_empty() and not coming.has(neighbor)) { continue }
     complainers = avoiders.get(neighbor) else []
     if complainers.has(household) { continue }
-    if state.bad_copies.get((file, household, neighbor)) is some(bad) { held.remove_all(bad) }
+    var fetching = coming.get(neighbor) else BitSet()
+    if state.bad_copies.get((file, household, neighbor)) is some(bad) {
+      held.remove_all(bad)
+      fetching.remove_all(bad)
+    }
+
     route = routes.to(state.homes.get(neighbor) else continue) else continue
     sources.push(Source {
       neighbor,
       route,
       held,
-      coming: coming.get(neighbor) else BitSet(),
+      coming: fetching,
       is_stalled: state.stalled.has(neighbor),
       complaints: complainers.size,
       serving: serving.get(neighbor) else 0,

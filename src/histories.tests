@@ -1,0 +1,220 @@
+// Plays long, random histories on the real server and on the model in model.tests. Every plan has
+// to be the model's, piece for piece, and so do all the links' figures after every step.
+import codec
+import json
+import random { Rng }
+import sha256
+import server/scenarios { TestClient, kill, move_clock, start }
+import ./links { LinkList }
+import ./model { Hop, House, Model, Place, Title, Who }
+import ./plans { Plan, Step }
+import ./village {
+  contents, log_in, place, post_file, put_link, report, report_failure, share, sign_up, with_server,
+}
+
+// Each of its methods takes one step on both the server and the model.
+type Game {
+  model: Model,
+  olga: TestClient,
+  clients: Map<Who, TestClient> = Map(),
+  files: Map<Title, Text> = Map(),
+}
+
+fn Game.join(edit self, who: Who, home: Place) {
+  @clients[who] = sign_up(who.name)
+  @model.houses[who] = House {}
+  @move(who, home)
+  @set_sharing(who, true)
+}
+
+fn Game.leave(edit self, who: Who) {
+  password = json.object().put("password", "{who.name} password").finish()
+  expect @clients[who].call("DELETE", "/me", password).status() == 204
+  @model.leave(who)
+}
+
+fn Game.move(edit self, who: Who, home: Place?) {
+  reply = match home {
+    some(node) => place(@olga, who.name, node.name)
+    none => @olga.delete("/members/{who.name}/node")
+  }
+
+  expect reply.status() == 204
+  @model.move(who, home)
+}
+
+fn Game.set_sharing(edit self, who: Who, shares: Bool) {
+  reply = if shares { share(@clients[who]) } else { @clients[who].delete("/me/sharing") }
+  expect reply.status() == 204
+  @model.set_sharing(who, shares)
+}
+
+fn Game.set_link(edit self, hop: Hop, kbps: Int, allowance: Int) {
+  status = put_link(@olga, "{hop.a.name}/{hop.b.name}", kbps, allowance).status()
+  expect status == if @model.radios.has(hop) { 200 } else { 201 }
+  @model.set_link(hop, kbps, allowance)
+}
+
+fn Game.remove_link(edit self, hop: Hop) {
+  status = @olga.delete("/links/{hop.b.name}/{hop.a.name}").status()
+  expect status == if @model.radios.has(hop) { 204 } else { 404 }
+  @model.remove_link(hop)
+}
+
+// Uploads the file, in place of any earlier one with its name.
+fn Game.upload(edit self, title: Title) {
+  if @files.get(title) is some(id) { expect @olga.delete("/files/{id}").status() == 204 }
+  @model.remove_file(title)
+  bytes = title.pieces().sum(piece => title.bytes_of(piece))
+  @files[title] = post_file(@olga, title.name, bytes).text_at("id")
+}
+
+fn hash_of(title: Title, piece: Int) -> Text {
+  codec.hex(sha256.sha256(contents(piece * 1024 + title.bytes_of(piece))[piece * 1024..]))
+}
+
+const hashes: List<List<Text>> =
+  Title.all.map(title => title.pieces().map(piece => hash_of(title, piece)))
+
+fn Game.plan(edit self, who: Who, title: Title) {
+  reply = @clients[who].post("/files/{@files[title]}/plan", "")
+  request_time = Clock.now() - @model.now
+  if reply.status() != 200 {
+    expect reply.text_at("error") == @model.plan(who, title, Map())
+    return
+  }
+
+  plan = json.try_decode<Plan>(reply.body) else panic("there's no plan: {reply.body}")
+  named = plan.assignments.filter_map(step => {
+    (step.piece, try Who.all.first_where(neighbor => step.neighbor == neighbor.address()))
+  })
+
+  expect plan.status.name == @model.plan(who, title, Map.of_pairs(named))
+  expect plan.missing == title.piece_count - @model.held_by(who, title).size
+  expect plan.assignments.map(step => step.piece)
+    == @model.errands_of(who, title).map(it => it.piece)
+  for edit errand in @model.errands {
+    if errand.who != who or errand.title != title { continue }
+    step = plan.assignments.first_where(it => it.piece == errand.piece) else panic("it's listed")
+    id = errand.id else step.id
+    expect step == Step {
+      id,
+      piece: errand.piece,
+      bytes: errand.bytes(),
+      sha256: hashes[Int(title)][errand.piece],
+      neighbor: errand.source.map(neighbor => neighbor.address()),
+      path: "/files/{@files[title]}/pieces/{errand.piece}",
+      expires_at: step.expires_at,
+    }
+
+    // The server read its clock during the request that made the errand, and sends whole ms.
+    lag = if errand.id is none { request_time } else { 0s }
+    expect errand.expires_at.ms() <= step.expires_at.ms() <= (errand.expires_at + lag).ms()
+    errand.expires_at = step.expires_at
+    errand.id = step.id
+  }
+}
+
+// Reports the arrival of the first few pieces in the household's plan.
+fn Game.fetch(edit self, who: Who, title: Title, count: Size) {
+  pieces = @model.errands_of(who, title).first_items(count).map(errand => errand.piece)
+  if pieces.is_empty() { return }
+  expect report(@clients[who], @files[title], pieces).status() == 204
+  @model.report(who, title, @model.held_by(who, title) + pieces)
+  @check_holdings(who, title)
+}
+
+fn Game.replace_holdings(edit self, who: Who, title: Title, pieces: [Int]) {
+  body = json.object().put("pieces", pieces).finish()
+  status = @clients[who].put("/files/{@files[title]}/holdings", body).status()
+  expect status == if @model.houses[who].place is none { 403 } else { 204 }
+  if status == 204 { @model.report(who, title, pieces) }
+  @check_holdings(who, title)
+}
+
+fn Game.fail_one(edit self, edit rng: Rng) {
+  errand = rng.choice(@model.errands) else return
+  reason = pick(edit rng, ["unreachable", "bad_piece"])
+  id = errand.id else panic("it was in a plan")
+  expect report_failure(@clients[errand.who], id, reason).status() == 204
+  @model.report_failure(errand, reason == "bad_piece")
+}
+
+fn Game.check_holdings(self, who: Who, title: Title) {
+  expect @clients[who].get("/files/{@files[title]}/holdings").json_at("pieces")
+    == json.encode(@model.held_by(who, title))
+}
+
+fn Game.check_links(self) {
+  shown = json.try_decode<LinkList>(@olga.get("/links").body) else panic("there's no list of links")
+  expect shown.links.size == @model.radios.size
+  for hop, radio in @model.radios {
+    ends = [hop.a.name, hop.b.name]
+    link = shown.links.first_where(it => ends.has(it.a) and ends.has(it.b))
+      else panic("{hop.name} isn't listed")
+    expect (link.kbps, link.allowance_bytes) == (radio.kbps, radio.allowance)
+    expect link.outstanding_bytes == @model.load_on(hop)
+    expect link.outstanding_bytes <= radio.allowance
+    expect (link.carried_bytes, link.spared_bytes, link.added_bytes, link.failures)
+      == (radio.carried, radio.spared, radio.added, radio.failures)
+  }
+}
+
+// A request takes a few ms, and the model can't know on which side of a deadline the server would
+// read its clock. So this also moves past any deadline that's about to fall.
+fn Game.read_clock(edit self) {
+  deadlines = @model.deadlines().sorted()
+  for deadline in deadlines {
+    if Clock.now() - 1ms < deadline < Clock.now() + 1s { move_clock(1s + 1ms) }
+  }
+
+  @model.set_time(Clock.now())
+}
+
+fn pick<T: Copy>(edit rng: Rng, choices: [T]) -> T { choices[rng.below(choices.size)] }
+
+// Most steps get on with a download, so that the rarer ones find assignments to disturb.
+fn Game.take_random_step(edit self, edit rng: Rng) {
+  (who, title, hop) = (pick(edit rng, Who.all), pick(edit rng, Title.all), pick(edit rng, Hop.all))
+  allowance = pick(edit rng, [0, 100, 1023, 1024, 2148, 4096, 12_000, 12_000])
+  match rng.below(100) {
+    0..=39 => @plan(who, title)
+    40..=54 => @fetch(who, title, 1 + rng.below(3))
+    55..=64 => @fail_one(edit rng)
+    65..=72 =>
+      @replace_holdings(who, title, List.filled_by(rng.below(6), _ => rng.below(title.piece_count)))
+    73..=78 => move_clock(1m * pick(edit rng, [1, 4, 5, 10]))
+    79..=83 => @set_sharing(who, rng.below(3) > 0)
+    84..=89 => @set_link(hop, pick(edit rng, [hop.kbps, hop.other_kbps]), allowance)
+    90..=92 => @remove_link(hop)
+    93..=96 => @move(who, Place.all.get(rng.below(6)))
+    97 => @upload(title)
+    98 => {
+      @leave(who)
+      @join(who, pick(edit rng, Place.all))
+    }
+    else => {
+      kill()
+      start([])
+    }
+  }
+}
+
+test "the server agrees with a plain model, whatever the village does" (seed: u64) with scenarios {
+  set_time_limit(5m)
+  with_server(() => {
+    var rng = random.new(seed)
+    var game = Game { model: Model { now: Clock.now() }, olga: log_in("olga") }
+    for hop in Hop.all {
+      game.set_link(hop, hop.kbps, pick(edit rng, [2148, 4096, 12_000]))
+    }
+
+    for who in Who.all { game.join(who, pick(edit rng, Place.all)) }
+    for title in Title.all { game.upload(title) }
+    for _ in 0..120 {
+      game.take_random_step(edit rng)
+      game.read_clock()
+      game.check_links()
+    }
+  })
+}

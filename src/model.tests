@@ -1,0 +1,287 @@
+// A slow, plain model of the service, written from SPEC.md and NOTES.md. It calls none of the
+// service's code, so that one slip can't be in both. histories.tests compares the two.
+
+pub type Who = ann | bo | cy | di
+pub fn Who.address(self) -> Text { "http://{@name}.mesh" }
+
+pub type Place = hill | farm | mill | wood | server
+
+// The links that may exist: two rings that share a side, and a spur to the wood. NOTES.md leaves a
+// tie between two routes open, so each speed on the rings is a different power of two.
+pub table Hop | a: Place | b: Place | kbps: Int | other_kbps: Int {
+  server_hill | :server  | :hill    | 4         | 512
+  server_mill | :server  | :mill    | 2         | 16
+  hill_farm   | :hill    | :farm    | 256       | 8
+  farm_mill   | :farm    | :mill    | 128       | 1
+  hill_mill   | :hill    | :mill    | 64        | 32
+  farm_wood   | :farm    | :wood    | 256       | 1
+}
+
+// Each has pieces of 1,024 bytes, and a last one of 100. The songs are too long for one plan.
+pub table Title | piece_count: Int {
+  atlas         | 3
+  songs         | 10
+}
+
+pub fn Title.pieces(self) -> List<Int> { List.filled_by(@piece_count, piece => piece) }
+
+pub fn Title.bytes_of(self, piece: Int) -> Int {
+  if piece == @piece_count - 1 { 100 } else { 1024 }
+}
+
+pub data Radio {
+  kbps: Int,
+  allowance: Int,
+  carried: Int = 0,
+  spared: Int = 0,
+  added: Int = 0,
+  failures: Int = 0,
+}
+
+pub data Outage { count: Int, avoid_until: Moment }
+
+pub data House {
+  place: Place? = none,
+  shares: Bool = false,
+  holds: List<(Title, Int)> = [],
+  is_stalled: Bool = false,
+  outages: Map<Who, Outage> = Map(),
+  bad_copies: List<(Who, Title, Int)> = [],
+}
+
+// An assignment. `source` is none for the server.
+pub data Errand {
+  who: Who,
+  title: Title,
+  piece: Int,
+  source: Who?,
+  route: List<Hop>,
+  server_route: List<Hop>,
+  expires_at: Moment,
+  id: Text? = none,  // as the server gave it
+}
+
+pub fn Errand.bytes(self) -> Int { @title.bytes_of(@piece) }
+
+// The houses are in the order that they joined, and the errands are oldest first.
+pub data Model {
+  now: Moment,
+  houses: Map<Who, House> = Map(),
+  radios: Map<Hop, Radio> = Map(),
+  errands: List<Errand> = [],
+}
+
+// ## Routes
+
+fn Model.time_of(self, route: [Hop]) -> Int { route.sum(hop => 512 / @radios[hop].kbps) }
+
+fn Model.slowest_of(self, route: [Hop]) -> Int {
+  route.map(hop => @radios[hop].kbps).min() else Int.max_value()
+}
+
+// Tries every chain of links that doesn't use one twice.
+fn Model.fastest(self, from: Place, to: Place, so_far: [Hop]) -> List<Hop>? {
+  if from == to { return copy so_far }
+  var routes = List<List<Hop>>()
+  for hop, _ in @radios {
+    if so_far.has(hop) or (hop.a != from and hop.b != from) { continue }
+    next = if hop.a == from { hop.b } else { hop.a }
+    routes.push(@fastest(next, to, so_far + [hop]) else continue)
+  }
+
+  routes.min_by(route => @time_of(route))
+}
+
+pub fn Model.route(self, who: Who, source: Who?) -> List<Hop>? {
+  end = if source is some(neighbor) { try @houses[neighbor].place } else { Place.server }
+  @fastest(try @houses[who].place, end, [])
+}
+
+pub fn Model.load_on(self, hop: Hop) -> Int {
+  @errands.filter(errand => errand.route.has(hop)).sum(errand => errand.bytes())
+}
+
+// ## Plans
+
+data Supplier { source: Who?, route: List<Hop> }
+
+fn Model.avoids(self, who: Who, neighbor: Who) -> Bool {
+  @houses[who].outages.get(neighbor) is some(outage) and @now < outage.avoid_until
+}
+
+// Returns those whom this household may ask, from its first choice to its last. NOTES.md leaves a
+// tie between equally busy neighbors open, and here it goes to `favorite`.
+fn Model.suppliers(self, who: Who, title: Title, favorite: Who? = none) -> List<Supplier> {
+  var suppliers = List<Supplier>()
+  for neighbor, house in @houses {
+    if neighbor == who or not house.shares or @avoids(who, neighbor) { continue }
+    suppliers.push(Supplier { source: neighbor, route: @route(who, neighbor) else continue })
+  }
+
+  if @route(who, none) is some(route) { suppliers.push(Supplier { source: none, route }) }
+  suppliers.sorted_by(supplier => {
+    Supplier { source, route } = supplier
+    avoiders = @houses.count((other, _) => source is some(neighbor) and @avoids(other, neighbor))
+    serving = @errands.count(errand => errand.source == source and errand.title == title)
+    (@time_of(route) * (avoiders + 1), avoiders, source is none, serving, source != favorite)
+  })
+}
+
+fn Model.holds(self, source: Who?, title: Title, piece: Int) -> Bool {
+  @houses[source else return true].holds.has((title, piece))
+}
+
+fn Model.has_or_is_fetching(self, who: Who, title: Title, piece: Int) -> Bool {
+  @holds(who, title, piece)
+    or @errands.any(errand => errand.who == who and errand.title == title and errand.piece == piece)
+}
+
+// Whether the source has a copy that this household could use, or is fetching one.
+fn Model.has_copy_for(self, who: Who, source: Who?, title: Title, piece: Int) -> Bool {
+  neighbor = source else return true
+  @has_or_is_fetching(neighbor, title, piece)
+    and not @houses[who].bad_copies.has((neighbor, title, piece))
+}
+
+pub fn Model.errands_of(self, who: Who, title: Title) -> List<Errand> {
+  @errands.filter(errand => errand.who == who and errand.title == title)
+}
+
+pub fn Model.held_by(self, who: Who, title: Title) -> List<Int> {
+  title.pieces().filter(piece => @holds(who, title, piece))
+}
+
+// Tops up the household's errands. Returns the plan's status, or else the code of its refusal.
+// `named` is whom the server named for each piece, which only settles an open tie.
+pub fn Model.plan(edit self, who: Who, title: Title, named: Map<Int, Who>) -> Text {
+  if @houses[who].place is none { return "not_placed" }
+  server_route = @route(who, none) else return "no_route"
+  at_first = @suppliers(who, title)
+  wanted = title.pieces()
+    .filter(piece => not @has_or_is_fetching(who, title, piece))
+    .sorted_by(piece => at_first.count(it => @has_copy_for(who, it.source, title, piece)))
+
+  var is_worth_waiting = false
+  for piece in wanted {
+    if @errands_of(who, title).size == 8 { break }
+    bytes = title.bytes_of(piece)
+    hopes = @suppliers(who, title, named.get(piece)).filter(it => {
+      @has_copy_for(who, it.source, title, piece)
+        and it.route.all(hop => bytes <= @radios[hop].allowance)
+        and (@holds(it.source, title, piece)
+          or (it.source is some(neighbor) and not @houses[neighbor].is_stalled))
+    })
+
+    best = hopes.first() else continue
+    is_worth_waiting = true
+    Supplier { source, route } = hopes.first_where(it => {
+      @holds(it.source, title, piece)
+        and it.route.all(hop => @load_on(hop) + bytes <= @radios[hop].allowance)
+        and @slowest_of(it.route) >= @slowest_of(best.route)
+    }) else continue
+
+    busiest_ms = route.map(hop => (@load_on(hop) + bytes) * 8 / @radios[hop].kbps).max() else 0
+    expires_at = @now + 5m + 2ms * busiest_ms
+    @errands.push(Errand { who, title, piece, source, route, server_route, expires_at })
+  }
+
+  if not @errands_of(who, title).is_empty() { return "fetch" }
+  if wanted.is_empty() { "complete" } else if is_worth_waiting { "wait" } else { "blocked" }
+}
+
+// ## How errands end
+
+// The times at which an errand expires, or a neighbor stops being avoided.
+pub fn Model.deadlines(self) -> List<Moment> {
+  outages = @houses.values().flat_map(house => house.outages.values())
+  @errands.map(errand => errand.expires_at) + outages.map(outage => outage.avoid_until)
+}
+
+pub fn Model.set_time(edit self, now: Moment) {
+  @now = now
+  for errand in @errands {
+    if errand.expires_at <= now { @houses[errand.who].is_stalled = true }
+  }
+
+  @errands.retain(errand => now < errand.expires_at)
+}
+
+// The household says that it holds exactly these pieces.
+pub fn Model.report(edit self, who: Who, title: Title, pieces: [Int]) {
+  if pieces.any(piece => not @holds(who, title, piece)) { @houses[who].is_stalled = false }
+  @houses[who].holds.retain(held => held.0 != title)
+  for piece in pieces { @houses[who].holds.push((title, piece)) }
+  for errand in @errands_of(who, title) {
+    if pieces.has(errand.piece) { @deliver(errand) }
+  }
+
+  @errands.retain(it => it.source != who or it.title != title or pieces.has(it.piece))
+}
+
+fn Model.deliver(edit self, errand: Errand) {
+  @errands.retain(other => other != errand)
+  @houses[errand.who].outages.retain((neighbor, _) => errand.source != neighbor)
+  for hop in @radios.keys() {
+    (did_cross, would_cross) = (errand.route.has(hop), errand.server_route.has(hop))
+    if did_cross { @radios[hop].carried += errand.bytes() }
+    if did_cross and not would_cross { @radios[hop].added += errand.bytes() }
+    if would_cross and not did_cross { @radios[hop].spared += errand.bytes() }
+  }
+}
+
+pub fn Model.report_failure(edit self, errand: Errand, is_bad_piece: Bool) {
+  @errands.retain(other => other != errand)
+  for hop in errand.route { @radios[hop].failures += 1 }
+  @houses[errand.who].is_stalled = true
+  neighbor = errand.source else return
+  if is_bad_piece {
+    @houses[errand.who].bad_copies.push((neighbor, errand.title, errand.piece))
+  } else if not @avoids(errand.who, neighbor) {
+    earlier = @houses[errand.who].outages.get(neighbor)?.count else 0
+    avoid_until = @now + 1m * ([5, 10, 20, 40, 80].get(earlier) else 160)
+    @houses[errand.who].outages[neighbor] = Outage { count: earlier + 1, avoid_until }
+  }
+}
+
+// ## Changes under way
+
+pub fn Model.set_sharing(edit self, who: Who, shares: Bool) {
+  @houses[who].shares = shares
+  if not shares { @errands.retain(errand => errand.source != who) }
+}
+
+pub fn Model.move(edit self, who: Who, place: Place?) {
+  if @houses[who].place == place { return }
+  @houses[who].place = place
+  @errands.retain(errand => errand.who != who and errand.source != who)
+}
+
+pub fn Model.leave(edit self, who: Who) {
+  @move(who, none)
+  @houses.retain((other, _) => other != who)
+  for other in @houses.keys() {
+    @houses[other].outages.retain((neighbor, _) => neighbor != who)
+    @houses[other].bad_copies.retain(bad => bad.0 != who)
+  }
+}
+
+pub fn Model.set_link(edit self, hop: Hop, kbps: Int, allowance: Int) {
+  @radios[hop] = Radio { ..@radios.get(hop) else Radio { kbps, allowance }, kbps, allowance }
+  while @load_on(hop) > allowance {
+    newest = @errands.find_last_where(errand => errand.route.has(hop)) else panic("it has a load")
+    _ = @errands.remove(newest)
+  }
+}
+
+pub fn Model.remove_link(edit self, hop: Hop) {
+  @radios.retain((other, _) => other != hop)
+  @errands.retain(errand => not errand.route.has(hop))
+}
+
+pub fn Model.remove_file(edit self, title: Title) {
+  @errands.retain(errand => errand.title != title)
+  for who in @houses.keys() {
+    @houses[who].holds.retain(held => held.0 != title)
+    @houses[who].bad_copies.retain(bad => bad.1 != title)
+  }
+}
