@@ -33,6 +33,7 @@ fn log_out(caller: SignedIn<Text>, request: Request) -> Response {
 fn leave(caller: SignedIn<Text>, request: Request) -> Response {
   members.confirm_password(request, caller, account.password_in(request), database)
   database.write(request, caller, (state, tx) => {
+    state.expire(tx.now)
     state.remove_member(tx.user_id)
     members.remove_account(edit tx, caller.id, members.as_self(), database)
     http.empty(204)

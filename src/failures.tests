@@ -1,6 +1,7 @@
 import server/scenarios { TestClient, move_clock }
 import ./village {
-  Village, ask, place, planned, report, report_failure, share, sign_up, small_village, with_server,
+  Village, ask, place, planned, post_file, put_link, report, report_failure, share, sign_up,
+  small_village, with_server,
 }
 
 fn fail_first(household: TestClient, file: Str, reason: Str) {
@@ -81,6 +82,30 @@ test "a neighbor that keeps failing or expiring can't keep a piece from the othe
     _ = (share(ann), report(ann, file, [1, 2]), report(bo, file, [1, 2]))
     expect planned(ann, file) == "0:server" and planned(bo, file) == ""
     if does_expire { move_clock(1h) } else { fail_first(ann, file, "unreachable") }
+    expect planned(ann, file) == "0:server" and planned(bo, file) == "0:server"
+  })
+}
+
+test "an expiry counts even if the assignment would then have been withdrawn" with scenarios {
+  way = each(0..6)
+  with_server(() => {
+    Village { olga, ann, bo, file } = small_village()
+    (cy, songs) = (sign_up("cy"), post_file(olga, "songs", 10).text_at("id"))
+    _ = (put_link(olga, "hill/mill", 10_000, 4096), place(olga, "cy", "mill"))
+    _ = (share(ann), share(cy), report(cy, songs, [0]))
+    _ = (report(ann, file, [1, 2]), report(bo, file, [1, 2]))
+    expect planned(ann, songs) == "0:cy"
+    move_clock(1h)
+    reply = match way {
+      0 => cy.delete("/me/sharing")
+      1 => cy.call("DELETE", "/me", `{"password":"cy password"}`)
+      2 => place(olga, "cy", "farm")
+      3 => olga.delete("/members/cy/node")
+      4 => olga.delete("/links/hill/mill")
+      else => olga.delete("/files/{songs}")
+    }
+
+    expect reply.status() == 204
     expect planned(ann, file) == "0:server" and planned(bo, file) == "0:server"
   })
 }

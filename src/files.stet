@@ -55,8 +55,9 @@ fn show(_: SignedIn<Text>, id: Str) -> FileView {
 }
 
 fn delete(librarian: Librarian, request: Request, id: Str) -> Response {
-  database.write(request, librarian.caller, (state, _) => {
+  database.write(request, librarian.caller, (state, tx) => {
     if not state.files.has(id) { fail error.not_found() }
+    state.expire(tx.now)
     state.remove_file(id)
     http.empty(204)
   })

@@ -32,6 +32,7 @@ fn start_sharing(caller: SignedIn<Text>, request: Request, given: Consent) -> Re
 fn stop_sharing(caller: SignedIn<Text>, request: Request) -> Response {
   database.write(request, caller, (state, tx) => {
     tx.allow_when_full()
+    state.expire(tx.now)
     state.stop_sharing(tx.user_id)
     http.empty(204)
   })

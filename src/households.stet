@@ -58,6 +58,7 @@ data Placement is Json { node: Node }
 // Anyone who can reach the server may join, so this is also how a household is let in.
 fn set_node(caller: Operator, request: Request, name: Str, given: Placement) -> Response {
   database.write(request, caller, (state, tx) => {
+    state.expire(tx.now)
     state.set_home(error.found(tx.members.by_name(name)).id, given.node)
     http.empty(204)
   })
@@ -65,6 +66,7 @@ fn set_node(caller: Operator, request: Request, name: Str, given: Placement) -> 
 
 fn clear_node(caller: Operator, request: Request, name: Str) -> Response {
   database.write(request, caller, (state, tx) => {
+    state.expire(tx.now)
     state.set_home(error.found(tx.members.by_name(name)).id, none)
     http.empty(204)
   })

@@ -109,7 +109,8 @@ fn State.release_where(edit self, is_withdrawn: pure fn(Assignment) -> Bool) {
   }
 }
 
-// Each plan begins with this, so an expiry never waits for a background job.
+// Each plan begins with this, so an expiry never waits for a background job. So does each route
+// that withdraws assignments, or one that had expired would go without stalling its household.
 pub fn State.expire(edit self, now: Moment) {
   claim if (old self).is_valid() { @is_valid() }
   claim every id: Text {

@@ -75,8 +75,9 @@ fn describe(caller: Operator, request: Request, a: Node, b: Node, given: Descrip
 
 fn delete(caller: Operator, request: Request, a: Node, b: Node) -> Response {
   id = mesh.link_between(a, b)
-  database.write(request, caller, (state, _) => {
+  database.write(request, caller, (state, tx) => {
     if not state.links.has(id) { fail error.not_found() }
+    state.expire(tx.now)
     state.remove_link(id)
     http.empty(204)
   })
