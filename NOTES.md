@@ -8,6 +8,9 @@
   be assigned across a link at one time, in both directions together.
 - **May a household be made to wait?** It's taken that it may, where the only way to go on at once
   would load a slower link than it needs to.
+- **Should an operator vouch for each address?** The service can't tell whose house an address leads
+  to, so it belongs to the first member who gives it. A member could still give another port or name
+  of my machine, or give my address before I do, so that I need another port.
 
 ## Rules that must always hold
 1. I'm only sent to a neighbor for a piece that the neighbor has reported holding.
@@ -20,6 +23,13 @@
 6. A piece from the server is exactly the bytes that the librarian uploaded.
 
 ## Other rules
+**Addresses**
+- An address is one member's, and anyone else who gives it gets 409 `address_taken`. Two addresses are
+  the same if they have one host and port, however those are spelled.
+- It stays mine after I stop sharing, and no plan names it, until I share again or leave.
+- Households that gave one address before this rule may keep it, but when either stops sharing, no
+  plan names it for the other.
+
 **Choosing a source**
 - A route costs the time that its links take to carry a piece. The server is a source like any other,
   so it's asked where it's cheaper than every neighbor. A tie goes to the least busy neighbor.

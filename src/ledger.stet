@@ -174,19 +174,6 @@ pub fn State.set_home(edit self, member: Str, node: Node?) {
   if node is some(name) { @homes.put(member, name) } else { @homes.remove(member) }
 }
 
-pub fn State.start_sharing(edit self, member: Str, address: Address) {
-  claim if (old self).is_valid() { @is_valid() }
-
-  @sharers.put(member, address)
-}
-
-pub fn State.stop_sharing(edit self, member: Str) {
-  claim if (old self).is_valid() { @is_valid() }
-
-  @release_where(assignment => assignment.neighbor == member)
-  @sharers.remove(member)
-}
-
 // Records a household's report that it holds exactly these pieces. That's also how an assignment is
 // completed.
 pub fn State.set_holdings(edit self, member: Str, file: Str, take pieces: BitSet, now: Moment) {
@@ -232,6 +219,7 @@ pub fn State.remove_member(edit self, member: Str) {
 
   @set_home(member, none)
   @stop_sharing(member)
+  @reopen_address_of(member)
   @forget_failures_of(member)
   for file in @files.keys_in(:all) { @holdings.remove((file, member)) }
 }

@@ -1,5 +1,6 @@
 // The village's network: named nodes, and the radio links between them.
 
+import addr
 import graph
 import url
 
@@ -22,6 +23,15 @@ fn is_address(text: Str) -> Bool {
     and host.bytes.all(c => c.is_letter() or c.is_digit() or c is '.' | '-' | ':' | '[' | ']')
     and url.parse(text)?.normalized_host() is some(name)
     and not name.is_empty()
+}
+
+// Returns the host and port that an Address leads to, which are the same however it's spelled.
+pub fn endpoint_of(address: Str) -> Text {
+  parts = url.parse(address) else panic("an address is a URL")
+  host = parts.normalized_host() else panic("an address has a host")
+  port = parts.port else if address.starts_with("https:") { 443 } else { 80 }
+  ip = addr.parse(host.trim_prefix("[").trim_suffix("]")) else return "{host}:{port}"
+  addr.join_host_port("{ip.unmapped()}", port)
 }
 
 // A link works in both directions, so it's known by its two ends in alphabetical order.

@@ -9,6 +9,16 @@ test is_address {
   "file://ann"               => false
 }
 
+test endpoint_of {
+  "http://10.0.0.7:8000"          => "10.0.0.7:8000"
+  "https://10.0.0.7:08000"        => "10.0.0.7:8000"
+  "http://[::ffff:10.0.0.7]:8000" => "10.0.0.7:8000"
+  "http://Ann.Mesh."              => "ann.mesh:80"
+  "http://ann.mesh:"              => "ann.mesh:80"
+  "https://ann.mesh"              => "ann.mesh:443"
+  "http://[FD00:0::07]"           => "[fd00::7]:80"
+}
+
 fn link(a: Str, b: Str, kbps: Kbps, allowance_bytes: Allowance = 0) -> (LinkId, Link) {
   (link_between(a, b), Link { kbps, allowance_bytes })
 }

@@ -132,7 +132,8 @@ fn neighbor_sources(
 
   avoiders = state.avoiders(now)
   var sources = List<Source>()
-  for neighbor in state.sharers.all().keys() {
+  for (neighbor, address) in state.sharers.all().to_list() {
+    if state.closed_addresses.has(address) { continue }
     var held = state.held_by(neighbor, file)
     if neighbor == household or (held.is_empty() and not coming.has(neighbor)) { continue }
     complainers = avoiders.get(neighbor) else []

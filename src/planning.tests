@@ -128,7 +128,7 @@ fn take_action(edit world: World, edit model: Model, action: Action) {
     :share(who, shares) => {
       model.houses[Int(who)].shares = shares
       if shares {
-        world.state.start_sharing(who.name, "http://a")
+        world.state.start_sharing(who.name, "http://{who.name}")
       } else {
         world.state.stop_sharing(who.name)
       }

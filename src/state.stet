@@ -1,5 +1,5 @@
 // The stored data, and the rules that every change to it has to follow.
-part failures, ledger, traffic, validity
+part consent, failures, ledger, traffic, validity
 
 import bitset { BitSet }
 import error
@@ -8,7 +8,7 @@ import server/saved_state { Tx }
 import server/store
 import ./access { Role }
 import ./catalog { File, FileIndexes, Upload, UploadIndexes }
-import ./mesh { Address, Allowance, Kbps, Link, LinkId, Node }
+import ./mesh { Address, Allowance, Kbps, Link, LinkId, Node, endpoint_of }
 
 pub type State {
   pub readonly links: store.Table<LinkId, Link> = store.Table(),
@@ -17,10 +17,15 @@ pub type State {
   pub files: store.Table<Text, File, store.InMemory, FileIndexes> = store.Table(),
   pub uploads: store.Table<Text, Upload, store.InMemory, UploadIndexes> = store.Table(),
   pub pieces: store.Table<(Text, Int), attachments.File> = store.Table(),    // by file and number
-  pub readonly sharers: store.Table<Text, Address> = store.Table(),          // by member
   pub readonly holdings: store.Table<(Text, Text), BitSet> = store.Table(),  // by file and member
   pub readonly assignments: store.Table<Text, Assignment, store.InMemory, AssignmentIndexes> =
     store.Table(),
+
+  // The members who agree to share, and where.
+  pub readonly sharers: store.Table<Text, Address, store.InMemory, SharerIndexes> = store.Table(),
+
+  // Each address where a member has stopped sharing, and that member.
+  pub readonly closed_addresses: store.Table<Text, Text> = store.Table(),
 
   // By the household that complained, and the neighbor.
   complaints: store.Table<(Text, Text), Complaint, store.InMemory, ComplaintIndexes> =
@@ -64,6 +69,7 @@ pub State is saved_state.Stored {
       uploads: _,
       pieces,
       sharers,
+      closed_addresses,
       holdings,
       assignments,
       complaints,
@@ -92,6 +98,22 @@ pub State is saved_state.Stored {
 
     own_consent = sharers.all_changes(before.sharers, (id, _, _) => id == tx.user_id)
     tx.guard_rule("only a household says whether it shares", own_consent)
+
+    own_address = sharers.all_changes(before.sharers, (id, _, given) => {
+      address = given else return true
+      endpoint = endpoint_of(address)
+      before.shares_at(id, endpoint)
+        or (sharers.count_by(it => it.endpoint, endpoint) == 1 and not after.is_closed(address))
+    })
+
+    tx.guard_rule("no household gives another's address", own_address)
+
+    own_closing = closed_addresses.all_changes(before.closed_addresses, (address, was, closer) => {
+      if closer is none { return was == tx.user_id }
+      was is none and closer == tx.user_id and before.shares_at(tx.user_id, endpoint_of(address))
+    })
+
+    tx.guard_rule("only a household closes or reopens its address", own_closing)
 
     own_reports = holdings.all_changes(before.holdings, ((file, id), _, held) => {
       id == tx.user_id or (held is none and not files.has(file))

@@ -3,11 +3,13 @@
 
 const atlas = File { name: "atlas", bytes: 1, piece_bytes: 1024, sha256: "" }
 
-// Returns whether the rules let this member make this edit.
+// Returns whether the rules let this member make this edit. Cy shares, and Di has stopped.
 fn is_allowed(user_id: Str, role: Role, make_edit: fn(edit State)) -> Bool {
   var before = State {}
   before.files.insert("f", atlas)
   before.pieces.insert(("f", 0), attachments.fake_file("a"))
+  before.sharers.insert("cy", "http://cy")
+  before.closed_addresses.insert("http://di", "di")
   var after = copy before, tx = saved_state.fake_tx(user_id, Moment.epoch(), role: role.rank)
   make_edit(edit after)
   saved_state.run_rules(before, after, edit tx)
@@ -41,6 +43,22 @@ test "only a household says whether it shares, and what it holds" {
   expect is_allowed(id, role, state => state.sharers.put("ann", "http://a")) == (id == "ann")
   expect is_allowed(id, role, state => state.holdings.put(("f", "ann"), BitSet.of([0])))
     == (id == "ann")
+}
+
+test "no household gives another's address" {
+  expect not is_allowed("ann", :operator, state => state.sharers.put("ann", "http://CY:80"))
+  expect not is_allowed("ann", :operator, state => state.sharers.put("ann", "http://di"))
+  expect is_allowed("cy", :household, state => state.sharers.put("cy", "http://CY:80"))
+}
+
+test "only a household closes or reopens its address" {
+  id = each("ann", "cy", "di")
+  expect is_allowed(id, :operator, state => state.closed_addresses.put("http://cy", id))
+    == (id == "cy")
+  expect is_allowed(id, :operator, state => state.closed_addresses.put("http://di", id))
+    == (id == "di")
+  expect is_allowed(id, :operator, state => state.closed_addresses.remove("http://di"))
+    == (id == "di")
 }
 
 test "a household is only given the assignments that it asks for" {

@@ -6,9 +6,11 @@ pub spec fn State.is_valid(self) -> Bool { @names_willing_holders() and @counts_
 
 pub proof fn new_state_is_valid() { claim State {}.is_valid() }
 
-// Whether this member agrees to share, and has reported that it holds the piece.
+// Whether this member agrees to share, at an address where nobody has stopped sharing, and has
+// reported that it holds the piece.
 pub spec fn State.offers(self, member: Text, file: Text, piece: Int) -> Bool {
-  @sharers.row(member) is not none
+  @sharers.row(member) is some(address)
+    and @closed_addresses.row(address) is none
     and @holdings.row((file, member)) is some(held)
     and held.has(piece)
 }

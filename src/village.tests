@@ -35,12 +35,11 @@ pub fn post_file(librarian: TestClient, name: Str, bytes: Int) -> Reply {
   librarian.call_with_bytes("POST", "/files?name={name}&piece_bytes=1024", contents(bytes))
 }
 
-pub fn share(household: TestClient) -> Reply {
-  household.put(
-    "/me/sharing",
-    json.object().put("address", "http://{household.name}.mesh").finish(),
-  )
+pub fn share_at(household: TestClient, address: Str) -> Reply {
+  household.put("/me/sharing", json.object().put("address", address).finish())
 }
+
+pub fn share(household: TestClient) -> Reply { share_at(household, "http://{household.name}.mesh") }
 
 // Adds to what the household holds.
 pub fn report(household: TestClient, file: Str, pieces: [Int]) -> Reply {

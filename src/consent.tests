@@ -1,0 +1,59 @@
+import tasks
+import server/scenarios { kill, start, stored_rows }
+import ./planning
+import ./village {
+  Village, ask, planned, report, share, share_at, sign_up, small_village, with_server,
+}
+
+const house = "http://10.0.0.7:8000"
+
+test "nobody else can give my address, however it's spelled, even once I've stopped sharing"
+    with scenarios {
+  spelling = each(house, "https://10.0.0.7:8000", "http://[::ffff:a00:7]:8000")
+  with_server(() => {
+    Village { ann, bo, file, .. } = small_village()
+    _ = (report(ann, file, [1, 2]), report(bo, file, [0]))
+    expect share_at(ann, house).status() == 204
+    expect share_at(bo, spelling).text_at("error") == "address_taken"
+    for _ in 0..2 { expect ann.delete("/me/sharing").status() == 204 }
+    kill()
+    start([])
+    expect share_at(bo, spelling).text_at("error") == "address_taken"
+    expect planned(ann, file) == "0:server"
+    for _ in 0..2 { expect share_at(ann, spelling).status() == 204 }
+    expect ask(bo, file).assignments[0].neighbor == spelling
+  })
+}
+
+test "an address is free again once its household gives another, or leaves" with scenarios {
+  (stops_first, leaves) = (each(false, true), each(false, true))
+  with_server(() => {
+    Village { ann, bo, .. } = small_village()
+    _ = share_at(ann, house)
+    if stops_first { _ = ann.delete("/me/sharing") }
+    _ = if leaves { ann.call("DELETE", "/me", `{"password":"ann password"}`) } else { share(ann) }
+    expect share_at(bo, house).status() == 204 and stored_rows("closed_addresses").is_empty()
+  })
+}
+
+test "of two households that give one address at once, one gets it" with scenarios {
+  with_server(() => {
+    both = [sign_up("ann"), sign_up("bo")]
+    statuses = simulate(only: [], () => tasks.map(both, it => share_at(it, house).status()))
+    expect statuses.sorted() == [204, 409]
+  })
+}
+
+test "if older rows give two households one address, nobody is sent there once either stops" {
+  var state = State(), tx = saved_state.fake_tx("cy", Moment.epoch())
+  state.files.insert("f", File { name: "f", bytes: 1, piece_bytes: 1024, sha256: "" })
+  for member in ["ann", "bo", "cy"] { state.set_home(member, mesh.server_node) }
+  for member in ["ann", "bo"] { state.sharers.put(member, house) }
+  state.set_holdings("bo", "f", BitSet.of([0]), tx.now)
+  _ = planning.top_up(edit state, edit tx, "cy", "f")
+  expect state.assignments.all().values().map(row => row.neighbor else "server") == ["bo"]
+
+  state.stop_sharing("ann")
+  _ = planning.top_up(edit state, edit tx, "cy", "f")
+  expect state.assignments.all().values().map(row => row.neighbor else "server") == ["server"]
+}
