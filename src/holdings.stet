@@ -6,7 +6,7 @@ import server/http { Request, Response, SignedIn }
 import server/verbs { Verbs }
 import ./catalog { File }
 import ./mesh { Address }
-import ./state { database }
+import ./state { database, State }
 
 pub fn add_routes(edit router: http.Router<Text>) {
   router.write("PUT /me/sharing", start_sharing)
@@ -57,19 +57,50 @@ fn show(caller: SignedIn<Text>, id: Str) -> Report {
 }
 
 fn replace_pieces(caller: SignedIn<Text>, request: Request, id: Str, report: Report) -> Response {
+  claim before save_report(_, _, file, sent, mode, _) {
+    file == id and sent == report and mode is :replace
+  }
+
   database.write(request, caller, (state, tx) => {
-    _ = state.home_of(tx.user_id)
-    state.set_holdings(tx.user_id, id, report.pieces_of(error.found(state.files.get(id))), tx.now)
+    save_report(edit state, tx.user_id, id, report, :replace, tx.now)
     http.empty(204)
   })
 }
 
 fn add_pieces(caller: SignedIn<Text>, request: Request, id: Str, report: Report) -> Response {
+  claim before save_report(_, _, file, sent, mode, _) {
+    file == id and sent == report and mode is :add
+  }
+
   database.write(request, caller, (state, tx) => {
-    _ = state.home_of(tx.user_id)
-    var pieces = report.pieces_of(error.found(state.files.get(id)))
-    pieces.add_all(state.held_by(tx.user_id, id))
-    state.set_holdings(tx.user_id, id, pieces, tx.now)
+    save_report(edit state, tx.user_id, id, report, :add, tx.now)
     http.empty(204)
   })
+}
+
+type Mode = add | replace
+
+fn save_report(edit state: State, member: Str, file: Str, report: Report, mode: Mode, now: Moment) {
+  claim if (old state).is_valid() { state.is_valid() }
+
+  // A placed household's report is accepted, unless it names a piece that doesn't exist.
+  claim succeeds
+    == (state.homes.row(member) is not none
+      and state.files.row(file) is some(listed)
+      and every piece in report.pieces { piece * listed.piece_bytes < listed.bytes })
+
+  // It then holds just what it said, along with what it held before if the report only adds.
+  claim if succeeds {
+    every piece: Size {
+      state.holds(member, file, piece)
+        == (report.pieces.has(piece) or (mode is :add and (old state).holds(member, file, piece)))
+    }
+  }
+
+  claim state.holdings.differs_only_at(old state.holdings, (file, member))
+
+  _ = state.home_of(member)
+  var pieces = report.pieces_of(error.found(state.files.get(file)))
+  if mode is :add { pieces.add_all(state.held_by(member, file)) }
+  state.set_holdings(member, file, pieces, now)
 }

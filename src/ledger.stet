@@ -178,6 +178,8 @@ pub fn State.set_home(edit self, member: Str, node: Node?) {
 // completed.
 pub fn State.set_holdings(edit self, member: Str, file: Str, take pieces: BitSet, now: Moment) {
   claim if (old self).is_valid() { @is_valid() }
+  claim identical(@holdings.row((file, member)), some(old pieces))
+  claim @holdings.differs_only_at(old @holdings, (file, member))
 
   @expire(now)
   held = @held_by(member, file)

@@ -28,7 +28,20 @@ pub data Plan { status: Status, missing: Int, assignments: List<Step> }
 pub Step is Json { writes_null = true }
 pub Plan is Json
 
+spec fn describes(state: State, shown: Step, assignment: Assignment) -> Bool {
+  Assignment { file, piece, bytes, expires_at, .. } = assignment
+  (shown.piece, shown.bytes, shown.expires_at) == (piece, bytes, expires_at)
+    and shown.path == "/files/{file}/pieces/{piece}"
+    and state.pieces.row((file, piece))?.sha256 == shown.sha256
+    and match assignment.neighbor {
+      some(member) => shown.neighbor is some(address) and state.sharers.row(member) == address
+      none => shown.neighbor is none
+    }
+}
+
 fn step(state: State, id: Str, assignment: Assignment) -> Step {
+  claim result.id == id and describes(state, result, assignment)
+
   Assignment { file, piece, bytes, expires_at, .. } = assignment
   stored = state.pieces.get((file, piece)) else panic("an assigned piece is stored")
   neighbor = assignment.neighbor.map(member => {
@@ -37,6 +50,33 @@ fn step(state: State, id: Str, assignment: Assignment) -> Step {
 
   path = "/files/{file}/pieces/{piece}"
   Step { id, piece, bytes, sha256: stored.sha256, neighbor, path, expires_at }
+}
+
+fn steps_of(state: State, household: Str, file: Str) -> List<Step> {
+  // The reply shows the household's assignments for the file, all of them and no others.
+  claim every shown in result {
+    state.assignments.row(shown.id) is some(row)
+      and row.household == household
+      and row.file == file
+      and describes(state, shown, row)
+  }
+
+  claim every id: Text {
+    if state.assignments.row(id) is some(row) and row.household == household and row.file == file {
+      any shown in result { shown.id == id }
+    }
+  }
+
+  // Nobody is sent to an address where sharing has stopped, or for a piece that isn't there.
+  claim every shown in result {
+    if state.is_valid() and shown.neighbor is some(address) {
+      state.closed_addresses.row(address) is none and any member: Text {
+        state.sharers.row(member) == address and state.holds(member, file, shown.piece)
+      }
+    }
+  }
+
+  state.assignments_of(household, file).map(((id, row)) => step(state, id, row))
 }
 
 // Asking again is harmless, and a stored reply could name a neighbor who has since stopped sharing.
@@ -49,7 +89,7 @@ fn plan(caller: SignedIn<Text>, request: Request, id: Str) -> Response {
     http.json_of(200, Plan {
       status,
       missing: file.piece_count() - state.held_by(household, id).count(),
-      assignments: state.assignments_of(household, id).map(((key, row)) => step(state, key, row)),
+      assignments: steps_of(state, household, id),
     })
   })
 }

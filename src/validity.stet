@@ -6,13 +6,16 @@ pub spec fn State.is_valid(self) -> Bool { @names_willing_holders() and @counts_
 
 pub proof fn new_state_is_valid() { claim State {}.is_valid() }
 
+pub spec fn State.holds(self, member: Text, file: Text, piece: Int) -> Bool {
+  @holdings.row((file, member)) is some(held) and held.has(piece)
+}
+
 // Whether this member agrees to share, at an address where nobody has stopped sharing, and has
 // reported that it holds the piece.
 pub spec fn State.offers(self, member: Text, file: Text, piece: Int) -> Bool {
   @sharers.row(member) is some(address)
     and @closed_addresses.row(address) is none
-    and @holdings.row((file, member)) is some(held)
-    and held.has(piece)
+    and @holds(member, file, piece)
 }
 
 pub spec fn State.names_willing_holders(self) -> Bool {
