@@ -73,6 +73,7 @@ pub fn State.assign(edit self, id: Str, take assignment: Assignment) {
 fn State.release(edit self, id: Str) {
   claim if (old self).is_valid() { @is_valid() }
   claim @assignments.row(id) is none and @assignments.differs_only_at(old @assignments, id)
+  claim @has_same_mesh(old self)
 
   assignment = @assignments.get(id) else panic("only an outstanding assignment is released")
   @add_load(assignment.route, -assignment.bytes)
@@ -80,6 +81,7 @@ fn State.release(edit self, id: Str) {
 }
 
 fn State.add_load(edit self, route: Set<LinkId>, bytes: Int) {
+  claim @has_same_mesh(old self)
   claim every id: LinkId {
     @counted_on(id) == (old self).counted_on(id) + if route.has(id) { bytes } else { 0 }
   }
@@ -133,6 +135,13 @@ pub fn State.expire(edit self, now: Moment) {
 pub fn State.report_failure(edit self, id: Str, reason: Reason, now: Moment) {
   claim if (old self).is_valid() { @is_valid() }
   claim @assignments.row(id) is none
+
+  // A piece that failed isn't counted as carried or spared.
+  claim every link: LinkId {
+    every figure: Figure {
+      @figure_on(link, figure) == (old self).figure_on(link, figure)
+    }
+  }
 
   assignment = @assignments.get(id) else panic("only an outstanding assignment fails")
   @learn_from_failure(assignment, reason, now)
@@ -190,11 +199,46 @@ pub fn State.set_holdings(edit self, member: Str, file: Str, take pieces: BitSet
     })
   }
 
-  spec withdrawn = self
+  @complete_assignments(member, file, pieces)
+  @holdings.put((file, member), pieces)
+}
 
-  for (id, assignment) in @assignments_of(member, file) {
-    invariant @only_lost_assignments(withdrawn)
+fn State.complete_assignments(edit self, member: Str, file: Str, pieces: BitSet) {
+  claim if (old self).is_valid() { @is_valid() }
+  claim @only_lost_assignments(old self)
+
+  // Each is counted once, and is then gone, so that a repeated report can't count it again.
+  claim every id: Text {
+    if @assignments.row(id) is some(kept) and kept.household == member and kept.file == file {
+      not pieces.has(kept.piece)
+    }
+  }
+
+  claim every link: LinkId {
+    every figure: Figure {
+      if @links.row(link) is not none {
+        @figure_on(link, figure) - (old self).figure_on(link, figure)
+          == total_added((old self).assignments_of(member, file), pieces, link, figure)
+      }
+    }
+  }
+
+  rows = @assignments_of(member, file)
+  for done, (id, assignment) in rows {
+    invariant @only_lost_assignments(old self)
     invariant if (old self).is_valid() { @is_valid() }
+    invariant every i in 0..done {
+      @assignments.row(rows[i].0) is none or not pieces.has(rows[i].1.piece)
+    }
+
+    invariant every link: LinkId {
+      every figure: Figure {
+        if @links.row(link) is not none {
+          @figure_on(link, figure) - (old self).figure_on(link, figure)
+            == total_added(rows[..done], pieces, link, figure)
+        }
+      }
+    }
 
     if pieces.has(assignment.piece) {
       @learn_from_delivery(assignment)
@@ -202,8 +246,6 @@ pub fn State.set_holdings(edit self, member: Str, file: Str, take pieces: BitSet
       @release(id)
     }
   }
-
-  @holdings.put((file, member), pieces)
 }
 
 pub fn State.remove_file(edit self, id: Str) {

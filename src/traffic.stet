@@ -12,7 +12,61 @@ pub data Traffic {
 
 pub fn State.traffic_on(self, id: LinkId) -> Traffic { @traffic.get(id) else Traffic {} }
 
+type Figure = carried | spared | added
+
+spec fn State.figure_on(self, link: LinkId, figure: Figure) -> Int {
+  traffic = @traffic.row(link) else return 0
+  match figure {
+    :carried => traffic.carried_bytes
+    :spared => traffic.spared_bytes
+    :added => traffic.added_bytes
+  }
+}
+
+// What this assignment adds to one of a link's figures, when its piece arrives.
+spec fn Assignment.adds_to(self, link: LinkId, figure: Figure) -> Int {
+  does_count = match figure {
+    :carried => @route.has(link)
+    :spared => @server_route.has(link) and not @route.has(link)
+    :added => @route.has(link) and not @server_route.has(link)
+  }
+
+  if does_count { @bytes } else { 0 }
+}
+
+// The same, for all of these assignments whose pieces have arrived.
+spec fn total_added(
+  rows: [(Text, Assignment)],
+  arrived: BitSet,
+  link: LinkId,
+  figure: Figure,
+) -> Int {
+  rows.sum(((_, it)) => if arrived.has(it.piece) { it.adds_to(link, figure) } else { 0 })
+}
+
+// What the link would have carried if nobody shared, according to its figures.
+spec fn State.without_sharing(self, link: LinkId) -> Int {
+  @figure_on(link, :carried) + @figure_on(link, :spared) - @figure_on(link, :added)
+}
+
 fn State.count_delivery(edit self, assignment: Assignment) {
+  claim every link: LinkId {
+    every figure: Figure {
+      if @links.row(link) is not none {
+        @figure_on(link, figure)
+          == (old self).figure_on(link, figure) + assignment.adds_to(link, figure)
+      }
+    }
+  }
+
+  // Sharing never gets credit for more or less than the server would have sent.
+  claim every link: LinkId {
+    if @links.row(link) is not none {
+      @without_sharing(link) - (old self).without_sharing(link)
+        == if assignment.server_route.has(link) { assignment.bytes } else { 0 }
+    }
+  }
+
   Assignment { bytes, route, server_route, .. } = assignment
   for id in route.union(server_route) {
     // An assignment outlives a link that's only on its route to the server.

@@ -51,6 +51,13 @@ pub spec fn State.has_room(self, route: Set<LinkId>, bytes: Int) -> Bool {
   }
 }
 
+// Whether it has the same links, with the same allowances.
+pub spec fn State.has_same_mesh(self, was: State) -> Bool {
+  every id: LinkId {
+    @links.row(id)?.allowance_bytes == was.links.row(id)?.allowance_bytes
+  }
+}
+
 spec fn State.only_lost_assignments(self, was: State) -> Bool {
   every id: Text {
     @assignments.row(id) is none or identical(@assignments.row(id), was.assignments.row(id))
