@@ -24,8 +24,15 @@ pub data File { name: FileName, bytes: Size, piece_bytes: PieceBytes, sha256: Te
 
 pub fn File.piece_count(self) -> Size { @bytes.ceil_div(@piece_bytes) }
 
+// Whether the file has a piece with this number and size: a whole one, or all that's left.
+pub spec fn File.has_piece(self, piece: Int, size: Int) -> Bool {
+  end = piece * @piece_bytes + size
+  0 < size <= @piece_bytes and (end == @bytes or (end < @bytes and size == @piece_bytes))
+}
+
 pub fn File.size_of(self, piece: Size) -> Size {
   require piece < @piece_count()
+  claim @has_piece(piece, result)
 
   min(@piece_bytes, @bytes - piece * @piece_bytes)
 }

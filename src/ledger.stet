@@ -61,6 +61,7 @@ pub fn State.assign(edit self, id: Str, take assignment: Assignment) {
     @offers(neighbor, assignment.file, assignment.piece)
   }
 
+  proved require @is_true_charge(assignment)
   proved require @has_room(assignment.route, assignment.bytes)
   claim if (old self).is_valid() { @is_valid() }
   claim identical(@assignments.row(id), some(assignment))

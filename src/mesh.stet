@@ -59,15 +59,33 @@ pub data Route {
   least_allowance: Int = Int.max_value(),
 }
 
+// Where these links lead, if each begins where the one before it ended.
+spec fn end_of(start: Text, chain: [LinkId]) -> Text? {
+  (a, b) = chain.last() else return start
+  at = try end_of(start, chain[..chain.size - 1])
+  if at == a { b } else if at == b { a } else { none }
+}
+
+// Whether these are exactly the links of an unbroken chain between the two nodes.
+pub spec fn joins(links: Set<LinkId>, from: Text, to: Text) -> Bool {
+  opaque
+  any chain: List<LinkId> {
+    end_of(from, chain) == to and every id: LinkId { links.has(id) == chain.has(id) }
+  }
+}
+
 // The fastest routes between one node and all the others. They ignore how busy a link is, since the
 // mesh's own routers choose the way, and know nothing of allowances.
 pub type Routes {
+  pub readonly start: Text,
   links: List<(LinkId, Link)>,
   numbers: Map<Text, Int>,  // each node's number in `paths`
   paths: graph.ShortestPaths,
 }
 
 pub fn routes_from(start: Str, take links: List<(LinkId, Link)>) -> Routes {
+  claim result.start == start
+
   var numbers = Map<Text, Int>(), edges = List<(Int, Int)>()
   numbers[start] = 0
   for ((a, b), _) in links {
@@ -80,19 +98,30 @@ pub fn routes_from(start: Str, take links: List<(LinkId, Link)>) -> Routes {
 
   network = graph.Network.undirected(numbers.size, edges) else panic("every node has a number")
   paths = network.shortest_paths([0], links.map(((_, link)) => link.cost()))
-  Routes { links, numbers, paths }
+  Routes { start, links, numbers, paths }
 }
 
 // Returns none if no chain of links leads there.
 pub fn Routes.to(self, node: Str) -> Route? {
+  claim if result is some(found) { joins(found.links, @start, node) }
+
   path = try @paths.path(try @numbers.get(node))
-  var route = Route { cost: path.cost }
-  for edge in path.edges {
+  var route = Route { cost: path.cost }, at = copy @start
+  spec var chain: List<LinkId> = []
+  for done, edge in path.edges {
+    invariant chain.size == done
+    invariant end_of(@start, chain) == at
+    invariant every other: LinkId { route.links.has(other) == chain.has(other) }
+
     (id, link) = @links[edge]
+    at = if at == id.0 { id.1 } else if at == id.1 { id.0 } else { panic("a path has no gaps") }
+    spec chain = chain + [id]
     route.links.add(id)
     route.slowest_kbps = min(route.slowest_kbps, link.kbps)
     route.least_allowance = min(route.least_allowance, link.allowance_bytes)
   }
 
+  // The library doesn't claim where its paths lead, and every allowance depends on that.
+  if at != node { panic("a path ends at its node") }
   route
 }

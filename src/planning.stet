@@ -37,6 +37,10 @@ pub fn top_up(edit state: State, edit tx: Tx, household: Str, file_id: Str) -> S
   for piece in wanted {
     invariant if (old state).is_valid() { state.is_valid() }
     invariant every source in sources { is_backed(state, file_id, source) }
+    invariant every source in sources {
+      state.leads(source.route.links, household, source.neighbor)
+    }
+
     invariant tx.now == old tx.now
     invariant every id: Text {
       if state.assignments.row(id) is some(kept) { tx.now < kept.expires_at }
@@ -92,7 +96,9 @@ spec fn is_ready(state: State, sources: [Source]) -> Bool {
 fn measure_and_rank(state: State, edit sources: List<Source>) {
   claim every source in sources {
     any was in old sources {
-      was.neighbor == source.neighbor and identical(was.held, source.held)
+      was.neighbor == source.neighbor
+        and identical(was.held, source.held)
+        and identical(was.route, source.route)
     }
   }
 
@@ -103,7 +109,9 @@ fn measure_and_rank(state: State, edit sources: List<Source>) {
 }
 
 fn server_source(routes: Routes, file: File) -> Source {
-  claim if succeeds { result.neighbor is none }
+  claim if succeeds {
+    result.neighbor is none and mesh.joins(result.route.links, routes.start, mesh.server_node)
+  }
 
   route = routes.to(mesh.server_node)
     else fail error.conflict("no links lead from your node to the server", code: "no_route")
@@ -122,6 +130,10 @@ fn neighbor_sources(
   now: Moment,
 ) -> List<Source> {
   claim every source in result { is_backed(state, file, source) }
+  claim every source in result {
+    state.node_of(source.neighbor) is some(node)
+      and mesh.joins(source.route.links, routes.start, node)
+  }
 
   var coming = Map<Text, BitSet>(), serving = Map<Text, Int>()
   for row in state.assignments.all_with_key(it => it.file, file) {

@@ -2,7 +2,9 @@
 // change proved to keep it so.
 part of state
 
-pub spec fn State.is_valid(self) -> Bool { @names_willing_holders() and @counts_every_load() }
+pub spec fn State.is_valid(self) -> Bool {
+  @names_willing_holders() and @charges_truly() and @counts_every_load()
+}
 
 pub proof fn new_state_is_valid() { claim State {}.is_valid() }
 
@@ -23,6 +25,32 @@ pub spec fn State.names_willing_holders(self) -> Bool {
     if @assignments.row(id) is some(assignment) and assignment.neighbor is some(neighbor) {
       @offers(neighbor, assignment.file, assignment.piece)
     }
+  }
+}
+
+// A neighbor of none is the server.
+pub spec fn State.node_of(self, neighbor: Text?) -> Text? {
+  if neighbor is some(member) { @homes.row(member) } else { mesh.server_node }
+}
+
+pub spec fn State.leads(self, route: Set<LinkId>, household: Text, neighbor: Text?) -> Bool {
+  @homes.row(household) is some(home)
+    and @node_of(neighbor) is some(node)
+    and mesh.joins(route, home, node)
+}
+
+// Whether it has its piece's real size, and its routes join its household to its source and to the
+// server, where those are now.
+pub spec fn State.is_true_charge(self, assignment: Assignment) -> Bool {
+  @files.row(assignment.file) is some(file)
+    and file.has_piece(assignment.piece, assignment.bytes)
+    and @leads(assignment.route, assignment.household, assignment.neighbor)
+    and @leads(assignment.server_route, assignment.household, none)
+}
+
+pub spec fn State.charges_truly(self) -> Bool {
+  every id: Text {
+    if @assignments.row(id) is some(assignment) { @is_true_charge(assignment) }
   }
 }
 
