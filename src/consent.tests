@@ -1,5 +1,6 @@
 import tasks
 import server/scenarios { kill, start, stored_rows }
+import ./download { Download }
 import ./planning
 import ./village {
   Village, ask, planned, report, share, share_at, sign_up, small_village, with_server,
@@ -50,10 +51,11 @@ test "if older rows give two households one address, nobody is sent there once e
   for member in ["ann", "bo", "cy"] { state.set_home(member, mesh.server_node) }
   for member in ["ann", "bo"] { state.sharers.put(member, house) }
   state.set_holdings("bo", "f", BitSet.of([0]), tx.now)
-  _ = planning.top_up(edit state, edit tx, "cy", "f")
+  download = Download.of(state, "cy", "f")
+  _ = planning.top_up(edit state, edit tx, download)
   expect state.assignments.all().values().map(row => row.neighbor else "server") == ["bo"]
 
   state.stop_sharing("ann")
-  _ = planning.top_up(edit state, edit tx, "cy", "f")
+  _ = planning.top_up(edit state, edit tx, download)
   expect state.assignments.all().values().map(row => row.neighbor else "server") == ["server"]
 }

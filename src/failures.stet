@@ -58,12 +58,16 @@ fn State.forget_failures_of(edit self, member: Str) {
   }
 }
 
-// Returns the households that are avoiding each neighbor.
-pub fn State.avoiders(self, now: Moment) -> Map<Text, List<Text>> {
-  var avoiders = Map<Text, List<Text>>()
-  for (household, neighbor) in @complaints.all_by(it => it.avoid_until).after(now).keys() {
-    avoiders.get_or_insert(neighbor, []).push(household)
+pub fn State.avoids(self, household: Str, neighbor: Str, now: Moment) -> Bool {
+  @complaints.get((household, neighbor)) is some(complaint) and now < complaint.avoid_until
+}
+
+// Returns how many households are avoiding each neighbor.
+pub fn State.count_avoiders(self, now: Moment) -> Map<Text, Int> {
+  var counts = Map<Text, Int>()
+  for (_, neighbor) in @complaints.all_by(it => it.avoid_until).after(now).keys() {
+    counts.increment(neighbor)
   }
 
-  avoiders
+  counts
 }

@@ -116,6 +116,7 @@ fn State.release_where(edit self, is_withdrawn: pure fn(Assignment) -> Bool) {
 // that withdraws assignments, or one that had expired would go without stalling its household.
 pub fn State.expire(edit self, now: Moment) {
   claim if (old self).is_valid() { @is_valid() }
+  claim @has_same_mesh(old self)
   claim every id: Text {
     if @assignments.row(id) is some(kept) { now < kept.expires_at }
   }

@@ -78,13 +78,13 @@ pub spec fn joins(links: Set<LinkId>, from: Text, to: Text) -> Bool {
 // mesh's own routers choose the way, and know nothing of allowances.
 pub type Routes {
   pub readonly start: Text,
-  links: List<(LinkId, Link)>,
+  pub readonly links: List<(LinkId, Link)>,
   numbers: Map<Text, Int>,  // each node's number in `paths`
   paths: graph.ShortestPaths,
 }
 
 pub fn routes_from(start: Str, take links: List<(LinkId, Link)>) -> Routes {
-  claim result.start == start
+  claim result.start == start and result.links == old links
 
   var numbers = Map<Text, Int>(), edges = List<(Int, Int)>()
   numbers[start] = 0

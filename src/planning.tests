@@ -1,5 +1,7 @@
 // Whole downloads, and generated histories that are checked against a plain model.
+import bitset { BitSet }
 import random
+import ./catalog { File }
 
 type World { state: State, now: Moment = Moment.epoch() }
 
@@ -12,7 +14,8 @@ fn World.new(file_bytes: Size) -> World {
 fn World.plan(edit self, household: Str) -> Status {
   @now += 1ms
   var tx = saved_state.fake_tx(household, @now)
-  top_up(edit @state, edit tx, household, "f")
+  download = Download.of(@state, household, "f")
+  top_up(edit @state, edit tx, download)
 }
 
 // Fetches the household's oldest assignment, if it has one.

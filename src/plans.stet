@@ -5,6 +5,7 @@ import server/attachments
 import server/http { Request, Response, SignedIn }
 import server/rules
 import server/verbs { Verbs }
+import ./download { Download }
 import ./planning { Status }
 import ./state { Assignment, database, Reason, State }
 
@@ -84,11 +85,11 @@ fn steps_of(state: State, household: Str, file: Str) -> List<Step> {
 fn plan(caller: SignedIn<Text>, request: Request, id: Str) -> Response {
   database.write(request, rules.caller(caller).ignore_idempotency_key(), (state, tx) => {
     household = tx.user_id
-    status = planning.top_up(edit state, edit tx, household, id)
-    file = error.found(state.files.get(id))
+    download = Download.of(state, household, id)
+    status = planning.top_up(edit state, edit tx, download)
     http.json_of(200, Plan {
       status,
-      missing: file.piece_count() - state.held_by(household, id).count(),
+      missing: download.file.piece_count() - state.held_by(household, id).count(),
       assignments: steps_of(state, household, id),
     })
   })

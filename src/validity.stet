@@ -12,12 +12,22 @@ pub spec fn State.holds(self, member: Text, file: Text, piece: Int) -> Bool {
   @holdings.row((file, member)) is some(held) and held.has(piece)
 }
 
-// Whether this member agrees to share, at an address where nobody has stopped sharing, and has
-// reported that it holds the piece.
+pub spec fn State.is_fetching(self, member: Text, file: Text, piece: Int) -> Bool {
+  any id: Text {
+    @assignments.row(id) is some(row)
+      and row.household == member
+      and row.file == file
+      and row.piece == piece
+  }
+}
+
+// Whether this member agrees to share, at an address where nobody has stopped sharing.
+pub spec fn State.is_sharing(self, member: Text) -> Bool {
+  @sharers.row(member) is some(address) and @closed_addresses.row(address) is none
+}
+
 pub spec fn State.offers(self, member: Text, file: Text, piece: Int) -> Bool {
-  @sharers.row(member) is some(address)
-    and @closed_addresses.row(address) is none
-    and @holds(member, file, piece)
+  @is_sharing(member) and @holds(member, file, piece)
 }
 
 pub spec fn State.names_willing_holders(self) -> Bool {

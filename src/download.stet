@@ -1,0 +1,201 @@
+// One household's view of one file: whom it may ask for each piece, and by which route.
+import bitset { BitSet }
+import error
+import ./catalog { File }
+import ./mesh { Route, Routes }
+import ./planner { Source }
+import ./state { State }
+
+pub type Download {
+  pub readonly household: Text,
+  pub readonly file_id: Text,
+  pub readonly file: File,
+  pub readonly routes: Routes,
+  pub readonly server_route: Route,
+}
+
+pub fn Download.of(state: State, household: Str, file_id: Str) -> Download {
+  claim if succeeds {
+    result.household == household and result.file_id == file_id and result.is_current(state)
+  }
+
+  // A placed household is only refused if there's no such file, or no route to the server is found.
+  claim if state.homes.row(household) is some(node)
+      and state.files.row(file_id) is not none
+      and mesh.routes_from(node, state.links.entries()).to(mesh.server_node) is not none {
+    succeeds
+  }
+
+  home = state.home_of(household)
+  file = error.found(state.files.get(file_id))
+  routes = mesh.routes_from(home, state.links.all().to_list())
+  server_route = routes.to(mesh.server_node)
+    else fail error.conflict("no links lead from your node to the server", code: "no_route")
+  Download { household, file_id, file, routes, server_route }
+}
+
+// Returns the server, and the other households that share, can be reached, and hold or are fetching
+// some of the file. It leaves out the neighbors and the copies that have failed this household.
+pub fn Download.sources(self, state: State, now: Moment) -> List<Source> {
+  proved require @is_current(state)
+  claim @are_sources(state, now, result)
+
+  var serving = Map<Text, Int>()
+  for row in state.assignments.all_with_key(it => it.file, @file_id) {
+    if row.value().neighbor is some(neighbor) { serving.increment(neighbor) }
+  }
+
+  coming = pieces_coming(state, @file_id)
+  avoiders = state.count_avoiders(now)
+  every_piece = BitSet().complement(@file.piece_count())
+  var sources: List<Source> = [Source { neighbor: none, route: @server_route, held: every_piece }]
+  members = state.sharers.all().keys()
+  for done, member in members {
+    invariant every source in sources { @is_true_source(state, now, source) }
+    invariant any source in sources { source.neighbor is none }
+    invariant every i in 0..done {
+      every piece: Int {
+        if @has_copy(state, now, members[i], piece) {
+          any source in sources { source.neighbor == members[i] }
+        }
+      }
+    }
+
+    source = @source_of(state, now, member, coming.get(member) else BitSet()) else continue
+    sources.push(Source {
+      ..source,
+      complaints: avoiders.get(member) else 0,
+      serving: serving.get(member) else 0,
+    })
+  }
+
+  sources
+}
+
+fn Download.source_of(
+  self,
+  state: State,
+  now: Moment,
+  member: Str,
+  take coming: BitSet,
+) -> Source? {
+  proved require @is_current(state)
+  proved require every piece: Int {
+    coming.has(piece) == state.is_fetching(member, @file_id, piece)
+  }
+
+  claim if result is some(source) {
+    source.neighbor == member and @is_true_source(state, now, source)
+  } else {
+    every piece: Int { not @has_copy(state, now, member, piece) }
+  }
+
+  if member == @household or state.avoids(@household, member, now) { return none }
+  if state.closed_addresses.has(try state.sharers.get(member)) { return none }
+  var held = state.held_by(member, @file_id)
+  if held.is_empty() and coming.is_empty() { return none }
+  if state.bad_copies.get((@file_id, @household, member)) is some(bad) {
+    held.remove_all(bad)
+    coming.remove_all(bad)
+  }
+
+  route = try @routes.to(try state.homes.get(member))
+  Source { neighbor: member, route, held, coming, is_stalled: state.stalled.has(member) }
+}
+
+// Returns the pieces that each household is fetching.
+fn pieces_coming(state: State, file: Str) -> Map<Text, BitSet> {
+  claim every member: Text {
+    every piece: Int {
+      (result.get(member) is some(pieces) and pieces.has(piece))
+        == state.is_fetching(member, file, piece)
+    }
+  }
+
+  var coming = Map<Text, BitSet>()
+  rows = state.assignments.all_with_key(it => it.file, file).to_list()
+  for done, (_, assignment) in rows {
+    invariant every member: Text {
+      every piece: Int {
+        (coming.get(member) is some(pieces) and pieces.has(piece))
+          == any i in 0..done { rows[i].1.household == member and rows[i].1.piece == piece }
+      }
+    }
+
+    coming.get_or_insert(assignment.household, BitSet()).add(assignment.piece)
+  }
+
+  coming
+}
+
+// ## Terms for claims
+// In these, a neighbor of none is the server.
+
+pub spec fn Download.is_current(self, state: State) -> Bool {
+  state.homes.row(@household) == @routes.start
+    and state.files.row(@file_id) == @file
+    and identical(@routes.to(mesh.server_node), some(@server_route))
+    and every row in @routes.links {
+      state.links.row(row.0)?.allowance_bytes == row.1.allowance_bytes
+    }
+}
+
+pub spec fn Download.route_to(self, state: State, neighbor: Text?) -> Route? {
+  @routes.to(try state.node_of(neighbor))
+}
+
+// Whether the household may go to this member for the piece, supposing that the member has it.
+pub spec fn Download.may_ask(self, state: State, now: Moment, member: Text, piece: Int) -> Bool {
+  member != @household
+    and state.is_sharing(member)
+    and @route_to(state, member) is not none
+    and not state.avoids(@household, member, now)
+    and not (state.bad_copies.row((@file_id, @household, member)) is some(bad) and bad.has(piece))
+}
+
+pub spec fn Download.has_copy(
+  self,
+  state: State,
+  now: Moment,
+  neighbor: Text?,
+  piece: Int,
+) -> Bool {
+  member = neighbor else return 0 <= piece < @file.piece_count()
+  @may_ask(state, now, member, piece) and state.holds(member, @file_id, piece)
+}
+
+pub spec fn Download.expects_copy(
+  self,
+  state: State,
+  now: Moment,
+  neighbor: Text?,
+  piece: Int,
+) -> Bool {
+  neighbor is some(member)
+    and @may_ask(state, now, member, piece)
+    and state.is_fetching(member, @file_id, piece)
+    and state.stalled.row(member) is none
+}
+
+pub spec fn Download.is_true_source(self, state: State, now: Moment, source: Source) -> Bool {
+  identical(@route_to(state, source.neighbor), some(source.route))
+    and state.leads(source.route.links, @household, source.neighbor)
+    and every piece: Int {
+      source.held.has(piece) == @has_copy(state, now, source.neighbor, piece)
+    }
+    and every piece: Int {
+      (source.coming.has(piece) and not source.is_stalled)
+        == @expects_copy(state, now, source.neighbor, piece)
+    }
+}
+
+// Whether each of these says what's so, and nobody who has a copy is left out.
+pub spec fn Download.are_sources(self, state: State, now: Moment, sources: [Source]) -> Bool {
+  every source in sources { @is_true_source(state, now, source) } and every neighbor: Text? {
+    every piece: Int {
+      if @has_copy(state, now, neighbor, piece) {
+        any source in sources { source.neighbor == neighbor }
+      }
+    }
+  }
+}
