@@ -140,6 +140,28 @@ pub spec fn Download.is_current(self, state: State) -> Bool {
     }
 }
 
+pub spec fn Download.has_assignment(self, state: State, id: Text) -> Bool {
+  state.assignments.row(id) is some(row) and row.household == @household and row.file == @file_id
+}
+
+pub spec fn Download.has_each_once(self, state: State, ids: [Text]) -> Bool {
+  every i in 0..ids.size {
+    @has_assignment(state, ids[i]) and every j in 0..i { ids[j] != ids[i] }
+  }
+}
+
+pub spec fn Download.is_full(self, state: State) -> Bool {
+  any ids: List<Text> { ids.size >= 8 and @has_each_once(state, ids) }
+}
+
+pub spec fn Download.bytes_of(self, piece: Int) -> Int {
+  opaque
+
+  claim 0 <= result <= @file.piece_bytes
+
+  max(0, min(@file.piece_bytes, @file.bytes - piece * @file.piece_bytes))
+}
+
 pub spec fn Download.route_to(self, state: State, neighbor: Text?) -> Route? {
   @routes.to(try state.node_of(neighbor))
 }
@@ -177,9 +199,65 @@ pub spec fn Download.expects_copy(
     and state.stalled.row(member) is none
 }
 
+// Whether it has a copy, and its route has room for that.
+pub spec fn Download.is_ready(
+  self,
+  state: State,
+  now: Moment,
+  neighbor: Text?,
+  piece: Int,
+) -> Bool {
+  @has_copy(state, now, neighbor, piece)
+    and @route_to(state, neighbor) is some(route)
+    and state.has_room(route.links, @bytes_of(piece))
+}
+
+// Whether it isn't ready, but only because it's still fetching the piece or its route is in use.
+pub spec fn Download.is_busy(self, state: State, now: Moment, neighbor: Text?, piece: Int) -> Bool {
+  not @is_ready(state, now, neighbor, piece)
+    and (@has_copy(state, now, neighbor, piece) or @expects_copy(state, now, neighbor, piece))
+    and @route_to(state, neighbor) is some(route)
+    and state.allows(route.links, @bytes_of(piece))
+}
+
+pub spec fn Download.has_busy_source(self, state: State, now: Moment, piece: Int) -> Bool {
+  opaque
+  any neighbor: Text? { @is_busy(state, now, neighbor, piece) }
+}
+
+// Whether every copy is behind a link whose whole allowance is smaller than the piece.
+pub spec fn Download.is_blocked(self, state: State, now: Moment, piece: Int) -> Bool {
+  opaque
+  every neighbor: Text? {
+    if @has_copy(state, now, neighbor, piece) and @route_to(state, neighbor) is some(route) {
+      not state.allows(route.links, @bytes_of(piece))
+    }
+  }
+}
+
+pub spec fn Download.speed_of(self, state: State, neighbor: Text?) -> Int {
+  @route_to(state, neighbor)?.slowest_kbps else 0
+}
+
+// Whether nobody is ready, except across a slower link than a busy source would need.
+pub spec fn Download.has_to_wait(self, state: State, now: Moment, piece: Int) -> Bool {
+  opaque
+  every neighbor: Text? {
+    if @is_ready(state, now, neighbor, piece) {
+      any better: Text? {
+        @is_busy(state, now, better, piece)
+          and @speed_of(state, better) > @speed_of(state, neighbor)
+      }
+    }
+  }
+}
+
 pub spec fn Download.is_true_source(self, state: State, now: Moment, source: Source) -> Bool {
   identical(@route_to(state, source.neighbor), some(source.route))
     and state.leads(source.route.links, @household, source.neighbor)
+    and every bytes: Int {
+      (bytes <= source.route.least_allowance) == state.allows(source.route.links, bytes)
+    }
     and every piece: Int {
       source.held.has(piece) == @has_copy(state, now, source.neighbor, piece)
     }

@@ -44,6 +44,9 @@ pub fn State.link(self, id: LinkId) -> Link {
 // How many more bytes may be assigned along this route.
 pub fn State.room_on(self, route: Set<LinkId>) -> Int {
   claim @has_room(route, result)
+  claim every bytes: Int {
+    if @has_room(route, bytes) { bytes <= result }
+  }
 
   var room = Int.max_value()
   for id in route {
@@ -66,6 +69,9 @@ pub fn State.assign(edit self, id: Str, take assignment: Assignment) {
   claim if (old self).is_valid() { @is_valid() }
   claim identical(@assignments.row(id), some(assignment))
   claim @assignments.differs_only_at(old @assignments, id)
+  claim (old @assignments).row(id) is none
+  claim @has_same_mesh(old self)
+  claim every link: LinkId { @counted_on(link) >= (old self).counted_on(link) }
 
   @add_load(assignment.route, assignment.bytes)
   @assignments.insert(id, assignment)

@@ -101,15 +101,28 @@ pub fn routes_from(start: Str, take links: List<(LinkId, Link)>) -> Routes {
   Routes { start, links, numbers, paths }
 }
 
+pub spec fn Routes.has_least_allowance(self, route: Route) -> Bool {
+  every id in route.links {
+    any row in @links {
+      row.0 == id and route.least_allowance <= row.1.allowance_bytes
+    }
+  }
+    and (route.least_allowance == Int.max_value() or any row in @links {
+      route.links.has(row.0) and route.least_allowance == row.1.allowance_bytes
+    })
+}
+
 // Returns none if no chain of links leads there.
 pub fn Routes.to(self, node: Str) -> Route? {
   claim if result is some(found) { joins(found.links, @start, node) }
+  claim if result is some(found) { @has_least_allowance(found) }
 
   path = try @paths.path(try @numbers.get(node))
   var route = Route { cost: path.cost }, at = copy @start
   spec var chain: List<LinkId> = []
   for done, edge in path.edges {
     invariant chain.size == done
+    invariant @has_least_allowance(route)
     invariant end_of(@start, chain) == at
     invariant every other: LinkId { route.links.has(other) == chain.has(other) }
 

@@ -28,6 +28,12 @@ fn Source.offers_now(self, piece: Int, bytes: Int) -> Bool {
   bytes <= @room_bytes and @held.has(piece)
 }
 
+// Whether it has the piece or is getting it, by a route whose allowance is large enough.
+pub spec fn is_candidate(source: Source, piece: Int, bytes: Int) -> Bool {
+  (source.held.has(piece) or (source.coming.has(piece) and not source.is_stalled))
+    and bytes <= source.route.least_allowance
+}
+
 pub spec fn is_ranked(sources: [Source]) -> Bool {
   every i in 0..sources.size {
     every j in i..sources.size { cost_of(sources[i]) <= cost_of(sources[j]) }
@@ -81,6 +87,19 @@ pub fn choose(sources: [Source], piece: Int, bytes: Int) -> Choice {
     }
   }
 
+  // It only waits for a source that's faster than all those that are ready.
+  claim if result is :wait {
+    any awaited in sources {
+      is_candidate(awaited, piece, bytes) and every other in sources {
+        if other.held.has(piece) and bytes <= other.room_bytes {
+          other.route.slowest_kbps < awaited.route.slowest_kbps
+        }
+      }
+    }
+  }
+
+  claim (result is :blocked) == every other in sources { not is_candidate(other, piece, bytes) }
+
   best = sources.first_where(source => source.will_offer(piece, bytes)) else return :blocked
   found = sources.find_where(source => {
     source.offers_now(piece, bytes) and source.route.slowest_kbps >= best.route.slowest_kbps
@@ -91,6 +110,8 @@ pub fn choose(sources: [Source], piece: Int, bytes: Int) -> Choice {
 
 // Returns how many of the sources hold or are fetching each piece.
 pub fn count_copies(sources: [Source], piece_count: Size) -> List<Int> {
+  claim result.size == piece_count
+
   var copies = List.filled(piece_count, 0)
   for source in sources {
     var pieces = copy source.held

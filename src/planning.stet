@@ -1,4 +1,7 @@
 // Makes a household's plan, by asking the planner and reserving room for what it chooses.
+part planning_proof
+
+import bitset { BitSet }
 import server/saved_state { Tx }
 import ./download { Download }
 import ./mesh { LinkId }
@@ -21,38 +24,156 @@ pub fn top_up(edit state: State, edit tx: Tx, download: Download) -> Status {
     if state.assignments.row(id) is some(kept) { old tx.now < kept.expires_at }
   }
 
-  state.expire(tx.now)
-  Download { household, file_id, file, .. } = download
-  outstanding = state.assignments_of(household, file_id)
-  var covered = state.held_by(household, file_id)
-  for (_, assignment) in outstanding { covered.add(assignment.piece) }
+  // Whatever became of a piece's earlier assignments, it's planned if it's missing, unless the plan
+  // is full or the piece has to wait.
+  claim every piece in 0..download.file.piece_count() {
+    state.holds(download.household, download.file_id, piece)
+      or state.is_fetching(download.household, download.file_id, piece)
+      or download.is_full(state)
+      or download.has_to_wait(state, old tx.now, piece)
+  }
 
-  var sources = download.sources(state, tx.now)
+  claim (result is :fetch) == any id: Text { download.has_assignment(state, id) }
+  claim if result is not :fetch {
+    (result is :complete) == every piece in 0..download.file.piece_count() {
+      state.holds(download.household, download.file_id, piece)
+    }
+  }
+
+  claim if result is :wait {
+    any piece in 0..download.file.piece_count() {
+      not state.holds(download.household, download.file_id, piece)
+        and download.has_busy_source(state, old tx.now, piece)
+    }
+  }
+
+  claim if result is :blocked {
+    every piece in 0..download.file.piece_count() {
+      state.holds(download.household, download.file_id, piece)
+        or download.is_blocked(state, old tx.now, piece)
+    }
+  }
+
+  state.expire(tx.now)
+  covered = covered_pieces(state, download.household, download.file_id)
+  sources = download.sources(state, tx.now)
+  wanted = planner.rarest_first(planner.count_copies(sources, download.file.piece_count()), covered)
+  spec at_first = state
   spec offers = sources
-  wanted = planner.rarest_first(planner.count_copies(sources, file.piece_count()), covered)
-  var count = outstanding.size, is_ranked = false, is_waiting = false
-  for piece in wanted {
-    invariant if (old state).is_valid() { state.is_valid() }
-    invariant are_same_offers(sources, offers)
-    invariant tx.now == old tx.now
-    invariant every id: Text {
-      if state.assignments.row(id) is some(kept) { tx.now < kept.expires_at }
+  status = assign_pieces(edit state, edit tx, download, sources, wanted)
+  proof sources_stay_true(download, at_first, state, old tx.now, offers)
+  prove every piece in wanted { is_told_truly(download, state, old tx.now, offers, piece) } by {
+    sources_tell_truly(download, state, old tx.now, offers, piece)
+  }
+
+  prove every piece in 0..download.file.piece_count() {
+    state.holds(download.household, download.file_id, piece)
+      or state.is_fetching(download.household, download.file_id, piece)
+      or wanted.has(piece)
+  }
+
+  prove if not wanted.is_empty() {
+    not state.holds(download.household, download.file_id, wanted[0])
+  }
+
+  prove if status is :wait {
+    every piece in wanted {
+      is_passed_over(state, offers, piece, download.bytes_of(piece))
+    }
+  }
+
+  prove if status is :wait {
+    any piece in wanted { download.has_busy_source(state, old tx.now, piece) }
+  }
+
+  status
+}
+
+// Returns the pieces that the household holds or is fetching.
+fn covered_pieces(state: State, household: Str, file: Str) -> BitSet {
+  claim every piece: Int {
+    result.has(piece)
+      == (state.holds(household, file, piece) or state.is_fetching(household, file, piece))
+  }
+
+  var covered = state.held_by(household, file)
+  rows = state.assignments_of(household, file)
+  for done, (_, assignment) in rows {
+    invariant every piece: Int {
+      covered.has(piece)
+        == (state.holds(household, file, piece) or any i in 0..done { rows[i].1.piece == piece })
     }
 
-    invariant if is_ranked { is_ready(state, sources) }
+    covered.add(assignment.piece)
+  }
 
-    if count >= plan_size { break }
+  covered
+}
+
+// Assigns each of the wanted pieces that it can, in order, until the plan is full.
+fn assign_pieces(
+  edit state: State,
+  edit tx: Tx,
+  download: Download,
+  take sources: List<Source>,
+  wanted: [Size],
+) -> Status {
+  proved require state.files.row(download.file_id) == download.file
+  proved require state.leads(download.server_route.links, download.household, none)
+  proved require every source in sources { is_backed(state, download, source) }
+  claim if (old state).is_valid() { state.is_valid() }
+  claim only_added(download, old state, state, old tx.now)
+  claim (result is :fetch and download.is_full(state))
+    or every piece in wanted { is_settled(state, download, old sources, piece) }
+  claim (result is :fetch) == any id: Text { download.has_assignment(state, id) }
+  claim if result is not :fetch { (result is :complete) == wanted.is_empty() }
+  claim if result is :wait | :blocked {
+    (result is :wait)
+      == any piece in wanted { has_candidate(old sources, piece, download.bytes_of(piece)) }
+  }
+
+  Download { household, file_id, file, .. } = download
+  var ids = state.assignments_of(household, file_id).map(((id, _)) => id)
+  var is_ranked = false, is_waiting = false
+  for done, piece in wanted {
+    invariant if (old state).is_valid() { state.is_valid() }
+    invariant are_same_offers(sources, old sources)
+    invariant tx.now == old tx.now
+    invariant only_added(download, old state, state, tx.now)
+    invariant if is_ranked { is_measured(state, sources) }
+    invariant download.has_each_once(state, ids)
+    invariant if ids.is_empty() {
+      every id: Text { not download.has_assignment(state, id) }
+    }
+
+    invariant every i in 0..done { is_settled(state, download, old sources, wanted[i]) }
+    invariant if ids.is_empty() {
+      is_waiting == any i in 0..done {
+        has_candidate(old sources, wanted[i], download.bytes_of(wanted[i]))
+      }
+    }
+
+    if ids.size >= plan_size {
+      prove download.is_full(state)
+      break
+    }
+
     if not is_ranked {
       measure_and_rank(state, edit sources)
       is_ranked = true
     }
 
     bytes = file.size_of(piece)
+    prove bytes == download.bytes_of(piece)
     choice = planner.choose(sources, piece, bytes)
+    proof choice_is_fair(state, sources, old sources, piece, bytes)
     if choice is :wait { is_waiting = true }
     :ask(at) = choice else continue
+    prove is_backed(state, download, sources[at])
     edit source = sources[at]
-    state.assign(tx.new_id(), Assignment {
+    id = tx.new_id()
+    spec earlier = state
+    state.assign(id, Assignment {
       household,
       file: file_id,
       piece,
@@ -63,37 +184,25 @@ pub fn top_up(edit state: State, edit tx: Tx, download: Download) -> Status {
       expires_at: tx.now + time_allowed(state, source.route.links, bytes),
     })
 
+    prove only_added(download, earlier, state, tx.now)
+    prove state.is_fetching(household, file_id, piece)
+    prove every i in 0..done { is_settled(state, download, old sources, wanted[i]) } by {
+      stays_settled(download, earlier, state, tx.now, old sources, wanted[i])
+    }
+
     source.serving += 1
-    count += 1
+    ids.push(id)
     is_ranked = false
   }
 
-  if count > 0 { return :fetch }
+  prove if not ids.is_empty() { download.has_assignment(state, ids[0]) }
+  if not ids.is_empty() { return :fetch }
   if wanted.is_empty() { :complete } else if is_waiting { :wait } else { :blocked }
-}
-
-spec fn is_ready(state: State, sources: [Source]) -> Bool {
-  planner.is_ranked(sources)
-    and every source in sources { state.has_room(source.route.links, source.room_bytes) }
-}
-
-// Whether they only differ in how busy they are.
-spec fn is_same_offer(a: Source, b: Source) -> Bool {
-  identical(a, Source { ..b, room_bytes: a.room_bytes, serving: a.serving })
-}
-
-spec fn are_same_offers(sources: [Source], earlier: [Source]) -> Bool {
-  every source in sources {
-    any was in earlier { is_same_offer(source, was) }
-  }
-    and every was in earlier {
-      any source in sources { is_same_offer(source, was) }
-    }
 }
 
 fn measure_and_rank(state: State, edit sources: List<Source>) {
   claim are_same_offers(sources, old sources)
-  claim is_ready(state, sources)
+  claim is_measured(state, sources)
 
   for edit source in sources { source.room_bytes = state.room_on(source.route.links) }
   planner.rank(edit sources)

@@ -1,5 +1,4 @@
 // Whole downloads, and generated histories that are checked against a plain model.
-import bitset { BitSet }
 import random
 import ./catalog { File }
 

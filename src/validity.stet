@@ -89,6 +89,13 @@ pub spec fn State.has_room(self, route: Set<LinkId>, bytes: Int) -> Bool {
   }
 }
 
+// Whether the route would have room if nothing were assigned on it.
+pub spec fn State.allows(self, route: Set<LinkId>, bytes: Int) -> Bool {
+  every id in route {
+    @links.row(id) is some(link) and bytes <= link.allowance_bytes
+  }
+}
+
 // Whether it has the same links, with the same allowances.
 pub spec fn State.has_same_mesh(self, was: State) -> Bool {
   every id: LinkId {
@@ -96,10 +103,32 @@ pub spec fn State.has_same_mesh(self, was: State) -> Bool {
   }
 }
 
+// Whether it's the same in all but its assignments and its links.
+pub spec fn State.has_same_households(self, was: State) -> Bool {
+  identical(self, State { ..was, assignments: @assignments, links: @links })
+}
+
 spec fn State.only_lost_assignments(self, was: State) -> Bool {
   every id: Text {
     @assignments.row(id) is none or identical(@assignments.row(id), was.assignments.row(id))
   }
+}
+
+// Only an outstanding assignment takes up room, so one that has ended can't stand in the way.
+pub proof fn full_route_is_in_use(state: State, route: Set<LinkId>, bytes: Int) {
+  require state.is_valid(), state.allows(route, bytes), not state.has_room(route, bytes)
+
+  claim any link in route { state.is_in_use(link) }
+
+  prove every link in route {
+    if not state.is_in_use(link) { state.load_on(link) == 0 }
+  } by {
+    unused_link_has_no_load(state, link)
+  }
+}
+
+pub spec fn State.is_in_use(self, link: LinkId) -> Bool {
+  any id: Text { @assignments.row(id) is some(row) and row.route.has(link) }
 }
 
 proof fn unused_link_has_no_load(state: State, link: LinkId) {
