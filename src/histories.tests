@@ -200,6 +200,39 @@ fn Game.take_random_step(edit self, edit rng: Rng) {
   }
 }
 
+// With room for one piece on each link, they all download at once. Nobody waits for an
+// expiry, and yet someone has to be given a piece in every round.
+fn Game.finish_together(edit self) {
+  for hop in Hop.all {
+    @set_link(hop, hop.kbps, max(1024, @model.radios.get(hop)?.allowance else 0))
+  }
+
+  for who in Who.all { @move(who, @model.houses[who].place else :wood) }
+  all_pieces = Who.all.size * Title.all.sum(title => title.piece_count)
+  while @count_held() < all_pieces {
+    for who in Who.all {
+      for title in Title.all {
+        @read_clock()
+        @plan(who, title)
+      }
+    }
+
+    expect not @model.errands.is_empty()
+    for who in Who.all {
+      for title in Title.all {
+        @read_clock()
+        @fetch(who, title, 8)
+      }
+    }
+  }
+
+  @check_links()
+}
+
+fn Game.count_held(self) -> Int {
+  Who.all.sum(who => Title.all.sum(title => @model.held_by(who, title).size))
+}
+
 test "the server agrees with a plain model, whatever the village does" (seed: u64) with scenarios {
   set_time_limit(5m)
   with_server(() => {
@@ -216,5 +249,7 @@ test "the server agrees with a plain model, whatever the village does" (seed: u6
       game.read_clock()
       game.check_links()
     }
+
+    game.finish_together()
   })
 }
