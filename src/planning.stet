@@ -24,6 +24,13 @@ pub fn top_up(edit state: State, edit tx: Tx, download: Download) -> Status {
     if state.assignments.row(id) is some(kept) { old tx.now < kept.expires_at }
   }
 
+  // No room is made by ending an assignment that's still in time.
+  claim every id: Text {
+    if (old state.assignments).row(id) is some(live) and old tx.now < live.expires_at {
+      identical(state.assignments.row(id), some(live))
+    }
+  }
+
   // Whatever became of a piece's earlier assignments, it's planned if it's missing, unless the plan
   // is full or the piece has to wait.
   claim every piece in 0..download.file.piece_count() {

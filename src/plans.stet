@@ -83,6 +83,14 @@ fn steps_of(state: State, household: Str, file: Str) -> List<Step> {
 // Asking again is harmless, and a stored reply could name a neighbor who has since stopped sharing.
 // So this ignores an idempotency key.
 fn plan(caller: SignedIn<Text>, request: Request, id: Str) -> Response {
+  claim before http.json_of<Plan>(_, sent) {
+    any planning.top_up(_, _, _) returned decided { sent.status == decided }
+  }
+
+  claim before http.json_of<Plan>(_, sent) {
+    any steps_of(_, _, file) returned steps { file == id and sent.assignments == steps }
+  }
+
   database.write(request, rules.caller(caller).ignore_idempotency_key(), (state, tx) => {
     household = tx.user_id
     download = Download.of(state, household, id)
