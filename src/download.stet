@@ -40,12 +40,7 @@ pub fn Download.sources(self, state: State, now: Moment) -> List<Source> {
   proved require @is_current(state)
   claim @are_sources(state, now, result)
 
-  var serving = Map<Text, Int>()
-  for row in state.assignments.all_with_key(it => it.file, @file_id) {
-    if row.value().neighbor is some(neighbor) { serving.increment(neighbor) }
-  }
-
-  coming = pieces_coming(state, @file_id)
+  (coming, serving) = activity_on(state, @file_id)
   avoiders = state.count_avoiders(now)
   every_piece = BitSet().complement(@file.piece_count())
   var sources: List<Source> = [Source { neighbor: none, route: @server_route, held: every_piece }]
@@ -103,16 +98,16 @@ fn Download.source_of(
   Source { neighbor: member, route, held, coming, is_stalled: state.stalled.has(member) }
 }
 
-// Returns the pieces that each household is fetching.
-fn pieces_coming(state: State, file: Str) -> Map<Text, BitSet> {
+// Returns the pieces that each household is fetching, and how many it has been asked to serve.
+fn activity_on(state: State, file: Str) -> (Map<Text, BitSet>, Map<Text, Int>) {
   claim every member: Text {
     every piece: Int {
-      (result.get(member) is some(pieces) and pieces.has(piece))
+      (result.0.get(member) is some(pieces) and pieces.has(piece))
         == state.is_fetching(member, file, piece)
     }
   }
 
-  var coming = Map<Text, BitSet>()
+  var coming = Map<Text, BitSet>(), serving = Map<Text, Int>()
   rows = state.assignments.all_with_key(it => it.file, file).to_list()
   for done, (_, assignment) in rows {
     invariant every member: Text {
@@ -123,9 +118,10 @@ fn pieces_coming(state: State, file: Str) -> Map<Text, BitSet> {
     }
 
     coming.get_or_insert(assignment.household, BitSet()).add(assignment.piece)
+    if assignment.neighbor is some(neighbor) { serving.increment(neighbor) }
   }
 
-  coming
+  (coming, serving)
 }
 
 // ## Terms for claims
