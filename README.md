@@ -59,7 +59,7 @@ one, but test/thirty_households.py has a small one.
 |-|-|-|
 | Anyone | `POST /join`, `POST /login` | `{name, password}` gives a bearer `token` |
 | Any member | `GET /me`, `POST /logout`, `DELETE /me` | Leaving takes `{password}` |
-| | `PUT`, `DELETE /me/sharing` | `{address}` |
+| | `PUT`, `DELETE /me/sharing` | `{address}`, which can't be another member's |
 | | `GET /files`, `GET /files/:id` | Pass a page's `next` as `?from=` |
 | | `GET /links` | Slowest first, with the traffic of each |
 | A placed household | `GET`, `PUT`, `POST /files/:id/holdings` | `{pieces}`. PUT replaces, and POST adds |
@@ -83,24 +83,47 @@ Its `spared_bytes` would have crossed it had they come from the server, and didn
 
 ## What's proved, and what isn't
 
-**Proved,** taking the store library's word for how its tables behave:
-- After any request, an outstanding assignment only names a neighbor who agrees to share and whose
-  holdings include that piece. Saving a report as it was sent, and writing the plan's reply, are
-  only tested.
-- After any request, the bytes of the assignments whose routes cross a link add up to no more than
-  its allowance. Finding an assignment's route and its size is only tested.
-- Making a plan first ends every expired assignment, a reported failure ends its assignment, and
-  either frees its room. That the piece is then planned again, until the download finishes, is only
-  tested.
-- The planner sorts the wanted pieces from rarest to commonest, with none left out. It only passes
-  over a cheaper holder with room for one whose slowest link is faster. Counting the copies, costing
-  the routes and building a plan from those answers are only tested.
+**Proved,** for requests that don't panic, and taking the store library's word for how its tables
+behave. Each item ends with where its proof stops.
 
-**Checked on every change:** only a household sets its own consent and holdings, or reports its own
-failures. Only an operator changes the mesh, only a librarian or an operator changes the catalog,
-and a listed file's pieces never change.
+- **Consent and holdings.** After any request, an outstanding assignment only names a neighbor who
+  agrees to share and whose holdings include that piece. A placed household's report is saved as it
+  was sent, unless it names a file or a piece that doesn't exist. A plan's reply has just that
+  household's assignments for the file, each with its own piece, hash, path and neighbor's address.
+  Signing in, and reading and writing the JSON, are only tested.
+- **Addresses.** Stopping sharing closes the member's address, and no plan names a closed address.
+  That other spellings count as the same address, and that it only reopens when its member shares
+  again or leaves, are only tested.
+- **Allowances.** After any request, the assignments whose routes cross a link add up to no more than
+  its allowance. Each is charged its piece's real size, on an unbroken chain of links from its
+  household's node to its source's. That the path which was found is such a chain is checked on every
+  call. That a route is found wherever there is one, and is the fastest, is only tested.
+- **Planning again.** Making a plan ends every expired assignment and no other, a reported failure
+  ends its assignment, and either frees its room. The plan then has every piece that the household
+  lacks, unless it has eight already, no holder that it may ask has room, or those that do are behind
+  a slower link than a busy source is. A source is busy only while it's fetching that piece, or
+  outstanding assignments fill its route. An empty plan says `complete` just when nothing is missing,
+  `wait` only if a missing piece has a busy source, and `blocked` only if every copy that it may ask
+  for is behind too small an allowance. Finding a route's slowest link, and that a whole download
+  finishes, are only tested. There's no queue, so nothing limits how often others get the room first.
+- **Order and choice.** The planner sorts the wanted pieces from rarest to commonest, with none left
+  out. It only passes over a cheaper holder with room for one whose slowest link is faster. Counting
+  the copies, costing the routes and that a plan follows those answers are only tested.
+- **Traffic.** An assignment that a report completes is counted once: as carried on its route, as
+  spared on the links that only the server's route has, and as added on those that only its own has.
+  A failure adds to none of those. That nothing else does, and what `GET /links` shows, are only
+  tested.
+
+**Checked on every change:** only a household sets its own consent and holdings, closes or reopens
+its address, or reports its own failures, and none gives another's address. Only an operator changes
+the mesh, only a librarian or an operator changes the catalog, and a listed file's pieces never change.
 
 **Only tested:** everything else, including that the pieces make up the uploaded file, what's learned
-from failures, the traffic figures, who may read what, and surviving crashes. Nothing can check that
-a household's reports are true. With 500 households sharing a file of 16,384 pieces, a plan took
+from failures, who may read what, and surviving crashes. src/histories.tests plays random histories
+through the real routes, on a mesh with rings whose links come and go, and compares every plan and
+traffic figure with a plain model's. With 500 households sharing a file of 16,384 pieces, a plan took
 about 40 ms. slow/largest_file.py uploads the largest file.
+
+**Not checked at all:** that a household's reports are true, or that the address it gives is its own.
+A member can still have others sent to a house that doesn't share, by giving a port or a name of its
+machine that no other member has.
