@@ -133,11 +133,29 @@ pub fn State.expire(edit self, now: Moment) {
     }
   }
 
-  for id in @assignments.all_by(it => it.expires_at).through(now).keys() {
+  expired = @expired_ids(now)
+  for done, id in expired {
+    // Without this, the search for the proof only just succeeds.
+    invariant every other: Text {
+      if expired[..done].has(other) {
+        @assignments.row(other) is none
+      } else {
+        identical(@assignments.row(other), (old @assignments).row(other))
+      }
+    }
+
     assignment = @assignments.get(id) else panic("it's in the index")
     @stalled.put(assignment.household, now)
     @release(id)
   }
+}
+
+fn State.expired_ids(self, now: Moment) -> List<Text> {
+  claim every id: Text {
+    result.has(id) == (@assignments.row(id) is some(row) and row.expires_at <= now)
+  }
+
+  @assignments.all_by(it => it.expires_at).through(now).keys()
 }
 
 pub fn State.report_failure(edit self, id: Str, reason: Reason, now: Moment) {
