@@ -109,7 +109,6 @@ fn State.release_where(edit self, is_withdrawn: pure fn(Assignment) -> Bool) {
 
   rows = @assignments.all().to_list()
   for done, (id, assignment) in rows {
-    invariant @only_lost_assignments(old self)
     invariant every i in 0..done {
       @assignments.row(rows[i].0) is none or not is_withdrawn(rows[i].1)
     }

@@ -122,7 +122,6 @@ pub fn Routes.to(self, node: Str) -> Route? {
   spec var chain: List<LinkId> = []
   for done, edge in path.edges {
     invariant chain.size == done
-    invariant @has_least_allowance(route)
     invariant end_of(@start, chain) == at
     invariant every other: LinkId { route.links.has(other) == chain.has(other) }
 

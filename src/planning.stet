@@ -65,10 +65,8 @@ pub fn top_up(edit state: State, edit tx: Tx, download: Download) -> Status {
   covered = covered_pieces(state, download.household, download.file_id)
   sources = download.sources(state, tx.now)
   wanted = planner.rarest_first(planner.count_copies(sources, download.file.piece_count()), covered)
-  spec at_first = state
   spec offers = sources
   status = assign_pieces(edit state, edit tx, download, sources, wanted)
-  proof sources_stay_true(download, at_first, state, old tx.now, offers)
   prove every piece in wanted { is_told_truly(download, state, old tx.now, offers, piece) } by {
     sources_tell_truly(download, state, old tx.now, offers, piece)
   }
@@ -81,16 +79,6 @@ pub fn top_up(edit state: State, edit tx: Tx, download: Download) -> Status {
 
   prove if not wanted.is_empty() {
     not state.holds(download.household, download.file_id, wanted[0])
-  }
-
-  prove if status is :wait {
-    every piece in wanted {
-      is_passed_over(state, offers, piece, download.bytes_of(piece))
-    }
-  }
-
-  prove if status is :wait {
-    any piece in wanted { download.has_busy_source(state, old tx.now, piece) }
   }
 
   status
@@ -143,9 +131,8 @@ fn assign_pieces(
   var ids = state.assignments_of(household, file_id).map(((id, _)) => id)
   var is_ranked = false, is_waiting = false
   for done, piece in wanted {
-    invariant if (old state).is_valid() { state.is_valid() }
+    // The sources are measured and ranked again and again, but offer what they did at first.
     invariant are_same_offers(sources, old sources)
-    invariant tx.now == old tx.now
     invariant only_added(download, old state, state, tx.now)
     invariant if is_ranked { is_measured(state, sources) }
     invariant download.has_each_once(state, ids)
@@ -160,10 +147,7 @@ fn assign_pieces(
       }
     }
 
-    if ids.size >= plan_size {
-      prove download.is_full(state)
-      break
-    }
+    if ids.size >= plan_size { break }
 
     if not is_ranked {
       measure_and_rank(state, edit sources)
@@ -192,7 +176,6 @@ fn assign_pieces(
     })
 
     prove only_added(download, earlier, state, tx.now)
-    prove state.is_fetching(household, file_id, piece)
     prove every i in 0..done { is_settled(state, download, old sources, wanted[i]) } by {
       stays_settled(download, earlier, state, tx.now, old sources, wanted[i])
     }

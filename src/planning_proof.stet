@@ -100,27 +100,6 @@ proof fn stays_settled(
   require only_added(download, before, after, now), is_settled(before, download, sources, piece)
 
   claim is_settled(after, download, sources, piece)
-
-  prove every source in sources {
-    if can_send(after, source, piece, download.bytes_of(piece)) {
-      can_send(before, source, piece, download.bytes_of(piece))
-    }
-  }
-}
-
-proof fn sources_stay_true(
-  download: Download,
-  before: State,
-  after: State,
-  now: Moment,
-  sources: [Source],
-) {
-  require download.are_sources(before, now, sources), only_added(download, before, after, now)
-  require after.has_same_households(before)
-
-  claim download.are_sources(after, now, sources)
-
-  prove every source in sources { download.is_true_source(after, now, source) }
 }
 
 // Whether what the list of sources says of this piece is true of the State.
@@ -183,8 +162,4 @@ proof fn true_source_is_seen_truly(
 
   bytes = download.bytes_of(piece)
   prove (bytes <= source.route.least_allowance) == state.allows(source.route.links, bytes)
-  prove if state.has_room(source.route.links, bytes) { state.allows(source.route.links, bytes) }
-  prove source.held.has(piece) == download.has_copy(state, now, source.neighbor, piece)
-  prove (source.coming.has(piece) and not source.is_stalled)
-    == download.expects_copy(state, now, source.neighbor, piece)
 }

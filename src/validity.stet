@@ -103,11 +103,6 @@ pub spec fn State.has_same_mesh(self, was: State) -> Bool {
   }
 }
 
-// Whether it's the same in all but its assignments and its links.
-pub spec fn State.has_same_households(self, was: State) -> Bool {
-  identical(self, State { ..was, assignments: @assignments, links: @links })
-}
-
 spec fn State.only_lost_assignments(self, was: State) -> Bool {
   every id: Text {
     @assignments.row(id) is none or identical(@assignments.row(id), was.assignments.row(id))
