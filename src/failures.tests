@@ -47,6 +47,24 @@ test "a bad copy isn't asked for again, but the neighbor's other pieces are" wit
   })
 }
 
+test "a piece that the server has lost comes from a dearer neighbor, if one can send it"
+    with scenarios {
+  (allowance, expected) = each((1024, "0:bo"), (1023, "0:server"))
+  with_server(() => {
+    Village { olga, ann, bo, file } = small_village()
+    _ = put_link(olga, "hill/farm", 8, allowance)
+    _ = (share(bo), report(bo, file, [0, 1, 2]), report(ann, file, [2]))
+    expect planned(ann, file) == "0:server 1:server"
+    fail_first(ann, file, "bad_piece")
+    _ = report(ann, file, [1])
+    expect planned(ann, file) == expected
+
+    // With nobody else to ask, the server is tried again.
+    fail_first(ann, file, "bad_piece")
+    expect planned(ann, file) == "0:server"
+  })
+}
+
 test "a household doesn't wait for a copy that it would never ask for" with scenarios {
   with_server(() => {
     Village { ann, bo, file, .. } = small_village()
