@@ -46,6 +46,52 @@ test "when thirty households fetch a file, the slow link carries it once" (seed:
   expect traffic.carried_bytes == 20 * 1024 and traffic.spared_bytes == 29 * 20 * 1024
 }
 
+// ## Sources that keep failing
+
+// Ann lives on the hill, and these neighbors each have a link to it. A neighbor of none is the
+// server.
+fn World.settle_around_ann(edit self, edit rng: random.Rng, neighbors: [Text?]) {
+  @state.set_home("ann", "hill")
+  for neighbor in neighbors {
+    node = neighbor else "server"
+    kbps = if neighbor is none { 64 } else { 16 << rng.below(8) }
+    @state.set_link(mesh.link_between("hill", node), kbps, (1 + rng.below(12)) * 1024)
+    if neighbor is some(name) {
+      @state.set_home(name, node)
+      @state.start_sharing(name, "http://{name}")
+    }
+  }
+}
+
+test "a household finishes if each piece has one good copy, whichever others are bad" (seed: u64) {
+  var world = World(12 * 1024), rng = random.new(seed)
+  sources: List<Text?> = [none, "bo", "cy", "di"]
+  world.settle_around_ann(edit rng, sources)
+  good = List.filled_by(12, _ => sources[rng.below(sources.size)])
+  for source in sources {
+    name = source else continue
+    var held = BitSet()
+    for piece in 0..12 {
+      if good[piece] == name or rng.below(2) == 0 { held.add(piece) }
+    }
+
+    world.state.set_holdings(name, "f", held, world.now)
+  }
+
+  var asked = Set<(Text, Int)>()
+  while world.plan("ann") is not :complete {
+    (id, assignment) = world.state.assignments_of("ann", "f").first() else panic("she can go on")
+    source = assignment.neighbor else "server"
+    expect not asked.has((source, assignment.piece))
+    asked.add((source, assignment.piece))
+    if assignment.neighbor == good[assignment.piece] {
+      world.fetch_one("ann")
+    } else {
+      world.state.report_failure(id, :bad_piece, world.now)
+    }
+  }
+}
+
 // ## The model
 // The mesh is a line, from the server at 0 to node 3, and link n joins nodes n and n + 1. The file
 // has pieces of 1,024, 1,024 and 100 bytes.
