@@ -35,8 +35,8 @@
   so it's asked where it's cheaper than every neighbor. A tie goes to the least busy neighbor.
 - If the cheapest source's route is full, or it's a neighbor who is still fetching the piece, the next
   cheapest is asked, unless its slowest link is slower. Then the piece waits.
-- A piece's rarity counts the copies that the household's reachable, sharing neighbors hold or are
-  fetching. A tie goes to the lower number.
+- A piece's rarity counts the copies that the household may ask for, including those that neighbors
+  are still fetching. A tie goes to the lower number.
 - Room on a link goes to whoever asks first. There's no queue.
 - A household with no chain of links to the server gets no plan, but 409 `no_route`.
 
@@ -48,7 +48,9 @@
   number of households avoiding it.
 - After `bad_piece`, that household never asks that neighbor for that piece again, nor waits for it
   to fetch a new copy.
-- The server is never avoided, and an expiry isn't held against a neighbor.
+- After `bad_piece` from the server, that household only asks it for that piece again if no neighbor
+  that it may ask holds the piece, by a route whose allowance is large enough.
+- `unreachable` isn't held against the server, and an expiry isn't held against anyone.
 - Nobody waits for a household whose assignment expired or failed, until it reports a new piece.
 
 **Changes under way**

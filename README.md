@@ -46,7 +46,8 @@ call $bo GET /links
 2. Fetch `path` from the `neighbor`'s address, **without your token**. If `neighbor` is null, fetch it
    from this server, with your token.
 3. If the hash matches, add the piece to your holdings, which completes the assignment. Otherwise
-   report the failure: `unreachable`, or `bad_piece` if the piece was missing or damaged.
+   report the failure: `unreachable`, or `bad_piece` if the piece was missing or damaged. The server
+   answers 503 for a piece that's missing or damaged on its disk.
 4. Ask again, until the `status` is `complete`. At `wait`, pause a few seconds first. At `blocked`, a
    link's whole allowance is smaller than a piece, and the operator has to raise it.
 

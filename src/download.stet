@@ -4,7 +4,7 @@ import error
 import ./catalog { File }
 import ./mesh { Route, Routes }
 import ./planner { Source }
-import ./state { State }
+import ./state { State, server_key }
 
 pub type Download {
   pub readonly household: Text,
@@ -34,20 +34,71 @@ pub fn Download.of(state: State, household: Str, file_id: Str) -> Download {
   Download { household, file_id, file, routes, server_route }
 }
 
-// Returns the server, and the other households that share, can be reached, and hold or are fetching
-// some of the file. It leaves out the neighbors and the copies that have failed this household.
 pub fn Download.sources(self, state: State, now: Moment) -> List<Source> {
   proved require @is_current(state)
   claim @are_sources(state, now, result)
 
+  var sources = @neighbors(state, now)
+  server = Source { neighbor: none, route: @server_route, held: @server_pieces(state, sources) }
+  sources.push(server)
+  sources
+}
+
+// Where the server's copy of a piece has failed this household, it's only the last resort.
+fn Download.server_pieces(self, state: State, neighbors: [Source]) -> BitSet {
+  claim every piece: Int {
+    result.has(piece)
+      == (0 <= piece < @file.piece_count() and not @is_left_to(state, neighbors, piece))
+  }
+
+  var pieces = BitSet().complement(@file.piece_count())
+  bad = state.bad_copies.get((@file_id, @household, server_key)) else return pieces
+  for piece in 0..@file.piece_count() {
+    invariant every other: Int {
+      pieces.has(other)
+        == (0 <= other < @file.piece_count()
+          and not (other < piece and @is_left_to(state, neighbors, other)))
+    }
+
+    bytes = @file.size_of(piece)
+    prove bytes == @bytes_of(piece)
+    if bad.has(piece) and neighbors.any(it => it.can_send(piece, bytes)) { pieces.remove(piece) }
+  }
+
+  pieces
+}
+
+spec fn Download.is_left_to(self, state: State, neighbors: [Source], piece: Int) -> Bool {
+  @has_failed(state, server_key, piece) and any source in neighbors {
+    source.held.has(piece) and @bytes_of(piece) <= source.route.least_allowance
+  }
+}
+
+// Returns the other households that share, can be reached, and hold or are fetching some of the
+// file. It leaves out the neighbors and the copies that have failed this household.
+fn Download.neighbors(self, state: State, now: Moment) -> List<Source> {
+  proved require @is_current(state)
+  claim every source in result {
+    source.neighbor is not none and @is_true_source(state, now, source)
+  }
+
+  claim every member: Text {
+    every piece: Int {
+      if @has_copy(state, now, member, piece) {
+        any source in result { source.neighbor == member }
+      }
+    }
+  }
+
   (coming, serving) = activity_on(state, @file_id)
   avoiders = state.count_avoiders(now)
-  every_piece = BitSet().complement(@file.piece_count())
-  var sources: List<Source> = [Source { neighbor: none, route: @server_route, held: every_piece }]
+  var sources = List<Source>()
   members = state.sharers.all().keys()
   for done, member in members {
-    invariant every source in sources { @is_true_source(state, now, source) }
-    invariant any source in sources { source.neighbor is none }
+    invariant every source in sources {
+      source.neighbor is not none and @is_true_source(state, now, source)
+    }
+
     invariant every i in 0..done {
       every piece: Int {
         if @has_copy(state, now, members[i], piece) {
@@ -168,7 +219,22 @@ pub spec fn Download.may_ask(self, state: State, now: Moment, member: Text, piec
     and state.is_sharing(member)
     and @route_to(state, member) is not none
     and not state.avoids(@household, member, now)
-    and not (state.bad_copies.row((@file_id, @household, member)) is some(bad) and bad.has(piece))
+    and not @has_failed(state, member, piece)
+}
+
+// Whether the household has reported this source's copy of the piece as bad.
+pub spec fn Download.has_failed(self, state: State, source: Text, piece: Int) -> Bool {
+  state.bad_copies.row((@file_id, @household, source)) is some(bad) and bad.has(piece)
+}
+
+// Whether it may ask some neighbor who holds the piece, by a route whose allowance is large enough.
+pub spec fn Download.has_neighbor_for(self, state: State, now: Moment, piece: Int) -> Bool {
+  any member: Text {
+    @may_ask(state, now, member, piece)
+      and state.holds(member, @file_id, piece)
+      and @route_to(state, member) is some(route)
+      and @bytes_of(piece) <= route.least_allowance
+  }
 }
 
 pub spec fn Download.has_copy(
@@ -178,8 +244,11 @@ pub spec fn Download.has_copy(
   neighbor: Text?,
   piece: Int,
 ) -> Bool {
-  member = neighbor else return 0 <= piece < @file.piece_count()
-  @may_ask(state, now, member, piece) and state.holds(member, @file_id, piece)
+  match neighbor {
+    some(member) => @may_ask(state, now, member, piece) and state.holds(member, @file_id, piece)
+    none => 0 <= piece < @file.piece_count()
+      and not (@has_failed(state, server_key, piece) and @has_neighbor_for(state, now, piece))
+  }
 }
 
 pub spec fn Download.expects_copy(

@@ -4,6 +4,9 @@ part of state
 
 pub type Reason = unreachable | bad_piece
 
+// This stands for the server in `bad_copies`. No member has it for an id.
+pub const server_key = ""
+
 type Strikes = Int where 1 <= it <= 6
 
 // A household couldn't reach a neighbor, and hasn't had a piece from it since.
@@ -27,18 +30,18 @@ fn next_complaint(last: Complaint?, now: Moment) -> Complaint {
 fn State.learn_from_failure(edit self, assignment: Assignment, reason: Reason, now: Moment) {
   Assignment { household, file, piece, .. } = assignment
   @stalled.put(household, now)
-
-  // The server is the last resort, so it's never ruled out.
-  neighbor = assignment.neighbor else return
   match reason {
     :unreachable => {
+      // The report itself has reached the server, so that's never avoided.
+      neighbor = assignment.neighbor else return
       key = (household, neighbor)
       @complaints.put(key, next_complaint(@complaints.get(key), now))
     }
     :bad_piece => {
-      var pieces = @bad_copies.get((file, household, neighbor)) else BitSet()
+      key = (file, household, assignment.neighbor else server_key)
+      var pieces = @bad_copies.get(key) else BitSet()
       pieces.add(piece)
-      @bad_copies.put((file, household, neighbor), pieces)
+      @bad_copies.put(key, pieces)
     }
   }
 }

@@ -46,7 +46,7 @@ pub data House {
   holds: List<(Title, Int)> = [],
   is_stalled: Bool = false,
   outages: Map<Who, Outage> = Map(),
-  bad_copies: List<(Who, Title, Int)> = [],
+  bad_copies: List<(Who?, Title, Int)> = [],
 }
 
 // An assignment. `source` is none for the server.
@@ -138,9 +138,17 @@ fn Model.has_or_is_fetching(self, who: Who, title: Title, piece: Int) -> Bool {
 
 // Whether the source has a copy that this household could use, or is fetching one.
 fn Model.has_copy_for(self, who: Who, source: Who?, title: Title, piece: Int) -> Bool {
-  neighbor = source else return true
-  @has_or_is_fetching(neighbor, title, piece)
-    and not @houses[who].bad_copies.has((neighbor, title, piece))
+  is_bad = @houses[who].bad_copies.has((source, title, piece))
+  if source is some(neighbor) {
+    return @has_or_is_fetching(neighbor, title, piece) and not is_bad
+  }
+
+  not is_bad or not @suppliers(who, title).any(it => {
+    it.source is not none
+      and @has_copy_for(who, it.source, title, piece)
+      and @holds(it.source, title, piece)
+      and it.route.all(hop => title.bytes_of(piece) <= @radios[hop].allowance)
+  })
 }
 
 pub fn Model.errands_of(self, who: Who, title: Title) -> List<Errand> {
@@ -233,10 +241,9 @@ pub fn Model.report_failure(edit self, errand: Errand, is_bad_piece: Bool) {
   @errands.retain(other => other != errand)
   for hop in errand.route { @radios[hop].failures += 1 }
   @houses[errand.who].is_stalled = true
-  neighbor = errand.source else return
   if is_bad_piece {
-    @houses[errand.who].bad_copies.push((neighbor, errand.title, errand.piece))
-  } else if not @avoids(errand.who, neighbor) {
+    @houses[errand.who].bad_copies.push((errand.source, errand.title, errand.piece))
+  } else if errand.source is some(neighbor) and not @avoids(errand.who, neighbor) {
     earlier = @houses[errand.who].outages.get(neighbor)?.count else 0
     avoid_until = @now + 1m * ([5, 10, 20, 40, 80].get(earlier) else 160)
     @houses[errand.who].outages[neighbor] = Outage { count: earlier + 1, avoid_until }

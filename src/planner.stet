@@ -24,6 +24,11 @@ fn Source.will_offer(self, piece: Int, bytes: Int) -> Bool {
   bytes <= @route.least_allowance and (@held.has(piece) or (@coming.has(piece) and not @is_stalled))
 }
 
+// Whether it holds the piece, and its route has room for that when it's idle.
+pub fn Source.can_send(self, piece: Int, bytes: Int) -> Bool {
+  bytes <= @route.least_allowance and @held.has(piece)
+}
+
 fn Source.offers_now(self, piece: Int, bytes: Int) -> Bool {
   bytes <= @room_bytes and @held.has(piece)
 }

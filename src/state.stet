@@ -31,7 +31,7 @@ pub type State {
   complaints: store.Table<(Text, Text), Complaint, store.InMemory, ComplaintIndexes> =
     store.Table(),
 
-  // The pieces that a neighbor lacked or sent damaged, by file, household and neighbor.
+  // The pieces that a source lacked or sent damaged, by file, household and neighbor or server_key.
   pub readonly bad_copies: store.Table<(Text, Text, Text), BitSet> = store.Table(),
 
   // The households that have got no new piece since an assignment expired or failed, and when.
