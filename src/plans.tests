@@ -151,3 +151,17 @@ test "an empty plan says whether waiting will help" with scenarios {
     expect planned(bo, file) == "1:ann"
   })
 }
+
+test "a household isn't told that it's blocked while it only has to wait for a neighbor"
+    with scenarios {
+  (allowance, expected) = each((1024, Status.wait), (1023, Status.blocked))
+  with_server(() => {
+    Village { olga, ann, bo, file } = small_village()
+    _ = (share(ann), report(ann, file, [0]), report(bo, file, [1, 2]))
+    _ = village.report_failure(bo, ask(bo, file).assignments[0].id, "unreachable")
+    _ = (put_link(olga, "server/hill", 64, 0), put_link(olga, "hill/farm", 10_000, allowance))
+    expect ask(bo, file).status == expected
+    move_clock(6m)
+    expect ask(bo, file).status == if expected is :wait { Status.fetch } else { Status.blocked }
+  })
+}
