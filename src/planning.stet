@@ -54,10 +54,11 @@ pub fn top_up(edit state: State, edit tx: Tx, download: Download) -> Status {
     }
   }
 
+  // No amount of waiting would help.
   claim if result is :blocked {
     every piece in 0..download.file.piece_count() {
       state.holds(download.household, download.file_id, piece)
-        or download.is_blocked(state, old tx.now, piece)
+        or every time: Moment { download.is_blocked(state, time, piece) }
     }
   }
 
