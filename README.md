@@ -104,9 +104,10 @@ behave. Each item ends with where its proof stops.
   lacks, unless it has eight already, no holder that it may ask has room, or those that do are behind
   a slower link than a busy source is. A source is busy only while it's fetching that piece, or
   outstanding assignments fill its route. An empty plan says `complete` just when nothing is missing,
-  `wait` only if a missing piece has a busy source, and `blocked` only if every copy that it may ask
-  for is behind too small an allowance. Finding a route's slowest link, and that a whole download
-  finishes, are only tested. There's no queue, so nothing limits how often others get the room first.
+  `wait` only if a missing piece has a source that's busy or being avoided, and `blocked` only if every
+  copy that it may ask for, now or later, is behind too small an allowance. Finding a route's slowest
+  link, and that a whole download finishes, are only tested. There's no queue, so nothing limits how
+  often others get the room first.
 - **Order and choice.** The planner sorts the wanted pieces from rarest to commonest, with none left
   out. It only passes over a cheaper holder with room for one whose slowest link is faster. Counting
   the copies, costing the routes and that a plan follows those answers are only tested.

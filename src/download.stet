@@ -44,6 +44,42 @@ pub fn Download.sources(self, state: State, now: Moment) -> List<Source> {
   sources
 }
 
+// The last Moment that there is, by when nobody is avoiding anyone.
+const end_of_time = Moment.checked_from_micros(1 << 59) else panic("it's in range")
+
+// Whether none of these pieces could be sent, even by a neighbor who's only being avoided for now.
+pub fn Download.is_blocked_for_good(self, state: State, pieces: [Size]) -> Bool {
+  proved require @is_current(state)
+  claim result == every piece in pieces { @stays_blocked(state, piece) }
+
+  sources = @sources(state, end_of_time)
+  for done, piece in pieces {
+    invariant every i in 0..done { @stays_blocked(state, pieces[i]) }
+
+    bytes = @file.size_of(piece)
+    prove bytes == @bytes_of(piece)
+    is_offered = sources.any(source => source.can_send(piece, bytes))
+    prove is_offered != @is_blocked(state, end_of_time, piece)
+    proof waiting_only_helps(self, state, sources, piece)
+    if is_offered { return false }
+  }
+
+  true
+}
+
+proof fn waiting_only_helps(download: Download, state: State, sources: [Source], piece: Int) {
+  require download.are_sources(state, end_of_time, sources)
+
+  claim download.stays_blocked(state, piece) == download.is_blocked(state, end_of_time, piece)
+
+  prove every member: Text { not state.avoids(download.household, member, end_of_time) }
+
+  if download.is_blocked(state, end_of_time, piece) {
+    prove not download.has_neighbor_for(state, end_of_time, piece)
+    prove every time: Moment { download.is_blocked(state, time, piece) }
+  }
+}
+
 // Where the server's copy of a piece has failed this household, it's only the last resort.
 fn Download.server_pieces(self, state: State, neighbors: [Source]) -> BitSet {
   claim every piece: Int {
@@ -298,6 +334,11 @@ pub spec fn Download.is_blocked(self, state: State, now: Moment, piece: Int) -> 
       not state.allows(route.links, @bytes_of(piece))
     }
   }
+}
+
+pub spec fn Download.stays_blocked(self, state: State, piece: Int) -> Bool {
+  opaque
+  every time: Moment { @is_blocked(state, time, piece) }
 }
 
 pub spec fn Download.speed_of(self, state: State, neighbor: Text?) -> Int {

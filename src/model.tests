@@ -194,7 +194,24 @@ pub fn Model.plan(edit self, who: Who, title: Title, named: Map<Int, Who>) -> Te
   }
 
   if not @errands_of(who, title).is_empty() { return "fetch" }
-  if wanted.is_empty() { "complete" } else if is_worth_waiting { "wait" } else { "blocked" }
+  if wanted.is_empty() { return "complete" }
+  if is_worth_waiting or wanted.any(piece => @avoids_a_holder(who, title, piece)) {
+    "wait"
+  } else {
+    "blocked"
+  }
+}
+
+// Whether someone could send the piece, if only this household weren't avoiding them.
+fn Model.avoids_a_holder(self, who: Who, title: Title, piece: Int) -> Bool {
+  @houses.any((neighbor, house) => {
+    @avoids(who, neighbor)
+      and house.shares
+      and @holds(neighbor, title, piece)
+      and @has_copy_for(who, neighbor, title, piece)
+      and @route(who, neighbor) is some(route)
+      and route.all(hop => title.bytes_of(piece) <= @radios[hop].allowance)
+  })
 }
 
 // ## How errands end

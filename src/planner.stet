@@ -56,8 +56,8 @@ pub fn rank(edit sources: List<Source>) {
   sources.sort_by(source => (source.cost(), source.neighbor is none, source.serving))
 }
 
-// `ask` has the source's position. `blocked` means that waiting won't help, since every source is
-// behind a link whose whole allowance is smaller than the piece.
+// `ask` has the source's position. `blocked` means that each of these sources is behind a link
+// whose whole allowance is smaller than the piece.
 pub type Choice = ask(Size) | wait | blocked
 
 // Chooses among sources that have been ranked.

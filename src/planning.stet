@@ -50,7 +50,8 @@ pub fn top_up(edit state: State, edit tx: Tx, download: Download) -> Status {
   claim if result is :wait {
     any piece in 0..download.file.piece_count() {
       not state.holds(download.household, download.file_id, piece)
-        and download.has_busy_source(state, old tx.now, piece)
+        and (download.has_busy_source(state, old tx.now, piece)
+          or not download.stays_blocked(state, piece))
     }
   }
 
@@ -58,7 +59,7 @@ pub fn top_up(edit state: State, edit tx: Tx, download: Download) -> Status {
   claim if result is :blocked {
     every piece in 0..download.file.piece_count() {
       state.holds(download.household, download.file_id, piece)
-        or every time: Moment { download.is_blocked(state, time, piece) }
+        or download.stays_blocked(state, piece)
     }
   }
 
@@ -82,7 +83,11 @@ pub fn top_up(edit state: State, edit tx: Tx, download: Download) -> Status {
     not state.holds(download.household, download.file_id, wanted[0])
   }
 
-  status
+  if status is :blocked and not download.is_blocked_for_good(state, wanted) {
+    :wait
+  } else {
+    status
+  }
 }
 
 // Returns the pieces that the household holds or is fetching.
