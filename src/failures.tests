@@ -37,6 +37,32 @@ test "an unreachable neighbor is avoided for a while, and forgiven once it deliv
   })
 }
 
+test "a household gets to the server, though twenty-nine neighbors have switched off"
+    with scenarios {
+  set_time_limit(120s)
+  with_server(() => {
+    Village { olga, ann, .. } = small_village()
+    file = post_file(olga, "songs", 8 * 1024).text_at("id")
+    for n in 0..29 {
+      house = sign_up("house-{n}")
+      _ = (put_link(olga, "hill/n{n}", 2000 + n, 8 * 1024), place(olga, house.name, "n{n}"))
+      _ = (share(house), report(house, file, List.filled_by(8, piece => piece)))
+    }
+
+    // She tries each step of her plan in turn, and gives up on it after a minute.
+    began = Clock.now()
+    loop {
+      steps = ask(ann, file).assignments
+      if steps[0].neighbor is none { break }
+      expect Clock.now() - began < 24h
+      for step in steps {
+        move_clock(1m)
+        _ = report_failure(ann, step.id, "unreachable")
+      }
+    }
+  })
+}
+
 test "a bad copy isn't asked for again, but the neighbor's other pieces are" with scenarios {
   with_server(() => {
     Village { ann, bo, file, .. } = small_village()
