@@ -92,6 +92,38 @@ test "a household finishes if each piece has one good copy, whichever others are
   }
 }
 
+type Crowd = Int where 0 <= it <= 40
+type Patience = Int where 1 <= it < 300  // in seconds, so that a plan's first report is in time
+
+test "a household finishes, however many neighbors are off and however slowly it finds out" (
+  crowd: Crowd,
+  patience: Patience,
+  seed: u64,
+) {
+  var world = World(12 * 1024), rng = random.new(seed)
+  names = List.filled_by(crowd, n => "house-{n}")
+  world.settle_around_ann(edit rng, List.filled_by(crowd + 1, n => names.get(n)))
+  for name in names {
+    world.state.set_holdings(name, "f", BitSet().complement(12), world.now)
+  }
+
+  var wasted_plans = 0  // since her last piece
+  while world.plan("ann") is not :complete {
+    expect wasted_plans <= 6 * crowd
+    wasted_plans += 1
+    for (id, assignment) in world.state.assignments_of("ann", "f") {
+      if assignment.neighbor is not none { world.now += 1s * patience }
+      if not assignment.is_live(world.now) { continue }
+      if assignment.neighbor is not none {
+        world.state.report_failure(id, :unreachable, world.now)
+      } else {
+        world.fetch_one("ann")
+        wasted_plans = 0
+      }
+    }
+  }
+}
+
 // ## The model
 // The mesh is a line, from the server at 0 to node 3, and link n joins nodes n and n + 1. The file
 // has pieces of 1,024, 1,024 and 100 bytes.
