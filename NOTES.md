@@ -46,6 +46,8 @@
 - After `unreachable`, that household avoids the neighbor for 5 minutes, doubling with each outage up
   to 160, until the neighbor delivers. For the others, its cost is multiplied by one more than the
   number of households avoiding it.
+- Each `unreachable` from a neighbor starts that time again for those that have failed the household
+  since its last new piece, if it's still avoiding them. So it gets to the server though many are off.
 - After `bad_piece`, that household never asks that neighbor for that piece again, nor waits for it
   to fetch a new copy.
 - After `bad_piece` from the server, that household only asks it for that piece again if no neighbor

@@ -20,22 +20,42 @@ pub ComplaintIndexes is store.Indexes<(Text, Text), Complaint> {
   }
 }
 
-// The time doubles with each strike. One outage fails several pieces, so it's only one strike.
+fn time_to_avoid(strikes: Strikes) -> Duration { 5m * (1 << (strikes - 1)) }
+
+// One outage fails several pieces, so it's only one strike.
 fn next_complaint(last: Complaint?, now: Moment) -> Complaint {
   if last is some(current) and now < current.avoid_until { return current }
   strikes = min((last?.strikes else 0) + 1, 6)
-  Complaint { strikes, avoid_until: now + 5m * (1 << (strikes - 1)) }
+  Complaint { strikes, avoid_until: now + time_to_avoid(strikes) }
+}
+
+fn State.stall(edit self, household: Str, now: Moment) {
+  if not @stalled.has(household) { @stalled.insert(household, now) }
+}
+
+// Starts the time again for each neighbor that has failed the household since its last new piece,
+// and is still being avoided. If many are off, it would otherwise be sent back to the first before
+// it had tried the last, and would never get to the server.
+fn State.keep_avoiding(edit self, household: Str, now: Moment) {
+  stalled_at = @stalled.get(household) else panic("a failure stalls its household")
+  for (key, complaint) in @complaints.all().under(household).to_list() {
+    time = time_to_avoid(complaint.strikes)
+    if stalled_at <= complaint.avoid_until - time and now < complaint.avoid_until {
+      @complaints.put(key, Complaint { ..complaint, avoid_until: now + time })
+    }
+  }
 }
 
 fn State.learn_from_failure(edit self, assignment: Assignment, reason: Reason, now: Moment) {
   Assignment { household, file, piece, .. } = assignment
-  @stalled.put(household, now)
+  @stall(household, now)
   match reason {
     :unreachable => {
       // The report itself has reached the server, so that's never avoided.
       neighbor = assignment.neighbor else return
       key = (household, neighbor)
       @complaints.put(key, next_complaint(@complaints.get(key), now))
+      @keep_avoiding(household, now)
     }
     :bad_piece => {
       key = (file, household, assignment.neighbor else server_key)

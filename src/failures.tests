@@ -63,6 +63,23 @@ test "a household gets to the server, though twenty-nine neighbors have switched
   })
 }
 
+test "another outage only prolongs the avoiding of a neighbor until the household gets a piece"
+    with scenarios {
+  (gets_a_piece, expected) = each((false, "0:server"), (true, "0:ann"))
+  with_server(() => {
+    Village { olga, ann, bo, file } = small_village()
+    (cy, songs) = (sign_up("cy"), post_file(olga, "songs", 10).text_at("id"))
+    _ = (place(olga, "cy", "hill"), share(ann), report(ann, file, [0]), report(bo, file, [1, 2]))
+    fail_first(bo, file, "unreachable")
+    if gets_a_piece { _ = report(bo, songs, [0]) }
+    move_clock(4m)
+    _ = (share(cy), report(cy, file, [0]))
+    fail_first(bo, file, "unreachable")
+    move_clock(2m)
+    expect planned(bo, file) == expected
+  })
+}
+
 test "a bad copy isn't asked for again, but the neighbor's other pieces are" with scenarios {
   with_server(() => {
     Village { ann, bo, file, .. } = small_village()

@@ -144,7 +144,7 @@ pub fn State.expire(edit self, now: Moment) {
     }
 
     assignment = @assignments.get(id) else panic("it's in the index")
-    @stalled.put(assignment.household, now)
+    @stall(assignment.household, now)
     @release(id)
   }
 }

@@ -38,7 +38,8 @@ pub data Radio {
   failures: Int = 0,
 }
 
-pub data Outage { count: Int, avoid_until: Moment }
+// It's recent until the household gets a new piece.
+pub data Outage { count: Int, avoid_until: Moment, is_recent: Bool = true }
 
 pub data House {
   place: Place? = none,
@@ -233,7 +234,11 @@ pub fn Model.set_time(edit self, now: Moment) {
 
 // The household says that it holds exactly these pieces.
 pub fn Model.report(edit self, who: Who, title: Title, pieces: [Int]) {
-  if pieces.any(piece => not @holds(who, title, piece)) { @houses[who].is_stalled = false }
+  if pieces.any(piece => not @holds(who, title, piece)) {
+    @houses[who].is_stalled = false
+    for neighbor in @houses[who].outages.keys() { @houses[who].outages[neighbor].is_recent = false }
+  }
+
   @houses[who].holds.retain(held => held.0 != title)
   for piece in pieces { @houses[who].holds.push((title, piece)) }
   for errand in @errands_of(who, title) {
@@ -260,10 +265,23 @@ pub fn Model.report_failure(edit self, errand: Errand, is_bad_piece: Bool) {
   @houses[errand.who].is_stalled = true
   if is_bad_piece {
     @houses[errand.who].bad_copies.push((errand.source, errand.title, errand.piece))
-  } else if errand.source is some(neighbor) and not @avoids(errand.who, neighbor) {
-    earlier = @houses[errand.who].outages.get(neighbor)?.count else 0
-    avoid_until = @now + 1m * ([5, 10, 20, 40, 80].get(earlier) else 160)
-    @houses[errand.who].outages[neighbor] = Outage { count: earlier + 1, avoid_until }
+  } else if errand.source is some(neighbor) {
+    @report_outage(errand.who, neighbor)
+  }
+}
+
+fn Model.report_outage(edit self, who: Who, neighbor: Who) {
+  if not @avoids(who, neighbor) {
+    earlier = @houses[who].outages.get(neighbor)?.count else 0
+    @houses[who].outages[neighbor] = Outage { count: earlier + 1, avoid_until: @now + 1m }
+  }
+
+  for other in @houses[who].outages.keys() {
+    Outage { count, is_recent, .. } = @houses[who].outages[other]
+    if is_recent and @avoids(who, other) {
+      minutes = [5, 10, 20, 40, 80].get(count - 1) else 160
+      @houses[who].outages[other].avoid_until = @now + 1m * minutes
+    }
   }
 }
 

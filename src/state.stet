@@ -34,7 +34,8 @@ pub type State {
   // The pieces that a source lacked or sent damaged, by file, household and neighbor or server_key.
   pub readonly bad_copies: store.Table<(Text, Text, Text), BitSet> = store.Table(),
 
-  // The households that have got no new piece since an assignment expired or failed, and when.
+  // The households that have got no new piece since an assignment expired or failed, and since
+  // when.
   pub readonly stalled: store.Table<Text, Moment> = store.Table(),
 }
 
