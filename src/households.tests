@@ -24,3 +24,14 @@ test "an operator appoints a librarian" with scenarios {
     expect lin.put("/members/lin/role", `{"role":"operator"}`).status() == 403
   })
 }
+
+test "a member whose name looks like an e-mail address can be let in and appointed" with scenarios {
+  with_server(() => {
+    (olga, ann) = (log_in("olga"), sign_up("ann@hill.example"))
+    expect place(olga, ann.name, "hill").status() == 204
+    expect olga.put("/members/{ann.name}/role", `{"role":"librarian"}`).status() == 204
+    expect ann.get("/me").text_at("node") == "hill"
+      and ann.get("/me").text_at("role") == "librarian"
+    expect olga.delete("/members/{ann.name}/node").status() == 204
+  })
+}
