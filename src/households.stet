@@ -3,6 +3,7 @@ import error
 import json { Json }
 import server/http { Request, Response, SignedIn }
 import server/members { Member }
+import server/saved_state { Tx }
 import server/verbs { Verbs }
 import ./access { Operator, Role }
 import ./mesh { Node }
@@ -43,12 +44,15 @@ fn list(_: Operator, request: Request, wanted: Wanted) -> MemberPage {
   })
 }
 
+// A name may look like an e-mail address, but it's only a name, and nothing here confirms it.
+fn id_of(tx: Tx, name: Str) -> Text { error.found(tx.members.any_by_name(name)).id }
+
 data NewRole is Json { role: Role }
 
 fn set_role(caller: Operator, request: Request, name: Str, given: NewRole) -> Response {
   database.write(request, caller, (_, tx) => {
-    member = error.found(tx.members.by_name(name))
-    members.set_role(edit tx, member.id, given.role.rank, members.as_staff(caller), database)
+    id = id_of(tx, name)
+    members.set_role(edit tx, id, given.role.rank, members.as_staff(caller), database)
     http.empty(204)
   })
 }
@@ -59,7 +63,7 @@ data Placement is Json { node: Node }
 fn set_node(caller: Operator, request: Request, name: Str, given: Placement) -> Response {
   database.write(request, caller, (state, tx) => {
     state.expire(tx.now)
-    state.set_home(error.found(tx.members.by_name(name)).id, given.node)
+    state.set_home(id_of(tx, name), given.node)
     http.empty(204)
   })
 }
@@ -67,7 +71,7 @@ fn set_node(caller: Operator, request: Request, name: Str, given: Placement) -> 
 fn clear_node(caller: Operator, request: Request, name: Str) -> Response {
   database.write(request, caller, (state, tx) => {
     state.expire(tx.now)
-    state.set_home(error.found(tx.members.by_name(name)).id, none)
+    state.set_home(id_of(tx, name), none)
     http.empty(204)
   })
 }
