@@ -34,10 +34,11 @@ class Member:
 
 
 @contextlib.contextmanager
-def server():
+def server(**more_settings):
     """Yields the operator of a new server, which has to stop cleanly afterward."""
     with tempfile.TemporaryDirectory() as folder:
         settings = {"DATA": f"{folder}/data", "OPERATOR_NAME": "olga", "OPERATOR_PASSWORD": "olga password"}
+        settings |= more_settings
         with open(f"{folder}/log", "w+") as log:
             process = subprocess.Popen(
                 [os.environ["PROGRAM"]], env=os.environ | settings, stdout=subprocess.PIPE, stderr=log
