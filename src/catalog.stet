@@ -5,6 +5,10 @@ pub const max_pieces = 16_384
 pub const max_piece_bytes = 1 << 20
 pub const max_file_bytes = max_pieces * max_piece_bytes
 
+// The most pieces that one change may remove. When memory is full, a change gets very little of it,
+// and that's when removing a file matters most.
+pub const max_removed_pieces = 256
+
 pub type PieceBytes = Int where 1024 <= it <= max_piece_bytes
 
 pub type FileName = Text

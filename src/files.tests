@@ -30,6 +30,25 @@ test "a librarian adds and removes files, and a household only lists them" with 
   })
 }
 
+test "a removed file is gone at once, and all its pieces follow, even after a power cut"
+    with scenarios {
+  loses_power = each(false, true)
+  with_server(() => {
+    olga = log_in("olga")
+    id = post_file(olga, "atlas", 600 * 1024).text_at("id")
+    expect olga.delete("/files/{id}").status() == 204
+    expect olga.get("/files/{id}/pieces/599").status() == 404
+    if loses_power {
+      power_loss()
+      start([])
+    }
+
+    expect post_file(olga, "atlas", 10).status() == 201
+    wait(1m)
+    expect stored_rows("pieces").size == 1
+  })
+}
+
 test "an upload needs a safe name and some bytes" with scenarios {
   with_server(() => {
     olga = log_in("olga")
@@ -38,6 +57,16 @@ test "an upload needs a safe name and some bytes" with scenarios {
     }
 
     expect post_file(olga, "atlas", 0).text_at("error") == "empty_file"
+  })
+}
+
+test "a long upload that's refused at its end leaves nothing behind" with scenarios {
+  with_server(() => {
+    olga = log_in("olga")
+    replies = tasks.map_index(2, _ => post_file(olga, "atlas", 300 * 1024))
+    expect replies.map(reply => reply.status()).sorted() == [201, 409]
+    wait(1m)
+    expect stored_rows("pieces").size == 300 and stored_rows("uploads").is_empty()
   })
 }
 

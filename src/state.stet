@@ -7,7 +7,7 @@ import server/attachments
 import server/saved_state { Tx }
 import server/store
 import ./access { Role }
-import ./catalog { File, FileIndexes, Upload, UploadIndexes }
+import ./catalog { File, FileIndexes, Upload, UploadIndexes, max_removed_pieces }
 import ./mesh { Address, Allowance, Kbps, Link, LinkId, Node, endpoint_of }
 
 pub type State {
@@ -96,6 +96,9 @@ pub State is saved_state.Stored {
 
     pieces_are_fixed = pieces.all_changes(before.pieces, ((id, _), _, _) => not files.has(id))
     tx.guard_rule("the pieces of a file in the catalog never change", pieces_are_fixed)
+
+    is_small = before.pieces.size() - pieces.size() <= max_removed_pieces
+    tx.guard_rule("a change only removes a batch of pieces", is_small)
 
     own_consent = sharers.all_changes(before.sharers, (id, _, _) => id == tx.user_id)
     tx.guard_rule("only a household says whether it shares", own_consent)

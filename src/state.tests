@@ -38,6 +38,19 @@ test "nobody changes a piece of a file in the catalog" {
   expect not is_allowed("olga", :operator, state => state.pieces.remove(("f", 0)))
 }
 
+test "a change only removes a batch of pieces" {
+  count = each(256, 257)
+  var before = State {}
+  for piece in 0..count {
+    before.pieces.insert(("f", piece), attachments.fake_file("a"))
+  }
+
+  var after = copy before, tx = saved_state.fake_tx("olga", Moment.epoch())
+  _ = after.pieces.remove_range(:all)
+  saved_state.run_rules(before, after, edit tx)
+  expect (tx.broken_rule is none) == (count == 256)
+}
+
 test "only a household says whether it shares, and what it holds" {
   (id, role) = each(("ann", Role.household), ("olga", Role.operator))
   expect is_allowed(id, role, state => state.sharers.put("ann", "http://a")) == (id == "ann")
