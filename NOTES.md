@@ -64,5 +64,6 @@
 **Files**
 - A file can't be empty or be changed, and no two have one name. An upload ignores idempotency keys,
   so a repeat of one that was saved gets 409 `name_taken`.
+- A removed file is gone at once, even when the server is full, and its room comes back within moments.
 - An upload can't be resumed. It's dropped after a day, or an hour without a new batch of pieces (64
   of them, or 4 MiB if that's less).

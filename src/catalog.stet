@@ -56,3 +56,12 @@ pub data UploadIndexes { abandon_at: store.Due }
 pub UploadIndexes is store.Indexes<Text, Upload> {
   fn add_keys(edit self, _id: Text, upload: Upload) { @abandon_at.add(upload.abandon_at) }
 }
+
+// The pieces of a removed file or an abandoned upload, which are swept away a batch at a time.
+pub data Leftover { sweep_at: Moment }
+
+pub data LeftoverIndexes { sweep_at: store.Due }
+
+pub LeftoverIndexes is store.Indexes<Text, Leftover> {
+  fn add_keys(edit self, _id: Text, leftover: Leftover) { @sweep_at.add(leftover.sweep_at) }
+}

@@ -10,7 +10,9 @@ import server/jobs
 import server/saved_state { Tx }
 import server/verbs { Verbs }
 import ./access { Librarian }
-import ./catalog { File, FileName, PieceBytes, Upload, max_file_bytes, max_pieces }
+import ./catalog {
+  File, FileName, Leftover, PieceBytes, Upload, max_file_bytes, max_pieces, max_removed_pieces,
+}
 import ./state { database, State }
 
 pub fn add_routes(edit router: http.Router<Text>) {
@@ -23,6 +25,8 @@ pub fn add_routes(edit router: http.Router<Text>) {
   router.background(() => {
     jobs.when_due(database, s => s.uploads.times(it => it.abandon_at), abandon_upload)
   })
+
+  router.background(() => jobs.when_due(database, s => s.leftovers.times(it => it.sweep_at), sweep))
 }
 
 data FileView is Json {
@@ -57,10 +61,21 @@ fn show(_: SignedIn<Text>, id: Str) -> FileView {
 fn delete(librarian: Librarian, request: Request, id: Str) -> Response {
   database.write(request, librarian.caller, (state, tx) => {
     if not state.files.has(id) { fail error.not_found() }
+    tx.allow_when_full()
     state.expire(tx.now)
-    state.remove_file(id)
+    state.remove_file(id, tx.now)
     http.empty(204)
   })
+}
+
+fn sweep(edit state: State, edit tx: Tx, id: Str) {
+  tx.allow_when_full()
+  removed = state.pieces.remove_range(:under(id), limit: max_removed_pieces)
+  if removed.size < max_removed_pieces {
+    state.leftovers.remove(id)
+  } else {
+    _ = state.leftovers.update(id, leftover => { leftover.sweep_at += 1ms })
+  }
 }
 
 // ## Uploading
@@ -148,10 +163,11 @@ fn save_pieces(librarian: Librarian, id: Str, first_number: Int, pieces: [[u8]])
 }
 
 // This does nothing to an upload that has been finished.
-fn abandon_upload(edit state: State, edit _tx: Tx, id: Str) {
+fn abandon_upload(edit state: State, edit tx: Tx, id: Str) {
   if not state.uploads.has(id) { return }
+  tx.allow_when_full()
   state.uploads.remove(id)
-  _ = state.pieces.remove_range(:under(id))
+  state.leftovers.insert(id, Leftover { sweep_at: tx.now })
 }
 
 fn check_size(bytes: Int, piece_bytes: PieceBytes) {

@@ -45,7 +45,7 @@ test "a removed file is gone at once, and all its pieces follow, even after a po
 
     expect post_file(olga, "atlas", 10).status() == 201
     wait(1m)
-    expect stored_rows("pieces").size == 1
+    expect stored_rows("pieces").size == 1 and stored_rows("leftovers").is_empty()
   })
 }
 

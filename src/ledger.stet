@@ -273,12 +273,12 @@ fn State.complete_assignments(edit self, member: Str, file: Str, pieces: BitSet)
   }
 }
 
-pub fn State.remove_file(edit self, id: Str) {
+pub fn State.remove_file(edit self, id: Str, now: Moment) {
   claim if (old self).is_valid() { @is_valid() }
 
   @release_where(assignment => assignment.file == id)
   @files.remove(id)
-  _ = @pieces.remove_range(:under(id))
+  @leftovers.put(id, Leftover { sweep_at: now })
   for key in @bad_copies.keys_in(:under(id)) { @bad_copies.remove(key) }
   for key in @holdings.keys_in(:under(id)) { @holdings.remove(key) }
 }

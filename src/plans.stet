@@ -113,6 +113,7 @@ fn send_piece(
 ) {
   now = Clock.now()
   stored = database.read(request, state => {
+    if not state.files.has(id) { fail error.not_found() }
     found = error.found(state.pieces.get((id, piece)))
     is_assigned = state.assignments_of(caller.id, id).any(((_, assignment)) => {
       assignment.piece == piece and assignment.neighbor is none and assignment.is_live(now)

@@ -7,7 +7,9 @@ import server/attachments
 import server/saved_state { Tx }
 import server/store
 import ./access { Role }
-import ./catalog { File, FileIndexes, Upload, UploadIndexes, max_removed_pieces }
+import ./catalog {
+  File, FileIndexes, Leftover, LeftoverIndexes, Upload, UploadIndexes, max_removed_pieces,
+}
 import ./mesh { Address, Allowance, Kbps, Link, LinkId, Node, endpoint_of }
 
 pub type State {
@@ -16,6 +18,7 @@ pub type State {
   pub readonly homes: store.Table<Text, Node> = store.Table(),  // by member
   pub files: store.Table<Text, File, store.InMemory, FileIndexes> = store.Table(),
   pub uploads: store.Table<Text, Upload, store.InMemory, UploadIndexes> = store.Table(),
+  pub leftovers: store.Table<Text, Leftover, store.InMemory, LeftoverIndexes> = store.Table(),
   pub pieces: store.Table<(Text, Int), attachments.File> = store.Table(),    // by file and number
   pub readonly holdings: store.Table<(Text, Text), BitSet> = store.Table(),  // by file and member
   pub readonly assignments: store.Table<Text, Assignment, store.InMemory, AssignmentIndexes> =
@@ -68,6 +71,7 @@ pub State is saved_state.Stored {
       homes,
       files,
       uploads: _,
+      leftovers: _,
       pieces,
       sharers,
       closed_addresses,

@@ -29,7 +29,8 @@ test "only an operator places a household" {
 
 test "only a librarian or an operator removes a file" {
   role = each(Role.all)
-  expect is_allowed("ann", role, state => state.remove_file("f")) == (role is not :household)
+  expect is_allowed("ann", role, state => state.remove_file("f", Moment.epoch()))
+    == (role is not :household)
 }
 
 test "nobody changes a piece of a file in the catalog" {
