@@ -99,6 +99,9 @@ fn save_report(edit state: State, member: Str, file: Str, report: Report, mode: 
 
   claim state.holdings.differs_only_at(old state.holdings, (file, member))
 
+  // No piece that has arrived still takes up room on a link.
+  claim if succeeds { state.fetches_nothing_held(member, file) }
+
   _ = state.home_of(member)
   var pieces = report.pieces_of(error.found(state.files.get(file)))
   if mode is :add { pieces.add_all(state.held_by(member, file)) }

@@ -214,6 +214,7 @@ pub fn State.set_holdings(edit self, member: Str, file: Str, take pieces: BitSet
   claim if (old self).is_valid() { @is_valid() }
   claim identical(@holdings.row((file, member)), some(old pieces))
   claim @holdings.differs_only_at(old @holdings, (file, member))
+  claim @fetches_nothing_held(member, file)
 
   @expire(now)
   held = @held_by(member, file)

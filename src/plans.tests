@@ -141,6 +141,18 @@ test "the server only sends a piece while it's assigned to" with scenarios {
   })
 }
 
+test "a session that has logged out gets no plan and no piece" with scenarios {
+  with_server(() => {
+    Village { ann, file, .. } = small_village()
+    first = ask(ann, file).assignments[0]
+    expect ann.get(first.path).status() == 200
+    expect ann.post("/logout", "").status() == 204
+    expect ann.get(first.path).status() == 401
+    expect ann.post("/files/{file}/plan", "").status() == 401
+    expect village.report_failure(ann, first.id, "bad_piece").status() == 401
+  })
+}
+
 test "an empty plan says whether waiting will help" with scenarios {
   with_server(() => {
     Village { olga, ann, bo, file } = small_village()

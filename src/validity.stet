@@ -21,6 +21,12 @@ pub spec fn State.is_fetching(self, member: Text, file: Text, piece: Int) -> Boo
   }
 }
 
+pub spec fn State.fetches_nothing_held(self, member: Text, file: Text) -> Bool {
+  every piece: Int {
+    not (@holds(member, file, piece) and @is_fetching(member, file, piece))
+  }
+}
+
 // Whether this member agrees to share, at an address where nobody has stopped sharing.
 pub spec fn State.is_sharing(self, member: Text) -> Bool {
   @sharers.row(member) is some(address) and @closed_addresses.row(address) is none
