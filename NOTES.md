@@ -10,7 +10,21 @@
   would load a slower link than it needs to.
 - **Should an operator vouch for each address?** The service can't tell whose house an address leads
   to, so it belongs to the first member who gives it. A member could still give another port or name
-  of my machine, or give my address before I do, so that I need another port.
+  of my machine, or give my address before I do, so that I need another port. So could a stranger who
+  has joined but was never placed, and an operator can neither free the address nor remove a member.
+- **Should households take turns on a full link?** Room goes to whoever asks first, and one who has
+  just freed it usually asks first. With two households filling a link, a third that wanted another
+  file got nothing in 150 tries. A queue or a share for each would end that, but leave room idle.
+- **Should an expiry count against the neighbor?** It doesn't, and a failure that's reported after it
+  gets 404, since the household may simply have slept. So a household that waits out a silent neighbor
+  is sent back to it every time.
+- **Should bad pieces count against the whole neighbor?** Each only rules out that copy, for that
+  household. If a neighbor has lost a file and doesn't say so, everyone fails once for each piece.
+- **Should the service doubt a household's reports?** One that reports a piece, drops it and asks for
+  it again, over and over, keeps those behind it waiting for that piece for as long as it likes. False
+  reports also add to the traffic figures. For now, an operator can take it off the mesh.
+- **Should one operator be able to demote another?** None can, so the role is only lost by leaving. The
+  last one may leave, and then the server has to be started with a new `OPERATOR_NAME`.
 
 ## Rules that must always hold
 1. I'm only sent to a neighbor for a piece that the neighbor has reported holding.
@@ -23,6 +37,9 @@
 6. A piece from the server is exactly the bytes that the librarian uploaded.
 
 ## Other rules
+**Members**
+- Nothing checks a name, even one that looks like an e-mail address. A login lasts 30 days.
+
 **Addresses**
 - An address is one member's, and anyone else who gives it gets 409 `address_taken`. Two addresses are
   the same if they have one host and port, however those are spelled.

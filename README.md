@@ -11,7 +11,7 @@ slow link fetch a 10 MB file at once, and that link carries 10 MB in place of 30
 
 It listens on `HOST` (127.0.0.1) and `PORT` (8080), and keeps its data in `DATA` (data/). The other
 two settings make the first operator. It speaks plain HTTP, so put a TLS proxy in front of it if the
-radios can be overheard. In another shell:
+radios can be overheard, and set `STET_BEHIND_PROXY=https`. In another shell:
 
 ```sh
 url=http://127.0.0.1:8080
@@ -80,14 +80,16 @@ An operator may do all that a librarian may. A piece is 256 KiB unless `piece_by
 from 1 KiB to 1 MiB. A file has at most 16,384 pieces, so the largest is 16 GiB.
 
 A link's allowance is the most that may be assigned across it at one time. Make it more than eight
-pieces, so that one household's plan can't fill it, but no more than it carries in a few minutes.
+pieces, so that one plan can't fill it, but no more than it carries in a few minutes. A household has
+a plan for each file that it's fetching.
 Its `spared_bytes` would have crossed it had they come from the server, and didn't. Its
 `added_bytes` are the part of its `carried_bytes` that only crossed it because a neighbor sent them.
 
 ## What's proved, and what isn't
 
 **Proved,** for requests that don't panic, and taking the store library's word for how its tables
-behave. Each item ends with where its proof stops.
+behave. That each route acts for its caller at the right time, and really goes on to stop the sharing
+or record the failure that it's told of, is only tested. Each item ends with where else its proof stops.
 
 - **Consent and holdings.** After any request, an outstanding assignment only names a neighbor who
   agrees to share and whose holdings include that piece. A placed household's report is saved as it
@@ -107,26 +109,28 @@ behave. Each item ends with where its proof stops.
   a slower link than a busy source is. A source is busy only while it's fetching that piece, or
   outstanding assignments fill its route. An empty plan says `complete` just when nothing is missing,
   `wait` only if a missing piece has a source that's busy or being avoided, and `blocked` only if every
-  copy that it may ask for, now or later, is behind too small an allowance. Finding a route's slowest
-  link, and that a whole download finishes, are only tested. There's no queue, so nothing limits how
-  often others get the room first.
+  copy that it may ask for, now or later, is behind too small an allowance. Whom a failure rules
+  out, finding a route's slowest link, and that a whole download finishes, are only tested. There's no
+  queue, so nothing limits how often others get the room first.
 - **Order and choice.** The planner sorts the wanted pieces from rarest to commonest, with none left
   out. It only passes over a cheaper holder with room for one whose slowest link is faster. Counting
   the copies, costing the routes and that a plan follows those answers are only tested.
-- **Traffic.** An assignment that a report completes is counted once: as carried on its route, as
-  spared on the links that only the server's route has, and as added on those that only its own has.
-  A failure adds to none of those. That nothing else does, and what `GET /links` shows, are only
-  tested.
+- **Traffic.** A report ends the assignments of its pieces. Completing one counts it once: as carried
+  on its route, as spared on the links that only the server's route has, and as added on those that
+  only its own has. A failure adds to none of those. That a report in time completes and doesn't just
+  end them, that nothing else adds to the figures, and what `GET /links` shows, are only tested.
 
 **Checked on every change:** only a household sets its own consent and holdings, closes or reopens
 its address, or reports its own failures, and none gives another's address. Only an operator changes
-the mesh, only a librarian or an operator changes the catalog, and a listed file's pieces never change.
+the mesh, only a librarian or an operator changes the catalog, a listed file's pieces never change,
+and no change removes more than 256 pieces.
 
 **Only tested:** everything else, including that the pieces make up the uploaded file, what's learned
 from failures, who may read what, and surviving crashes. src/histories.tests plays random histories
 through the real routes, on a mesh with rings whose links come and go, and compares every plan and
 traffic figure with a plain model's. With 500 households sharing a file of 16,384 pieces, a plan took
-about 40 ms. slow/largest_file.py uploads the largest file.
+about 40 ms. slow/largest_file.py uploads the largest file, and test/full_library.py empties a server
+whose memory is full.
 
 **Not checked at all:** that a household's reports are true, or that the address it gives is its own.
 A member can still have others sent to a house that doesn't share, by giving a port or a name of its

@@ -34,6 +34,7 @@ pub fn Download.of(state: State, household: Str, file_id: Str) -> Download {
   Download { household, file_id, file, routes, server_route }
 }
 
+// Returns the server and the neighbors, each with the pieces that this household may ask it for.
 pub fn Download.sources(self, state: State, now: Moment) -> List<Source> {
   proved require @is_current(state)
   claim @are_sources(state, now, result)
