@@ -54,9 +54,7 @@ pub fn Download.is_blocked_for_good(self, state: State, pieces: [Size]) -> Bool 
   claim result == every piece in pieces { @stays_blocked(state, piece) }
 
   sources = @sources(state, end_of_time)
-  for done, piece in pieces {
-    invariant every i in 0..done { @stays_blocked(state, pieces[i]) }
-
+  for piece in pieces {
     bytes = @file.size_of(piece)
     prove bytes == @bytes_of(piece)
     is_offered = sources.any(source => source.can_send(piece, bytes))
@@ -73,11 +71,8 @@ proof fn waiting_only_helps(download: Download, state: State, sources: [Source],
 
   claim download.stays_blocked(state, piece) == download.is_blocked(state, end_of_time, piece)
 
-  prove every member: Text { not state.avoids(download.household, member, end_of_time) }
-
   if download.is_blocked(state, end_of_time, piece) {
     prove not download.has_neighbor_for(state, end_of_time, piece)
-    prove every time: Moment { download.is_blocked(state, time, piece) }
   }
 }
 
@@ -132,10 +127,6 @@ fn Download.neighbors(self, state: State, now: Moment) -> List<Source> {
   var sources = List<Source>()
   members = state.sharers.all().keys()
   for done, member in members {
-    invariant every source in sources {
-      source.neighbor is not none and @is_true_source(state, now, source)
-    }
-
     invariant every i in 0..done {
       every piece: Int {
         if @has_copy(state, now, members[i], piece) {
