@@ -3,7 +3,8 @@ import server/scenarios { kill, start, stored_rows }
 import ./download { Download }
 import ./planning
 import ./village {
-  Village, ask, planned, report, share, share_at, sign_up, small_village, with_server,
+  Hill, Village, ask, hill_village, outcome, planned, report, share, share_at, sign_up,
+  small_village, with_server,
 }
 
 const house = "http://10.0.0.7:8000"
@@ -34,6 +35,42 @@ test "an address is free again once its household gives another, or leaves" with
     if stops_first { _ = ann.delete("/me/sharing") }
     _ = if leaves { ann.call("DELETE", "/me", `{"password":"ann password"}`) } else { share(ann) }
     expect share_at(bo, house).status() == 204 and stored_rows("closed_addresses").is_empty()
+  })
+}
+
+test "a member who isn't placed can't give an address, but can stop sharing" with scenarios {
+  with_server(() => {
+    Hill { ann, .. } = hill_village()
+    eve = sign_up("eve")
+    expect outcome(share_at(eve, house)) == "403 not_placed"
+    expect share_at(ann, house).status() == 204
+    expect eve.delete("/me/sharing").status() == 204
+  })
+}
+
+test "a household that's taken off the mesh keeps its address" with scenarios {
+  with_server(() => {
+    Hill { olga, ann, dee, .. } = hill_village()
+    _ = (share_at(ann, house), olga.delete("/members/ann/node"))
+    expect outcome(share(ann)) == "403 not_placed"
+    expect outcome(share_at(dee, house)) == "409 address_taken"
+    expect ann.delete("/me/sharing").status() == 204
+    expect outcome(share_at(dee, house)) == "409 address_taken"
+  })
+}
+
+test "an operator frees an address by removing its member" with scenarios {
+  with_server(() => {
+    Hill { olga, ann, cyd, dee, note, .. } = hill_village()
+    _ = (share_at(ann, house), report(ann, note, [0]))
+    expect ask(cyd, note).assignments[0].neighbor == house
+    expect outcome(share_at(dee, house)) == "409 address_taken"
+    expect cyd.delete("/members/ann").status() == 403
+    expect olga.delete("/members/ann").status() == 204
+    expect ann.get("/me").status() == 401
+    expect share_at(dee, house).status() == 204
+    expect planned(cyd, note) == "0:server"
+    expect olga.delete("/members/ann").status() == 404
   })
 }
 

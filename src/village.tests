@@ -74,3 +74,31 @@ pub fn small_village() -> Village {
 pub fn report_failure(household: TestClient, assignment: Str, reason: Str) -> Reply {
   household.post("/assignments/{assignment}/failure", json.object().put("reason", reason).finish())
 }
+
+pub data Hill {
+  olga: TestClient,
+  ann: TestClient,
+  cyd: TestClient,
+  dee: TestClient,
+  film: Text,
+  note: Text,
+}
+
+// Ann, Cyd and Dee live on the hill, behind a link that allows two pieces at once. The film has a
+// hundred pieces and the note has one, and nobody shares yet.
+pub fn hill_village() -> Hill {
+  (olga, ann, cyd, dee) = (log_in("olga"), sign_up("ann"), sign_up("cyd"), sign_up("dee"))
+  _ = put_link(olga, "server/hill", 256, 2048)
+  for name in ["ann", "cyd", "dee"] { _ = place(olga, name, "hill") }
+  film = post_file(olga, "film", 100 * 1024).text_at("id")
+  Hill { olga, ann, cyd, dee, film, note: post_file(olga, "note", 1024).text_at("id") }
+}
+
+// A reply in short, as in "204" or "409 address_taken".
+pub fn outcome(reply: Reply) -> Text {
+  if reply.status() < 400 {
+    "{reply.status()}"
+  } else {
+    "{reply.status()} {reply.text_at("error")}"
+  }
+}
