@@ -27,9 +27,16 @@ fn Game.join(edit self, who: Who, home: Place) {
   @set_sharing(who, true)
 }
 
-fn Game.leave(edit self, who: Who) {
+// Being removed by an operator has every effect of leaving.
+fn Game.leave(edit self, who: Who, is_removed: Bool) {
   password = json.object().put("password", "{who.name} password").finish()
-  expect @clients[who].call("DELETE", "/me", password).status() == 204
+  reply = if is_removed {
+    @olga.delete("/members/{who.name}")
+  } else {
+    @clients[who].call("DELETE", "/me", password)
+  }
+
+  expect reply.status() == 204 and @clients[who].get("/me").status() == 401
   @model.leave(who)
 }
 
@@ -45,8 +52,8 @@ fn Game.move(edit self, who: Who, home: Place?) {
 
 fn Game.set_sharing(edit self, who: Who, shares: Bool) {
   reply = if shares { share(@clients[who]) } else { @clients[who].delete("/me/sharing") }
-  expect reply.status() == 204
-  @model.set_sharing(who, shares)
+  expect reply.status() == if shares and @model.houses[who].place is none { 403 } else { 204 }
+  if reply.status() == 204 { @model.set_sharing(who, shares) }
 }
 
 fn Game.set_link(edit self, hop: Hop, kbps: Int, allowance: Int) {
@@ -190,7 +197,7 @@ fn Game.take_random_step(edit self, edit rng: Rng) {
     93..=96 => @move(who, Place.all.get(rng.below(6)))
     97 => @upload(title)
     98 => {
-      @leave(who)
+      @leave(who, rng.below(2) == 0)
       @join(who, pick(edit rng, Place.all))
     }
     else => {

@@ -107,6 +107,10 @@ pub State is saved_state.Stored {
     own_consent = sharers.all_changes(before.sharers, (id, _, _) => id == tx.user_id)
     tx.guard_rule("only a household says whether it shares", own_consent)
 
+    is_let_in =
+      sharers.all_changes(before.sharers, (id, _, given) => given is none or homes.has(id))
+    tx.guard_rule("only a placed household gives an address", is_let_in)
+
     own_address = sharers.all_changes(before.sharers, (id, _, given) => {
       address = given else return true
       endpoint = endpoint_of(address)

@@ -3,11 +3,13 @@
 
 const atlas = File { name: "atlas", bytes: 1, piece_bytes: 1024, sha256: "" }
 
-// Returns whether the rules let this member make this edit. Cy shares, and Di has stopped.
+// Returns whether the rules let this member make this edit. Ann is placed, Cy shares, and Di has
+// stopped.
 fn is_allowed(user_id: Str, role: Role, make_edit: fn(edit State)) -> Bool {
   var before = State {}
   before.files.insert("f", atlas)
   before.pieces.insert(("f", 0), attachments.fake_file("a"))
+  for name in ["ann", "cy"] { before.homes.insert(name, "farm") }
   before.sharers.insert("cy", "http://cy")
   before.closed_addresses.insert("http://di", "di")
   var after = copy before, tx = saved_state.fake_tx(user_id, Moment.epoch(), role: role.rank)
@@ -57,6 +59,11 @@ test "only a household says whether it shares, and what it holds" {
   expect is_allowed(id, role, state => state.sharers.put("ann", "http://a")) == (id == "ann")
   expect is_allowed(id, role, state => state.holdings.put(("f", "ann"), BitSet.of([0])))
     == (id == "ann")
+}
+
+test "only a placed household gives an address" {
+  id = each("ann", "eve")
+  expect is_allowed(id, :operator, state => state.sharers.put(id, "http://a")) == (id == "ann")
 }
 
 test "no household gives another's address" {
