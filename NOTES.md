@@ -10,8 +10,7 @@
   would load a slower link than it needs to.
 - **Should an operator vouch for each address?** The service can't tell whose house an address leads
   to, so it belongs to the first member who gives it. A member could still give another port or name
-  of my machine, or give my address before I do, so that I need another port. So could a stranger who
-  has joined but was never placed, and an operator can neither free the address nor remove a member.
+  of my machine, or give my address before I do, so that I need another port.
 - **Should households take turns on a full link?** Room goes to whoever asks first, and one who has
   just freed it usually asks first. With two households filling a link, a third that wanted another
   file got nothing in 150 tries. A queue or a share for each would end that, but leave room idle.
@@ -32,18 +31,21 @@
 3. The assignments that are outstanding on a link never add up to more than its allowance.
 4. When my assignment expires or fails, its piece can be planned again, and its room on the links is
    free again.
-5. Only I can say what I hold and whether I share. Only an operator describes the mesh, and only a
-   librarian or an operator adds or removes a file.
+5. Only I can say what I hold and whether I share, except that both end if an operator removes me.
+   Only an operator describes the mesh, and only a librarian or an operator adds or removes a file.
 6. A piece from the server is exactly the bytes that the librarian uploaded.
 
 ## Other rules
 **Members**
 - Nothing checks a name, even one that looks like an e-mail address. A login lasts 30 days.
+- Being removed by an operator has every effect of leaving, so the name may join again, unplaced.
 
 **Addresses**
 - An address is one member's, and anyone else who gives it gets 409 `address_taken`. Two addresses are
   the same if they have one host and port, however those are spelled.
 - It stays mine after I stop sharing, and no plan names it, until I share again or leave.
+- Giving an address needs a placement, or gets 403 `not_placed`. Stopping needs none, and being taken
+  off the mesh leaves my address mine.
 - Households that gave one address before this rule may keep it, but when either stops sharing, no
   plan names it for the other.
 

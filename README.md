@@ -62,10 +62,11 @@ one, but test/thirty_households.py has a small one.
 |-|-|-|
 | Anyone | `POST /join`, `POST /login` | `{name, password}` gives a bearer `token` |
 | Any member | `GET /me`, `POST /logout`, `DELETE /me` | Leaving takes `{password}` |
-| | `PUT`, `DELETE /me/sharing` | `{address}`, which can't be another member's |
+| | `DELETE /me/sharing` | |
 | | `GET /files`, `GET /files/:id` | Pass a page's `next` as `?from=` |
 | | `GET /links` | Slowest first, with the traffic of each |
-| A placed household | `GET`, `PUT`, `POST /files/:id/holdings` | `{pieces}`. PUT replaces, and POST adds |
+| A placed household | `PUT /me/sharing` | `{address}`, which can't be another member's |
+| | `GET`, `PUT`, `POST /files/:id/holdings` | `{pieces}`. PUT replaces, and POST adds |
 | | `POST /files/:id/plan` | Keeps what's outstanding, and adds the rarest pieces next |
 | | `GET /files/:id/pieces/:piece` | Only while the plan names the server for it |
 | | `POST /assignments/:id/failure` | `{reason}` |
@@ -73,6 +74,7 @@ one, but test/thirty_households.py has a small one.
 | | `DELETE /files/:id` | |
 | Operator | `PUT`, `DELETE /links/:a/:b` | `{kbps, allowance_bytes}` |
 | | `GET /members` | In pages, like the files |
+| | `DELETE /members/:name` | As if the member had left |
 | | `PUT`, `DELETE /members/:name/node` | `{node}` lets a household in |
 | | `PUT /members/:name/role` | `{role}`: `household`, `librarian` or `operator` |
 
@@ -121,9 +123,10 @@ or record the failure that it's told of, is only tested. Each item ends with whe
   end them, that nothing else adds to the figures, and what `GET /links` shows, are only tested.
 
 **Checked on every change:** only a household sets its own consent and holdings, closes or reopens
-its address, or reports its own failures, and none gives another's address. Only an operator changes
-the mesh, only a librarian or an operator changes the catalog, a listed file's pieces never change,
-and no change removes more than 256 pieces.
+its address, or reports its own failures, except that an operator who removes it ends them all. None
+gives another's address, or any before it's placed. Only an operator changes the mesh, only a
+librarian or an operator changes the catalog, a listed file's pieces never change, and no change
+removes more than 256 pieces.
 
 **Only tested:** everything else, including that the pieces make up the uploaded file, what's learned
 from failures, who may read what, and surviving crashes. src/histories.tests plays random histories

@@ -2,8 +2,9 @@
 import server/account
 import server/http { Anyone, NoLimit, Request, Response, SignedIn }
 import server/members
+import server/saved_state { Tx }
 import server/verbs { Verbs }
-import ./state { database }
+import ./state { database, State }
 
 pub fn add_routes(edit router: http.Router<Text>) {
   router.write("POST /logout", log_out)
@@ -29,13 +30,17 @@ fn log_out(caller: SignedIn<Text>, request: Request) -> Response {
   members.log_out(request, caller, database)
 }
 
-// The household's rows go in the same change as its account, so nobody is sent to it afterward.
 fn leave(caller: SignedIn<Text>, request: Request) -> Response {
   members.confirm_password(request, caller, account.password_in(request), database)
   database.write(request, caller, (state, tx) => {
-    state.expire(tx.now)
-    state.remove_member(tx.user_id)
-    members.remove_account(edit tx, caller.id, members.as_self(), database)
+    remove_member(edit state, edit tx, tx.user_id, members.as_self())
     http.empty(204)
   })
+}
+
+// The household's rows go in the same change as its account, so nobody is sent to it afterward.
+pub fn remove_member(edit state: State, edit tx: Tx, id: Str, permission: members.Permission) {
+  state.expire(tx.now)
+  state.remove_member(id)
+  members.remove_account(edit tx, id, permission, database)
 }

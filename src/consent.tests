@@ -76,7 +76,8 @@ test "an operator frees an address by removing its member" with scenarios {
 
 test "of two households that give one address at once, one gets it" with scenarios {
   with_server(() => {
-    both = [sign_up("ann"), sign_up("bo")]
+    Village { ann, bo, .. } = small_village()
+    both = [ann, bo]
     statuses = simulate(only: [], () => tasks.map(both, it => share_at(it, house).status()))
     expect statuses.sorted() == [204, 409]
   })

@@ -36,7 +36,7 @@ test "a report needs a placed household, and pieces that exist" with scenarios {
 
 test "a household shares only while it agrees to" with scenarios {
   with_server(() => {
-    ann = sign_up("ann")
+    (ann, _) = set_up()
     expect ann.get("/me").json_at("shares_at") == "null"
     expect share(ann).status() == 204
     expect ann.get("/me").text_at("shares_at") == "http://ann.mesh"
@@ -45,12 +45,22 @@ test "a household shares only while it agrees to" with scenarios {
   })
 }
 
-test "a household that leaves is forgotten" with scenarios {
+test "a household that leaves or is removed is forgotten" with scenarios {
+  (is_removed, stops_first) = (each(false, true), each(false, true))
   with_server(() => {
     (ann, file) = set_up()
     _ = (share(ann), report(ann, file, [0]))
     expect ann.call("DELETE", "/me", `{"password":"not hers"}`).status() == 403
-    expect ann.call("DELETE", "/me", `{"password":"ann password"}`).status() == 204
-    for name in ["homes", "sharers", "holdings"] { expect stored_rows(name).is_empty() }
+    if stops_first { _ = ann.delete("/me/sharing") }
+    reply = if is_removed {
+      log_in("olga").delete("/members/ann")
+    } else {
+      ann.call("DELETE", "/me", `{"password":"ann password"}`)
+    }
+
+    expect reply.status() == 204
+    for name in ["homes", "sharers", "closed_addresses", "holdings"] {
+      expect stored_rows(name).is_empty()
+    }
   })
 }

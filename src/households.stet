@@ -6,12 +6,14 @@ import server/members { Member }
 import server/saved_state { Tx }
 import server/verbs { Verbs }
 import ./access { Operator, Role }
+import ./accounts
 import ./mesh { Node }
 import ./state { database, State }
 
 pub fn add_routes(edit router: http.Router<Text>) {
   router.read("GET /me", show_me)
   router.read("GET /members", list)
+  router.write("DELETE /members/:name", remove)
   router.write("PUT /members/:name/role", set_role)
   router.write("PUT /members/:name/node", set_node)
   router.write("DELETE /members/:name/node", clear_node)
@@ -46,6 +48,14 @@ fn list(_: Operator, request: Request, wanted: Wanted) -> MemberPage {
 
 // A name may look like an e-mail address, but it's only a name, and nothing here confirms it.
 fn id_of(tx: Tx, name: Str) -> Text { error.found(tx.members.any_by_name(name)).id }
+
+fn remove(caller: Operator, request: Request, name: Str) -> Response {
+  database.write(request, caller, (state, tx) => {
+    id = id_of(tx, name)
+    accounts.remove_member(edit state, edit tx, id, members.as_staff(caller))
+    http.empty(204)
+  })
+}
 
 data NewRole is Json { role: Role }
 

@@ -1,5 +1,7 @@
-import server/scenarios
-import ./village { log_in, place, sign_up, with_server }
+import server/scenarios { move_clock }
+import ./village {
+  Hill, ask, contents, hill_village, log_in, place, post_file, sign_up, with_server,
+}
 
 test "an operator places a household, and can take it off the mesh" with scenarios {
   with_server(() => {
@@ -33,5 +35,17 @@ test "a member whose name looks like an e-mail address can be let in and appoint
     expect ann.get("/me").text_at("node") == "hill"
       and ann.get("/me").text_at("role") == "librarian"
     expect olga.delete("/members/{ann.name}/node").status() == 204
+  })
+}
+
+test "a librarian's files outlast their removal" with scenarios {
+  with_server(() => {
+    Hill { olga, ann, cyd, .. } = hill_village()
+    _ = olga.put("/members/ann/role", `{"role":"librarian"}`)
+    file = post_file(ann, "songs", 10).text_at("id")
+    expect ann.delete("/members/cyd").status() == 403
+    expect olga.delete("/members/ann").status() == 204
+    move_clock(48h)
+    expect cyd.get(ask(cyd, file).assignments[0].path).bytes() == contents(10)
   })
 }

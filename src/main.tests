@@ -20,6 +20,7 @@ fn set_up_household(name: Str) -> Customer {
   _ = report_failure(household, ask(household, file).assignments[0].id, "unreachable")
   _ = ask(household, file)
   _ = sign_up("{name}-gone").call("DELETE", "/me", "password={name}-gone+password", :form)
+  _ = (sign_up("{name}-removed"), operator.delete("/members/{name}-removed"))
   Customer {
     people: [household],
     staff: [operator],

@@ -58,6 +58,11 @@ pub fn State.held_by(self, member: Str, file: Str) -> BitSet {
   @holdings.get((file, member)) else BitSet()
 }
 
+// This is the one way in which someone else ends a member's sharing or its holdings.
+fn is_removed_by_operator(tx: Tx, member: Str) -> Bool {
+  tx.role >= Role.operator.rank and tx.members.get(member) is none
+}
+
 pub State is saved_state.Stored {
   keeps_members = true
   keeps_files = true
@@ -104,7 +109,10 @@ pub State is saved_state.Stored {
     is_small = before.pieces.size() - pieces.size() <= max_removed_pieces
     tx.guard_rule("a change only removes a batch of pieces", is_small)
 
-    own_consent = sharers.all_changes(before.sharers, (id, _, _) => id == tx.user_id)
+    own_consent = sharers.all_changes(before.sharers, (id, _, given) => {
+      id == tx.user_id or (given is none and is_removed_by_operator(tx, id))
+    })
+
     tx.guard_rule("only a household says whether it shares", own_consent)
 
     is_let_in =
@@ -121,14 +129,17 @@ pub State is saved_state.Stored {
     tx.guard_rule("no household gives another's address", own_address)
 
     own_closing = closed_addresses.all_changes(before.closed_addresses, (address, was, closer) => {
-      if closer is none { return was == tx.user_id }
+      if closer is none {
+        return was is some(id) and (id == tx.user_id or is_removed_by_operator(tx, id))
+      }
+
       was is none and closer == tx.user_id and before.shares_at(tx.user_id, endpoint_of(address))
     })
 
     tx.guard_rule("only a household closes or reopens its address", own_closing)
 
     own_reports = holdings.all_changes(before.holdings, ((file, id), _, held) => {
-      id == tx.user_id or (held is none and not files.has(file))
+      id == tx.user_id or (held is none and (not files.has(file) or is_removed_by_operator(tx, id)))
     })
 
     tx.guard_rule("only a household says what it holds", own_reports)

@@ -1,6 +1,8 @@
 // These tests break each rule in `State.rules` on purpose. The routes never do, so nothing else
 // would notice if a rule were weakened or removed.
 
+import server/members
+
 const atlas = File { name: "atlas", bytes: 1, piece_bytes: 1024, sha256: "" }
 
 // Returns whether the rules let this member make this edit. Ann is placed, Cy shares, and Di has
@@ -61,6 +63,34 @@ test "only a household says whether it shares, and what it holds" {
     == (id == "ann")
 }
 
+test "someone else only ends my sharing or my holdings as an operator who removes me" {
+  (role, is_removed, way) = (each(Role.all), each(false, true), each(0..6))
+  var tx = saved_state.fake_tx("olga", Moment.epoch(), role: role.rank)
+  id = members.add_account(edit tx, "ann", members.no_password(), database).id
+  if is_removed {
+    members.remove_account(edit tx, id, members.allowed_by_app(), database)
+  }
+
+  var before = State {}
+  before.files.insert("f", atlas)
+  before.homes.insert(id, "hill")
+  before.sharers.insert(id, "http://a")
+  before.closed_addresses.insert("http://b", id)
+  before.holdings.insert(("f", id), BitSet())
+  var after = copy before
+  match way {
+    0 => after.sharers.remove(id)
+    1 => after.closed_addresses.remove("http://b")
+    2 => after.holdings.remove(("f", id))
+    3 => after.sharers.put(id, "http://c")
+    4 => after.closed_addresses.put("http://a", id)
+    else => after.holdings.put(("f", id), BitSet.of([0]))
+  }
+
+  saved_state.run_rules(before, after, edit tx)
+  expect (tx.broken_rule is none) == (role is :operator and is_removed and way < 3)
+}
+
 test "only a placed household gives an address" {
   id = each("ann", "eve")
   expect is_allowed(id, :operator, state => state.sharers.put(id, "http://a")) == (id == "ann")
@@ -78,7 +108,7 @@ test "only a household closes or reopens its address" {
     == (id == "cy")
   expect is_allowed(id, :operator, state => state.closed_addresses.put("http://di", id))
     == (id == "di")
-  expect is_allowed(id, :operator, state => state.closed_addresses.remove("http://di"))
+  expect is_allowed(id, :librarian, state => state.closed_addresses.remove("http://di"))
     == (id == "di")
 }
 
