@@ -1,6 +1,7 @@
-import server/scenarios { move_clock }
+import server/scenarios { kill, move_clock, start }
 import ./village {
-  Hill, ask, contents, hill_village, log_in, place, post_file, sign_up, with_server,
+  Hill, appoint, ask, leave, outcome, report, share, planned, contents, hill_village, log_in, place,
+  post_file, sign_up, with_server,
 }
 
 test "an operator places a household, and can take it off the mesh" with scenarios {
@@ -47,5 +48,34 @@ test "a librarian's files outlast their removal" with scenarios {
     expect olga.delete("/members/ann").status() == 204
     move_clock(48h)
     expect cyd.get(ask(cyd, file).assignments[0].path).bytes() == contents(10)
+  })
+}
+
+test "an operator can be dismissed, unless they're the last" with scenarios {
+  with_server(() => {
+    Hill { olga, ann, .. } = hill_village()
+    expect appoint(olga, "ann", "operator").status() == 204
+    expect appoint(ann, "olga", "household").status() == 204
+    expect olga.get("/members").status() == 403
+
+    // The settings that made the first operator don't bring her back.
+    kill()
+    start([])
+    expect outcome(appoint(ann, "ann", "household")) == "409 last_operator"
+    expect outcome(ann.delete("/members/ann")) == "409 last_operator"
+    expect outcome(leave(ann)) == "409 last_operator"
+    expect ann.get("/me").text_at("role") == "operator"
+  })
+}
+
+test "the last operator's refused leaving changes nothing" with scenarios {
+  removes_herself = each(false, true)
+  with_server(() => {
+    Hill { olga, cyd, note, .. } = hill_village()
+    _ = (place(olga, "olga", "hill"), share(olga), report(olga, note, [0]))
+    plan = ask(cyd, note)
+    reply = if removes_herself { olga.delete("/members/olga") } else { leave(olga) }
+    expect outcome(reply) == "409 last_operator"
+    expect ask(cyd, note) == plan and planned(cyd, note) == "0:olga"
   })
 }

@@ -102,3 +102,11 @@ pub fn outcome(reply: Reply) -> Text {
     "{reply.status()} {reply.text_at("error")}"
   }
 }
+
+pub fn appoint(operator: TestClient, name: Str, role: Str) -> Reply {
+  operator.put("/members/{name}/role", json.object().put("role", role).finish())
+}
+
+pub fn leave(member: TestClient) -> Reply {
+  member.call("DELETE", "/me", json.object().put("password", "{member.name} password").finish())
+}
