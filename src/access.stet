@@ -1,5 +1,6 @@
 // Who may do what. A handler's first parameter is one of these callers, or any signed-in member.
 import server/http
+import server/members { Members }
 import server/verbs
 
 // `rank` is the member's role in server/members, where a higher one includes those below it.
@@ -15,3 +16,9 @@ pub fn Role.of_rank(rank: Int) -> Role {
 
 pub type Operator = http.Staff<Text>
 pub type Librarian = verbs.HasRole<Text, 1>
+
+pub fn is_operator(all: Members, id: Str) -> Bool { all.get(id)?.role == Role.operator.rank }
+
+pub fn has_operator(all: Members) -> Bool {
+  all.list().items.any(member => member.role == Role.operator.rank)
+}

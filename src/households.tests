@@ -1,4 +1,6 @@
-import server/scenarios { kill, move_clock, start }
+import tasks
+import server/scenarios { Reply, TestClient, kill, move_clock, start }
+import ./access { Role }
 import ./village {
   Hill, appoint, ask, leave, outcome, report, share, planned, contents, hill_village, log_in, place,
   post_file, sign_up, with_server,
@@ -77,5 +79,86 @@ test "the last operator's refused leaving changes nothing" with scenarios {
     reply = if removes_herself { olga.delete("/members/olga") } else { leave(olga) }
     expect outcome(reply) == "409 last_operator"
     expect ask(cyd, note) == plan and planned(cyd, note) == "0:olga"
+  })
+}
+
+type Who = olga | ann | cyd
+type Act = leave | remove(Who) | appoint(Who, Role)
+
+fn act(member: TestClient, what: Act) -> Reply {
+  match what {
+    :leave => leave(member)
+    :remove(who) => member.delete("/members/{who.name}")
+    :appoint(who, role) => appoint(member, who.name, role.name)
+  }
+}
+
+// Olga and Ann are operators, and Cyd isn't. They're in the order of Who.
+fn two_operators() -> List<TestClient> {
+  clients: List<TestClient> = [log_in("olga"), sign_up("ann"), sign_up("cyd")]
+  _ = appoint(clients[0], "ann", "operator")
+  clients
+}
+
+// It's none for a member who has gone.
+fn role_of(member: TestClient) -> Role? {
+  reply = member.get("/me")
+  if reply.status() == 401 { none } else { Role.from_name(reply.text_at("role")) }
+}
+
+test "an operator may change any role or remove anyone, so long as one is left" (
+  acts: [(Who, Act); 6],
+) with scenarios {
+  with_server(() => {
+    clients = two_operators()
+    var roles: List<Role?> = [Role.operator, Role.operator, Role.household]
+    for (by, what) in acts {
+      (whom, role): (Who, Role?) = match what {
+        :leave => (by, none)
+        :remove(who) => (who, none)
+        :appoint(who, given) => (who, given)
+      }
+
+      var next = copy roles
+      next[Int(whom)] = role
+      expected = if roles[Int(by)] is none {
+        401
+      } else if what is not :leave and roles[Int(by)] != Role.operator {
+        403
+      } else if roles[Int(whom)] is none {
+        404
+      } else if not next.has(Role.operator) {
+        409
+      } else {
+        204
+      }
+
+      expect act(clients[Int(by)], what).status() == expected
+      if expected == 204 { roles = next }
+      expect clients.map(client => role_of(client)) == roles
+    }
+  })
+}
+
+test "of two operators who step down at once, one stays" with scenarios {
+  ways = [each(0..3), each(0..3)]
+  with_server(() => {
+    clients = two_operators()
+    outcomes = simulate(only: [], () => tasks.map_index(2, i => {
+      acts: [Act; 3] = [:leave, :remove(Who.all[i]), :appoint(Who.all[i], :librarian)]
+      outcome(act(clients[i], acts[ways[i]]))
+    }))
+
+    expect outcomes.sorted() == ["204", "409 last_operator"]
+    expect clients.count(client => role_of(client) == Role.operator) == 1
+  })
+}
+
+test "whatever three members do at once, an operator is left" (acts: [Act; 3]) with scenarios {
+  with_server(() => {
+    clients = two_operators()
+    statuses = simulate(only: [], () => tasks.map_index(3, i => act(clients[i], acts[i]).status()))
+    expect statuses.all(status => status < 500)
+    expect clients.any(client => role_of(client) == Role.operator)
   })
 }

@@ -89,6 +89,12 @@ pub State is saved_state.Stored {
 
     is_operator = tx.role >= Role.operator.rank
 
+    // Only an operator's change can end an operator's role.
+    has_one = not is_operator
+      or access.is_operator(tx.members, tx.user_id)
+      or access.has_operator(tx.members)
+    tx.guard_rule("a village that has an operator keeps one", has_one)
+
     same_mesh = links.all_changes(before.links, (_, was, link) => {
       was?.kbps == link?.kbps and was?.allowance_bytes == link?.allowance_bytes
     })

@@ -5,6 +5,14 @@ import server/members
 
 const atlas = File { name: "atlas", bytes: 1, piece_bytes: 1024, sha256: "" }
 
+// A change by this member, in a village that has an operator.
+fn change_by(user_id: Str, role: Role) -> Tx {
+  var tx = saved_state.fake_tx(user_id, Moment.epoch(), role: role.rank)
+  id = members.add_account(edit tx, "pat", members.no_password(), database).id
+  members.set_role(edit tx, id, Role.operator.rank, members.allowed_by_app(), database)
+  tx
+}
+
 // Returns whether the rules let this member make this edit. Ann is placed, Cy shares, and Di has
 // stopped.
 fn is_allowed(user_id: Str, role: Role, make_edit: fn(edit State)) -> Bool {
@@ -14,10 +22,24 @@ fn is_allowed(user_id: Str, role: Role, make_edit: fn(edit State)) -> Bool {
   for name in ["ann", "cy"] { before.homes.insert(name, "farm") }
   before.sharers.insert("cy", "http://cy")
   before.closed_addresses.insert("http://di", "di")
-  var after = copy before, tx = saved_state.fake_tx(user_id, Moment.epoch(), role: role.rank)
+  var after = copy before, tx = change_by(user_id, role)
   make_edit(edit after)
   saved_state.run_rules(before, after, edit tx)
   tx.broken_rule is none
+}
+
+test "a village that has an operator keeps one" {
+  role = each(Role.all)
+  var tx = change_by("olga", :operator)
+  members.set_role(
+    edit tx,
+    tx.members.list().items[0].id,
+    role.rank,
+    members.allowed_by_app(),
+    database,
+  )
+  saved_state.run_rules(State {}, State {}, edit tx)
+  expect (tx.broken_rule is none) == (role is :operator)
 }
 
 test "only an operator describes the mesh" {
@@ -65,7 +87,7 @@ test "only a household says whether it shares, and what it holds" {
 
 test "someone else only ends my sharing or my holdings as an operator who removes me" {
   (role, is_removed, way) = (each(Role.all), each(false, true), each(0..6))
-  var tx = saved_state.fake_tx("olga", Moment.epoch(), role: role.rank)
+  var tx = change_by("olga", role)
   id = members.add_account(edit tx, "ann", members.no_password(), database).id
   if is_removed {
     members.remove_account(edit tx, id, members.allowed_by_app(), database)
