@@ -22,8 +22,6 @@
 - **Should the service doubt a household's reports?** One that reports a piece, drops it and asks for
   it again, over and over, keeps those behind it waiting for that piece for as long as it likes. False
   reports also add to the traffic figures. For now, an operator can take it off the mesh.
-- **Should one operator be able to demote another?** None can, so the role is only lost by leaving. The
-  last one may leave, and then the server has to be started with a new `OPERATOR_NAME`.
 
 ## Rules that must always hold
 1. I'm only sent to a neighbor for a piece that the neighbor has reported holding.
@@ -34,10 +32,14 @@
 5. Only I can say what I hold and whether I share, except that both end if an operator removes me.
    Only an operator describes the mesh, and only a librarian or an operator adds or removes a file.
 6. A piece from the server is exactly the bytes that the librarian uploaded.
+7. A village that has an operator always keeps one.
 
 ## Other rules
 **Members**
 - Nothing checks a name, even one that looks like an e-mail address. A login lasts 30 days.
+- An operator may change the role of any member, or remove any, including another operator and
+  themselves. Leaving, removal or demotion of the last operator gets 409 `last_operator`. Of two who
+  dismiss each other at once, the second is no longer an operator, and is refused as such.
 - Being removed by an operator has every effect of leaving, so the name may join again, unplaced.
 
 **Addresses**

@@ -125,8 +125,8 @@ or record the failure that it's told of, is only tested. Each item ends with whe
 **Checked on every change:** only a household sets its own consent and holdings, closes or reopens
 its address, or reports its own failures, except that an operator who removes it ends them all. None
 gives another's address, or any before it's placed. Only an operator changes the mesh, only a
-librarian or an operator changes the catalog, a listed file's pieces never change, and no change
-removes more than 256 pieces.
+librarian or an operator changes the catalog, a listed file's pieces never change, no change
+removes more than 256 pieces, and an operator's change always leaves the village an operator.
 
 **Only tested:** everything else, including that the pieces make up the uploaded file, what's learned
 from failures, who may read what, and surviving crashes. src/histories.tests plays random histories

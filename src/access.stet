@@ -19,6 +19,6 @@ pub type Librarian = verbs.HasRole<Text, 1>
 
 pub fn is_operator(all: Members, id: Str) -> Bool { all.get(id)?.role == Role.operator.rank }
 
-pub fn has_operator(all: Members) -> Bool {
-  all.list().items.any(member => member.role == Role.operator.rank)
+pub fn count_operators(all: Members) -> Int {
+  all.list().items.count(member => member.role == Role.operator.rank)
 }

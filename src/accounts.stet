@@ -1,9 +1,11 @@
-// Signing up, logging in and leaving.
+// Signing up, logging in and leaving, and the two edits that can end an operator's role.
+import error
 import server/account
 import server/http { Anyone, NoLimit, Request, Response, SignedIn }
 import server/members
 import server/saved_state { Tx }
 import server/verbs { Verbs }
+import ./access { Role }
 import ./state { database, State }
 
 pub fn add_routes(edit router: http.Router<Text>) {
@@ -40,7 +42,19 @@ fn leave(caller: SignedIn<Text>, request: Request) -> Response {
 
 // The household's rows go in the same change as its account, so nobody is sent to it afterward.
 pub fn remove_member(edit state: State, edit tx: Tx, id: Str, permission: members.Permission) {
+  check_not_last_operator(tx, id)
   state.expire(tx.now)
   state.remove_member(id)
   members.remove_account(edit tx, id, permission, database)
+}
+
+pub fn set_role(edit tx: Tx, id: Str, role: Role, permission: members.Permission) {
+  if role is not :operator { check_not_last_operator(tx, id) }
+  members.set_role(edit tx, id, role.rank, permission, database)
+}
+
+fn check_not_last_operator(tx: Tx, id: Str) {
+  if access.is_operator(tx.members, id) and access.count_operators(tx.members) == 1 {
+    fail error.conflict("appoint another operator first", code: "last_operator")
+  }
 }

@@ -49,10 +49,14 @@ fn list(_: Operator, request: Request, wanted: Wanted) -> MemberPage {
 // A name may look like an e-mail address, but it's only a name, and nothing here confirms it.
 fn id_of(tx: Tx, name: Str) -> Text { error.found(tx.members.any_by_name(name)).id }
 
+// The library's permission for staff leaves out their peers and themselves. It still refuses the
+// write of an operator who has been dismissed meanwhile.
+fn over_anyone(_: Operator) -> members.Permission { members.allowed_by_app() }
+
 fn remove(caller: Operator, request: Request, name: Str) -> Response {
   database.write(request, caller, (state, tx) => {
     id = id_of(tx, name)
-    accounts.remove_member(edit state, edit tx, id, members.as_staff(caller))
+    accounts.remove_member(edit state, edit tx, id, over_anyone(caller))
     http.empty(204)
   })
 }
@@ -62,7 +66,7 @@ data NewRole is Json { role: Role }
 fn set_role(caller: Operator, request: Request, name: Str, given: NewRole) -> Response {
   database.write(request, caller, (_, tx) => {
     id = id_of(tx, name)
-    members.set_role(edit tx, id, given.role.rank, members.as_staff(caller), database)
+    accounts.set_role(edit tx, id, given.role, over_anyone(caller))
     http.empty(204)
   })
 }

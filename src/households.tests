@@ -154,6 +154,19 @@ test "of two operators who step down at once, one stays" with scenarios {
   })
 }
 
+test "of two operators who dismiss each other at once, only one succeeds" with scenarios {
+  has_third = each(false, true)
+  with_server(() => {
+    clients = two_operators()
+    if has_third { _ = appoint(clients[0], "cyd", "operator") }
+    statuses = simulate(only: [], () => tasks.map_index(2, i => {
+      appoint(clients[i], clients[1 - i].name, "household").status()
+    }))
+
+    expect statuses.sorted() == [204, 403]
+  })
+}
+
 test "whatever three members do at once, an operator is left" (acts: [Act; 3]) with scenarios {
   with_server(() => {
     clients = two_operators()

@@ -92,7 +92,7 @@ pub State is saved_state.Stored {
     // Only an operator's change can end an operator's role.
     has_one = not is_operator
       or access.is_operator(tx.members, tx.user_id)
-      or access.has_operator(tx.members)
+      or access.count_operators(tx.members) > 0
     tx.guard_rule("a village that has an operator keeps one", has_one)
 
     same_mesh = links.all_changes(before.links, (_, was, link) => {
