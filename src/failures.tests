@@ -1,7 +1,7 @@
-import server/scenarios { TestClient, move_clock }
+import server/scenarios { TestClient, kill, move_clock, start }
 import ./village {
-  Village, ask, place, planned, post_file, put_link, report, report_failure, share, sign_up,
-  small_village, with_server,
+  Hill, Village, ask, hill_village, place, planned, post_file, put_link, report, report_failure,
+  share, sign_up, small_village, with_server,
 }
 
 fn fail_first(household: TestClient, file: Str, reason: Str) {
@@ -144,6 +144,31 @@ test "a neighbor that keeps failing or expiring can't keep a piece from the othe
     expect planned(ann, file) == "0:server" and planned(bo, file) == ""
     if does_expire { move_clock(1h) } else { fail_first(ann, file, "unreachable") }
     expect planned(ann, file) == "0:server" and planned(bo, file) == "0:server"
+  })
+}
+
+test "nobody waits for a household to fetch a piece that it has dropped" with scenarios {
+  with_server(() => {
+    Hill { ann, cyd, dee, note, .. } = hill_village()
+    _ = share(ann)
+    expect planned(ann, note) == "0:server" and ask(cyd, note).status == :wait
+    _ = (report(ann, note, [0]), ann.put("/files/{note}/holdings", `{"pieces":[]}`))
+    kill()
+    start([])
+    expect planned(ann, note) == "0:server" and planned(cyd, note) == "0:server"
+
+    // She's still a source whenever she holds it.
+    _ = report(ann, note, [0])
+    expect planned(dee, note) == "0:ann"
+  })
+}
+
+test "a household that has dropped one piece is still waited for to fetch another" with scenarios {
+  with_server(() => {
+    Village { olga, ann, bo, file } = small_village()
+    _ = (put_link(olga, "server/hill", 64, 9999), share(ann), report(ann, file, [1]))
+    _ = ann.put("/files/{file}/holdings", `{"pieces":[]}`)
+    expect planned(ann, file) == "0:server 1:server 2:server" and planned(bo, file) == "1:server"
   })
 }
 
