@@ -139,6 +139,16 @@ fn Game.replace_holdings(edit self, who: Who, title: Title, pieces: [Int]) {
   @check_holdings(who, title)
 }
 
+// The household drops all that it has fetched and starts again, and then everyone else asks.
+fn Game.lose_pieces(edit self, who: Who, title: Title) {
+  @fetch(who, title, 8)
+  @replace_holdings(who, title, [])
+  for asker in [who] + Who.all.filter(other => other != who) {
+    @read_clock()
+    @plan(asker, title)
+  }
+}
+
 fn Game.fail_one(edit self, edit rng: Rng) {
   errand = rng.choice(@model.errands) else return
   reason = pick(edit rng, ["unreachable", "bad_piece"])
@@ -184,7 +194,7 @@ fn pick<T: Copy>(edit rng: Rng, choices: [T]) -> T { choices[rng.below(choices.s
 fn Game.take_random_step(edit self, edit rng: Rng) {
   (who, title, hop) = (pick(edit rng, Who.all), pick(edit rng, Title.all), pick(edit rng, Hop.all))
   allowance = pick(edit rng, [0, 100, 1023, 1024, 2148, 4096, 12_000, 12_000])
-  match rng.below(100) {
+  match rng.below(105) {
     0..=39 => @plan(who, title)
     40..=54 => @fetch(who, title, 1 + rng.below(3))
     55..=64 => @fail_one(edit rng)
@@ -200,6 +210,7 @@ fn Game.take_random_step(edit self, edit rng: Rng) {
       @leave(who, rng.below(2) == 0)
       @join(who, pick(edit rng, Place.all))
     }
+    99..=103 => @lose_pieces(who, title)
     else => {
       kill()
       start([])

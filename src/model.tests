@@ -45,6 +45,7 @@ pub data House {
   place: Place? = none,
   shares: Bool = false,
   holds: List<(Title, Int)> = [],
+  has_dropped: List<(Title, Int)> = [],
   is_stalled: Bool = false,
   outages: Map<Who, Outage> = Map(),
   bad_copies: List<(Who?, Title, Int)> = [],
@@ -152,6 +153,10 @@ fn Model.has_copy_for(self, who: Who, source: Who?, title: Title, piece: Int) ->
   })
 }
 
+fn Model.is_waited_for(self, who: Who, title: Title, piece: Int) -> Bool {
+  not @houses[who].is_stalled and not @houses[who].has_dropped.has((title, piece))
+}
+
 pub fn Model.errands_of(self, who: Who, title: Title) -> List<Errand> {
   @errands.filter(errand => errand.who == who and errand.title == title)
 }
@@ -178,7 +183,7 @@ pub fn Model.plan(edit self, who: Who, title: Title, named: Map<Int, Who>) -> Te
       @has_copy_for(who, it.source, title, piece)
         and it.route.all(hop => bytes <= @radios[hop].allowance)
         and (@holds(it.source, title, piece)
-          or (it.source is some(neighbor) and not @houses[neighbor].is_stalled))
+          or (it.source is some(neighbor) and @is_waited_for(neighbor, title, piece)))
     })
 
     best = hopes.first() else continue
@@ -237,6 +242,10 @@ pub fn Model.report(edit self, who: Who, title: Title, pieces: [Int]) {
   if pieces.any(piece => not @holds(who, title, piece)) {
     @houses[who].is_stalled = false
     for neighbor in @houses[who].outages.keys() { @houses[who].outages[neighbor].is_recent = false }
+  }
+
+  for piece in @held_by(who, title) {
+    if not pieces.has(piece) { @houses[who].has_dropped.push((title, piece)) }
   }
 
   @houses[who].holds.retain(held => held.0 != title)
@@ -324,6 +333,7 @@ pub fn Model.remove_file(edit self, title: Title) {
   @errands.retain(errand => errand.title != title)
   for who in @houses.keys() {
     @houses[who].holds.retain(held => held.0 != title)
+    @houses[who].has_dropped.retain(dropped => dropped.0 != title)
     @houses[who].bad_copies.retain(bad => bad.1 != title)
   }
 }

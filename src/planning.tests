@@ -124,6 +124,33 @@ test "a household finishes, however many neighbors are off and however slowly it
   }
 }
 
+type Losers = Int where 1 <= it <= 3
+
+test "a household finishes, though its neighbors keep losing what they fetch" (
+  losers: Losers,
+  seed: u64,
+) {
+  var world = World(4 * 1024), rng = random.new(seed)
+  names = List.filled_by(losers, n => "house-{n}")
+  world.settle_around_ann(edit rng, List.filled_by(losers + 1, n => names.get(n)))
+  world.state.set_link(mesh.link_between("hill", "server"), 64, 16 * 1024)
+
+  // Whenever Ann asks, they've dropped everything, and are fetching it again.
+  var rounds = 0
+  loop {
+    for name in names {
+      world.fetch_one(name)
+      world.state.set_holdings(name, "f", BitSet(), world.now)
+      _ = world.plan(name)
+    }
+
+    if world.plan("ann") is :complete { break }
+    world.fetch_one("ann")
+    rounds += 1
+    expect rounds <= 40
+  }
+}
+
 // ## The model
 // The mesh is a line, from the server at 0 to node 3, and link n joins nodes n and n + 1. The file
 // has pieces of 1,024, 1,024 and 100 bytes.
