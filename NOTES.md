@@ -19,9 +19,8 @@
   is sent back to it every time.
 - **Should bad pieces count against the whole neighbor?** Each only rules out that copy, for that
   household. If a neighbor has lost a file and doesn't say so, everyone fails once for each piece.
-- **Should the service doubt a household's reports?** One that reports a piece, drops it and asks for
-  it again, over and over, keeps those behind it waiting for that piece for as long as it likes. False
-  reports also add to the traffic figures. For now, an operator can take it off the mesh.
+- **Should the service doubt a household's reports?** False
+  reports add to the traffic figures. For now, an operator can take it off the mesh.
 
 ## Rules that must always hold
 1. I'm only sent to a neighbor for a piece that the neighbor has reported holding.
@@ -75,6 +74,8 @@
   that it may ask holds the piece, by a route whose allowance is large enough.
 - `unreachable` isn't held against the server, and an expiry isn't held against anyone.
 - Nobody waits for a household whose assignment expired or failed, until it reports a new piece.
+- Once a household has dropped a piece that it had reported, nobody waits for it to fetch that piece
+  again. That copy still counts toward rarity, and it's a source whenever it holds the piece.
 
 **Changes under way**
 - An assignment is withdrawn if its neighbor stops sharing or drops the piece, either household moves

@@ -174,7 +174,8 @@ fn Download.source_of(
   }
 
   route = try @routes.to(try state.homes.get(member))
-  Source { neighbor: member, route, held, coming, is_stalled: state.stalled.has(member) }
+  dropped = state.dropped_by(member, @file_id)
+  Source { neighbor: member, route, held, coming, dropped, is_stalled: state.stalled.has(member) }
 }
 
 // Returns the pieces that each household is fetching, and how many it has been asked to serve.
@@ -290,6 +291,7 @@ pub spec fn Download.expects_copy(
     and @may_ask(state, now, member, piece)
     and state.is_fetching(member, @file_id, piece)
     and state.stalled.row(member) is none
+    and not state.has_dropped(member, @file_id, piece)
 }
 
 // Whether it has a copy, and its route has room for that.
@@ -360,7 +362,7 @@ pub spec fn Download.is_true_source(self, state: State, now: Moment, source: Sou
       source.held.has(piece) == @has_copy(state, now, source.neighbor, piece)
     }
     and every piece: Int {
-      (source.coming.has(piece) and not source.is_stalled)
+      (source.coming.has(piece) and not source.is_stalled and not source.dropped.has(piece))
         == @expects_copy(state, now, source.neighbor, piece)
     }
 }

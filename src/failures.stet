@@ -70,6 +70,17 @@ fn State.learn_from_delivery(edit self, assignment: Assignment) {
   if assignment.neighbor is some(neighbor) { @complaints.remove((assignment.household, neighbor)) }
 }
 
+fn State.learn_from_drop(edit self, member: Str, file: Str, held: BitSet, kept: BitSet) {
+  var lost = copy held
+  lost.remove_all(kept)
+  lost.add_all(@dropped_by(member, file))
+  @dropped.put((file, member), lost)
+}
+
+pub fn State.dropped_by(self, member: Str, file: Str) -> BitSet {
+  @dropped.get((file, member)) else BitSet()
+}
+
 fn State.forget_failures_of(edit self, member: Str) {
   @stalled.remove(member)
   for key in @complaints.all().keys() {

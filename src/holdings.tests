@@ -49,7 +49,7 @@ test "a household that leaves or is removed is forgotten" with scenarios {
   (is_removed, stops_first) = (each(false, true), each(false, true))
   with_server(() => {
     (ann, file) = set_up()
-    _ = (share(ann), report(ann, file, [0]))
+    _ = (share(ann), report(ann, file, [0]), ann.put("/files/{file}/holdings", `{"pieces":[1]}`))
     expect ann.call("DELETE", "/me", `{"password":"not hers"}`).status() == 403
     if stops_first { _ = ann.delete("/me/sharing") }
     reply = if is_removed {
@@ -59,7 +59,7 @@ test "a household that leaves or is removed is forgotten" with scenarios {
     }
 
     expect reply.status() == 204
-    for name in ["homes", "sharers", "closed_addresses", "holdings"] {
+    for name in ["homes", "sharers", "closed_addresses", "holdings", "dropped"] {
       expect stored_rows(name).is_empty()
     }
   })

@@ -215,11 +215,17 @@ pub fn State.set_holdings(edit self, member: Str, file: Str, take pieces: BitSet
   claim identical(@holdings.row((file, member)), some(old pieces))
   claim @holdings.differs_only_at(old @holdings, (file, member))
   claim @fetches_nothing_held(member, file)
+  claim every piece: Int {
+    @has_dropped(member, file, piece)
+      == ((old self).has_dropped(member, file, piece)
+        or ((old self).holds(member, file, piece) and not @holds(member, file, piece)))
+  }
 
   @expire(now)
   held = @held_by(member, file)
   if not held.has_all(pieces) { @stalled.remove(member) }
   if not pieces.has_all(held) {
+    @learn_from_drop(member, file, held, pieces)
     @release_where(assignment => {
       assignment.neighbor == member and assignment.file == file and not pieces.has(assignment.piece)
     })
@@ -282,6 +288,7 @@ pub fn State.remove_file(edit self, id: Str, now: Moment) {
   @leftovers.put(id, Leftover { sweep_at: now })
   for key in @bad_copies.keys_in(:under(id)) { @bad_copies.remove(key) }
   for key in @holdings.keys_in(:under(id)) { @holdings.remove(key) }
+  for key in @dropped.keys_in(:under(id)) { @dropped.remove(key) }
 }
 
 pub fn State.remove_member(edit self, member: Str) {
@@ -291,5 +298,8 @@ pub fn State.remove_member(edit self, member: Str) {
   @stop_sharing(member)
   @reopen_address_of(member)
   @forget_failures_of(member)
-  for file in @files.keys_in(:all) { @holdings.remove((file, member)) }
+  for file in @files.keys_in(:all) {
+    @holdings.remove((file, member))
+    @dropped.remove((file, member))
+  }
 }

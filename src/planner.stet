@@ -7,21 +7,27 @@ pub data Source {
   neighbor: Text?,  // none for the server
   route: Route,
   held: BitSet,
-  coming: BitSet = BitSet(),  // the pieces that are on their way to it
-  is_stalled: Bool = false,   // whether its own downloads have been expiring or failing
-  complaints: Size = 0,       // how many households have lately failed to fetch from it
-  serving: Size = 0,          // how many outstanding assignments name it
-  room_bytes: Int = 0,        // what may still be assigned on the fullest link of its route
+  coming: BitSet = BitSet(),   // the pieces that are on their way to it
+  dropped: BitSet = BitSet(),  // those that it has lost before
+  is_stalled: Bool = false,    // whether its own downloads have been expiring or failing
+  complaints: Size = 0,        // how many households have lately failed to fetch from it
+  serving: Size = 0,           // how many outstanding assignments name it
+  room_bytes: Int = 0,         // what may still be assigned on the fullest link of its route
 }
 
 // Complaints only make a neighbor dearer, so that no one household can shut it out for the rest.
 // The 1 lets them count against a neighbor whose route is free.
 pub fn Source.cost(self) -> Int { (@route.cost + 1) * (@complaints + 1) }
 
-// Whether it can supply the piece, if not now then after a wait. Nobody waits for a stalled
-// neighbor, which could otherwise keep a piece from everyone by asking for it again and again.
+// Nobody waits for a neighbor that's stalled or has dropped the piece before, which could otherwise
+// keep it from everyone by asking for it again and again.
+fn Source.is_awaited(self, piece: Int) -> Bool {
+  @coming.has(piece) and not @is_stalled and not @dropped.has(piece)
+}
+
+// Whether it can supply the piece, if not now then after a wait.
 fn Source.will_offer(self, piece: Int, bytes: Int) -> Bool {
-  bytes <= @route.least_allowance and (@held.has(piece) or (@coming.has(piece) and not @is_stalled))
+  bytes <= @route.least_allowance and (@held.has(piece) or @is_awaited(piece))
 }
 
 // Whether it holds the piece, and its route has room for that when it's idle.
@@ -35,7 +41,8 @@ fn Source.offers_now(self, piece: Int, bytes: Int) -> Bool {
 
 // Whether it has the piece or is getting it, by a route whose allowance is large enough.
 pub spec fn is_candidate(source: Source, piece: Int, bytes: Int) -> Bool {
-  (source.held.has(piece) or (source.coming.has(piece) and not source.is_stalled))
+  (source.held.has(piece)
+      or (source.coming.has(piece) and not source.is_stalled and not source.dropped.has(piece)))
     and bytes <= source.route.least_allowance
 }
 

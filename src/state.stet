@@ -40,6 +40,9 @@ pub type State {
   // The households that have got no new piece since an assignment expired or failed, and since
   // when.
   pub readonly stalled: store.Table<Text, Moment> = store.Table(),
+
+  // The pieces that a household has ever dropped after reporting them, by file and member.
+  pub readonly dropped: store.Table<(Text, Text), BitSet> = store.Table(),
 }
 
 pub State is store.Tables
@@ -85,6 +88,7 @@ pub State is saved_state.Stored {
       complaints,
       bad_copies,
       stalled: _,
+      dropped,
     } = after
 
     is_operator = tx.role >= Role.operator.rank
@@ -149,6 +153,12 @@ pub State is saved_state.Stored {
     })
 
     tx.guard_rule("only a household says what it holds", own_reports)
+
+    own_drops = dropped.all_changes(before.dropped, ((file, id), _, lost) => {
+      if lost is none { not holdings.has((file, id)) } else { id == tx.user_id }
+    })
+
+    tx.guard_rule("what a household has dropped is kept with its holdings", own_drops)
 
     own_plans = assignments.all_changes(before.assignments, (_, was, assignment) => {
       assignment is none or (was is none and assignment?.household == tx.user_id)

@@ -20,6 +20,8 @@ fn is_allowed(user_id: Str, role: Role, make_edit: fn(edit State)) -> Bool {
   before.files.insert("f", atlas)
   before.pieces.insert(("f", 0), attachments.fake_file("a"))
   for name in ["ann", "cy"] { before.homes.insert(name, "farm") }
+  before.holdings.insert(("f", "cy"), BitSet())
+  before.dropped.insert(("f", "cy"), BitSet.of([0]))
   before.sharers.insert("cy", "http://cy")
   before.closed_addresses.insert("http://di", "di")
   var after = copy before, tx = change_by(user_id, role)
@@ -116,6 +118,13 @@ test "someone else only ends my sharing or my holdings as an operator who remove
 test "only a placed household gives an address" {
   id = each("ann", "eve")
   expect is_allowed(id, :operator, state => state.sharers.put(id, "http://a")) == (id == "ann")
+}
+
+test "what a household has dropped is kept with its holdings" {
+  id = each("ann", "bo")
+  expect is_allowed(id, :operator, state => state.dropped.put(("f", "ann"), BitSet.of([0])))
+    == (id == "ann")
+  expect not is_allowed("cy", :operator, state => state.dropped.remove(("f", "cy")))
 }
 
 test "no household gives another's address" {

@@ -12,6 +12,10 @@ pub spec fn State.holds(self, member: Text, file: Text, piece: Int) -> Bool {
   @holdings.row((file, member)) is some(held) and held.has(piece)
 }
 
+pub spec fn State.has_dropped(self, member: Text, file: Text, piece: Int) -> Bool {
+  @dropped.row((file, member)) is some(lost) and lost.has(piece)
+}
+
 pub spec fn State.is_fetching(self, member: Text, file: Text, piece: Int) -> Bool {
   any id: Text {
     @assignments.row(id) is some(row)
