@@ -1,7 +1,9 @@
+import tasks
 import server/scenarios { TestClient, kill, move_clock, start }
+import ./plans { Step }
 import ./village {
-  Hill, Village, ask, hill_village, place, planned, post_file, put_link, report, report_failure,
-  share, sign_up, small_village, with_server,
+  Hill, Village, ask, hill_village, leave, place, planned, post_file, put_link, report,
+  report_failure, share, sign_up, small_village, with_server,
 }
 
 fn fail_first(household: TestClient, file: Str, reason: Str) {
@@ -207,5 +209,89 @@ test "a failure is reported once, in time, by the household that it befell" with
     expect planned(bo, file) == "0:server"
     move_clock(1h)
     expect report_failure(ann, ids[1], "unreachable").status() == 404
+  })
+}
+
+// ## Late reports
+
+fn move_past(step: Step, time: Duration) { move_clock(step.expires_at + time - Clock.now()) }
+
+test "a failure that's reported after its expiry still teaches, once" with scenarios {
+  is_swept = each(false, true)
+  with_server(() => {
+    Hill { ann, cyd, dee, film, note, .. } = hill_village()
+    _ = (share(ann), report(ann, note, [0]))
+    step = ask(cyd, note).assignments[0]
+    expect step.neighbor == "http://ann.mesh"
+    move_past(step, 3s)
+    if is_swept {
+      _ = report(dee, film, [0])
+      kill()
+      start([])
+    }
+
+    expect report_failure(ann, step.id, "unreachable").status() == 404
+    expect report_failure(cyd, step.id, "unreachable").status() == 204
+    expect report_failure(cyd, step.id, "unreachable").status() == 404
+    expect planned(cyd, note) == "0:server"
+  })
+}
+
+test "a failure may be reported for an hour, and an expiry alone teaches nothing" with scenarios {
+  (delay, status, expected) = each((1h - 1s, 204, "0:server"), (1h + 1s, 404, "0:ann"))
+  with_server(() => {
+    Hill { ann, cyd, note, .. } = hill_village()
+    _ = (share(ann), report(ann, note, [0]))
+    step = ask(cyd, note).assignments[0]
+    move_past(step, delay)
+    expect report_failure(cyd, step.id, "bad_piece").status() == status
+    expect planned(cyd, note) == expected
+  })
+}
+
+test "late reports that come at once count once, free no room and end no newer assignment"
+    with scenarios {
+  with_server(() => {
+    Hill { ann, film, .. } = hill_village()
+    step = ask(ann, film).assignments[0]
+    move_past(step, 1m)
+    newer = ask(ann, film)
+    statuses = simulate(
+      only: [],
+      () => tasks.map_index(2, _ => report_failure(ann, step.id, "unreachable").status()),
+    )
+    expect statuses.sorted() == [204, 404]
+    links = ann.get("/links")
+    expect links.int_at("links.0.outstanding_bytes") == 2048
+      and links.int_at("links.0.failures") == 1
+    expect ask(ann, film) == newer
+  })
+}
+
+test "a late report is refused if its assignment was withdrawn, or its file or neighbor is gone"
+    with scenarios {
+  (way, has_expired) = (each(0..6), each(false, true))
+  with_server(() => {
+    Village { olga, ann, bo, file } = small_village()
+    _ = (share(ann), report(ann, file, [0, 1, 2]))
+    step = ask(bo, file).assignments[0]
+    if has_expired { move_past(step, 1s) }
+    _ = match way {
+      0 => olga.delete("/files/{file}")
+      1 => olga.delete("/members/ann")
+      2 => leave(ann)
+      3 => ann.delete("/me/sharing")
+      4 => place(olga, "bo", "hill")
+      else => olga.delete("/links/hill/farm")
+    }
+
+    move_past(step, 1m)
+    status = report_failure(bo, step.id, "unreachable").status()
+    expect status == if has_expired and way >= 3 { 204 } else { 404 }
+
+    // A link that was removed comes back with no figures.
+    if way == 5 {
+      expect put_link(olga, "hill/farm", 1, 1).int_at("failures") == 0
+    }
   })
 }
