@@ -6,7 +6,7 @@ import random { Rng }
 import sha256
 import server/scenarios { TestClient, kill, move_clock, start }
 import ./links { LinkList }
-import ./model { Hop, House, Model, Place, Title, Who }
+import ./model { Errand, Hop, House, Model, Place, Title, Who }
 import ./plans { Plan, Step }
 import ./village {
   contents, log_in, place, post_file, put_link, report, report_failure, share, sign_up, with_server,
@@ -18,6 +18,7 @@ type Game {
   olga: TestClient,
   clients: Map<Who, TestClient> = Map(),
   files: Map<Title, Text> = Map(),
+  given: List<Errand> = [],  // every errand that has been in a plan
 }
 
 fn Game.join(edit self, who: Who, home: Place) {
@@ -119,6 +120,7 @@ fn Game.plan(edit self, who: Who, title: Title) {
     expect errand.expires_at.ms() <= step.expires_at.ms() <= (errand.expires_at + lag).ms()
     errand.expires_at = step.expires_at
     errand.id = step.id
+    @given.push_unique(errand)
   }
 }
 
@@ -149,12 +151,14 @@ fn Game.lose_pieces(edit self, who: Who, title: Title) {
   }
 }
 
-fn Game.fail_one(edit self, edit rng: Rng) {
-  errand = rng.choice(@model.errands) else return
+fn Game.fail_one(edit self, edit rng: Rng, take errands: List<Errand>) {
+  errand = rng.choice(errands) else return
   reason = pick(edit rng, ["unreachable", "bad_piece"])
   id = errand.id else panic("it was in a plan")
-  expect report_failure(@clients[errand.who], id, reason).status() == 204
-  @model.report_failure(errand, reason == "bad_piece")
+  is_heard = @model.errands.has(errand) or @model.expired.has(errand)
+  expect report_failure(@clients[errand.who], id, reason).status()
+    == if is_heard { 204 } else { 404 }
+  if is_heard { @model.report_failure(errand, reason == "bad_piece") }
 }
 
 fn Game.check_holdings(self, who: Who, title: Title) {
@@ -194,13 +198,13 @@ fn pick<T: Copy>(edit rng: Rng, choices: [T]) -> T { choices[rng.below(choices.s
 fn Game.take_random_step(edit self, edit rng: Rng) {
   (who, title, hop) = (pick(edit rng, Who.all), pick(edit rng, Title.all), pick(edit rng, Hop.all))
   allowance = pick(edit rng, [0, 100, 1023, 1024, 2148, 4096, 12_000, 12_000])
-  match rng.below(105) {
+  match rng.below(113) {
     0..=39 => @plan(who, title)
     40..=54 => @fetch(who, title, 1 + rng.below(3))
-    55..=64 => @fail_one(edit rng)
+    55..=64 => @fail_one(edit rng, @model.errands)
     65..=72 =>
       @replace_holdings(who, title, List.filled_by(rng.below(6), _ => rng.below(title.piece_count)))
-    73..=78 => move_clock(1m * pick(edit rng, [1, 4, 5, 10]))
+    73..=78 => move_clock(1m * pick(edit rng, [1, 4, 5, 10, 55]))
     79..=83 => @set_sharing(who, rng.below(3) > 0)
     84..=89 => @set_link(hop, pick(edit rng, [hop.kbps, hop.other_kbps]), allowance)
     90..=92 => @remove_link(hop)
@@ -211,6 +215,8 @@ fn Game.take_random_step(edit self, edit rng: Rng) {
       @join(who, pick(edit rng, Place.all))
     }
     99..=103 => @lose_pieces(who, title)
+    104..=107 => @fail_one(edit rng, @model.expired)
+    108..=111 => @fail_one(edit rng, @given)
     else => {
       kill()
       start([])

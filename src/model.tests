@@ -71,6 +71,7 @@ pub data Model {
   houses: Map<Who, House> = Map(),
   radios: Map<Hop, Radio> = Map(),
   errands: List<Errand> = [],
+  expired: List<Errand> = [],  // those whose failure may still be reported
 }
 
 // ## Routes
@@ -222,10 +223,12 @@ fn Model.avoids_a_holder(self, who: Who, title: Title, piece: Int) -> Bool {
 
 // ## How errands end
 
-// The times at which an errand expires, or a neighbor stops being avoided.
+// The times at which an errand expires or can't be reported, or a neighbor stops being avoided.
 pub fn Model.deadlines(self) -> List<Moment> {
   outages = @houses.values().flat_map(house => house.outages.values())
-  @errands.map(errand => errand.expires_at) + outages.map(outage => outage.avoid_until)
+  @errands.map(errand => errand.expires_at)
+    + @expired.map(errand => errand.expires_at + 1h)
+    + outages.map(outage => outage.avoid_until)
 }
 
 pub fn Model.set_time(edit self, now: Moment) {
@@ -234,6 +237,8 @@ pub fn Model.set_time(edit self, now: Moment) {
     if errand.expires_at <= now { @houses[errand.who].is_stalled = true }
   }
 
+  @expired += @errands.filter(errand => errand.expires_at <= now)
+  @expired.retain(errand => now < errand.expires_at + 1h)
   @errands.retain(errand => now < errand.expires_at)
 }
 
@@ -270,7 +275,11 @@ fn Model.deliver(edit self, errand: Errand) {
 
 pub fn Model.report_failure(edit self, errand: Errand, is_bad_piece: Bool) {
   @errands.retain(other => other != errand)
-  for hop in errand.route { @radios[hop].failures += 1 }
+  @expired.retain(other => other != errand)
+  for hop in errand.route {
+    if @radios.has(hop) { @radios[hop].failures += 1 }
+  }
+
   @houses[errand.who].is_stalled = true
   if is_bad_piece {
     @houses[errand.who].bad_copies.push((errand.source, errand.title, errand.piece))
@@ -310,6 +319,7 @@ pub fn Model.move(edit self, who: Who, place: Place?) {
 pub fn Model.leave(edit self, who: Who) {
   @move(who, none)
   @houses.retain((other, _) => other != who)
+  @expired.retain(errand => errand.who != who and errand.source != who)
   for other in @houses.keys() {
     @houses[other].outages.retain((neighbor, _) => neighbor != who)
     @houses[other].bad_copies.retain(bad => bad.0 != who)
@@ -331,6 +341,7 @@ pub fn Model.remove_link(edit self, hop: Hop) {
 
 pub fn Model.remove_file(edit self, title: Title) {
   @errands.retain(errand => errand.title != title)
+  @expired.retain(errand => errand.title != title)
   for who in @houses.keys() {
     @houses[who].holds.retain(held => held.0 != title)
     @houses[who].has_dropped.retain(dropped => dropped.0 != title)
