@@ -14,9 +14,6 @@
 - **Should households take turns on a full link?** Room goes to whoever asks first, and one who has
   just freed it usually asks first. With two households filling a link, a third that wanted another
   file got nothing in 150 tries. A queue or a share for each would end that, but leave room idle.
-- **Should an expiry count against the neighbor?** It doesn't, and a failure that's reported after it
-  gets 404, since the household may simply have slept. So a household that waits out a silent neighbor
-  is sent back to it every time.
 - **Should bad pieces count against the whole neighbor?** Each only rules out that copy, for that
   household. If a neighbor has lost a file and doesn't say so, everyone fails once for each piece.
 - **Should the service doubt a household's reports?** False
@@ -27,7 +24,7 @@
 2. Nobody is sent to my house unless I've agreed to share, and I can take that back at any time.
 3. The assignments that are outstanding on a link never add up to more than its allowance.
 4. When my assignment expires or fails, its piece can be planned again, and its room on the links is
-   free again.
+   free again. A late report never frees room twice.
 5. Only I can say what I hold and whether I share, except that both end if an operator removes me.
    Only an operator describes the mesh, and only a librarian or an operator adds or removes a file.
 6. A piece from the server is exactly the bytes that the librarian uploaded.
@@ -63,6 +60,11 @@
 **Expiry and failures**
 - An assignment lasts five minutes, and twice the time that its busiest link needs for all that was
   then assigned on it. A piece that's reported later is held, but isn't counted as traffic.
+- For an hour after `expires_at`, that household's first report of the failure gets 204, and teaches
+  and counts as a timely one does. It ends no newer assignment. A repeat, a later report, or one about
+  a withdrawn assignment or a removed file or member gets 404.
+- Only an outstanding assignment is withdrawn. So one that has expired can still be reported after its
+  neighbor stops sharing, a household moves or a link is removed. It counts on the links that exist.
 - After `unreachable`, that household avoids the neighbor for 5 minutes, doubling with each outage up
   to 160, until the neighbor delivers. For the others, its cost is multiplied by one more than the
   number of households avoiding it.

@@ -47,9 +47,9 @@ call $bo GET /links
    from this server, with your token.
 3. If the hash matches, add the piece to your holdings, which completes the assignment. Otherwise
    report the failure: `unreachable`, or `bad_piece` if the piece was missing or damaged. The server
-   answers 503 for a piece that's missing or damaged on its disk. Report before `expires_at`, or
-   nothing is learned. So give up on a silent neighbor after some seconds, and report the rest of its
-   assignments without trying them.
+   answers 503 for a piece that's missing or damaged on its disk. Report within an hour after
+   `expires_at`, or nothing is learned. It's quickest to give up on a silent neighbor after some
+   seconds, and report the rest of its assignments without trying them.
 4. Ask again, until the `status` is `complete`. At `wait`, pause a few seconds first. At `blocked`, a
    link's whole allowance is smaller than a piece, and the operator has to raise it.
 

@@ -83,6 +83,10 @@ pub fn State.dropped_by(self, member: Str, file: Str) -> BitSet {
 
 fn State.forget_failures_of(edit self, member: Str) {
   @stalled.remove(member)
+  for (id, assignment) in @lapsed.all().to_list() {
+    if assignment.household == member or assignment.neighbor == member { @lapsed.remove(id) }
+  }
+
   for key in @complaints.all().keys() {
     if key.0 == member or key.1 == member { @complaints.remove(key) }
   }

@@ -207,7 +207,7 @@ test "a failure is reported once, in time, by the household that it befell" with
     expect report_failure(ann, ids[0], "unreachable").status() == 204
     expect report_failure(ann, ids[0], "unreachable").status() == 404
     expect planned(bo, file) == "0:server"
-    move_clock(1h)
+    move_clock(1h + 6m)
     expect report_failure(ann, ids[1], "unreachable").status() == 404
   })
 }

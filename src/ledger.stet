@@ -117,6 +117,9 @@ fn State.release_where(edit self, is_withdrawn: pure fn(Assignment) -> Bool) {
   }
 }
 
+// How long after an assignment has expired its failure may still be reported.
+const time_to_report = 1h
+
 // Each plan begins with this, so an expiry never waits for a background job. So does each route
 // that withdraws assignments, or one that had expired would go without stalling its household.
 pub fn State.expire(edit self, now: Moment) {
@@ -146,6 +149,11 @@ pub fn State.expire(edit self, now: Moment) {
     assignment = @assignments.get(id) else panic("it's in the index")
     @stall(assignment.household, now)
     @release(id)
+    @lapsed.put(id, assignment)
+  }
+
+  for id in @lapsed.all_by(it => it.expires_at).through(now - time_to_report).keys() {
+    @lapsed.remove(id)
   }
 }
 
@@ -157,9 +165,18 @@ fn State.expired_ids(self, now: Moment) -> List<Text> {
   @assignments.all_by(it => it.expires_at).through(now).keys()
 }
 
+// Returns the assignment, if it's outstanding or has lapsed.
+pub fn State.reportable(self, id: Str) -> Assignment? { @assignments.get(id) else @lapsed.get(id) }
+
 pub fn State.report_failure(edit self, id: Str, reason: Reason, now: Moment) {
   claim if (old self).is_valid() { @is_valid() }
-  claim @assignments.row(id) is none
+  claim @assignments.row(id) is none and @lapsed.row(id) is none
+  claim @assignments.differs_only_at(old @assignments, id)
+
+  // A late report frees no room.
+  claim if (old @assignments).row(id) is none {
+    every link: LinkId { @counted_on(link) == (old self).counted_on(link) }
+  }
 
   // A piece that failed isn't counted as carried or spared.
   claim every link: LinkId {
@@ -168,10 +185,11 @@ pub fn State.report_failure(edit self, id: Str, reason: Reason, now: Moment) {
     }
   }
 
-  assignment = @assignments.get(id) else panic("only an outstanding assignment fails")
+  assignment = @reportable(id) else panic("only a reportable assignment fails")
   @learn_from_failure(assignment, reason, now)
   @count_failure(assignment)
-  @release(id)
+  @lapsed.remove(id)
+  if @assignments.has(id) { @release(id) }
 }
 
 // ## Edits that assignments depend on
@@ -286,6 +304,7 @@ pub fn State.remove_file(edit self, id: Str, now: Moment) {
   @release_where(assignment => assignment.file == id)
   @files.remove(id)
   @leftovers.put(id, Leftover { sweep_at: now })
+  for key in @lapsed.all_with_key(it => it.file, id).keys() { @lapsed.remove(key) }
   for key in @bad_copies.keys_in(:under(id)) { @bad_copies.remove(key) }
   for key in @holdings.keys_in(:under(id)) { @holdings.remove(key) }
   for key in @dropped.keys_in(:under(id)) { @dropped.remove(key) }

@@ -93,7 +93,7 @@ test "a household finishes if each piece has one good copy, whichever others are
 }
 
 type Crowd = Int where 0 <= it <= 40
-type Patience = Int where 1 <= it < 300  // in seconds, so that a plan's first report is in time
+type Patience = Int where 1 <= it <= 480  // in seconds, so that a plan's last report is heard
 
 test "a household finishes, however many neighbors are off and however slowly it finds out" (
   crowd: Crowd,
@@ -113,10 +113,10 @@ test "a household finishes, however many neighbors are off and however slowly it
     wasted_plans += 1
     for (id, assignment) in world.state.assignments_of("ann", "f") {
       if assignment.neighbor is not none { world.now += 1s * patience }
-      if not assignment.is_live(world.now) { continue }
+      world.state.expire(world.now)
       if assignment.neighbor is not none {
         world.state.report_failure(id, :unreachable, world.now)
-      } else {
+      } else if assignment.is_live(world.now) {
         world.fetch_one("ann")
         wasted_plans = 0
       }

@@ -134,11 +134,8 @@ data Failure is Json { reason: Reason }
 
 fn report_failure(caller: SignedIn<Text>, request: Request, id: Str, failure: Failure) -> Response {
   database.write(request, caller, (state, tx) => {
-    assignment = error.found(state.assignments.get(id))
-    if assignment.household != tx.user_id or not assignment.is_live(tx.now) {
-      fail error.not_found()
-    }
-
+    state.expire(tx.now)
+    if state.reportable(id)?.household != tx.user_id { fail error.not_found() }
     tx.allow_when_full()
     state.report_failure(id, failure.reason, tx.now)
     http.empty(204)

@@ -43,6 +43,10 @@ pub type State {
 
   // The pieces that a household has ever dropped after reporting them, by file and member.
   pub readonly dropped: store.Table<(Text, Text), BitSet> = store.Table(),
+
+  // The assignments that have expired, and whose failure may still be reported. They hold no room.
+  pub readonly lapsed: store.Table<Text, Assignment, store.InMemory, AssignmentIndexes> =
+    store.Table(),
 }
 
 pub State is store.Tables
@@ -89,6 +93,7 @@ pub State is saved_state.Stored {
       bad_copies,
       stalled: _,
       dropped,
+      lapsed,
     } = after
 
     is_operator = tx.role >= Role.operator.rank
@@ -165,6 +170,15 @@ pub State is saved_state.Stored {
     })
 
     tx.guard_rule("a household is only given the assignments that it asks for", own_plans)
+
+    has_lapsed = lapsed.all_changes(before.lapsed, (id, _, row) => {
+      assignment = row else return true
+      before.assignments.get(id) == assignment
+        and not assignments.has(id)
+        and not assignment.is_live(tx.now)
+    })
+
+    tx.guard_rule("only an assignment that has just expired is kept for a late report", has_lapsed)
 
     own_complaints = complaints.all_changes(
       before.complaints,

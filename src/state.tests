@@ -143,10 +143,8 @@ test "only a household closes or reopens its address" {
     == (id == "di")
 }
 
-test "a household is only given the assignments that it asks for" {
-  id = each("ann", "bo")
-  expires_at = Moment.epoch()
-  row = Assignment {
+fn assignment_until(expires_at: Moment) -> Assignment {
+  Assignment {
     household: "ann",
     file: "f",
     piece: 0,
@@ -156,8 +154,23 @@ test "a household is only given the assignments that it asks for" {
     server_route: Set(),
     expires_at,
   }
+}
 
+test "a household is only given the assignments that it asks for" {
+  (id, row) = (each("ann", "bo"), assignment_until(Moment.epoch()))
   expect is_allowed(id, :household, state => state.assign("1", row)) == (id == "ann")
+}
+
+test "only an assignment that has just expired is kept for a late report" {
+  (time_left, did_exist, has_ended) = (each(0s, 1s), each(false, true), each(false, true))
+  row = assignment_until(Moment.epoch() + time_left)
+  var before = State {}, tx = change_by("bo", :household)
+  if did_exist { before.assignments.insert("1", row) }
+  var after = copy before
+  if has_ended { after.assignments.remove("1") }
+  after.lapsed.insert("1", row)
+  saved_state.run_rules(before, after, edit tx)
+  expect (tx.broken_rule is none) == (time_left == 0s and did_exist and has_ended)
 }
 
 test "a household only reports its own failures" {

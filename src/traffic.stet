@@ -80,6 +80,8 @@ fn State.count_delivery(edit self, assignment: Assignment) {
 
 fn State.count_failure(edit self, assignment: Assignment) {
   for id in assignment.route {
+    // A link may have been removed between an expiry and its report.
+    if not @links.has(id) { continue }
     traffic = @traffic_on(id)
     @traffic.put(id, Traffic { ..traffic, failures: traffic.failures + 1 })
   }
