@@ -10,19 +10,19 @@ fn World.new(file_bytes: Size) -> World {
   World { state }
 }
 
-fn World.plan(edit self, household: Str) -> Status {
+fn World.plan(edit self, household: Str, file: Str = "f") -> Status {
   @now += 1ms
   var tx = saved_state.fake_tx(household, @now)
-  download = Download.of(@state, household, "f")
+  download = Download.of(@state, household, file)
   top_up(edit @state, edit tx, download)
 }
 
 // Fetches the household's oldest assignment, if it has one.
-fn World.fetch_one(edit self, household: Str) {
-  (_, assignment) = @state.assignments_of(household, "f").first() else return
-  var pieces = @state.held_by(household, "f")
+fn World.fetch_one(edit self, household: Str, file: Str = "f") {
+  (_, assignment) = @state.assignments_of(household, file).first() else return
+  var pieces = @state.held_by(household, file)
   pieces.add(assignment.piece)
-  @state.set_holdings(household, "f", pieces, @now)
+  @state.set_holdings(household, file, pieces, @now)
 }
 
 test "when thirty households fetch a file, the slow link carries it once" (seed: u64) {
@@ -44,6 +44,55 @@ test "when thirty households fetch a file, the slow link carries it once" (seed:
 
   traffic = world.state.traffic_on(slow)
   expect traffic.carried_bytes == 20 * 1024 and traffic.spared_bytes == 29 * 20 * 1024
+}
+
+// ## Taking turns
+
+type Rivals = Int where 1 <= it <= 5
+
+// The mesh is a tree, and two neighbors hold both files. The rivals' film never ends, and its
+// pieces may be smaller than Ann's, so that they fit as soon as part of her room is free.
+test "a household that keeps asking gets its turn, however much its rivals ask" (
+  rivals: Rivals,
+  seed: u64,
+) {
+  var world = World(1000 * 1024), rng = random.new(seed)
+  piece_bytes = 1024 * (1 + rng.below(2))
+  world.state.files.insert("note", File {
+    name: "note",
+    bytes: 3 * piece_bytes - 9,
+    piece_bytes,
+    sha256: "",
+  })
+
+  for n in 1..6 {
+    link = mesh.link_between(node_at(rng.below(n)), node_at(n))
+    world.state.set_link(link, 64 << rng.below(2), piece_bytes + 512 * rng.below(5))
+  }
+
+  names = List.filled_by(rivals, n => "rival-{n}")
+  for name in names + ["ann", "bo", "cy"] { world.state.set_home(name, node_at(1 + rng.below(5))) }
+  for name in ["bo", "cy"] {
+    world.state.start_sharing(name, "http://{name}")
+    world.state.set_holdings(name, "f", BitSet().complement(1000), world.now)
+    world.state.set_holdings(name, "note", BitSet().complement(3), world.now)
+  }
+
+  // Each rival ahead of her may have to wait for four pieces to arrive, and so may she.
+  var waits = 0
+  loop {
+    for name in names {
+      world.fetch_one(name)
+      for _ in 0..=rng.below(3) { _ = world.plan(name) }
+    }
+
+    world.now += 1s * rng.below(20)
+    status = world.plan("ann", "note")
+    if status is :complete { break }
+    waits = if status is :fetch { 0 } else { waits + 1 }
+    expect status is not :blocked and waits <= 5 * (rivals + 1)
+    world.fetch_one("ann", "note")
+  }
 }
 
 // ## Sources that keep failing
