@@ -11,9 +11,6 @@
 - **Should an operator vouch for each address?** The service can't tell whose house an address leads
   to, so it belongs to the first member who gives it. A member could still give another port or name
   of my machine, or give my address before I do, so that I need another port.
-- **Should households take turns on a full link?** Room goes to whoever asks first, and one who has
-  just freed it usually asks first. With two households filling a link, a third that wanted another
-  file got nothing in 150 tries. A queue or a share for each would end that, but leave room idle.
 - **Should bad pieces count against the whole neighbor?** Each only rules out that copy, for that
   household. If a neighbor has lost a file and doesn't say so, everyone fails once for each piece.
 - **Should the service doubt a household's reports?** False
@@ -29,6 +26,7 @@
    Only an operator describes the mesh, and only a librarian or an operator adds or removes a file.
 6. A piece from the server is exactly the bytes that the librarian uploaded.
 7. A village that has an operator always keeps one.
+8. If I keep asking and lack only room, I get my turn, however much others ask.
 
 ## Other rules
 **Members**
@@ -54,8 +52,20 @@
   cheapest is asked, unless its slowest link is slower. Then the piece waits.
 - A piece's rarity counts the copies that the household may ask for, including those that neighbors
   are still fetching. A tie goes to the lower number.
-- Room on a link goes to whoever asks first. There's no queue.
 - A household with no chain of links to the server gets no plan, but 409 `no_route`.
+
+**Taking turns**
+- A plan that says `wait`, but would have had a piece if the links had room, takes a place in line for
+  that household and file. Waiting for a neighbor who's still fetching takes none, and nor does a
+  piece that's larger than a link's whole allowance.
+- Room for that piece on its route is kept for each place, oldest first, as it comes free. Nobody
+  behind it, or not in line, is assigned that room. Any other room goes to whoever asks first, and
+  nothing is withdrawn to make room.
+- A place ends when it's given a piece, when it no longer lacks only room, or after 60 seconds without
+  asking. Asking again doesn't move it back, and it outlasts a restart.
+- A place stays on its links, or some of them, while its piece or else another could come that way.
+  Otherwise it moves to the route of the piece that it would now be given, and keeps its turn.
+- Kept room isn't outstanding, and never makes a plan `blocked`.
 
 **Expiry and failures**
 - An assignment lasts five minutes, and twice the time that its busiest link needs for all that was

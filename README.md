@@ -50,8 +50,9 @@ call $bo GET /links
    answers 503 for a piece that's missing or damaged on its disk. Report within an hour after
    `expires_at`, or nothing is learned. It's quickest to give up on a silent neighbor after some
    seconds, and report the rest of its assignments without trying them.
-4. Ask again, until the `status` is `complete`. At `wait`, pause a few seconds first. At `blocked`, a
-   link's whole allowance is smaller than a piece, and the operator has to raise it.
+4. Ask again, until the `status` is `complete`. At `wait`, pause a few seconds first, but less than
+   a minute, or you lose your place in line. At `blocked`, a link's whole allowance is smaller than a
+   piece, and the operator has to raise it.
 
 A household that shares serves the same paths at its own address. That program isn't part of this
 one, but test/thirty_households.py has a small one.

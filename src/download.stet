@@ -4,7 +4,7 @@ import error
 import ./catalog { File }
 import ./mesh { Route, Routes }
 import ./planner { Source }
-import ./state { State, server_key }
+import ./state { Asker, State, server_key }
 
 pub type Download {
   pub readonly household: Text,
@@ -33,6 +33,8 @@ pub fn Download.of(state: State, household: Str, file_id: Str) -> Download {
     else fail error.conflict("no links lead from your node to the server", code: "no_route")
   Download { household, file_id, file, routes, server_route }
 }
+
+pub fn Download.asker(self) -> Asker { (@file_id, @household) }
 
 // Returns the server and the neighbors, each with the pieces that this household may ask it for.
 pub fn Download.sources(self, state: State, now: Moment) -> List<Source> {
@@ -304,10 +306,11 @@ pub spec fn Download.is_ready(
 ) -> Bool {
   @has_copy(state, now, neighbor, piece)
     and @route_to(state, neighbor) is some(route)
-    and state.has_room(route.links, @bytes_of(piece))
+    and state.has_room(@asker(), route.links, @bytes_of(piece))
 }
 
-// Whether it isn't ready, but only because it's still fetching the piece or its route is in use.
+// Whether it isn't ready, but only because it's still fetching the piece or its route is in use or
+// kept.
 pub spec fn Download.is_busy(self, state: State, now: Moment, neighbor: Text?, piece: Int) -> Bool {
   not @is_ready(state, now, neighbor, piece)
     and (@has_copy(state, now, neighbor, piece) or @expects_copy(state, now, neighbor, piece))

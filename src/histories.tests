@@ -204,7 +204,7 @@ fn Game.take_random_step(edit self, edit rng: Rng) {
     55..=64 => @fail_one(edit rng, @model.errands)
     65..=72 =>
       @replace_holdings(who, title, List.filled_by(rng.below(6), _ => rng.below(title.piece_count)))
-    73..=78 => move_clock(1m * pick(edit rng, [1, 4, 5, 10, 55]))
+    73..=78 => move_clock(pick(edit rng, [20s, 45s, 1m, 4m, 5m, 10m, 55m]))
     79..=83 => @set_sharing(who, rng.below(3) > 0)
     84..=89 => @set_link(hop, pick(edit rng, [hop.kbps, hop.other_kbps]), allowance)
     90..=92 => @remove_link(hop)

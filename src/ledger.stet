@@ -16,6 +16,8 @@ pub data Assignment {
   expires_at: Moment,
 }
 
+pub fn Assignment.asker(self) -> Asker { (@file, @household) }
+
 pub fn Assignment.is_live(self, now: Moment) -> Bool { now < @expires_at }
 
 pub data AssignmentIndexes {
@@ -41,17 +43,18 @@ pub fn State.link(self, id: LinkId) -> Link {
   @links.get(id) else panic("a route only has links that exist")
 }
 
-// How many more bytes may be assigned along this route.
-pub fn State.room_on(self, route: Set<LinkId>) -> Int {
-  claim @has_room(route, result)
-  claim every bytes: Int {
-    if @has_room(route, bytes) { bytes <= result }
+// How many more bytes may be assigned along this route, leaving what's `kept` for others.
+pub fn State.room_on(self, route: Set<LinkId>, kept: Map<LinkId, Int>) -> Int {
+  claim every asker: Asker {
+    if every link: LinkId { (kept.get(link) else 0) == @kept_from(asker, link) } {
+      every bytes: Int { @has_room(asker, route, bytes) == (bytes <= result) }
+    }
   }
 
   var room = Int.max_value()
   for id in route {
     link = @link(id)
-    room = min(room, link.allowance_bytes - link.outstanding_bytes)
+    room = min(room, link.allowance_bytes - link.outstanding_bytes - (kept.get(id) else 0))
   }
 
   room
@@ -59,13 +62,14 @@ pub fn State.room_on(self, route: Set<LinkId>) -> Int {
 
 // ## Making and ending assignments
 
+// This also ends the household's place in line, if it has one for the file.
 pub fn State.assign(edit self, id: Str, take assignment: Assignment) {
   proved require if assignment.neighbor is some(neighbor) {
     @offers(neighbor, assignment.file, assignment.piece)
   }
 
   proved require @is_true_charge(assignment)
-  proved require @has_room(assignment.route, assignment.bytes)
+  proved require @has_room(assignment.asker(), assignment.route, assignment.bytes)
   claim if (old self).is_valid() { @is_valid() }
   claim identical(@assignments.row(id), some(assignment))
   claim @assignments.differs_only_at(old @assignments, id)
@@ -74,6 +78,7 @@ pub fn State.assign(edit self, id: Str, take assignment: Assignment) {
   claim every link: LinkId { @counted_on(link) >= (old self).counted_on(link) }
 
   @add_load(assignment.route, assignment.bytes)
+  @line.remove(assignment.asker())
   @assignments.insert(id, assignment)
 }
 
@@ -308,6 +313,7 @@ pub fn State.remove_file(edit self, id: Str, now: Moment) {
   for key in @bad_copies.keys_in(:under(id)) { @bad_copies.remove(key) }
   for key in @holdings.keys_in(:under(id)) { @holdings.remove(key) }
   for key in @dropped.keys_in(:under(id)) { @dropped.remove(key) }
+  for key in @line.keys_in(:under(id)) { @line.remove(key) }
 }
 
 pub fn State.remove_member(edit self, member: Str) {
@@ -320,5 +326,6 @@ pub fn State.remove_member(edit self, member: Str) {
   for file in @files.keys_in(:all) {
     @holdings.remove((file, member))
     @dropped.remove((file, member))
+    @line.remove((file, member))
   }
 }

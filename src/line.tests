@@ -1,5 +1,8 @@
-import server/scenarios { kill, move_clock, start }
-import ./village { Hill, ask, hill_village, planned, report, share, with_server }
+import tasks
+import server/scenarios { kill, move_clock, start, stored_rows }
+import ./village {
+  Hill, ask, hill_village, leave, planned, post_file, put_link, report, share, with_server,
+}
 
 test "households take turns on a full link" with scenarios {
   restarts = each(false, true)
@@ -42,5 +45,76 @@ test "no room is kept for a household that waits for a neighbor" with scenarios 
     _ = share(ann)
     expect planned(ann, note) == "0:server" and ask(cyd, note).status == :wait
     expect planned(dee, film) == "0:server"
+  })
+}
+
+test "asking again keeps a place, and a minute's silence loses it" with scenarios {
+  (cyd_keeps_asking, expected) = each((true, ("", "0:server")), (false, ("0:server", "")))
+  with_server(() => {
+    Hill { ann, cyd, dee, film, note, .. } = hill_village()
+    _ = (ask(ann, film), ask(cyd, note))
+    for _ in 0..3 {
+      _ = ask(dee, note)
+      if cyd_keeps_asking { _ = ask(cyd, note) }
+      move_clock(40s)
+    }
+
+    _ = (ask(cyd, note), report(ann, film, [0]))
+    expect (planned(dee, note), planned(cyd, note)) == expected
+  })
+}
+
+test "households that have all been silent line up afresh" with scenarios {
+  with_server(() => {
+    Hill { ann, cyd, dee, film, note, .. } = hill_village()
+    _ = (ask(ann, film), ask(cyd, note), ask(dee, note))
+    move_clock(61s)
+    _ = (ask(dee, note), ask(cyd, note), report(ann, film, [0]))
+    expect planned(cyd, note) == "" and planned(dee, note) == "0:server"
+  })
+}
+
+test "a place is for one piece of one file" with scenarios {
+  with_server(() => {
+    Hill { ann, cyd, dee, film, note, .. } = hill_village()
+    _ = (ask(ann, film), ask(cyd, film), ask(dee, film), report(ann, film, [0, 1]))
+    expect ask(cyd, note).status == :wait
+    expect planned(cyd, film) == "0:server" and planned(dee, film) == "0:server"
+  })
+}
+
+test "room is kept as it comes free, so a smaller piece can't slip in" with scenarios {
+  with_server(() => {
+    Hill { olga, ann, cyd, dee, film, note } = hill_village()
+    slip = post_file(olga, "slip", 10).text_at("id")
+    _ = (put_link(olga, "server/hill", 256, 2500), ask(ann, film), ask(cyd, note))
+    expect ask(dee, slip).status == :wait
+    _ = report(ann, film, [0])
+    expect planned(dee, slip) == "0:server" and planned(cyd, note) == "0:server"
+  })
+}
+
+test "when all ask at once, the room goes to the first in line" with scenarios {
+  with_server(() => {
+    Hill { ann, cyd, dee, film, note, .. } = hill_village()
+    _ = (ask(ann, film), ask(cyd, note), ask(dee, note), report(ann, film, [0]))
+    asks = [(ann, film), (dee, note), (cyd, note)]
+    plans = simulate(only: [], () => tasks.map(asks, ((who, file)) => planned(who, file)))
+    expect plans == ["1:server", "", "0:server"]
+  })
+}
+
+test "a place goes with its file or its member" with scenarios {
+  way = each(0..3)
+  with_server(() => {
+    Hill { olga, ann, cyd, film, note, .. } = hill_village()
+    _ = (ask(ann, film), ask(cyd, note), report(ann, film, [0]))
+    _ = match way {
+      0 => olga.delete("/files/{note}")
+      1 => olga.delete("/members/cyd")
+      else => leave(cyd)
+    }
+
+    expect stored_rows("line").is_empty() and planned(ann, film) == "1:server 2:server"
   })
 }

@@ -65,13 +65,17 @@ pub data Errand {
 
 pub fn Errand.bytes(self) -> Int { @title.bytes_of(@piece) }
 
-// The houses are in the order that they joined, and the errands are oldest first.
+// A place in line, and the piece and route that room is kept for.
+pub data Waiter { who: Who, title: Title, piece: Int, route: List<Hop>, asked_at: Moment }
+
+// The houses are in the order that they joined, and the errands and the line are oldest first.
 pub data Model {
   now: Moment,
   houses: Map<Who, House> = Map(),
   radios: Map<Hop, Radio> = Map(),
   errands: List<Errand> = [],
   expired: List<Errand> = [],  // those whose failure may still be reported
+  line: List<Waiter> = [],
 }
 
 // ## Routes
@@ -166,42 +170,55 @@ pub fn Model.held_by(self, who: Who, title: Title) -> List<Int> {
   title.pieces().filter(piece => @holds(who, title, piece))
 }
 
+// The pieces that the household neither holds nor is fetching, rarest first.
+fn Model.wanted(self, who: Who, title: Title) -> List<Int> {
+  suppliers = @suppliers(who, title)
+  title.pieces()
+    .filter(piece => not @has_or_is_fetching(who, title, piece))
+    .sorted_by(piece => suppliers.count(it => @has_copy_for(who, it.source, title, piece)))
+}
+
+// Those who could supply the piece, now or after a wait, from the first choice to the last.
+fn Model.hopes(self, who: Who, title: Title, piece: Int, favorite: Who? = none) -> List<Supplier> {
+  @suppliers(who, title, favorite).filter(it => {
+    @has_copy_for(who, it.source, title, piece)
+      and it.route.all(hop => title.bytes_of(piece) <= @radios[hop].allowance)
+      and (@holds(it.source, title, piece)
+        or (it.source is some(neighbor) and @is_waited_for(neighbor, title, piece)))
+  })
+}
+
 // Tops up the household's errands. Returns the plan's status, or else the code of its refusal.
 // `named` is whom the server named for each piece, which only settles an open tie.
 pub fn Model.plan(edit self, who: Who, title: Title, named: Map<Int, Who>) -> Text {
   if @houses[who].place is none { return "not_placed" }
   server_route = @route(who, none) else return "no_route"
-  at_first = @suppliers(who, title)
-  wanted = title.pieces()
-    .filter(piece => not @has_or_is_fetching(who, title, piece))
-    .sorted_by(piece => at_first.count(it => @has_copy_for(who, it.source, title, piece)))
-
+  @review_line(who, title)
+  wanted = @wanted(who, title)
   var is_worth_waiting = false
   for piece in wanted {
     if @errands_of(who, title).size == 8 { break }
     bytes = title.bytes_of(piece)
-    hopes = @suppliers(who, title, named.get(piece)).filter(it => {
-      @has_copy_for(who, it.source, title, piece)
-        and it.route.all(hop => bytes <= @radios[hop].allowance)
-        and (@holds(it.source, title, piece)
-          or (it.source is some(neighbor) and @is_waited_for(neighbor, title, piece)))
-    })
-
+    hopes = @hopes(who, title, piece, named.get(piece))
     best = hopes.first() else continue
     is_worth_waiting = true
     Supplier { source, route } = hopes.first_where(it => {
       @holds(it.source, title, piece)
-        and it.route.all(hop => @load_on(hop) + bytes <= @radios[hop].allowance)
+        and it.route.all(
+          hop => @load_on(hop) + @kept_on(hop, who, title) + bytes <= @radios[hop].allowance
+        )
         and @slowest_of(it.route) >= @slowest_of(best.route)
     }) else continue
 
     busiest_ms = route.map(hop => (@load_on(hop) + bytes) * 8 / @radios[hop].kbps).max() else 0
     expires_at = @now + 5m + 2ms * busiest_ms
     @errands.push(Errand { who, title, piece, source, route, server_route, expires_at })
+    @line.retain(it => it.who != who or it.title != title)
   }
 
   if not @errands_of(who, title).is_empty() { return "fetch" }
   if wanted.is_empty() { return "complete" }
+  @wait_in_line(who, title)
   if is_worth_waiting or wanted.any(piece => @avoids_a_holder(who, title, piece)) {
     "wait"
   } else {
@@ -221,18 +238,64 @@ fn Model.avoids_a_holder(self, who: Who, title: Title, piece: Int) -> Bool {
   })
 }
 
+// ## The line
+
+fn Model.kept_on(self, hop: Hop, who: Who, title: Title) -> Int {
+  ahead = @line.find_where(it => it.who == who and it.title == title) else @line.size
+  @line[..ahead].filter(it => it.route.has(hop)).sum(it => it.title.bytes_of(it.piece))
+}
+
+// Gives the waiter the first of these pieces that it would have if just these hops had room.
+fn Model.with_room(self, waiter: Waiter, pieces: [Int], hops: [Hop]) -> Waiter? {
+  for piece in pieces {
+    hopes = @hopes(waiter.who, waiter.title, piece)
+    supplier = hopes.first_where(it => {
+      @holds(it.source, waiter.title, piece)
+        and it.route.all(hop => hops.has(hop))
+        and @slowest_of(it.route) >= @slowest_of(hopes[0].route)
+    }) else continue
+
+    return Waiter { ..waiter, piece, route: supplier.route }
+  }
+
+  none
+}
+
+fn Model.wait_in_line(edit self, who: Who, title: Title) {
+  if @line.find_where(it => it.who == who and it.title == title) is some(at) {
+    @line[at].asked_at = @now
+    return
+  }
+
+  waiter = Waiter { who, title, piece: 0, route: [], asked_at: @now }
+  @line.push(@with_room(waiter, @wanted(who, title), Hop.all) else return)
+}
+
+fn Model.review_line(edit self, who: Who, title: Title) {
+  @line = @line.filter_map(waiter => {
+    if waiter.who != who or waiter.title != title { return waiter }
+    _ = try @route(waiter.who, none)
+    wanted = @wanted(waiter.who, waiter.title)
+    own_first = wanted.sorted_by(piece => (piece != waiter.piece, piece))
+    @with_room(waiter, own_first, waiter.route) else @with_room(waiter, wanted, Hop.all)
+  })
+}
+
 // ## How errands end
 
-// The times at which an errand expires or can't be reported, or a neighbor stops being avoided.
+// The times at which an errand expires or can't be reported, a place ends, or a neighbor stops
+// being avoided.
 pub fn Model.deadlines(self) -> List<Moment> {
   outages = @houses.values().flat_map(house => house.outages.values())
   @errands.map(errand => errand.expires_at)
     + @expired.map(errand => errand.expires_at + 1h)
     + outages.map(outage => outage.avoid_until)
+    + @line.map(waiter => waiter.asked_at + 60s)
 }
 
 pub fn Model.set_time(edit self, now: Moment) {
   @now = now
+  @line.retain(waiter => now < waiter.asked_at + 60s)
   for errand in @errands {
     if errand.expires_at <= now { @houses[errand.who].is_stalled = true }
   }
@@ -319,6 +382,7 @@ pub fn Model.move(edit self, who: Who, place: Place?) {
 pub fn Model.leave(edit self, who: Who) {
   @move(who, none)
   @houses.retain((other, _) => other != who)
+  @line.retain(waiter => waiter.who != who)
   @expired.retain(errand => errand.who != who and errand.source != who)
   for other in @houses.keys() {
     @houses[other].outages.retain((neighbor, _) => neighbor != who)
@@ -342,6 +406,7 @@ pub fn Model.remove_link(edit self, hop: Hop) {
 pub fn Model.remove_file(edit self, title: Title) {
   @errands.retain(errand => errand.title != title)
   @expired.retain(errand => errand.title != title)
+  @line.retain(waiter => waiter.title != title)
   for who in @houses.keys() {
     @houses[who].holds.retain(held => held.0 != title)
     @houses[who].has_dropped.retain(dropped => dropped.0 != title)

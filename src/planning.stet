@@ -4,9 +4,10 @@ part planning_proof
 import bitset { BitSet }
 import server/saved_state { Tx }
 import ./download { Download }
+import ./line
 import ./mesh { LinkId }
 import ./planner { Source }
-import ./state { Assignment, State }
+import ./state { Asker, Assignment, State }
 
 // The most assignments that a household has at once for one file.
 pub const plan_size = 8
@@ -64,9 +65,11 @@ pub fn top_up(edit state: State, edit tx: Tx, download: Download) -> Status {
   }
 
   state.expire(tx.now)
+  line.review(edit state, download.asker(), tx.now)
   covered = covered_pieces(state, download.household, download.file_id)
   sources = download.sources(state, tx.now)
   wanted = planner.rarest_first(planner.count_copies(sources, download.file.piece_count()), covered)
+  line.join(edit state, download, sources, wanted, tx.now)
   spec offers = sources
   status = assign_pieces(edit state, edit tx, download, sources, wanted)
   prove every piece in wanted { is_told_truly(download, state, old tx.now, offers, piece) } by {
@@ -140,7 +143,7 @@ fn assign_pieces(
     // The sources are measured and ranked again and again, but offer what they did at first.
     invariant are_same_offers(sources, old sources)
     invariant only_added(download, old state, state, tx.now)
-    invariant if is_ranked { is_measured(state, sources) }
+    invariant if is_ranked { is_measured(state, download.asker(), sources) }
     invariant download.has_each_once(state, ids)
     invariant if ids.is_empty() {
       every id: Text { not download.has_assignment(state, id) }
@@ -156,14 +159,14 @@ fn assign_pieces(
     if ids.size >= plan_size { break }
 
     if not is_ranked {
-      measure_and_rank(state, edit sources)
+      measure_and_rank(state, download.asker(), edit sources)
       is_ranked = true
     }
 
     bytes = file.size_of(piece)
     prove bytes == download.bytes_of(piece)
     choice = planner.choose(sources, piece, bytes)
-    proof choice_is_fair(state, sources, old sources, piece, bytes)
+    proof choice_is_fair(state, download.asker(), sources, old sources, piece, bytes)
     if choice is :wait { is_waiting = true }
     :ask(at) = choice else continue
     prove is_backed(state, download, sources[at])
@@ -196,11 +199,12 @@ fn assign_pieces(
   if wanted.is_empty() { :complete } else if is_waiting { :wait } else { :blocked }
 }
 
-fn measure_and_rank(state: State, edit sources: List<Source>) {
+fn measure_and_rank(state: State, asker: Asker, edit sources: List<Source>) {
   claim are_same_offers(sources, old sources)
-  claim is_measured(state, sources)
+  claim is_measured(state, asker, sources)
 
-  for edit source in sources { source.room_bytes = state.room_on(source.route.links) }
+  kept = state.kept_room(asker)
+  for edit source in sources { source.room_bytes = state.room_on(source.route.links, kept) }
   planner.rank(edit sources)
 }
 

@@ -11,10 +11,10 @@ spec fn is_backed(state: State, download: Download, source: Source) -> Bool {
   }
 }
 
-spec fn is_measured(state: State, sources: [Source]) -> Bool {
+spec fn is_measured(state: State, asker: Asker, sources: [Source]) -> Bool {
   planner.is_ranked(sources) and every source in sources {
     every bytes: Int {
-      state.has_room(source.route.links, bytes) == (bytes <= source.room_bytes)
+      state.has_room(asker, source.route.links, bytes) == (bytes <= source.room_bytes)
     }
   }
 }
@@ -51,17 +51,23 @@ spec fn has_candidate(sources: [Source], piece: Int, bytes: Int) -> Bool {
   any source in sources { planner.is_candidate(source, piece, bytes) }
 }
 
-spec fn can_send(state: State, source: Source, piece: Int, bytes: Int) -> Bool {
-  source.held.has(piece) and state.has_room(source.route.links, bytes)
+spec fn can_send(state: State, asker: Asker, source: Source, piece: Int, bytes: Int) -> Bool {
+  source.held.has(piece) and state.has_room(asker, source.route.links, bytes)
 }
 
-spec fn is_passed_over(state: State, sources: [Source], piece: Int, bytes: Int) -> Bool {
+spec fn is_passed_over(
+  state: State,
+  asker: Asker,
+  sources: [Source],
+  piece: Int,
+  bytes: Int,
+) -> Bool {
   opaque
   every source in sources {
-    if planner.is_candidate(source, piece, bytes) and can_send(state, source, piece, bytes) {
+    if planner.is_candidate(source, piece, bytes) and can_send(state, asker, source, piece, bytes) {
       any better in sources {
         planner.is_candidate(better, piece, bytes)
-          and not can_send(state, better, piece, bytes)
+          and not can_send(state, asker, better, piece, bytes)
           and better.route.slowest_kbps > source.route.slowest_kbps
       }
     }
@@ -70,20 +76,21 @@ spec fn is_passed_over(state: State, sources: [Source], piece: Int, bytes: Int) 
 
 spec fn is_settled(state: State, download: Download, sources: [Source], piece: Int) -> Bool {
   state.is_fetching(download.household, download.file_id, piece)
-    or is_passed_over(state, sources, piece, download.bytes_of(piece))
+    or is_passed_over(state, download.asker(), sources, piece, download.bytes_of(piece))
 }
 
 proof fn choice_is_fair(
   state: State,
+  asker: Asker,
   ranked: [Source],
   sources: [Source],
   piece: Size,
   bytes: Size,
 ) {
-  require is_measured(state, ranked), are_same_offers(ranked, sources)
+  require is_measured(state, asker, ranked), are_same_offers(ranked, sources)
 
   claim if planner.choose(ranked, piece, bytes) is not :ask(_) {
-    is_passed_over(state, sources, piece, bytes)
+    is_passed_over(state, asker, sources, piece, bytes)
   }
 
   claim (planner.choose(ranked, piece, bytes) is :blocked) != has_candidate(sources, piece, bytes)
@@ -112,7 +119,7 @@ spec fn is_told_truly(
 ) -> Bool {
   bytes = download.bytes_of(piece)
   (has_candidate(sources, piece, bytes) or download.is_blocked(state, now, piece))
-    and if is_passed_over(state, sources, piece, bytes) {
+    and if is_passed_over(state, download.asker(), sources, piece, bytes) {
       download.has_to_wait(state, now, piece)
         and if has_candidate(sources, piece, bytes) { download.has_busy_source(state, now, piece) }
     }
@@ -143,7 +150,7 @@ spec fn is_seen_truly(
 ) -> Bool {
   bytes = download.bytes_of(piece)
   is_ready = download.is_ready(state, now, source.neighbor, piece)
-  can_send(state, source, piece, bytes) == is_ready
+  can_send(state, download.asker(), source, piece, bytes) == is_ready
     and planner.is_candidate(source, piece, bytes)
       == (is_ready or download.is_busy(state, now, source.neighbor, piece))
     and source.route.slowest_kbps == download.speed_of(state, source.neighbor)

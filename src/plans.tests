@@ -17,6 +17,8 @@ test "a plan stays within the allowance, is the same when asked again, and outla
     start([])
     expect ask(ann, file) == first and planned(bo, file) == ""
     _ = report(ann, file, [0])
+    expect planned(bo, file) == "0:server"
+    _ = report(bo, file, [0])
     expect planned(ann, file) == "1:server 2:server"
     _ = report(ann, file, [1, 2])
     expect ask(ann, file) == Plan { status: :complete, missing: 0, assignments: [] }

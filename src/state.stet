@@ -1,5 +1,5 @@
 // The stored data, and the rules that every change to it has to follow.
-part consent, failures, ledger, traffic, validity
+part consent, failures, ledger, places, traffic, validity
 
 import bitset { BitSet }
 import error
@@ -47,6 +47,9 @@ pub type State {
   // The assignments that have expired, and whose failure may still be reported. They hold no room.
   pub readonly lapsed: store.Table<Text, Assignment, store.InMemory, AssignmentIndexes> =
     store.Table(),
+
+  // The households that are waiting for room on a link.
+  pub readonly line: store.Table<Asker, Place, store.InMemory, PlaceIndexes> = store.Table(),
 }
 
 pub State is store.Tables
@@ -94,6 +97,7 @@ pub State is saved_state.Stored {
       stalled: _,
       dropped,
       lapsed,
+      line,
     } = after
 
     is_operator = tx.role >= Role.operator.rank
@@ -179,6 +183,17 @@ pub State is saved_state.Stored {
     })
 
     tx.guard_rule("only an assignment that has just expired is kept for a late report", has_lapsed)
+
+    keeps_order = line.all_changes(before.line, ((_, id), was, row) => {
+      place = row else return true
+      if was is some(earlier) and tx.now < earlier.ends_at {
+        place.turn == earlier.turn and (id == tx.user_id or place.ends_at == earlier.ends_at)
+      } else {
+        id == tx.user_id and place.turn == after.last_turn()
+      }
+    })
+
+    tx.guard_rule("a household gets in line by asking, at the back, and isn't moved", keeps_order)
 
     own_complaints = complaints.all_changes(
       before.complaints,

@@ -5,6 +5,12 @@ import server/members
 
 const atlas = File { name: "atlas", bytes: 1, piece_bytes: 1024, sha256: "" }
 
+const fifth_place = Place {
+  turn: 5,
+  ends_at: Moment.epoch() + 1s,
+  need: Need { piece: 0, bytes: 1, route: Set() },
+}
+
 // A change by this member, in a village that has an operator.
 fn change_by(user_id: Str, role: Role) -> Tx {
   var tx = saved_state.fake_tx(user_id, Moment.epoch(), role: role.rank)
@@ -22,6 +28,7 @@ fn is_allowed(user_id: Str, role: Role, make_edit: fn(edit State)) -> Bool {
   for name in ["ann", "cy"] { before.homes.insert(name, "farm") }
   before.holdings.insert(("f", "cy"), BitSet())
   before.dropped.insert(("f", "cy"), BitSet.of([0]))
+  before.line.insert(("f", "cy"), fifth_place)
   before.sharers.insert("cy", "http://cy")
   before.closed_addresses.insert("http://di", "di")
   var after = copy before, tx = change_by(user_id, role)
@@ -171,6 +178,20 @@ test "only an assignment that has just expired is kept for a late report" {
   after.lapsed.insert("1", row)
   saved_state.run_rules(before, after, edit tx)
   expect (tx.broken_rule is none) == (time_left == 0s and did_exist and has_ended)
+}
+
+test "a household gets in line by asking, at the back, and isn't moved" {
+  (id, turn, ends_at) = (each("ann", "cy"), each(4, 5, 6), Moment.epoch() + each(1s, 2s))
+  place = Place { ..fifth_place, turn, ends_at }
+
+  // The store itself refuses two places with one turn.
+  if turn != 5 {
+    expect is_allowed(id, :operator, state => state.line.put(("f", "ann"), place))
+      == (id == "ann" and turn == 6)
+  }
+
+  expect is_allowed(id, :operator, state => state.line.put(("f", "cy"), place))
+    == (turn == 5 and (id == "cy" or ends_at == fifth_place.ends_at))
 }
 
 test "a household only reports its own failures" {

@@ -93,9 +93,11 @@ pub proof fn no_link_is_overloaded(state: State, id: LinkId) {
   claim state.load_on(id) <= (state.links.row(id)?.allowance_bytes else 0)
 }
 
-pub spec fn State.has_room(self, route: Set<LinkId>, bytes: Int) -> Bool {
+// Whether it has room for this asker, beside what's kept for those who are ahead in line.
+pub spec fn State.has_room(self, asker: Asker, route: Set<LinkId>, bytes: Int) -> Bool {
   every id in route {
-    @links.row(id) is some(link) and link.outstanding_bytes + bytes <= link.allowance_bytes
+    @links.row(id) is some(link)
+      and link.outstanding_bytes + @kept_from(asker, id) + bytes <= link.allowance_bytes
   }
 }
 
@@ -119,11 +121,12 @@ spec fn State.only_lost_assignments(self, was: State) -> Bool {
   }
 }
 
-// Only an outstanding assignment takes up room, so one that has ended can't stand in the way.
-pub proof fn full_route_is_in_use(state: State, route: Set<LinkId>, bytes: Int) {
-  require state.is_valid(), state.allows(route, bytes), not state.has_room(route, bytes)
+// Only an outstanding assignment or a place ahead takes up room, so one that has ended can't stand
+// in the way.
+pub proof fn full_route_is_in_use(state: State, asker: Asker, route: Set<LinkId>, bytes: Int) {
+  require state.is_valid(), state.allows(route, bytes), not state.has_room(asker, route, bytes)
 
-  claim any link in route { state.is_in_use(link) }
+  claim any link in route { state.is_in_use(link) or state.kept_from(asker, link) > 0 }
 
   prove every link in route {
     if not state.is_in_use(link) { state.load_on(link) == 0 }

@@ -1,0 +1,67 @@
+// Who has a place in line: a household whose plan is empty, and would have a piece if the links had
+// room.
+import ./catalog { File }
+import ./download { Download }
+import ./mesh { LinkId }
+import ./planner { Source }
+import ./state { Asker, Need, State }
+
+// Ends the places that are no longer due, and moves the others' room to where it's now needed.
+pub fn review(edit state: State, asker: Asker, now: Moment) {
+  state.end_silent_places(now)
+  if state.line.has(asker) { state.set_need(asker, current_need(state, asker, now)) }
+}
+
+// A household with an empty plan gets in line before its pieces are assigned, and `State.assign`
+// takes it out again. So it only stays there if it has to wait.
+pub fn join(edit state: State, download: Download, sources: [Source], wanted: [Size], now: Moment) {
+  asker = download.asker()
+  if state.line.has(asker) { return state.renew_place(asker, now) }
+  if not state.assignments_of(download.household, download.file_id).is_empty() { return }
+  need = first_need(download.file, copy sources, wanted, _ => true) else return
+  state.take_place(asker, need, now)
+}
+
+// A place stays on its links for as long as some piece could come by them. If it followed the
+// rarest piece or the least busy neighbor, others could keep moving it away from the room that came
+// free.
+fn current_need(state: State, asker: Asker, now: Moment) -> Need? {
+  (file_id, household) = asker
+  was = state.line.get(asker)?.need else panic("only a place is reviewed")
+
+  // A household that would be refused a plan lacks more than room.
+  download = Download.of(state, household, file_id) catch _ { return none }
+  file = download.file
+  sources = download.sources(state, now)
+  held = state.held_by(household, file_id)
+  var missing = held.complement(file.piece_count()).list()
+  if not held.has(was.piece) { missing.insert(0, was.piece) }
+  if first_need(file, sources, missing, route => was.route.has_all(route)) is some(need) {
+    return need
+  }
+
+  wanted = planner.rarest_first(planner.count_copies(sources, file.piece_count()), held)
+  first_need(file, sources, wanted, _ => true)
+}
+
+// Returns the first of these pieces that would be assigned, if some routes were idle and the rest
+// full.
+fn first_need(
+  file: File,
+  take sources: List<Source>,
+  pieces: [Size],
+  is_idle: fn(Set<LinkId>) -> Bool,
+) -> Need? {
+  for edit source in sources {
+    source.room_bytes = if is_idle(source.route.links) { source.route.least_allowance } else { 0 }
+  }
+
+  planner.rank(edit sources)
+  for piece in pieces {
+    bytes = file.size_of(piece)
+    :ask(at) = planner.choose(sources, piece, bytes) else continue
+    return Need { piece, bytes, route: sources[at].route.links }
+  }
+
+  none
+}
