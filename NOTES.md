@@ -65,6 +65,9 @@
   asking. Asking again doesn't move it back, and it outlasts a restart.
 - A place stays on its links, or some of them, while its piece or else another could come that way.
   Otherwise it moves to the route of the piece that it would now be given, and keeps its turn.
+- What a place lacks is worked out afresh as anyone's plan begins. That's done for the asker's own
+  place and for the oldest ones: about 80 with 30 sharers, and 5 with 500 sharers and 500 links. One
+  further back may keep its old room until it next asks, or its minute is up.
 - Kept room isn't outstanding, and never makes a plan `blocked`.
 
 **Expiry and failures**

@@ -151,6 +151,16 @@ fn Game.lose_pieces(edit self, who: Who, title: Title) {
   }
 }
 
+// Everyone asks for everything, which fills the links and makes a line.
+fn Game.crowd_in(edit self, edit rng: Rng) {
+  var askers = Who.all.flat_map(who => Title.all.map(title => (who, title)))
+  rng.shuffle(edit askers)
+  for (who, title) in askers {
+    @read_clock()
+    @plan(who, title)
+  }
+}
+
 fn Game.fail_one(edit self, edit rng: Rng, take errands: List<Errand>) {
   errand = rng.choice(errands) else return
   reason = pick(edit rng, ["unreachable", "bad_piece"])
@@ -198,7 +208,7 @@ fn pick<T: Copy>(edit rng: Rng, choices: [T]) -> T { choices[rng.below(choices.s
 fn Game.take_random_step(edit self, edit rng: Rng) {
   (who, title, hop) = (pick(edit rng, Who.all), pick(edit rng, Title.all), pick(edit rng, Hop.all))
   allowance = pick(edit rng, [0, 100, 1023, 1024, 2148, 4096, 12_000, 12_000])
-  match rng.below(113) {
+  match rng.below(119) {
     0..=39 => @plan(who, title)
     40..=54 => @fetch(who, title, 1 + rng.below(3))
     55..=64 => @fail_one(edit rng, @model.errands)
@@ -217,6 +227,7 @@ fn Game.take_random_step(edit self, edit rng: Rng) {
     99..=103 => @lose_pieces(who, title)
     104..=107 => @fail_one(edit rng, @model.expired)
     108..=111 => @fail_one(edit rng, @given)
+    112..=117 => @crowd_in(edit rng)
     else => {
       kill()
       start([])

@@ -6,10 +6,19 @@ import ./mesh { LinkId }
 import ./planner { Source }
 import ./state { Asker, Need, State }
 
-// Ends the places that are no longer due, and moves the others' room to where it's now needed.
+// Ends the places that no longer lack only room, and moves the others' to where it's now needed.
+// Almost any change can do either, so this is worked out as each plan begins.
 pub fn review(edit state: State, asker: Asker, now: Moment) {
   state.end_silent_places(now)
-  if state.line.has(asker) { state.set_need(asker, current_need(state, asker, now)) }
+  var askers = state.line.all_by(it => it.turn).limit(places_to_review(state)).keys()
+  if state.line.has(asker) { askers.push_unique(asker) }
+  for waiting in askers { state.set_need(waiting, current_need(state, waiting, now)) }
+}
+
+// Reviewing a place takes a step for each link and sharer, and about 16 more, while all other
+// writers wait. So a place far back in a long line is only reviewed when its own household asks.
+fn places_to_review(state: State) -> Int {
+  4096.ceil_div(16 + state.links.size() + state.sharers.size())
 }
 
 // A household with an empty plan gets in line before its pieces are assigned, and `State.assign`

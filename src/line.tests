@@ -1,7 +1,7 @@
 import tasks
 import server/scenarios { kill, move_clock, start, stored_rows }
 import ./village {
-  Hill, ask, hill_village, leave, planned, post_file, put_link, report, share, with_server,
+  Hill, ask, hill_village, leave, place, planned, post_file, put_link, report, share, with_server,
 }
 
 test "households take turns on a full link" with scenarios {
@@ -116,5 +116,38 @@ test "a place goes with its file or its member" with scenarios {
     }
 
     expect stored_rows("line").is_empty() and planned(ann, film) == "1:server 2:server"
+  })
+}
+
+test "a place ends when it no longer lacks only room, without asking again" with scenarios {
+  way = each(0..5)
+  with_server(() => {
+    Hill { olga, ann, cyd, dee, film, note } = hill_village()
+    _ = (put_link(olga, "hill/farm", 1000, 1024), place(olga, "cyd", "farm"), share(dee))
+    _ = (ask(ann, film), ask(dee, note), ask(cyd, note), report(ann, film, [0, 1]))
+    expect planned(dee, note) == "0:server"
+    if way > 0 { _ = dee.delete("/me/sharing") }
+    _ = match way {
+      0 => cyd.get("/me")  // She now waits for Dee.
+      1 => report(cyd, note, [0])
+      2 => olga.delete("/members/cyd/node")
+      3 => olga.delete("/links/hill/farm")
+      else => put_link(olga, "hill/farm", 1000, 1023)
+    }
+
+    expect planned(ann, film) == "2:server"
+  })
+}
+
+test "a place keeps its turn when its piece or its route changes" with scenarios {
+  with_server(() => {
+    Hill { olga, ann, cyd, dee, film, note } = hill_village()
+    _ = (put_link(olga, "hill/farm", 1000, 1024), place(olga, "dee", "farm"), share(dee))
+    _ = (report(dee, film, [0]), report(dee, note, [0]))
+    expect planned(ann, film) == "1:server 2:server 0:dee" and ask(cyd, note).status == :wait
+
+    // Cyd was waiting for room to Dee, and now needs the server.
+    _ = (dee.delete("/me/sharing"), report(ann, film, [1]))
+    expect planned(ann, film) == "2:server" and planned(cyd, note) == "0:server"
   })
 }

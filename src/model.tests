@@ -193,7 +193,7 @@ fn Model.hopes(self, who: Who, title: Title, piece: Int, favorite: Who? = none) 
 pub fn Model.plan(edit self, who: Who, title: Title, named: Map<Int, Who>) -> Text {
   if @houses[who].place is none { return "not_placed" }
   server_route = @route(who, none) else return "no_route"
-  @review_line(who, title)
+  @review_line()
   wanted = @wanted(who, title)
   var is_worth_waiting = false
   for piece in wanted {
@@ -271,9 +271,8 @@ fn Model.wait_in_line(edit self, who: Who, title: Title) {
   @line.push(@with_room(waiter, @wanted(who, title), Hop.all) else return)
 }
 
-fn Model.review_line(edit self, who: Who, title: Title) {
+fn Model.review_line(edit self) {
   @line = @line.filter_map(waiter => {
-    if waiter.who != who or waiter.title != title { return waiter }
     _ = try @route(waiter.who, none)
     wanted = @wanted(waiter.who, waiter.title)
     own_first = wanted.sorted_by(piece => (piece != waiter.piece, piece))
