@@ -45,11 +45,12 @@ pub fn State.link(self, id: LinkId) -> Link {
 
 // How many more bytes may be assigned along this route, leaving what's `kept` for others.
 pub fn State.room_on(self, route: Set<LinkId>, kept: Map<LinkId, Int>) -> Int {
-  claim every asker: Asker {
-    if every link: LinkId { (kept.get(link) else 0) == @kept_from(asker, link) } {
-      every bytes: Int { @has_room(asker, route, bytes) == (bytes <= result) }
-    }
+  claim every id in route {
+    result <= @free_on(id) - (kept.get(id) else 0) and @links.row(id) is not none
   }
+
+  claim result == Int.max_value()
+    or any id in route { result == @free_on(id) - (kept.get(id) else 0) }
 
   var room = Int.max_value()
   for id in route {
@@ -76,9 +77,14 @@ pub fn State.assign(edit self, id: Str, take assignment: Assignment) {
   claim (old @assignments).row(id) is none
   claim @has_same_mesh(old self)
   claim every link: LinkId { @counted_on(link) >= (old self).counted_on(link) }
+  claim @line.row(assignment.asker()) is none
+    and @line.differs_only_at(old @line, assignment.asker())
+  claim every link: LinkId {
+    @kept_from(assignment.asker(), link) >= (old self).kept_from(assignment.asker(), link)
+  }
 
   @add_load(assignment.route, assignment.bytes)
-  @line.remove(assignment.asker())
+  @leave_line(assignment.asker())
   @assignments.insert(id, assignment)
 }
 

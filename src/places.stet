@@ -46,18 +46,49 @@ pub fn State.end_silent_places(edit self, now: Moment) {
   for asker in @line.all_by(it => it.ends_at).through(now).keys() { @line.remove(asker) }
 }
 
+fn State.leave_line(edit self, asker: Asker) {
+  claim @line.row(asker) is none and @line.differs_only_at(old @line, asker)
+  claim every link: LinkId { @kept_from(asker, link) >= (old self).kept_from(asker, link) }
+
+  spec turn = @line.row(asker)?.turn
+  @line.remove(asker)
+  prove every link: LinkId { @kept_from(asker, link) >= (old self).kept_from(asker, link) } by {
+    prove @line.sum(place => place.keeps(link, turn))
+      == (old @line).sum(place => place.keeps(link, turn))
+    sum_le(
+      @line.entries(),
+      ((_, place)) => place.keeps(link, turn),
+      ((_, place)) => place.keeps(link, none),
+    )
+  }
+}
+
 // Returns the bytes on each link that are kept for those who are ahead of this asker.
 pub fn State.kept_room(self, asker: Asker) -> Map<LinkId, Int> {
   claim every link: LinkId { (result.get(link) else 0) == @kept_from(asker, link) }
 
   turn = @line.get(asker)?.turn
   var kept = Map<LinkId, Int>()
-  for (_, place) in @line.all().to_list() {
+  rows = @line.all().to_list()
+  for done, (_, place) in rows {
+    invariant every link: LinkId {
+      (kept.get(link) else 0) == rows[..done].sum(((_, it)) => it.keeps(link, turn))
+    }
+
     if turn is some(own) and own <= place.turn { continue }
-    for link in place.need.route { kept.get_or_insert(link, 0) += place.need.bytes }
+    keep(edit kept, place.need)
   }
 
   kept
+}
+
+fn keep(edit kept: Map<LinkId, Int>, need: Need) {
+  claim every link: LinkId {
+    (kept.get(link) else 0)
+      == ((old kept).get(link) else 0) + if need.route.has(link) { need.bytes } else { 0 }
+  }
+
+  for link in need.route { kept[link] = (kept.get(link) else 0) + need.bytes }
 }
 
 // Every place is ahead of an asker who has none.
@@ -68,4 +99,33 @@ pub spec fn State.kept_from(self, asker: Asker, link: LinkId) -> Int {
 spec fn Place.keeps(self, link: LinkId, from_turn: Int?) -> Int {
   is_ahead = if from_turn is some(turn) { @turn < turn } else { true }
   if is_ahead and @need.route.has(link) { @need.bytes } else { 0 }
+}
+
+// However many line up behind a household, no room is kept from it on a link where it's first.
+pub proof fn first_in_line_has_all_the_room(state: State, asker: Asker, link: LinkId) {
+  require state.line.row(asker) is some(own) and every other: Asker {
+    if state.line.row(other) is some(place) and place.need.route.has(link) {
+      own.turn <= place.turn
+    }
+  }
+
+  claim state.kept_from(asker, link) == 0
+}
+
+// Whatever a household is given, it leaves room for the piece of anyone who's ahead of it.
+pub proof fn nobody_takes_kept_room(
+  state: State,
+  asker: Asker,
+  other: Asker,
+  route: Set<LinkId>,
+  bytes: Int,
+) {
+  require state.has_room(asker, route, bytes)
+
+  claim if state.line.row(other) is some(place)
+      and place.turn < (state.line.row(asker)?.turn else place.turn + 1) {
+    every link in route {
+      if place.need.route.has(link) { place.need.bytes <= state.free_on(link) - bytes }
+    }
+  }
 }

@@ -37,6 +37,9 @@ spec fn are_same_offers(sources: [Source], earlier: [Source]) -> Bool {
 spec fn only_added(download: Download, before: State, after: State, now: Moment) -> Bool {
   after.has_same_mesh(before)
     and every link: LinkId { after.counted_on(link) >= before.counted_on(link) }
+    and every link: LinkId {
+      after.kept_from(download.asker(), link) >= before.kept_from(download.asker(), link)
+    }
     and every id: Text {
       identical(after.assignments.row(id), before.assignments.row(id))
         or (before.assignments.row(id) is none

@@ -83,6 +83,10 @@ pub spec fn State.counted_on(self, link: LinkId) -> Int {
   @links.row(link)?.outstanding_bytes else 0
 }
 
+pub spec fn State.free_on(self, link: LinkId) -> Int {
+  (@links.row(link)?.allowance_bytes else 0) - @counted_on(link)
+}
+
 pub spec fn State.counts_every_load(self) -> Bool {
   every link: LinkId { @load_on(link) == @counted_on(link) }
 }
