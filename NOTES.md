@@ -1,20 +1,9 @@
 # Notes
 
 ## Open questions for the owner
-- **Does the mesh send traffic by its fastest route?** The service can't steer packets, so it assumes
-  so, and never plans a detour around a full link. If the radios route another way, allowances and
-  savings are counted on the wrong links.
-- **Is an allowance a limit on what's under way, or a daily budget?** It's taken as the bytes that may
-  be assigned across a link at one time, in both directions together.
-- **May a household be made to wait?** It's taken that it may, where the only way to go on at once
-  would load a slower link than it needs to.
-- **Should an operator vouch for each address?** The service can't tell whose house an address leads
-  to, so it belongs to the first member who gives it. A member could still give another port or name
-  of my machine, or give my address before I do, so that I need another port.
-- **Should bad pieces count against the whole neighbor?** Each only rules out that copy, for that
-  household. If a neighbor has lost a file and doesn't say so, everyone fails once for each piece.
-- **Should the service doubt a household's reports?** False
-  reports add to the traffic figures. For now, an operator can take it off the mesh.
+- **Is a piece that was dropped and reported again a "new piece"?** It's taken as one, so it makes
+  others wait again for a household whose assignments had expired or failed. One that keeps doing both
+  can hold up a piece that it has never held. An operator can take it off the mesh, or remove it.
 
 ## Rules that must always hold
 1. I'm only sent to a neighbor for a piece that the neighbor has reported holding.
@@ -34,22 +23,29 @@
 - An operator may change the role of any member, or remove any, including another operator and
   themselves. Leaving, removal or demotion of the last operator gets 409 `last_operator`. Of two who
   dismiss each other at once, the second is no longer an operator, and is refused as such.
+- Nobody checks a household's reports. False ones are believed, and add to the traffic figures.
 - Being removed by an operator has every effect of leaving, so the name may join again, unplaced.
 
 **Addresses**
 - An address is one member's, and anyone else who gives it gets 409 `address_taken`. Two addresses are
   the same if they have one host and port, however those are spelled.
+- Nobody vouches for an address, so it belongs to the first placed member who gives it. A member could
+  still give another port or name of my machine.
 - It stays mine after I stop sharing, and no plan names it, until I share again or leave.
 - Giving an address needs a placement, or gets 403 `not_placed`. Stopping needs none, and being taken
-  off the mesh leaves my address mine.
+  off the mesh leaves my address mine. A stranger who gave one before this rule keeps it until removed.
 - Households that gave one address before this rule may keep it, but when either stops sharing, no
   plan names it for the other.
 
 **Choosing a source**
+- The mesh is taken to send traffic by its fastest route, so no plan has a detour around a full link.
+- An allowance limits the bytes that are assigned across a link at one time, in both directions
+  together. It isn't a budget for a day.
 - A route costs the time that its links take to carry a piece. The server is a source like any other,
   so it's asked where it's cheaper than every neighbor. A tie goes to the least busy neighbor.
 - If the cheapest source's route is full, or it's a neighbor who is still fetching the piece, the next
-  cheapest is asked, unless its slowest link is slower. Then the piece waits.
+  cheapest is asked, unless its slowest link is slower. Then the piece waits, and a household may be
+  told to.
 - A piece's rarity counts the copies that the household may ask for, including those that neighbors
   are still fetching. A tie goes to the lower number.
 - A household with no chain of links to the server gets no plan, but 409 `no_route`.
@@ -84,7 +80,8 @@
 - Each `unreachable` from a neighbor starts that time again for those that have failed the household
   since its last new piece, if it's still avoiding them. So it gets to the server though many are off.
 - After `bad_piece`, that household never asks that neighbor for that piece again, nor waits for it
-  to fetch a new copy.
+  to fetch a new copy. Only that copy is ruled out, and only for that household, so if a neighbor has
+  lost a file and doesn't say so, everyone fails once for each piece.
 - After `bad_piece` from the server, that household only asks it for that piece again if no neighbor
   that it may ask holds the piece, by a route whose allowance is large enough.
 - `unreachable` isn't held against the server, and an expiry isn't held against anyone.

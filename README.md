@@ -79,13 +79,14 @@ one, but test/thirty_households.py has a small one.
 | | `PUT`, `DELETE /members/:name/node` | `{node}` lets a household in |
 | | `PUT /members/:name/role` | `{role}`: `household`, `librarian` or `operator` |
 
-An operator may do all that a librarian may. A piece is 256 KiB unless `piece_bytes` says otherwise,
+An operator may do all that a librarian may, and may demote or remove anyone but the last operator.
+A piece is 256 KiB unless `piece_bytes` says otherwise,
 from 1 KiB to 1 MiB. A file has at most 16,384 pieces, so the largest is 16 GiB.
 
 A link's allowance is the most that may be assigned across it at one time. Make it more than eight
 pieces, so that one plan can't fill it, but no more than it carries in a few minutes. A household has
-a plan for each file that it's fetching.
-Its `spared_bytes` would have crossed it had they come from the server, and didn't. Its
+a plan for each file that it's fetching, and those that find a link full take turns, a piece at a time.
+A link's `spared_bytes` would have crossed it had they come from the server, and didn't. Its
 `added_bytes` are the part of its `carried_bytes` that only crossed it because a neighbor sent them.
 
 ## What's proved, and what isn't
@@ -109,12 +110,18 @@ or record the failure that it's told of, is only tested. Each item ends with whe
 - **Planning again.** Making a plan ends every expired assignment and no other, a reported failure
   ends its assignment, and either frees its room. The plan then has every piece that the household
   lacks, unless it has eight already, no holder that it may ask has room, or those that do are behind
-  a slower link than a busy source is. A source is busy only while it's fetching that piece, or
-  outstanding assignments fill its route. An empty plan says `complete` just when nothing is missing,
-  `wait` only if a missing piece has a source that's busy or being avoided, and `blocked` only if every
-  copy that it may ask for, now or later, is behind too small an allowance. Whom a failure rules
-  out, finding a route's slowest link, and that a whole download finishes, are only tested. There's no
-  queue, so nothing limits how often others get the room first.
+  a slower link than a busy source is. A source is busy only while it's fetching that piece, which it
+  has never dropped, or while its route is filled by outstanding assignments and the room that's kept
+  for those ahead in line. An empty plan says `complete` just when nothing is missing, `wait` only if a
+  missing piece has a source that's busy or being avoided, and `blocked` only if every copy that it may
+  ask for, now or later, is behind too small an allowance. Whom a failure rules out, that a drop is
+  remembered for good, finding a route's slowest link, and that a whole download finishes, are only
+  tested.
+- **Late reports.** Reporting the failure of an assignment that has ended frees no room, and no report
+  of a failure ends another assignment. That it's heard for an hour, and once, is only tested.
+- **Taking turns.** Each assignment leaves room on its links for the piece of every place that's ahead
+  of that household, and no room is kept from the first in line on a link. Who gets a place, on which
+  route, and when it ends are only tested, and so is that a household which keeps asking gets its turn.
 - **Order and choice.** The planner sorts the wanted pieces from rarest to commonest, with none left
   out. It only passes over a cheaper holder with room for one whose slowest link is faster. Counting
   the copies, costing the routes and that a plan follows those answers are only tested.
@@ -127,7 +134,8 @@ or record the failure that it's told of, is only tested. Each item ends with whe
 its address, or reports its own failures, except that an operator who removes it ends them all. None
 gives another's address, or any before it's placed. Only an operator changes the mesh, only a
 librarian or an operator changes the catalog, a listed file's pieces never change, no change
-removes more than 256 pieces, and an operator's change always leaves the village an operator.
+removes more than 256 pieces, and an operator's change always leaves the village an operator. A place
+in line is only taken by its own household, at the back, and keeps its turn while it lasts.
 
 **Only tested:** everything else, including that the pieces make up the uploaded file, what's learned
 from failures, who may read what, and surviving crashes. src/histories.tests plays random histories

@@ -6,8 +6,8 @@ import ./mesh { LinkId }
 import ./planner { Source }
 import ./state { Asker, Need, State }
 
-// Ends the places that no longer lack only room, and moves the others' to where it's now needed.
-// Almost any change can do either, so this is worked out as each plan begins.
+// Ends the places that are silent or no longer lack only room, and moves the rest to the links that
+// they now need. Almost any change can affect a place, so this is worked out as each plan begins.
 pub fn review(edit state: State, asker: Asker, now: Moment) {
   state.end_silent_places(now)
   var askers = state.line.all_by(it => it.turn).limit(places_to_review(state)).keys()
