@@ -80,8 +80,8 @@ one, but test/thirty_households.py has a small one.
 | | `PUT /members/:name/role` | `{role}`: `household`, `librarian` or `operator` |
 
 An operator may do all that a librarian may, and may demote or remove anyone but the last operator.
-A piece is 256 KiB unless `piece_bytes` says otherwise,
-from 1 KiB to 1 MiB. A file has at most 16,384 pieces, so the largest is 16 GiB.
+A piece is 256 KiB unless `piece_bytes` says otherwise, from 1 KiB to 1 MiB. A file has at most
+16,384 pieces, so the largest is 16 GiB.
 
 A link's allowance is the most that may be assigned across it at one time. Make it more than eight
 pieces, so that one plan can't fill it, but no more than it carries in a few minutes. A household has
@@ -141,8 +141,8 @@ in line is only taken by its own household, at the back, and keeps its turn whil
 from failures, who may read what, and surviving crashes. src/histories.tests plays random histories
 through the real routes, on a mesh with rings whose links come and go, and compares every plan and
 traffic figure with a plain model's. With 500 households sharing a file of 16,384 pieces, a plan took
-about 40 ms. slow/largest_file.py uploads the largest file, and test/full_library.py empties a server
-whose memory is full.
+about 40 ms, and no longer with all of them in line, as in test/long_line.py. slow/largest_file.py
+uploads the largest file, and test/full_library.py empties a server whose memory is full.
 
 **Not checked at all:** that a household's reports are true, or that the address it gives is its own.
 A member can still have others sent to a house that doesn't share, by giving a port or a name of its
