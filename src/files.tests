@@ -86,9 +86,12 @@ test "whatever fails during an upload, it's kept whole or leaves nothing behind"
   with_server(() => {
     olga = log_in("olga")
     reply = simulate(() => post_file(olga, "atlas", 2000))
+    if reply.end is :status(201) { expect olga.get("/files").int_at("files.size") == 1 }
+
+    // An upload whose connection was lost may still be being saved.
+    wait(2h, jumps: 10)
     kept = olga.get("/files").int_at("files.size")
     if reply.end is :status(201) { expect kept == 1 }
-    wait(2h, jumps: 10)
     expect stored_rows("pieces").size == 2 * kept and stored_rows("uploads").is_empty()
   })
 }
