@@ -141,7 +141,7 @@ in line is only taken by its own household, at the back, and keeps its turn whil
 from failures, who may read what, and surviving crashes. src/histories.tests plays random histories
 through the real routes, on a mesh with rings whose links come and go, and compares every plan and
 traffic figure with a plain model's. With 500 households sharing a file of 16,384 pieces, a plan took
-about 40 ms, and no longer with all of them in line, as in test/long_line.py. slow/largest_file.py
+about 40 ms, and no longer with all of them in line, as in slow/long_line.py. slow/largest_file.py
 uploads the largest file, and test/full_library.py empties a server whose memory is full.
 
 **Not checked at all:** that a household's reports are true, or that the address it gives is its own.

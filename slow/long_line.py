@@ -1,9 +1,12 @@
 #!/usr/bin/env python3
-"""300 households, or as many as the argument says, line up for the last pieces of the longest file."""
+"""300 households, or as many as the argument says, line up for one piece of the longest file.
+Set PROGRAM and PORT first."""
 import json
+import os
 import sys
 from concurrent.futures import ThreadPoolExecutor
 
+sys.path.insert(0, os.path.join(os.path.dirname(__file__), "..", "test"))
 from driver import Member, server, timed
 
 PIECES = 16_384
