@@ -1,9 +1,7 @@
 # Notes
 
 ## Open questions for the owner
-- **Is a piece that was dropped and reported again a "new piece"?** It's taken as one, so it makes
-  others wait again for a household whose assignments had expired or failed. One that keeps doing both
-  can hold up a piece that it has never held. An operator can take it off the mesh, or remove it.
+None.
 
 ## Rules that must always hold
 1. I'm only sent to a neighbor for a piece that the neighbor has reported holding.
@@ -16,6 +14,10 @@
 6. A piece from the server is exactly the bytes that the librarian uploaded.
 7. A village that has an operator always keeps one.
 8. If I keep asking and lack only room, I get my turn, however much others ask.
+9. The files that I'm appointed to keep never add up to more than the space that I've offered, and
+   only I can offer it.
+10. A keeper that's switched off, or gets no further, never stops me from finishing.
+11. Nobody is sent to a keeper for a piece until it has reported holding it.
 
 ## Other rules
 **Members**
@@ -66,6 +68,32 @@
   further back may keep its old room until it next asks, or its minute is up.
 - Kept room isn't outstanding, and never makes a plan `blocked`.
 
+**Keepers**
+- Everyone's offer starts at 0, and may be up to 2^50 bytes. More than 0 from a member who isn't
+  sharing gets 409 `not_sharing`.
+- Lowering an offer ends the newest appointments until the rest fit. Stopping sharing, leaving or being
+  removed ends the offer and them all. Moving, or being taken off the mesh, ends none.
+- Only a librarian or an operator appoints a keeper, and a file may have several. Its whole size counts
+  against the offer, whatever is already held, or the answer is 409 `no_space`. A repeat changes nothing.
+- Removing a file ends its appointments. Starting or ending one changes nobody's holdings or assignments.
+- A keeper is at work on a file while it has an outstanding assignment for it, and for 60 seconds after,
+  as its keeper, it reports a new piece of it or gets a plan for it that says `fetch` or `wait`.
+- After an expiry or a failure, or dropping a piece of a file that it keeps, it's at work on nothing and
+  nobody waits for it, until it reports a new piece of any file. One in the report that drops doesn't count.
+- A kept file is `stocked` if nothing is missing, else `working` if its keeper is at work, else `idle`.
+- `GET /keepers` compares names byte by byte, and shows a `node` of null for a keeper that's off the mesh.
+
+**Waiting for a keeper**
+- Other households wait for a keeper at work for every piece that it lacks, assigned to it yet or not.
+  For such a piece they're only sent to a source that's cheaper than the keeper, or to a neighbor that
+  costs the same, however fast the other routes are. Waiting for a keeper takes no place in line.
+- Those costs include complaints. With several keepers the cheapest sets the limit, and among the sources
+  within it the choice is the usual one, in which the keeper's own route plays no part.
+- Nobody waits for a keeper that they're avoiding or can't reach, or for a piece that it has dropped, that
+  they've reported bad from it, or that's larger than an allowance between them.
+- A file's keepers, at work or not, wait for each other only as any neighbors do. A piece that a keeper
+  lacks counts toward rarity only once it's assigned.
+
 **Expiry and failures**
 - An assignment lasts five minutes, and twice the time that its busiest link needs for all that was
   then assigned on it. A piece that's reported later is held, but isn't counted as traffic.
@@ -86,6 +114,7 @@
   that it may ask holds the piece, by a route whose allowance is large enough.
 - `unreachable` isn't held against the server, and an expiry isn't held against anyone.
 - Nobody waits for a household whose assignment expired or failed, until it reports a new piece.
+- A piece is new only if that household has never reported it before.
 - Once a household has dropped a piece that it had reported, nobody waits for it to fetch that piece
   again. That copy still counts toward rarity, and it's a source whenever it holds the piece.
 
