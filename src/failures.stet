@@ -81,6 +81,13 @@ pub fn State.dropped_by(self, member: Str, file: Str) -> BitSet {
   @dropped.get((file, member)) else BitSet()
 }
 
+// Whether the household has never reported one of these pieces before.
+fn State.has_new_piece(self, member: Str, file: Str, pieces: BitSet) -> Bool {
+  var reported = @held_by(member, file)
+  reported.add_all(@dropped_by(member, file))
+  not reported.has_all(pieces)
+}
+
 fn State.forget_failures_of(edit self, member: Str) {
   @stalled.remove(member)
   for (id, assignment) in @lapsed.all().to_list() {

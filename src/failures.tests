@@ -174,6 +174,17 @@ test "a household that has dropped one piece is still waited for to fetch anothe
   })
 }
 
+test "a piece that's dropped and reported again isn't new" with scenarios {
+  (piece, expected) = each((0, "0:server"), (1, ""))
+  with_server(() => {
+    Hill { ann, cyd, film, note, .. } = hill_village()
+    _ = (share(ann), report(ann, film, [0]), ann.put("/files/{film}/holdings", `{"pieces":[]}`))
+    fail_first(ann, note, "unreachable")
+    _ = report(ann, film, [piece])
+    expect planned(ann, note) == "0:server" and planned(cyd, note) == expected
+  })
+}
+
 test "an expiry counts even if the assignment would then have been withdrawn" with scenarios {
   way = each(0..6)
   with_server(() => {

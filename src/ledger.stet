@@ -252,7 +252,7 @@ pub fn State.set_holdings(edit self, member: Str, file: Str, take pieces: BitSet
 
   @expire(now)
   held = @held_by(member, file)
-  if not held.has_all(pieces) { @stalled.remove(member) }
+  if @has_new_piece(member, file, pieces) { @stalled.remove(member) }
   if not pieces.has_all(held) {
     @learn_from_drop(member, file, held, pieces)
     @release_where(assignment => {

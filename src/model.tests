@@ -306,7 +306,11 @@ pub fn Model.set_time(edit self, now: Moment) {
 
 // The household says that it holds exactly these pieces.
 pub fn Model.report(edit self, who: Who, title: Title, pieces: [Int]) {
-  if pieces.any(piece => not @holds(who, title, piece)) {
+  has_new_piece = pieces.any(piece => {
+    not @holds(who, title, piece) and not @houses[who].has_dropped.has((title, piece))
+  })
+
+  if has_new_piece {
     @houses[who].is_stalled = false
     for neighbor in @houses[who].outages.keys() { @houses[who].outages[neighbor].is_recent = false }
   }
