@@ -14,6 +14,7 @@ import ./accounts
 import ./files
 import ./holdings
 import ./households
+import ./keepers
 import ./links
 import ./plans
 import ./state { database }
@@ -23,6 +24,7 @@ fn add_routes(edit router: http.Router<Text>) {
   files.add_routes(edit router)
   holdings.add_routes(edit router)
   households.add_routes(edit router)
+  keepers.add_routes(edit router)
   links.add_routes(edit router)
   plans.add_routes(edit router)
   router.health("/healthz", () => true)

@@ -3,7 +3,8 @@ import server/access_test { Customer }
 import server/request_search
 import server/scenarios
 import ./village {
-  ask, log_in, place, post_file, put_link, report, report_failure, share, sign_up, with_server,
+  ask, log_in, offer_space, place, post_file, put_link, report, report_failure, share, sign_up,
+  with_server,
 }
 
 fn set_up_household(name: Str) -> Customer {
@@ -14,7 +15,7 @@ fn set_up_household(name: Str) -> Customer {
   _ = operator.delete("/links/hill/mill")
   count = operator.get("/files").int_at("files.size")
   file = post_file(operator, "atlas-{count}", 2000).text_at("id")
-  _ = share(household)
+  _ = (share(household), offer_space(household, 4000))
   _ = report(household, file, [0])
   for step in ask(household, file).assignments { _ = household.get(step.path) }
   _ = report_failure(household, ask(household, file).assignments[0].id, "unreachable")

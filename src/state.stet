@@ -1,5 +1,5 @@
 // The stored data, and the rules that every change to it has to follow.
-part consent, failures, ledger, places, traffic, validity
+part consent, failures, keeping, ledger, places, traffic, validity
 
 import bitset { BitSet }
 import error
@@ -50,6 +50,9 @@ pub type State {
 
   // The households that are waiting for room on a link.
   pub readonly line: store.Table<Asker, Place, store.InMemory, PlaceIndexes> = store.Table(),
+
+  // By member, for those who offer more than 0.
+  pub readonly space: store.Table<Text, Offer> = store.Table(),
 }
 
 pub State is store.Tables
@@ -68,7 +71,7 @@ pub fn State.held_by(self, member: Str, file: Str) -> BitSet {
   @holdings.get((file, member)) else BitSet()
 }
 
-// This is the one way in which someone else ends a member's sharing or its holdings.
+// This is the one way in which someone else ends a member's sharing, its offer or its holdings.
 fn is_removed_by_operator(tx: Tx, member: Str) -> Bool {
   tx.role >= Role.operator.rank and tx.members.get(member) is none
 }
@@ -98,6 +101,7 @@ pub State is saved_state.Stored {
       dropped,
       lapsed,
       line,
+      space,
     } = after
 
     is_operator = tx.role >= Role.operator.rank
@@ -204,6 +208,24 @@ pub State is saved_state.Stored {
         ((_, id, _), _, bad) => id == tx.user_id or bad is none,
       )
     tx.guard_rule("a household only reports its own failures", own_complaints)
+
+    own_offer = space.all_changes(before.space, (id, was, offer) => {
+      id == tx.user_id
+        or was?.space_bytes == offer?.space_bytes
+        or (offer is none and is_removed_by_operator(tx, id))
+    })
+
+    tx.guard_rule("only a member offers its space", own_offer)
+
+    while_sharing = space.all_changes(
+      before.space,
+      (id, _, offer) => offer is none or sharers.has(id),
+    )
+      and sharers.all_changes(
+        before.sharers,
+        (id, _, given) => given is not none or not space.has(id),
+      )
+    tx.guard_rule("a member only offers space while it shares", while_sharing)
 
     // This never runs. It has every route and job proved to keep what validity.stet describes.
     if not tx.skips_proof {

@@ -19,8 +19,8 @@ fn change_by(user_id: Str, role: Role) -> Tx {
   tx
 }
 
-// Returns whether the rules let this member make this edit. Ann is placed, Cy shares, and Di has
-// stopped.
+// Returns whether the rules let this member make this edit. Ann is placed, Cy shares and offers
+// space, and Di has stopped.
 fn is_allowed(user_id: Str, role: Role, make_edit: fn(edit State)) -> Bool {
   var before = State {}
   before.files.insert("f", atlas)
@@ -30,6 +30,7 @@ fn is_allowed(user_id: Str, role: Role, make_edit: fn(edit State)) -> Bool {
   before.dropped.insert(("f", "cy"), BitSet.of([0]))
   before.line.insert(("f", "cy"), fifth_place)
   before.sharers.insert("cy", "http://cy")
+  before.space.insert("cy", Offer { space_bytes: 5 })
   before.closed_addresses.insert("http://di", "di")
   var after = copy before, tx = change_by(user_id, role)
   make_edit(edit after)
@@ -201,4 +202,33 @@ test "a household only reports its own failures" {
     == (id == "ann")
   expect is_allowed(id, :household, state => state.bad_copies.put(("f", "ann", "bo"), BitSet()))
     == (id == "ann")
+}
+
+test "only a member offers its space" {
+  (id, bytes) = (each("cy", "lib"), each(0, 4, 6))
+  expect is_allowed(id, :librarian, state => state.offer_space("cy", bytes) catch _ {})
+    == (id == "cy")
+}
+
+test "an operator only ends my offer by removing me, and never sets it" {
+  (is_removed, bytes) = (each(false, true), each(0, 4, 6))
+  var tx = change_by("olga", :operator)
+  id = members.add_account(edit tx, "ann", members.no_password(), database).id
+  if is_removed {
+    members.remove_account(edit tx, id, members.allowed_by_app(), database)
+  }
+
+  var before = State {}
+  before.sharers.insert(id, "http://a")
+  before.offer_space(id, 5)
+  var after = copy before
+  after.offer_space(id, bytes)
+  saved_state.run_rules(before, after, edit tx)
+  expect (tx.broken_rule is none) == (is_removed and bytes == 0)
+}
+
+test "a member only offers space while it shares" {
+  expect not is_allowed("ann", :operator, state => state.space.put("ann", Offer { space_bytes: 1 }))
+  expect not is_allowed("cy", :operator, state => state.sharers.remove("cy"))
+  expect is_allowed("cy", :household, state => state.stop_sharing("cy"))
 }

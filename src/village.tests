@@ -110,3 +110,31 @@ pub fn appoint(operator: TestClient, name: Str, role: Str) -> Reply {
 pub fn leave(member: TestClient) -> Reply {
   member.call("DELETE", "/me", json.object().put("password", "{member.name} password").finish())
 }
+
+pub data School {
+  olga: TestClient,
+  lib: TestClient,
+  kay: TestClient,
+  ann: TestClient,
+  cyd: TestClient,
+  film: Text,
+  book: Text,
+  note: Text,
+}
+
+// Lib is a librarian. Kay, Ann and Cyd live on the hill, behind a link that allows sixteen pieces
+// at once, and only Kay shares. The film has a hundred pieces, the book twenty and the note one.
+pub fn school_village() -> School {
+  (olga, lib) = (log_in("olga"), sign_up("lib"))
+  (kay, ann, cyd) = (sign_up("kay"), sign_up("ann"), sign_up("cyd"))
+  _ = (appoint(olga, "lib", "librarian"), put_link(olga, "server/hill", 256, 16_384))
+  for name in ["kay", "ann", "cyd"] { _ = place(olga, name, "hill") }
+  _ = share(kay)
+  film = post_file(lib, "film", 100 * 1024).text_at("id")
+  book = post_file(lib, "book", 20 * 1024).text_at("id")
+  School { olga, lib, kay, ann, cyd, film, book, note: post_file(lib, "note", 1024).text_at("id") }
+}
+
+pub fn offer_space(member: TestClient, bytes: Int) -> Reply {
+  member.put("/me/keeping", json.object().put("space_bytes", bytes).finish())
+}
