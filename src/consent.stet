@@ -41,7 +41,7 @@ pub fn State.stop_sharing(edit self, member: Str) {
   claim if (old @sharers).row(member) is some(was) { @closed_addresses.row(was) is not none }
 
   address = @sharers.get(member) else return
-  @space.remove(member)
+  @set_space(member, 0)
   @close_address(address, member)
   @sharers.remove(member)
 

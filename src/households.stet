@@ -47,7 +47,7 @@ fn list(_: Operator, request: Request, wanted: Wanted) -> MemberPage {
 }
 
 // A name may look like an e-mail address, but it's only a name, and nothing here confirms it.
-fn id_of(tx: Tx, name: Str) -> Text { error.found(tx.members.any_by_name(name)).id }
+pub fn id_of(tx: Tx, name: Str) -> Text { error.found(tx.members.any_by_name(name)).id }
 
 // The library's permission for staff leaves out their peers and themselves. It still refuses the
 // write of an operator who has been dismissed meanwhile.

@@ -1,5 +1,9 @@
+import tasks
 import server/scenarios { kill, start, stored_rows }
-import ./village { School, leave, offer_space, outcome, school_village, share, with_server }
+import ./village {
+  School, ask, keeping, kept, leave, make_keeper, offer_space, outcome, place, put_keeper, report,
+  school_village, share, with_server,
+}
 
 test "a member who shares offers up to 2^50 bytes, and the offer outlasts a restart"
     with scenarios {
@@ -16,11 +20,12 @@ test "a member who shares offers up to 2^50 bytes, and the offer outlasts a rest
   })
 }
 
-test "an offer ends when it's 0, or its member stops sharing, leaves or is removed" with scenarios {
+test "an offer of 0, stopping sharing, leaving or removal ends the offer and every appointment"
+    with scenarios {
   way = each(0..4)
   with_server(() => {
-    School { olga, kay, .. } = school_village()
-    _ = offer_space(kay, 200_000)
+    School { olga, lib, kay, book, note, .. } = school_village()
+    for file in [book, note] { make_keeper(lib, kay, file) }
     reply = match way {
       0 => offer_space(kay, 0)
       1 => kay.delete("/me/sharing")
@@ -30,6 +35,88 @@ test "an offer ends when it's 0, or its member stops sharing, leaves or is remov
 
     expect reply.status() == 204
     if way < 2 { expect share(kay).status() == 204 }
-    expect stored_rows("space").is_empty()
+    expect stored_rows("space").is_empty() and stored_rows("appointments").is_empty()
+  })
+}
+
+test "a librarian appoints a keeper to the files that fit in its offer" with scenarios {
+  with_server(() => {
+    School { lib, kay, ann, film, book, note, .. } = school_village()
+    expect outcome(offer_space(ann, 200_000)) == "409 not_sharing"
+    expect outcome(put_keeper(lib, note, "kay")) == "409 no_space"
+    expect offer_space(kay, 103_424).status() == 204
+    expect put_keeper(kay, note, "kay").status() == 403
+    for file in [film, note, film] { expect put_keeper(lib, file, "kay").status() == 204 }
+    expect outcome(put_keeper(lib, book, "kay")) == "409 no_space"
+    kill()
+    start([])
+    expect keeping(kay).used_bytes == 103_424 and kept(kay) == "film 100, note 1"
+    expect offer_space(kay, 103_423).status() == 204
+    expect keeping(kay).used_bytes == 102_400 and kept(kay) == "film 100"
+    expect lib.delete("/files/{film}").status() == 204
+    expect keeping(kay) == Keeping { space_bytes: 103_423, used_bytes: 0, files: [] }
+  })
+}
+
+test "a lower offer ends the newest appointments, even one that would have fitted" with scenarios {
+  with_server(() => {
+    School { lib, kay, film, book, note, .. } = school_village()
+    for file in [note, book, film] { make_keeper(lib, kay, file) }
+    _ = (lib.delete("/files/{note}/keepers/kay"), put_keeper(lib, note, "kay"))
+    _ = (put_keeper(lib, book, "kay"), report(kay, book, [3]))
+    expect kept(kay) == "book 19, film 100, note 1"
+    _ = offer_space(kay, 30_000)
+    expect kept(kay) == "book 19" and keeping(kay).used_bytes == 20 * 1024
+  })
+}
+
+test "an appointment needs a file and a member, and only a librarian ends it" with scenarios {
+  with_server(() => {
+    School { lib, kay, book, note, .. } = school_village()
+    make_keeper(lib, kay, book)
+    for path in ["/files/other/keepers/kay", "/files/{book}/keepers/nobody"] {
+      expect lib.put(path, "").status() == 404 and lib.delete(path).status() == 404
+    }
+
+    expect lib.delete("/files/{note}/keepers/kay").status() == 404
+    expect [kay, lib, lib].map(it => it.delete("/files/{book}/keepers/kay").status())
+      == [403, 204, 404]
+  })
+}
+
+test "an appointment outlasts a move, a new address and its librarian" with scenarios {
+  with_server(() => {
+    School { olga, lib, kay, book, .. } = school_village()
+    make_keeper(lib, kay, book)
+    _ = (village.share_at(kay, "http://school.mesh"), place(olga, "kay", "farm"), leave(lib))
+    _ = olga.delete("/members/kay/node")
+    expect kept(kay) == "book 20" and offer_space(kay, 300_000).status() == 204
+  })
+}
+
+test "starting or ending an appointment changes no holdings or assignments" with scenarios {
+  with_server(() => {
+    School { lib, kay, ann, book, .. } = school_village()
+    _ = report(kay, book, [0])
+    plans = [kay, ann].map(it => ask(it, book))
+    make_keeper(lib, kay, book)
+    expect [kay, ann].map(it => ask(it, book)) == plans
+    _ = lib.delete("/files/{book}/keepers/kay")
+    expect [kay, ann].map(it => ask(it, book)) == plans
+  })
+}
+
+test "appointments and a lower offer that come at once never overfill the offer" with scenarios {
+  with_server(() => {
+    School { olga, lib, kay, film, book, .. } = school_village()
+    _ = offer_space(kay, 200_000)
+    statuses = simulate(only: [], () => tasks.map_index(3, i => match i {
+      0 => put_keeper(lib, film, "kay").status()
+      1 => put_keeper(olga, book, "kay").status()
+      else => offer_space(kay, 110_000).status()
+    }))
+
+    expect statuses.sorted() is [204, 204, 204 | 409]
+    expect (kept(kay), keeping(kay).used_bytes) is ("film 100", 102_400) | ("book 20", 20_480)
   })
 }

@@ -1,4 +1,4 @@
-// The space that members offer for keeping files.
+// The space that members offer, and the files that they're appointed to keep in it.
 part of state
 
 pub type Space = Int where 0 <= it <= 1 << 50
@@ -6,13 +6,65 @@ pub type Space = Int where 0 <= it <= 1 << 50
 // `used_bytes` is the total of the files that the member is appointed to keep.
 pub data Offer { space_bytes: Space = 0, used_bytes: Size = 0 } where used_bytes <= space_bytes
 
+// A keeper's older appointment has a lower `turn`. `bytes` is the whole file's size.
+pub data Appointment { turn: Int, bytes: Size }
+
+pub data AppointmentIndexes { turn: store.Index<(Text, Int)> }  // by keeper and turn
+
+pub AppointmentIndexes is store.Indexes<Asker, Appointment> {
+  fn add_keys(edit self, key: Asker, appointment: Appointment) {
+    @turn.add((key.1, appointment.turn))
+  }
+}
+
 pub fn State.offer_of(self, member: Str) -> Offer { @space.get(member) else Offer {} }
 
+pub fn State.keeps(self, member: Str, file: Str) -> Bool { @appointments.has((file, member)) }
+
+// Returns the files' ids, oldest appointment first.
+pub fn State.kept_by(self, member: Str) -> List<Text> {
+  @appointments.all_by(it => it.turn).under(member).keys().map(((file, _)) => file)
+}
+
 pub fn State.offer_space(edit self, member: Str, space_bytes: Space) {
-  if space_bytes == 0 { return @space.remove(member) }
-  if not @sharers.has(member) {
+  if space_bytes > 0 and not @sharers.has(member) {
     fail error.conflict("agree to share before you offer space", code: "not_sharing")
   }
 
-  @space.put(member, Offer { ..@offer_of(member), space_bytes })
+  @set_space(member, space_bytes)
+}
+
+// If the offer is lowered, the newest appointments end until the rest fit.
+fn State.set_space(edit self, member: Str, space_bytes: Space) {
+  for file in reverse @kept_by(member) {
+    if @offer_of(member).used_bytes <= space_bytes { break }
+    @end_appointment(member, file)
+  }
+
+  offer = Offer { ..@offer_of(member), space_bytes }
+  if space_bytes > 0 { @space.put(member, offer) } else { @space.remove(member) }
+}
+
+pub fn State.appoint(edit self, member: Str, file: Str) {
+  bytes = error.found(@files.get(file)).bytes
+  if @keeps(member, file) { return }
+  offer = @offer_of(member)
+  if bytes > offer.space_bytes - offer.used_bytes {
+    fail error.conflict("the file doesn't fit in that member's offer", code: "no_space")
+  }
+
+  newest = @appointments.all_by(it => it.turn).under(member).reversed().limit(1).values()
+  @appointments.insert((file, member), Appointment {
+    turn: (newest.first()?.turn else 0) + 1,
+    bytes,
+  })
+
+  @space.put(member, Offer { ..offer, used_bytes: offer.used_bytes + bytes })
+}
+
+pub fn State.end_appointment(edit self, member: Str, file: Str) {
+  appointment = @appointments.get((file, member)) else panic("only an appointment is ended")
+  offer = @offer_of(member)
+  @space.put(member, Offer { ..offer, used_bytes: offer.used_bytes - appointment.bytes })
+  @appointments.remove((file, member))
 }

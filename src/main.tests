@@ -3,8 +3,8 @@ import server/access_test { Customer }
 import server/request_search
 import server/scenarios
 import ./village {
-  ask, log_in, offer_space, place, post_file, put_link, report, report_failure, share, sign_up,
-  with_server,
+  ask, log_in, offer_space, place, post_file, put_keeper, put_link, report, report_failure, share,
+  sign_up, with_server,
 }
 
 fn set_up_household(name: Str) -> Customer {
@@ -16,7 +16,8 @@ fn set_up_household(name: Str) -> Customer {
   count = operator.get("/files").int_at("files.size")
   file = post_file(operator, "atlas-{count}", 2000).text_at("id")
   _ = (share(household), offer_space(household, 4000))
-  _ = report(household, file, [0])
+  _ = (put_keeper(operator, file, name), operator.delete("/files/{file}/keepers/{name}"))
+  _ = (put_keeper(operator, file, name), report(household, file, [0]))
   for step in ask(household, file).assignments { _ = household.get(step.path) }
   _ = report_failure(household, ask(household, file).assignments[0].id, "unreachable")
   _ = ask(household, file)
@@ -25,7 +26,13 @@ fn set_up_household(name: Str) -> Customer {
   Customer {
     people: [household],
     staff: [operator],
-    staff_only: ["PUT DELETE /links/:a/:b", "/members/*", "POST /files", "DELETE /files/:id"],
+    staff_only: [
+      "PUT DELETE /links/:a/:b",
+      "/members/*",
+      "POST /files",
+      "DELETE /files/:id",
+      "/files/:id/keepers/:name",
+    ],
     leavers: [(spare, spare.new_request("POST", "/logout", ""))],
   }
 }

@@ -53,6 +53,10 @@ pub type State {
 
   // By member, for those who offer more than 0.
   pub readonly space: store.Table<Text, Offer> = store.Table(),
+
+  // By file and keeper.
+  pub readonly appointments: store.Table<Asker, Appointment, store.InMemory, AppointmentIndexes> =
+    store.Table(),
 }
 
 pub State is store.Tables
@@ -102,6 +106,7 @@ pub State is saved_state.Stored {
       lapsed,
       line,
       space,
+      appointments,
     } = after
 
     is_operator = tx.role >= Role.operator.rank
@@ -226,6 +231,12 @@ pub State is saved_state.Stored {
         (id, _, given) => given is not none or not space.has(id),
       )
     tx.guard_rule("a member only offers space while it shares", while_sharing)
+
+    only_resigns = appointments.all_changes(before.appointments, ((_, id), _, row) => {
+      id == tx.user_id and row is none
+    })
+
+    tx.guard_rule("only a librarian appoints or dismisses a keeper", is_librarian or only_resigns)
 
     // This never runs. It has every route and job proved to keep what validity.stet describes.
     if not tx.skips_proof {

@@ -19,8 +19,8 @@ fn change_by(user_id: Str, role: Role) -> Tx {
   tx
 }
 
-// Returns whether the rules let this member make this edit. Ann is placed, Cy shares and offers
-// space, and Di has stopped.
+// Returns whether the rules let this member make this edit. Ann is placed, Cy shares and keeps
+// the file, and Di has stopped.
 fn is_allowed(user_id: Str, role: Role, make_edit: fn(edit State)) -> Bool {
   var before = State {}
   before.files.insert("f", atlas)
@@ -30,7 +30,8 @@ fn is_allowed(user_id: Str, role: Role, make_edit: fn(edit State)) -> Bool {
   before.dropped.insert(("f", "cy"), BitSet.of([0]))
   before.line.insert(("f", "cy"), fifth_place)
   before.sharers.insert("cy", "http://cy")
-  before.space.insert("cy", Offer { space_bytes: 5 })
+  before.space.insert("cy", Offer { space_bytes: 5, used_bytes: 1 })
+  before.appointments.insert(("f", "cy"), Appointment { turn: 1, bytes: 1 })
   before.closed_addresses.insert("http://di", "di")
   var after = copy before, tx = change_by(user_id, role)
   make_edit(edit after)
@@ -231,4 +232,13 @@ test "a member only offers space while it shares" {
   expect not is_allowed("ann", :operator, state => state.space.put("ann", Offer { space_bytes: 1 }))
   expect not is_allowed("cy", :operator, state => state.sharers.remove("cy"))
   expect is_allowed("cy", :household, state => state.stop_sharing("cy"))
+}
+
+test "only a librarian appoints or dismisses a keeper" {
+  (id, role) = (each("ann", "cy"), each(Role.all))
+  appointment = Appointment { turn: 2, bytes: 1 }
+  expect is_allowed(id, role, state => state.appointments.put(("f", "ann"), appointment))
+    == (role is not :household)
+  expect is_allowed(id, role, state => state.end_appointment("cy", "f"))
+    == (role is not :household or id == "cy")
 }

@@ -1,6 +1,7 @@
 // Helpers for tests that run the real server on a simulated network, disk and clock.
 import json
 import server/scenarios { Reply, TestClient, anonymous, as_user }
+import ./keepers { Keeping }
 import ./main
 import ./plans { Plan }
 
@@ -137,4 +138,24 @@ pub fn school_village() -> School {
 
 pub fn offer_space(member: TestClient, bytes: Int) -> Reply {
   member.put("/me/keeping", json.object().put("space_bytes", bytes).finish())
+}
+
+pub fn put_keeper(librarian: TestClient, file: Str, name: Str) -> Reply {
+  librarian.put("/files/{file}/keepers/{name}", "")
+}
+
+// The member offers 200,000 bytes, and the librarian appoints them.
+pub fn make_keeper(librarian: TestClient, member: TestClient, file: Str) {
+  expect offer_space(member, 200_000).status() == 204
+  expect put_keeper(librarian, file, member.name).status() == 204
+}
+
+pub fn keeping(member: TestClient) -> Keeping {
+  reply = member.get("/me/keeping")
+  json.decode<Keeping>(reply.body) catch _ { panic("there's no offer: {reply.body}") }
+}
+
+// The member's files in short, with the pieces that are missing, as in "film 100, note 1".
+pub fn kept(member: TestClient) -> Text {
+  keeping(member).files.map(file => "{file.name} {file.missing}").join(", ")
 }
