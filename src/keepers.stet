@@ -1,5 +1,6 @@
 // The routes by which a member offers space, and a librarian appoints it to keep a file there.
 import error
+import format
 import json { Json }
 import server/http { Request, Response, SignedIn }
 import server/verbs { Verbs }
@@ -8,6 +9,7 @@ import ./households
 import ./state { database, Space, State }
 
 pub fn add_routes(edit router: http.Router<Text>) {
+  router.read("GET /keepers", list)
   router.read("GET /me/keeping", show_mine)
   router.write("PUT /me/keeping", offer)
   router.write("PUT /files/:id/keepers/:name", appoint)
@@ -43,18 +45,25 @@ fn dismiss(librarian: Librarian, request: Request, id: Str, name: Str) -> Respon
 
 // ## Watching
 
-pub data KeptFile { id: Text, name: Text, missing: Int }
+pub type Progress = stocked | working | idle
+pub data KeptFile { id: Text, name: Text, missing: Int, state: Progress }
 pub data Keeping { space_bytes: Int, used_bytes: Int, files: List<KeptFile> }
 pub Keeping is Json
 
-fn view(state: State, member: Str) -> Keeping {
+// Returns the households with an assignment that has expired, whom the next plan will stall.
+fn overdue_households(state: State, now: Moment) -> Set<Text> {
+  Set.of(
+    state.assignments.all_by(it => it.expires_at).through(now).values().map(it => it.household)
+  )
+}
+
+fn view(state: State, member: Str, overdue: Set<Text>, now: Moment) -> Keeping {
   files = state.kept_by(member).map(id => {
     file = state.files.get(id) else panic("an appointment ends with its file")
-    KeptFile {
-      id,
-      name: file.name,
-      missing: file.piece_count() - state.held_by(member, id).count(),
-    }
+    missing = file.piece_count() - state.held_by(member, id).count()
+    is_working = state.is_at_work(member, id, now) and not overdue.has(member)
+    progress: Progress = if missing == 0 { :stocked } else if is_working { :working } else { :idle }
+    KeptFile { id, name: file.name, missing, state: progress }
   })
 
   offered = state.offer_of(member)
@@ -62,5 +71,26 @@ fn view(state: State, member: Str) -> Keeping {
 }
 
 fn show_mine(caller: SignedIn<Text>, request: Request) -> Keeping {
-  database.read(request, state => view(state, caller.id))
+  now = Clock.now()
+  database.read(request, state => view(state, caller.id, overdue_households(state, now), now))
+}
+
+data Keeper { name: Text, node: Text?, keeping: format.Flat<Keeping> }
+Keeper is Json { writes_null = true }
+data KeeperList is Json { keepers: List<Keeper> }
+
+fn list(_: Librarian, request: Request) -> KeeperList {
+  (now, members) = (Clock.now(), database.members().list().items)
+  database.read(request, state => {
+    overdue = overdue_households(state, now)
+    offering =
+      members.filter(member => state.space.has(member.id)).sorted_by(member => member.name[..])
+    keepers = offering.map(member => Keeper {
+      name: member.name,
+      node: state.homes.get(member.id),
+      keeping: format.Flat(view(state, member.id, overdue, now)),
+    })
+
+    KeeperList { keepers }
+  })
 }

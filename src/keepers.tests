@@ -1,8 +1,8 @@
 import tasks
-import server/scenarios { kill, start, stored_rows }
+import server/scenarios { kill, move_clock, start, stored_rows }
 import ./village {
-  School, ask, keeping, kept, leave, make_keeper, offer_space, outcome, place, put_keeper, report,
-  school_village, share, with_server,
+  School, ask, keeping, kept, leave, make_keeper, offer_space, outcome, place, put_keeper, put_link,
+  report, report_failure, sign_up, states, school_village, share, with_server,
 }
 
 test "a member who shares offers up to 2^50 bytes, and the offer outlasts a restart"
@@ -45,12 +45,13 @@ test "a librarian appoints a keeper to the files that fit in its offer" with sce
     expect outcome(offer_space(ann, 200_000)) == "409 not_sharing"
     expect outcome(put_keeper(lib, note, "kay")) == "409 no_space"
     expect offer_space(kay, 103_424).status() == 204
-    expect put_keeper(kay, note, "kay").status() == 403
+    expect put_keeper(kay, note, "kay").status() == 403 and kay.get("/keepers").status() == 403
     for file in [film, note, film] { expect put_keeper(lib, file, "kay").status() == 204 }
     expect outcome(put_keeper(lib, book, "kay")) == "409 no_space"
     kill()
     start([])
     expect keeping(kay).used_bytes == 103_424 and kept(kay) == "film 100, note 1"
+    expect states(kay) == [:idle, :idle]
     expect offer_space(kay, 103_423).status() == 204
     expect keeping(kay).used_bytes == 102_400 and kept(kay) == "film 100"
     expect lib.delete("/files/{film}").status() == 204
@@ -118,5 +119,94 @@ test "appointments and a lower offer that come at once never overfill the offer"
 
     expect statuses.sorted() is [204, 204, 204 | 409]
     expect (kept(kay), keeping(kay).used_bytes) is ("film 100", 102_400) | ("book 20", 20_480)
+  })
+}
+
+// ## Watching
+
+test "a librarian sees everyone who offers space, in order of name" with scenarios {
+  with_server(() => {
+    School { olga, lib, kay, ann, cyd, note, .. } = school_village()
+    expect lib.get("/keepers").json_at("keepers") == "[]"
+    _ = (share(ann), share(cyd), offer_space(ann, 5), olga.delete("/members/ann/node"))
+    make_keeper(lib, kay, note)
+    shown = lib.get("/keepers")
+    expect shown.int_at("keepers.size") == 2
+    expect shown.json_at("keepers.0")
+      == `{"name":"ann","node":null,"space_bytes":5,"used_bytes":0,"files":[]}`
+    expect shown.json_at("keepers.1")
+      == `{"name":"kay","node":"hill","space_bytes":200000,"used_bytes":1024,"files":[{"id":"`
+        + note
+        + `","name":"note","missing":1,"state":"idle"}]}`
+  })
+}
+
+test "a keeper is at work for a minute after a new piece or a wait, as its keeper" with scenarios {
+  (waits, is_keeper) = (each(false, true), each(false, true))
+  with_server(() => {
+    School { olga, lib, kay, ann, film, book, note, .. } = school_village()
+    _ = (put_link(olga, "server/hill", 256, 1024), ask(ann, film))
+    make_keeper(lib, kay, note)
+    if is_keeper { make_keeper(lib, kay, book) }
+    if waits { expect ask(kay, book).status == :wait } else { _ = report(kay, book, [0]) }
+    make_keeper(lib, kay, book)
+    kill()
+    start([])
+    move_clock(58s)
+    expect states(kay) == [:idle, if is_keeper { :working } else { :idle }]
+    _ = report(kay, book, if waits { [] } else { [0] })
+    move_clock(2s)
+    expect states(kay) == [:idle, :idle]
+  })
+}
+
+test "a plan that's blocked isn't work, and a file that's all there is stocked" with scenarios {
+  with_server(() => {
+    School { olga, lib, kay, note, .. } = school_village()
+    make_keeper(lib, kay, note)
+    _ = put_link(olga, "server/hill", 256, 0)
+    expect ask(kay, note).status == :blocked and states(kay) == [:idle]
+    _ = report(kay, note, [0])
+    expect states(kay) == [:stocked]
+  })
+}
+
+test "an assignment keeps a keeper at work, even one from before its appointment" with scenarios {
+  with_server(() => {
+    School { lib, kay, book, .. } = school_village()
+    _ = ask(kay, book)
+    make_keeper(lib, kay, book)
+    move_clock(4m)
+    expect states(kay) == [:working]
+    move_clock(2m)
+    expect states(kay) == [:idle]
+  })
+}
+
+test "an expiry, a failure or a drop leaves a keeper at work on nothing until a new piece"
+    with scenarios {
+  way = each(0..5)
+  with_server(() => {
+    School { lib, kay, film, book, note, .. } = school_village()
+    for file in [book, film] { make_keeper(lib, kay, file) }
+    _ = (report(kay, film, [0]), report(kay, note, [0]))
+    _ = kay.put("/files/{note}/holdings", `{"pieces":[]}`)
+    step = ask(kay, note).assignments[0]
+    move_clock(4m)
+    _ = ask(kay, book)
+    expect states(kay) == [:working, :idle]  // She doesn't keep the note that she dropped.
+    match way {
+      0 => move_clock(2m)
+      1 => _ = report_failure(kay, step.id, "unreachable")
+      2 => _ = report_failure(kay, step.id, "bad_piece")
+      3 => _ = kay.put("/files/{film}/holdings", `{"pieces":[]}`)
+      else => _ = kay.put("/files/{film}/holdings", `{"pieces":[1]}`)
+    }
+
+    expect states(kay) == [:idle, :idle]
+    _ = (ask(kay, book), report(kay, film, [0]), report(kay, note, [0]))
+    expect states(kay) == [:idle, :idle]
+    _ = report(kay, film, [2])
+    expect states(kay) == [:working, :working]
   })
 }

@@ -6,8 +6,11 @@ pub type Space = Int where 0 <= it <= 1 << 50
 // `used_bytes` is the total of the files that the member is appointed to keep.
 pub data Offer { space_bytes: Space = 0, used_bytes: Size = 0 } where used_bytes <= space_bytes
 
-// A keeper's older appointment has a lower `turn`. `bytes` is the whole file's size.
-pub data Appointment { turn: Int, bytes: Size }
+pub data Appointment {
+  turn: Int,    // lower for a keeper's older appointments
+  bytes: Size,  // the whole file's
+  active_until: Moment? = none,
+}
 
 pub data AppointmentIndexes { turn: store.Index<(Text, Int)> }  // by keeper and turn
 
@@ -67,4 +70,22 @@ pub fn State.end_appointment(edit self, member: Str, file: Str) {
   offer = @offer_of(member)
   @space.put(member, Offer { ..offer, used_bytes: offer.used_bytes - appointment.bytes })
   @appointments.remove((file, member))
+}
+
+// ## Being at work
+
+// How long a keeper is at work after a new piece, or a plan that says `fetch` or `wait`.
+const time_at_work = 60s
+
+// This does nothing unless the member keeps the file.
+pub fn State.note_work(edit self, member: Str, file: Str, now: Moment) {
+  _ = @appointments.update((file, member), it => { it.active_until = now + time_at_work })
+}
+
+// This only knows of the expiries that `expire` has seen.
+pub fn State.is_at_work(self, member: Str, file: Str, now: Moment) -> Bool {
+  appointment = @appointments.get((file, member)) else return false
+  if @stalled.has(member) { return false }
+  (appointment.active_until is some(end) and now < end)
+    or not @assignments_of(member, file).is_empty()
 }

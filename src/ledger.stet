@@ -252,8 +252,13 @@ pub fn State.set_holdings(edit self, member: Str, file: Str, take pieces: BitSet
 
   @expire(now)
   held = @held_by(member, file)
-  if @has_new_piece(member, file, pieces) { @stalled.remove(member) }
+  if @has_new_piece(member, file, pieces) {
+    @stalled.remove(member)
+    @note_work(member, file, now)
+  }
+
   if not pieces.has_all(held) {
+    if @keeps(member, file) { @stall(member, now) }
     @learn_from_drop(member, file, held, pieces)
     @release_where(assignment => {
       assignment.neighbor == member and assignment.file == file and not pieces.has(assignment.piece)

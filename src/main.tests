@@ -32,6 +32,7 @@ fn set_up_household(name: Str) -> Customer {
       "POST /files",
       "DELETE /files/:id",
       "/files/:id/keepers/:name",
+      "GET /keepers",
     ],
     leavers: [(spare, spare.new_request("POST", "/logout", ""))],
   }

@@ -71,7 +71,7 @@ pub fn top_up(edit state: State, edit tx: Tx, download: Download) -> Status {
   wanted = planner.rarest_first(planner.count_copies(sources, download.file.piece_count()), covered)
   line.join(edit state, download, sources, wanted, tx.now)
   spec offers = sources
-  status = assign_pieces(edit state, edit tx, download, sources, wanted)
+  var status = assign_pieces(edit state, edit tx, download, sources, wanted)
   prove every piece in wanted { is_told_truly(download, state, old tx.now, offers, piece) } by {
     sources_tell_truly(download, state, old tx.now, offers, piece)
   }
@@ -86,11 +86,12 @@ pub fn top_up(edit state: State, edit tx: Tx, download: Download) -> Status {
     not state.holds(download.household, download.file_id, wanted[0])
   }
 
-  if status is :blocked and not download.is_blocked_for_good(state, wanted) {
-    :wait
-  } else {
-    status
+  if status is :blocked and not download.is_blocked_for_good(state, wanted) { status = :wait }
+  if status is :fetch | :wait {
+    state.note_work(download.household, download.file_id, tx.now)
   }
+
+  status
 }
 
 // Returns the pieces that the household holds or is fetching.

@@ -37,8 +37,8 @@ pub type State {
   // The pieces that a source lacked or sent damaged, by file, household and neighbor or server_key.
   pub readonly bad_copies: store.Table<(Text, Text, Text), BitSet> = store.Table(),
 
-  // The households that have got no new piece since an assignment expired or failed, and since
-  // when.
+  // The households that have got no new piece since an assignment expired or failed, or since they
+  // dropped a piece of a file that they keep, and since when.
   pub readonly stalled: store.Table<Text, Moment> = store.Table(),
 
   // The pieces that a household has ever dropped after reporting them, by file and member.
@@ -232,11 +232,17 @@ pub State is saved_state.Stored {
       )
     tx.guard_rule("a member only offers space while it shares", while_sharing)
 
-    only_resigns = appointments.all_changes(before.appointments, ((_, id), _, row) => {
-      id == tx.user_id and row is none
+    only_own = appointments.all_changes(before.appointments, ((_, id), was, _) => {
+      id == tx.user_id and was is not none
     })
 
-    tx.guard_rule("only a librarian appoints or dismisses a keeper", is_librarian or only_resigns)
+    tx.guard_rule("only a librarian appoints or dismisses a keeper", is_librarian or only_own)
+
+    own_work = appointments.all_changes(before.appointments, ((_, id), _, row) => {
+      id == tx.user_id or row?.active_until is none
+    })
+
+    tx.guard_rule("only a keeper's own requests put it to work", own_work)
 
     // This never runs. It has every route and job proved to keep what validity.stet describes.
     if not tx.skips_proof {

@@ -242,3 +242,9 @@ test "only a librarian appoints or dismisses a keeper" {
   expect is_allowed(id, role, state => state.end_appointment("cy", "f"))
     == (role is not :household or id == "cy")
 }
+
+test "only a keeper's own requests put it to work" {
+  id = each("cy", "olga")
+  expect is_allowed(id, :operator, state => state.note_work("cy", "f", Moment.epoch()))
+    == (id == "cy")
+}

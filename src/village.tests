@@ -1,7 +1,7 @@
 // Helpers for tests that run the real server on a simulated network, disk and clock.
 import json
 import server/scenarios { Reply, TestClient, anonymous, as_user }
-import ./keepers { Keeping }
+import ./keepers { Keeping, Progress }
 import ./main
 import ./plans { Plan }
 
@@ -158,4 +158,8 @@ pub fn keeping(member: TestClient) -> Keeping {
 // The member's files in short, with the pieces that are missing, as in "film 100, note 1".
 pub fn kept(member: TestClient) -> Text {
   keeping(member).files.map(file => "{file.name} {file.missing}").join(", ")
+}
+
+pub fn states(member: TestClient) -> List<Progress> {
+  keeping(member).files.map(file => file.state)
 }
