@@ -108,8 +108,8 @@ spec fn Download.is_left_to(self, state: State, neighbors: [Source], piece: Int)
   }
 }
 
-// Returns the other households that share, can be reached, and hold or are fetching some of the
-// file. It leaves out the neighbors and the copies that have failed this household.
+// Returns the other households that share, can be reached, and hold, are fetching or are stocking
+// some of the file. It leaves out the neighbors and the copies that have failed this household.
 fn Download.neighbors(self, state: State, now: Moment) -> List<Source> {
   proved require @is_current(state)
   claim every source in result {
@@ -169,15 +169,28 @@ fn Download.source_of(
   if member == @household or state.avoids(@household, member, now) { return none }
   if state.closed_addresses.has(try state.sharers.get(member)) { return none }
   var held = state.held_by(member, @file_id)
-  if held.is_empty() and coming.is_empty() { return none }
+  var stocking = @left_to_keeper(state, now, member)
+  if held.is_empty() and coming.is_empty() and stocking.is_empty() { return none }
   if state.bad_copies.get((@file_id, @household, member)) is some(bad) {
     held.remove_all(bad)
     coming.remove_all(bad)
+    stocking.remove_all(bad)
   }
 
   route = try @routes.to(try state.homes.get(member))
   dropped = state.dropped_by(member, @file_id)
-  Source { neighbor: member, route, held, coming, dropped, is_stalled: state.stalled.has(member) }
+  is_stalled = state.stalled.has(member)
+  Source { neighbor: member, route, held, coming, dropped, stocking, is_stalled }
+}
+
+// Returns the pieces that this member has never reported, if it's a keeper at work. A file's
+// keepers leave nothing to each other, or each could wait for the other forever.
+fn Download.left_to_keeper(self, state: State, now: Moment, member: Str) -> BitSet {
+  if not state.is_at_work(member, @file_id, now) or state.keeps(@household, @file_id) {
+    return BitSet()
+  }
+
+  state.ever_held_by(member, @file_id).complement(@file.piece_count())
 }
 
 // Returns the pieces that each household is fetching, and how many it has been asked to serve.

@@ -81,11 +81,11 @@ pub fn State.dropped_by(self, member: Str, file: Str) -> BitSet {
   @dropped.get((file, member)) else BitSet()
 }
 
-// Whether the household has never reported one of these pieces before.
-fn State.has_new_piece(self, member: Str, file: Str, pieces: BitSet) -> Bool {
+// Returns the pieces that the household has ever reported. Any other is new.
+pub fn State.ever_held_by(self, member: Str, file: Str) -> BitSet {
   var reported = @held_by(member, file)
   reported.add_all(@dropped_by(member, file))
-  not reported.has_all(pieces)
+  reported
 }
 
 fn State.forget_failures_of(edit self, member: Str) {

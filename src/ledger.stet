@@ -252,7 +252,7 @@ pub fn State.set_holdings(edit self, member: Str, file: Str, take pieces: BitSet
 
   @expire(now)
   held = @held_by(member, file)
-  if @has_new_piece(member, file, pieces) {
+  if not @ever_held_by(member, file).has_all(pieces) {
     @stalled.remove(member)
     @note_work(member, file, now)
   }

@@ -7,12 +7,13 @@ pub data Source {
   neighbor: Text?,  // none for the server
   route: Route,
   held: BitSet,
-  coming: BitSet = BitSet(),   // the pieces that are on their way to it
-  dropped: BitSet = BitSet(),  // those that it has lost before
-  is_stalled: Bool = false,    // whether its own downloads have been expiring or failing
-  complaints: Size = 0,        // how many households have lately failed to fetch from it
-  serving: Size = 0,           // how many outstanding assignments name it
-  room_bytes: Int = 0,         // what may still be assigned on the fullest link of its route
+  coming: BitSet = BitSet(),    // the pieces that are on their way to it
+  dropped: BitSet = BitSet(),   // those that it has lost before
+  stocking: BitSet = BitSet(),  // those that it's waited for to fetch, as a keeper at work
+  is_stalled: Bool = false,     // whether its own downloads have been expiring or failing
+  complaints: Size = 0,         // how many households have lately failed to fetch from it
+  serving: Size = 0,            // how many outstanding assignments name it
+  room_bytes: Int = 0,          // what may still be assigned on the fullest link of its route
 }
 
 // Complaints only make a neighbor dearer, so that no one household can shut it out for the rest.
@@ -27,7 +28,17 @@ fn Source.is_awaited(self, piece: Int) -> Bool {
 
 // Whether it can supply the piece, if not now then after a wait.
 fn Source.will_offer(self, piece: Int, bytes: Int) -> Bool {
-  bytes <= @route.least_allowance and (@held.has(piece) or @is_awaited(piece))
+  bytes <= @route.least_allowance
+    and (@held.has(piece) or @is_awaited(piece) or @stocking.has(piece))
+}
+
+fn Source.is_stocking(self, piece: Int, bytes: Int) -> Bool {
+  bytes <= @route.least_allowance and @stocking.has(piece)
+}
+
+// Whether it may be asked for a piece that this keeper is stocking.
+fn Source.is_as_near_as(self, keeper: Source) -> Bool {
+  if @neighbor is none { @cost() < keeper.cost() } else { @cost() <= keeper.cost() }
 }
 
 // Whether it holds the piece, and its route has room for that when it's idle.
@@ -71,6 +82,8 @@ pub type Choice = ask(Size) | wait | blocked
 //
 // If the cheapest source is busy, or is still fetching the piece itself, the next one will do, but
 // not across a slower link. That's what keeps a piece from crossing the weakest link twice.
+//
+// A piece that a keeper is stocking only comes from a source that's as near, whatever its speed.
 pub fn choose(sources: [Source], piece: Int, bytes: Int) -> Choice {
   proved require is_ranked(sources)
   claim if result is :ask(at) {
@@ -112,12 +125,17 @@ pub fn choose(sources: [Source], piece: Int, bytes: Int) -> Choice {
 
   claim (result is :blocked) == every other in sources { not is_candidate(other, piece, bytes) }
 
-  best = sources.first_where(source => source.will_offer(piece, bytes)) else return :blocked
-  found = sources.find_where(source => {
-    source.offers_now(piece, bytes) and source.route.slowest_kbps >= best.route.slowest_kbps
-  })
+  first = sources.find_where(source => source.will_offer(piece, bytes)) else return :blocked
+  best = sources[first..].first_where(source => {
+    source.will_offer(piece, bytes) and not source.stocking.has(piece)
+  }) else return :wait
 
-  if found is some(at) { :ask(at) } else { :wait }
+  at = sources.find_where(source => {
+    source.offers_now(piece, bytes) and source.route.slowest_kbps >= best.route.slowest_kbps
+  }) else return :wait
+
+  keeper = sources.first_where(source => source.is_stocking(piece, bytes)) else return :ask(at)
+  if sources[at].is_as_near_as(keeper) { :ask(at) } else { :wait }
 }
 
 // Returns how many of the sources hold or are fetching each piece.

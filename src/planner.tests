@@ -37,7 +37,7 @@ test "a piece waits for a busy neighbor rather than cross a slower link" {
 }
 
 test "nobody waits for a route whose allowance is smaller than the piece" {
-  var ann = Source { ..holder("ann", 100), room_bytes: 9 }
+  var ann = Source { ..each(holder("ann", 100), keeper("ann", 100)), room_bytes: 9 }
   ann.route.least_allowance = 9
   expect asked([holder(none, 10), ann]) == "server"
   expect asked([ann]) == "nobody"
@@ -47,6 +47,27 @@ test "complaints make a neighbor dearer" {
   ann = Source { ..holder("ann", 100), complaints: 1 }
   expect asked([ann, holder("bo", 60)]) == "bo"
   expect asked([ann, holder("bo", 40)]) == "ann"
+}
+
+// A keeper at work that lacks piece 0.
+fn keeper(name: Str, kbps: Int) -> Source {
+  Source { ..holder(name, kbps), held: BitSet(), stocking: BitSet.of([0]) }
+}
+
+test "a piece that a keeper lacks only comes from a cheaper source, or as cheap a neighbor" {
+  kay = Source { ..keeper("kay", 100), coming: each(BitSet(), BitSet.of([0])) }
+  expect asked([kay]) == "nobody yet"
+  expect asked([kay, holder(none, 101)]) == "server"
+  expect asked([kay, holder(none, 100)]) == "nobody yet"
+  expect asked([kay, holder(none, 100), holder("bo", 100)]) == "bo"
+  expect asked([kay, holder("bo", 100), keeper("lee", 101)]) == "nobody yet"
+  expect asked([Source { ..kay, complaints: 1 }, holder("bo", 60)]) == "bo"
+
+  var dear_but_fast = holder("bo", 1000), cheap_but_slow = holder("cy", 50)
+  dear_but_fast.route.cost = kay.route.cost + 1
+  cheap_but_slow.route.cost = kay.route.cost
+  expect asked([kay, dear_but_fast]) == "nobody yet"
+  expect asked([kay, dear_but_fast, cheap_but_slow]) == "cy"
 }
 
 test "rare pieces come first, counting those that are on their way" {
