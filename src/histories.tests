@@ -1,15 +1,18 @@
 // Plays long, random histories on the real server and on the model in model.tests. Every plan has
-// to be the model's, piece for piece, and so do all the links' figures after every step.
+// to be the model's, piece for piece, and so do all the links' figures and the keepers' files
+// after every step.
 import codec
 import json
 import random { Rng }
 import sha256
 import server/scenarios { TestClient, kill, move_clock, start }
+import ./keepers { Keeping, KeptFile }
 import ./links { LinkList }
 import ./model { Errand, Hop, House, Model, Place, Title, Who }
 import ./plans { Plan, Step }
 import ./village {
-  contents, log_in, place, post_file, put_link, report, report_failure, share, sign_up, with_server,
+  contents, keeping, log_in, offer_space, outcome, place, post_file, put_keeper, put_link, report,
+  report_failure, share, sign_up, with_server,
 }
 
 // Each of its methods takes one step on both the server and the model.
@@ -73,8 +76,30 @@ fn Game.remove_link(edit self, hop: Hop) {
 fn Game.upload(edit self, title: Title) {
   if @files.get(title) is some(id) { expect @olga.delete("/files/{id}").status() == 204 }
   @model.remove_file(title)
-  bytes = title.pieces().sum(piece => title.bytes_of(piece))
-  @files[title] = post_file(@olga, title.name, bytes).text_at("id")
+  @files[title] = post_file(@olga, title.name, title.bytes()).text_at("id")
+}
+
+fn Game.offer(edit self, who: Who, bytes: Int) {
+  expected = if @model.offer(who, bytes) { "204" } else { "409 not_sharing" }
+  expect outcome(offer_space(@clients[who], bytes)) == expected
+}
+
+fn Game.appoint(edit self, who: Who, title: Title) {
+  expected = if @model.appoint(who, title) { "204" } else { "409 no_space" }
+  expect outcome(put_keeper(@olga, @files[title], who.name)) == expected
+}
+
+fn Game.dismiss(edit self, who: Who, title: Title) {
+  status = @olga.delete("/files/{@files[title]}/keepers/{who.name}").status()
+  expect status == if @model.keeps(who, title) { 204 } else { 404 }
+  @model.dismiss(who, title)
+}
+
+// The household is made a keeper and asks first, and then everyone else asks.
+fn Game.stock(edit self, who: Who, title: Title) {
+  @offer(who, 12_000)
+  @appoint(who, title)
+  @ask_first(who, title)
 }
 
 fn hash_of(title: Title, piece: Int) -> Text {
@@ -145,6 +170,10 @@ fn Game.replace_holdings(edit self, who: Who, title: Title, pieces: [Int]) {
 fn Game.lose_pieces(edit self, who: Who, title: Title) {
   @fetch(who, title, 8)
   @replace_holdings(who, title, [])
+  @ask_first(who, title)
+}
+
+fn Game.ask_first(edit self, who: Who, title: Title) {
   for asker in [who] + Who.all.filter(other => other != who) {
     @read_clock()
     @plan(asker, title)
@@ -191,6 +220,29 @@ fn Game.check_links(self) {
   }
 }
 
+fn Game.check_keeping(self, who: Who) {
+  house = @model.houses[who]
+  files = house.duties.map(duty => {
+    title = duty.title
+    missing = title.piece_count - @model.held_by(who, title).size
+    KeptFile {
+      id: @files[title],
+      name: title.name,
+      missing,
+      state: if missing == 0 {
+        :stocked
+      } else if @model.is_at_work(who, title) {
+        :working
+      } else {
+        :idle
+      },
+    }
+  })
+
+  expect keeping(@clients[who])
+    == Keeping { space_bytes: house.space, used_bytes: @model.used_by(who), files }
+}
+
 // A request takes a few ms, and the model can't know on which side of a deadline the server would
 // read its clock. So this also moves past any deadline that's about to fall.
 fn Game.read_clock(edit self) {
@@ -208,7 +260,7 @@ fn pick<T: Copy>(edit rng: Rng, choices: [T]) -> T { choices[rng.below(choices.s
 fn Game.take_random_step(edit self, edit rng: Rng) {
   (who, title, hop) = (pick(edit rng, Who.all), pick(edit rng, Title.all), pick(edit rng, Hop.all))
   allowance = pick(edit rng, [0, 100, 1023, 1024, 2148, 4096, 12_000, 12_000])
-  match rng.below(119) {
+  match rng.below(135) {
     0..=39 => @plan(who, title)
     40..=54 => @fetch(who, title, 1 + rng.below(3))
     55..=64 => @fail_one(edit rng, @model.errands)
@@ -228,6 +280,10 @@ fn Game.take_random_step(edit self, edit rng: Rng) {
     104..=107 => @fail_one(edit rng, @model.expired)
     108..=111 => @fail_one(edit rng, @given)
     112..=117 => @crowd_in(edit rng)
+    118..=124 => @stock(who, title)
+    125..=128 => @offer(who, pick(edit rng, [0, 2147, 2148, 9316, 11_463, 11_464]))
+    129..=132 => @appoint(who, title)
+    133 => @dismiss(who, title)
     else => {
       kill()
       start([])
@@ -243,6 +299,15 @@ fn Game.finish_together(edit self) {
   }
 
   for who in Who.all { @move(who, @model.houses[who].place else :wood) }
+
+  // An idle keeper's first plan can end the place that its room was being kept for.
+  for who in Who.all {
+    for title in Title.all.filter(it => @model.keeps(who, it)) {
+      @read_clock()
+      @plan(who, title)
+    }
+  }
+
   all_pieces = Who.all.size * Title.all.sum(title => title.piece_count)
   while @count_held() < all_pieces {
     for who in Who.all {
@@ -279,10 +344,11 @@ test "the server agrees with a plain model, whatever the village does" (seed: u6
 
     for who in Who.all { game.join(who, pick(edit rng, Place.all)) }
     for title in Title.all { game.upload(title) }
-    for _ in 0..120 {
+    for _ in 0..136 {
       game.take_random_step(edit rng)
       game.read_clock()
       game.check_links()
+      for who in Who.all { game.check_keeping(who) }
     }
 
     game.finish_together()

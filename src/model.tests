@@ -29,6 +29,8 @@ pub fn Title.bytes_of(self, piece: Int) -> Int {
   if piece == @piece_count - 1 { 100 } else { 1024 }
 }
 
+pub fn Title.bytes(self) -> Int { @pieces().sum(piece => @bytes_of(piece)) }
+
 pub data Radio {
   kbps: Int,
   allowance: Int,
@@ -41,6 +43,9 @@ pub data Radio {
 // It's recent until the household gets a new piece.
 pub data Outage { count: Int, avoid_until: Moment, is_recent: Bool = true }
 
+// An appointment, and when its keeper last got a new piece or a plan that counts as work.
+pub data Duty { title: Title, worked_at: Moment? = none }
+
 pub data House {
   place: Place? = none,
   shares: Bool = false,
@@ -49,6 +54,8 @@ pub data House {
   is_stalled: Bool = false,
   outages: Map<Who, Outage> = Map(),
   bad_copies: List<(Who?, Title, Int)> = [],
+  space: Int = 0,
+  duties: List<Duty> = [],  // oldest first
 }
 
 // An assignment. `source` is none for the server.
@@ -126,12 +133,15 @@ fn Model.suppliers(self, who: Who, title: Title, favorite: Who? = none) -> List<
   }
 
   if @route(who, none) is some(route) { suppliers.push(Supplier { source: none, route }) }
-  suppliers.sorted_by(supplier => {
-    Supplier { source, route } = supplier
-    avoiders = @houses.count((other, _) => source is some(neighbor) and @avoids(other, neighbor))
-    serving = @errands.count(errand => errand.source == source and errand.title == title)
-    (@time_of(route) * (avoiders + 1), avoiders, source is none, serving, source != favorite)
+  suppliers.sorted_by(it => {
+    serving = @errands.count(errand => errand.source == it.source and errand.title == title)
+    (@cost_of(it), it.source is none, serving, it.source != favorite)
   })
+}
+
+fn Model.cost_of(self, it: Supplier) -> (Int, Int) {
+  avoiders = @houses.count((other, _) => it.source is some(neighbor) and @avoids(other, neighbor))
+  (@time_of(it.route) * (avoiders + 1), avoiders)
 }
 
 fn Model.holds(self, source: Who?, title: Title, piece: Int) -> Bool {
@@ -180,8 +190,13 @@ fn Model.wanted(self, who: Who, title: Title) -> List<Int> {
 
 // Those who could supply the piece, now or after a wait, from the first choice to the last.
 fn Model.hopes(self, who: Who, title: Title, piece: Int, favorite: Who? = none) -> List<Supplier> {
+  keepers = @awaited_keepers(who, title, piece)
   @suppliers(who, title, favorite).filter(it => {
     @has_copy_for(who, it.source, title, piece)
+      and keepers.all(keeper => {
+        @cost_of(it) < @cost_of(keeper)
+          or (@cost_of(it) == @cost_of(keeper) and it.source is not none and it != keeper)
+      })
       and it.route.all(hop => title.bytes_of(piece) <= @radios[hop].allowance)
       and (@holds(it.source, title, piece)
         or (it.source is some(neighbor) and @is_waited_for(neighbor, title, piece)))
@@ -191,6 +206,12 @@ fn Model.hopes(self, who: Who, title: Title, piece: Int, favorite: Who? = none) 
 // Tops up the household's errands. Returns the plan's status, or else the code of its refusal.
 // `named` is whom the server named for each piece, which only settles an open tie.
 pub fn Model.plan(edit self, who: Who, title: Title, named: Map<Int, Who>) -> Text {
+  status = @top_up(who, title, named)
+  if status is "fetch" | "wait" { @work(who, title) }
+  status
+}
+
+fn Model.top_up(edit self, who: Who, title: Title, named: Map<Int, Who>) -> Text {
   if @houses[who].place is none { return "not_placed" }
   server_route = @route(who, none) else return "no_route"
   @review_line()
@@ -200,6 +221,7 @@ pub fn Model.plan(edit self, who: Who, title: Title, named: Map<Int, Who>) -> Te
     if @errands_of(who, title).size == 8 { break }
     bytes = title.bytes_of(piece)
     hopes = @hopes(who, title, piece, named.get(piece))
+    if not @awaited_keepers(who, title, piece).is_empty() { is_worth_waiting = true }
     best = hopes.first() else continue
     is_worth_waiting = true
     Supplier { source, route } = hopes.first_where(it => {
@@ -235,6 +257,60 @@ fn Model.avoids_a_holder(self, who: Who, title: Title, piece: Int) -> Bool {
       and @has_copy_for(who, neighbor, title, piece)
       and @route(who, neighbor) is some(route)
       and route.all(hop => title.bytes_of(piece) <= @radios[hop].allowance)
+  })
+}
+
+// ## Keepers
+
+pub fn Model.keeps(self, who: Who, title: Title) -> Bool {
+  @houses[who].duties.any(duty => duty.title == title)
+}
+
+pub fn Model.used_by(self, who: Who) -> Int { @houses[who].duties.sum(duty => duty.title.bytes()) }
+
+// Returns false if it's refused.
+pub fn Model.offer(edit self, who: Who, bytes: Int) -> Bool {
+  if bytes > 0 and not @houses[who].shares { return false }
+  @houses[who].space = bytes
+  while @used_by(who) > bytes { _ = @houses[who].duties.pop() }
+  true
+}
+
+// Returns false if it's refused.
+pub fn Model.appoint(edit self, who: Who, title: Title) -> Bool {
+  if not @keeps(who, title) and @used_by(who) + title.bytes() <= @houses[who].space {
+    @houses[who].duties.push(Duty { title })
+  }
+
+  @keeps(who, title)
+}
+
+pub fn Model.dismiss(edit self, who: Who, title: Title) {
+  @houses[who].duties.retain(duty => duty.title != title)
+}
+
+fn Model.work(edit self, who: Who, title: Title) {
+  now = @now
+  for edit duty in @houses[who].duties {
+    if duty.title == title { duty.worked_at = now }
+  }
+}
+
+pub fn Model.is_at_work(self, who: Who, title: Title) -> Bool {
+  duty = @houses[who].duties.first_where(it => it.title == title) else return false
+  is_recent = duty.worked_at is some(time) and @now - time < 60s
+  not @houses[who].is_stalled and (is_recent or not @errands_of(who, title).is_empty())
+}
+
+fn Model.awaited_keepers(self, who: Who, title: Title, piece: Int) -> List<Supplier> {
+  if @keeps(who, title) { return [] }
+  @suppliers(who, title).filter(it => {
+    it.source is some(keeper)
+      and @is_at_work(keeper, title)
+      and not @holds(keeper, title, piece)
+      and not @houses[keeper].has_dropped.has((title, piece))
+      and not @houses[who].bad_copies.has((it.source, title, piece))
+      and it.route.all(hop => title.bytes_of(piece) <= @radios[hop].allowance)
   })
 }
 
@@ -282,11 +358,13 @@ fn Model.review_line(edit self) {
 
 // ## How errands end
 
-// The times at which an errand expires or can't be reported, a place ends, or a neighbor stops
-// being avoided.
+// The times at which an errand expires or can't be reported, a place ends, a neighbor stops being
+// avoided, or a keeper stops being at work.
 pub fn Model.deadlines(self) -> List<Moment> {
   outages = @houses.values().flat_map(house => house.outages.values())
+  duties = @houses.values().flat_map(house => house.duties)
   @errands.map(errand => errand.expires_at)
+    + duties.filter_map(duty => duty.worked_at.map(time => time + 60s))
     + @expired.map(errand => errand.expires_at + 1h)
     + outages.map(outage => outage.avoid_until)
     + @line.map(waiter => waiter.asked_at + 60s)
@@ -312,11 +390,14 @@ pub fn Model.report(edit self, who: Who, title: Title, pieces: [Int]) {
 
   if has_new_piece {
     @houses[who].is_stalled = false
+    @work(who, title)
     for neighbor in @houses[who].outages.keys() { @houses[who].outages[neighbor].is_recent = false }
   }
 
   for piece in @held_by(who, title) {
-    if not pieces.has(piece) { @houses[who].has_dropped.push((title, piece)) }
+    if pieces.has(piece) { continue }
+    @houses[who].has_dropped.push((title, piece))
+    if @keeps(who, title) { @houses[who].is_stalled = true }
   }
 
   @houses[who].holds.retain(held => held.0 != title)
@@ -373,7 +454,9 @@ fn Model.report_outage(edit self, who: Who, neighbor: Who) {
 
 pub fn Model.set_sharing(edit self, who: Who, shares: Bool) {
   @houses[who].shares = shares
-  if not shares { @errands.retain(errand => errand.source != who) }
+  if shares { return }
+  @errands.retain(errand => errand.source != who)
+  _ = @offer(who, 0)
 }
 
 pub fn Model.move(edit self, who: Who, place: Place?) {
@@ -411,6 +494,7 @@ pub fn Model.remove_file(edit self, title: Title) {
   @expired.retain(errand => errand.title != title)
   @line.retain(waiter => waiter.title != title)
   for who in @houses.keys() {
+    @dismiss(who, title)
     @houses[who].holds.retain(held => held.0 != title)
     @houses[who].has_dropped.retain(dropped => dropped.0 != title)
     @houses[who].bad_copies.retain(bad => bad.1 != title)
