@@ -1,7 +1,9 @@
 # Notes
 
 ## Open questions for the owner
-None.
+- **Is an hour the right time to give up on a keeper that only asks?** By the ticket's words, one that
+  keeps missing its turn on a full link, or whose assignments keep being withdrawn, stays at work forever
+  without getting a piece. That breaks rule 10, so there's a limit (see Keepers). The ticket gives none.
 
 ## Rules that must always hold
 1. I'm only sent to a neighbor for a piece that the neighbor has reported holding.
@@ -80,6 +82,8 @@ None.
   as its keeper, it reports a new piece of it or gets a plan for it that says `fetch` or `wait`.
 - After an expiry or a failure, or dropping a piece of a file that it keeps, it's at work on nothing and
   nobody waits for it, until it reports a new piece of any file. One in the report that drops doesn't count.
+- If the time at work that its plans for a file have earned it passes an hour, with no new piece of that
+  file, that counts as an expiry, and the hour starts again. Time in which it doesn't ask isn't counted.
 - A kept file is `stocked` if nothing is missing, else `working` if its keeper is at work, else `idle`.
 - `GET /keepers` compares names byte by byte, and shows a `node` of null for a keeper that's off the mesh.
 

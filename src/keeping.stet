@@ -10,6 +10,7 @@ pub data Appointment {
   turn: Int,    // lower for a keeper's older appointments
   bytes: Size,  // the whole file's
   active_until: Moment? = none,
+  time_without_piece: Duration = 0s,  // what its plans have added to that since its last new piece
 }
 
 pub data AppointmentIndexes { turn: store.Index<(Text, Int)> }  // by keeper and turn
@@ -77,9 +78,28 @@ pub fn State.end_appointment(edit self, member: Str, file: Str) {
 // How long a keeper is at work after a new piece, or a plan that says `fetch` or `wait`.
 const time_at_work = 60s
 
-// This does nothing unless the member keeps the file.
-pub fn State.note_work(edit self, member: Str, file: Str, now: Moment) {
-  _ = @appointments.update((file, member), it => { it.active_until = now + time_at_work })
+// A keeper that keeps missing its turn, or whose assignments keep being withdrawn, never has one
+// expire, and its asking alone could hold the others up forever. So passing this stalls it too.
+const max_time_without_piece = 1h
+
+// This and `note_plan` do nothing unless the member keeps the file.
+fn State.note_new_piece(edit self, member: Str, file: Str, now: Moment) {
+  _ = @appointments.update((file, member), it => {
+    it.time_without_piece = 0s
+    it.active_until = now + time_at_work
+  })
+}
+
+pub fn State.note_plan(edit self, member: Str, file: Str, now: Moment) {
+  var appointment = @appointments.get((file, member)) else return
+  appointment.time_without_piece += now + time_at_work - max(now, appointment.active_until else now)
+  appointment.active_until = now + time_at_work
+  if appointment.time_without_piece > max_time_without_piece {
+    appointment.time_without_piece = 0s
+    @stall(member, now)
+  }
+
+  @appointments.put((file, member), appointment)
 }
 
 // This only knows of the expiries that `expire` has seen.

@@ -254,7 +254,7 @@ pub fn State.set_holdings(edit self, member: Str, file: Str, take pieces: BitSet
   held = @held_by(member, file)
   if not @ever_held_by(member, file).has_all(pieces) {
     @stalled.remove(member)
-    @note_work(member, file, now)
+    @note_new_piece(member, file, now)
   }
 
   if not pieces.has_all(held) {

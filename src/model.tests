@@ -44,7 +44,8 @@ pub data Radio {
 pub data Outage { count: Int, avoid_until: Moment, is_recent: Bool = true }
 
 // An appointment, and when its keeper last got a new piece or a plan that counts as work.
-pub data Duty { title: Title, worked_at: Moment? = none }
+// `asked_for` is the time at work that its plans have earned since that piece.
+pub data Duty { title: Title, worked_at: Moment? = none, asked_for: Duration = 0s }
 
 pub data House {
   place: Place? = none,
@@ -207,7 +208,7 @@ fn Model.hopes(self, who: Who, title: Title, piece: Int, favorite: Who? = none) 
 // `named` is whom the server named for each piece, which only settles an open tie.
 pub fn Model.plan(edit self, who: Who, title: Title, named: Map<Int, Who>) -> Text {
   status = @top_up(who, title, named)
-  if status is "fetch" | "wait" { @work(who, title) }
+  if status is "fetch" | "wait" { @work(who, title, has_new_piece: false) }
   status
 }
 
@@ -289,11 +290,17 @@ pub fn Model.dismiss(edit self, who: Who, title: Title) {
   @houses[who].duties.retain(duty => duty.title != title)
 }
 
-fn Model.work(edit self, who: Who, title: Title) {
-  now = @now
-  for edit duty in @houses[who].duties {
-    if duty.title == title { duty.worked_at = now }
+fn Model.work(edit self, who: Who, title: Title, has_new_piece: Bool) {
+  at = @houses[who].duties.find_where(duty => duty.title == title) else return
+  was = @houses[who].duties[at]
+  earned = if was.worked_at is some(time) { min(@now - time, 60s) } else { 60s }
+  var asked_for = if has_new_piece { 0s } else { was.asked_for + earned }
+  if asked_for > 1h {
+    asked_for = 0s
+    @houses[who].is_stalled = true
   }
+
+  @houses[who].duties[at] = Duty { title, worked_at: @now, asked_for }
 }
 
 pub fn Model.is_at_work(self, who: Who, title: Title) -> Bool {
@@ -390,7 +397,7 @@ pub fn Model.report(edit self, who: Who, title: Title, pieces: [Int]) {
 
   if has_new_piece {
     @houses[who].is_stalled = false
-    @work(who, title)
+    @work(who, title, has_new_piece: true)
     for neighbor in @houses[who].outages.keys() { @houses[who].outages[neighbor].is_recent = false }
   }
 

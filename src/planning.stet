@@ -88,7 +88,7 @@ pub fn top_up(edit state: State, edit tx: Tx, download: Download) -> Status {
 
   if status is :blocked and not download.is_blocked_for_good(state, wanted) { status = :wait }
   if status is :fetch | :wait {
-    state.note_work(download.household, download.file_id, tx.now)
+    state.note_plan(download.household, download.file_id, tx.now)
   }
 
   status

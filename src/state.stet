@@ -37,8 +37,9 @@ pub type State {
   // The pieces that a source lacked or sent damaged, by file, household and neighbor or server_key.
   pub readonly bad_copies: store.Table<(Text, Text, Text), BitSet> = store.Table(),
 
-  // The households that have got no new piece since an assignment expired or failed, or since they
-  // dropped a piece of a file that they keep, and since when.
+  // The households that have got no new piece since an assignment expired or failed, and since
+  // when. A keeper is also stalled by dropping a piece of its file, or by asking for too long in
+  // vain.
   pub readonly stalled: store.Table<Text, Moment> = store.Table(),
 
   // The pieces that a household has ever dropped after reporting them, by file and member.

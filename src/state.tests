@@ -245,6 +245,6 @@ test "only a librarian appoints or dismisses a keeper" {
 
 test "only a keeper's own requests put it to work" {
   id = each("cy", "olga")
-  expect is_allowed(id, :operator, state => state.note_work("cy", "f", Moment.epoch()))
+  expect is_allowed(id, :operator, state => state.note_plan("cy", "f", Moment.epoch()))
     == (id == "cy")
 }
