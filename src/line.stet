@@ -66,7 +66,9 @@ fn first_need(
   }
 
   planner.rank(edit sources)
+  left = planner.left_to_keepers(sources, file.piece_bytes)
   for piece in pieces {
+    if left.has(piece) { continue }
     bytes = file.size_of(piece)
     :ask(at) = planner.choose(sources, piece, bytes) else continue
     return Need { piece, bytes, route: sources[at].route.links }

@@ -138,6 +138,23 @@ pub fn choose(sources: [Source], piece: Int, bytes: Int) -> Choice {
   if sources[at].is_as_near_as(keeper) { :ask(at) } else { :wait }
 }
 
+// Returns pieces that `choose` would only wait for, since no holder is as near as their keeper.
+// It's far quicker than asking about each piece. The sources have been ranked.
+pub fn left_to_keepers(sources: [Source], piece_bytes: Int) -> BitSet {
+  var left = BitSet(), held_nearby = BitSet()
+  for equals in sources.chunks_by(source => (source.cost(), source.neighbor is none)) {
+    for source in equals { held_nearby.add_all(source.held) }
+    for keeper in equals {
+      if piece_bytes > keeper.route.least_allowance { continue }
+      var pieces = copy keeper.stocking
+      pieces.remove_all(held_nearby)
+      left.add_all(pieces)
+    }
+  }
+
+  left
+}
+
 // Returns how many of the sources hold or are fetching each piece.
 pub fn count_copies(sources: [Source], piece_count: Size) -> List<Int> {
   claim result.size == piece_count

@@ -70,6 +70,25 @@ test "a piece that a keeper lacks only comes from a cheaper source, or as cheap 
   expect asked([kay, dear_but_fast, cheap_but_slow]) == "cy"
 }
 
+type Stock = lacks | holds | stocks
+type Distance = Int where 1 <= it <= 3
+
+test "the pieces that are left to keepers are just those that would be waited for" (
+  server: Distance,
+  neighbors: List<(Stock, Distance, Bool)>,
+) {
+  var sources: List<Source> = [holder(none, server)]
+  for (stock, distance, is_open) in neighbors {
+    var source = if stock is :stocks { keeper("kay", distance) } else { holder("bo", distance) }
+    if stock is :lacks or not is_open { source.held.clear() }
+    if not is_open { source.route.least_allowance = 9 }
+    sources.push(source)
+  }
+
+  rank(edit sources)
+  expect left_to_keepers(sources, 10).has(0) == (choose(sources, 0, 10) is :wait)
+}
+
 test "rare pieces come first, counting those that are on their way" {
   sources = [
     Source { ..holder("ann", 1), held: BitSet.of([0, 1]), coming: BitSet.of([2]) },
