@@ -309,6 +309,32 @@ pub spec fn Download.expects_copy(
     and not state.has_dropped(member, @file_id, piece)
 }
 
+// Whether it's another household's keeper, is at work, and has never reported the piece.
+pub spec fn Download.expects_stock(
+  self,
+  state: State,
+  now: Moment,
+  neighbor: Text?,
+  piece: Int,
+) -> Bool {
+  neighbor is some(member)
+    and @may_ask(state, now, member, piece)
+    and state.works_on(member, @file_id, now)
+    and state.appointments.row((@file_id, @household)) is none
+    and 0 <= piece < @file.piece_count()
+    and not state.holds(member, @file_id, piece)
+    and not state.has_dropped(member, @file_id, piece)
+}
+
+pub spec fn Download.awaits_keeper(self, state: State, now: Moment, piece: Int) -> Bool {
+  opaque
+  any keeper: Text? {
+    @expects_stock(state, now, keeper, piece)
+      and @route_to(state, keeper) is some(route)
+      and state.allows(route.links, @bytes_of(piece))
+  }
+}
+
 // Whether it has a copy, and its route has room for that.
 pub spec fn Download.is_ready(
   self,
@@ -380,6 +406,9 @@ pub spec fn Download.is_true_source(self, state: State, now: Moment, source: Sou
     and every piece: Int {
       (source.coming.has(piece) and not source.is_stalled and not source.dropped.has(piece))
         == @expects_copy(state, now, source.neighbor, piece)
+    }
+    and every piece: Int {
+      source.stocking.has(piece) == @expects_stock(state, now, source.neighbor, piece)
     }
 }
 

@@ -104,8 +104,18 @@ pub fn State.note_plan(edit self, member: Str, file: Str, now: Moment) {
 
 // This only knows of the expiries that `expire` has seen.
 pub fn State.is_at_work(self, member: Str, file: Str, now: Moment) -> Bool {
+  claim result == @works_on(member, file, now)
+
   appointment = @appointments.get((file, member)) else return false
   if @stalled.has(member) { return false }
   (appointment.active_until is some(end) and now < end)
     or not @assignments_of(member, file).is_empty()
+}
+
+pub spec fn State.works_on(self, member: Text, file: Text, now: Moment) -> Bool {
+  @appointments.row((file, member)) is some(appointment)
+    and @stalled.row(member) is none
+    and ((appointment.active_until is some(end) and now < end) or any id: Text {
+      @assignments.row(id) is some(row) and row.household == member and row.file == file
+    })
 }

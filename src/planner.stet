@@ -57,6 +57,16 @@ pub spec fn is_candidate(source: Source, piece: Int, bytes: Int) -> Bool {
     and bytes <= source.route.least_allowance
 }
 
+// Whether it's a keeper that's waited for to fetch the piece, by a route whose allowance is large
+// enough.
+pub spec fn is_keeper_for(source: Source, piece: Int, bytes: Int) -> Bool {
+  source.stocking.has(piece) and bytes <= source.route.least_allowance
+}
+
+pub spec fn has_keeper_for(sources: [Source], piece: Int, bytes: Int) -> Bool {
+  any source in sources { is_keeper_for(source, piece, bytes) }
+}
+
 pub spec fn is_ranked(sources: [Source]) -> Bool {
   every i in 0..sources.size {
     every j in i..sources.size { cost_of(sources[i]) <= cost_of(sources[j]) }
@@ -101,19 +111,36 @@ pub fn choose(sources: [Source], piece: Int, bytes: Int) -> Choice {
     }
   }
 
-  // The first source that has the piece or is getting it is asked, if it's ready.
+  // A piece that a keeper is stocking comes from a cheaper source, or as cheap a neighbor.
+  claim if result is :ask(at) {
+    every keeper in sources {
+      if is_keeper_for(keeper, piece, bytes) {
+        cost_of(sources[at]) < cost_of(keeper)
+          or (cost_of(sources[at]) == cost_of(keeper) and sources[at].neighbor is not none)
+      }
+    }
+  }
+
+  // The first source that has the piece or is getting it is asked, if it's ready, and no keeper
+  // that's stocking it is nearer.
   claim every at in 0..sources.size {
     if sources[at].held.has(piece)
         and bytes <= sources[at].room_bytes <= sources[at].route.least_allowance
         and every other in sources[..at] {
           not other.held.has(piece) and not other.coming.has(piece)
+        }
+        and not sources[at].stocking.has(piece)
+        and every keeper in sources {
+          not is_keeper_for(keeper, piece, bytes)
+            or cost_of(sources[at]) < cost_of(keeper)
+            or (cost_of(sources[at]) == cost_of(keeper) and sources[at].neighbor is not none)
         } {
       result == :ask(at)
     }
   }
 
-  // It only waits for a source that's faster than all those that are ready.
-  claim if result is :wait {
+  // It only waits for a keeper, or for a source that's faster than all those that are ready.
+  claim if result is :wait and not has_keeper_for(sources, piece, bytes) {
     any awaited in sources {
       is_candidate(awaited, piece, bytes) and every other in sources {
         if other.held.has(piece) and bytes <= other.room_bytes {
@@ -123,7 +150,9 @@ pub fn choose(sources: [Source], piece: Int, bytes: Int) -> Choice {
     }
   }
 
-  claim (result is :blocked) == every other in sources { not is_candidate(other, piece, bytes) }
+  claim (result is :blocked) == every other in sources {
+    not is_candidate(other, piece, bytes) and not is_keeper_for(other, piece, bytes)
+  }
 
   first = sources.find_where(source => source.will_offer(piece, bytes)) else return :blocked
   best = sources[first..].first_where(source => {

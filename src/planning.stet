@@ -15,6 +15,19 @@ pub const plan_size = 8
 // What the household should do next. If it's `blocked`, an operator has to raise an allowance.
 pub type Status = fetch | wait | blocked | complete
 
+// A plan that's worth following also puts a keeper to work.
+pub fn make_plan(edit state: State, edit tx: Tx, download: Download) -> Status {
+  proved require download.is_current(state)
+  claim if (old state).is_valid() { state.is_valid() }
+
+  status = top_up(edit state, edit tx, download)
+  if status is :fetch | :wait {
+    state.note_plan(download.household, download.file_id, tx.now)
+  }
+
+  status
+}
+
 // Tops up the household's assignments for this file. Those that it already has are kept.
 pub fn top_up(edit state: State, edit tx: Tx, download: Download) -> Status {
   proved require download.is_current(state)
@@ -39,6 +52,7 @@ pub fn top_up(edit state: State, edit tx: Tx, download: Download) -> Status {
       or state.is_fetching(download.household, download.file_id, piece)
       or download.is_full(state)
       or download.has_to_wait(state, old tx.now, piece)
+      or download.awaits_keeper(state, old tx.now, piece)
   }
 
   claim (result is :fetch) == any id: Text { download.has_assignment(state, id) }
@@ -52,6 +66,7 @@ pub fn top_up(edit state: State, edit tx: Tx, download: Download) -> Status {
     any piece in 0..download.file.piece_count() {
       not state.holds(download.household, download.file_id, piece)
         and (download.has_busy_source(state, old tx.now, piece)
+          or download.awaits_keeper(state, old tx.now, piece)
           or not download.stays_blocked(state, piece))
     }
   }
@@ -71,7 +86,7 @@ pub fn top_up(edit state: State, edit tx: Tx, download: Download) -> Status {
   wanted = planner.rarest_first(planner.count_copies(sources, download.file.piece_count()), covered)
   line.join(edit state, download, sources, wanted, tx.now)
   spec offers = sources
-  var status = assign_pieces(edit state, edit tx, download, sources, wanted)
+  status = assign_pieces(edit state, edit tx, download, sources, wanted)
   prove every piece in wanted { is_told_truly(download, state, old tx.now, offers, piece) } by {
     sources_tell_truly(download, state, old tx.now, offers, piece)
   }
@@ -86,12 +101,11 @@ pub fn top_up(edit state: State, edit tx: Tx, download: Download) -> Status {
     not state.holds(download.household, download.file_id, wanted[0])
   }
 
-  if status is :blocked and not download.is_blocked_for_good(state, wanted) { status = :wait }
-  if status is :fetch | :wait {
-    state.note_plan(download.household, download.file_id, tx.now)
+  if status is :blocked and not download.is_blocked_for_good(state, wanted) {
+    :wait
+  } else {
+    status
   }
-
-  status
 }
 
 // Returns the pieces that the household holds or is fetching.

@@ -14,7 +14,7 @@ fn World.plan(edit self, household: Str, file: Str = "f") -> Status {
   @now += 1ms
   var tx = saved_state.fake_tx(household, @now)
   download = Download.of(@state, household, file)
-  top_up(edit @state, edit tx, download)
+  make_plan(edit @state, edit tx, download)
 }
 
 // Fetches the household's oldest assignment, if it has one.

@@ -51,7 +51,8 @@ spec fn only_added(download: Download, before: State, after: State, now: Moment)
 
 spec fn has_candidate(sources: [Source], piece: Int, bytes: Int) -> Bool {
   opaque
-  any source in sources { planner.is_candidate(source, piece, bytes) }
+  planner.has_keeper_for(sources, piece, bytes)
+    or any source in sources { planner.is_candidate(source, piece, bytes) }
 }
 
 spec fn can_send(state: State, asker: Asker, source: Source, piece: Int, bytes: Int) -> Bool {
@@ -66,7 +67,7 @@ spec fn is_passed_over(
   bytes: Int,
 ) -> Bool {
   opaque
-  every source in sources {
+  planner.has_keeper_for(sources, piece, bytes) or every source in sources {
     if planner.is_candidate(source, piece, bytes) and can_send(state, asker, source, piece, bytes) {
       any better in sources {
         planner.is_candidate(better, piece, bytes)
@@ -123,8 +124,11 @@ spec fn is_told_truly(
   bytes = download.bytes_of(piece)
   (has_candidate(sources, piece, bytes) or download.is_blocked(state, now, piece))
     and if is_passed_over(state, download.asker(), sources, piece, bytes) {
-      download.has_to_wait(state, now, piece)
-        and if has_candidate(sources, piece, bytes) { download.has_busy_source(state, now, piece) }
+      download.awaits_keeper(state, now, piece)
+        or (download.has_to_wait(state, now, piece)
+          and if has_candidate(sources, piece, bytes) {
+            download.has_busy_source(state, now, piece)
+          })
     }
 }
 
@@ -156,6 +160,9 @@ spec fn is_seen_truly(
   can_send(state, download.asker(), source, piece, bytes) == is_ready
     and planner.is_candidate(source, piece, bytes)
       == (is_ready or download.is_busy(state, now, source.neighbor, piece))
+    and (if planner.is_keeper_for(source, piece, bytes) {
+      download.awaits_keeper(state, now, piece)
+    })
     and source.route.slowest_kbps == download.speed_of(state, source.neighbor)
 }
 

@@ -94,7 +94,7 @@ fn plan(caller: SignedIn<Text>, request: Request, id: Str) -> Response {
   database.write(request, rules.caller(caller).ignore_idempotency_key(), (state, tx) => {
     household = tx.user_id
     download = Download.of(state, household, id)
-    status = planning.top_up(edit state, edit tx, download)
+    status = planning.make_plan(edit state, edit tx, download)
     http.json_of(200, Plan {
       status,
       missing: download.file.piece_count() - state.held_by(household, id).count(),
