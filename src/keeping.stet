@@ -31,6 +31,10 @@ pub fn State.kept_by(self, member: Str) -> List<Text> {
 }
 
 pub fn State.offer_space(edit self, member: Str, space_bytes: Space) {
+  claim if (old self).is_valid() { @is_valid() }
+  claim succeeds == (space_bytes == 0 or @sharers.row(member) is not none)
+  claim if succeeds { (@space.row(member)?.space_bytes else 0) == space_bytes }
+
   if space_bytes > 0 and not @sharers.has(member) {
     fail error.conflict("agree to share before you offer space", code: "not_sharing")
   }
@@ -40,6 +44,9 @@ pub fn State.offer_space(edit self, member: Str, space_bytes: Space) {
 
 // If the offer is lowered, the newest appointments end until the rest fit.
 fn State.set_space(edit self, member: Str, space_bytes: Space) {
+  claim if (old self).is_valid() { @is_valid() }
+  claim (@space.row(member)?.space_bytes else 0) == space_bytes
+
   for file in reverse @kept_by(member) {
     if @offer_of(member).used_bytes <= space_bytes { break }
     @end_appointment(member, file)
@@ -50,6 +57,17 @@ fn State.set_space(edit self, member: Str, space_bytes: Space) {
 }
 
 pub fn State.appoint(edit self, member: Str, file: Str) {
+  claim if (old self).is_valid() { @is_valid() }
+  claim if succeeds { @appointments.row((file, member)) is not none }
+
+  // It's never refused if the file fits.
+  claim if (old self).is_valid()
+      and @files.row(file) is some(listed)
+      and (old self).appointed_bytes(member) + listed.bytes
+        <= ((old @space).row(member)?.space_bytes else 0) {
+    succeeds
+  }
+
   bytes = error.found(@files.get(file)).bytes
   if @keeps(member, file) { return }
   offer = @offer_of(member)
@@ -67,10 +85,28 @@ pub fn State.appoint(edit self, member: Str, file: Str) {
 }
 
 pub fn State.end_appointment(edit self, member: Str, file: Str) {
+  claim if (old self).is_valid() { @is_valid() }
+  claim @appointments.row((file, member)) is none
+    and @appointments.differs_only_at(old @appointments, (file, member))
+
   appointment = @appointments.get((file, member)) else panic("only an appointment is ended")
   offer = @offer_of(member)
   @space.put(member, Offer { ..offer, used_bytes: offer.used_bytes - appointment.bytes })
   @appointments.remove((file, member))
+}
+
+fn State.dismiss_keepers(edit self, file: Str) {
+  claim if (old self).is_valid() { @is_valid() }
+  claim every member: Text { @appointments.row((file, member)) is none }
+
+  keys = @appointments.keys_in(:under(file))
+  for done, (_, keeper) in keys {
+    invariant every member: Text {
+      if @appointments.row((file, member)) is not none { keys[done..].has((file, member)) }
+    }
+
+    @end_appointment(keeper, file)
+  }
 }
 
 // ## Being at work
@@ -84,6 +120,8 @@ const max_time_without_piece = 1h
 
 // This and `note_plan` do nothing unless the member keeps the file.
 fn State.note_new_piece(edit self, member: Str, file: Str, now: Moment) {
+  claim if (old self).is_valid() { @is_valid() }
+
   _ = @appointments.update((file, member), it => {
     it.time_without_piece = 0s
     it.active_until = now + time_at_work
@@ -91,6 +129,8 @@ fn State.note_new_piece(edit self, member: Str, file: Str, now: Moment) {
 }
 
 pub fn State.note_plan(edit self, member: Str, file: Str, now: Moment) {
+  claim if (old self).is_valid() { @is_valid() }
+
   var appointment = @appointments.get((file, member)) else return
   appointment.time_without_piece += now + time_at_work - max(now, appointment.active_until else now)
   appointment.active_until = now + time_at_work

@@ -318,7 +318,7 @@ pub fn State.remove_file(edit self, id: Str, now: Moment) {
   claim if (old self).is_valid() { @is_valid() }
 
   @release_where(assignment => assignment.file == id)
-  for (_, keeper) in @appointments.keys_in(:under(id)) { @end_appointment(keeper, id) }
+  @dismiss_keepers(id)
   @files.remove(id)
   @leftovers.put(id, Leftover { sweep_at: now })
   for key in @lapsed.all_with_key(it => it.file, id).keys() { @lapsed.remove(key) }

@@ -3,7 +3,10 @@
 part of state
 
 pub spec fn State.is_valid(self) -> Bool {
-  @names_willing_holders() and @charges_truly() and @counts_every_load()
+  @names_willing_holders()
+    and @charges_truly()
+    and @counts_every_load()
+    and @counts_every_kept_file()
 }
 
 pub proof fn new_state_is_valid() { claim State {}.is_valid() }
@@ -95,6 +98,29 @@ pub proof fn no_link_is_overloaded(state: State, id: LinkId) {
   require state.is_valid()
 
   claim state.load_on(id) <= (state.links.row(id)?.allowance_bytes else 0)
+}
+
+// The bytes of all the member's appointments.
+pub spec fn State.appointed_bytes(self, member: Text) -> Int {
+  @appointments.entries().sum((((_, keeper), row)) => if keeper == member { row.bytes } else { 0 })
+}
+
+// Whether each appointment has its file's whole size, and is counted against its keeper's offer.
+pub spec fn State.counts_every_kept_file(self) -> Bool {
+  every key: Asker {
+    if @appointments.row(key) is some(row) { @files.row(key.0)?.bytes == row.bytes }
+  }
+    and every member: Text {
+      @appointed_bytes(member) == (@space.row(member)?.used_bytes else 0)
+    }
+}
+
+pub proof fn kept_files_fit_in_the_offer(state: State, member: Text) {
+  require state.is_valid()
+
+  claim state.appointments.entries().sum((((file, keeper), _)) => {
+    if keeper == member { state.files.row(file)?.bytes else 0 } else { 0 }
+  }) <= (state.space.row(member)?.space_bytes else 0)
 }
 
 // Whether it has room for this asker, beside what's kept for those who are ahead in line.
