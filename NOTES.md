@@ -2,8 +2,9 @@
 
 ## Open questions for the owner
 - **Is an hour the right time to give up on a keeper that only asks?** By the ticket's words, one that
-  keeps missing its turn on a full link, or whose assignments keep being withdrawn, stays at work forever
-  without getting a piece. That breaks rule 10, so there's a limit (see Keepers). The ticket gives none.
+  keeps missing its turn on a full link, or whose assignments keep being withdrawn, stays at work
+  forever without getting a piece. That breaks rule 10, so there's a limit (see Keepers). The ticket
+  gives none.
 
 ## Rules that must always hold
 1. I'm only sent to a neighbor for a piece that the neighbor has reported holding.
@@ -75,26 +76,30 @@
   sharing gets 409 `not_sharing`.
 - Lowering an offer ends the newest appointments until the rest fit. Stopping sharing, leaving or being
   removed ends the offer and them all. Moving, or being taken off the mesh, ends none.
-- Only a librarian or an operator appoints a keeper, and a file may have several. Its whole size counts
-  against the offer, whatever is already held, or the answer is 409 `no_space`. A repeat changes nothing.
-- Removing a file ends its appointments. Starting or ending one changes nobody's holdings or assignments.
+- Only a librarian or an operator appoints a keeper, and a file may have several. Its whole size
+  counts against the offer, whatever is already held, or the answer is 409 `no_space`. A repeat
+  changes nothing.
+- Removing a file ends its appointments. Starting or ending one changes nobody's holdings or
+  assignments.
 - A keeper is at work on a file while it has an outstanding assignment for it, and for 60 seconds after,
   as its keeper, it reports a new piece of it or gets a plan for it that says `fetch` or `wait`.
-- After an expiry or a failure, or dropping a piece of a file that it keeps, it's at work on nothing and
-  nobody waits for it, until it reports a new piece of any file. One in the report that drops doesn't count.
+- After an expiry or a failure, or dropping a piece of a file that it keeps, it's at work on nothing
+  and nobody waits for it, until it reports a new piece of any file. One in the report that drops
+  doesn't count.
 - If the time at work that its plans for a file have earned it passes an hour, with no new piece of that
   file, that counts as an expiry, and the hour starts again. Time in which it doesn't ask isn't counted.
 - A kept file is `stocked` if nothing is missing, else `working` if its keeper is at work, else `idle`.
-- `GET /keepers` compares names byte by byte, and shows a `node` of null for a keeper that's off the mesh.
+- `GET /keepers` compares names byte by byte, and shows a `node` of null for a keeper that's off the
+  mesh.
 
 **Waiting for a keeper**
 - Other households wait for a keeper at work for every piece that it lacks, assigned to it yet or not.
   For such a piece they're only sent to a source that's cheaper than the keeper, or to a neighbor that
   costs the same, however fast the other routes are. Waiting for a keeper takes no place in line.
-- Those costs include complaints. With several keepers the cheapest sets the limit, and among the sources
-  within it the choice is the usual one, in which the keeper's own route plays no part.
-- Nobody waits for a keeper that they're avoiding or can't reach, or for a piece that it has dropped, that
-  they've reported bad from it, or that's larger than an allowance between them.
+- Those costs include complaints. With several keepers the cheapest sets the limit, and among the
+  sources within it the choice is the usual one, in which the keeper's own route plays no part.
+- Nobody waits for a keeper that they're avoiding or can't reach, or for a piece that it has dropped,
+  that they've reported bad from it, or that's larger than an allowance between them.
 - A file's keepers, at work or not, wait for each other only as any neighbors do. A piece that a keeper
   lacks counts toward rarity only once it's assigned.
 

@@ -39,6 +39,37 @@ call $bo POST /files/$file/holdings --json '{"pieces": [0]}'
 call $bo GET /links
 ```
 
+## Stocking a file
+
+Where few households share, a librarian can have a machine that's always on fetch a file once, for
+everyone behind the slow link. That member is the file's *keeper*. In the same shell:
+
+```sh
+# The school shares, and offers space. Olga appoints it to keep a file.
+school=$(token join school)
+call $olga PUT /members/school/node --json '{"node": "hill"}'
+call $school PUT /me/sharing --json '{"address": "http://10.0.0.9:8000"}'
+call $school PUT /me/keeping --json '{"space_bytes": 50000000000}'
+notes=$(call $olga POST '/files?name=notes.md' --data-binary @NOTES.md | field id)
+call $olga PUT /files/$notes/keepers/school
+
+# The school learns what to fetch, and plans it. Bo is told to wait.
+call $school GET /me/keeping
+call $school POST /files/$notes/plan
+call $bo POST /files/$notes/plan
+
+# Once the school has reported the piece, Bo is sent there, and the file is stocked.
+call $school GET /files/$notes/pieces/0
+call $school POST /files/$notes/holdings --json '{"pieces": [0]}'
+call $bo POST /files/$notes/plan
+call $olga GET /keepers
+```
+
+An appointment fetches nothing by itself. The keeper's machine reads `GET /me/keeping` now and then,
+and fetches each file that isn't `stocked` as any household does. Others only wait for it while it's
+`working`, so if it's switched off, they go on once its assignments expire, or in a minute if it has
+none.
+
 ## What a household does
 
 1. Ask for a plan. It has up to eight assignments, each with a `piece`, its `sha256`, a `neighbor`, a
@@ -63,7 +94,9 @@ one, but test/thirty_households.py has a small one.
 |-|-|-|
 | Anyone | `POST /join`, `POST /login` | `{name, password}` gives a bearer `token` |
 | Any member | `GET /me`, `POST /logout`, `DELETE /me` | Leaving takes `{password}` |
-| | `DELETE /me/sharing` | |
+| | `DELETE /me/sharing` | Also ends your offer of space, and your appointments |
+| | `PUT /me/keeping` | `{space_bytes}`. More than 0 needs you to be sharing |
+| | `GET /me/keeping` | `{space_bytes, used_bytes, files}`, each with `id`, `name`, `missing` and `state` |
 | | `GET /files`, `GET /files/:id` | Pass a page's `next` as `?from=` |
 | | `GET /links` | Slowest first, with the traffic of each |
 | A placed household | `PUT /me/sharing` | `{address}`, which can't be another member's |
@@ -73,6 +106,8 @@ one, but test/thirty_households.py has a small one.
 | | `POST /assignments/:id/failure` | `{reason}` |
 | Librarian | `POST /files?name=&piece_bytes=` | The body is the file |
 | | `DELETE /files/:id` | |
+| | `PUT`, `DELETE /files/:id/keepers/:name` | The whole file has to fit in that member's offer |
+| | `GET /keepers` | Everyone who offers space, with their `name`, `node` and files |
 | Operator | `PUT`, `DELETE /links/:a/:b` | `{kbps, allowance_bytes}` |
 | | `GET /members` | In pages, like the files |
 | | `DELETE /members/:name` | As if the member had left |
@@ -95,11 +130,11 @@ A link's `spared_bytes` would have crossed it had they come from the server, and
 behave. That each route acts for its caller at the right time, and really goes on to stop the sharing
 or record the failure that it's told of, is only tested. Each item ends with where else its proof stops.
 
-- **Consent and holdings.** After any request, an outstanding assignment only names a neighbor who
-  agrees to share and whose holdings include that piece. A placed household's report is saved as it
-  was sent, unless it names a file or a piece that doesn't exist. A plan's reply has just that
-  household's assignments for the file, each with its own piece, hash, path and neighbor's address.
-  Signing in, and reading and writing the JSON, are only tested.
+- **Consent and holdings.** After any request, an outstanding assignment only names a neighbor, keeper
+  or not, who agrees to share and whose holdings include that piece. A placed household's report is
+  saved as it was sent, unless it names a file or a piece that doesn't exist. A plan's reply has just
+  that household's assignments for the file, each with its own piece, hash, path and neighbor's
+  address. Signing in, and reading and writing the JSON, are only tested.
 - **Addresses.** Stopping sharing closes the member's address, and no plan names a closed address.
   That other spellings count as the same address, and that it only reopens when its member shares
   again or leaves, are only tested.
@@ -109,14 +144,23 @@ or record the failure that it's told of, is only tested. Each item ends with whe
   call. That a route is found wherever there is one, and is the fastest, is only tested.
 - **Planning again.** Making a plan ends every expired assignment and no other, a reported failure
   ends its assignment, and either frees its room. The plan then has every piece that the household
-  lacks, unless it has eight already, no holder that it may ask has room, or those that do are behind
-  a slower link than a busy source is. A source is busy only while it's fetching that piece, which it
-  has never dropped, or while its route is filled by outstanding assignments and the room that's kept
-  for those ahead in line. An empty plan says `complete` just when nothing is missing, `wait` only if a
-  missing piece has a source that's busy or being avoided, and `blocked` only if every copy that it may
-  ask for, now or later, is behind too small an allowance. Whom a failure rules out, that a drop is
-  remembered for good, finding a route's slowest link, and that a whole download finishes, are only
-  tested.
+  lacks, unless it has eight already, a keeper that it may wait for has never reported the piece, no
+  holder that it may ask has room, or those that do are behind a slower link than a busy source is. A
+  source is busy only while it's fetching that piece, which it has never dropped, or while its route
+  is filled by outstanding assignments and the room that's kept for those ahead in line. An empty plan
+  says `complete` just when nothing is missing, `wait` only if a missing piece has such a keeper, or a
+  source that's busy or being avoided, and `blocked` only if every copy that it may ask for, now or
+  later, is behind too small an allowance. Whom a failure rules out, that a drop is remembered for
+  good, finding a route's slowest link, and that a whole download finishes, are only tested.
+- **Keepers' space.** After any request, the whole sizes of a member's kept files add up to no more
+  than its offer. A file that fits is never refused for lack of space. Which appointments end, and what
+  `GET /me/keeping` and `GET /keepers` show, are only tested.
+- **Waiting for a keeper.** A household only waits for a keeper if it isn't one of that file's keepers
+  itself, and the keeper isn't stalled, has an assignment for the file or some of its minute left, may
+  be asked for the piece, and is behind a large enough allowance. For such a piece the planner only
+  chooses a cheaper source, or a neighbor that costs the same. What stalls a keeper or starts its
+  minute, that no keeper at work is overlooked, that a nearer source is still used, and that one which
+  gets no further never stops a download, are only tested.
 - **Late reports.** Reporting the failure of an assignment that has ended frees no room, and no report
   of a failure ends another assignment. That it's heard for an hour, and once, is only tested.
 - **Taking turns.** Each assignment leaves room on its links for the piece of every place that's ahead
@@ -135,13 +179,16 @@ its address, or reports its own failures, except that an operator who removes it
 gives another's address, or any before it's placed. Only an operator changes the mesh, only a
 librarian or an operator changes the catalog, a listed file's pieces never change, no change
 removes more than 256 pieces, and an operator's change always leaves the village an operator. A place
-in line is only taken by its own household, at the back, and keeps its turn while it lasts.
+in line is only taken by its own household, at the back, and keeps its turn while it lasts. Only a
+member offers its space, and only while it shares. Only a librarian or an operator appoints a keeper or
+ends another's appointment, and only a keeper's own requests start its minute at work.
 
 **Only tested:** everything else, including that the pieces make up the uploaded file, what's learned
 from failures, who may read what, and surviving crashes. src/histories.tests plays random histories
-through the real routes, on a mesh with rings whose links come and go, and compares every plan and
-traffic figure with a plain model's. With 500 households sharing a file of 16,384 pieces, a plan took
-about 40 ms, and no longer with all of them in line, as in slow/long_line.py. slow/largest_file.py
+through the real routes, on a mesh with rings whose links come and go, and compares every plan,
+traffic figure and kept file with a plain model's. With 500 households sharing a file of 16,384
+pieces, a plan took about 40 ms, and no longer with all of them in line, as in slow/long_line.py.
+Waiting for a keeper took up to 80 ms at that size, in test/many_keepers.py. slow/largest_file.py
 uploads the largest file, and test/full_library.py empties a server whose memory is full.
 
 **Not checked at all:** that a household's reports are true, or that the address it gives is its own.

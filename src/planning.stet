@@ -158,6 +158,8 @@ fn assign_pieces(
     // The sources are measured and ranked again and again, but offer what they did at first.
     invariant are_same_offers(sources, old sources)
     invariant only_added(download, old state, state, tx.now)
+
+    // A ranking holds until the next assignment.
     invariant if is_ranked { is_measured(state, download.asker(), sources) }
     invariant download.has_each_once(state, ids)
     invariant if ids.is_empty() {
