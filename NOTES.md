@@ -1,10 +1,7 @@
 # Notes
 
 ## Open questions for the owner
-- **Is an hour the right time to give up on a keeper that only asks?** By the ticket's words, one that
-  keeps missing its turn on a full link, or whose assignments keep being withdrawn, stays at work
-  forever without getting a piece. That breaks rule 10, so there's a limit (see Keepers). The ticket
-  gives none.
+None.
 
 ## Rules that must always hold
 1. I'm only sent to a neighbor for a piece that the neighbor has reported holding.
@@ -21,6 +18,8 @@
    only I can offer it.
 10. A keeper that's switched off, or gets no further, never stops me from finishing.
 11. Nobody is sent to a keeper for a piece until it has reported holding it.
+12. Only I can renew my assignments.
+13. A renewal never shortens my time, and never brings back an assignment that has ended.
 
 ## Other rules
 **Members**
@@ -127,11 +126,20 @@
 - Once a household has dropped a piece that it had reported, nobody waits for it to fetch that piece
   again. That copy still counts toward rarity, and it's a source whenever it holds the piece.
 
+**Renewals**
+- A renewed assignment lasts as a new one would from that moment, by its links' present speeds and all
+  that's now assigned on them, unless it already ran later. It can be renewed again.
+- It keeps its id, piece, source and room, and its age among the others. The hour for reporting its
+  failure runs from its new time.
+- Renewing anything but the caller's own outstanding assignment gets 404. An idempotency key is ignored.
+- A renewal adds to no traffic figure, isn't a new piece, and doesn't start a keeper's 60 seconds.
+
 **Changes under way**
 - An assignment is withdrawn if its neighbor stops sharing or drops the piece, either household moves
   or leaves, or its file or one of its links is removed. Reporting its failure then gets 404.
 - Lowering an allowance withdraws the newest assignments on the link until the rest fit.
-- Adding a link or changing a speed only affects later assignments. Removing one erases its figures.
+- Adding a link only affects later assignments, and changing a speed only those and later renewals.
+  Removing a link erases its figures.
 
 **Files**
 - A file can't be empty or be changed, and no two have one name. An upload ignores idempotency keys,
