@@ -61,6 +61,21 @@ pub fn State.room_on(self, route: Set<LinkId>, kept: Map<LinkId, Int>) -> Int {
   room
 }
 
+// Five minutes, and twice as long as the route's busiest link needs for all that's assigned on it
+// and `more_bytes`. A fixed time would expire on the slowest links before their pieces could
+// arrive.
+pub fn State.time_allowed(self, route: Set<LinkId>, more_bytes: Size) -> Duration {
+  claim result >= 5m
+
+  var longest_ms = 0
+  for id in route {
+    link = @link(id)
+    longest_ms = max(longest_ms, (link.outstanding_bytes + more_bytes) * 8 / link.kbps)
+  }
+
+  5m + Duration.from_ms(2 * longest_ms)
+}
+
 // ## Making and ending assignments
 
 // This also ends the household's place in line, if it has one for the file.

@@ -3,8 +3,8 @@ import server/access_test { Customer }
 import server/request_search
 import server/scenarios
 import ./village {
-  ask, log_in, offer_space, place, post_file, put_keeper, put_link, report, report_failure, share,
-  sign_up, with_server,
+  ask, log_in, offer_space, place, post_file, put_keeper, put_link, renew, report, report_failure,
+  share, sign_up, with_server,
 }
 
 fn set_up_household(name: Str) -> Customer {
@@ -20,7 +20,7 @@ fn set_up_household(name: Str) -> Customer {
   _ = (put_keeper(operator, file, name), report(household, file, [0]))
   for step in ask(household, file).assignments { _ = household.get(step.path) }
   _ = report_failure(household, ask(household, file).assignments[0].id, "unreachable")
-  _ = ask(household, file)
+  _ = renew(household, ask(household, file).assignments[0].id)
   _ = sign_up("{name}-gone").call("DELETE", "/me", "password={name}-gone+password", :form)
   _ = (sign_up("{name}-removed"), operator.delete("/members/{name}-removed"))
   Customer {

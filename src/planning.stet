@@ -198,7 +198,7 @@ fn assign_pieces(
       neighbor: source.neighbor,
       route: source.route.links,
       server_route: download.server_route.links,
-      expires_at: tx.now + time_allowed(state, source.route.links, bytes),
+      expires_at: tx.now + state.time_allowed(source.route.links, bytes),
     })
 
     prove only_added(download, earlier, state, tx.now)
@@ -223,18 +223,4 @@ fn measure_and_rank(state: State, asker: Asker, edit sources: List<Source>) {
   kept = state.kept_room(asker)
   for edit source in sources { source.room_bytes = state.room_on(source.route.links, kept) }
   planner.rank(edit sources)
-}
-
-// Five minutes, and twice as long as the route's busiest link needs for this piece and all that's
-// ahead of it. A fixed time would expire on the slowest links before their pieces could arrive.
-fn time_allowed(state: State, route: Set<LinkId>, bytes: Size) -> Duration {
-  claim result >= 5m
-
-  var longest_ms = 0
-  for id in route {
-    link = state.link(id)
-    longest_ms = max(longest_ms, (link.outstanding_bytes + bytes) * 8 / link.kbps)
-  }
-
-  5m + Duration.from_ms(2 * longest_ms)
 }

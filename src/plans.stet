@@ -13,6 +13,7 @@ pub fn add_routes(edit router: http.Router<Text>) {
   router.write("POST /files/:id/plan", plan)
   router.stream("GET /files/:id/pieces/:piece", send_piece)
   router.write("POST /assignments/:id/failure", report_failure)
+  router.write("POST /assignments/:id/renewal", renew)
 }
 
 pub data Step {
@@ -139,5 +140,15 @@ fn report_failure(caller: SignedIn<Text>, request: Request, id: Str, failure: Fa
     tx.allow_when_full()
     state.report_failure(id, failure.reason, tx.now)
     http.empty(204)
+  })
+}
+
+pub data Renewal { expires_at: Moment }
+pub Renewal is Json
+
+// This ignores an idempotency key too, since a stored reply could give a time that's out of date.
+fn renew(caller: SignedIn<Text>, request: Request, id: Str) -> Response {
+  database.write(request, rules.caller(caller).ignore_idempotency_key(), (state, tx) => {
+    http.json_of(200, Renewal { expires_at: state.renew(tx.user_id, id, tx.now) })
   })
 }

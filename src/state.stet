@@ -1,5 +1,5 @@
 // The stored data, and the rules that every change to it has to follow.
-part consent, failures, keeping, ledger, places, traffic, validity
+part consent, failures, keeping, ledger, places, renewals, traffic, validity
 
 import bitset { BitSet }
 import error
@@ -179,11 +179,21 @@ pub State is saved_state.Stored {
 
     tx.guard_rule("what a household has dropped is kept with its holdings", own_drops)
 
-    own_plans = assignments.all_changes(before.assignments, (_, was, assignment) => {
-      assignment is none or (was is none and assignment?.household == tx.user_id)
+    own_plans = assignments.all_changes(before.assignments, (_, _, assignment) => {
+      assignment is none or assignment?.household == tx.user_id
     })
 
-    tx.guard_rule("a household is only given the assignments that it asks for", own_plans)
+    tx.guard_rule("a household is only given the assignments and time that it asks for", own_plans)
+
+    only_renewed = assignments.all_changes(before.assignments, (id, was, row) => {
+      assignment = row else return true
+      earlier = was else return not before.lapsed.has(id)
+      earlier.is_live(tx.now)
+        and earlier.expires_at <= assignment.expires_at
+        and assignment == Assignment { ..earlier, expires_at: assignment.expires_at }
+    })
+
+    tx.guard_rule("an assignment only changes by getting more time before it expires", only_renewed)
 
     has_lapsed = lapsed.all_changes(before.lapsed, (id, _, row) => {
       assignment = row else return true

@@ -170,6 +170,37 @@ test "a household is only given the assignments that it asks for" {
   expect is_allowed(id, :household, state => state.assign("1", row)) == (id == "ann")
 }
 
+// Returns whether the rules let this member save `row`, where Ann's assignment was or had lapsed.
+fn may_replace(user_id: Str, was: Assignment, has_lapsed: Bool, row: Assignment) -> Bool {
+  var before = State {}, tx = change_by(user_id, :operator)
+  if has_lapsed { before.lapsed.insert("1", was) } else { before.assignments.insert("1", was) }
+  var after = copy before
+  after.lapsed.remove("1")
+  after.assignments.put("1", row)
+  saved_state.run_rules(before, after, edit tx)
+  tx.broken_rule is none
+}
+
+test "only its household renews an assignment, which is never shortened or brought back" {
+  (id, time_left, added, has_lapsed) =
+    (each("ann", "bo"), each(0s, 2s), each(-1s, 1s), each(false, true))
+  was = assignment_until(Moment.epoch() + time_left)
+  expect may_replace(id, was, has_lapsed, assignment_until(was.expires_at + added))
+    == (id == "ann" and time_left > 0s and added > 0s and not has_lapsed)
+}
+
+test "a renewal changes nothing but an assignment's time" {
+  was = assignment_until(Moment.epoch() + 1s)
+  later = assignment_until(Moment.epoch() + 2s)
+  row = each(
+    Assignment { ..later, household: "bo" },
+    Assignment { ..later, piece: 1 },
+    Assignment { ..later, neighbor: "cy" },
+    Assignment { ..later, bytes: 2 },
+  )
+  expect not may_replace(row.household, was, false, row)
+}
+
 test "only an assignment that has just expired is kept for a late report" {
   (time_left, did_exist, has_ended) = (each(0s, 1s), each(false, true), each(false, true))
   row = assignment_until(Moment.epoch() + time_left)

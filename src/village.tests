@@ -76,6 +76,10 @@ pub fn report_failure(household: TestClient, assignment: Str, reason: Str) -> Re
   household.post("/assignments/{assignment}/failure", json.object().put("reason", reason).finish())
 }
 
+pub fn renew(household: TestClient, assignment: Str) -> Reply {
+  household.post("/assignments/{assignment}/renewal", "")
+}
+
 pub data Hill {
   olga: TestClient,
   ann: TestClient,

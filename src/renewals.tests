@@ -1,0 +1,195 @@
+import json
+import tasks
+import server/scenarios { Reply, TestClient, anonymous, kill, move_clock, start }
+import ./plans { Renewal, Step }
+import ./village {
+  ask, contents, log_in, place, planned, put_link, renew, report, report_failure, share, sign_up,
+  with_server,
+}
+
+// Ann and Cyd live on the hill, behind a link that carries a piece in a second, and allows twenty.
+// The book has twenty pieces and the note has one. Times are in seconds since `began`.
+data Rain {
+  olga: TestClient,
+  ann: TestClient,
+  cyd: TestClient,
+  book: Text,
+  note: Text,
+  began: Moment,
+}
+
+fn with_rain(scene: fn(Rain)) {
+  with_server(() => {
+    (olga, ann, cyd) = (log_in("olga"), sign_up("ann"), sign_up("cyd"))
+    _ = put_link(olga, "server/hill", 16, 40_000)
+    _ = (place(olga, "ann", "hill"), place(olga, "cyd", "hill"))
+    (book, note) = (upload(olga, "book", 20), upload(olga, "note", 1))
+    scene(Rain { olga, ann, cyd, book, note, began: read_clock() })
+  })
+}
+
+fn upload(librarian: TestClient, name: Str, pieces: Int) -> Text {
+  path = "/files?name={name}&piece_bytes=2000"
+  librarian.call_with_bytes("POST", path, contents(pieces * 2000)).text_at("id")
+}
+
+// The server's times and `move_clock` go by whole ms.
+fn read_clock() -> Moment { Moment.from_ms(Clock.now().ms()) }
+
+fn Rain.move_to(self, seconds: Int) { move_clock(@began + 1s * seconds - read_clock()) }
+
+// This drops the few ms that requests take.
+fn Rain.seconds_at(self, time: Moment) -> Int { (time - @began).seconds() }
+
+fn Rain.expiries(self, household: TestClient, file: Str) -> List<Int> {
+  ask(household, file).assignments.map(step => @seconds_at(step.expires_at))
+}
+
+// Returns the time that the household is told to go by.
+fn Rain.renewed(self, household: TestClient, step: Step) -> Int {
+  reply = renew(household, step.id)
+  expect reply.status() == 200
+  renewal = json.try_decode<Renewal>(reply.body) else panic("there's no time: {reply.body}")
+  @seconds_at(renewal.expires_at)
+}
+
+fn Rain.figure(self, name: Str) -> Int { @olga.get("/links").int_at("links.0.{name}") }
+
+test "a renewed assignment keeps its id and its room, and its piece counts as traffic"
+    with scenarios {
+  with_rain(rain => {
+    Rain { ann, note, .. } = rain
+    step = ask(ann, note).assignments[0]
+    expect rain.seconds_at(step.expires_at) == 302
+    rain.move_to(200)
+    expect rain.renewed(ann, step) == 502
+    rain.move_to(400)
+    expect rain.expiries(ann, note) == [502]
+    expect Step { ..ask(ann, note).assignments[0], expires_at: step.expires_at } == step
+    expect rain.figure("outstanding_bytes") == 2000 and rain.figure("carried_bytes") == 0
+    expect ann.get(step.path).bytes() == contents(2000)
+    expect report(ann, note, [0]).status() == 204
+    expect rain.figure("outstanding_bytes") == 0 and rain.figure("carried_bytes") == 2000
+    expect renew(ann, step.id).status() == 404
+  })
+}
+
+test "a renewal allows for all that's on the link, is for one piece, and outlasts a restart"
+    with scenarios {
+  with_rain(rain => {
+    Rain { ann, book, .. } = rain
+    steps = ask(ann, book).assignments
+    expect steps.map(step => step.piece) == [0, 1, 2, 3, 4, 5, 6, 7]
+    expect rain.expiries(ann, book) == [302, 304, 306, 308, 310, 312, 314, 316]
+    rain.move_to(100)
+    expect rain.renewed(ann, steps[0]) == 416
+    kill()
+    start([])
+    rain.move_to(320)
+    expect renew(ann, steps[1].id).status() == 404 and rain.figure("outstanding_bytes") == 2000
+
+    // Those that have expired no longer count as assigned.
+    expect rain.renewed(ann, steps[0]) == 622
+  })
+}
+
+test "a renewal goes by the link's present speed, but never shortens the time" with scenarios {
+  with_rain(rain => {
+    Rain { olga, ann, note, .. } = rain
+    step = ask(ann, note).assignments[0]
+    rain.move_to(100)
+    _ = put_link(olga, "server/hill", 1, 40_000)
+    expect rain.renewed(ann, step) == 432
+    rain.move_to(110)
+    _ = put_link(olga, "server/hill", 16, 40_000)
+    expect rain.renewed(ann, step) == 432
+    rain.move_to(300)
+    expect rain.renewed(ann, step) == 602
+  })
+}
+
+test "only its household renews an assignment, and not after it has failed" with scenarios {
+  with_rain(rain => {
+    Rain { olga, ann, cyd, note, .. } = rain
+    step = ask(ann, note).assignments[0]
+    rain.move_to(100)
+    expect [cyd, olga, anonymous()].map(caller => renew(caller, step.id).status())
+      == [404, 404, 401]
+    expect renew(ann, "made-up").status() == 404
+    expect rain.expiries(ann, note) == [302]
+    expect report_failure(ann, step.id, "unreachable").status() == 204
+    expect renew(ann, step.id).status() == 404
+  })
+}
+
+test "a renewed assignment is still withdrawn when its neighbor stops sharing" with scenarios {
+  with_rain(rain => {
+    Rain { ann, cyd, note, .. } = rain
+    _ = (share(cyd), report(cyd, note, [0]))
+    step = ask(ann, note).assignments[0]
+    expect planned(ann, note) == "0:cyd" and rain.expiries(ann, note) == [300]
+    rain.move_to(250)
+    expect rain.renewed(ann, step) == 550
+    _ = cyd.delete("/me/sharing")
+    expect renew(ann, step.id).status() == 404 and planned(ann, note) == "0:server"
+  })
+}
+
+test "the hour for reporting a failure runs from the renewed time" with scenarios {
+  (seconds, status, failures) = each((4000, 204, 1), (4103, 404, 0))
+  with_rain(rain => {
+    Rain { ann, note, .. } = rain
+    step = ask(ann, note).assignments[0]
+    rain.move_to(200)
+    expect rain.renewed(ann, step) == 502
+    rain.move_to(503)
+    expect rain.figure("outstanding_bytes") == 0 and renew(ann, step.id).status() == 404
+    rain.move_to(seconds)
+    expect report_failure(ann, step.id, "unreachable").status() == status
+    expect rain.figure("failures") == failures
+  })
+}
+
+test "a renewed assignment keeps its age when an allowance is lowered" with scenarios {
+  with_rain(rain => {
+    Rain { olga, ann, book, .. } = rain
+    step = ask(ann, book).assignments[0]
+    rain.move_to(100)
+    _ = (renew(ann, step.id), put_link(olga, "server/hill", 16, 4000))
+    expect planned(ann, book) == "0:server 1:server" and rain.expiries(ann, book) == [416, 304]
+  })
+}
+
+test "a renewal that repeats an idempotency key isn't given an old answer" with scenarios {
+  with_rain(rain => {
+    (again, step) =
+      (rain.ann.with_header("idempotency-key", "k"), ask(rain.ann, rain.note).assignments[0])
+    for seconds in [100, 200] {
+      rain.move_to(seconds)
+      expect rain.renewed(again, step) == seconds + 302
+    }
+
+    rain.move_to(503)
+    expect renew(again, step.id).status() == 404
+  })
+}
+
+test "a renewal that comes at once with the end of its assignment doesn't bring it back"
+    with scenarios {
+  way = each(0..3)
+  with_rain(rain => {
+    Rain { olga, ann, note, .. } = rain
+    step = ask(ann, note).assignments[0]
+    rain.move_to(200)
+    statuses = simulate(only: [], () => tasks.map_index(3, i => match (i, way) {
+      (1, 0) => report(ann, note, [0]).status()
+      (1, 1) => report_failure(ann, step.id, "unreachable").status()
+      (1, _) => put_link(olga, "server/hill", 16, 0).status()
+      else => renew(ann, step.id).status()
+    }))
+
+    expect statuses is [200 | 404, _, 200 | 404] and statuses[1] == if way == 2 { 200 } else { 204 }
+    expect rain.figure("outstanding_bytes") == 0 and renew(ann, step.id).status() == 404
+    expect rain.figure("carried_bytes") == if way == 0 { 2000 } else { 0 }
+  })
+}
