@@ -9,10 +9,10 @@ import server/scenarios { TestClient, kill, move_clock, start }
 import ./keepers { Keeping, KeptFile }
 import ./links { LinkList }
 import ./model { Errand, Hop, House, Model, Place, Title, Who }
-import ./plans { Plan, Step }
+import ./plans { Plan, Renewal, Step }
 import ./village {
-  contents, keeping, log_in, offer_space, outcome, place, post_file, put_keeper, put_link, report,
-  report_failure, share, sign_up, with_server,
+  contents, keeping, log_in, offer_space, outcome, place, post_file, put_keeper, put_link, renew,
+  report, report_failure, share, sign_up, with_server,
 }
 
 // Each of its methods takes one step on both the server and the model.
@@ -21,7 +21,7 @@ type Game {
   olga: TestClient,
   clients: Map<Who, TestClient> = Map(),
   files: Map<Title, Text> = Map(),
-  given: List<Errand> = [],  // every errand that has been in a plan
+  given: List<Errand> = [],  // every errand that has been in a plan, as it last was
 }
 
 fn Game.join(edit self, who: Who, home: Place) {
@@ -200,6 +200,29 @@ fn Game.fail_one(edit self, edit rng: Rng, take errands: List<Errand>) {
   if is_heard { @model.report_failure(errand, reason == "bad_piece") }
 }
 
+// One renewal in five is asked for by anyone at all.
+fn Game.renew_one(edit self, edit rng: Rng, take errands: List<Errand>) {
+  errand = rng.choice(errands) else return
+  @renew(if rng.below(5) == 0 { pick(edit rng, Who.all) } else { errand.who }, errand)
+}
+
+fn Game.renew(edit self, who: Who, errand: Errand) {
+  reply = renew(@clients[who], errand.id else panic("it was in a plan"))
+  request_time = Clock.now() - @model.now
+  found = @model.errands.find_where(it => it.id == errand.id and it.who == who)
+  expect reply.status() == if found is none { 404 } else { 200 }
+  at = found else return
+  was = @model.errands[at].expires_at
+  @model.renew(at)
+  expected = @model.errands[at].expires_at
+  told = json.try_decode<Renewal>(reply.body) else panic("there's no time: {reply.body}")
+  expect expected.ms() <= told.expires_at.ms() <= (expected + request_time).ms()
+  expect told.expires_at >= was
+  @model.errands[at].expires_at = told.expires_at
+  @given.retain(it => it.id != errand.id)
+  @given.push(@model.errands[at])
+}
+
 fn Game.check_holdings(self, who: Who, title: Title) {
   expect @clients[who].get("/files/{@files[title]}/holdings").json_at("pieces")
     == json.encode(@model.held_by(who, title))
@@ -260,7 +283,7 @@ fn pick<T: Copy>(edit rng: Rng, choices: [T]) -> T { choices[rng.below(choices.s
 fn Game.take_random_step(edit self, edit rng: Rng) {
   (who, title, hop) = (pick(edit rng, Who.all), pick(edit rng, Title.all), pick(edit rng, Hop.all))
   allowance = pick(edit rng, [0, 100, 1023, 1024, 2148, 4096, 12_000, 12_000])
-  match rng.below(135) {
+  match rng.below(150) {
     0..=39 => @plan(who, title)
     40..=54 => @fetch(who, title, 1 + rng.below(3))
     55..=64 => @fail_one(edit rng, @model.errands)
@@ -284,6 +307,8 @@ fn Game.take_random_step(edit self, edit rng: Rng) {
     125..=128 => @offer(who, pick(edit rng, [0, 2147, 2148, 9316, 11_463, 11_464]))
     129..=132 => @appoint(who, title)
     133 => @dismiss(who, title)
+    134..=144 => @renew_one(edit rng, @model.errands)
+    145..=148 => @renew_one(edit rng, @given)
     else => {
       kill()
       start([])
@@ -344,7 +369,7 @@ test "the server agrees with a plain model, whatever the village does" (seed: u6
 
     for who in Who.all { game.join(who, pick(edit rng, Place.all)) }
     for title in Title.all { game.upload(title) }
-    for _ in 0..136 {
+    for _ in 0..151 {
       game.take_random_step(edit rng)
       game.read_clock()
       game.check_links()

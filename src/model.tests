@@ -363,6 +363,15 @@ fn Model.review_line(edit self) {
   })
 }
 
+// ## Renewals
+
+// Renews the errand at this position.
+pub fn Model.renew(edit self, at: Int) {
+  errand = @errands[at]
+  busiest_ms = errand.route.map(hop => @load_on(hop) * 8 / @radios[hop].kbps).max() else 0
+  @errands[at].expires_at = max(errand.expires_at, @now + 5m + 2ms * busiest_ms)
+}
+
 // ## How errands end
 
 // The times at which an errand expires or can't be reported, a place ends, a neighbor stops being
