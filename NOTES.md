@@ -1,7 +1,9 @@
 # Notes
 
 ## Open questions for the owner
-None.
+- **Is an hour of overtime the right point for a renewal to give way?** The ticket lets an assignment be
+  renewed forever, which would hold its room forever. That breaks rule 8, so there's a limit (see
+  Renewals). The ticket gives none, and the hour is borrowed from keepers.
 
 ## Rules that must always hold
 1. I'm only sent to a neighbor for a piece that the neighbor has reported holding.
@@ -133,6 +135,9 @@ None.
   failure runs from its new time.
 - Renewing anything but the caller's own outstanding assignment gets 404. An idempotency key is ignored.
 - A renewal adds to no traffic figure, isn't a new piece, and doesn't start a keeper's 60 seconds.
+- An assignment is in *overtime* after the `expires_at` that its plan first gave it. Past an hour of that,
+  a renewal gets 200 with its time unchanged if another household is in line for one of its links, and
+  that link lacks room for everyone in its line. Otherwise there's no limit.
 
 **Changes under way**
 - An assignment is withdrawn if its neighbor stops sharing or drops the piece, either household moves

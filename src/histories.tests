@@ -223,6 +223,19 @@ fn Game.renew(edit self, who: Who, errand: Errand) {
   @given.push(@model.errands[at])
 }
 
+// The household renews its first few errands for up to 80 minutes, and then again in a crowd.
+fn Game.run_late(edit self, edit rng: Rng, who: Who, title: Title) {
+  @plan(who, title)
+  (count, rounds) = (1 + rng.below(2), pick(edit rng, [8, 17, 20]))
+  for round in 0..=rounds {
+    if round < rounds { move_clock(4m) } else { @crowd_in(edit rng) }
+    for errand in @model.errands_of(who, title).first_items(count) {
+      @read_clock()
+      @renew(who, errand)
+    }
+  }
+}
+
 fn Game.check_holdings(self, who: Who, title: Title) {
   expect @clients[who].get("/files/{@files[title]}/holdings").json_at("pieces")
     == json.encode(@model.held_by(who, title))
@@ -283,7 +296,7 @@ fn pick<T: Copy>(edit rng: Rng, choices: [T]) -> T { choices[rng.below(choices.s
 fn Game.take_random_step(edit self, edit rng: Rng) {
   (who, title, hop) = (pick(edit rng, Who.all), pick(edit rng, Title.all), pick(edit rng, Hop.all))
   allowance = pick(edit rng, [0, 100, 1023, 1024, 2148, 4096, 12_000, 12_000])
-  match rng.below(150) {
+  match rng.below(153) {
     0..=39 => @plan(who, title)
     40..=54 => @fetch(who, title, 1 + rng.below(3))
     55..=64 => @fail_one(edit rng, @model.errands)
@@ -309,6 +322,7 @@ fn Game.take_random_step(edit self, edit rng: Rng) {
     133 => @dismiss(who, title)
     134..=144 => @renew_one(edit rng, @model.errands)
     145..=148 => @renew_one(edit rng, @given)
+    149..=151 => @run_late(edit rng, who, title)
     else => {
       kill()
       start([])
@@ -369,7 +383,7 @@ test "the server agrees with a plain model, whatever the village does" (seed: u6
 
     for who in Who.all { game.join(who, pick(edit rng, Place.all)) }
     for title in Title.all { game.upload(title) }
-    for _ in 0..151 {
+    for _ in 0..154 {
       game.take_random_step(edit rng)
       game.read_clock()
       game.check_links()

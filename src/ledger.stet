@@ -14,11 +14,19 @@ pub data Assignment {
   route: Set<LinkId>,
   server_route: Set<LinkId>,  // the links that it would cross if the server supplied it
   expires_at: Moment,
+  first_expires_at: Moment? = none,  // once it has been renewed, the time that its plan gave it
 }
 
 pub fn Assignment.asker(self) -> Asker { (@file, @household) }
 
 pub fn Assignment.is_live(self, now: Moment) -> Bool { now < @expires_at }
+
+// When it would expire if it were never renewed. Any time after that is overtime.
+fn Assignment.due_at(self) -> Moment { @first_expires_at else @expires_at }
+
+fn Assignment.renewed_until(self, expires_at: Moment) -> Assignment {
+  Assignment { ..self, expires_at, first_expires_at: @due_at() }
+}
 
 pub data AssignmentIndexes {
   file: store.Index<Text>,

@@ -68,7 +68,8 @@ pub data Errand {
   route: List<Hop>,
   server_route: List<Hop>,
   expires_at: Moment,
-  id: Text? = none,  // as the server gave it
+  id: Text? = none,        // as the server gave it
+  due_at: Moment? = none,  // its first expiry, once it has been renewed
 }
 
 pub fn Errand.bytes(self) -> Int { @title.bytes_of(@piece) }
@@ -365,22 +366,35 @@ fn Model.review_line(edit self) {
 
 // ## Renewals
 
+fn Model.is_short_of_room(self, hop: Hop) -> Bool {
+  needed = @line.filter(it => it.route.has(hop)).sum(it => it.title.bytes_of(it.piece))
+  @load_on(hop) + needed > @radios[hop].allowance
+}
+
 // Renews the errand at this position.
 pub fn Model.renew(edit self, at: Int) {
   errand = @errands[at]
+  due_at = errand.due_at else errand.expires_at
+  is_in_the_way = @line.any(it => {
+    it.who != errand.who and it.route.any(hop => errand.route.has(hop) and @is_short_of_room(hop))
+  })
+
+  if is_in_the_way and @now > due_at + 1h { return }
+  @errands[at].due_at = due_at
   busiest_ms = errand.route.map(hop => @load_on(hop) * 8 / @radios[hop].kbps).max() else 0
   @errands[at].expires_at = max(errand.expires_at, @now + 5m + 2ms * busiest_ms)
 }
 
 // ## How errands end
 
-// The times at which an errand expires or can't be reported, a place ends, a neighbor stops being
-// avoided, or a keeper stops being at work.
+// The times at which an errand expires, is an hour late or can't be reported, a place ends, a
+// neighbor stops being avoided, or a keeper stops being at work.
 pub fn Model.deadlines(self) -> List<Moment> {
   outages = @houses.values().flat_map(house => house.outages.values())
   duties = @houses.values().flat_map(house => house.duties)
   @errands.map(errand => errand.expires_at)
     + duties.filter_map(duty => duty.worked_at.map(time => time + 60s))
+    + @errands.filter_map(errand => errand.due_at.map(time => time + 1h))
     + @expired.map(errand => errand.expires_at + 1h)
     + outages.map(outage => outage.avoid_until)
     + @line.map(waiter => waiter.asked_at + 60s)

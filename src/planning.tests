@@ -25,6 +25,12 @@ fn World.fetch_one(edit self, household: Str, file: Str = "f") {
   @state.set_holdings(household, file, pieces, @now)
 }
 
+fn World.renew_all(edit self, household: Str, file: Str = "f") {
+  for (id, assignment) in @state.assignments_of(household, file) {
+    if assignment.is_live(@now) { _ = @state.renew(household, id, @now) }
+  }
+}
+
 test "when thirty households fetch a file, the slow link carries it once" (seed: u64) {
   var world = World(20 * 1024), rng = random.new(seed)
   slow = mesh.link_between("server", "hill")
@@ -92,6 +98,32 @@ test "a household that keeps asking gets its turn, however much its rivals ask" 
     waits = if status is :fetch { 0 } else { waits + 1 }
     expect status is not :blocked and waits <= 5 * (rivals + 1)
     world.fetch_one("ann", "note")
+  }
+}
+
+// The rivals never report what they're assigned, though they may get other pieces somehow.
+test "a household that keeps asking gets its turn, however much its rivals renew" (
+  rivals: Rivals,
+  get_others: Bool,
+  seed: u64,
+) {
+  set_time_limit(120s)
+  var world = World(1000 * 1024), rng = random.new(seed)
+  world.state.set_link(mesh.link_between("server", "hill"), 64, 1024 * (1 + rng.below(4)))
+  names = List.filled_by(rivals, n => "rival-{n}")
+  for name in names + ["ann"] { world.state.set_home(name, "hill") }
+  var held = BitSet()
+  loop {
+    if get_others { held.add(999 - held.count()) }
+    for name in names {
+      world.state.set_holdings(name, "f", held, world.now)
+      _ = world.plan(name)
+      world.renew_all(name)
+    }
+
+    if world.plan("ann") is :fetch { break }
+    world.now += 1s * (40 + rng.below(20))
+    expect world.now - Moment.epoch() < 72m * rivals
   }
 }
 

@@ -193,3 +193,59 @@ test "a renewal that comes at once with the end of its assignment doesn't bring 
     expect rain.figure("carried_bytes") == if way == 0 { 2000 } else { 0 }
   })
 }
+
+// ## Renewing for a long time
+
+// Renews every 250 seconds after `from`, up to `until`, and has to be given the full time.
+fn Rain.keep_renewing(self, household: TestClient, step: Step, from: Int, until: Int) {
+  for seconds in from + 250..=until by 250 {
+    @move_to(seconds)
+    expect @renewed(household, step) >= seconds + 302
+  }
+}
+
+test "an assignment that's an hour late gets no more time while another household lacks its room"
+    with scenarios {
+  with_rain(rain => {
+    Rain { olga, ann, cyd, book, note, .. } = rain
+    _ = put_link(olga, "server/hill", 16, 2000)
+    step = ask(ann, note).assignments[0]
+    rain.keep_renewing(ann, step, 0, 3750)
+    rain.move_to(3901)
+    expect ask(cyd, book).status == :wait and rain.renewed(ann, step) == 4203
+    kill()
+    start([])
+    rain.move_to(3930)
+    expect rain.renewed(ann, step) == 4203 and rain.expiries(ann, note) == [4203]
+    rain.move_to(4200)
+    expect ask(cyd, book).status == :wait and rain.renewed(ann, step) == 4203
+    rain.move_to(4204)
+    expect ask(ann, note).status == :wait and planned(cyd, book) == "0:server"
+  })
+}
+
+test "an assignment that holds nobody up is renewed for as long as its household asks"
+    with scenarios {
+  way = each(0..5)
+  with_rain(rain => {
+    Rain { olga, ann, cyd, book, note, .. } = rain
+    _ = put_link(olga, "server/hill", 16, if way == 4 { 6000 } else { 2000 })
+    step = ask(ann, note).assignments[0]
+    rain.keep_renewing(ann, step, 0, 7500)
+    match way {
+      0 => {}
+      1 => expect ask(ann, book).status == :wait  // Only she is in line.
+      2 => expect ask(cyd, book).status == :wait  // Cyd then stops asking.
+      else => {
+        // Cyd lacks room on another link, and this one is no part of her route or has room for her.
+        _ = (put_link(olga, "server/farm", 16, 2000), put_link(olga, "hill/mill", 16, 2000))
+        _ = place(olga, "cyd", if way == 3 { "farm" } else { "mill" })
+        expect planned(cyd, note) == "0:server" and ask(cyd, book).status == :wait
+      }
+    }
+
+    seconds = if way == 2 { 7561 } else { 7510 }
+    rain.move_to(seconds)
+    expect rain.renewed(ann, step) == seconds + if way == 4 { 304 } else { 302 }
+  })
+}

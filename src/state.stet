@@ -190,7 +190,7 @@ pub State is saved_state.Stored {
       earlier = was else return not before.lapsed.has(id)
       earlier.is_live(tx.now)
         and earlier.expires_at <= assignment.expires_at
-        and assignment == Assignment { ..earlier, expires_at: assignment.expires_at }
+        and assignment == earlier.renewed_until(assignment.expires_at)
     })
 
     tx.guard_rule("an assignment only changes by getting more time before it expires", only_renewed)

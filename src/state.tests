@@ -185,18 +185,19 @@ test "only its household renews an assignment, which is never shortened or broug
   (id, time_left, added, has_lapsed) =
     (each("ann", "bo"), each(0s, 2s), each(-1s, 1s), each(false, true))
   was = assignment_until(Moment.epoch() + time_left)
-  expect may_replace(id, was, has_lapsed, assignment_until(was.expires_at + added))
+  expect may_replace(id, was, has_lapsed, was.renewed_until(was.expires_at + added))
     == (id == "ann" and time_left > 0s and added > 0s and not has_lapsed)
 }
 
 test "a renewal changes nothing but an assignment's time" {
   was = assignment_until(Moment.epoch() + 1s)
-  later = assignment_until(Moment.epoch() + 2s)
+  later = was.renewed_until(Moment.epoch() + 2s)
   row = each(
     Assignment { ..later, household: "bo" },
     Assignment { ..later, piece: 1 },
     Assignment { ..later, neighbor: "cy" },
     Assignment { ..later, bytes: 2 },
+    Assignment { ..later, first_expires_at: later.expires_at },
   )
   expect not may_replace(row.household, was, false, row)
 }
