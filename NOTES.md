@@ -1,9 +1,12 @@
 # Notes
 
 ## Open questions for the owner
-- **Is an hour of overtime the right point for a renewal to give way?** The ticket lets an assignment be
-  renewed forever, which would hold its room forever. That breaks rule 8, so there's a limit (see
-  Renewals). The ticket gives none, and the hour is borrowed from keepers.
+- **Is an hour of overtime the right point for a renewal to give way?** By the ticket's words, a household
+  can renew forever. It would then hold a link's room forever, which breaks rule 8, and a keeper would
+  be waited for forever, which breaks rule 10. So there are two limits (see Renewals). The ticket gives
+  none, and the hour is borrowed from keepers.
+- **Should others also stop waiting for a neighbor that renews in vain and isn't a keeper?** They do. No
+  numbered rule asks for it, but that neighbor could otherwise keep a piece from everyone near it.
 
 ## Rules that must always hold
 1. I'm only sent to a neighbor for a piece that the neighbor has reported holding.
@@ -137,7 +140,10 @@
 - A renewal adds to no traffic figure, isn't a new piece, and doesn't start a keeper's 60 seconds.
 - An assignment is in *overtime* after the `expires_at` that its plan first gave it. Past an hour of that,
   a renewal gets 200 with its time unchanged if another household is in line for one of its links, and
-  that link lacks room for everyone in its line. Otherwise there's no limit.
+  that link lacks room for everyone in its line.
+- A household is *stuck* on a file once its assignments for it have been in overtime for over an hour in
+  all, counted at each renewal, with no new piece of that file. Until it reports one, each renewal for
+  that file gives way to the line as above, and counts as an expiry in that nobody waits for it.
 
 **Changes under way**
 - An assignment is withdrawn if its neighbor stops sharing or drops the piece, either household moves

@@ -223,15 +223,22 @@ fn Game.renew(edit self, who: Who, errand: Errand) {
   @given.push(@model.errands[at])
 }
 
-// The household renews its first few errands for up to 80 minutes, and then again in a crowd.
+// The household renews its first few errands for up to 80 minutes, and then again in a crowd. One
+// of them may arrive on the way.
 fn Game.run_late(edit self, edit rng: Rng, who: Who, title: Title) {
   @plan(who, title)
   (count, rounds) = (1 + rng.below(2), pick(edit rng, [8, 17, 20]))
+  arrival = rng.below(2 * rounds)
   for round in 0..=rounds {
     if round < rounds { move_clock(4m) } else { @crowd_in(edit rng) }
     for errand in @model.errands_of(who, title).first_items(count) {
       @read_clock()
       @renew(who, errand)
+    }
+
+    if round == arrival {
+      @read_clock()
+      @fetch(who, title, 1)
     }
   }
 }

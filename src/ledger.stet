@@ -278,6 +278,7 @@ pub fn State.set_holdings(edit self, member: Str, file: Str, take pieces: BitSet
   if not @ever_held_by(member, file).has_all(pieces) {
     @stalled.remove(member)
     @note_new_piece(member, file, now)
+    @reset_overtime((file, member), now)
   }
 
   if not pieces.has_all(held) {
@@ -349,6 +350,7 @@ pub fn State.remove_file(edit self, id: Str, now: Moment) {
   for key in @holdings.keys_in(:under(id)) { @holdings.remove(key) }
   for key in @dropped.keys_in(:under(id)) { @dropped.remove(key) }
   for key in @line.keys_in(:under(id)) { @line.remove(key) }
+  for key in @overtime.keys_in(:under(id)) { @overtime.remove(key) }
 }
 
 pub fn State.remove_member(edit self, member: Str) {
@@ -362,5 +364,6 @@ pub fn State.remove_member(edit self, member: Str) {
     @holdings.remove((file, member))
     @dropped.remove((file, member))
     @line.remove((file, member))
+    @overtime.remove((file, member))
   }
 }

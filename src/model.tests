@@ -56,7 +56,9 @@ pub data House {
   outages: Map<Who, Outage> = Map(),
   bad_copies: List<(Who?, Title, Int)> = [],
   space: Int = 0,
-  duties: List<Duty> = [],  // oldest first
+  duties: List<Duty> = [],                               // oldest first
+  overtime: Map<Title, List<(Moment, Moment)>> = Map(),  // the spells in which errands ran late
+  got_piece_at: Map<Title, Moment> = Map(),
 }
 
 // An assignment. `source` is none for the server.
@@ -371,6 +373,21 @@ fn Model.is_short_of_room(self, hop: Hop) -> Bool {
   @load_on(hop) + needed > @radios[hop].allowance
 }
 
+// Notes how long each errand has been late, and returns the time that all such spells cover.
+fn Model.add_overtime(edit self, who: Who, title: Title) -> Duration {
+  spells = @errands_of(who, title).filter_map(errand => (try errand.due_at, @now))
+  edit house = @houses[who]
+  house.overtime.get_or_insert(title, []).append(spells)
+  var total = 0s, reached = house.got_piece_at.get(title) else Moment.epoch()
+  for (from, until) in house.overtime[title].sorted() {
+    if until <= max(from, reached) { continue }
+    total += until - max(from, reached)
+    reached = until
+  }
+
+  total
+}
+
 // Renews the errand at this position.
 pub fn Model.renew(edit self, at: Int) {
   errand = @errands[at]
@@ -379,7 +396,9 @@ pub fn Model.renew(edit self, at: Int) {
     it.who != errand.who and it.route.any(hop => errand.route.has(hop) and @is_short_of_room(hop))
   })
 
-  if is_in_the_way and @now > due_at + 1h { return }
+  is_stuck = @add_overtime(errand.who, errand.title) > 1h
+  if is_stuck { @houses[errand.who].is_stalled = true }
+  if is_in_the_way and (is_stuck or @now > due_at + 1h) { return }
   @errands[at].due_at = due_at
   busiest_ms = errand.route.map(hop => @load_on(hop) * 8 / @radios[hop].kbps).max() else 0
   @errands[at].expires_at = max(errand.expires_at, @now + 5m + 2ms * busiest_ms)
@@ -420,6 +439,7 @@ pub fn Model.report(edit self, who: Who, title: Title, pieces: [Int]) {
 
   if has_new_piece {
     @houses[who].is_stalled = false
+    @houses[who].got_piece_at[title] = @now
     @work(who, title, has_new_piece: true)
     for neighbor in @houses[who].outages.keys() { @houses[who].outages[neighbor].is_recent = false }
   }
@@ -525,6 +545,7 @@ pub fn Model.remove_file(edit self, title: Title) {
   @line.retain(waiter => waiter.title != title)
   for who in @houses.keys() {
     @dismiss(who, title)
+    @houses[who].overtime[title] = []
     @houses[who].holds.retain(held => held.0 != title)
     @houses[who].has_dropped.retain(dropped => dropped.0 != title)
     @houses[who].bad_copies.retain(bad => bad.1 != title)

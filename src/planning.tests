@@ -234,7 +234,7 @@ test "a household finishes, though its neighbors keep losing what they fetch" (
 
 // ## Keepers that get no further
 
-type Habit = switches_off | never_fetches | fails | loses_pieces
+type Habit = switches_off | never_fetches | fails | loses_pieces | renews | only_renews
 type Pause = Int where 1 <= it <= 40  // in ticks of 7 seconds
 
 // Kay keeps the book, and she and Ann live on the hill.
@@ -265,7 +265,11 @@ fn World.wait_out_kay(edit self, habit: Habit, pause: Pause, others_act: fn(edit
         @state.set_holdings("kay", "book", BitSet(), @now)
       }
 
-      _ = @plan("kay", "book")
+      if habit is not :only_renews or @state.assignments_of("kay", "book").is_empty() {
+        _ = @plan("kay", "book")
+      }
+
+      if habit is :renews | :only_renews { @renew_all("kay", "book") }
       if habit is :fails and @state.assignments_of("kay", "book").first() is some((id, _)) {
         @state.report_failure(id, :unreachable, @now)
       }
@@ -279,12 +283,15 @@ fn World.wait_out_kay(edit self, habit: Habit, pause: Pause, others_act: fn(edit
   panic("Ann never finishes")
 }
 
-test "a keeper that gets no further only holds a household up for minutes" (pause: Pause) {
+test "a keeper that gets no further only holds a household up for minutes, or an hour more if it renews" (
+  pause: Pause,
+) {
   // On a link with room for one piece, each of Kay's five turns holds it until that expires.
   (allowance, time) = each((16 * 1024, 6m), (1024, 26m))
   var world = World.with_keeper(allowance)
-  world.wait_out_kay(each(Habit.all), pause, (_, _) => {})
-  expect world.now - Moment.epoch() < time
+  habit = each(Habit.all)
+  world.wait_out_kay(habit, pause, (_, _) => {})
+  expect world.now - Moment.epoch() < time + if habit is :renews | :only_renews { 70m } else { 0s }
 }
 
 test "a household finishes, though a keeper's assignments are withdrawn before they can expire" (

@@ -1,10 +1,10 @@
 import json
 import tasks
-import server/scenarios { Reply, TestClient, anonymous, kill, move_clock, start }
+import server/scenarios { Reply, TestClient, anonymous, kill, move_clock, start, stored_rows }
 import ./plans { Renewal, Step }
 import ./village {
-  ask, contents, log_in, place, planned, put_link, renew, report, report_failure, share, sign_up,
-  with_server,
+  ask, contents, log_in, make_keeper, place, planned, put_link, renew, report, report_failure,
+  share, sign_up, states, with_server,
 }
 
 // Ann and Cyd live on the hill, behind a link that carries a piece in a second, and allows twenty.
@@ -247,5 +247,77 @@ test "an assignment that holds nobody up is renewed for as long as its household
     seconds = if way == 2 { 7561 } else { 7510 }
     rain.move_to(seconds)
     expect rain.renewed(ann, step) == seconds + if way == 4 { 304 } else { 302 }
+  })
+}
+
+test "others wait for a household that renews, until it's an hour late with no new piece"
+    with scenarios {
+  is_keeper = each(false, true)
+  with_rain(rain => {
+    Rain { olga, ann, cyd, note, .. } = rain
+    _ = share(ann)
+    if is_keeper { make_keeper(olga, ann, note) }
+    step = ask(ann, note).assignments[0]
+    rain.keep_renewing(ann, step, 0, 3750)
+    rain.keep_renewing(ann, step, 3651, 3901)
+    expect ask(cyd, note).status == :wait and states(ann) == if is_keeper { [:working] } else { [] }
+    kill()
+    start([])
+    rain.move_to(3930)
+    expect rain.renewed(ann, step) == 4232
+    expect planned(cyd, note) == "0:server" and states(ann) == if is_keeper { [:idle] } else { [] }
+  })
+}
+
+test "a keeper that renews stays at work for hours, if it gets new pieces of that file"
+    with scenarios {
+  is_same_file = each(false, true)
+  with_rain(rain => {
+    Rain { olga, ann, book, .. } = rain
+    other = upload(olga, "other", 20)
+    _ = share(ann)
+    make_keeper(olga, ann, book)
+    step = ask(ann, book).assignments[0]
+    _ = report(ann, book, [1, 2, 3, 4, 5, 6, 7])
+    for round in 0..4 {
+      _ = report(ann, if is_same_file { book } else { other }, [10 + round])
+      rain.keep_renewing(ann, step, 3000 * round, 3000 * (round + 1))
+    }
+
+    expect states(ann) == if is_same_file { [:working] } else { [:idle] }
+  })
+}
+
+test "a renewal isn't a new piece, so nobody waits for a keeper again because of one"
+    with scenarios {
+  with_rain(rain => {
+    Rain { olga, ann, book, .. } = rain
+    _ = share(ann)
+    make_keeper(olga, ann, book)
+    steps = ask(ann, book).assignments
+    _ = report_failure(ann, steps[1].id, "unreachable")
+    expect renew(ann, steps[0].id).status() == 200 and states(ann) == [:idle]
+  })
+}
+
+test "the time in which a household is switched off isn't overtime" with scenarios {
+  with_rain(rain => {
+    Rain { olga, ann, cyd, book, note, .. } = rain
+    _ = put_link(olga, "server/hill", 16, 2000)
+    rain.keep_renewing(ann, ask(ann, note).assignments[0], 0, 3000)
+    rain.move_to(90_000)
+    step = ask(ann, note).assignments[0]
+    rain.move_to(90_200)
+    expect ask(cyd, book).status == :wait and rain.renewed(ann, step) == 90_502
+  })
+}
+
+test "a household's overtime goes with its file or its member" with scenarios {
+  with_rain(rain => {
+    Rain { olga, ann, note, .. } = rain
+    _ = renew(ann, ask(ann, note).assignments[0].id)
+    expect stored_rows("overtime").size == 1
+    _ = olga.delete(each("/files/{note}", "/members/ann"))
+    expect stored_rows("overtime").is_empty()
   })
 }

@@ -39,7 +39,7 @@ pub type State {
 
   // The households that have got no new piece since an assignment expired or failed, and since
   // when. A keeper is also stalled by dropping a piece of its file, or by asking for too long in
-  // vain.
+  // vain, and any household by renewing for too long in vain.
   pub readonly stalled: store.Table<Text, Moment> = store.Table(),
 
   // The pieces that a household has ever dropped after reporting them, by file and member.
@@ -58,6 +58,9 @@ pub type State {
   // By file and keeper.
   pub readonly appointments: store.Table<Asker, Appointment, store.InMemory, AppointmentIndexes> =
     store.Table(),
+
+  // By file and member, for those who have renewed an assignment.
+  overtime: store.Table<Asker, Overtime> = store.Table(),
 }
 
 pub State is store.Tables
@@ -108,6 +111,7 @@ pub State is saved_state.Stored {
       line,
       space,
       appointments,
+      overtime: _,
     } = after
 
     is_operator = tx.role >= Role.operator.rank
