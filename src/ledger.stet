@@ -74,6 +74,11 @@ pub fn State.room_on(self, route: Set<LinkId>, kept: Map<LinkId, Int>) -> Int {
 // arrive.
 pub fn State.time_allowed(self, route: Set<LinkId>, more_bytes: Size) -> Duration {
   claim result >= 5m
+  claim every id in route {
+    @links.row(id) is some(link)
+      and result
+        >= 5m + Duration.from_ms(2 * ((link.outstanding_bytes + more_bytes) * 8 / link.kbps))
+  }
 
   var longest_ms = 0
   for id in route {
