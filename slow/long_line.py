@@ -40,6 +40,10 @@ with server() as olga:
             assert plan(household, atlas)["status"] == "wait"
             assert plan(first, atlas)["status"] == "wait"
 
+    step = plan(first, film)["assignments"][0]
+    with timed("a renewal"):
+        assert first.call("POST", f"/assignments/{step['id']}/renewal")["expires_at"] > step["expires_at"]
+
     first.call("POST", f"/files/{film}/holdings", {"pieces": [0, 1]})
     assert plan(first, atlas)["status"] == "fetch"
 

@@ -39,6 +39,8 @@ class Household(Member):
             if plan["status"] == "wait":
                 time.sleep(0.05)
             for step in plan["assignments"]:
+                renewal = self.call("POST", f"/assignments/{step['id']}/renewal")
+                assert renewal["expires_at"] >= step["expires_at"]
                 if step["neighbor"] is None:
                     piece = self.send("GET", step["path"])
                 else:
