@@ -108,8 +108,9 @@
   lacks counts toward rarity only once it's assigned.
 
 **Expiry and failures**
-- An assignment lasts five minutes, and twice the time that its busiest link needs for all that was
-  then assigned on it. A piece that's reported later is held, but isn't counted as traffic.
+- Unless it's renewed, an assignment lasts five minutes, and twice the time that its busiest link needs
+  for all that was then assigned on it. A piece that's reported later is held, but isn't counted as
+  traffic.
 - For an hour after `expires_at`, that household's first report of the failure gets 204, and teaches
   and counts as a timely one does. It ends no newer assignment. A repeat, a later report, or one about
   a withdrawn assignment or a removed file or member gets 404.

@@ -68,14 +68,14 @@ call $olga GET /keepers
 An appointment fetches nothing by itself. The keeper's machine reads `GET /me/keeping` now and then,
 and fetches each file that isn't `stocked` as any household does. Others only wait for it while it's
 `working`, so if it's switched off, they go on once its assignments expire, or in a minute if it has
-none.
+none. If it keeps renewing them and gets no new piece, they go on after about an hour.
 
 ## What a household does
 
 1. Ask for a plan. It has up to eight assignments, each with a `piece`, its `sha256`, a `neighbor`, a
    `path` and an `expires_at`.
 2. Fetch `path` from the `neighbor`'s address, **without your token**. If `neighbor` is null, fetch it
-   from this server, with your token.
+   from this server, with your token. If it's slow, renew the assignment (see below).
 3. If the hash matches, add the piece to your holdings, which completes the assignment. Otherwise
    report the failure: `unreachable`, or `bad_piece` if the piece was missing or damaged. The server
    answers 503 for a piece that's missing or damaged on its disk. Report within an hour after
@@ -87,6 +87,24 @@ none.
 
 A household that shares serves the same paths at its own address. That program isn't part of this
 one, but test/thirty_households.py has a small one.
+
+## When a piece is slow
+
+In heavy rain, a piece may still be arriving when its assignment expires. Its room is then handed out
+again, and it isn't counted as traffic. So about a minute before `expires_at`, ask for more time with
+`POST /assignments/:id/renewal`, which has no body. Do that for each assignment that you're still
+fetching, or that's waiting behind one that you are. Don't renew for a source that has gone silent, but
+report its failure.
+
+- **200** has the `expires_at` to go by now, which is never earlier than before. It's usually what a new
+  assignment would get: five minutes, and twice the time that the busiest link needs for all that's
+  assigned on it. Renew again as that time comes near.
+- **404** means that the assignment has ended, or isn't yours. Still report the piece if it arrives, and
+  ask for a plan.
+
+Once an assignment is an hour past its first time, it gets no more while another household is in line
+for its room. If you run an hour late in all with no new piece of a file, that goes for all your
+assignments for it, and your neighbors stop waiting for you.
 
 ## Routes
 
@@ -104,6 +122,7 @@ one, but test/thirty_households.py has a small one.
 | | `POST /files/:id/plan` | Keeps what's outstanding, and adds the rarest pieces next |
 | | `GET /files/:id/pieces/:piece` | Only while the plan names the server for it |
 | | `POST /assignments/:id/failure` | `{reason}` |
+| | `POST /assignments/:id/renewal` | Gives `{expires_at}`, the time to go by now |
 | Librarian | `POST /files?name=&piece_bytes=` | The body is the file |
 | | `DELETE /files/:id` | |
 | | `PUT`, `DELETE /files/:id/keepers/:name` | The whole file has to fit in that member's offer |
@@ -163,6 +182,13 @@ or record the failure that it's told of, is only tested. Each item ends with whe
   gets no further never stops a download, are only tested.
 - **Late reports.** Reporting the failure of an assignment that has ended frees no room, and no report
   of a failure ends another assignment. That it's heard for an hour, and once, is only tested.
+- **Renewals.** A renewal succeeds just for the household's own outstanding assignment. It changes only
+  that one's time, never shortens it, brings none back, and leaves the traffic and holdings alone. The
+  time is at least what a new assignment would get, unless another household is in line on its route and
+  it, or its household's total for the file, is over an hour late. One that's over an hour late gets no
+  more time while another household in line needs more than is free on one of its links. That the time
+  is no longer than that, what the reply shows, adding up a household's lateness, and when others stop
+  waiting for it, are only tested.
 - **Taking turns.** Each assignment leaves room on its links for the piece of every place that's ahead
   of that household, and no room is kept from the first in line on a link. Who gets a place, on which
   route, and when it ends are only tested, and so is that a household which keeps asking gets its turn.
@@ -181,13 +207,15 @@ librarian or an operator changes the catalog, a listed file's pieces never chang
 removes more than 256 pieces, and an operator's change always leaves the village an operator. A place
 in line is only taken by its own household, at the back, and keeps its turn while it lasts. Only a
 member offers its space, and only while it shares. Only a librarian or an operator appoints a keeper or
-ends another's appointment, and only a keeper's own requests start its minute at work.
+ends another's appointment, and only a keeper's own requests start its minute at work. An assignment
+only changes by getting more time, from its own household and before it expires.
 
 **Only tested:** everything else, including that the pieces make up the uploaded file, what's learned
 from failures, who may read what, and surviving crashes. src/histories.tests plays random histories
 through the real routes, on a mesh with rings whose links come and go, and compares every plan,
 traffic figure and kept file with a plain model's. With 500 households sharing a file of 16,384
-pieces, a plan took about 40 ms, and no longer with all of them in line, as in slow/long_line.py.
+pieces, a plan took about 40 ms, and no longer with all of them in line, as in slow/long_line.py. A
+renewal there took 4 ms.
 Waiting for a keeper took up to 80 ms at that size, in test/many_keepers.py. slow/largest_file.py
 uploads the largest file, and test/full_library.py empties a server whose memory is full.
 
