@@ -145,9 +145,11 @@ A link's `spared_bytes` would have crossed it had they come from the server, and
 
 ## What's proved, and what isn't
 
-**Proved,** for requests that don't panic, and taking the store library's word for how its tables
-behave. That each route acts for its caller at the right time, and really goes on to stop the sharing
-or record the failure that it's told of, is only tested. Each item ends with where else its proof stops.
+**Proved,** for requests that don't panic and that the server has room to save, and taking the store
+library's word for how its tables behave. A full server can refuse any change, even one that stops
+sharing or removes a file (REVIEWS.md, bug 1). It's only tested that each route acts for its caller at
+the right time, and really goes on to stop the sharing or record the failure that it's told of. Each
+item ends with where else its proof stops.
 
 - **Consent and holdings.** After any request, an outstanding assignment only names a neighbor, keeper
   or not, who agrees to share and whose holdings include that piece. A placed household's report is
@@ -161,16 +163,21 @@ or record the failure that it's told of, is only tested. Each item ends with whe
   its allowance. Each is charged its piece's real size, on an unbroken chain of links from its
   household's node to its source's. That the path which was found is such a chain is checked on every
   call. That a route is found wherever there is one, and is the fastest, is only tested.
-- **Planning again.** Making a plan ends every expired assignment and no other, a reported failure
-  ends its assignment, and either frees its room. The plan then has every piece that the household
-  lacks, unless it has eight already, a keeper that it may wait for has never reported the piece, no
-  holder that it may ask has room, or those that do are behind a slower link than a busy source is. A
-  source is busy only while it's fetching that piece, which it has never dropped, or while its route
-  is filled by outstanding assignments and the room that's kept for those ahead in line. An empty plan
-  says `complete` just when nothing is missing, `wait` only if a missing piece has such a keeper, or a
-  source that's busy or being avoided, and `blocked` only if every copy that it may ask for, now or
-  later, is behind too small an allowance. Whom a failure rules out, that a drop is remembered for
-  good, finding a route's slowest link, and that a whole download finishes, are only tested.
+- **Planning again.** Making a plan ends every expired assignment and no other. A reported failure ends
+  its assignment. Either frees its room. How long a new assignment lasts is only tested.
+- **What a plan has.** It has every piece that the household lacks, unless:
+  - it has eight already,
+  - the household is waiting for a keeper to fetch that piece,
+  - no holder that it may ask has room, or
+  - the holders with room are behind a slower link than a *busy* source is. That's one who's fetching
+    the piece and has never dropped it, or whose route is filled by assignments and by room kept for
+    those ahead in line.
+
+  Whom a failure rules out, that a drop is remembered for good, finding a route's slowest link, and that
+  a whole download finishes, are only tested.
+- **An empty plan** says `complete` just when nothing is missing. It only says `wait` if a missing piece
+  has a keeper to wait for, or a source that's busy or being avoided. It only says `blocked` if every
+  copy that the household may ask for, now or later, is behind too small an allowance.
 - **Keepers' space.** After any request, the whole sizes of a member's kept files add up to no more
   than its offer. A file that fits is never refused for lack of space. Which appointments end, and what
   `GET /me/keeping` and `GET /keepers` show, are only tested.
@@ -182,16 +189,19 @@ or record the failure that it's told of, is only tested. Each item ends with whe
   gets no further never stops a download, are only tested.
 - **Late reports.** Reporting the failure of an assignment that has ended frees no room, and no report
   of a failure ends another assignment. That it's heard for an hour, and once, is only tested.
-- **Renewals.** A renewal succeeds just for the household's own outstanding assignment. It changes only
-  that one's time, never shortens it, brings none back, and leaves the traffic and holdings alone. The
-  time is at least what a new assignment would get, unless another household is in line on its route and
-  it, or its household's total for the file, is over an hour late. One that's over an hour late gets no
-  more time while another household in line needs more than is free on one of its links. That the time
-  is no longer than that, what the reply shows, adding up a household's lateness, and when others stop
-  waiting for it, are only tested.
-- **Taking turns.** Each assignment leaves room on its links for the piece of every place that's ahead
+- **Renewals.** A household can renew its own outstanding assignments, and no others. A renewal never
+  shortens the time, changes no other outstanding assignment, brings none back, and leaves the traffic
+  and holdings alone. What the reply shows is only tested.
+- **A renewal's time** is at least five minutes, and twice what its busiest link needs. It only falls
+  short if another household is in line for one of its links, and the assignment, or its household's
+  total for the file, is over an hour late. An assignment that's itself over an hour late gets no more
+  time while another household is in line for one of its links and needs more than is free there. That
+  a renewal gives no extra time, adding up a household's total, and that the total makes it give way or
+  stops others waiting for it, are only tested.
+- **Taking turns.** A new assignment leaves room on its links for the piece of every place that's ahead
   of that household, and no room is kept from the first in line on a link. Who gets a place, on which
-  route, and when it ends are only tested, and so is that a household which keeps asking gets its turn.
+  route, and when it ends are only tested. That a household which keeps asking gets its turn isn't
+  proved, and fails in one known case, where another keeps renewing (REVIEWS.md, bug 2).
 - **Order and choice.** The planner sorts the wanted pieces from rarest to commonest, with none left
   out. It only passes over a cheaper holder with room for one whose slowest link is faster. Counting
   the copies, costing the routes and that a plan follows those answers are only tested.
@@ -200,15 +210,19 @@ or record the failure that it's told of, is only tested. Each item ends with whe
   only its own has. A failure adds to none of those. That a report in time completes and doesn't just
   end them, that nothing else adds to the figures, and what `GET /links` shows, are only tested.
 
-**Checked on every change:** only a household sets its own consent and holdings, closes or reopens
-its address, or reports its own failures, except that an operator who removes it ends them all. None
-gives another's address, or any before it's placed. Only an operator changes the mesh, only a
-librarian or an operator changes the catalog, a listed file's pieces never change, no change
-removes more than 256 pieces, and an operator's change always leaves the village an operator. A place
-in line is only taken by its own household, at the back, and keeps its turn while it lasts. Only a
-member offers its space, and only while it shares. Only a librarian or an operator appoints a keeper or
-ends another's appointment, and only a keeper's own requests start its minute at work. An assignment
-only changes by getting more time, from its own household and before it expires.
+**Checked on every change:**
+
+- Only a household sets its own consent and holdings, or closes or reopens its address, except that an
+  operator who removes it ends them all. None gives another's address, or any before it's placed.
+- Only a household's own report makes it avoid a neighbor or a copy. That nobody else can report its
+  assignment as failed is only tested.
+- Only an operator changes the mesh, and an operator's change always leaves the village an operator.
+- Only a librarian or an operator changes the catalog. A listed file's pieces never change, and no
+  change removes more than 256 pieces.
+- A place in line is only taken by its own household, at the back, and keeps its turn while it lasts.
+- Only a member offers its space, and only while it shares. Only a librarian or an operator appoints a
+  keeper or ends another's appointment, and only a keeper's own requests start its minute at work.
+- An assignment only changes by getting more time, from its own household and before it expires.
 
 **Only tested:** everything else, including that the pieces make up the uploaded file, what's learned
 from failures, who may read what, and surviving crashes. src/histories.tests plays random histories
@@ -217,7 +231,8 @@ traffic figure and kept file with a plain model's. With 500 households sharing a
 pieces, a plan took about 40 ms, and no longer with all of them in line, as in slow/long_line.py. A
 renewal there took 4 ms.
 Waiting for a keeper took up to 80 ms at that size, in test/many_keepers.py. slow/largest_file.py
-uploads the largest file, and test/full_library.py empties a server whose memory is full.
+uploads the largest file, and test/full_library.py empties a server whose memory is full, but that has
+no assignments.
 
 **Not checked at all:** that a household's reports are true, or that the address it gives is its own.
 A member can still have others sent to a house that doesn't share, by giving a port or a name of its
