@@ -65,3 +65,69 @@ README.md or NOTES.md names each of these, so they aren't counted as bugs. Each 
 - **A placed member can send others to a house that has stopped sharing.** Ann stopped sharing at
   10.0.0.7:8000. Bo gave 10.0.0.7:22 and claimed a whole file, and Cyd was sent there for all 100 pieces,
   though she reported each as `bad_piece`.
+
+## 2027-01-09, at dc1760c
+
+The code is the same as in the review above, whose bugs are still open and weren't tried again.
+
+**Tried** on the built server, on four cores: very many assignments expiring together, 500 households
+asking at once, a crowd and a neighbor on one fast link, pieces read at 1 to 32 kbps for up to five
+minutes, slow and paused uploads, resuming a damaged piece, uploading its file again, the 16 GiB upload
+(111 s), disk space after a removal, odd member names, 451 members in pages, removing a file's librarian,
+taking a removed operator's name, and data saved by the builds of c454210 and 9ac237d. A full disk and a
+clock that's set back were played through the real routes in simulation. On the full disk, changes got
+507, even stopping sharing, and nothing was lost. Three things went wrong.
+
+### Bugs, worst first
+
+**1. If enough assignments expire together, nobody can get a plan again, even after a restart.**
+- *Input:* Default settings, with plenty of memory. Upload 50 files of eight pieces (`piece_bytes=1024`).
+  Kay shares at hill, and holds them all. 300 households at hill each plan all 50, which makes 120,000
+  assignments from Kay that no allowance limits. Stop the server for 305 seconds, as a power cut would,
+  and start it again. Then Zed, at hill, plans a file.
+- *Right answer:* A plan. SPEC.md says that expired assignments "always make their pieces available for
+  planning again", and so does rule 4.
+- *What it did:* 422 `over_cpu`, after a second. So did a report of holdings, Kay's stopping sharing
+  (rule 2), and the operator's removing a file, removing a member and changing a link. All six failed
+  again after another restart, and I found no request that gets the server out of it.
+- *Other sizes:* It also happened with thirty households and 500, 700 or 1,000 files, when the server
+  stayed up and nobody asked for 305 seconds. In the largest, one stop got 413 `over_memory`. With 72,000
+  assignments the first plan took 1.3 s, and worked. A slower machine is likely to fail with fewer.
+
+**2. A long line makes everyone wait 30 seconds, if many households elsewhere are fetching the same file.**
+- *Input:* Links server–hill (256 kbps, allowing 3,000,000 bytes) and server–town (100,000 kbps, allowing
+  1 GiB). The film has 100 pieces of the default size, and nobody shares. 250 households at town plan it,
+  which makes 2,000 assignments. Then 250 households at hill plan it for 100 seconds, each pausing three
+  seconds between plans, as README.md tells them to.
+- *Right answer:* Prompt plans. README.md says that with 500 households and a far longer file a plan took
+  about 40 ms, "and no longer with all of them in line". Without town's assignments, this run's median
+  was 6 ms.
+- *What it did:* The median was 29 seconds. 47 of 1,103 plans got 503, and in a second run 345 of 1,097.
+  A household at town waited 30 seconds for its plan of another file, and 27 or more for
+  `DELETE /me/sharing`. One plan by itself then took 130 to 150 ms. With 100 households on each side the
+  median was 21 ms, and with thirty of town's 250 sharing it was 11 ms.
+
+**3. If the server's clock is set back, those who are switched off hold the others up for that long.**
+- *Input:* In `school_village`, Kay keeps the book. She plans it, reports pieces 0 to 7, and is switched
+  off with no assignment. Ann reports those pieces too. The clock is put back three hours, as when a wrong
+  one is corrected. Ann plans the book every minute.
+- *Right answer:* Ann is sent to the server after a minute. README.md says that others go on "in a minute"
+  when a keeper that has no assignments is switched off.
+- *What it did:* Ann got nothing for 181 minutes. Two hours in, Kay still showed as `working`.
+- *The line does it too:* In `hill_village`, with an allowance of one piece, Ann plans the note, Dee gets
+  in line for the film and goes quiet, and Ann reports her piece. After the same step, Cyd asked for the
+  note every 30 seconds, and got nothing for 181 minutes, with nothing outstanding on the link. NOTES.md
+  says that Dee's place ends "after 60 seconds without asking".
+
+### For the owner to decide
+
+NOTES.md or the server library has a rule for each of these, so they aren't counted as bugs.
+
+- **A line for the slow link can keep neighbors off a fast one.** Take README.md's own links, server–hill
+  and hill–farm. Thirty households at farm each fetch two files from the server, and don't share. Zed, at
+  farm, wants a third, of 100 pieces, that Kay shares at hill. While the slow link carried 440 pieces,
+  which is an hour's worth, Zed got 13. Hill–farm could carry his whole file in 11 seconds, and had 2.9 of
+  its 8 MB assigned, but the rest was kept for the line. With ten times the allowance there, he got all
+  100 at once. README.md's advice on allowances doesn't warn of this.
+- **A radio dropout of 70 seconds ends an upload,** with 408, and an upload can't be resumed. NOTES.md
+  only gives the limits of a day, and of an hour without a new batch. The library allows 60 s of silence.
