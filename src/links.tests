@@ -1,7 +1,7 @@
 import server/scenarios { kill, move_clock, start }
 import ./village {
-  Village, ask, log_in, planned, put_link, report, report_failure, share, sign_up, small_village,
-  with_server,
+  Village, ask, log_in, place, planned, put_link, report, report_failure, share, sign_up,
+  small_village, with_server,
 }
 
 test "a link is the same from either end, and outlasts a crash" with scenarios {
@@ -21,9 +21,28 @@ test "a link needs an operator, two nodes and a speed" with scenarios {
     olga = log_in("olga")
     expect put_link(sign_up("ann"), "server/hill", 256, 4096).status() == 403
     expect put_link(olga, "hill/hill", 256, 4096).status() == 400
-    expect put_link(olga, "server/Hill", 256, 4096).status() == 404
     expect put_link(olga, "server/hill", 0, 4096).status() == 400
     expect put_link(olga, "server/hill", 256, -1).status() == 400
+  })
+}
+
+test "a link's bad node name is refused with the rule, as a member's is" with scenarios {
+  name = each("Hill", "hill_top", "hill.1", "a".repeat(41))
+  with_server(() => {
+    olga = log_in("olga")
+    expect put_link(olga, "hill/farm", 256, 4096).status() == 201
+    for reply in [
+      place(olga, "olga", name),
+      put_link(olga, "{name}/farm", 256, 4096),
+      put_link(olga, "farm/{name}", 256, 4096),
+    ] {
+      expect reply.status() == 400
+      expect reply.text_at("message")
+        .contains("must be 1 to 40 lower-case letters, digits and dashes")
+    }
+
+    expect olga.get("/links").int_at("links.size") == 1
+    expect put_link(olga, "hill/farm", 256, 4096).status() == 200
   })
 }
 
