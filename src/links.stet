@@ -62,9 +62,9 @@ fn list(_: SignedIn<Text>, request: Request) -> LinkList {
 
 data Description is Json { kbps: Kbps, allowance_bytes: Allowance }
 
-fn describe(caller: Operator, request: Request, a: Node, b: Node, given: Description) -> Response {
+fn describe(caller: Operator, request: Request, a: Str, b: Str, given: Description) -> Response {
+  id = mesh.link_between(mesh.check_node("a", a), mesh.check_node("b", b))
   error.check(a != b, "a link joins two different nodes", code: "same_node")
-  id = mesh.link_between(a, b)
   database.write(request, caller, (state, tx) => {
     status: u16 = if state.links.has(id) { 200 } else { 201 }
     state.expire(tx.now)

@@ -1,6 +1,7 @@
 // The village's network: named nodes, and the radio links between them.
 
 import addr
+import error
 import graph
 import url
 
@@ -8,6 +9,11 @@ import url
 pub const server_node = "server"
 
 pub type Node = Text where is_node_name(it), "must be 1 to 40 lower-case letters, digits and dashes"
+
+// For a name in a path, where the router would answer a bad Node with 404 and no reason.
+pub fn check_node(field: Str, name: Str) -> Node {
+  error.check_field(field, Node.of(name), "must be 1 to 40 lower-case letters, digits and dashes")
+}
 
 fn is_node_name(name: Str) -> Bool {
   1 <= name.size <= 40 and name.bytes.all(c => c is 'a'..='z' | '0'..='9' | '-')
