@@ -1,6 +1,7 @@
 // Pieces that are damaged on the server's own disk.
 import io
-import server/scenarios { TestClient, read_file_bytes, write_file }
+import random
+import server/scenarios { TestClient, read_file_bytes, remove_file, write_file }
 import ./village {
   ask, contents, log_in, place, planned, put_link, report, report_failure, share, sign_up,
   with_server,
@@ -49,5 +50,30 @@ test "a damaged piece gets 503, and its household is then sent to a neighbor" wi
     expect ann.get(step.path).end is :status(503)
     expect report_failure(ann, step.id, "bad_piece").status() == 204
     expect planned(ann, file) == "0:bo"
+  })
+}
+
+type Harm = flipped | cut_short | removed
+
+test "whatever happens to a piece of any size, the reply is all of it or 503" (seed: u64)
+    with scenarios {
+  set_time_limit(120s)
+  var rng = random.new(seed)
+  (harm, most) = (each(Harm.all), each(1 << 10, 1 << 17, 1 << 20))
+  bytes = most - rng.below(most / 2)
+  at = rng.below(bytes)
+  with_piece(bytes, fetch => {
+    path = "/files/{fetch.file}/pieces/0"
+    whole = fetch.ann.get(path)
+    expect whole.end is :status(200) and whole.bytes() == contents(bytes)
+    var stored = fetch.stored()
+    stored[at] ^= 1
+    match harm {
+      :flipped => write_file(fetch.disk_path, stored)
+      :cut_short => write_file(fetch.disk_path, stored[..at])
+      :removed => remove_file(fetch.disk_path)
+    }
+
+    expect fetch.ann.get(path).end is :status(503)
   })
 }
