@@ -2,6 +2,7 @@
 import error
 import json { Json }
 import server/attachments
+import server/blobs
 import server/http { Request, Response, SignedIn }
 import server/rules
 import server/verbs { Verbs }
@@ -127,7 +128,9 @@ fn send_piece(
     found
   })
 
+  // Damage is only found as it's read, and once the reply has begun it can't be a 503.
   folder = database.upload_folder()
+  blobs.read(folder, stored.blob, 0, stored.blob.size, _ => {})
   attachments.send(request, folder, stored, "application/octet-stream", "piece-{piece}", edit out)
 }
 
