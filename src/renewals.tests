@@ -3,8 +3,8 @@ import tasks
 import server/scenarios { Reply, TestClient, anonymous, kill, move_clock, start, stored_rows }
 import ./plans { Renewal, Step }
 import ./village {
-  ask, contents, log_in, make_keeper, place, planned, put_link, renew, report, report_failure,
-  share, sign_up, states, with_server,
+  ask, contents, log_in, make_keeper, place, planned, post_file, put_link, renew, report,
+  report_failure, share, sign_up, states, with_server,
 }
 
 // Ann and Cyd live on the hill, behind a link that carries a piece in a second, and allows twenty.
@@ -247,6 +247,67 @@ test "an assignment that holds nobody up is renewed for as long as its household
     seconds = if way == 2 { 7561 } else { 7510 }
     rain.move_to(seconds)
     expect rain.renewed(ann, step) == seconds + if way == 4 { 304 } else { 302 }
+  })
+}
+
+// Ann is at the farm, and her assignments from Bo fill the link to the hill. She also wants as many
+// leaflets from the server, so her places in line keep all the room on the link that Cyd needs.
+data Farm { ann: TestClient, cyd: TestClient, steps: List<Step>, leaflets: List<Text>, note: Text }
+
+fn with_farm(pieces: Int, scene: fn(Farm)) {
+  with_server(() => {
+    (olga, ann, bo, cyd) = (log_in("olga"), sign_up("ann"), sign_up("bo"), sign_up("cyd"))
+    _ = put_link(olga, "server/hill", 256, pieces * 1024)
+    _ = put_link(olga, "hill/farm", 1000, pieces * 1024)
+    _ = (place(olga, "ann", "farm"), place(olga, "bo", "hill"), place(olga, "cyd", "hill"))
+    _ = share(bo)
+    steps = ["atlas", "book"].flat_map(name => {
+      file = post_file(olga, name, 8 * 1024).text_at("id")
+      _ = report(bo, file, List.filled_by(8, piece => piece))
+      ask(ann, file).assignments
+    })
+
+    expect steps.size == pieces
+    leaflets = List.filled_by(pieces, n => post_file(olga, "leaflet-{n}", 1024).text_at("id"))
+    scene(Farm { ann, cyd, steps, leaflets, note: post_file(olga, "note", 1024).text_at("id") })
+  })
+}
+
+test "a household gets its turn, though renewals only hold it up by the room kept for their owner"
+    with scenarios {
+  (pieces, renews_leaflets) = (each(9, 1), each(false, true))
+  with_farm(pieces, farm => {
+    Farm { ann, cyd, .. } = farm
+    began = Clock.now()
+    for round in 1..1000 {
+      newer = farm.leaflets.flat_map(leaflet => ask(ann, leaflet).assignments)
+      if ask(cyd, farm.note).status == :fetch { break }
+      move_clock(45s)
+      expect Clock.now() - began < 90m
+      if round % 5 > 0 { continue }
+      for step in farm.steps { _ = renew(ann, step.id) }
+      for step in newer {
+        if renews_leaflets { _ = renew(ann, step.id) }
+      }
+    }
+
+    expect Clock.now() - began > 1h and planned(cyd, farm.note) == "0:server"
+  })
+}
+
+test "a household's own places in line never stop its renewals" with scenarios {
+  set_time_limit(120s)
+  with_farm(each(9, 1), farm => {
+    for round in 1..=6 * 3600 / 45 {
+      for leaflet in farm.leaflets { expect ask(farm.ann, leaflet).status == :wait }
+      move_clock(45s)
+      if round % 5 > 0 { continue }
+      for step in farm.steps {
+        asked_at = read_clock()
+        told = json.try_decode<Renewal>(renew(farm.ann, step.id).body) else panic("it's renewed")
+        expect told.expires_at >= asked_at + 5m
+      }
+    }
   })
 }
 
