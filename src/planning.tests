@@ -127,6 +127,42 @@ test "a household that keeps asking gets its turn, however much its rivals renew
   }
 }
 
+// The mesh is a tree, and each of the rival's files is at a node of its own or on the server. The
+// rival asks for them all, never reports a piece, and renews what it's given of some or all of
+// them.
+test "a household gets its turn soon after a rival's hour, wherever that rival's room is" (
+  seed: u64,
+) {
+  set_time_limit(120s)
+  var rng = random.new(seed)
+  for _ in 0..8 {
+    var world = World(1024)
+    for n in 1..5 {
+      link = mesh.link_between(node_at(max(0, n - 1 - rng.below(2))), node_at(n))
+      world.state.set_link(link, 64, 1024 * (1 + rng.below(2)))
+    }
+
+    for name in ["ann", "rival"] { world.state.set_home(name, node_at(1 + rng.below(4))) }
+    files = List.filled_by(1 + rng.below(5), n => "file-{n}")
+    for name in files {
+      world.state.files.insert(name, File { name, bytes: 2048, piece_bytes: 1024, sha256: "" })
+      if rng.below(2) == 0 { continue }
+      world.state.set_home(name, node_at(rng.below(5)))
+      world.state.start_sharing(name, "http://{name}")
+      world.state.set_holdings(name, name, BitSet.of([0, 1]), world.now)
+    }
+
+    renewed = files.first_items(1 + rng.below(8))
+    loop {
+      for file in files { _ = world.plan("rival", file) }
+      if world.plan("ann") is :fetch { break }
+      for file in renewed { world.renew_all("rival", file) }
+      world.now += 1s * (40 + rng.below(20))
+      expect world.now - Moment.epoch() < 90m
+    }
+  }
+}
+
 // ## Sources that keep failing
 
 // Ann lives on the hill, and these neighbors each have a link to it. A neighbor of none is the
