@@ -1,12 +1,11 @@
 # Notes
 
 ## Open questions for the owner
-- **Is an hour of overtime the right point for a renewal to give way?** By the ticket's words, a household
-  can renew forever. It would then hold a link's room forever, which breaks rule 8, and a keeper would
-  be waited for forever, which breaks rule 10. So there are two limits (see Renewals). The ticket gives
-  none, and the hour is borrowed from keepers.
-- **Should others also stop waiting for a neighbor that renews in vain and isn't a keeper?** They do. No
-  numbered rule asks for it, but that neighbor could otherwise keep a piece from everyone near it.
+- **Should a household get a second hour of overtime while the same neighbor is still in line?** It
+  doesn't (see Renewals). Otherwise each file that it has ahead in line could take the room for an hour
+  of its own, and that neighbor's turn wouldn't come "soon after" the first.
+- **Should a new link still get 201?** It does, and a changed one gets 200. The ticket's last case has
+  200 for `PUT /links/hill/farm`, which is taken to be a link that's already there.
 
 ## Rules that must always hold
 1. I'm only sent to a neighbor for a piece that the neighbor has reported holding.
@@ -18,7 +17,7 @@
    Only an operator describes the mesh, and only a librarian or an operator adds or removes a file.
 6. A piece from the server is exactly the bytes that the librarian uploaded.
 7. A village that has an operator always keeps one.
-8. If I keep asking and lack only room, I get my turn, however much others ask.
+8. If I keep asking and lack only room, I get my turn, however much others ask or renew.
 9. The files that I'm appointed to keep never add up to more than the space that I've offered, and
    only I can offer it.
 10. A keeper that's switched off, or gets no further, never stops me from finishing.
@@ -140,8 +139,12 @@
 - Renewing anything but the caller's own outstanding assignment gets 404. An idempotency key is ignored.
 - A renewal adds to no traffic figure, isn't a new piece, and doesn't start a keeper's 60 seconds.
 - An assignment is in *overtime* after the `expires_at` that its plan first gave it. Past an hour of that,
-  a renewal gets 200 with its time unchanged if another household is in line for one of its links, and
-  that link lacks room for everyone in its line.
+  a renewal *gives way* if it holds up another household's place: it gets 200 with its time unchanged.
+- An assignment *holds up* a place that lacks room on one of its links, counting the room that's kept for
+  those ahead. If that place is its own household's, the same goes for that place's links and those
+  behind it.
+- A household that gives way keeps its own places. But for each that's ahead of one that it held up, the
+  piece that it's given gives way from the start, as if it were already an hour late.
 - A household is *stuck* on a file once its assignments for it have been in overtime for over an hour in
   all, counted at each renewal, with no new piece of that file. Until it reports one, each renewal for
   that file gives way to the line as above, and counts as an expiry in that nobody waits for it.

@@ -103,8 +103,9 @@ report its failure.
   ask for a plan.
 
 Once an assignment is an hour past its first time, it gets no more while another household is in line
-for its room. If you run an hour late in all with no new piece of a file, that goes for all your
-assignments for it, and your neighbors stop waiting for you.
+for its room, or for room that's kept for you while you wait for it. Nor do the pieces that you were in
+line for ahead of that household. If you run an hour late in all with no new piece of a file, that goes
+for all your assignments for it, and your neighbors stop waiting for you.
 
 ## Routes
 

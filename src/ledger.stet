@@ -15,6 +15,7 @@ pub data Assignment {
   server_route: Set<LinkId>,  // the links that it would cross if the server supplied it
   expires_at: Moment,
   first_expires_at: Moment? = none,  // once it has been renewed, the time that its plan gave it
+  gives_way: Bool = false,           // whether it's treated as an hour late from the start
 }
 
 pub fn Assignment.asker(self) -> Asker { (@file, @household) }

@@ -72,12 +72,20 @@ pub data Errand {
   expires_at: Moment,
   id: Text? = none,        // as the server gave it
   due_at: Moment? = none,  // its first expiry, once it has been renewed
+  has_had_hour: Bool = false,
 }
 
 pub fn Errand.bytes(self) -> Int { @title.bytes_of(@piece) }
 
 // A place in line, and the piece and route that room is kept for.
-pub data Waiter { who: Who, title: Title, piece: Int, route: List<Hop>, asked_at: Moment }
+pub data Waiter {
+  who: Who,
+  title: Title,
+  piece: Int,
+  route: List<Hop>,
+  asked_at: Moment,
+  has_had_hour: Bool = false,
+}
 
 // The houses are in the order that they joined, and the errands and the line are oldest first.
 pub data Model {
@@ -238,7 +246,18 @@ fn Model.top_up(edit self, who: Who, title: Title, named: Map<Int, Who>) -> Text
 
     busiest_ms = route.map(hop => (@load_on(hop) + bytes) * 8 / @radios[hop].kbps).max() else 0
     expires_at = @now + 5m + 2ms * busiest_ms
-    @errands.push(Errand { who, title, piece, source, route, server_route, expires_at })
+    has_had_hour = @line.any(it => it.who == who and it.title == title and it.has_had_hour)
+    @errands.push(Errand {
+      who,
+      title,
+      piece,
+      source,
+      route,
+      server_route,
+      expires_at,
+      has_had_hour,
+    })
+
     @line.retain(it => it.who != who or it.title != title)
   }
 
@@ -368,9 +387,20 @@ fn Model.review_line(edit self) {
 
 // ## Renewals
 
-fn Model.is_short_of_room(self, hop: Hop) -> Bool {
-  needed = @line.filter(it => it.route.has(hop)).sum(it => it.title.bytes_of(it.piece))
-  @load_on(hop) + needed > @radios[hop].allowance
+fn Model.lacks_room(self, waiter: Waiter, hop: Hop) -> Bool {
+  needed = @kept_on(hop, waiter.who, waiter.title) + waiter.title.bytes_of(waiter.piece)
+  @radios.get(hop) is some(radio) and @load_on(hop) + needed > radio.allowance
+}
+
+// Whether the errand holds up the waiter at this position, directly or through one that's ahead.
+fn Model.holds_up(self, errand: Errand, at: Int) -> Bool {
+  @line[at].route.any(hop => {
+    is_kept = List.filled_by(at, ahead => ahead).any(ahead => {
+      @line[ahead].who == errand.who and @line[ahead].route.has(hop) and @holds_up(errand, ahead)
+    })
+
+    @lacks_room(@line[at], hop) and (errand.route.has(hop) or is_kept)
+  })
 }
 
 // Notes how long each errand has been late, and returns the time that all such spells cover.
@@ -392,13 +422,18 @@ fn Model.add_overtime(edit self, who: Who, title: Title) -> Duration {
 pub fn Model.renew(edit self, at: Int) {
   errand = @errands[at]
   due_at = errand.due_at else errand.expires_at
-  is_in_the_way = @line.any(it => {
-    it.who != errand.who and it.route.any(hop => errand.route.has(hop) and @is_short_of_room(hop))
-  })
-
+  held_up = List.filled_by(@line.size, n => n).filter(n => @holds_up(errand, n))
+  last_other = held_up.last_where(n => @line[n].who != errand.who)
   is_stuck = @add_overtime(errand.who, errand.title) > 1h
   if is_stuck { @houses[errand.who].is_stalled = true }
-  if is_in_the_way and (is_stuck or @now > due_at + 1h) { return }
+  if last_other is some(last) and (is_stuck or errand.has_had_hour or @now > due_at + 1h) {
+    for n in 0..last {
+      if @line[n].who == errand.who { @line[n].has_had_hour = true }
+    }
+
+    return
+  }
+
   @errands[at].due_at = due_at
   busiest_ms = errand.route.map(hop => @load_on(hop) * 8 / @radios[hop].kbps).max() else 0
   @errands[at].expires_at = max(errand.expires_at, @now + 5m + 2ms * busiest_ms)

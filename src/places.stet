@@ -11,8 +11,8 @@ pub data Need { piece: Size, bytes: Size, route: Set<LinkId> }
 // A place ends if its household doesn't ask again within this time.
 const time_to_ask = 60s
 
-// An older place has a lower `turn`.
-pub data Place { turn: Int, ends_at: Moment, need: Need }
+// An older place has a lower `turn`. It passes `gives_way` on to the assignment that ends it.
+pub data Place { turn: Int, ends_at: Moment, need: Need, gives_way: Bool = false }
 
 pub data PlaceIndexes { turn: store.Index<Int>, ends_at: store.Index<Moment> }
 

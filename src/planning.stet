@@ -199,6 +199,7 @@ fn assign_pieces(
       route: source.route.links,
       server_route: download.server_route.links,
       expires_at: tx.now + state.time_allowed(source.route.links, bytes),
+      gives_way: state.line.get(download.asker())?.gives_way else false,
     })
 
     prove only_added(download, earlier, state, tx.now)

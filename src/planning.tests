@@ -158,7 +158,9 @@ test "a household gets its turn soon after a rival's hour, wherever that rival's
       if world.plan("ann") is :fetch { break }
       for file in renewed { world.renew_all("rival", file) }
       world.now += 1s * (40 + rng.below(20))
-      expect world.now - Moment.epoch() < 90m
+
+      // After the hour, each of the rival's other files may be ahead of her, for an ordinary turn.
+      expect world.now - Moment.epoch() < 72m + 6m * (files.size - 1)
     }
   }
 }

@@ -39,8 +39,8 @@ pub fn State.renew(edit self, household: Str, id: Str, now: Moment) -> Moment {
   // It lasts at least as a new one would, unless it's in someone's way after an hour of overtime.
   claim if succeeds and (old @assignments).row(id) is some(was) {
     @lasts_as_new(was.route, now, result)
-      or (@is_long_overdue(was, now) and any link in was.route {
-        any other: Asker { other.1 != household and @waits_on(other, link, now) }
+      or (@is_long_overdue(was, now) and any other: Asker {
+        other.1 != household and (old self).is_in_reach(was, other, now)
       })
   }
 
@@ -65,8 +65,12 @@ pub fn State.renew(edit self, household: Str, id: Str, now: Moment) -> Moment {
   is_stuck = @count_overtime(assignment, now) > max_overtime
   if is_stuck { @stall(household, now) }
 
-  must_give_way = is_stuck or now - assignment.due_at() > max_overtime
-  if must_give_way and @holds_up_line(assignment, now) { return assignment.expires_at }
+  must_give_way = is_stuck or assignment.gives_way or now - assignment.due_at() > max_overtime
+  if must_give_way and @last_held_up(assignment, now) is some(turn) {
+    @give_way_until(household, turn)
+    return assignment.expires_at
+  }
+
   expires_at = max(assignment.expires_at, now + @time_allowed(assignment.route, more_bytes: 0))
   @assignments.put(id, assignment.renewed_until(expires_at))
   expires_at
@@ -89,34 +93,55 @@ fn State.reset_overtime(edit self, asker: Asker, now: Moment) {
   if @overtime.has(asker) { @overtime.put(asker, Overtime { counted_until: now }) }
 }
 
-// Whether another household is in line for one of its links, which lacks room for all in that line.
-fn State.holds_up_line(self, assignment: Assignment, now: Moment) -> Bool {
-  claim if result {
-    any link in assignment.route {
-      any other: Asker {
-        other.1 != assignment.household and @waits_on(other, link, now)
-      }
+// Returns the turn of the last of the other households' places that the assignment holds up.
+// Room stays kept for a place of its own that it holds up, so that place's links count too.
+fn State.last_held_up(self, assignment: Assignment, now: Moment) -> Int? {
+  claim if result is not none {
+    any other: Asker {
+      other.1 != assignment.household and @is_in_reach(assignment, other, now)
     }
   }
 
   claim every link in assignment.route {
     every other: Asker {
-      if other.1 != assignment.household and @lacks_room_on(other, link, now) { result }
+      if other.1 != assignment.household and @lacks_room_on(other, link, now) { result is not none }
     }
   }
 
-  places = @line.all().to_list()
-  for id in assignment.route {
-    waiting = places.filter(((_, place)) => now < place.ends_at and place.need.route.has(id))
-    link = @link(id)
-    if waiting.any((((_, household), _)) => household != assignment.household)
-        and link.outstanding_bytes + waiting.sum(((_, place)) => place.need.bytes)
-          > link.allowance_bytes {
-      return true
+  var links = copy assignment.route, needed = Map<LinkId, Int>(), last: Int? = none
+  for ((_, household), place) in @line.all_by(it => it.turn).to_list() {
+    if place.ends_at <= now { continue }
+    keep(edit needed, place.need)
+    if place.need.route.any(id => links.has(id) and @is_short(id, needed.get(id) else 0)) {
+      if household == assignment.household {
+        links.add_all(place.need.route)
+      } else {
+        last = place.turn
+      }
     }
   }
 
-  false
+  last
+}
+
+// A place's link may have been removed since it was last reviewed.
+fn State.is_short(self, id: LinkId, bytes: Int) -> Bool {
+  @links.get(id) is some(link) and link.outstanding_bytes + bytes > link.allowance_bytes
+}
+
+// Each of the household's places before this turn could otherwise take the room next, and keep it
+// for another hour.
+fn State.give_way_until(edit self, household: Str, turn: Int) {
+  claim every asker: Asker {
+    @line.row(asker)?.ends_at == (old @line).row(asker)?.ends_at
+      and identical(@line.row(asker)?.need, (old @line).row(asker)?.need)
+  }
+
+  for asker in @line.all_by(it => it.turn).before(turn).keys() {
+    if asker.1 == household {
+      _ = @line.update(asker, place => { place.gives_way = true })
+    }
+  }
 }
 
 // ## Terms for claims
@@ -130,6 +155,7 @@ spec fn State.lasts_as_new(self, route: Set<LinkId>, now: Moment, until: Moment)
 
 spec fn State.is_long_overdue(self, assignment: Assignment, now: Moment) -> Bool {
   now - (assignment.first_expires_at else assignment.expires_at) > 1h
+    or assignment.gives_way
     or (@overtime.row(assignment.asker()) is some(overtime) and overtime.total > 1h)
 }
 
@@ -137,8 +163,18 @@ spec fn State.waits_on(self, asker: Asker, link: LinkId, now: Moment) -> Bool {
   @line.row(asker) is some(place) and now < place.ends_at and place.need.route.has(link)
 }
 
+// Whether it's in line for one of the assignment's links, or for one that its household is.
+spec fn State.is_in_reach(self, assignment: Assignment, asker: Asker, now: Moment) -> Bool {
+  any link: LinkId {
+    @waits_on(asker, link, now)
+      and (assignment.route.has(link)
+        or any own: Asker { own.1 == assignment.household and @waits_on(own, link, now) })
+  }
+}
+
 spec fn State.lacks_room_on(self, asker: Asker, link: LinkId, now: Moment) -> Bool {
   @waits_on(asker, link, now)
+    and @links.row(link) is not none
     and @line.row(asker) is some(place)
     and place.need.bytes > @free_on(link)
 }

@@ -295,6 +295,20 @@ test "a household gets its turn, though renewals only hold it up by the room kep
   })
 }
 
+test "a renewal doesn't give way to a household that's ahead of its owner's places" with scenarios {
+  with_rain(rain => {
+    Rain { olga, ann, cyd, book, note, .. } = rain
+    _ = (put_link(olga, "server/hill", 16, 6000), put_link(olga, "hill/mill", 16, 2000))
+    step = ask(ann, note).assignments[0]
+    rain.keep_renewing(ann, step, 0, 7500)
+
+    // Cyd only lacks room on her own link. Ann, who's behind her, lacks it on theirs.
+    _ = place(olga, "cyd", "mill")
+    expect planned(cyd, note) == "0:server" and ask(cyd, book).status == :wait
+    expect ask(ann, book).status == :wait and rain.renewed(ann, step) == 7804
+  })
+}
+
 test "a household's own places in line never stop its renewals" with scenarios {
   set_time_limit(120s)
   with_farm(each(9, 1), farm => {
