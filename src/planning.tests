@@ -1,5 +1,6 @@
 // Whole downloads, and generated histories that are checked against a plain model.
 import random
+import tasks
 import ./catalog { File }
 
 type World { state: State, now: Moment = Moment.epoch() }
@@ -163,6 +164,51 @@ test "a household gets its turn soon after a rival's hour, wherever that rival's
       expect world.now - Moment.epoch() < 72m + 6m * (files.size - 1)
     }
   }
+}
+
+// ## A long line
+
+type Bustle = is_quiet | fetches | complains
+
+// The hill's households are in line for some files, which the town's have been given by Kay. A test
+// counts the calls that are made for its CPU time, so the result doesn't depend on the machine.
+test "a plan behind a long line stays cheap, whatever the rest of the village is doing" {
+  set_time_limit(120s)
+  (bustle, file_count) = (each(Bustle.all), each(1, 5))
+  var world = World(1024)
+  world.state.set_link(mesh.link_between("server", "hill"), 256, 1024)
+  world.state.set_link(mesh.link_between("server", "town"), 100_000, 1 << 30)
+  world.state.set_home("kay", "town")
+  world.state.start_sharing("kay", "http://kay")
+  files = List.filled_by(file_count, n => "film-{n}")
+  for name in files {
+    world.state.files.insert(name, File { name, bytes: 100 * 1024, piece_bytes: 1024, sha256: "" })
+    world.state.set_holdings("kay", name, BitSet().complement(100), world.now)
+  }
+
+  for n in 0..if bustle is :is_quiet { 0 } else { 500 } {
+    (name, file) = ("town-{n}", files[n % file_count])
+    world.state.set_home(name, "town")
+    _ = world.plan(name, file)
+    for (id, _) in world.state.assignments_of(name, file) {
+      if bustle is :complains { world.state.report_failure(id, :unreachable, world.now) }
+    }
+  }
+
+  world.state.set_home("ann", "hill")
+  expect world.plan("ann") is :fetch
+  need = state.Need { piece: 0, bytes: 1024, route: Set.of([mesh.link_between("server", "hill")]) }
+  for n in 0..250 {
+    world.state.set_home("hill-{n}", "hill")
+    world.state.take_place((files[n % file_count], "hill-{n}"), need, world.now)
+  }
+
+  status = tasks.isolated(limits: tasks.Limits { cpu: :total(10ms) }, () => {
+    var busy = copy world
+    busy.plan("hill-249", files[249 % file_count])
+  })
+
+  expect status is :wait
 }
 
 // ## Sources that keep failing
