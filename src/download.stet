@@ -36,12 +36,37 @@ pub fn Download.of(state: State, household: Str, file_id: Str) -> Download {
 
 pub fn Download.asker(self) -> Asker { (@file_id, @household) }
 
+// The pieces of one file that each sharer is fetching. It's the same for every household.
+pub type Arrivals = Map<Text, BitSet>
+
+pub fn arrivals_of(state: State, file: Str) -> Arrivals {
+  claim are_arrivals(state, file, result)
+
+  var arrivals = Map<Text, BitSet>()
+  members = state.sharers.all().keys()
+  for done, member in members {
+    invariant every i in 0..done { shows_arrivals(state, file, arrivals, members[i]) }
+
+    arrivals[member] = state.coming_to(member, file)
+  }
+
+  arrivals
+}
+
 // Returns the server and the neighbors, each with the pieces that this household may ask it for.
 pub fn Download.sources(self, state: State, now: Moment) -> List<Source> {
   proved require @is_current(state)
   claim @are_sources(state, now, result)
 
-  var sources = @neighbors(state, now)
+  @sources_given(state, now, arrivals_of(state, @file_id))
+}
+
+// A plan does this for many places in line, so it reads only a few rows for each sharer.
+pub fn Download.sources_given(self, state: State, now: Moment, arrivals: Arrivals) -> List<Source> {
+  proved require @is_current(state) and are_arrivals(state, @file_id, arrivals)
+  claim @are_sources(state, now, result)
+
+  var sources = @neighbors(state, now, arrivals)
   server = Source { neighbor: none, route: @server_route, held: @server_pieces(state, sources) }
   sources.push(server)
   sources
@@ -110,8 +135,8 @@ spec fn Download.is_left_to(self, state: State, neighbors: [Source], piece: Int)
 
 // Returns the other households that share, can be reached, and hold, are fetching or are stocking
 // some of the file. It leaves out the neighbors and the copies that have failed this household.
-fn Download.neighbors(self, state: State, now: Moment) -> List<Source> {
-  proved require @is_current(state)
+fn Download.neighbors(self, state: State, now: Moment, arrivals: Arrivals) -> List<Source> {
+  proved require @is_current(state) and are_arrivals(state, @file_id, arrivals)
   claim every source in result {
     source.neighbor is not none and @is_true_source(state, now, source)
   }
@@ -124,8 +149,6 @@ fn Download.neighbors(self, state: State, now: Moment) -> List<Source> {
     }
   }
 
-  (coming, serving) = activity_on(state, @file_id)
-  avoiders = state.count_avoiders(now)
   var sources = List<Source>()
   members = state.sharers.all().keys()
   for done, member in members {
@@ -137,11 +160,11 @@ fn Download.neighbors(self, state: State, now: Moment) -> List<Source> {
       }
     }
 
-    source = @source_of(state, now, member, coming.get(member) else BitSet()) else continue
+    source = @source_of(state, now, member, arrivals[member]) else continue
     sources.push(Source {
       ..source,
-      complaints: avoiders.get(member) else 0,
-      serving: serving.get(member) else 0,
+      complaints: state.count_avoiders(member, now),
+      serving: state.count_served(member, @file_id),
     })
   }
 
@@ -193,32 +216,6 @@ fn Download.left_to_keeper(self, state: State, now: Moment, member: Str) -> BitS
   state.ever_held_by(member, @file_id).complement(@file.piece_count())
 }
 
-// Returns the pieces that each household is fetching, and how many it has been asked to serve.
-fn activity_on(state: State, file: Str) -> (Map<Text, BitSet>, Map<Text, Int>) {
-  claim every member: Text {
-    every piece: Int {
-      (result.0.get(member) is some(pieces) and pieces.has(piece))
-        == state.is_fetching(member, file, piece)
-    }
-  }
-
-  var coming = Map<Text, BitSet>(), serving = Map<Text, Int>()
-  rows = state.assignments.all_with_key(it => it.file, file).to_list()
-  for done, (_, assignment) in rows {
-    invariant every member: Text {
-      every piece: Int {
-        (coming.get(member) is some(pieces) and pieces.has(piece))
-          == any i in 0..done { rows[i].1.household == member and rows[i].1.piece == piece }
-      }
-    }
-
-    coming.get_or_insert(assignment.household, BitSet()).add(assignment.piece)
-    if assignment.neighbor is some(neighbor) { serving.increment(neighbor) }
-  }
-
-  (coming, serving)
-}
-
 // ## Terms for claims
 // In these, a neighbor of none is the server.
 
@@ -229,6 +226,17 @@ pub spec fn Download.is_current(self, state: State) -> Bool {
     and every row in @routes.links {
       state.links.row(row.0)?.allowance_bytes == row.1.allowance_bytes
     }
+}
+
+spec fn shows_arrivals(state: State, file: Text, arrivals: Arrivals, member: Text) -> Bool {
+  arrivals.get(member) is some(coming)
+    and every piece: Int { coming.has(piece) == state.is_fetching(member, file, piece) }
+}
+
+pub spec fn are_arrivals(state: State, file: Text, arrivals: Arrivals) -> Bool {
+  every member: Text {
+    if state.sharers.row(member) is not none { shows_arrivals(state, file, arrivals, member) }
+  }
 }
 
 pub spec fn Download.has_assignment(self, state: State, id: Text) -> Bool {

@@ -12,11 +12,11 @@ type Strikes = Int where 1 <= it <= 6
 // A household couldn't reach a neighbor, and hasn't had a piece from it since.
 pub data Complaint { strikes: Strikes, avoid_until: Moment }
 
-pub data ComplaintIndexes { avoid_until: store.Index<Moment> }
+pub data ComplaintIndexes { avoid_until: store.Index<(Text, Moment)> }  // by neighbor and time
 
 pub ComplaintIndexes is store.Indexes<(Text, Text), Complaint> {
-  fn add_keys(edit self, _key: (Text, Text), complaint: Complaint) {
-    @avoid_until.add(complaint.avoid_until)
+  fn add_keys(edit self, key: (Text, Text), complaint: Complaint) {
+    @avoid_until.add((key.1, complaint.avoid_until))
   }
 }
 
@@ -107,12 +107,7 @@ pub fn State.avoids(self, household: Str, neighbor: Str, now: Moment) -> Bool {
   @complaints.get((household, neighbor)) is some(complaint) and now < complaint.avoid_until
 }
 
-// Returns how many households are avoiding each neighbor.
-pub fn State.count_avoiders(self, now: Moment) -> Map<Text, Int> {
-  var counts = Map<Text, Int>()
-  for (_, neighbor) in @complaints.all_by(it => it.avoid_until).after(now).keys() {
-    counts.increment(neighbor)
-  }
-
-  counts
+// How many households are avoiding this neighbor.
+pub fn State.count_avoiders(self, neighbor: Str, now: Moment) -> Size {
+  @complaints.all_by(it => it.avoid_until).under(neighbor).after((neighbor, now)).count()
 }

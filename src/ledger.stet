@@ -32,6 +32,7 @@ fn Assignment.renewed_until(self, expires_at: Moment) -> Assignment {
 pub data AssignmentIndexes {
   file: store.Index<Text>,
   download: store.Index<(Text, Text)>,  // by household and file
+  supply: store.Index<(Text, Text)>,    // by neighbor and file
   expires_at: store.Index<Moment>,
 }
 
@@ -39,6 +40,7 @@ pub AssignmentIndexes is store.Indexes<Text, Assignment> {
   fn add_keys(edit self, _id: Text, assignment: Assignment) {
     @file.add(assignment.file)
     @download.add((assignment.household, assignment.file))
+    if assignment.neighbor is some(neighbor) { @supply.add((neighbor, assignment.file)) }
     @expires_at.add(assignment.expires_at)
   }
 }
@@ -46,6 +48,28 @@ pub AssignmentIndexes is store.Indexes<Text, Assignment> {
 // Returns them with their ids, oldest first. Some may have expired.
 pub fn State.assignments_of(self, household: Str, file: Str) -> List<(Text, Assignment)> {
   @assignments.all_with_key(it => it.download, (household, file)).to_list()
+}
+
+// Returns the pieces that the household is fetching.
+pub fn State.coming_to(self, household: Str, file: Str) -> BitSet {
+  claim every piece: Int { result.has(piece) == @is_fetching(household, file, piece) }
+
+  var coming = BitSet()
+  rows = @assignments_of(household, file)
+  for done, (_, assignment) in rows {
+    invariant every piece: Int {
+      coming.has(piece) == any i in 0..done { rows[i].1.piece == piece }
+    }
+
+    coming.add(assignment.piece)
+  }
+
+  coming
+}
+
+// How many assignments for the file name this neighbor.
+pub fn State.count_served(self, neighbor: Str, file: Str) -> Int {
+  @assignments.count_by(it => it.supply, (neighbor, file))
 }
 
 pub fn State.link(self, id: LinkId) -> Link {

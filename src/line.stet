@@ -1,7 +1,7 @@
 // Who has a place in line: a household whose plan is empty, and would have a piece if the links had
 // room.
 import ./catalog { File }
-import ./download { Download }
+import ./download { Arrivals, Download, are_arrivals, arrivals_of }
 import ./mesh { LinkId }
 import ./planner { Source }
 import ./state { Asker, Need, State }
@@ -12,7 +12,12 @@ pub fn review(edit state: State, asker: Asker, now: Moment) {
   state.end_silent_places(now)
   var askers = state.line.all_by(it => it.turn).limit(places_to_review(state)).keys()
   if state.line.has(asker) { askers.push_unique(asker) }
-  for waiting in askers { state.set_need(waiting, current_need(state, waiting, now)) }
+  for file, group in askers.group_by(((file, _)) => file) {
+    arrivals = arrivals_of(state, file)
+    for waiting in group {
+      state.set_need(waiting, current_need(state, (file, waiting.1), arrivals, now))
+    }
+  }
 }
 
 // Reviewing a place takes a step for each link and sharer, and about 16 more, while all other
@@ -34,14 +39,16 @@ pub fn join(edit state: State, download: Download, sources: [Source], wanted: [S
 // A place stays on its links for as long as some piece could come by them. If it followed the
 // rarest piece or the least busy neighbor, others could keep moving it away from the room that came
 // free.
-fn current_need(state: State, asker: Asker, now: Moment) -> Need? {
+fn current_need(state: State, asker: Asker, arrivals: Arrivals, now: Moment) -> Need? {
+  proved require are_arrivals(state, asker.0, arrivals)
+
   (file_id, household) = asker
   was = state.line.get(asker)?.need else panic("only a place is reviewed")
 
   // A household that would be refused a plan lacks more than room.
   download = Download.of(state, household, file_id) catch _ { return none }
   file = download.file
-  sources = download.sources(state, now)
+  sources = download.sources_given(state, now, arrivals)
   held = state.held_by(household, file_id)
   var missing = held.complement(file.piece_count()).list()
   if not held.has(was.piece) { missing.insert(0, was.piece) }

@@ -116,16 +116,7 @@ fn covered_pieces(state: State, household: Str, file: Str) -> BitSet {
   }
 
   var covered = state.held_by(household, file)
-  rows = state.assignments_of(household, file)
-  for done, (_, assignment) in rows {
-    invariant every piece: Int {
-      covered.has(piece)
-        == (state.holds(household, file, piece) or any i in 0..done { rows[i].1.piece == piece })
-    }
-
-    covered.add(assignment.piece)
-  }
-
+  covered.add_all(state.coming_to(household, file))
   covered
 }
 
