@@ -28,6 +28,10 @@ class Member:
         assert status < 300, (method, path, status, reply)
         return reply
 
+    def status_of(self, method, path, body=None):
+        text = None if body is None else json.dumps(body)
+        return fetch(PORT, method, path, text, self.headers | {"content-type": "application/json"})[0]
+
     def call(self, method, path, body=None):
         text = None if body is None else json.dumps(body)
         return json.loads(self.send(method, path, text, {"content-type": "application/json"}) or "null")
@@ -35,17 +39,32 @@ class Member:
 
 @contextlib.contextmanager
 def server(**more_settings):
-    """Yields the operator of a new server, which has to stop cleanly afterward."""
+    """Yields the operator of a new server, which has to stop cleanly afterward. The operator's
+    `restart` kills the server, and starts it again after some seconds."""
     with tempfile.TemporaryDirectory() as folder:
         settings = {"DATA": f"{folder}/data", "OPERATOR_NAME": "olga", "OPERATOR_PASSWORD": "olga password"}
         settings |= more_settings
-        with open(f"{folder}/log", "w+") as log:
-            process = subprocess.Popen(
-                [os.environ["PROGRAM"]], env=os.environ | settings, stdout=subprocess.PIPE, stderr=log
-            )
+        with open(f"{folder}/log", "a+") as log:
+            def launch():
+                return subprocess.Popen(
+                    [os.environ["PROGRAM"]], env=os.environ | settings, stdout=subprocess.PIPE, stderr=log
+                )
+
+            def restart(seconds=0):
+                nonlocal process
+                process.kill()
+                process.wait()
+                time.sleep(seconds)
+                with timed("starting again"):
+                    process = launch()
+                    assert process.stdout.readline(), "the server didn't start again"
+
+            process = launch()
             try:
                 assert process.stdout.readline(), "the server didn't start"
-                yield Member("olga", "/login")
+                operator = Member("olga", "/login")
+                operator.restart = restart
+                yield operator
                 process.terminate()
                 assert process.wait(60) == 0
             except BaseException:

@@ -1,0 +1,76 @@
+// Very many assignments that end together.
+import server/scenarios { TestClient, kill, move_clock, start }
+import ./village {
+  ask, log_in, outcome, place, planned, post_file, put_link, report, report_failure, share, sign_up,
+  with_server,
+}
+
+const eight = List.filled_by(8, piece => piece)
+
+fn all_from(source: Str) -> Text { eight.map(piece => "{piece}:{source}").join(" ") }
+
+// Kay shares files of eight pieces on the hill, and each of the houses there has planned them all.
+// `assignments` are the first house's, for the first file. Zed has asked for nothing yet.
+data Crowd {
+  olga: TestClient,
+  kay: TestClient,
+  zed: TestClient,
+  houses: List<TestClient>,
+  files: List<Text>,
+  assignments: List<Text>,
+}
+
+fn with_crowd(house_count: Size, file_count: Size, scene: fn(Crowd)) {
+  with_server(() => {
+    (olga, kay, zed) = (log_in("olga"), sign_up("kay"), sign_up("zed"))
+    _ = put_link(olga, "server/hill", 256, 3_000_000)
+    _ = (place(olga, "kay", "hill"), place(olga, "zed", "hill"), share(kay))
+    files = List.filled_by(file_count, n => post_file(olga, "file-{n}", 8 * 1024).text_at("id"))
+    for file in files { _ = report(kay, file, eight) }
+    houses = List.filled_by(house_count, n => sign_up("house-{n}"))
+    for house in houses {
+      _ = place(olga, house.name, "hill")
+      for file in files { expect house.post("/files/{file}/plan", "").status() == 200 }
+    }
+
+    assignments = ask(houses[0], files[0]).assignments.map(step => step.id)
+    scene(Crowd { olga, kay, zed, houses, files, assignments })
+  })
+}
+
+// slow/power_cut.py has this at ten times the size.
+test "every request gets its usual answer after a power cut" with scenarios {
+  set_time_limit(5m)
+  with_crowd(30, 50, crowd => {
+    Crowd { olga, kay, zed, houses, files, assignments } = crowd
+    kill()
+    move_clock(10m)
+    start([])
+    expect planned(zed, files[0]) == all_from("kay")
+    expect outcome(report(zed, files[0], eight)) == "204"
+    for status in [204, 404] {
+      expect report_failure(houses[0], assignments[0], "unreachable").status() == status
+    }
+
+    expect outcome(kay.delete("/me/sharing")) == "204"
+    expect outcome(olga.delete("/files/{files[1]}")) == "204"
+    expect outcome(olga.delete("/members/house-1")) == "204"
+    expect outcome(put_link(olga, "server/hill", 128, 3_000_000)) == "200"
+    expect planned(zed, files[2]) == all_from("server")
+  })
+}
+
+test "the end of the hour for reporting them doesn't stop the server either" with scenarios {
+  set_time_limit(5m)
+  with_crowd(30, 50, crowd => {
+    Crowd { zed, houses, files, assignments, .. } = crowd
+    kill()
+    move_clock(10m)
+    start([])
+    expect planned(zed, files[0]) == all_from("kay")
+    expect outcome(report(zed, files[0], eight)) == "204"
+    move_clock(2h)
+    expect planned(zed, files[1]) == all_from("kay")
+    expect report_failure(houses[0], assignments[0], "unreachable").status() == 404
+  })
+}
