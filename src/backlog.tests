@@ -1,8 +1,8 @@
 // Very many assignments that end together.
-import server/scenarios { TestClient, kill, move_clock, start }
+import server/scenarios { Reply, TestClient, kill, move_clock, start }
 import ./village {
-  ask, log_in, outcome, place, planned, post_file, put_link, report, report_failure, share, sign_up,
-  with_server,
+  ask, leave, log_in, outcome, place, planned, post_file, put_link, renew, report, report_failure,
+  share, sign_up, with_server,
 }
 
 const eight = List.filled_by(8, piece => piece)
@@ -72,5 +72,46 @@ test "the end of the hour for reporting them doesn't stop the server either" wit
     move_clock(2h)
     expect planned(zed, files[1]) == all_from("kay")
     expect report_failure(houses[0], assignments[0], "unreachable").status() == 404
+  })
+}
+
+table Errand     | status: Int {
+  plan           | 200
+  report         | 204
+  report_failure | 204
+  renew          | 404
+  stop_sharing   | 204
+  leave          | 204
+  remove_member  | 204
+  remove_file    | 204
+  move           | 204
+  take_off_mesh  | 204
+  change_link    | 200
+  remove_link    | 204
+}
+
+fn Crowd.send(self, errand: Errand) -> Reply {
+  match errand {
+    :plan => @zed.post("/files/{@files[0]}/plan", "")
+    :report => report(@houses[0], @files[0], eight)
+    :report_failure => report_failure(@houses[0], @assignments[0], "bad_piece")
+    :renew => renew(@houses[0], @assignments[0])
+    :stop_sharing => @kay.delete("/me/sharing")
+    :leave => leave(@kay)
+    :remove_member => @olga.delete("/members/kay")
+    :remove_file => @olga.delete("/files/{@files[0]}")
+    :move => place(@olga, "kay", "farm")
+    :take_off_mesh => @olga.delete("/members/kay/node")
+    :change_link => put_link(@olga, "server/hill", 128, 0)
+    :remove_link => @olga.delete("/links/server/hill")
+  }
+}
+
+test "any request may be the first after more than a batch has expired" with scenarios {
+  set_time_limit(5m)
+  with_crowd(10, 15, crowd => {
+    errand = each(Errand.all)
+    move_clock(10m)
+    expect crowd.send(errand).status() == errand.status
   })
 }

@@ -181,6 +181,10 @@ fn State.release_where(edit self, is_withdrawn: pure fn(Assignment) -> Bool) {
   }
 }
 
+// The most assignments that one change may expire. It has little CPU time, and saves nothing if it
+// runs out.
+pub const max_batch = 512
+
 // How long after an assignment has expired its failure may still be reported.
 const time_to_report = 1h
 

@@ -208,6 +208,9 @@ pub State is saved_state.Stored {
 
     tx.guard_rule("only an assignment that has just expired is kept for a late report", has_lapsed)
 
+    expires_few = lapsed.size() - before.lapsed.size() <= max_batch
+    tx.guard_rule("a change only expires a batch of assignments", expires_few)
+
     keeps_order = line.all_changes(before.line, ((_, id), was, row) => {
       place = row else return true
       if was is some(earlier) and tx.now < earlier.ends_at {

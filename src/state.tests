@@ -214,6 +214,16 @@ test "only an assignment that has just expired is kept for a late report" {
   expect (tx.broken_rule is none) == (time_left == 0s and did_exist and has_ended)
 }
 
+test "a change only expires a batch of assignments" {
+  count = each(512, 513)
+  var before = State {}, tx = change_by("bo", :household)
+  for id in 0..count { before.assignments.insert("{id}", assignment_until(Moment.epoch())) }
+  var after = copy before
+  after.expire(Moment.epoch())
+  saved_state.run_rules(before, after, edit tx)
+  expect (tx.broken_rule is none) == (count == 512)
+}
+
 test "a household gets in line by asking, at the back, and isn't moved" {
   (id, turn, ends_at) = (each("ann", "cy"), each(4, 5, 6), Moment.epoch() + each(1s, 2s))
   place = Place { ..fifth_place, turn, ends_at }
