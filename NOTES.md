@@ -12,7 +12,7 @@
 2. Nobody is sent to my house unless I've agreed to share, and I can take that back at any time.
 3. The assignments that are outstanding on a link never add up to more than its allowance.
 4. When my assignment expires or fails, its piece can be planned again, and its room on the links is
-   free again. A late report never frees room twice.
+   free again, however many expire together. A late report never frees room twice.
 5. Only I can say what I hold and whether I share, except that both end if an operator removes me.
    Only an operator describes the mesh, and only a librarian or an operator adds or removes a file.
 6. A piece from the server is exactly the bytes that the librarian uploaded.
@@ -110,6 +110,7 @@
 - Unless it's renewed, an assignment lasts five minutes, and twice the time that its busiest link needs
   for all that was then assigned on it. A piece that's reported later is held, but isn't counted as
   traffic.
+- What expired while the server was off is ended as it starts, before it answers anyone.
 - For an hour after `expires_at`, that household's first report of the failure gets 204, and teaches
   and counts as a timely one does. It ends no newer assignment. A repeat, a later report, or one about
   a withdrawn assignment or a removed file or member gets 404.

@@ -6,6 +6,7 @@ import server/members
 import server/saved_state { Tx }
 import server/verbs { Verbs }
 import ./access { Role }
+import ./backlog
 import ./state { database, State }
 
 pub fn add_routes(edit router: http.Router<Text>) {
@@ -34,7 +35,7 @@ fn log_out(caller: SignedIn<Text>, request: Request) -> Response {
 
 fn leave(caller: SignedIn<Text>, request: Request) -> Response {
   members.confirm_password(request, caller, account.password_in(request), database)
-  database.write(request, caller, (state, tx) => {
+  backlog.write(request, caller, (state, tx) => {
     remove_member(edit state, edit tx, tx.user_id, members.as_self())
     http.empty(204)
   })

@@ -10,6 +10,7 @@ import server/jobs
 import server/saved_state { Tx }
 import server/verbs { Verbs }
 import ./access { Librarian }
+import ./backlog
 import ./catalog {
   File, FileName, Leftover, PieceBytes, Upload, max_file_bytes, max_pieces, max_removed_pieces,
 }
@@ -59,7 +60,7 @@ fn show(_: SignedIn<Text>, id: Str) -> FileView {
 }
 
 fn delete(librarian: Librarian, request: Request, id: Str) -> Response {
-  database.write(request, librarian.caller, (state, tx) => {
+  backlog.write(request, librarian.caller, (state, tx) => {
     if not state.files.has(id) { fail error.not_found() }
     tx.allow_when_full()
     state.expire(tx.now)

@@ -4,6 +4,7 @@ import error
 import json { Json }
 import server/http { Request, Response, SignedIn }
 import server/verbs { Verbs }
+import ./backlog
 import ./catalog { File }
 import ./mesh { Address }
 import ./state { database, State }
@@ -31,7 +32,7 @@ fn start_sharing(caller: SignedIn<Text>, request: Request, given: Consent) -> Re
 }
 
 fn stop_sharing(caller: SignedIn<Text>, request: Request) -> Response {
-  database.write(request, caller, (state, tx) => {
+  backlog.write(request, caller, (state, tx) => {
     tx.allow_when_full()
     state.expire(tx.now)
     state.stop_sharing(tx.user_id)
@@ -62,7 +63,7 @@ fn replace_pieces(caller: SignedIn<Text>, request: Request, id: Str, report: Rep
     file == id and sent == report and mode is :replace
   }
 
-  database.write(request, caller, (state, tx) => {
+  backlog.write(request, caller, (state, tx) => {
     save_report(edit state, tx.user_id, id, report, :replace, tx.now)
     http.empty(204)
   })
@@ -73,7 +74,7 @@ fn add_pieces(caller: SignedIn<Text>, request: Request, id: Str, report: Report)
     file == id and sent == report and mode is :add
   }
 
-  database.write(request, caller, (state, tx) => {
+  backlog.write(request, caller, (state, tx) => {
     save_report(edit state, tx.user_id, id, report, :add, tx.now)
     http.empty(204)
   })

@@ -7,6 +7,7 @@ import server/saved_state { Tx }
 import server/verbs { Verbs }
 import ./access { Operator, Role }
 import ./accounts
+import ./backlog
 import ./mesh { Node }
 import ./state { database, State }
 
@@ -54,7 +55,7 @@ pub fn id_of(tx: Tx, name: Str) -> Text { error.found(tx.members.any_by_name(nam
 fn over_anyone(_: Operator) -> members.Permission { members.allowed_by_app() }
 
 fn remove(caller: Operator, request: Request, name: Str) -> Response {
-  database.write(request, caller, (state, tx) => {
+  backlog.write(request, caller, (state, tx) => {
     id = id_of(tx, name)
     accounts.remove_member(edit state, edit tx, id, over_anyone(caller))
     http.empty(204)
@@ -75,7 +76,7 @@ data Placement is Json { node: Node }
 
 // Anyone who can reach the server may join, so this is also how a household is let in.
 fn set_node(caller: Operator, request: Request, name: Str, given: Placement) -> Response {
-  database.write(request, caller, (state, tx) => {
+  backlog.write(request, caller, (state, tx) => {
     state.expire(tx.now)
     state.set_home(id_of(tx, name), given.node)
     http.empty(204)
@@ -83,7 +84,7 @@ fn set_node(caller: Operator, request: Request, name: Str, given: Placement) -> 
 }
 
 fn clear_node(caller: Operator, request: Request, name: Str) -> Response {
-  database.write(request, caller, (state, tx) => {
+  backlog.write(request, caller, (state, tx) => {
     state.expire(tx.now)
     state.set_home(id_of(tx, name), none)
     http.empty(204)

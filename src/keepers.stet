@@ -53,7 +53,11 @@ pub Keeping is Json
 // Returns the households with an assignment that has expired, whom the next plan will stall.
 fn overdue_households(state: State, now: Moment) -> Set<Text> {
   Set.of(
-    state.assignments.all_by(it => it.expires_at).through(now).values().map(it => it.household)
+    state.assignments
+      .all_by(it => it.expires_at.index)
+      .through(now)
+      .values()
+      .map(it => it.household)
   )
 }
 

@@ -33,7 +33,7 @@ pub data AssignmentIndexes {
   file: store.Index<Text>,
   download: store.Index<(Text, Text)>,  // by household and file
   supply: store.Index<(Text, Text)>,    // by neighbor and file
-  expires_at: store.Index<Moment>,
+  expires_at: store.Due,
 }
 
 pub AssignmentIndexes is store.Indexes<Text, Assignment> {
@@ -42,6 +42,18 @@ pub AssignmentIndexes is store.Indexes<Text, Assignment> {
     @download.add((assignment.household, assignment.file))
     if assignment.neighbor is some(neighbor) { @supply.add((neighbor, assignment.file)) }
     @expires_at.add(assignment.expires_at)
+  }
+}
+
+// How long after an assignment has expired its failure may still be reported.
+const time_to_report = 1h
+
+pub data LapsedIndexes { file: store.Index<Text>, forget_at: store.Due }
+
+pub LapsedIndexes is store.Indexes<Text, Assignment> {
+  fn add_keys(edit self, _id: Text, assignment: Assignment) {
+    @file.add(assignment.file)
+    @forget_at.add(assignment.expires_at + time_to_report)
   }
 }
 
@@ -185,8 +197,10 @@ fn State.release_where(edit self, is_withdrawn: pure fn(Assignment) -> Bool) {
 // runs out.
 pub const max_batch = 512
 
-// How long after an assignment has expired its failure may still be reported.
-const time_to_report = 1h
+// Whether more than a batch has expired, which is too much for `expire`.
+pub fn State.is_behind(self, now: Moment, batch_size: Size) -> Bool {
+  @assignments.all_by(it => it.expires_at.index).through(now).count() > batch_size
+}
 
 // Each plan begins with this, so an expiry never waits for a background job. So does each route
 // that withdraws assignments, or one that had expired would go without stalling its household.
@@ -214,15 +228,33 @@ pub fn State.expire(edit self, now: Moment) {
       }
     }
 
-    assignment = @assignments.get(id) else panic("it's in the index")
-    @stall(assignment.household, now)
-    @release(id)
-    @lapsed.put(id, assignment)
+    @lapse(id, now)
   }
+}
 
-  for id in @lapsed.all_by(it => it.expires_at).through(now - time_to_report).keys() {
-    @lapsed.remove(id)
+pub fn State.expire_some(edit self, now: Moment, count: Size) {
+  claim if (old self).is_valid() { @is_valid() }
+
+  for id in @assignments.all_by(it => it.expires_at.index).through(now).limit(count).keys() {
+    @lapse(id, now)
   }
+}
+
+pub fn State.lapse(edit self, id: Str, now: Moment) {
+  claim if (old self).is_valid() { @is_valid() }
+  claim @assignments.row(id) is none and @assignments.differs_only_at(old @assignments, id)
+  claim @has_same_mesh(old self)
+
+  assignment = @assignments.get(id) else panic("only an outstanding assignment lapses")
+  @stall(assignment.household, now)
+  @release(id)
+  @lapsed.put(id, assignment)
+}
+
+// Forgets this lapsed assignment, and some more of those that can't be reported any longer.
+pub fn State.forget_lapsed(edit self, id: Str, now: Moment, more: Size) {
+  @lapsed.remove(id)
+  _ = @lapsed.remove_range_by(it => it.forget_at.index, :before(now), limit: more)
 }
 
 fn State.expired_ids(self, now: Moment) -> List<Text> {
@@ -230,11 +262,14 @@ fn State.expired_ids(self, now: Moment) -> List<Text> {
     result.has(id) == (@assignments.row(id) is some(row) and row.expires_at <= now)
   }
 
-  @assignments.all_by(it => it.expires_at).through(now).keys()
+  @assignments.all_by(it => it.expires_at.index).through(now).keys()
 }
 
-// Returns the assignment, if it's outstanding or has lapsed.
-pub fn State.reportable(self, id: Str) -> Assignment? { @assignments.get(id) else @lapsed.get(id) }
+// Returns the assignment, if it's outstanding or has lately expired.
+pub fn State.reportable(self, id: Str, now: Moment) -> Assignment? {
+  assignment = try (@assignments.get(id) else @lapsed.get(id))
+  if now < assignment.expires_at + time_to_report { assignment } else { none }
+}
 
 pub fn State.report_failure(edit self, id: Str, reason: Reason, now: Moment) {
   claim if (old self).is_valid() { @is_valid() }
@@ -253,7 +288,7 @@ pub fn State.report_failure(edit self, id: Str, reason: Reason, now: Moment) {
     }
   }
 
-  assignment = @reportable(id) else panic("only a reportable assignment fails")
+  assignment = @reportable(id, now) else panic("only a reportable assignment fails")
   @learn_from_failure(assignment, reason, now)
   @count_failure(assignment)
   @lapsed.remove(id)

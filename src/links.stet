@@ -4,6 +4,7 @@ import json { Json }
 import server/http { Request, Response, SignedIn }
 import server/verbs { Verbs }
 import ./access { Operator }
+import ./backlog
 import ./mesh { Allowance, Kbps, LinkId, Node }
 import ./state { database, State, Traffic }
 
@@ -51,7 +52,7 @@ fn list(_: SignedIn<Text>, request: Request) -> LinkList {
   now = Clock.now()
   database.read(request, state => {
     var expired = Map<LinkId, Int>()
-    for assignment in state.assignments.all_by(it => it.expires_at).through(now).values() {
+    for assignment in state.assignments.all_by(it => it.expires_at.index).through(now).values() {
       for id in assignment.route { expired.get_or_insert(id, 0) += assignment.bytes }
     }
 
@@ -65,7 +66,7 @@ data Description is Json { kbps: Kbps, allowance_bytes: Allowance }
 fn describe(caller: Operator, request: Request, a: Str, b: Str, given: Description) -> Response {
   id = mesh.link_between(mesh.check_node("a", a), mesh.check_node("b", b))
   error.check(a != b, "a link joins two different nodes", code: "same_node")
-  database.write(request, caller, (state, tx) => {
+  backlog.write(request, caller, (state, tx) => {
     status: u16 = if state.links.has(id) { 200 } else { 201 }
     state.expire(tx.now)
     state.set_link(id, given.kbps, given.allowance_bytes)
@@ -75,7 +76,7 @@ fn describe(caller: Operator, request: Request, a: Str, b: Str, given: Descripti
 
 fn delete(caller: Operator, request: Request, a: Node, b: Node) -> Response {
   id = mesh.link_between(a, b)
-  database.write(request, caller, (state, tx) => {
+  backlog.write(request, caller, (state, tx) => {
     if not state.links.has(id) { fail error.not_found() }
     state.expire(tx.now)
     state.remove_link(id)

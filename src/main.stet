@@ -11,6 +11,7 @@ import server/members
 import server/saved_state
 import ./access { Role }
 import ./accounts
+import ./backlog
 import ./files
 import ./holdings
 import ./households
@@ -21,6 +22,7 @@ import ./state { database }
 
 fn add_routes(edit router: http.Router<Text>) {
   accounts.add_routes(edit router)
+  backlog.add_jobs(edit router)
   files.add_routes(edit router)
   holdings.add_routes(edit router)
   households.add_routes(edit router)
@@ -50,6 +52,10 @@ fn main() {
   http_config.validate(host)
   with saved_state.Store = database.open(saved_state.Options { files: no_quota }) {
     members.add_admin_from_env("OPERATOR_NAME", "OPERATOR_PASSWORD", database, Role.operator.rank)
+
+    // The first request after a power cut would otherwise have to do this. It still will if this
+    // fails.
+    backlog.catch_up() catch e { Log.line("couldn't catch up: {e}") }
     cores.each(config.core_count(port), _ => {
       http.serve(
         host,

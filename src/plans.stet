@@ -6,6 +6,7 @@ import server/blobs
 import server/http { Request, Response, SignedIn }
 import server/rules
 import server/verbs { Verbs }
+import ./backlog
 import ./download { Download }
 import ./planning { Status }
 import ./state { Assignment, database, Reason, State }
@@ -93,7 +94,7 @@ fn plan(caller: SignedIn<Text>, request: Request, id: Str) -> Response {
     any steps_of(_, _, file) returned steps { file == id and sent.assignments == steps }
   }
 
-  database.write(request, rules.caller(caller).ignore_idempotency_key(), (state, tx) => {
+  backlog.write(request, rules.caller(caller).ignore_idempotency_key(), (state, tx) => {
     household = tx.user_id
     download = Download.of(state, household, id)
     status = planning.make_plan(edit state, edit tx, download)
@@ -137,9 +138,9 @@ fn send_piece(
 data Failure is Json { reason: Reason }
 
 fn report_failure(caller: SignedIn<Text>, request: Request, id: Str, failure: Failure) -> Response {
-  database.write(request, caller, (state, tx) => {
+  backlog.write(request, caller, (state, tx) => {
     state.expire(tx.now)
-    if state.reportable(id)?.household != tx.user_id { fail error.not_found() }
+    if state.reportable(id, tx.now)?.household != tx.user_id { fail error.not_found() }
     tx.allow_when_full()
     state.report_failure(id, failure.reason, tx.now)
     http.empty(204)
@@ -151,7 +152,7 @@ pub Renewal is Json
 
 // This ignores an idempotency key too, since a stored reply could give a time that's out of date.
 fn renew(caller: SignedIn<Text>, request: Request, id: Str) -> Response {
-  database.write(request, rules.caller(caller).ignore_idempotency_key(), (state, tx) => {
+  backlog.write(request, rules.caller(caller).ignore_idempotency_key(), (state, tx) => {
     http.json_of(200, Renewal { expires_at: state.renew(tx.user_id, id, tx.now) })
   })
 }

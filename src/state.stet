@@ -46,8 +46,7 @@ pub type State {
   pub readonly dropped: store.Table<(Text, Text), BitSet> = store.Table(),
 
   // The assignments that have expired, and whose failure may still be reported. They hold no room.
-  pub readonly lapsed: store.Table<Text, Assignment, store.InMemory, AssignmentIndexes> =
-    store.Table(),
+  pub readonly lapsed: store.Table<Text, Assignment, store.InMemory, LapsedIndexes> = store.Table(),
 
   // The households that are waiting for room on a link.
   pub readonly line: store.Table<Asker, Place, store.InMemory, PlaceIndexes> = store.Table(),

@@ -217,7 +217,10 @@ test "only an assignment that has just expired is kept for a late report" {
 test "a change only expires a batch of assignments" {
   count = each(512, 513)
   var before = State {}, tx = change_by("bo", :household)
-  for id in 0..count { before.assignments.insert("{id}", assignment_until(Moment.epoch())) }
+  for id in 0..count {
+    before.assignments.insert("{id}", assignment_until(Moment.epoch()))
+  }
+
   var after = copy before
   after.expire(Moment.epoch())
   saved_state.run_rules(before, after, edit tx)
