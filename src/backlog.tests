@@ -1,5 +1,6 @@
 // Very many assignments that end together.
-import server/scenarios { Reply, TestClient, kill, move_clock, start }
+import runtime
+import server/scenarios { Reply, TestClient, kill, move_clock, start, stored_rows }
 import ./village {
   ask, leave, log_in, outcome, place, planned, post_file, put_link, renew, report, report_failure,
   share, sign_up, with_server,
@@ -9,8 +10,8 @@ const eight = List.filled_by(8, piece => piece)
 
 fn all_from(source: Str) -> Text { eight.map(piece => "{piece}:{source}").join(" ") }
 
-// Kay shares files of eight pieces on the hill, and each of the houses there has planned them all.
-// `assignments` are the first house's, for the first file. Zed has asked for nothing yet.
+// Kay shares files of eight pieces on the hill, and each of the houses at `node` has planned them
+// all. `assignments` are the first house's, for the first file. Zed has asked for nothing yet.
 data Crowd {
   olga: TestClient,
   kay: TestClient,
@@ -20,16 +21,17 @@ data Crowd {
   assignments: List<Text>,
 }
 
-fn with_crowd(house_count: Size, file_count: Size, scene: fn(Crowd)) {
+fn with_crowd(house_count: Size, file_count: Size, node: Str, scene: fn(Crowd)) {
   with_server(() => {
     (olga, kay, zed) = (log_in("olga"), sign_up("kay"), sign_up("zed"))
     _ = put_link(olga, "server/hill", 256, 3_000_000)
+    _ = put_link(olga, "hill/farm", 100_000, 1 << 30)
     _ = (place(olga, "kay", "hill"), place(olga, "zed", "hill"), share(kay))
     files = List.filled_by(file_count, n => post_file(olga, "file-{n}", 8 * 1024).text_at("id"))
     for file in files { _ = report(kay, file, eight) }
     houses = List.filled_by(house_count, n => sign_up("house-{n}"))
     for house in houses {
-      _ = place(olga, house.name, "hill")
+      _ = place(olga, house.name, node)
       for file in files { expect house.post("/files/{file}/plan", "").status() == 200 }
     }
 
@@ -41,7 +43,7 @@ fn with_crowd(house_count: Size, file_count: Size, scene: fn(Crowd)) {
 // slow/power_cut.py has this at ten times the size.
 test "every request gets its usual answer after a power cut" with scenarios {
   set_time_limit(5m)
-  with_crowd(30, 50, crowd => {
+  with_crowd(30, 50, "hill", crowd => {
     Crowd { olga, kay, zed, houses, files, assignments } = crowd
     kill()
     move_clock(10m)
@@ -62,7 +64,7 @@ test "every request gets its usual answer after a power cut" with scenarios {
 
 test "the end of the hour for reporting them doesn't stop the server either" with scenarios {
   set_time_limit(5m)
-  with_crowd(30, 50, crowd => {
+  with_crowd(30, 50, "hill", crowd => {
     Crowd { zed, houses, files, assignments, .. } = crowd
     kill()
     move_clock(10m)
@@ -102,16 +104,42 @@ fn Crowd.send(self, errand: Errand) -> Reply {
     :remove_file => @olga.delete("/files/{@files[0]}")
     :move => place(@olga, "kay", "farm")
     :take_off_mesh => @olga.delete("/members/kay/node")
-    :change_link => put_link(@olga, "server/hill", 128, 0)
-    :remove_link => @olga.delete("/links/server/hill")
+    :change_link => put_link(@olga, "hill/farm", 128, 0)
+    :remove_link => @olga.delete("/links/hill/farm")
   }
 }
 
 test "any request may be the first after more than a batch has expired" with scenarios {
   set_time_limit(5m)
-  with_crowd(10, 15, crowd => {
+  with_crowd(10, 15, "farm", crowd => {
     errand = each(Errand.all)
     move_clock(10m)
     expect crowd.send(errand).status() == errand.status
+  })
+}
+
+const withdrawals: List<Errand> = [
+  :stop_sharing,
+  :leave,
+  :remove_member,
+  :move,
+  :take_off_mesh,
+  :change_link,
+  :remove_link,
+]
+
+test "a full server withdraws any number of assignments, expired or not" with scenarios {
+  set_time_limit(5m)
+  with_crowd(10, 30, "farm", crowd => {
+    Crowd { olga, houses, assignments, .. } = crowd
+    (errand, has_expired) = (each(withdrawals), each(false, true))
+    if has_expired { move_clock(10m) }
+    runtime.simulate_memory_shortage(true)
+    expect crowd.send(errand).status() == errand.status
+    expect stored_rows("assignments").is_empty()
+    expect olga.get("/links").int_at("links.0.outstanding_bytes") == 0
+    is_heard = has_expired and errand is not :leave | :remove_member
+    expect report_failure(houses[0], assignments[0], "bad_piece").status()
+      == if is_heard { 204 } else { 404 }
   })
 }

@@ -210,6 +210,12 @@ pub State is saved_state.Stored {
     expires_few = lapsed.size() - before.lapsed.size() <= max_batch
     tx.guard_rule("a change only expires a batch of assignments", expires_few)
 
+    // A removal takes a batch for each of a few reasons, and a report up to a plan from each household.
+    removes_few =
+      before.assignments.size() - assignments.size() <= 4 * max_batch + 8 * before.homes.size()
+        and before.lapsed.size() - lapsed.size() <= max_batch
+    tx.guard_rule("a change only removes a few batches of assignments", removes_few)
+
     keeps_order = line.all_changes(before.line, ((_, id), was, row) => {
       place = row else return true
       if was is some(earlier) and tx.now < earlier.ends_at {

@@ -227,6 +227,21 @@ test "a change only expires a batch of assignments" {
   expect (tx.broken_rule is none) == (count == 512)
 }
 
+test "a change only removes a few batches of assignments" {
+  ((has_lapsed, most), excess) = (each((false, 2048), (true, 512)), each(0, 1))
+  var before = State {}, tx = change_by("bo", :household)
+  for id in 0..most + excess {
+    row = assignment_until(Moment.epoch())
+    if has_lapsed { before.lapsed.insert("{id}", row) } else { before.assignments.insert("{id}", row) }
+  }
+
+  var after = copy before
+  after.assignments.clear()
+  after.lapsed.clear()
+  saved_state.run_rules(before, after, edit tx)
+  expect (tx.broken_rule is none) == (excess == 0)
+}
+
 test "a household gets in line by asking, at the back, and isn't moved" {
   (id, turn, ends_at) = (each("ann", "cy"), each(4, 5, 6), Moment.epoch() + each(1s, 2s))
   place = Place { ..fifth_place, turn, ends_at }
