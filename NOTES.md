@@ -9,7 +9,8 @@
 
 ## Rules that must always hold
 1. I'm only sent to a neighbor for a piece that the neighbor has reported holding.
-2. Nobody is sent to my house unless I've agreed to share, and I can take that back at any time.
+2. Nobody is sent to my house unless I've agreed to share, and I can take that back at any time, even
+   when the server's memory is full.
 3. The assignments that are outstanding on a link never add up to more than its allowance.
 4. When my assignment expires or fails, its piece can be planned again, and its room on the links is
    free again, however many expire together. A late report never frees room twice.
@@ -24,6 +25,7 @@
 11. Nobody is sent to a keeper for a piece until it has reported holding it.
 12. Only I can renew my assignments.
 13. A renewal never shortens my time, and never brings back an assignment that has ended.
+14. A librarian can remove a file, even when the server's memory is full.
 
 ## Other rules
 **Members**
@@ -32,6 +34,8 @@
   themselves. Leaving, removal or demotion of the last operator gets 409 `last_operator`. Of two who
   dismiss each other at once, the second is no longer an operator, and is refused as such.
 - Nobody checks a household's reports. False ones are believed, and add to the traffic figures.
+- Leaving and removing a member work when memory is full. But leaving checks a password, and gets 503 on
+  a full server that has less than 112 MB in all.
 - Being removed by an operator has every effect of leaving, so the name may join again, unplaced.
 
 **Addresses**
@@ -153,6 +157,9 @@
 **Changes under way**
 - An assignment is withdrawn if its neighbor stops sharing or drops the piece, either household moves
   or leaves, or its file or one of its links is removed. Reporting its failure then gets 404.
+- Stopping sharing, leaving, moving, and removing or changing a file, a member or a link may be saved in
+  several steps. The reply, plans, reports and renewals wait for the last, and a list may show it half
+  done. One that's cut off is finished at the next start, or by the next of those requests.
 - Lowering an allowance withdraws the newest assignments on the link until the rest fit.
 - Adding a link only affects later assignments, and changing a speed only those and later renewals.
   Removing a link erases its figures.
@@ -161,5 +168,6 @@
 - A file can't be empty or be changed, and no two have one name. An upload ignores idempotency keys,
   so a repeat of one that was saved gets 409 `name_taken`.
 - A removed file is gone at once, even when the server is full, and its room comes back within moments.
+  The room of its expired assignments comes back when their hour is up.
 - An upload can't be resumed. It's dropped after a day, or an hour without a new batch of pieces (64
   of them, or 4 MiB if that's less).

@@ -35,17 +35,17 @@ fn log_out(caller: SignedIn<Text>, request: Request) -> Response {
 
 fn leave(caller: SignedIn<Text>, request: Request) -> Response {
   members.confirm_password(request, caller, account.password_in(request), database)
-  backlog.write(request, caller, (state, tx) => {
+  backlog.write_chore(request, caller, (state, tx) => {
     remove_member(edit state, edit tx, tx.user_id, members.as_self())
     http.empty(204)
   })
 }
 
-// The household's rows go in the same change as its account, so nobody is sent to it afterward.
+// The chore begins in the same change that removes the account, so nobody is sent to it afterward.
 pub fn remove_member(edit state: State, edit tx: Tx, id: Str, permission: members.Permission) {
   check_not_last_operator(tx, id)
-  state.expire(tx.now)
-  state.remove_member(id)
+  tx.allow_when_full()
+  state.begin(:remove_member(id), tx)
   members.remove_account(edit tx, id, permission, database)
 }
 

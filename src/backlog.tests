@@ -1,6 +1,7 @@
 // Very many assignments that end together.
 import runtime
-import server/scenarios { Reply, TestClient, kill, move_clock, start, stored_rows }
+import tasks
+import server/scenarios { Reply, TestClient, kill, move_clock, start, stored_rows, wait }
 import ./village {
   ask, leave, log_in, outcome, place, planned, post_file, put_link, renew, report, report_failure,
   share, sign_up, with_server,
@@ -141,5 +142,67 @@ test "a full server withdraws any number of assignments, expired or not" with sc
     is_heard = has_expired and errand is not :leave | :remove_member
     expect report_failure(houses[0], assignments[0], "bad_piece").status()
       == if is_heard { 204 } else { 404 }
+  })
+}
+
+// These leave the most behind for their size, since each stalls a household of its own.
+test "a full server expires the smallest assignments" with scenarios {
+  set_time_limit(5m)
+  with_crowd(1, 1, "hill", crowd => {
+    Crowd { olga, kay, .. } = crowd
+    note = post_file(olga, "note", 1).text_at("id")
+    for n in 0..150 {
+      house = sign_up("guest-{n}")
+      _ = (place(olga, house.name, "server"), ask(house, note))
+    }
+
+    runtime.simulate_memory_shortage(true)
+    move_clock(10m)
+    expect outcome(kay.delete("/me/sharing")) == "204" and stored_rows("stalled").size == 151
+  })
+}
+
+test "nobody is sent to a neighbor who has stopped, though many ask while it's stopping"
+    with scenarios {
+  set_time_limit(5m)
+  with_crowd(3, 30, "farm", crowd => {
+    Crowd { olga, kay, zed, files, .. } = crowd
+    statuses = simulate(only: [], () => tasks.map_index(6, i => match i {
+      0 => olga.delete("/files/{files[0]}").status()
+      1 => kay.delete("/me/sharing").status()
+      else => zed.post("/files/{files[i]}/plan", "").status()
+    }))
+
+    expect statuses == [204, 204, 200, 200, 200, 200]
+    for file in files[1..6] { expect planned(zed, file) == all_from("server") }
+    expect stored_rows("assignments").size == 5 * 8
+  })
+}
+
+test "whatever fails during a long chore, it's done whole or not at all" with scenarios {
+  set_time_limit(5m)
+  with_crowd(1, 10, "farm", crowd => {
+    Crowd { olga, zed, files, .. } = crowd
+    reply = simulate(() => olga.delete("/members/kay"))
+    wait(1m, jumps: 10)
+    source = if planned(zed, files[0]) == all_from("kay") { "kay" } else { "server" }
+    if reply.end is :status(204) { expect source == "server" }
+    expect stored_rows("assignments").size == if source == "kay" { 88 } else { 8 }
+    expect stored_rows("holdings").size == if source == "kay" { 10 } else { 0 }
+    expect olga.get("/members").contains("kay") == (source == "kay")
+  })
+}
+
+test "a link that's lowered over several changes keeps its oldest assignments, and shows them"
+    with scenarios {
+  with_crowd(2, 10, "farm", crowd => {
+    Crowd { olga, houses, files, assignments, .. } = crowd
+    again = olga.with_header("idempotency-key", "k")
+    for _ in 0..2 {
+      reply = put_link(again, "hill/farm", 1000, 8 * 1024 + 1000)
+      expect reply.status() == 200 and reply.int_at("outstanding_bytes") == 8 * 1024
+    }
+
+    expect ask(houses[0], files[0]).assignments.map(step => step.id) == assignments
   })
 }

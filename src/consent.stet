@@ -35,32 +35,23 @@ pub fn State.start_sharing(edit self, member: Str, address: Address) {
   @sharers.put(member, address)
 }
 
-pub fn State.stop_sharing(edit self, member: Str) {
+pub fn State.stop_sharing(edit self, member: Str, batch: Batch = Batch {}) {
   claim if (old self).is_valid() { @is_valid() }
-  claim @sharers.row(member) is none
-  claim if (old @sharers).row(member) is some(was) { @closed_addresses.row(was) is not none }
+  claim if succeeds { @sharers.row(member) is none }
+  claim if succeeds and (old @sharers).row(member) is some(was) {
+    @closed_addresses.row(was) is not none
+  }
 
   address = @sharers.get(member) else return
-  @set_space(member, 0)
-  @close_address(address, member)
-  @sharers.remove(member)
 
   // Only rows that are older than the rule can have the same address.
-  for spelling in @sharers.all_with_key(it => it.endpoint, endpoint_of(address)).values() {
-    @close_address(spelling, member)
+  at_address = @sharers.all_with_key(it => it.endpoint, endpoint_of(address)).to_list()
+  for (sharer, _) in at_address { @withdraw_from(sharer, batch) }
+  @end_offer(member, batch)
+  @sharers.remove(member)
+  for (_, spelling) in at_address {
+    if not @closed_addresses.has(spelling) { @closed_addresses.insert(spelling, member) }
   }
-}
-
-fn State.close_address(edit self, address: Str, member: Str) {
-  claim if (old self).is_valid() { @is_valid() }
-  claim every other: Text {
-    (@closed_addresses.row(other) is none)
-      == (other != address and (old @closed_addresses).row(other) is none)
-  }
-
-  sharers = copy @sharers
-  @release_where(it => it.neighbor is some(neighbor) and sharers.get(neighbor) == address)
-  if not @closed_addresses.has(address) { @closed_addresses.insert(address, member) }
 }
 
 // A member only keeps its last address, so that nobody can hoard them.

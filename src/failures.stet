@@ -88,19 +88,10 @@ pub fn State.ever_held_by(self, member: Str, file: Str) -> BitSet {
   reported
 }
 
-fn State.forget_failures_of(edit self, member: Str) {
+fn State.forget_failures_of(edit self, member: Str, batch: Batch) {
   @stalled.remove(member)
-  for (id, assignment) in @lapsed.all().to_list() {
-    if assignment.household == member or assignment.neighbor == member { @lapsed.remove(id) }
-  }
-
-  for key in @complaints.all().keys() {
-    if key.0 == member or key.1 == member { @complaints.remove(key) }
-  }
-
-  for key in @bad_copies.all().keys() {
-    if key.1 == member or key.2 == member { @bad_copies.remove(key) }
-  }
+  batch.remove_where(edit @complaints, key => key.0 == member or key.1 == member)
+  batch.remove_where(edit @bad_copies, key => key.1 == member or key.2 == member)
 }
 
 pub fn State.avoids(self, household: Str, neighbor: Str, now: Moment) -> Bool {

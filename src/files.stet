@@ -60,11 +60,10 @@ fn show(_: SignedIn<Text>, id: Str) -> FileView {
 }
 
 fn delete(librarian: Librarian, request: Request, id: Str) -> Response {
-  backlog.write(request, librarian.caller, (state, tx) => {
+  backlog.write_chore(request, librarian.caller, (state, tx) => {
     if not state.files.has(id) { fail error.not_found() }
     tx.allow_when_full()
-    state.expire(tx.now)
-    state.remove_file(id, tx.now)
+    state.begin(:remove_file(id), tx)
     http.empty(204)
   })
 }

@@ -32,10 +32,9 @@ fn start_sharing(caller: SignedIn<Text>, request: Request, given: Consent) -> Re
 }
 
 fn stop_sharing(caller: SignedIn<Text>, request: Request) -> Response {
-  backlog.write(request, caller, (state, tx) => {
+  backlog.write_chore(request, caller, (state, tx) => {
     tx.allow_when_full()
-    state.expire(tx.now)
-    state.stop_sharing(tx.user_id)
+    state.begin(:stop_sharing(tx.user_id), tx)
     http.empty(204)
   })
 }

@@ -55,7 +55,7 @@ pub fn id_of(tx: Tx, name: Str) -> Text { error.found(tx.members.any_by_name(nam
 fn over_anyone(_: Operator) -> members.Permission { members.allowed_by_app() }
 
 fn remove(caller: Operator, request: Request, name: Str) -> Response {
-  backlog.write(request, caller, (state, tx) => {
+  backlog.write_chore(request, caller, (state, tx) => {
     id = id_of(tx, name)
     accounts.remove_member(edit state, edit tx, id, over_anyone(caller))
     http.empty(204)
@@ -76,17 +76,15 @@ data Placement is Json { node: Node }
 
 // Anyone who can reach the server may join, so this is also how a household is let in.
 fn set_node(caller: Operator, request: Request, name: Str, given: Placement) -> Response {
-  backlog.write(request, caller, (state, tx) => {
-    state.expire(tx.now)
-    state.set_home(id_of(tx, name), given.node)
+  backlog.write_chore(request, caller, (state, tx) => {
+    state.begin(:set_home(id_of(tx, name), given.node), tx)
     http.empty(204)
   })
 }
 
 fn clear_node(caller: Operator, request: Request, name: Str) -> Response {
-  backlog.write(request, caller, (state, tx) => {
-    state.expire(tx.now)
-    state.set_home(id_of(tx, name), none)
+  backlog.write_chore(request, caller, (state, tx) => {
+    state.begin(:set_home(id_of(tx, name), none), tx)
     http.empty(204)
   })
 }

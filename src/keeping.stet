@@ -56,6 +56,15 @@ fn State.set_space(edit self, member: Str, space_bytes: Space) {
   if space_bytes > 0 { @space.put(member, offer) } else { @space.remove(member) }
 }
 
+fn State.end_offer(edit self, member: Str, batch: Batch) {
+  claim if (old self).is_valid() { @is_valid() }
+
+  keys = @appointments.all_by(it => it.turn).under(member).limit(batch.size).keys()
+  for (file, _) in keys { @end_appointment(member, file) }
+  batch.stop_if_full(keys.size)
+  @set_space(member, 0)
+}
+
 pub fn State.appoint(edit self, member: Str, file: Str) {
   claim if (old self).is_valid() { @is_valid() }
   claim if succeeds { @appointments.row((file, member)) is not none }
@@ -95,18 +104,24 @@ pub fn State.end_appointment(edit self, member: Str, file: Str) {
   @appointments.remove((file, member))
 }
 
-fn State.dismiss_keepers(edit self, file: Str) {
+fn State.dismiss_keepers(edit self, file: Str, batch: Batch) {
   claim if (old self).is_valid() { @is_valid() }
-  claim every member: Text { @appointments.row((file, member)) is none }
+  claim if succeeds {
+    every member: Text { @appointments.row((file, member)) is none }
+  }
 
-  keys = @appointments.keys_in(:under(file))
+  keys = @appointments.all().under(file).limit(batch.size).keys()
   for done, (_, keeper) in keys {
     invariant every member: Text {
-      if @appointments.row((file, member)) is not none { keys[done..].has((file, member)) }
+      if keys.size < batch.size and @appointments.row((file, member)) is not none {
+        keys[done..].has((file, member))
+      }
     }
 
     @end_appointment(keeper, file)
   }
+
+  batch.stop_if_full(keys.size)
 }
 
 // ## Being at work

@@ -30,7 +30,6 @@ fn Assignment.renewed_until(self, expires_at: Moment) -> Assignment {
 }
 
 pub data AssignmentIndexes {
-  file: store.Index<Text>,
   download: store.Index<(Text, Text)>,  // by household and file
   supply: store.Index<(Text, Text)>,    // by neighbor and file
   expires_at: store.Due,
@@ -38,7 +37,6 @@ pub data AssignmentIndexes {
 
 pub AssignmentIndexes is store.Indexes<Text, Assignment> {
   fn add_keys(edit self, _id: Text, assignment: Assignment) {
-    @file.add(assignment.file)
     @download.add((assignment.household, assignment.file))
     if assignment.neighbor is some(neighbor) { @supply.add((neighbor, assignment.file)) }
     @expires_at.add(assignment.expires_at)
@@ -48,11 +46,12 @@ pub AssignmentIndexes is store.Indexes<Text, Assignment> {
 // How long after an assignment has expired its failure may still be reported.
 const time_to_report = 1h
 
-pub data LapsedIndexes { file: store.Index<Text>, forget_at: store.Due }
+// A full server refuses a large change that adds data, so an assignment has to take less room once
+// it has lapsed. That's why this has no index by file or member, and a row outlasts their removal.
+pub data LapsedIndexes { forget_at: store.Due }
 
 pub LapsedIndexes is store.Indexes<Text, Assignment> {
   fn add_keys(edit self, _id: Text, assignment: Assignment) {
-    @file.add(assignment.file)
     @forget_at.add(assignment.expires_at + time_to_report)
   }
 }
@@ -175,35 +174,32 @@ fn State.add_load(edit self, route: Set<LinkId>, bytes: Int) {
   }
 }
 
-fn State.release_where(edit self, is_withdrawn: pure fn(Assignment) -> Bool) {
+// `ids` are the first batch of those that have to go.
+fn State.withdraw(edit self, ids: [Text], batch: Batch) {
   claim if (old self).is_valid() { @is_valid() }
-  claim every id: Text {
-    if @assignments.row(id) is some(kept) {
-      identical((old @assignments).row(id), some(kept)) and not is_withdrawn(kept)
-    }
-  }
+  claim @only_lost_assignments(old self)
+  claim every id in ids { @assignments.row(id) is none }
+  claim succeeds == (ids.size < batch.size)
 
-  rows = @assignments.all().to_list()
-  for done, (id, assignment) in rows {
-    invariant every i in 0..done {
-      @assignments.row(rows[i].0) is none or not is_withdrawn(rows[i].1)
-    }
-
-    if is_withdrawn(assignment) { @release(id) }
-  }
+  for id in ids { @release(id) }
+  batch.stop_if_full(ids.size)
 }
 
-// The most assignments that one change may expire. It has little CPU time, and saves nothing if it
-// runs out.
-pub const max_batch = 512
+fn State.withdraw_from(edit self, neighbor: Str, batch: Batch) {
+  claim if (old self).is_valid() { @is_valid() }
+  claim @only_lost_assignments(old self)
+  claim if succeeds { @is_unnamed(neighbor) }
 
-// Whether more than a batch has expired, which is too much for `expire`.
+  @withdraw(@assignments.all_by(it => it.supply).under(neighbor).limit(batch.size).keys(), batch)
+}
+
+// Whether a chore is unfinished, or more than a batch has expired, which is too much for `expire`.
 pub fn State.is_behind(self, now: Moment, batch_size: Size) -> Bool {
-  @assignments.all_by(it => it.expires_at.index).through(now).count() > batch_size
+  @unfinished is not none
+    or @assignments.all_by(it => it.expires_at.index).through(now).count() > batch_size
 }
 
-// Each plan begins with this, so an expiry never waits for a background job. So does each route
-// that withdraws assignments, or one that had expired would go without stalling its household.
+// Each plan begins with this, so an expiry never waits for a background job.
 pub fn State.expire(edit self, now: Moment) {
   claim if (old self).is_valid() { @is_valid() }
   claim @has_same_mesh(old self)
@@ -265,10 +261,11 @@ fn State.expired_ids(self, now: Moment) -> List<Text> {
   @assignments.all_by(it => it.expires_at.index).through(now).keys()
 }
 
-// Returns the assignment, if it's outstanding or has lately expired.
+// Returns the assignment, if it's outstanding or has lately expired and its file is still there.
 pub fn State.reportable(self, id: Str, now: Moment) -> Assignment? {
   assignment = try (@assignments.get(id) else @lapsed.get(id))
-  if now < assignment.expires_at + time_to_report { assignment } else { none }
+  is_heard = now < assignment.expires_at + time_to_report and @files.has(assignment.file)
+  if is_heard { assignment } else { none }
 }
 
 pub fn State.report_failure(edit self, id: Str, reason: Reason, now: Moment) {
@@ -297,35 +294,52 @@ pub fn State.report_failure(edit self, id: Str, reason: Reason, now: Moment) {
 
 // ## Edits that assignments depend on
 
-// If the allowance is lowered, the newest assignments on the link are withdrawn until the rest fit.
-pub fn State.set_link(edit self, id: LinkId, kbps: Kbps, allowance_bytes: Allowance) {
+pub fn State.set_link(
+  edit self,
+  id: LinkId,
+  kbps: Kbps,
+  allowance_bytes: Allowance,
+  batch: Batch = Batch {},
+) {
   claim if (old self).is_valid() { @is_valid() }
 
   if not @links.has(id) { return @links.insert(id, Link { kbps, allowance_bytes }) }
-
-  for (assignment_id, assignment) in reverse @assignments.all().to_list() {
-    if @link(id).outstanding_bytes <= allowance_bytes { break }
-    if assignment.route.has(id) { @release(assignment_id) }
-  }
-
+  @unload(id, allowance_bytes, batch)
   @links.put(id, Link { ..@link(id), kbps, allowance_bytes })
 }
 
-pub fn State.remove_link(edit self, id: LinkId) {
+pub fn State.remove_link(edit self, id: LinkId, batch: Batch = Batch {}) {
   claim if (old self).is_valid() { @is_valid() }
 
-  @release_where(assignment => assignment.route.has(id))
-  proof unused_link_has_no_load(self, id)
+  @unload(id, 0, batch)
   @links.remove(id)
   @traffic.remove(id)
 }
 
+// Withdraws the newest assignments on the link until the rest fit. No index finds them, so a batch
+// is of those that it looks at.
+fn State.unload(edit self, id: LinkId, allowance_bytes: Allowance, batch: Batch) {
+  claim if (old self).is_valid() { @is_valid() }
+  claim if succeeds { @counted_on(id) <= allowance_bytes }
+
+  if @link(id).outstanding_bytes <= allowance_bytes { return }
+  rows = @assignments.all().before(batch.before).reversed().limit(batch.size).to_list()
+  for (assignment_id, assignment) in rows {
+    if assignment.route.has(id) { @release(assignment_id) }
+    if @link(id).outstanding_bytes <= allowance_bytes { return }
+  }
+
+  (oldest, _) = rows.last() else panic("a link's load is that of its assignments")
+  fail MoreToDo { before: oldest }
+}
+
 // A node of none takes the household off the mesh.
-pub fn State.set_home(edit self, member: Str, node: Node?) {
+pub fn State.set_home(edit self, member: Str, node: Node?, batch: Batch = Batch {}) {
   claim if (old self).is_valid() { @is_valid() }
 
   if @homes.get(member) == node { return }
-  @release_where(assignment => assignment.household == member or assignment.neighbor == member)
+  @withdraw(@assignments.all_by(it => it.download).under(member).limit(batch.size).keys(), batch)
+  @withdraw_from(member, batch)
   if node is some(name) { @homes.put(member, name) } else { @homes.remove(member) }
 }
 
@@ -353,9 +367,9 @@ pub fn State.set_holdings(edit self, member: Str, file: Str, take pieces: BitSet
   if not pieces.has_all(held) {
     if @keeps(member, file) { @stall(member, now) }
     @learn_from_drop(member, file, held, pieces)
-    @release_where(assignment => {
-      assignment.neighbor == member and assignment.file == file and not pieces.has(assignment.piece)
-    })
+    for (id, assignment) in @assignments.all_with_key(it => it.supply, (member, file)).to_list() {
+      if not pieces.has(assignment.piece) { @release(id) }
+    }
   }
 
   @complete_assignments(member, file, pieces)
@@ -407,32 +421,57 @@ fn State.complete_assignments(edit self, member: Str, file: Str, pieces: BitSet)
   }
 }
 
-pub fn State.remove_file(edit self, id: Str, now: Moment) {
-  claim if (old self).is_valid() { @is_valid() }
+// Returns all of the file's, or else at least `enough` of them.
+fn State.assignment_ids_for(self, file: Str, enough: Size) -> List<Text> {
+  claim every id: Text {
+    if result.size < enough
+        and @assignments.row(id) is some(row)
+        and row.file == file
+        and @homes.row(row.household) is not none {
+      result.has(id)
+    }
+  }
 
-  @release_where(assignment => assignment.file == id)
-  @dismiss_keepers(id)
-  @files.remove(id)
-  @leftovers.put(id, Leftover { sweep_at: now })
-  for key in @lapsed.all_with_key(it => it.file, id).keys() { @lapsed.remove(key) }
-  for key in @bad_copies.keys_in(:under(id)) { @bad_copies.remove(key) }
-  for key in @holdings.keys_in(:under(id)) { @holdings.remove(key) }
-  for key in @dropped.keys_in(:under(id)) { @dropped.remove(key) }
-  for key in @line.keys_in(:under(id)) { @line.remove(key) }
-  for key in @overtime.keys_in(:under(id)) { @overtime.remove(key) }
+  var ids = List<Text>()
+  for household in @homes.keys_in(:all) {
+    if ids.size >= enough { break }
+    ids.append(@assignments.all_with_key(it => it.download, (household, file)).keys())
+  }
+
+  ids
 }
 
-pub fn State.remove_member(edit self, member: Str) {
+pub fn State.remove_file(edit self, id: Str, now: Moment, batch: Batch = Batch {}) {
   claim if (old self).is_valid() { @is_valid() }
 
-  @set_home(member, none)
-  @stop_sharing(member)
+  @withdraw(@assignment_ids_for(id, batch.size), batch)
+  @dismiss_keepers(id, batch)
+  @files.remove(id)
+  @leftovers.put(id, Leftover { sweep_at: now })
+  limit = batch.size
+  batch.stop_if_full(@bad_copies.remove_range(:under(id), limit).size)
+  batch.stop_if_full(@holdings.remove_range(:under(id), limit).size)
+  batch.stop_if_full(@dropped.remove_range(:under(id), limit).size)
+  batch.stop_if_full(@line.remove_range(:under(id), limit).size)
+  batch.stop_if_full(@overtime.remove_range(:under(id), limit).size)
+}
+
+pub fn State.remove_member(edit self, member: Str, batch: Batch = Batch {}) {
+  claim if (old self).is_valid() { @is_valid() }
+
+  @set_home(member, none, batch)
+  @stop_sharing(member, batch)
   @reopen_address_of(member)
-  @forget_failures_of(member)
-  for file in @files.keys_in(:all) {
-    @holdings.remove((file, member))
-    @dropped.remove((file, member))
-    @line.remove((file, member))
-    @overtime.remove((file, member))
+  @forget_failures_of(member, batch)
+  var count: Size = 0
+  for file in @files.all() {
+    key = (file.key(), member)
+    if not (@holdings.has(key) or @line.has(key) or @overtime.has(key)) { continue }
+    @holdings.remove(key)
+    @dropped.remove(key)
+    @line.remove(key)
+    @overtime.remove(key)
+    count += 1
+    batch.stop_if_full(count)
   }
 }

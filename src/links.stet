@@ -66,20 +66,28 @@ data Description is Json { kbps: Kbps, allowance_bytes: Allowance }
 fn describe(caller: Operator, request: Request, a: Str, b: Str, given: Description) -> Response {
   id = mesh.link_between(mesh.check_node("a", a), mesh.check_node("b", b))
   error.check(a != b, "a link joins two different nodes", code: "same_node")
-  backlog.write(request, caller, (state, tx) => {
+  reply = backlog.write_chore(request, caller, (state, tx) => {
     status: u16 = if state.links.has(id) { 200 } else { 201 }
-    state.expire(tx.now)
-    state.set_link(id, given.kbps, given.allowance_bytes)
-    http.json_of(status, view(state, id, 0))
+    state.begin(:set_link(id, given.kbps, given.allowance_bytes), tx)
+    if state.unfinished is none {
+      http.json_of(status, view(state, id, 0))
+    } else {
+      http.empty(202)
+    }
   })
+
+  // If it took more than one change, the figures weren't known in the first.
+  if reply.status != 202 { return reply }
+  state = database.state()
+  if not state.links.has(id) { fail error.not_found() }
+  http.json_of(200, view(state, id, 0))
 }
 
 fn delete(caller: Operator, request: Request, a: Node, b: Node) -> Response {
   id = mesh.link_between(a, b)
-  backlog.write(request, caller, (state, tx) => {
+  backlog.write_chore(request, caller, (state, tx) => {
     if not state.links.has(id) { fail error.not_found() }
-    state.expire(tx.now)
-    state.remove_link(id)
+    state.begin(:remove_link(id), tx)
     http.empty(204)
   })
 }

@@ -1,5 +1,5 @@
 // The stored data, and the rules that every change to it has to follow.
-part consent, failures, keeping, ledger, places, renewals, traffic, validity
+part chores, consent, failures, keeping, ledger, places, renewals, traffic, validity
 
 import bitset { BitSet }
 import error
@@ -60,6 +60,9 @@ pub type State {
 
   // By file and member, for those who have renewed an assignment.
   overtime: store.Table<Asker, Overtime> = store.Table(),
+
+  // The chore that's taking more than one change. Plans and other chores wait for it.
+  pub readonly unfinished: Unfinished? = none,
 }
 
 pub State is store.Tables
@@ -79,8 +82,8 @@ pub fn State.held_by(self, member: Str, file: Str) -> BitSet {
 }
 
 // This is the one way in which someone else ends a member's sharing, its offer or its holdings.
-fn is_removed_by_operator(tx: Tx, member: Str) -> Bool {
-  tx.role >= Role.operator.rank and tx.members.get(member) is none
+fn is_removed_by_operator(tx: Tx, by: Author, member: Str) -> Bool {
+  by.role >= Role.operator.rank and tx.members.get(member) is none
 }
 
 pub State is saved_state.Stored {
@@ -111,13 +114,26 @@ pub State is saved_state.Stored {
       space,
       appointments,
       overtime: _,
+      unfinished,
     } = after
 
-    is_operator = tx.role >= Role.operator.rank
+    by = before.author_of(tx)
+    own_chore = unfinished is none or match before.unfinished {
+      some(was) => unfinished?.chore == was.chore and unfinished?.by == was.by
+      none => unfinished?.by == by
+    }
+
+    tx.guard_rule("a chore is saved in its caller's name, and isn't replaced", own_chore)
+
+    plans_wait = before.unfinished is none
+      or assignments.all_changes(before.assignments, (_, _, assignment) => assignment is none)
+    tx.guard_rule("nothing is assigned or renewed while a chore is unfinished", plans_wait)
+
+    is_operator = by.role >= Role.operator.rank
 
     // Only an operator's change can end an operator's role.
     has_one = not is_operator
-      or access.is_operator(tx.members, tx.user_id)
+      or access.is_operator(tx.members, by.id)
       or access.count_operators(tx.members) > 0
     tx.guard_rule("a village that has an operator keeps one", has_one)
 
@@ -127,12 +143,11 @@ pub State is saved_state.Stored {
 
     tx.guard_rule("only an operator describes the mesh", is_operator or same_mesh)
 
-    only_leaves =
-      homes.all_changes(before.homes, (id, _, node) => id == tx.user_id and node is none)
+    only_leaves = homes.all_changes(before.homes, (id, _, node) => id == by.id and node is none)
     tx.guard_rule("only an operator places a household", is_operator or only_leaves)
 
     same_files = files.all_changes(before.files, (_, _, _) => false)
-    is_librarian = tx.role >= Role.librarian.rank
+    is_librarian = by.role >= Role.librarian.rank
     tx.guard_rule("only a librarian adds or removes a file", is_librarian or same_files)
 
     pieces_are_fixed = pieces.all_changes(before.pieces, ((id, _), _, _) => not files.has(id))
@@ -142,7 +157,7 @@ pub State is saved_state.Stored {
     tx.guard_rule("a change only removes a batch of pieces", is_small)
 
     own_consent = sharers.all_changes(before.sharers, (id, _, given) => {
-      id == tx.user_id or (given is none and is_removed_by_operator(tx, id))
+      id == by.id or (given is none and is_removed_by_operator(tx, by, id))
     })
 
     tx.guard_rule("only a household says whether it shares", own_consent)
@@ -162,28 +177,28 @@ pub State is saved_state.Stored {
 
     own_closing = closed_addresses.all_changes(before.closed_addresses, (address, was, closer) => {
       if closer is none {
-        return was is some(id) and (id == tx.user_id or is_removed_by_operator(tx, id))
+        return was is some(id) and (id == by.id or is_removed_by_operator(tx, by, id))
       }
 
-      was is none and closer == tx.user_id and before.shares_at(tx.user_id, endpoint_of(address))
+      was is none and closer == by.id and before.shares_at(by.id, endpoint_of(address))
     })
 
     tx.guard_rule("only a household closes or reopens its address", own_closing)
 
     own_reports = holdings.all_changes(before.holdings, ((file, id), _, held) => {
-      id == tx.user_id or (held is none and (not files.has(file) or is_removed_by_operator(tx, id)))
+      id == by.id or (held is none and (not files.has(file) or is_removed_by_operator(tx, by, id)))
     })
 
     tx.guard_rule("only a household says what it holds", own_reports)
 
     own_drops = dropped.all_changes(before.dropped, ((file, id), _, lost) => {
-      if lost is none { not holdings.has((file, id)) } else { id == tx.user_id }
+      if lost is none { not holdings.has((file, id)) } else { id == by.id }
     })
 
     tx.guard_rule("what a household has dropped is kept with its holdings", own_drops)
 
     own_plans = assignments.all_changes(before.assignments, (_, _, assignment) => {
-      assignment is none or assignment?.household == tx.user_id
+      assignment is none or assignment?.household == by.id
     })
 
     tx.guard_rule("a household is only given the assignments and time that it asks for", own_plans)
@@ -210,18 +225,19 @@ pub State is saved_state.Stored {
     expires_few = lapsed.size() - before.lapsed.size() <= max_batch
     tx.guard_rule("a change only expires a batch of assignments", expires_few)
 
-    // A removal takes a batch for each of a few reasons, and a report up to a plan from each household.
-    removes_few =
-      before.assignments.size() - assignments.size() <= 4 * max_batch + 8 * before.homes.size()
-        and before.lapsed.size() - lapsed.size() <= max_batch
+    // A removal takes a batch for each of a few reasons, and a report up to a plan from each
+    // household.
+    removes_few = before.assignments.size() - assignments.size()
+        <= 4 * max_batch + 8 * before.homes.size()
+      and before.lapsed.size() - lapsed.size() <= max_batch
     tx.guard_rule("a change only removes a few batches of assignments", removes_few)
 
     keeps_order = line.all_changes(before.line, ((_, id), was, row) => {
       place = row else return true
       if was is some(earlier) and tx.now < earlier.ends_at {
-        place.turn == earlier.turn and (id == tx.user_id or place.ends_at == earlier.ends_at)
+        place.turn == earlier.turn and (id == by.id or place.ends_at == earlier.ends_at)
       } else {
-        id == tx.user_id and place.turn == after.last_turn()
+        id == by.id and place.turn == after.last_turn()
       }
     })
 
@@ -229,18 +245,18 @@ pub State is saved_state.Stored {
 
     own_complaints = complaints.all_changes(
       before.complaints,
-      ((id, _), _, complaint) => id == tx.user_id or complaint is none,
+      ((id, _), _, complaint) => id == by.id or complaint is none,
     )
       and bad_copies.all_changes(
         before.bad_copies,
-        ((_, id, _), _, bad) => id == tx.user_id or bad is none,
+        ((_, id, _), _, bad) => id == by.id or bad is none,
       )
     tx.guard_rule("a household only reports its own failures", own_complaints)
 
     own_offer = space.all_changes(before.space, (id, was, offer) => {
-      id == tx.user_id
+      id == by.id
         or was?.space_bytes == offer?.space_bytes
-        or (offer is none and is_removed_by_operator(tx, id))
+        or (offer is none and is_removed_by_operator(tx, by, id))
     })
 
     tx.guard_rule("only a member offers its space", own_offer)
@@ -256,13 +272,13 @@ pub State is saved_state.Stored {
     tx.guard_rule("a member only offers space while it shares", while_sharing)
 
     only_own = appointments.all_changes(before.appointments, ((_, id), was, _) => {
-      id == tx.user_id and was is not none
+      id == by.id and was is not none
     })
 
     tx.guard_rule("only a librarian appoints or dismisses a keeper", is_librarian or only_own)
 
     own_work = appointments.all_changes(before.appointments, ((_, id), _, row) => {
-      id == tx.user_id or row?.active_until is none
+      id == by.id or row?.active_until is none
     })
 
     tx.guard_rule("only a keeper's own requests put it to work", own_work)

@@ -232,7 +232,11 @@ test "a change only removes a few batches of assignments" {
   var before = State {}, tx = change_by("bo", :household)
   for id in 0..most + excess {
     row = assignment_until(Moment.epoch())
-    if has_lapsed { before.lapsed.insert("{id}", row) } else { before.assignments.insert("{id}", row) }
+    if has_lapsed {
+      before.lapsed.insert("{id}", row)
+    } else {
+      before.assignments.insert("{id}", row)
+    }
   }
 
   var after = copy before
@@ -240,6 +244,39 @@ test "a change only removes a few batches of assignments" {
   after.lapsed.clear()
   saved_state.run_rules(before, after, edit tx)
   expect (tx.broken_rule is none) == (excess == 0)
+}
+
+test "a chore is saved in its caller's name, and isn't replaced" {
+  (id, role) = (each("ann", "cy"), each(Role.all))
+  work = Unfinished { chore: :stop_sharing("cy"), by: Author { id: "cy", role: 0 } }
+  expect is_allowed(id, role, state => state.unfinished = work)
+    == (id == "cy" and role is :household)
+  before = State { unfinished: work }
+  after = State { unfinished: Unfinished { ..work, chore: :remove_member("cy") } }
+  var tx = change_by("", :household)
+  saved_state.run_rules(before, after, edit tx)
+  expect tx.broken_rule is not none
+}
+
+test "a change with no caller may only do what the unfinished chore's author may" {
+  (id, author) = (each("", "ann"), each(none, some("cy"), some("di")))
+  var before = State {}, tx = change_by(id, :household)
+  before.sharers.insert("cy", "http://cy")
+  before.unfinished =
+    author.map(name => Unfinished { chore: :stop_sharing("cy"), by: Author { id: name, role: 0 } })
+  var after = copy before
+  after.stop_sharing("cy")
+  saved_state.run_rules(before, after, edit tx)
+  expect (tx.broken_rule is none) == (id == "" and author == "cy")
+}
+
+test "nothing is assigned or renewed while a chore is unfinished" {
+  work = Unfinished { chore: :stop_sharing("cy"), by: Author { id: "cy", role: 0 } }
+  before = State { unfinished: work }
+  var after = copy before, tx = change_by("ann", :household)
+  after.assignments.insert("1", assignment_until(Moment.epoch() + 1s))
+  saved_state.run_rules(before, after, edit tx)
+  expect tx.broken_rule is not none
 }
 
 test "a household gets in line by asking, at the back, and isn't moved" {

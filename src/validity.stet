@@ -43,6 +43,10 @@ pub spec fn State.offers(self, member: Text, file: Text, piece: Int) -> Bool {
   @is_sharing(member) and @holds(member, file, piece)
 }
 
+spec fn State.is_unnamed(self, neighbor: Text) -> Bool {
+  every id: Text { @assignments.row(id)?.neighbor != neighbor }
+}
+
 pub spec fn State.names_willing_holders(self) -> Bool {
   every id: Text {
     if @assignments.row(id) is some(assignment) and assignment.neighbor is some(neighbor) {

@@ -76,21 +76,6 @@ def server(**more_settings):
                 process.wait()
 
 
-def fill_memory(librarian):
-    """Uploads files of 1 MiB until one is refused, and returns the ids of the rest."""
-    ids = []
-    while True:
-        path = f"/files?name=filler-{time.time_ns()}&piece_bytes=1024"
-        try:
-            status, reply = fetch(PORT, "POST", path, bytes(1 << 20), librarian.headers)
-        except ConnectionError:  # It was refused while it was still being sent.
-            return ids
-        if status != 201:
-            assert b"memory" in reply, (status, reply)
-            return ids
-        ids.append(json.loads(reply)["id"])
-
-
 @contextlib.contextmanager
 def timed(what):
     start = time.monotonic()
