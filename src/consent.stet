@@ -45,13 +45,45 @@ pub fn State.stop_sharing(edit self, member: Str, batch: Batch = Batch {}) {
   address = @sharers.get(member) else return
 
   // Only rows that are older than the rule can have the same address.
-  at_address = @sharers.all_with_key(it => it.endpoint, endpoint_of(address)).to_list()
-  for (sharer, _) in at_address { @withdraw_from(sharer, batch) }
-  @end_offer(member, batch)
-  @sharers.remove(member)
-  for (_, spelling) in at_address {
-    if not @closed_addresses.has(spelling) { @closed_addresses.insert(spelling, member) }
+  var spellings = @sharers.all_with_key(it => it.endpoint, endpoint_of(address)).values()
+  spellings.push_unique(address)
+  rows = @sharers.all().to_list()
+  for done, (sharer, given) in rows {
+    invariant if (old self).is_valid() { @is_valid() }
+    invariant every i in 0..done {
+      if spellings.has(rows[i].1) { @is_unnamed(rows[i].0) }
+    }
+
+    if spellings.has(given) { @withdraw_from(sharer, batch) }
   }
+
+  @end_offer(member, batch)
+  prove every sharer: Text {
+    if @sharers.row(sharer) is some(given) and spellings.has(given) { @is_unnamed(sharer) }
+  }
+
+  for done, spelling in spellings {
+    invariant if (old self).is_valid() { @is_valid() }
+    invariant every i in 0..done { @closed_addresses.row(spellings[i]) is not none }
+
+    @close_address(spelling, member)
+  }
+
+  @sharers.remove(member)
+}
+
+fn State.close_address(edit self, address: Str, member: Str) {
+  proved require every sharer: Text {
+    if @sharers.row(sharer) == address { @is_unnamed(sharer) }
+  }
+
+  claim if (old self).is_valid() { @is_valid() }
+  claim every other: Text {
+    (@closed_addresses.row(other) is none)
+      == (other != address and (old @closed_addresses).row(other) is none)
+  }
+
+  if not @closed_addresses.has(address) { @closed_addresses.insert(address, member) }
 }
 
 // A member only keeps its last address, so that nobody can hoard them.

@@ -189,8 +189,20 @@ fn State.withdraw_from(edit self, neighbor: Str, batch: Batch) {
   claim if (old self).is_valid() { @is_valid() }
   claim @only_lost_assignments(old self)
   claim if succeeds { @is_unnamed(neighbor) }
+  claim every other: Text {
+    if (old self).is_unnamed(other) { @is_unnamed(other) }
+  }
 
   @withdraw(@assignments.all_by(it => it.supply).under(neighbor).limit(batch.size).keys(), batch)
+}
+
+fn State.withdraw_for(edit self, household: Str, batch: Batch) {
+  claim if (old self).is_valid() { @is_valid() }
+  claim if succeeds {
+    every id: Text { @assignments.row(id)?.household != household }
+  }
+
+  @withdraw(@assignments.all_by(it => it.download).under(household).limit(batch.size).keys(), batch)
 }
 
 // Whether a chore is unfinished, or more than a batch has expired, which is too much for `expire`.
@@ -338,7 +350,7 @@ pub fn State.set_home(edit self, member: Str, node: Node?, batch: Batch = Batch 
   claim if (old self).is_valid() { @is_valid() }
 
   if @homes.get(member) == node { return }
-  @withdraw(@assignments.all_by(it => it.download).under(member).limit(batch.size).keys(), batch)
+  @withdraw_for(member, batch)
   @withdraw_from(member, batch)
   if node is some(name) { @homes.put(member, name) } else { @homes.remove(member) }
 }
@@ -367,13 +379,31 @@ pub fn State.set_holdings(edit self, member: Str, file: Str, take pieces: BitSet
   if not pieces.has_all(held) {
     if @keeps(member, file) { @stall(member, now) }
     @learn_from_drop(member, file, held, pieces)
-    for (id, assignment) in @assignments.all_with_key(it => it.supply, (member, file)).to_list() {
-      if not pieces.has(assignment.piece) { @release(id) }
-    }
+    @withdraw_dropped(member, file, pieces)
   }
 
   @complete_assignments(member, file, pieces)
   @holdings.put((file, member), pieces)
+}
+
+// Each household has only a plan's worth for one file, so this needs no batches.
+fn State.withdraw_dropped(edit self, neighbor: Str, file: Str, kept: BitSet) {
+  claim if (old self).is_valid() { @is_valid() }
+  claim every id: Text {
+    if @assignments.row(id) is some(row) and row.neighbor == neighbor and row.file == file {
+      kept.has(row.piece)
+    }
+  }
+
+  rows = @assignments.all_with_key(it => it.supply, (neighbor, file)).to_list()
+  for done, (id, assignment) in rows {
+    invariant @only_lost_assignments(old self)
+    invariant every i in 0..done {
+      @assignments.row(rows[i].0) is none or kept.has(rows[i].1.piece)
+    }
+
+    if not kept.has(assignment.piece) { @release(id) }
+  }
 }
 
 fn State.complete_assignments(edit self, member: Str, file: Str, pieces: BitSet) {
@@ -433,7 +463,16 @@ fn State.assignment_ids_for(self, file: Str, enough: Size) -> List<Text> {
   }
 
   var ids = List<Text>()
-  for household in @homes.keys_in(:all) {
+  households = @homes.keys_in(:all)
+  for done, household in households {
+    invariant every id: Text {
+      if @assignments.row(id) is some(row)
+          and row.file == file
+          and households[..done].has(row.household) {
+        ids.has(id)
+      }
+    }
+
     if ids.size >= enough { break }
     ids.append(@assignments.all_with_key(it => it.download, (household, file)).keys())
   }

@@ -55,6 +55,21 @@ pub fn State.renew(edit self, household: Str, id: Str, now: Moment) -> Moment {
     }
   }
 
+  // Nor can I by leaving a place of my own without room, with that household behind it.
+  claim if succeeds
+      and (old @assignments).row(id) is some(was)
+      and now - (was.first_expires_at else was.expires_at) > 1h {
+    every own: Asker {
+      every other: Asker {
+        every link: LinkId {
+          if @strands(was, own, now) and @keeps_from(own, other, link, now) {
+            result == was.expires_at
+          }
+        }
+      }
+    }
+  }
+
   claim identical(@traffic, old @traffic) and identical(@holdings, old @holdings)
 
   @expire(now)
@@ -108,8 +123,55 @@ fn State.last_held_up(self, assignment: Assignment, now: Moment) -> Int? {
     }
   }
 
+  claim every own: Asker {
+    every other: Asker {
+      every link: LinkId {
+        if @strands(assignment, own, now) and @keeps_from(own, other, link, now) {
+          result is not none
+        }
+      }
+    }
+  }
+
   var links = copy assignment.route, needed = Map<LinkId, Int>(), last: Int? = none
-  for ((_, household), place) in @line.all_by(it => it.turn).to_list() {
+  rows = @line.all_by(it => it.turn).to_list()
+  for done, ((_, household), place) in rows {
+    invariant every link: LinkId { (needed.get(link) else 0) >= 0 }
+    invariant every link in assignment.route { links.has(link) }
+    invariant every link in links { @reaches(assignment, link, now) }
+    invariant if last is not none {
+      any i in 0..done {
+        rows[i].0.1 != assignment.household and @is_in_reach(assignment, rows[i].0, now)
+      }
+    }
+
+    invariant every i in 0..done {
+      every link in assignment.route {
+        if rows[i].0.1 != assignment.household and @lacks_room_on(rows[i].0, link, now) {
+          last is not none
+        }
+      }
+    }
+
+    invariant every i in 0..done {
+      every link in rows[i].1.need.route {
+        if @strands(assignment, rows[i].0, now) {
+          links.has(link) and (needed.get(link) else 0) >= rows[i].1.need.bytes
+        }
+      }
+    }
+
+    invariant every j in 0..done {
+      every i in 0..j {
+        every link: LinkId {
+          if @strands(assignment, rows[i].0, now) and @keeps_from(rows[i].0, rows[j].0, link, now) {
+            last is not none
+          }
+        }
+      }
+    }
+
+    prove identical(@line.row(rows[done].0), some(place))
     if place.ends_at <= now { continue }
     keep(edit needed, place.need)
     if place.need.route.any(id => links.has(id) and @is_short(id, needed.get(id) else 0)) {
@@ -163,12 +225,15 @@ spec fn State.waits_on(self, asker: Asker, link: LinkId, now: Moment) -> Bool {
   @line.row(asker) is some(place) and now < place.ends_at and place.need.route.has(link)
 }
 
-// Whether it's in line for one of the assignment's links, or for one that its household is.
+// Whether it's one of the assignment's links, or one that its household is in line for.
+spec fn State.reaches(self, assignment: Assignment, link: LinkId, now: Moment) -> Bool {
+  assignment.route.has(link)
+    or any own: Asker { own.1 == assignment.household and @waits_on(own, link, now) }
+}
+
 spec fn State.is_in_reach(self, assignment: Assignment, asker: Asker, now: Moment) -> Bool {
   any link: LinkId {
-    @waits_on(asker, link, now)
-      and (assignment.route.has(link)
-        or any own: Asker { own.1 == assignment.household and @waits_on(own, link, now) })
+    @waits_on(asker, link, now) and @reaches(assignment, link, now)
   }
 }
 
@@ -177,4 +242,21 @@ spec fn State.lacks_room_on(self, asker: Asker, link: LinkId, now: Moment) -> Bo
     and @links.row(link) is not none
     and @line.row(asker) is some(place)
     and place.need.bytes > @free_on(link)
+}
+
+// Whether it's the place of the assignment's own household, and lacks room on one of its links.
+spec fn State.strands(self, assignment: Assignment, own: Asker, now: Moment) -> Bool {
+  own.1 == assignment.household and any link in assignment.route { @lacks_room_on(own, link, now) }
+}
+
+// Whether another household is behind this place for the link, which lacks room for them both.
+spec fn State.keeps_from(self, own: Asker, other: Asker, link: LinkId, now: Moment) -> Bool {
+  own.1 != other.1
+    and @waits_on(own, link, now)
+    and @waits_on(other, link, now)
+    and @links.row(link) is not none
+    and @line.row(own) is some(ahead)
+    and @line.row(other) is some(behind)
+    and ahead.turn < behind.turn
+    and ahead.need.bytes + behind.need.bytes > @free_on(link)
 }
