@@ -158,8 +158,8 @@
 - An assignment is withdrawn if its neighbor stops sharing or drops the piece, either household moves
   or leaves, or its file or one of its links is removed. Reporting its failure then gets 404.
 - Stopping sharing, leaving, moving, and removing or changing a file, a member or a link may be saved in
-  several steps. The reply, plans, reports and renewals wait for the last, and a list may show it half
-  done. One that's cut off is finished at the next start, or by the next of those requests.
+  several steps. The reply waits for the last, and so do other changes, except to accounts and uploads.
+  A list may show it half done. One that's cut off is finished at the next start, or by the next change.
 - Lowering an allowance withdraws the newest assignments on the link until the rest fit.
 - Adding a link only affects later assignments, and changing a speed only those and later renewals.
   Removing a link erases its figures.

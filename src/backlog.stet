@@ -27,8 +27,8 @@ fn forget(edit state: State, edit tx: Tx, id: Str) {
   state.forget_lapsed(id, tx.now, small_batch)
 }
 
-// Like `database.write`, for a change that makes or ends assignments. It first works off any
-// backlog, so that no chore is unfinished, and no more than a batch is left to expire.
+// Like `database.write`, for a change that assignments or a chore can affect. It first works off
+// any backlog, so that no chore is unfinished, and no more than a batch is left to expire.
 pub inline fn write(request: Request, by: any Author, f: Edit<State, Response>) -> Response {
   loop {
     size = batch_size()

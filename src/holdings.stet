@@ -24,7 +24,7 @@ pub fn add_routes(edit router: http.Router<Text>) {
 data Consent is Json { address: Address }
 
 fn start_sharing(caller: SignedIn<Text>, request: Request, given: Consent) -> Response {
-  database.write(request, caller, (state, tx) => {
+  backlog.write(request, caller, (state, tx) => {
     _ = state.home_of(tx.user_id)
     state.start_sharing(tx.user_id, given.address)
     http.empty(204)

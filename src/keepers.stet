@@ -5,6 +5,7 @@ import json { Json }
 import server/http { Request, Response, SignedIn }
 import server/verbs { Verbs }
 import ./access { Librarian }
+import ./backlog
 import ./households
 import ./state { database, Space, State }
 
@@ -19,7 +20,7 @@ pub fn add_routes(edit router: http.Router<Text>) {
 data NewOffer is Json { space_bytes: Space }
 
 fn offer(caller: SignedIn<Text>, request: Request, given: NewOffer) -> Response {
-  database.write(request, caller, (state, tx) => {
+  backlog.write(request, caller, (state, tx) => {
     if given.space_bytes < state.offer_of(tx.user_id).space_bytes { tx.allow_when_full() }
     state.offer_space(tx.user_id, given.space_bytes)
     http.empty(204)
@@ -27,14 +28,14 @@ fn offer(caller: SignedIn<Text>, request: Request, given: NewOffer) -> Response 
 }
 
 fn appoint(librarian: Librarian, request: Request, id: Str, name: Str) -> Response {
-  database.write(request, librarian.caller, (state, tx) => {
+  backlog.write(request, librarian.caller, (state, tx) => {
     state.appoint(households.id_of(tx, name), id)
     http.empty(204)
   })
 }
 
 fn dismiss(librarian: Librarian, request: Request, id: Str, name: Str) -> Response {
-  database.write(request, librarian.caller, (state, tx) => {
+  backlog.write(request, librarian.caller, (state, tx) => {
     keeper = households.id_of(tx, name)
     if not state.keeps(keeper, id) { fail error.not_found() }
     tx.allow_when_full()
