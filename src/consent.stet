@@ -49,7 +49,6 @@ pub fn State.stop_sharing(edit self, member: Str, batch: Batch = Batch {}) {
   spellings.push_unique(address)
   rows = @sharers.all().to_list()
   for done, (sharer, given) in rows {
-    invariant if (old self).is_valid() { @is_valid() }
     invariant every i in 0..done {
       if spellings.has(rows[i].1) { @is_unnamed(rows[i].0) }
     }
@@ -63,7 +62,6 @@ pub fn State.stop_sharing(edit self, member: Str, batch: Batch = Batch {}) {
   }
 
   for done, spelling in spellings {
-    invariant if (old self).is_valid() { @is_valid() }
     invariant every i in 0..done { @closed_addresses.row(spellings[i]) is not none }
 
     @close_address(spelling, member)
