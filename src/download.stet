@@ -36,21 +36,27 @@ pub fn Download.of(state: State, household: Str, file_id: Str) -> Download {
 
 pub fn Download.asker(self) -> Asker { (@file_id, @household) }
 
-// The pieces of one file that each sharer is fetching. It's the same for every household.
-pub type Arrivals = Map<Text, BitSet>
+// What each sharer is doing with one file, and how many avoid it. It's the same for every
+// household.
+pub type Activities = Map<Text, Activity>
+pub data Activity { coming: BitSet, serving: Size, complaints: Size }
 
-pub fn arrivals_of(state: State, file: Str) -> Arrivals {
-  claim are_arrivals(state, file, result)
+pub fn activities_of(state: State, file: Str, now: Moment) -> Activities {
+  claim are_activities(state, file, result)
 
-  var arrivals = Map<Text, BitSet>()
+  var activities = Map<Text, Activity>()
   members = state.sharers.all().keys()
   for done, member in members {
-    invariant every i in 0..done { shows_arrivals(state, file, arrivals, members[i]) }
+    invariant every i in 0..done { shows_activity(state, file, activities, members[i]) }
 
-    arrivals[member] = state.coming_to(member, file)
+    activities[member] = Activity {
+      coming: state.coming_to(member, file),
+      serving: state.count_served(member, file),
+      complaints: state.count_avoiders(member, now),
+    }
   }
 
-  arrivals
+  activities
 }
 
 // Returns the server and the neighbors, each with the pieces that this household may ask it for.
@@ -58,15 +64,20 @@ pub fn Download.sources(self, state: State, now: Moment) -> List<Source> {
   proved require @is_current(state)
   claim @are_sources(state, now, result)
 
-  @sources_given(state, now, arrivals_of(state, @file_id))
+  @sources_given(state, now, activities_of(state, @file_id, now))
 }
 
 // A plan does this for many places in line, so it reads only a few rows for each sharer.
-pub fn Download.sources_given(self, state: State, now: Moment, arrivals: Arrivals) -> List<Source> {
-  proved require @is_current(state) and are_arrivals(state, @file_id, arrivals)
+pub fn Download.sources_given(
+  self,
+  state: State,
+  now: Moment,
+  activities: Activities,
+) -> List<Source> {
+  proved require @is_current(state) and are_activities(state, @file_id, activities)
   claim @are_sources(state, now, result)
 
-  var sources = @neighbors(state, now, arrivals)
+  var sources = @neighbors(state, now, activities)
   server = Source { neighbor: none, route: @server_route, held: @server_pieces(state, sources) }
   sources.push(server)
   sources
@@ -135,8 +146,8 @@ spec fn Download.is_left_to(self, state: State, neighbors: [Source], piece: Int)
 
 // Returns the other households that share, can be reached, and hold, are fetching or are stocking
 // some of the file. It leaves out the neighbors and the copies that have failed this household.
-fn Download.neighbors(self, state: State, now: Moment, arrivals: Arrivals) -> List<Source> {
-  proved require @is_current(state) and are_arrivals(state, @file_id, arrivals)
+fn Download.neighbors(self, state: State, now: Moment, activities: Activities) -> List<Source> {
+  proved require @is_current(state) and are_activities(state, @file_id, activities)
   claim every source in result {
     source.neighbor is not none and @is_true_source(state, now, source)
   }
@@ -160,12 +171,9 @@ fn Download.neighbors(self, state: State, now: Moment, arrivals: Arrivals) -> Li
       }
     }
 
-    source = @source_of(state, now, member, arrivals[member]) else continue
-    sources.push(Source {
-      ..source,
-      complaints: state.count_avoiders(member, now),
-      serving: state.count_served(member, @file_id),
-    })
+    Activity { coming, serving, complaints } = activities[member]
+    source = @source_of(state, now, member, coming) else continue
+    sources.push(Source { ..source, complaints, serving })
   }
 
   sources
@@ -228,14 +236,15 @@ pub spec fn Download.is_current(self, state: State) -> Bool {
     }
 }
 
-spec fn shows_arrivals(state: State, file: Text, arrivals: Arrivals, member: Text) -> Bool {
-  arrivals.get(member) is some(coming)
-    and every piece: Int { coming.has(piece) == state.is_fetching(member, file, piece) }
+spec fn shows_activity(state: State, file: Text, activities: Activities, member: Text) -> Bool {
+  activities.get(member) is some(activity) and every piece: Int {
+    activity.coming.has(piece) == state.is_fetching(member, file, piece)
+  }
 }
 
-pub spec fn are_arrivals(state: State, file: Text, arrivals: Arrivals) -> Bool {
+pub spec fn are_activities(state: State, file: Text, activities: Activities) -> Bool {
   every member: Text {
-    if state.sharers.row(member) is not none { shows_arrivals(state, file, arrivals, member) }
+    if state.sharers.row(member) is not none { shows_activity(state, file, activities, member) }
   }
 }
 

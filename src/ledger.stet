@@ -79,7 +79,7 @@ pub fn State.coming_to(self, household: Str, file: Str) -> BitSet {
 }
 
 // How many assignments for the file name this neighbor.
-pub fn State.count_served(self, neighbor: Str, file: Str) -> Int {
+pub fn State.count_served(self, neighbor: Str, file: Str) -> Size {
   @assignments.count_by(it => it.supply, (neighbor, file))
 }
 

@@ -1,7 +1,7 @@
 // Who has a place in line: a household whose plan is empty, and would have a piece if the links had
 // room.
 import ./catalog { File }
-import ./download { Arrivals, Download, are_arrivals, arrivals_of }
+import ./download { Activities, Download, are_activities, activities_of }
 import ./mesh { LinkId }
 import ./planner { Source }
 import ./state { Asker, Need, State }
@@ -13,9 +13,9 @@ pub fn review(edit state: State, asker: Asker, now: Moment) {
   var askers = state.line.all_by(it => it.turn).limit(places_to_review(state)).keys()
   if state.line.has(asker) { askers.push_unique(asker) }
   for file, group in askers.group_by(((file, _)) => file) {
-    arrivals = arrivals_of(state, file)
+    activities = activities_of(state, file, now)
     for waiting in group {
-      state.set_need(waiting, current_need(state, (file, waiting.1), arrivals, now))
+      state.set_need(waiting, current_need(state, (file, waiting.1), activities, now))
     }
   }
 }
@@ -39,8 +39,8 @@ pub fn join(edit state: State, download: Download, sources: [Source], wanted: [S
 // A place stays on its links for as long as some piece could come by them. If it followed the
 // rarest piece or the least busy neighbor, others could keep moving it away from the room that came
 // free.
-fn current_need(state: State, asker: Asker, arrivals: Arrivals, now: Moment) -> Need? {
-  proved require are_arrivals(state, asker.0, arrivals)
+fn current_need(state: State, asker: Asker, activities: Activities, now: Moment) -> Need? {
+  proved require are_activities(state, asker.0, activities)
 
   (file_id, household) = asker
   was = state.line.get(asker)?.need else panic("only a place is reviewed")
@@ -48,7 +48,7 @@ fn current_need(state: State, asker: Asker, arrivals: Arrivals, now: Moment) -> 
   // A household that would be refused a plan lacks more than room.
   download = Download.of(state, household, file_id) catch _ { return none }
   file = download.file
-  sources = download.sources_given(state, now, arrivals)
+  sources = download.sources_given(state, now, activities)
   held = state.held_by(household, file_id)
   var missing = held.complement(file.piece_count()).list()
   if not held.has(was.piece) { missing.insert(0, was.piece) }
