@@ -73,7 +73,7 @@ pub fn catch_up() {
 
 // Each batch waits for the disk, so they're only small when memory is two thirds full.
 fn batch_size() -> Size {
-  (used, limit) = (runtime.read(:memory_long_lived), runtime.read(:memory_limit))
-  is_short = used is some(bytes) and limit is some(most) and bytes > most / 3 * 2
-  if is_short { small_batch } else { max_batch }
+  limit = runtime.read(:memory_limit) else return max_batch
+  used = max(runtime.read(:memory) else 0, runtime.read(:memory_long_lived) else 0)
+  if used > limit / 3 * 2 { small_batch } else { max_batch }
 }

@@ -23,7 +23,7 @@ pub data Unfinished { chore: Chore, by: Author, before: Text? = none }
 // An edit that takes a Batch fails with `MoreToDo` once it has removed that many rows of a kind.
 // What it has done stays done, and it's run again from the top. `before` is the assignment at which
 // a search from the newest had stopped.
-pub data Batch { size: Size = 1 << 56, before: Text? = none }
+pub data Batch { size: Size = system.no_limit, before: Text? = none }
 pub data MoreToDo { before: Text? = none }
 
 fn Batch.stop_if_full(self, count: Size) {

@@ -3,6 +3,7 @@ part chores, consent, failures, keeping, ledger, places, renewals, traffic, vali
 
 import bitset { BitSet }
 import error
+import system
 import server/attachments
 import server/saved_state { Tx }
 import server/store
