@@ -34,8 +34,9 @@
   themselves. Leaving, removal or demotion of the last operator gets 409 `last_operator`. Of two who
   dismiss each other at once, the second is no longer an operator, and is refused as such.
 - Nobody checks a household's reports. False ones are believed, and add to the traffic figures.
-- Leaving and removing a member work when memory is full. But leaving checks a password, and gets 503 on
-  a full server that has less than 112 MB in all.
+- Leaving and removing a member work when memory is full, like stopping sharing and removing a file. A
+  full server with under 112 MB in all has too little to check a password, so leaving gets 503 there. At
+  32 MB or less, the others sometimes do too.
 - Being removed by an operator has every effect of leaving, so the name may join again, unplaced.
 
 **Addresses**
@@ -157,9 +158,9 @@
 **Changes under way**
 - An assignment is withdrawn if its neighbor stops sharing or drops the piece, either household moves
   or leaves, or its file or one of its links is removed. Reporting its failure then gets 404.
-- Stopping sharing, leaving, moving, and removing or changing a file, a member or a link may be saved in
-  several steps. The reply waits for the last, and so do other changes, except to accounts and uploads.
-  A list may show it half done. One that's cut off is finished at the next start, or by the next change.
+- Stopping sharing, leaving, moving, changing a link, and removing a link, a file or a member may be saved
+  in several steps. The reply waits for the last, and so do other changes, except to accounts and
+  uploads. A list may show it half done. One that's cut off is finished at the next start or change.
 - Lowering an allowance withdraws the newest assignments on the link until the rest fit.
 - Adding a link only affects later assignments, and changing a speed only those and later renewals.
   Removing a link erases its figures.

@@ -147,19 +147,19 @@ A link's `spared_bytes` would have crossed it had they come from the server, and
 ## What's proved, and what isn't
 
 **Proved,** for requests that don't panic and that the server has room to save, and taking the store
-library's word for how its tables behave. A full server can refuse any change, even one that stops
-sharing or removes a file (REVIEWS.md, bug 1). It's only tested that each route acts for its caller at
-the right time, and really goes on to stop the sharing or record the failure that it's told of. Each
-item ends with where else its proof stops.
+library's word for how its tables behave. That a full server still has room to stop sharing or remove a
+file or a member, and that no backlog is too much for a request, are only tested. So is that each route
+acts for its caller at the right time, and really goes on to stop the sharing or record the failure that
+it's told of, to the last of its steps. Each item ends with where else its proof stops.
 
 - **Consent and holdings.** After any request, an outstanding assignment only names a neighbor, keeper
   or not, who agrees to share and whose holdings include that piece. A placed household's report is
   saved as it was sent, unless it names a file or a piece that doesn't exist. A plan's reply has just
   that household's assignments for the file, each with its own piece, hash, path and neighbor's
   address. Signing in, and reading and writing the JSON, are only tested.
-- **Addresses.** Stopping sharing closes the member's address, and no plan names a closed address.
-  That other spellings count as the same address, and that it only reopens when its member shares
-  again or leaves, are only tested.
+- **Addresses.** Stopping sharing ends by closing the member's address, and no plan names a closed
+  address. That other spellings count as the same address, and that it only reopens when its member
+  shares again or leaves, are only tested.
 - **Allowances.** After any request, the assignments whose routes cross a link add up to no more than
   its allowance. Each is charged its piece's real size, on an unbroken chain of links from its
   household's node to its source's. That the path which was found is such a chain is checked on every
@@ -194,15 +194,18 @@ item ends with where else its proof stops.
   shortens the time, changes no other outstanding assignment, brings none back, and leaves the traffic
   and holdings alone. What the reply shows is only tested.
 - **A renewal's time** is at least five minutes, and twice what its busiest link needs. It only falls
-  short if another household is in line for one of its links, and the assignment, or its household's
-  total for the file, is over an hour late. An assignment that's itself over an hour late gets no more
-  time while another household is in line for one of its links and needs more than is free there. That
-  a renewal gives no extra time, adding up a household's total, and that the total makes it give way or
-  stops others waiting for it, are only tested.
+  short if another household is in line for one of its links or for one that its own household is, and
+  then only if the assignment or its household's total for the file is over an hour late, or it's marked
+  as having had its hour. An assignment that's itself over an hour late gets no more time while another
+  household is in line for one of its links and needs more than is free there. Nor does it while its own
+  household is, and another is behind that place on a link without room for both. Longer chains of
+  places, which assignments are marked and that those give way, that a renewal gives no extra time,
+  adding up a household's total, and that the total makes it give way or stops others waiting for it,
+  are only tested.
 - **Taking turns.** A new assignment leaves room on its links for the piece of every place that's ahead
   of that household, and no room is kept from the first in line on a link. Who gets a place, on which
-  route, and when it ends are only tested. That a household which keeps asking gets its turn isn't
-  proved, and fails in one known case, where another keeps renewing (REVIEWS.md, bug 2).
+  route, when it ends, and that a household which keeps asking gets its turn, however much others ask
+  or renew, are only tested.
 - **Order and choice.** The planner sorts the wanted pieces from rarest to commonest, with none left
   out. It only passes over a cheaper holder with room for one whose slowest link is faster. Counting
   the copies, costing the routes and that a plan follows those answers are only tested.
@@ -224,16 +227,31 @@ item ends with where else its proof stops.
 - Only a member offers its space, and only while it shares. Only a librarian or an operator appoints a
   keeper or ends another's appointment, and only a keeper's own requests start its minute at work.
 - An assignment only changes by getting more time, from its own household and before it expires.
+- No change expires more than 512 assignments, or removes more than 2,048 and eight for each household.
+- An edit that takes several changes has the rights of whoever asked for it, and nothing is assigned or
+  renewed until it's finished.
 
-**Only tested:** everything else, including that the pieces make up the uploaded file, what's learned
-from failures, who may read what, and surviving crashes. src/histories.tests plays random histories
-through the real routes, on a mesh with rings whose links come and go, and compares every plan,
-traffic figure and kept file with a plain model's. With 500 households sharing a file of 16,384
-pieces, a plan took about 40 ms, and no longer with all of them in line, as in slow/long_line.py. A
-renewal there took 4 ms.
-Waiting for a keeper took up to 80 ms at that size, in test/many_keepers.py. slow/largest_file.py
-uploads the largest file, and test/full_library.py empties a server whose memory is full, but that has
-no assignments.
+**Only tested:** everything else, including that the pieces make up the uploaded file, that a damaged
+one gets 503, what's learned from failures, who may read what, and surviving crashes.
+src/histories.tests plays random histories through the real routes, on a mesh with rings whose links
+come and go, and compares every plan, traffic figure and kept file with a plain model's.
+test/full_library.py empties a server whose memory is full. test/full_server.py stops sharing and removes
+files and members on one that's full of assignments, and slow/full_and_expired.py once they've expired.
+slow/largest_file.py uploads the largest file.
+
+**Measured** on four cores. Plans are made one at a time, so those that come at once wait for each other.
+
+| Village | Time | Script |
+|-|-|-|
+| 250 households in line for a film that 250 others are fetching, each asking every 3 s for 100 s | The median plan took 7 ms, and the longest 120 ms | test/busy_line.py |
+| 500 households sharing a file of 16,384 pieces | A plan took about 25 ms | test/most_pieces.py |
+| The same, with all of them in line | A plan took about 30 ms, and a renewal 7 ms | slow/long_line.py |
+| 250 keepers of that file, and 250 households waiting | A plan took about 15 ms | test/many_keepers.py |
+| 120,000 assignments that expired while the server was off | It started in 1.2 s, and then no request took over 10 ms. With 480,000 it started in 5.4 s | slow/power_cut.py |
+
+A request that withdraws very many assignments takes longer: 2 s to stop sharing with 120,000 outstanding.
+So does the first after the clock jumps past as many. With over about half a million, it may run out of
+time and get an error, but its work is kept, and the next goes on from there.
 
 **Not checked at all:** that a household's reports are true, or that the address it gives is its own.
 A member can still have others sent to a house that doesn't share, by giving a port or a name of its
