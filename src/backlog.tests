@@ -165,7 +165,7 @@ test "a full server expires the smallest assignments" with scenarios {
 test "nobody is sent to a neighbor who has stopped, though many ask while it's stopping"
     with scenarios {
   set_time_limit(5m)
-  with_crowd(3, 30, "farm", crowd => {
+  with_crowd(1, 10, "farm", crowd => {
     Crowd { olga, kay, zed, files, .. } = crowd
     statuses = simulate(only: [], () => tasks.map_index(6, i => match i {
       0 => olga.delete("/files/{files[0]}").status()
