@@ -128,7 +128,7 @@ for all your assignments for it, and your neighbors stop waiting for you.
 | | `DELETE /files/:id` | |
 | | `PUT`, `DELETE /files/:id/keepers/:name` | The whole file has to fit in that member's offer |
 | | `GET /keepers` | Everyone who offers space, with their `name`, `node` and files |
-| Operator | `PUT`, `DELETE /links/:a/:b` | `{kbps, allowance_bytes}` |
+| Operator | `PUT`, `DELETE /links/:a/:b` | `{kbps, allowance_bytes}`. A new link gets 201, and a changed one 200 |
 | | `GET /members` | In pages, like the files |
 | | `DELETE /members/:name` | As if the member had left |
 | | `PUT`, `DELETE /members/:name/node` | `{node}` lets a household in |
@@ -138,7 +138,8 @@ An operator may do all that a librarian may, and may demote or remove anyone but
 A piece is 256 KiB unless `piece_bytes` says otherwise, from 1 KiB to 1 MiB. A file has at most
 16,384 pieces, so the largest is 16 GiB.
 
-A link's allowance is the most that may be assigned across it at one time. Make it more than eight
+A link's allowance is the most that may be assigned across it at one time, in both directions together.
+Make it more than eight
 pieces, so that one plan can't fill it, but no more than it carries in a few minutes. A household has
 a plan for each file that it's fetching, and those that find a link full take turns, a piece at a time.
 A link's `spared_bytes` would have crossed it had they come from the server, and didn't. Its
@@ -253,6 +254,10 @@ A request that withdraws very many assignments takes longer: 2 s to stop sharing
 So does the first after the clock jumps past as many. With over about half a million, it may run out of
 time and get an error, but its work is kept, and the next goes on from there.
 
+A full server with under 112 MB in all has too little to check a password, so leaving gets 503 there. At
+32 MB or less, stopping sharing and removing a file or a member sometimes do too. An upload can't be resumed.
+
 **Not checked at all:** that a household's reports are true, or that the address it gives is its own.
+False reports add to the traffic figures.
 A member can still have others sent to a house that doesn't share, by giving a port or a name of its
 machine that no other member has.
