@@ -3,8 +3,8 @@ import server/scenarios { kill, start, stored_rows }
 import ./download { Download }
 import ./planning
 import ./village {
-  Hill, Village, ask, hill_village, outcome, planned, report, share, share_at, sign_up,
-  small_village, with_server,
+  Hill, Village, ask, hill_village, outcome, place, planned, put_link, report, share, share_at,
+  sign_up, small_village, with_server,
 }
 
 const house = "http://10.0.0.7:8000"
@@ -24,6 +24,20 @@ test "nobody else can give my address, however it's spelled, even once I've stop
     expect planned(ann, file) == "0:server"
     for _ in 0..2 { expect share_at(ann, spelling).status() == 204 }
     expect ask(bo, file).assignments[0].neighbor == spelling
+  })
+}
+
+test "another port of a machine whose household has stopped sharing is another address"
+    with scenarios {
+  with_server(() => {
+    Hill { olga, ann, cyd, note, .. } = hill_village()
+    bo = sign_up("bo")
+    _ = (put_link(olga, "server/hill", 256, 4096), place(olga, "bo", "hill"))
+    _ = (share_at(ann, house), ann.delete("/me/sharing"))
+    expect outcome(share_at(bo, house)) == "409 address_taken"
+    expect outcome(share_at(bo, "http://10.0.0.7:8001")) == "204"
+    _ = report(bo, note, [0])
+    expect ask(cyd, note).assignments[0].neighbor == "http://10.0.0.7:8001"
   })
 }
 

@@ -1,6 +1,6 @@
 import tasks
-import server/scenarios { power_loss, start, stored_rows, wait }
-import ./village { contents, log_in, post_file, sign_up, with_server }
+import server/scenarios { connect_to, power_loss, start, stored_rows, wait, write }
+import ./village { contents, log_in, outcome, post_file, sign_up, with_server }
 
 test "an upload is cut into pieces, and outlasts a power cut" with scenarios {
   // A batch is 64 pieces.
@@ -27,6 +27,20 @@ test "a librarian adds and removes files, and a household only lists them" with 
     expect lin.delete("/files/{id}").status() == 204
     expect lin.delete("/files/{id}").status() == 404
     expect ann.get("/files").int_at("files.size") == 1
+  })
+}
+
+test "the files are listed by name, a hundred to a page" with scenarios {
+  with_server(() => {
+    olga = log_in("olga")
+    names = List.filled_by(101, n => "f{n.zero_pad(3)}")
+    for name in reverse names { expect post_file(olga, name, 1).status() == 201 }
+    first = olga.get("/files")
+    expect List.filled_by(first.int_at("files.size"), n => first.text_at("files.{n}.name"))
+      == names[..100]
+    last = olga.get("/files?from={first.text_at("next")}")
+    expect last.int_at("files.size") == 1 and last.text_at("files.0.name") == "f100"
+    expect last.json_at("next") == "null"
   })
 }
 
@@ -67,6 +81,26 @@ test "a long upload that's refused at its end leaves nothing behind" with scenar
     expect replies.map(reply => reply.status()).sorted() == [201, 409]
     wait(1m)
     expect stored_rows("pieces").size == 300 and stored_rows("uploads").is_empty()
+  })
+}
+
+test "a repeated upload is refused, and so is one that's too long, before its body is sent"
+    with scenarios {
+  with_server(() => {
+    olga = log_in("olga")
+    again = olga.with_header("idempotency-key", "k")
+    expect outcome(post_file(again, "a", 10)) == "201"
+    expect outcome(post_file(again, "a", 10)) == "409 name_taken"
+
+    connect_to("upload", scenarios.port)
+    lines = ["POST /files?name=b&piece_bytes=1024 HTTP/1.1", "host: 127.0.0.1"]
+      + olga.headers.map(((name, value)) => "{name}: {value}")
+      + ["content-length: 16777217"]
+    replies = write("upload", lines.join("\r\n") + "\r\n\r\n", 1s)
+    expect replies[0].contains("HTTP/1.1 413")
+    expect replies.any(reply => reply.contains("too_many_pieces"))
+    listed = olga.get("/files")
+    expect listed.int_at("files.size") == 1 and listed.text_at("files.0.name") == "a"
   })
 }
 

@@ -20,6 +20,19 @@ test "an operator places a household, and can take it off the mesh" with scenari
   })
 }
 
+test "the members are listed two hundred to a page" with scenarios {
+  set_time_limit(120s)
+  with_server(() => {
+    olga = log_in("olga")
+    for n in 0..200 { _ = sign_up("house-{n}") }
+    first = olga.get("/members")
+    expect first.int_at("members.size") == 200
+    last = olga.get("/members?from={first.text_at("next")}")
+    expect last.int_at("members.size") == 1 and last.json_at("next") == "null"
+    expect not first.contains(last.json_at("members.0.name"))
+  })
+}
+
 test "an operator appoints a librarian" with scenarios {
   with_server(() => {
     (olga, lin) = (log_in("olga"), sign_up("lin"))

@@ -1,7 +1,9 @@
 import tasks
 import server/scenarios { kill, move_clock, start, stored_rows }
+import ./planning { Status }
 import ./village {
-  Hill, ask, hill_village, leave, place, planned, post_file, put_link, report, share, with_server,
+  Hill, ask, hill_village, leave, log_in, place, planned, post_file, put_link, report, share,
+  sign_up, with_server,
 }
 
 test "households take turns on a full link" with scenarios {
@@ -91,6 +93,23 @@ test "room is kept as it comes free, so a smaller piece can't slip in" with scen
     expect ask(dee, slip).status == :wait
     _ = report(ann, film, [0])
     expect planned(dee, slip) == "0:server" and planned(cyd, note) == "0:server"
+  })
+}
+
+test "room that's kept for a slow link's line can keep a neighbor off a fast link" with scenarios {
+  (allowance, status, expected) = each((2048, Status.wait, ""), (3072, Status.fetch, "0:kay"))
+  with_server(() => {
+    (olga, kay) = (log_in("olga"), sign_up("kay"))
+    (ann, bo, zed) = (sign_up("ann"), sign_up("bo"), sign_up("zed"))
+    _ = (put_link(olga, "server/hill", 256, 1024), put_link(olga, "hill/farm", 20_000, allowance))
+    for name in ["ann", "bo", "zed"] { _ = place(olga, name, "farm") }
+    film = post_file(olga, "film", 100 * 1024).text_at("id")
+    note = post_file(olga, "note", 1024).text_at("id")
+    _ = (place(olga, "kay", "hill"), share(kay), report(kay, note, [0]))
+    expect planned(ann, film) == "0:server" and ask(bo, film).status == :wait
+    expect ask(zed, note).status == status and planned(zed, note) == expected
+    expect olga.get("/links").int_at("links.1.outstanding_bytes")
+      == if status is :wait { 1024 } else { 2048 }
   })
 }
 

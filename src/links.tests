@@ -1,6 +1,6 @@
 import server/scenarios { kill, move_clock, start }
 import ./village {
-  Village, ask, log_in, place, planned, put_link, report, report_failure, share, sign_up,
+  Village, ask, log_in, outcome, place, planned, put_link, report, report_failure, share, sign_up,
   small_village, with_server,
 }
 
@@ -43,6 +43,16 @@ test "a link's bad node name is refused with the rule, as a member's is" with sc
 
     expect olga.get("/links").int_at("links.size") == 1
     expect put_link(olga, "hill/farm", 256, 4096).status() == 200
+  })
+}
+
+test "a link joins two different nodes, and is removed by their exact names" with scenarios {
+  with_server(() => {
+    olga = log_in("olga")
+    expect outcome(put_link(olga, "hill/hill", 256, 4096)) == "400 same_node"
+    expect outcome(put_link(olga, "hill/farm", 256, 4096)) == "201"
+    expect olga.delete("/links/Hill/farm").status() == 404
+    expect olga.delete("/links/farm/hill").status() == 204
   })
 }
 
