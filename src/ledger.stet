@@ -3,6 +3,9 @@
 // each edit here withdraws the assignments that it undermines.
 part of state
 
+// The most assignments that a household has at once for one file.
+pub const plan_size = 8
+
 // A household has been told to fetch one piece, and room is reserved for it until it arrives, fails
 // or expires.
 pub data Assignment {

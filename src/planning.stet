@@ -7,10 +7,7 @@ import ./download { Download }
 import ./line
 import ./mesh { LinkId }
 import ./planner { Source }
-import ./state { Asker, Assignment, State }
-
-// The most assignments that a household has at once for one file.
-pub const plan_size = 8
+import ./state { Asker, Assignment, State, plan_size }
 
 // What the household should do next. If it's `blocked`, an operator has to raise an allowance.
 pub type Status = fetch | wait | blocked | complete
