@@ -6,10 +6,10 @@ import json
 import random { Rng }
 import sha256
 import server/scenarios { TestClient, kill, move_clock, start }
-import ./keepers { Keeping, KeptFile }
-import ./links { LinkList }
+import ./routes/keepers { Keeping, KeptFile }
+import ./routes/links { LinkList }
 import ./model { Errand, Hop, House, Model, Place, Title, Who }
-import ./plans { Plan, Renewal, Step }
+import ./routes/plans { Plan, Renewal, Step }
 import ./village {
   contents, keeping, log_in, offer_space, outcome, place, post_file, put_keeper, put_link, renew,
   report, report_failure, share, sign_up, with_server,

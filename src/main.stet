@@ -10,14 +10,14 @@ import server/http
 import server/members
 import server/saved_state
 import ./access { Role }
-import ./accounts
+import ./routes/accounts
 import ./backlog
-import ./files
-import ./holdings
-import ./households
-import ./keepers
-import ./links
-import ./plans
+import ./routes/files
+import ./routes/holdings
+import ./routes/households
+import ./routes/keepers
+import ./routes/links
+import ./routes/plans
 import ./state { database }
 
 fn add_routes(edit router: http.Router<Text>) {

@@ -1,5 +1,14 @@
-// The stored data. rules.stet has the rules that every change to it has to follow.
-part chores, consent, failures, keeping, ledger, places, renewals, rules, traffic, validity
+// The stored data. state/rules.stet has the rules that every change to it has to follow.
+part state/appointments
+part state/chores
+part state/consent
+part state/failures
+part state/ledger
+part state/line
+part state/renewals
+part state/rules
+part state/traffic
+part state/validity
 
 import bitset { BitSet }
 import error
@@ -90,7 +99,8 @@ pub State is saved_state.Stored {
   fn rules(before: State, after: State, edit tx: Tx) {
     Change { before, after, by: before.author_of(tx) }.guard(edit tx)
 
-    // This never runs. It has every route and job proved to keep what validity.stet describes.
+    // This never runs. It has every route and job proved to keep what state/validity.stet
+    // describes.
     if not tx.skips_proof {
       proved require if before.is_valid() { after.is_valid() }
     }

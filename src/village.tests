@@ -1,9 +1,9 @@
 // Helpers for tests that run the real server on a simulated network, disk and clock.
 import json
 import server/scenarios { Reply, TestClient, anonymous, as_user }
-import ./keepers { Keeping, Progress }
+import ./routes/keepers { Keeping, Progress }
 import ./main
-import ./plans { Plan }
+import ./routes/plans { Plan }
 
 pub fn with_server(scene: fn()) {
   settings = ["OPERATOR_NAME=olga", "OPERATOR_PASSWORD=olga password"]

@@ -33,7 +33,7 @@ with server() as olga:
         for household in households:
             assert len(household.call("POST", f"/files/{file}/plan")["assignments"]) == 8
 
-    # The planner's worst case: every piece is wanted, everyone holds it, and there's no room.
+    # The worst case for a plan: every piece is wanted, everyone holds it, and there's no room.
     last = Member("last")
     olga.call("PUT", "/members/last/node", {"node": "edge"})
     for allowance, status in [(0, "blocked"), (1024, "fetch")]:

@@ -5,9 +5,9 @@ import server/http { Anyone, NoLimit, Request, Response, SignedIn }
 import server/members
 import server/saved_state { Tx }
 import server/verbs { Verbs }
-import ./access { Role }
-import ./backlog
-import ./state { database, State }
+import ../access { Role }
+import ../backlog
+import ../state { database, State }
 
 pub fn add_routes(edit router: http.Router<Text>) {
   router.write("POST /logout", log_out)

@@ -1,6 +1,6 @@
 import tasks
 import server/scenarios { connect_to, power_loss, start, stored_rows, wait, write }
-import ./village { contents, log_in, outcome, post_file, sign_up, with_server }
+import ../village { contents, log_in, outcome, post_file, sign_up, with_server }
 
 test "an upload is cut into pieces, and outlasts a power cut" with scenarios {
   // A batch is 64 pieces.

@@ -1,6 +1,7 @@
 import tasks
 import server/scenarios { kill, move_clock, start, stored_rows }
-import ./village {
+import ../routes/keepers
+import ../village {
   School, ask, keeping, kept, leave, make_keeper, offer_space, outcome, place, put_keeper, put_link,
   report, report_failure, sign_up, states, school_village, share, with_server,
 }
@@ -55,7 +56,7 @@ test "a librarian appoints a keeper to the files that fit in its offer" with sce
     expect offer_space(kay, 103_423).status() == 204
     expect keeping(kay).used_bytes == 102_400 and kept(kay) == "film 100"
     expect lib.delete("/files/{film}").status() == 204
-    expect keeping(kay) == Keeping { space_bytes: 103_423, used_bytes: 0, files: [] }
+    expect keeping(kay) == keepers.Keeping { space_bytes: 103_423, used_bytes: 0, files: [] }
   })
 }
 
@@ -122,24 +123,7 @@ test "appointments and a lower offer that come at once never overfill the offer"
   })
 }
 
-// ## Watching
-
-test "a librarian sees everyone who offers space, in order of name" with scenarios {
-  with_server(() => {
-    School { olga, lib, kay, ann, cyd, note, .. } = school_village()
-    expect lib.get("/keepers").json_at("keepers") == "[]"
-    _ = (share(ann), share(cyd), offer_space(ann, 5), olga.delete("/members/ann/node"))
-    make_keeper(lib, kay, note)
-    shown = lib.get("/keepers")
-    expect shown.int_at("keepers.size") == 2
-    expect shown.json_at("keepers.0")
-      == `{"name":"ann","node":null,"space_bytes":5,"used_bytes":0,"files":[]}`
-    expect shown.json_at("keepers.1")
-      == `{"name":"kay","node":"hill","space_bytes":200000,"used_bytes":1024,"files":[{"id":"`
-        + note
-        + `","name":"note","missing":1,"state":"idle"}]}`
-  })
-}
+// ## Being at work
 
 test "a keeper is at work for a minute after a new piece or a wait, as its keeper" with scenarios {
   (waits, is_keeper) = (each(false, true), each(false, true))

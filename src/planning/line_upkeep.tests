@@ -1,7 +1,7 @@
 import tasks
 import server/scenarios { kill, move_clock, start, stored_rows }
-import ./planning { Status }
-import ./village {
+import ./top_up { Status }
+import ../village {
   Hill, ask, hill_village, leave, log_in, place, planned, post_file, put_link, report, share,
   sign_up, with_server,
 }

@@ -3,10 +3,10 @@ import error
 import json { Json }
 import server/http { Request, Response, SignedIn }
 import server/verbs { Verbs }
-import ./access { Operator }
-import ./backlog
-import ./mesh { Allowance, Kbps, LinkId, Node }
-import ./state { database, State, Traffic }
+import ../access { Operator }
+import ../backlog
+import ../mesh { Allowance, Kbps, LinkId, Node }
+import ../state { database, State, Traffic }
 
 pub fn add_routes(edit router: http.Router<Text>) {
   router.read("GET /links", list)

@@ -1,13 +1,13 @@
-// Makes a household's plan, by asking the planner and reserving room for what it chooses.
-part planning_proof
+// Makes a household's plan, by reserving room for the pieces and sources that choices.stet picks.
+part top_up_proof
 
 import bitset { BitSet }
 import server/saved_state { Tx }
 import ./download { Download }
-import ./line
-import ./mesh { LinkId }
-import ./planner { Source }
-import ./state { Asker, Assignment, State, plan_size }
+import ./line_upkeep
+import ../mesh { LinkId }
+import ./choices { Source }
+import ../state { Asker, Assignment, State, plan_size }
 
 // What the household should do next. If it's `blocked`, an operator has to raise an allowance.
 pub type Status = fetch | wait | blocked | complete
@@ -77,11 +77,11 @@ pub fn top_up(edit state: State, edit tx: Tx, download: Download) -> Status {
   }
 
   state.expire(tx.now)
-  line.review(edit state, download.asker(), tx.now)
+  line_upkeep.review(edit state, download.asker(), tx.now)
   covered = covered_pieces(state, download.household, download.file_id)
   sources = download.sources(state, tx.now)
-  wanted = planner.rarest_first(planner.count_copies(sources, download.file.piece_count()), covered)
-  line.join(edit state, download, sources, wanted, tx.now)
+  wanted = choices.rarest_first(choices.count_copies(sources, download.file.piece_count()), covered)
+  line_upkeep.join(edit state, download, sources, wanted, tx.now)
   spec offers = sources
   status = assign_pieces(edit state, edit tx, download, sources, wanted)
   prove every piece in wanted { is_told_truly(download, state, old tx.now, offers, piece) } by {
@@ -170,7 +170,7 @@ fn assign_pieces(
 
     bytes = file.size_of(piece)
     prove bytes == download.bytes_of(piece)
-    choice = planner.choose(sources, piece, bytes)
+    choice = choices.choose(sources, piece, bytes)
     proof choice_is_fair(state, download.asker(), sources, old sources, piece, bytes)
     if choice is :wait { is_waiting = true }
     :ask(at) = choice else continue
@@ -211,5 +211,5 @@ fn measure_and_rank(state: State, asker: Asker, edit sources: List<Source>) {
 
   kept = state.kept_room(asker)
   for edit source in sources { source.room_bytes = state.room_on(source.route.links, kept) }
-  planner.rank(edit sources)
+  choices.rank(edit sources)
 }

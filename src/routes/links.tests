@@ -1,5 +1,5 @@
 import server/scenarios { kill, move_clock, start }
-import ./village {
+import ../village {
   Village, ask, log_in, outcome, place, planned, put_link, report, report_failure, share, sign_up,
   small_village, with_server,
 }

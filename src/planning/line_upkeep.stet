@@ -1,10 +1,10 @@
 // Who has a place in line: a household whose plan is empty, and would have a piece if the links had
 // room.
-import ./catalog { File }
+import ../catalog { File }
 import ./download { Activities, Download, are_activities, activities_of }
-import ./mesh { LinkId }
-import ./planner { Source }
-import ./state { Asker, Need, State }
+import ../mesh { LinkId }
+import ./choices { Source }
+import ../state { Asker, Need, State }
 
 // Ends the places that are silent or no longer lack only room, and moves the rest to the links that
 // they now need. Almost any change can affect a place, so this is worked out as each plan begins.
@@ -56,7 +56,7 @@ fn current_need(state: State, asker: Asker, activities: Activities, now: Moment)
     return need
   }
 
-  wanted = planner.rarest_first(planner.count_copies(sources, file.piece_count()), held)
+  wanted = choices.rarest_first(choices.count_copies(sources, file.piece_count()), held)
   first_need(file, sources, wanted, _ => true)
 }
 
@@ -72,12 +72,12 @@ fn first_need(
     source.room_bytes = if is_idle(source.route.links) { source.route.least_allowance } else { 0 }
   }
 
-  planner.rank(edit sources)
-  left = planner.left_to_keepers(sources, file.piece_bytes)
+  choices.rank(edit sources)
+  left = choices.left_to_keepers(sources, file.piece_bytes)
   for piece in pieces {
     if left.has(piece) { continue }
     bytes = file.size_of(piece)
-    :ask(at) = planner.choose(sources, piece, bytes) else continue
+    :ask(at) = choices.choose(sources, piece, bytes) else continue
     return Need { piece, bytes, route: sources[at].route.links }
   }
 

@@ -1,7 +1,7 @@
 import tasks
 import server/scenarios { TestClient, kill, move_clock, start }
-import ./plans { Step }
-import ./village {
+import ../routes/plans { Step }
+import ../village {
   Hill, Village, ask, hill_village, leave, place, planned, post_file, put_link, report,
   report_failure, share, sign_up, small_village, with_server,
 }

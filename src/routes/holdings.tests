@@ -1,6 +1,6 @@
 import tasks
 import server/scenarios { kill, start, stored_rows }
-import ./village { log_in, place, post_file, report, share, sign_up, with_server }
+import ../village { log_in, place, post_file, report, share, sign_up, with_server }
 
 // Ann lives on the hill, and there's a file of three pieces.
 fn set_up() -> (scenarios.TestClient, Text) {

@@ -6,10 +6,10 @@ import server/blobs
 import server/http { Request, Response, SignedIn }
 import server/rules
 import server/verbs { Verbs }
-import ./backlog
-import ./download { Download }
-import ./planning { Status }
-import ./state { Assignment, database, Reason, State }
+import ../backlog
+import ../planning/download { Download }
+import ../planning/top_up { Status }
+import ../state { Assignment, database, Reason, State }
 
 pub fn add_routes(edit router: http.Router<Text>) {
   router.write("POST /files/:id/plan", plan)
@@ -87,7 +87,7 @@ fn steps_of(state: State, household: Str, file: Str) -> List<Step> {
 // So this ignores an idempotency key.
 fn plan(caller: SignedIn<Text>, request: Request, id: Str) -> Response {
   claim before http.json_of<Plan>(_, sent) {
-    any planning.top_up(_, _, _) returned decided { sent.status == decided }
+    any top_up.top_up(_, _, _) returned decided { sent.status == decided }
   }
 
   claim before http.json_of<Plan>(_, sent) {
@@ -97,7 +97,7 @@ fn plan(caller: SignedIn<Text>, request: Request, id: Str) -> Response {
   backlog.write(request, rules.caller(caller).ignore_idempotency_key(), (state, tx) => {
     household = tx.user_id
     download = Download.of(state, household, id)
-    status = planning.make_plan(edit state, edit tx, download)
+    status = top_up.make_plan(edit state, edit tx, download)
     http.json_of(200, Plan {
       status,
       missing: download.file.piece_count() - state.held_by(household, id).count(),

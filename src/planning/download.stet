@@ -1,10 +1,10 @@
 // One household's view of one file: whom it may ask for each piece, and by which route.
 import bitset { BitSet }
 import error
-import ./catalog { File }
-import ./mesh { Route, Routes }
-import ./planner { Source }
-import ./state { Asker, State, server_key }
+import ../catalog { File }
+import ../mesh { Route, Routes }
+import ./choices { Source }
+import ../state { Asker, State, server_key }
 
 pub type Download {
   pub readonly household: Text,

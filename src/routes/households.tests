@@ -1,7 +1,7 @@
 import tasks
 import server/scenarios { Reply, TestClient, kill, move_clock, start }
-import ./access { Role }
-import ./village {
+import ../access { Role }
+import ../village {
   Hill, appoint, ask, leave, outcome, report, share, planned, contents, hill_village, log_in, place,
   post_file, sign_up, with_server,
 }

@@ -1,6 +1,6 @@
 // The terms and lemmas that prove the claims of `top_up`. Its loop is described in terms of the
 // list of sources, which is then tied back to the State.
-part of planning
+part of top_up
 
 // Whether a source's route leads to it, and a neighbor really offers all that it's said to hold.
 spec fn is_backed(state: State, download: Download, source: Source) -> Bool {
@@ -12,7 +12,7 @@ spec fn is_backed(state: State, download: Download, source: Source) -> Bool {
 }
 
 spec fn is_measured(state: State, asker: Asker, sources: [Source]) -> Bool {
-  planner.is_ranked(sources) and every source in sources {
+  choices.is_ranked(sources) and every source in sources {
     every bytes: Int {
       state.has_room(asker, source.route.links, bytes) == (bytes <= source.room_bytes)
     }
@@ -51,8 +51,8 @@ spec fn only_added(download: Download, before: State, after: State, now: Moment)
 
 spec fn has_candidate(sources: [Source], piece: Int, bytes: Int) -> Bool {
   opaque
-  planner.has_keeper_for(sources, piece, bytes)
-    or any source in sources { planner.is_candidate(source, piece, bytes) }
+  choices.has_keeper_for(sources, piece, bytes)
+    or any source in sources { choices.is_candidate(source, piece, bytes) }
 }
 
 spec fn can_send(state: State, asker: Asker, source: Source, piece: Int, bytes: Int) -> Bool {
@@ -67,10 +67,10 @@ spec fn is_passed_over(
   bytes: Int,
 ) -> Bool {
   opaque
-  planner.has_keeper_for(sources, piece, bytes) or every source in sources {
-    if planner.is_candidate(source, piece, bytes) and can_send(state, asker, source, piece, bytes) {
+  choices.has_keeper_for(sources, piece, bytes) or every source in sources {
+    if choices.is_candidate(source, piece, bytes) and can_send(state, asker, source, piece, bytes) {
       any better in sources {
-        planner.is_candidate(better, piece, bytes)
+        choices.is_candidate(better, piece, bytes)
           and not can_send(state, asker, better, piece, bytes)
           and better.route.slowest_kbps > source.route.slowest_kbps
       }
@@ -93,11 +93,11 @@ proof fn choice_is_fair(
 ) {
   require is_measured(state, asker, ranked), are_same_offers(ranked, sources)
 
-  claim if planner.choose(ranked, piece, bytes) is not :ask(_) {
+  claim if choices.choose(ranked, piece, bytes) is not :ask(_) {
     is_passed_over(state, asker, sources, piece, bytes)
   }
 
-  claim (planner.choose(ranked, piece, bytes) is :blocked) != has_candidate(sources, piece, bytes)
+  claim (choices.choose(ranked, piece, bytes) is :blocked) != has_candidate(sources, piece, bytes)
 }
 
 proof fn stays_settled(
@@ -158,9 +158,9 @@ spec fn is_seen_truly(
   bytes = download.bytes_of(piece)
   is_ready = download.is_ready(state, now, source.neighbor, piece)
   can_send(state, download.asker(), source, piece, bytes) == is_ready
-    and planner.is_candidate(source, piece, bytes)
+    and choices.is_candidate(source, piece, bytes)
       == (is_ready or download.is_busy(state, now, source.neighbor, piece))
-    and (if planner.is_keeper_for(source, piece, bytes) {
+    and (if choices.is_keeper_for(source, piece, bytes) {
       download.awaits_keeper(state, now, piece)
     })
     and source.route.slowest_kbps == download.speed_of(state, source.neighbor)

@@ -4,10 +4,10 @@ import format
 import json { Json }
 import server/http { Request, Response, SignedIn }
 import server/verbs { Verbs }
-import ./access { Librarian }
-import ./backlog
+import ../access { Librarian }
+import ../backlog
 import ./households
-import ./state { database, Space, State }
+import ../state { database, Space, State }
 
 pub fn add_routes(edit router: http.Router<Text>) {
   router.read("GET /keepers", list)

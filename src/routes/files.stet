@@ -9,12 +9,12 @@ import server/http { Created, Reply, Request, Response, SignedIn }
 import server/jobs
 import server/saved_state { Tx }
 import server/verbs { Verbs }
-import ./access { Librarian }
-import ./backlog
-import ./catalog {
+import ../access { Librarian }
+import ../backlog
+import ../catalog {
   File, FileName, Leftover, PieceBytes, Upload, max_file_bytes, max_pieces, max_removed_pieces,
 }
-import ./state { database, State }
+import ../state { database, State }
 
 pub fn add_routes(edit router: http.Router<Text>) {
   router.read("GET /files", list)

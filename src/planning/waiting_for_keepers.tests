@@ -1,7 +1,7 @@
 // How households wait for a keeper.
 import tasks
 import server/scenarios { move_clock, stored_rows }
-import ./village {
+import ../village {
   School, ask, keeping, kept, make_keeper, place, planned, put_link, report, report_failure,
   school_village, share, sign_up, states, with_server,
 }

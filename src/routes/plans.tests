@@ -2,7 +2,7 @@ import codec
 import sha256
 import tasks
 import server/scenarios { kill, move_clock, start }
-import ./village {
+import ../village {
   Village, ask, contents, place, planned, post_file, put_link, report, share, sign_up,
   small_village, with_server,
 }

@@ -1,7 +1,7 @@
 import random { Rng }
 import server/members
-import ./planning
-import ./download
+import ../planning/top_up
+import ../planning/download
 
 const names: List<Text> = List.filled_by(12, n => "house-{n}")
 const titles: List<Text> = List.filled_by(12, n => "file-{n}")
@@ -30,7 +30,7 @@ fn busy_village(edit rng: Rng) -> State {
     file = if rng.below(3) == 0 { titles[0] } else { pick(edit rng, titles) }
     var tx = saved_state.fake_tx(member, now)
     state.set_holdings(member, file, BitSet.of([rng.below(3)]), now)
-    _ = planning.top_up(edit state, edit tx, download.Download.of(state, member, file))
+    _ = top_up.top_up(edit state, edit tx, download.Download.of(state, member, file))
     state.appoint(member, file)
     if state.assignments_of(member, file).first() is some((id, _)) {
       _ = state.renew(member, id, now)

@@ -1,7 +1,7 @@
 // Whole downloads, and generated histories that are checked against a plain model.
 import random
 import tasks
-import ./catalog { File }
+import ../catalog { File }
 
 type World { state: State, now: Moment = Moment.epoch() }
 

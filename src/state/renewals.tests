@@ -1,8 +1,8 @@
 import json
 import tasks
 import server/scenarios { Reply, TestClient, anonymous, kill, move_clock, start, stored_rows }
-import ./plans { Renewal, Step }
-import ./village {
+import ../routes/plans { Renewal, Step }
+import ../village {
   ask, contents, log_in, make_keeper, place, planned, post_file, put_link, renew, report,
   report_failure, share, sign_up, states, with_server,
 }

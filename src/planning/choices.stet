@@ -1,6 +1,6 @@
 // Which piece a household should fetch next, and from whom. This only decides, and saves nothing.
 import bitset { BitSet }
-import ./mesh { Route }
+import ../mesh { Route }
 
 // The server or a sharing neighbor, as one household sees it for one file.
 pub data Source {

@@ -1,8 +1,8 @@
 import tasks
 import server/scenarios { kill, start, stored_rows }
-import ./download { Download }
-import ./planning
-import ./village {
+import ../planning/download { Download }
+import ../planning/top_up
+import ../village {
   Hill, Village, ask, hill_village, outcome, place, planned, put_link, report, share, share_at,
   sign_up, small_village, with_server,
 }
@@ -104,10 +104,10 @@ test "if older rows give two households one address, nobody is sent there once e
   for member in ["ann", "bo"] { state.sharers.put(member, house) }
   state.set_holdings("bo", "f", BitSet.of([0]), tx.now)
   download = Download.of(state, "cy", "f")
-  _ = planning.top_up(edit state, edit tx, download)
+  _ = top_up.top_up(edit state, edit tx, download)
   expect state.assignments.all().values().map(row => row.neighbor else "server") == ["bo"]
 
   state.stop_sharing("ann")
-  _ = planning.top_up(edit state, edit tx, download)
+  _ = top_up.top_up(edit state, edit tx, download)
   expect state.assignments.all().values().map(row => row.neighbor else "server") == ["server"]
 }

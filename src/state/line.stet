@@ -1,4 +1,5 @@
-// The places in line, and the room that's kept for them. line.stet decides who has one.
+// The places in line, and the room that's kept for them. planning/line_upkeep.stet decides who has
+// one.
 part of state
 
 // A file and a household.

@@ -5,11 +5,11 @@ import server/http { Request, Response, SignedIn }
 import server/members { Member }
 import server/saved_state { Tx }
 import server/verbs { Verbs }
-import ./access { Operator, Role }
+import ../access { Operator, Role }
 import ./accounts
-import ./backlog
-import ./mesh { Node }
-import ./state { database, State }
+import ../backlog
+import ../mesh { Node }
+import ../state { database, State }
 
 pub fn add_routes(edit router: http.Router<Text>) {
   router.read("GET /me", show_me)

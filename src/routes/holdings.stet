@@ -4,10 +4,10 @@ import error
 import json { Json }
 import server/http { Request, Response, SignedIn }
 import server/verbs { Verbs }
-import ./backlog
-import ./catalog { File }
-import ./mesh { Address }
-import ./state { database, State }
+import ../backlog
+import ../catalog { File }
+import ../mesh { Address }
+import ../state { database, State }
 
 pub fn add_routes(edit router: http.Router<Text>) {
   router.write("PUT /me/sharing", start_sharing)
