@@ -1,12 +1,16 @@
 // The stored data. state/rules.stet has the rules that every change to it has to follow.
 part state/appointments
+part state/assignments
 part state/chores
 part state/consent
+part state/expiry
 part state/failures
-part state/ledger
+part state/holdings
 part state/line
+part state/removals
 part state/renewals
 part state/rules
+part state/topology
 part state/traffic
 part state/validity
 
@@ -80,16 +84,6 @@ pub State is store.Tables
 pub const database = saved_state.Database<State>.new()
 
 pub fn State.new() -> State { State {} }
-
-// Only a household that an operator has placed may take part.
-pub fn State.home_of(self, member: Str) -> Node {
-  @homes.get(member)
-    else fail error.forbidden("an operator has to place you in the mesh first", code: "not_placed")
-}
-
-pub fn State.held_by(self, member: Str, file: Str) -> BitSet {
-  @holdings.get((file, member)) else BitSet()
-}
 
 pub State is saved_state.Stored {
   keeps_members = true

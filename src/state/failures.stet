@@ -1,5 +1,6 @@
-// What's learned from failed assignments. A report only rules a neighbor out for the household that
-// made it, since the fault may be that household's own, or the report may be false.
+// Reports of failed assignments, and what's learned from them. One only rules a neighbor out for
+// the household that made it, since the fault may be that household's own, or the report may be
+// false.
 part of state
 
 pub type Reason = unreachable | bad_piece
@@ -46,6 +47,37 @@ fn State.keep_avoiding(edit self, household: Str, now: Moment) {
   }
 }
 
+// Returns the assignment, if it's outstanding or has lately expired and its file is still there.
+pub fn State.reportable(self, id: Str, now: Moment) -> Assignment? {
+  assignment = try (@assignments.get(id) else @lapsed.get(id))
+  is_heard = now < assignment.expires_at + time_to_report and @files.has(assignment.file)
+  if is_heard { assignment } else { none }
+}
+
+pub fn State.report_failure(edit self, id: Str, reason: Reason, now: Moment) {
+  claim if (old self).is_valid() { @is_valid() }
+  claim @assignments.row(id) is none and @lapsed.row(id) is none
+  claim @assignments.differs_only_at(old @assignments, id)
+
+  // A late report frees no room.
+  claim if (old @assignments).row(id) is none {
+    every link: LinkId { @counted_on(link) == (old self).counted_on(link) }
+  }
+
+  // A piece that failed isn't counted as carried or spared.
+  claim every link: LinkId {
+    every figure: Figure {
+      @figure_on(link, figure) == (old self).figure_on(link, figure)
+    }
+  }
+
+  assignment = @reportable(id, now) else panic("only a reportable assignment fails")
+  @learn_from_failure(assignment, reason, now)
+  @count_failure(assignment)
+  @lapsed.remove(id)
+  if @assignments.has(id) { @release(id) }
+}
+
 fn State.learn_from_failure(edit self, assignment: Assignment, reason: Reason, now: Moment) {
   Assignment { household, file, piece, .. } = assignment
   @stall(household, now)
@@ -68,24 +100,6 @@ fn State.learn_from_failure(edit self, assignment: Assignment, reason: Reason, n
 
 fn State.learn_from_delivery(edit self, assignment: Assignment) {
   if assignment.neighbor is some(neighbor) { @complaints.remove((assignment.household, neighbor)) }
-}
-
-fn State.learn_from_drop(edit self, member: Str, file: Str, held: BitSet, kept: BitSet) {
-  var lost = copy held
-  lost.remove_all(kept)
-  lost.add_all(@dropped_by(member, file))
-  @dropped.put((file, member), lost)
-}
-
-pub fn State.dropped_by(self, member: Str, file: Str) -> BitSet {
-  @dropped.get((file, member)) else BitSet()
-}
-
-// Returns the pieces that the household has ever reported. Any other is new.
-pub fn State.ever_held_by(self, member: Str, file: Str) -> BitSet {
-  var reported = @held_by(member, file)
-  reported.add_all(@dropped_by(member, file))
-  reported
 }
 
 fn State.forget_failures_of(edit self, member: Str, batch: Batch) {
