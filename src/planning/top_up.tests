@@ -26,6 +26,11 @@ fn World.fetch_one(edit self, household: Str, file: Str = "f") {
   @state.set_holdings(household, file, pieces, @now)
 }
 
+fn World.report_failure(edit self, household: Str, id: Str, reason: state.Reason) {
+  expect @state.hears_report(household, id, @now, _ => true)
+  @state.report_failure(id, reason, @now)
+}
+
 fn World.renew_all(edit self, household: Str, file: Str = "f") {
   for (id, assignment) in @state.assignments_of(household, file) {
     if assignment.is_live(@now) { _ = @state.renew(household, id, @now) }
@@ -191,7 +196,7 @@ test "a plan behind a long line stays cheap, whatever the rest of the village is
     world.state.set_home(name, "town")
     _ = world.plan(name, file)
     for (id, _) in world.state.assignments_of(name, file) {
-      if bustle is :complains { world.state.report_failure(id, :unreachable, world.now) }
+      if bustle is :complains { world.report_failure(name, id, :unreachable) }
     }
   }
 
@@ -252,7 +257,7 @@ test "a household finishes if each piece has one good copy, whichever others are
     if assignment.neighbor == good[assignment.piece] {
       world.fetch_one("ann")
     } else {
-      world.state.report_failure(id, :bad_piece, world.now)
+      world.report_failure("ann", id, :bad_piece)
     }
   }
 }
@@ -280,7 +285,7 @@ test "a household finishes, however many neighbors are off and however slowly it
       if assignment.neighbor is not none { world.now += 1s * patience }
       world.state.expire(world.now)
       if assignment.neighbor is not none {
-        world.state.report_failure(id, :unreachable, world.now)
+        world.report_failure("ann", id, :unreachable)
       } else if assignment.is_live(world.now) {
         world.fetch_one("ann")
         wasted_plans = 0
@@ -355,7 +360,7 @@ fn World.wait_out_kay(edit self, habit: Habit, pause: Pause, others_act: fn(edit
 
       if habit is :renews | :only_renews { @renew_all("kay", "book") }
       if habit is :fails and @state.assignments_of("kay", "book").first() is some((id, _)) {
-        @state.report_failure(id, :unreachable, @now)
+        @report_failure("kay", id, :unreachable)
       }
     }
 
@@ -487,7 +492,7 @@ fn take_action(edit world: World, edit model: Model, action: Action) {
     }
     :fail_first(who, reason) => if world.state.assignments_of(who.name, "f").first()
         is some((id, _)) {
-      world.state.report_failure(id, reason, world.now)
+      world.report_failure(who.name, id, reason)
     }
     :hold(who, holds) => {
       model.houses[Int(who)].holds = holds

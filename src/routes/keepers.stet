@@ -53,13 +53,7 @@ pub Keeping is Json
 
 // Returns the households with an assignment that has expired, whom the next plan will stall.
 fn overdue_households(state: State, now: Moment) -> Set<Text> {
-  Set.of(
-    state.assignments
-      .all_by(it => it.expires_at.index)
-      .through(now)
-      .values()
-      .map(it => it.household)
-  )
+  Set.of(state.expired(now).values().map(it => it.household))
 }
 
 fn view(state: State, member: Str, overdue: Set<Text>, now: Moment) -> Keeping {

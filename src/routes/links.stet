@@ -52,7 +52,7 @@ fn list(_: SignedIn<Text>, request: Request) -> LinkList {
   now = Clock.now()
   database.read(request, state => {
     var expired = Map<LinkId, Int>()
-    for assignment in state.assignments.all_by(it => it.expires_at.index).through(now).values() {
+    for assignment in state.expired(now).values() {
       for id in assignment.route { expired.get_or_insert(id, 0) += assignment.bytes }
     }
 

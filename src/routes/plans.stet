@@ -140,9 +140,9 @@ data Failure is Json { reason: Reason }
 fn report_failure(caller: SignedIn<Text>, request: Request, id: Str, failure: Failure) -> Response {
   backlog.write(request, caller, (state, tx) => {
     state.expire(tx.now)
-    assignment = error.found(state.reportable(id, tx.now))
-    has_left = assignment.neighbor is some(neighbor) and tx.members.get(neighbor) is none
-    if assignment.household != tx.user_id or has_left { fail error.not_found() }
+    is_heard =
+      state.hears_report(tx.user_id, id, tx.now, member => tx.members.get(member) is not none)
+    if not is_heard { fail error.not_found() }
     tx.allow_when_full()
     state.report_failure(id, failure.reason, tx.now)
     http.empty(204)

@@ -15,10 +15,17 @@ pub LapsedIndexes is store.Indexes<Text, Assignment> {
   }
 }
 
+// Walks the assignments that have expired but still hold their room, from the earliest.
+pub inline fn State.expired(
+  self,
+  now: Moment,
+) -> store.Iter<Text, Assignment, store.InMemory, store.ByIndex<Moment>> {
+  @assignments.all_by(it => it.expires_at.index).through(now)
+}
+
 // Whether a chore is unfinished, or more than a batch has expired, which is too much for `expire`.
 pub fn State.is_behind(self, now: Moment, batch_size: Size) -> Bool {
-  @unfinished is not none
-    or @assignments.all_by(it => it.expires_at.index).through(now).count() > batch_size
+  @unfinished is not none or @expired(now).count() > batch_size
 }
 
 // Each plan begins with this, so an expiry never waits for a background job.
@@ -35,11 +42,11 @@ pub fn State.expire(edit self, now: Moment) {
     }
   }
 
-  expired = @expired_ids(now)
-  for done, id in expired {
+  ids = @expired_ids(now)
+  for done, id in ids {
     // Without this, the search for the proof only just succeeds.
     invariant every other: Text {
-      if expired[..done].has(other) {
+      if ids[..done].has(other) {
         @assignments.row(other) is none
       } else {
         identical(@assignments.row(other), (old @assignments).row(other))
@@ -53,9 +60,7 @@ pub fn State.expire(edit self, now: Moment) {
 pub fn State.expire_some(edit self, now: Moment, count: Size) {
   claim if (old self).is_valid() { @is_valid() }
 
-  for id in @assignments.all_by(it => it.expires_at.index).through(now).limit(count).keys() {
-    @lapse(id, now)
-  }
+  for id in @expired(now).limit(count).keys() { @lapse(id, now) }
 }
 
 pub fn State.lapse(edit self, id: Str, now: Moment) {
@@ -80,5 +85,5 @@ fn State.expired_ids(self, now: Moment) -> List<Text> {
     result.has(id) == (@assignments.row(id) is some(row) and row.expires_at <= now)
   }
 
-  @assignments.all_by(it => it.expires_at.index).through(now).keys()
+  @expired(now).keys()
 }

@@ -47,13 +47,28 @@ fn State.keep_avoiding(edit self, household: Str, now: Moment) {
   }
 }
 
-// Returns the assignment, if it's outstanding or has lately expired and its file is still there.
-pub fn State.reportable(self, id: Str, now: Moment) -> Assignment? {
-  assignment = try (@assignments.get(id) else @lapsed.get(id))
-  is_heard = now < assignment.expires_at + time_to_report and @files.has(assignment.file)
-  if is_heard { assignment } else { none }
+fn State.outstanding_or_lapsed(self, id: Str) -> Assignment? {
+  @assignments.get(id) else @lapsed.get(id)
 }
 
+// A report of a failure is heard from the assignment's own household, until an hour after it has
+// expired. A lapsed assignment outlasts its file and its neighbor, so this looks for those too.
+pub fn State.hears_report(
+  self,
+  household: Str,
+  id: Str,
+  now: Moment,
+  is_member: fn(Str) -> Bool,
+) -> Bool {
+  assignment = @outstanding_or_lapsed(id) else return false
+  has_left = assignment.neighbor is some(neighbor) and not is_member(neighbor)
+  assignment.household == household
+    and now < assignment.expires_at + time_to_report
+    and @files.has(assignment.file)
+    and not has_left
+}
+
+// Takes a report that has been heard. That can only happen once, since it forgets the assignment.
 pub fn State.report_failure(edit self, id: Str, reason: Reason, now: Moment) {
   claim if (old self).is_valid() { @is_valid() }
   claim @assignments.row(id) is none and @lapsed.row(id) is none
@@ -71,7 +86,7 @@ pub fn State.report_failure(edit self, id: Str, reason: Reason, now: Moment) {
     }
   }
 
-  assignment = @reportable(id, now) else panic("only a reportable assignment fails")
+  assignment = @outstanding_or_lapsed(id) else panic("only a report that's heard is taken")
   @learn_from_failure(assignment, reason, now)
   @count_failure(assignment)
   @lapsed.remove(id)
