@@ -1,6 +1,7 @@
 // The stored data. state/rules.stet has the rules that every change to it has to follow.
 part state/appointments
 part state/assignments
+part state/batches
 part state/chores
 part state/consent
 part state/expiry

@@ -2,11 +2,6 @@
 // server little memory, so it only removes a batch. What's left is saved for the next.
 part of state
 
-// The most rows of one kind that a change expires or removes. When memory is full, a change only
-// gets about a megabyte.
-pub const max_batch = 512
-pub const small_batch = 64
-
 pub type Chore =
   | stop_sharing(member: Text)
   | remove_member(member: Text)
@@ -19,31 +14,6 @@ pub type Chore =
 pub data Author { id: Text, role: Int }
 
 pub data Unfinished { chore: Chore, by: Author, before: Text? = none }
-
-// An edit that takes a Batch fails with `MoreToDo` once it has removed that many rows of a kind.
-// What it has done stays done, and it's run again from the top. `before` is the assignment at which
-// a search from the newest had stopped.
-pub data Batch { size: Size = system.no_limit, before: Text? = none }
-pub data MoreToDo { before: Text? = none }
-
-fn Batch.stop_if_full(self, count: Size) {
-  if count >= @size { fail MoreToDo {} }
-}
-
-fn Batch.remove_where<K: store.SavedKey, V: Copy + Owned, By: store.Indexes<K, V>>(
-  self,
-  edit table: store.Table<K, V, store.InMemory, By>,
-  is_removed: fn(K) -> Bool,
-) {
-  var keys = List<K>()
-  for row in table.all() {
-    if keys.size == @size { break }
-    if is_removed(row.key()) { keys.push(row.key()) }
-  }
-
-  for key in keys { table.remove(key) }
-  @stop_if_full(keys.size)
-}
 
 // Most chores are finished by this. It expires what's due first, or an assignment that had expired
 // would go without stalling its household.

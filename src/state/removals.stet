@@ -37,12 +37,11 @@ pub fn State.remove_file(edit self, id: Str, now: Moment, batch: Batch = Batch {
   @dismiss_keepers(id, batch)
   @files.remove(id)
   @leftovers.put(id, Leftover { sweep_at: now })
-  limit = batch.size
-  batch.stop_if_full(@bad_copies.remove_range(:under(id), limit).size)
-  batch.stop_if_full(@holdings.remove_range(:under(id), limit).size)
-  batch.stop_if_full(@dropped.remove_range(:under(id), limit).size)
-  batch.stop_if_full(@line.remove_range(:under(id), limit).size)
-  batch.stop_if_full(@overtime.remove_range(:under(id), limit).size)
+  batch.remove_under(edit @bad_copies, id)
+  batch.remove_under(edit @holdings, id)
+  batch.remove_under(edit @dropped, id)
+  batch.remove_under(edit @line, id)
+  batch.remove_under(edit @overtime, id)
 }
 
 pub fn State.remove_member(edit self, member: Str, batch: Batch = Batch {}) {
@@ -52,15 +51,26 @@ pub fn State.remove_member(edit self, member: Str, batch: Batch = Batch {}) {
   @stop_sharing(member, batch)
   @reopen_address_of(member)
   @forget_failures_of(member, batch)
-  var count: Size = 0
-  for file in @files.all() {
-    key = (file.key(), member)
-    if not (@holdings.has(key) or @line.has(key) or @overtime.has(key)) { continue }
+  files = @files_with_rows_of(member, batch.size)
+  for file in files {
+    key = (file, member)
     @holdings.remove(key)
     @dropped.remove(key)
     @line.remove(key)
     @overtime.remove(key)
-    count += 1
-    batch.stop_if_full(count)
   }
+
+  batch.stop_if_full(files.size)
+}
+
+// These tables are in order of file, so it's quicker to try each file than to search them.
+fn State.files_with_rows_of(self, member: Str, limit: Size) -> List<Text> {
+  var files = List<Text>()
+  for file in @files.all() {
+    if files.size == limit { break }
+    key = (file.key(), member)
+    if @holdings.has(key) or @line.has(key) or @overtime.has(key) { files.push(file.key()) }
+  }
+
+  files
 }

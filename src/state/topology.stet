@@ -40,8 +40,8 @@ fn State.unload(edit self, id: LinkId, allowance_bytes: Allowance, batch: Batch)
     if @link(id).outstanding_bytes <= allowance_bytes { return }
   }
 
-  (oldest, _) = rows.last() else panic("a link's load is that of its assignments")
-  fail MoreToDo { before: oldest }
+  batch.stop_if_full(rows.size, before: rows.last().map(((oldest, _)) => oldest))
+  panic("a link's load is that of its assignments")
 }
 
 // Only a household that an operator has placed may take part.
