@@ -257,6 +257,9 @@ time and get an error, but its work is kept, and the next goes on from there.
 A full server with under 112 MB in all has too little to check a password, so leaving gets 503 there. At
 32 MB or less, stopping sharing and removing a file or a member sometimes do too. An upload can't be resumed.
 
+To answer 503 for a damaged piece, src/routes/plans.stet makes one call to `server/blobs`, which this copy of
+Stet compiles but doesn't document. The documented modules can't read a stored piece without sending it.
+
 **Not checked at all:** that a household's reports are true, or that the address it gives is its own.
 False reports add to the traffic figures.
 A member can still have others sent to a house that doesn't share, by giving a port or a name of its

@@ -1,5 +1,6 @@
 // Work that's too much for one change, such as expiring every assignment after a power cut, or
 // withdrawing all of a neighbor's. It's saved a batch at a time, so it always gets further.
+import error
 import runtime
 import server/http { Request, Response }
 import server/jobs
@@ -31,19 +32,32 @@ fn forget(edit state: State, edit tx: Tx, id: Str) {
 // any backlog, so that no chore is unfinished, and no more than a batch is left to expire.
 pub inline fn write(request: Request, by: any Author, f: Edit<State, Response>) -> Response {
   loop {
-    size = batch_size()
-    reply = database.write(request, by, (state, tx) => {
-      if not state.is_behind(tx.now, size) { return f(edit state, edit tx) }
-      tx.rollback()
-      http.empty(503)
-    })
-
-    if reply.status != 503 { return reply }
+    if write_unless_behind(request, by, f) is some(reply) { return reply }
     catch_up()
   }
 }
 
-// The same, for a change that begins a chore. It returns once that's finished.
+// Returns none, and saves nothing, if there's a backlog. A write may only fail with an Error, so
+// that's how its change gives up, but no client ever sees this one.
+inline fn write_unless_behind(
+  request: Request,
+  by: any Author,
+  f: Edit<State, Response>,
+) -> Response? {
+  size = batch_size()
+  database.write(request, by, (state, tx) => {
+    if state.is_behind(tx.now, size) {
+      tx.rollback()  // so that the request may write again
+      fail error.unavailable(code: "behind")
+    }
+
+    f(edit state, edit tx)
+  }) catch error.Error { source: :app, code: "behind", .. } {
+    return none
+  }
+}
+
+// Like `write`, for a change that begins a chore. It returns once that's finished.
 pub inline fn write_chore(request: Request, by: any Author, f: Edit<State, Response>) -> Response {
   reply = write(request, by, f)
   if database.state().unfinished is not none {

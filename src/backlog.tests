@@ -206,3 +206,17 @@ test "a link that's lowered over several changes keeps its oldest assignments, a
     expect ask(houses[0], files[0]).assignments.map(step => step.id) == assignments
   })
 }
+
+test "a write that has to wait for a backlog is still only done once for its idempotency key"
+    with scenarios {
+  set_time_limit(5m)
+  with_crowd(10, 15, "farm", crowd => {
+    again = crowd.olga.with_header("idempotency-key", "k")
+    move_clock(10m)
+    for _ in 0..2 {
+      expect outcome(put_link(again, "farm/mill", 64, 1024)) == "201"
+    }
+
+    expect outcome(put_link(again, "farm/mill", 64, 2048)) == "409 key_reused"
+  })
+}

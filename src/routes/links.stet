@@ -69,16 +69,18 @@ fn describe(caller: Operator, request: Request, a: Str, b: Str, given: Descripti
   reply = backlog.write_chore(request, caller, (state, tx) => {
     status: u16 = if state.links.has(id) { 200 } else { 201 }
     state.begin(:set_link(id, given.kbps, given.allowance_bytes), tx)
-    if state.unfinished is none {
-      http.json_of(status, view(state, id, 0))
-    } else {
-      http.empty(202)
-    }
+
+    // The figures aren't known until the chore's last change, so they're added below.
+    if state.unfinished is not none { return http.empty(status) }
+    http.json_of(status, view(state, id, 0))
   })
 
-  // If it took more than one change, the figures weren't known in the first.
-  if reply.status != 202 { return reply }
-  state = database.state()
+  if has_body(reply) { reply } else { show(database.state(), id) }
+}
+
+fn has_body(reply: Response) -> Bool { reply.bytes()?.size != 0 }
+
+fn show(state: State, id: LinkId) -> Response {
   if not state.links.has(id) { fail error.not_found() }
   http.json_of(200, view(state, id, 0))
 }

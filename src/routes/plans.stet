@@ -129,10 +129,16 @@ fn send_piece(
     found
   })
 
-  // Damage is only found as it's read, and once the reply has begun it can't be a 503.
+  check_is_intact(stored)
   folder = database.upload_folder()
-  blobs.read(folder, stored.blob, 0, stored.blob.size, _ => {})
   attachments.send(request, folder, stored, "application/octet-stream", "piece-{piece}", edit out)
+}
+
+// Fails with 503 if the piece is missing or damaged. `attachments.send` only finds damage as it
+// reads, when its 200 may have begun, and no documented call reads an attachment without sending
+// it.
+fn check_is_intact(stored: attachments.File) {
+  blobs.read(database.upload_folder(), stored.blob, 0, stored.blob.size, _ => {})
 }
 
 data Failure is Json { reason: Reason }
