@@ -10,14 +10,15 @@ import server/http
 import server/members
 import server/saved_state
 import ./access { Role }
-import ./routes/accounts
 import ./backlog
+import ./routes/accounts
 import ./routes/files
 import ./routes/holdings
 import ./routes/households
 import ./routes/keepers
 import ./routes/links
 import ./routes/plans
+import ./routes/sharing
 import ./state { database }
 
 fn add_routes(edit router: http.Router<Text>) {
@@ -29,6 +30,7 @@ fn add_routes(edit router: http.Router<Text>) {
   keepers.add_routes(edit router)
   links.add_routes(edit router)
   plans.add_routes(edit router)
+  sharing.add_routes(edit router)
   router.health("/healthz", () => true)
 }
 

@@ -3,6 +3,7 @@
 import addr
 import error
 import graph
+import json
 import url
 
 // The node where this service runs.
@@ -10,9 +11,12 @@ pub const server_node = "server"
 
 pub type Node = Text where is_node_name(it), "must be 1 to 40 lower-case letters, digits and dashes"
 
-// For a name in a path, where the router would answer a bad Node with 404 and no reason.
+// For a name in a path, where the router would answer a bad Node with 404 and no reason. It's
+// read as a body's would be, since only a reader can give the sentence in Node's `where`.
 pub fn check_node(field: Str, name: Str) -> Node {
-  error.check_field(field, Node.of(name), "must be 1 to 40 lower-case letters, digits and dashes")
+  json.decode<Node>(json.quote(name)) catch e {
+    fail error.with_field(error.new_with_cause(400, e.reason_as_sentence(), :invalid), field)
+  }
 }
 
 fn is_node_name(name: Str) -> Bool {

@@ -30,7 +30,7 @@ fn places_to_review(state: State) -> Int {
 // takes it out again. So it only stays there if it has to wait.
 pub fn join(edit state: State, download: Download, sources: [Source], wanted: [Size], now: Moment) {
   asker = download.asker()
-  if state.line.has(asker) { return state.renew_place(asker, now) }
+  if state.line.has(asker) { return state.extend_place(asker, now) }
   if not state.assignments_of(download.household, download.file_id).is_empty() { return }
   need = first_need(download.file, copy sources, wanted, _ => true) else return
   state.take_place(asker, need, now)

@@ -14,6 +14,7 @@ import ../backlog
 import ../catalog {
   File, FileName, Leftover, PieceBytes, Upload, max_file_bytes, max_pieces, max_removed_pieces,
 }
+import ./paging { PageQuery }
 import ../state { database, State }
 
 pub fn add_routes(edit router: http.Router<Text>) {
@@ -44,13 +45,12 @@ fn view(id: Str, file: File) -> FileView {
   FileView { id, name, bytes, piece_bytes, pieces: file.piece_count(), sha256: digest }
 }
 
-data Wanted is http.Query { from: Text = "" }
 data FilePage { files: List<FileView>, next: Text? }
 FilePage is Json { writes_null = true }
 
-fn list(_: SignedIn<Text>, request: Request, wanted: Wanted) -> FilePage {
+fn list(_: SignedIn<Text>, request: Request, query: PageQuery) -> FilePage {
   database.read(request, state => {
-    page = state.files.all_by(it => it.name).page(wanted.from, 100, (id, file) => view(id, file))
+    page = state.files.all_by(it => it.name).page(query.from, 100, (id, file) => view(id, file))
     FilePage { files: page.items, next: page.next }
   })
 }

@@ -1,4 +1,4 @@
-// The routes by which a household says which pieces it holds, and whether it will share them.
+// The routes by which a household says which pieces it holds.
 import bitset { BitSet }
 import error
 import json { Json }
@@ -6,36 +6,15 @@ import server/http { Request, Response, SignedIn }
 import server/verbs { Verbs }
 import ../backlog
 import ../catalog { File }
-import ../mesh { Address }
 import ../state { database, State }
 
 pub fn add_routes(edit router: http.Router<Text>) {
-  router.write("PUT /me/sharing", start_sharing)
-  router.write("DELETE /me/sharing", stop_sharing)
   router.read("GET /files/:id/holdings", show)
 
   // A report may list every piece of the largest file.
   router.with(http.Options { max_body: 512 << 10 }, group => {
     group.write("PUT /files/:id/holdings", replace_pieces)
     group.write("POST /files/:id/holdings", add_pieces)
-  })
-}
-
-data Consent is Json { address: Address }
-
-fn start_sharing(caller: SignedIn<Text>, request: Request, given: Consent) -> Response {
-  backlog.write(request, caller, (state, tx) => {
-    _ = state.home_of(tx.user_id)
-    state.start_sharing(tx.user_id, given.address)
-    http.empty(204)
-  })
-}
-
-fn stop_sharing(caller: SignedIn<Text>, request: Request) -> Response {
-  backlog.write_chore(request, caller, (state, tx) => {
-    tx.allow_when_full()
-    state.begin(:stop_sharing(tx.user_id), tx)
-    http.empty(204)
   })
 }
 

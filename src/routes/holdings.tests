@@ -34,17 +34,6 @@ test "a report needs a placed household, and pieces that exist" with scenarios {
   })
 }
 
-test "a household shares only while it agrees to" with scenarios {
-  with_server(() => {
-    (ann, _) = set_up()
-    expect ann.get("/me").json_at("shares_at") == "null"
-    expect share(ann).status() == 204
-    expect ann.get("/me").text_at("shares_at") == "http://ann.mesh"
-    expect ann.delete("/me/sharing").status() == 204
-    expect ann.get("/me").json_at("shares_at") == "null"
-  })
-}
-
 test "a household that leaves or is removed is forgotten" with scenarios {
   (is_removed, stops_first) = (each(false, true), each(false, true))
   with_server(() => {

@@ -9,6 +9,7 @@ import ../access { Operator, Role }
 import ./accounts
 import ../backlog
 import ../mesh { Node }
+import ./paging { PageQuery }
 import ../state { database, State }
 
 pub fn add_routes(edit router: http.Router<Text>) {
@@ -36,12 +37,11 @@ fn show_me(caller: SignedIn<Text>) -> MemberView {
   view(database.state(), error.found(database.members().get(caller.id)))
 }
 
-data Wanted is http.Query { from: Text = "" }
 data MemberPage { members: List<MemberView>, next: Text? }
 MemberPage is Json { writes_null = true }
 
-fn list(_: Operator, request: Request, wanted: Wanted) -> MemberPage {
-  page = database.members().list(after: wanted.from, limit: 200)
+fn list(_: Operator, request: Request, query: PageQuery) -> MemberPage {
+  page = database.members().list(after: query.from, limit: 200)
   database.read(request, state => {
     MemberPage { members: page.items.map(member => view(state, member)), next: page.next }
   })

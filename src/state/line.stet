@@ -32,7 +32,7 @@ pub fn State.take_place(edit self, asker: Asker, take need: Need, now: Moment) {
   @line.insert(asker, Place { turn: @last_turn() + 1, ends_at: now + time_to_ask, need })
 }
 
-pub fn State.renew_place(edit self, asker: Asker, now: Moment) {
+pub fn State.extend_place(edit self, asker: Asker, now: Moment) {
   _ = @line.update(asker, place => { place.ends_at = now + time_to_ask })
 }
 
