@@ -9,6 +9,9 @@ pub const max_file_bytes = max_pieces * max_piece_bytes
 // and that's when removing a file matters most.
 pub const max_removed_pieces = 256
 
+// Many keys and parameters pair a file with a member. This type keeps the two from being swapped.
+pub type FileId = distinct Text
+
 pub type PieceBytes = Int where 1024 <= it <= max_piece_bytes
 
 pub type FileName = Text
@@ -43,8 +46,8 @@ pub fn File.size_of(self, piece: Size) -> Size {
 
 pub data FileIndexes { name: store.Index<Text> }
 
-pub FileIndexes is store.Indexes<Text, File> {
-  fn add_keys(edit self, _id: Text, file: File) { @name.add_unique(file.name) }
+pub FileIndexes is store.Indexes<FileId, File> {
+  fn add_keys(edit self, _id: FileId, file: File) { @name.add_unique(file.name) }
 }
 
 // An upload that's under way. Its pieces are saved as they arrive, so they have to be removed if
@@ -53,8 +56,8 @@ pub data Upload { abandon_at: Moment }
 
 pub data UploadIndexes { abandon_at: store.Due }
 
-pub UploadIndexes is store.Indexes<Text, Upload> {
-  fn add_keys(edit self, _id: Text, upload: Upload) { @abandon_at.add(upload.abandon_at) }
+pub UploadIndexes is store.Indexes<FileId, Upload> {
+  fn add_keys(edit self, _id: FileId, upload: Upload) { @abandon_at.add(upload.abandon_at) }
 }
 
 // The pieces of a removed file or an abandoned upload, which are swept away a batch at a time.
@@ -62,6 +65,6 @@ pub data Leftover { sweep_at: Moment }
 
 pub data LeftoverIndexes { sweep_at: store.Due }
 
-pub LeftoverIndexes is store.Indexes<Text, Leftover> {
-  fn add_keys(edit self, _id: Text, leftover: Leftover) { @sweep_at.add(leftover.sweep_at) }
+pub LeftoverIndexes is store.Indexes<FileId, Leftover> {
+  fn add_keys(edit self, _id: FileId, leftover: Leftover) { @sweep_at.add(leftover.sweep_at) }
 }

@@ -23,19 +23,23 @@ import server/saved_state { Tx }
 import server/store
 import ./access { Role }
 import ./catalog {
-  File, FileIndexes, Leftover, LeftoverIndexes, Upload, UploadIndexes, max_removed_pieces,
+  File, FileId, FileIndexes, Leftover, LeftoverIndexes, Upload, UploadIndexes, max_removed_pieces,
 }
 import ./mesh { Address, Allowance, Kbps, Link, LinkId, Node, endpoint_of }
+
+// The file comes first, so that its rows are together. Only a tuple can be searched by its first
+// part, so keys aren't records.
+pub type FileAndMember = (FileId, Text)
 
 pub type State {
   pub readonly links: store.Table<LinkId, Link> = store.Table(),
   traffic: store.Table<LinkId, Traffic> = store.Table(),
   pub readonly homes: store.Table<Text, Node> = store.Table(),  // by member
-  pub files: store.Table<Text, File, store.InMemory, FileIndexes> = store.Table(),
-  pub uploads: store.Table<Text, Upload, store.InMemory, UploadIndexes> = store.Table(),
-  pub leftovers: store.Table<Text, Leftover, store.InMemory, LeftoverIndexes> = store.Table(),
-  pub pieces: store.Table<(Text, Int), attachments.File> = store.Table(),    // by file and number
-  pub readonly holdings: store.Table<(Text, Text), BitSet> = store.Table(),  // by file and member
+  pub files: store.Table<FileId, File, store.InMemory, FileIndexes> = store.Table(),
+  pub uploads: store.Table<FileId, Upload, store.InMemory, UploadIndexes> = store.Table(),
+  pub leftovers: store.Table<FileId, Leftover, store.InMemory, LeftoverIndexes> = store.Table(),
+  pub pieces: store.Table<(FileId, Int), attachments.File> = store.Table(),  // by number
+  pub readonly holdings: store.Table<FileAndMember, BitSet> = store.Table(),
   pub readonly assignments: store.Table<Text, Assignment, store.InMemory, AssignmentIndexes> =
     store.Table(),
 
@@ -50,15 +54,15 @@ pub type State {
     store.Table(),
 
   // The pieces that a source lacked or sent damaged, by file, household and neighbor or server_key.
-  pub readonly bad_copies: store.Table<(Text, Text, Text), BitSet> = store.Table(),
+  pub readonly bad_copies: store.Table<(FileId, Text, Text), BitSet> = store.Table(),
 
   // The households that have got no new piece since an assignment expired or failed, and since
   // when. A keeper is also stalled by dropping a piece of its file, or by asking for too long in
   // vain, and any household by renewing for too long in vain.
   pub readonly stalled: store.Table<Text, Moment> = store.Table(),
 
-  // The pieces that a household has ever dropped after reporting them, by file and member.
-  pub readonly dropped: store.Table<(Text, Text), BitSet> = store.Table(),
+  // The pieces that a household has ever dropped after reporting them.
+  pub readonly dropped: store.Table<FileAndMember, BitSet> = store.Table(),
 
   // The assignments that have expired, and whose failure may still be reported. They hold no room.
   pub readonly lapsed: store.Table<Text, Assignment, store.InMemory, LapsedIndexes> = store.Table(),
@@ -69,12 +73,12 @@ pub type State {
   // By member, for those who offer more than 0.
   pub readonly space: store.Table<Text, Offer> = store.Table(),
 
-  // By file and keeper.
-  pub readonly appointments: store.Table<Asker, Appointment, store.InMemory, AppointmentIndexes> =
+  // The files that members are appointed to keep.
+  pub readonly appointments: store.Table<FileAndMember, Appointment, store.InMemory, AppointmentIndexes> =
     store.Table(),
 
-  // By file and member, for those who have renewed an assignment.
-  overtime: store.Table<Asker, Overtime> = store.Table(),
+  // For those who have renewed an assignment.
+  overtime: store.Table<FileAndMember, Overtime> = store.Table(),
 
   // The chore that's taking more than one change. Plans and other chores wait for it.
   pub readonly unfinished: Unfinished? = none,

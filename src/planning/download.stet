@@ -1,20 +1,20 @@
 // One household's view of one file: whom it may ask for each piece, and by which route.
 import bitset { BitSet }
 import error
-import ../catalog { File }
+import ../catalog { File, FileId }
 import ../mesh { Route, Routes }
 import ./choices { Source }
 import ../state { Asker, State, server_key }
 
 pub type Download {
   pub readonly household: Text,
-  pub readonly file_id: Text,
+  pub readonly file_id: FileId,
   pub readonly file: File,
   pub readonly routes: Routes,
   pub readonly server_route: Route,
 }
 
-pub fn Download.of(state: State, household: Str, file_id: Str) -> Download {
+pub fn Download.of(state: State, household: Str, file_id: FileId) -> Download {
   claim if succeeds {
     result.household == household and result.file_id == file_id and result.is_current(state)
   }
@@ -41,7 +41,7 @@ pub fn Download.asker(self) -> Asker { (@file_id, @household) }
 pub type Activities = Map<Text, Activity>
 pub data Activity { coming: BitSet, serving: Size, complaints: Size }
 
-pub fn activities_of(state: State, file: Str, now: Moment) -> Activities {
+pub fn activities_of(state: State, file: FileId, now: Moment) -> Activities {
   claim are_activities(state, file, result)
 
   var activities = Map<Text, Activity>()
@@ -236,13 +236,13 @@ pub spec fn Download.is_current(self, state: State) -> Bool {
     }
 }
 
-spec fn shows_activity(state: State, file: Text, activities: Activities, member: Text) -> Bool {
+spec fn shows_activity(state: State, file: FileId, activities: Activities, member: Text) -> Bool {
   activities.get(member) is some(activity) and every piece: Int {
     activity.coming.has(piece) == state.is_fetching(member, file, piece)
   }
 }
 
-pub spec fn are_activities(state: State, file: Text, activities: Activities) -> Bool {
+pub spec fn are_activities(state: State, file: FileId, activities: Activities) -> Bool {
   every member: Text {
     if state.sharers.row(member) is not none { shows_activity(state, file, activities, member) }
   }

@@ -1,6 +1,6 @@
 // Who has a place in line: a household whose plan is empty, and would have a piece if the links had
 // room.
-import ../catalog { File }
+import ../catalog { File, FileId }
 import ./download { Activities, Download, are_activities, activities_of }
 import ../mesh { LinkId }
 import ./choices { Source }
@@ -14,8 +14,8 @@ pub fn review(edit state: State, asker: Asker, now: Moment) {
   if state.line.has(asker) { askers.push_unique(asker) }
   for file, group in askers.group_by(((file, _)) => file) {
     activities = activities_of(state, file, now)
-    for waiting in group {
-      state.set_need(waiting, current_need(state, (file, waiting.1), activities, now))
+    for (_, household) in group {
+      state.set_need((file, household), current_need(state, household, file, activities, now))
     }
   }
 }
@@ -39,11 +39,16 @@ pub fn join(edit state: State, download: Download, sources: [Source], wanted: [S
 // A place stays on its links for as long as some piece could come by them. If it followed the
 // rarest piece or the least busy neighbor, others could keep moving it away from the room that came
 // free.
-fn current_need(state: State, asker: Asker, activities: Activities, now: Moment) -> Need? {
-  proved require are_activities(state, asker.0, activities)
+fn current_need(
+  state: State,
+  household: Str,
+  file_id: FileId,
+  activities: Activities,
+  now: Moment,
+) -> Need? {
+  proved require are_activities(state, file_id, activities)
 
-  (file_id, household) = asker
-  was = state.line.get(asker)?.need else panic("only a place is reviewed")
+  was = state.line.get((file_id, household))?.need else panic("only a place is reviewed")
 
   // A household that would be refused a plan lacks more than room.
   download = Download.of(state, household, file_id) catch _ { return none }

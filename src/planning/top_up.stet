@@ -3,6 +3,7 @@ part top_up_proof
 
 import bitset { BitSet }
 import server/saved_state { Tx }
+import ../catalog { FileId }
 import ./download { Download }
 import ./line_upkeep
 import ../mesh { LinkId }
@@ -106,7 +107,7 @@ pub fn top_up(edit state: State, edit tx: Tx, download: Download) -> Status {
 }
 
 // Returns the pieces that the household holds or is fetching.
-fn covered_pieces(state: State, household: Str, file: Str) -> BitSet {
+fn covered_pieces(state: State, household: Str, file: FileId) -> BitSet {
   claim every piece: Int {
     result.has(piece)
       == (state.holds(household, file, piece) or state.is_fetching(household, file, piece))

@@ -1,7 +1,7 @@
 // Whole downloads, and generated histories that are checked against a plain model.
 import random
 import tasks
-import ../catalog { File }
+import ../catalog { File, FileId }
 
 type World { state: State, now: Moment = Moment.epoch() }
 
@@ -11,7 +11,7 @@ fn World.new(file_bytes: Size) -> World {
   World { state }
 }
 
-fn World.plan(edit self, household: Str, file: Str = "f") -> Status {
+fn World.plan(edit self, household: Str, file: FileId = "f") -> Status {
   @now += 1ms
   var tx = saved_state.fake_tx(household, @now)
   download = Download.of(@state, household, file)
@@ -19,7 +19,7 @@ fn World.plan(edit self, household: Str, file: Str = "f") -> Status {
 }
 
 // Fetches the household's oldest assignment, if it has one.
-fn World.fetch_one(edit self, household: Str, file: Str = "f") {
+fn World.fetch_one(edit self, household: Str, file: FileId = "f") {
   (_, assignment) = @state.assignments_of(household, file).first() else return
   var pieces = @state.held_by(household, file)
   pieces.add(assignment.piece)
@@ -31,7 +31,7 @@ fn World.report_failure(edit self, household: Str, id: Str, reason: state.Reason
   @state.report_failure(id, reason, @now)
 }
 
-fn World.renew_all(edit self, household: Str, file: Str = "f") {
+fn World.renew_all(edit self, household: Str, file: FileId = "f") {
   for (id, assignment) in @state.assignments_of(household, file) {
     if assignment.is_live(@now) { _ = @state.renew(household, id, @now) }
   }
@@ -149,13 +149,14 @@ test "a household gets its turn soon after a rival's hour, wherever that rival's
     }
 
     for name in ["ann", "rival"] { world.state.set_home(name, node_at(1 + rng.below(4))) }
-    files = List.filled_by(1 + rng.below(5), n => "file-{n}")
-    for name in files {
-      world.state.files.insert(name, File { name, bytes: 2048, piece_bytes: 1024, sha256: "" })
+    files = List.filled_by(1 + rng.below(5), n => FileId("file-{n}"))
+    for file in files {
+      name = Text(file)
+      world.state.files.insert(file, File { name, bytes: 2048, piece_bytes: 1024, sha256: "" })
       if rng.below(2) == 0 { continue }
       world.state.set_home(name, node_at(rng.below(5)))
       world.state.start_sharing(name, "http://{name}")
-      world.state.set_holdings(name, name, BitSet.of([0, 1]), world.now)
+      world.state.set_holdings(name, file, BitSet.of([0, 1]), world.now)
     }
 
     renewed = files.first_items(1 + rng.below(8))
@@ -185,10 +186,16 @@ test "a plan behind a long line stays cheap, whatever the rest of the village is
   world.state.set_link(mesh.link_between("server", "town"), 100_000, 1 << 30)
   world.state.set_home("kay", "town")
   world.state.start_sharing("kay", "http://kay")
-  files = List.filled_by(file_count, n => "film-{n}")
-  for name in files {
-    world.state.files.insert(name, File { name, bytes: 100 * 1024, piece_bytes: 1024, sha256: "" })
-    world.state.set_holdings("kay", name, BitSet().complement(100), world.now)
+  files = List.filled_by(file_count, n => FileId("film-{n}"))
+  for file in files {
+    world.state.files.insert(file, File {
+      name: Text(file),
+      bytes: 100 * 1024,
+      piece_bytes: 1024,
+      sha256: "",
+    })
+
+    world.state.set_holdings("kay", file, BitSet().complement(100), world.now)
   }
 
   for n in 0..if bustle is :is_quiet { 0 } else { 500 } {

@@ -12,7 +12,8 @@ import server/verbs { Verbs }
 import ../access { Librarian }
 import ../backlog
 import ../catalog {
-  File, FileName, Leftover, PieceBytes, Upload, max_file_bytes, max_pieces, max_removed_pieces,
+  File, FileId, FileName, Leftover, PieceBytes, Upload, max_file_bytes, max_pieces,
+  max_removed_pieces,
 }
 import ./paging { PageQuery }
 import ../state { database, State }
@@ -40,9 +41,9 @@ data FileView is Json {
   sha256: Text,
 }
 
-fn view(id: Str, file: File) -> FileView {
+fn view(id: FileId, file: File) -> FileView {
   File { name, bytes, piece_bytes, sha256: digest } = file
-  FileView { id, name, bytes, piece_bytes, pieces: file.piece_count(), sha256: digest }
+  FileView { id: Text(id), name, bytes, piece_bytes, pieces: file.piece_count(), sha256: digest }
 }
 
 data FilePage { files: List<FileView>, next: Text? }
@@ -55,11 +56,11 @@ fn list(_: SignedIn<Text>, request: Request, query: PageQuery) -> FilePage {
   })
 }
 
-fn show(_: SignedIn<Text>, id: Str) -> FileView {
+fn show(_: SignedIn<Text>, id: FileId) -> FileView {
   view(id, error.found(database.state().files.get(id)))
 }
 
-fn delete(librarian: Librarian, request: Request, id: Str) -> Response {
+fn delete(librarian: Librarian, request: Request, id: FileId) -> Response {
   backlog.write_chore(request, librarian.caller, (state, tx) => {
     if not state.files.has(id) { fail error.not_found() }
     tx.allow_when_full()
@@ -68,7 +69,7 @@ fn delete(librarian: Librarian, request: Request, id: Str) -> Response {
   })
 }
 
-fn sweep(edit state: State, edit tx: Tx, id: Str) {
+fn sweep(edit state: State, edit tx: Tx, id: FileId) {
   tx.allow_when_full()
   removed = state.pieces.remove_range(:under(id), limit: max_removed_pieces)
   if removed.size < max_removed_pieces {
@@ -93,7 +94,7 @@ fn upload(librarian: Librarian, edit out: http.Stream, request: Request, new: Ne
 
   id = database.change(librarian.caller, (state, tx) => {
     check_name_is_free(state, new.name)
-    new_id = tx.new_id()
+    new_id = FileId(tx.new_id())
     state.uploads.insert(new_id, Upload { abandon_at: tx.now + upload_patience })
     new_id
   })
@@ -122,7 +123,7 @@ fn upload(librarian: Librarian, edit out: http.Stream, request: Request, new: Ne
 // that a household checks a neighbor's copy against.
 fn receive(
   librarian: Librarian,
-  id: Str,
+  id: FileId,
   new: NewFile,
   source: fn() -> List<u8>? fails error.Error,
 ) -> File {
@@ -146,7 +147,7 @@ fn receive(
   File { name: new.name, bytes: body.position(), piece_bytes: new.piece_bytes, sha256: digest }
 }
 
-fn save_pieces(librarian: Librarian, id: Str, first_number: Int, pieces: [[u8]]) {
+fn save_pieces(librarian: Librarian, id: FileId, first_number: Int, pieces: [[u8]]) {
   folder = database.upload_folder()
   attachments.create_many(
     librarian.caller,
@@ -163,7 +164,7 @@ fn save_pieces(librarian: Librarian, id: Str, first_number: Int, pieces: [[u8]])
 }
 
 // This does nothing to an upload that has been finished.
-fn abandon_upload(edit state: State, edit tx: Tx, id: Str) {
+fn abandon_upload(edit state: State, edit tx: Tx, id: FileId) {
   if not state.uploads.has(id) { return }
   tx.allow_when_full()
   state.uploads.remove(id)
@@ -183,7 +184,7 @@ fn check_name_is_free(state: State, name: Str) {
   }
 }
 
-fn check_still_uploading(state: State, id: Str) {
+fn check_still_uploading(state: State, id: FileId) {
   if not state.uploads.has(id) {
     fail error.new(408, "the upload was too slow", code: "abandoned")
   }

@@ -5,7 +5,7 @@ import json { Json }
 import server/http { Request, Response, SignedIn }
 import server/verbs { Verbs }
 import ../backlog
-import ../catalog { File }
+import ../catalog { File, FileId }
 import ../state { database, State }
 
 pub fn add_routes(edit router: http.Router<Text>) {
@@ -30,13 +30,18 @@ fn Report.pieces_of(self, file: File) -> BitSet {
   BitSet.of(@pieces)
 }
 
-fn show(caller: SignedIn<Text>, id: Str) -> Report {
+fn show(caller: SignedIn<Text>, id: FileId) -> Report {
   state = database.state()
   if not state.files.has(id) { fail error.not_found() }
   Report { pieces: state.held_by(caller.id, id).list() }
 }
 
-fn replace_pieces(caller: SignedIn<Text>, request: Request, id: Str, report: Report) -> Response {
+fn replace_pieces(
+  caller: SignedIn<Text>,
+  request: Request,
+  id: FileId,
+  report: Report,
+) -> Response {
   claim before save_report(_, _, file, sent, mode, _) {
     file == id and sent == report and mode is :replace
   }
@@ -47,7 +52,7 @@ fn replace_pieces(caller: SignedIn<Text>, request: Request, id: Str, report: Rep
   })
 }
 
-fn add_pieces(caller: SignedIn<Text>, request: Request, id: Str, report: Report) -> Response {
+fn add_pieces(caller: SignedIn<Text>, request: Request, id: FileId, report: Report) -> Response {
   claim before save_report(_, _, file, sent, mode, _) {
     file == id and sent == report and mode is :add
   }
@@ -60,7 +65,14 @@ fn add_pieces(caller: SignedIn<Text>, request: Request, id: Str, report: Report)
 
 type Mode = add | replace
 
-fn save_report(edit state: State, member: Str, file: Str, report: Report, mode: Mode, now: Moment) {
+fn save_report(
+  edit state: State,
+  member: Str,
+  file: FileId,
+  report: Report,
+  mode: Mode,
+  now: Moment,
+) {
   claim if (old state).is_valid() { state.is_valid() }
 
   // A placed household's report is accepted, unless it names a piece that doesn't exist.

@@ -6,6 +6,7 @@ import server/http { Request, Response, SignedIn }
 import server/verbs { Verbs }
 import ../access { Librarian }
 import ../backlog
+import ../catalog { FileId }
 import ./households
 import ../state { database, Space, State }
 
@@ -27,14 +28,14 @@ fn offer(caller: SignedIn<Text>, request: Request, given: NewOffer) -> Response 
   })
 }
 
-fn appoint(librarian: Librarian, request: Request, id: Str, name: Str) -> Response {
+fn appoint(librarian: Librarian, request: Request, id: FileId, name: Str) -> Response {
   backlog.write(request, librarian.caller, (state, tx) => {
     state.appoint(households.id_of(tx, name), id)
     http.empty(204)
   })
 }
 
-fn dismiss(librarian: Librarian, request: Request, id: Str, name: Str) -> Response {
+fn dismiss(librarian: Librarian, request: Request, id: FileId, name: Str) -> Response {
   backlog.write(request, librarian.caller, (state, tx) => {
     keeper = households.id_of(tx, name)
     if not state.keeps(keeper, id) { fail error.not_found() }
@@ -62,7 +63,7 @@ fn view(state: State, member: Str, overdue: Set<Text>, now: Moment) -> Keeping {
     missing = file.piece_count() - state.held_by(member, id).count()
     is_working = state.is_at_work(member, id, now) and not overdue.has(member)
     progress: Progress = if missing == 0 { :stocked } else if is_working { :working } else { :idle }
-    KeptFile { id, name: file.name, missing, state: progress }
+    KeptFile { id: Text(id), name: file.name, missing, state: progress }
   })
 
   offered = state.offer_of(member)

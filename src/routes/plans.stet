@@ -7,6 +7,7 @@ import server/http { Request, Response, SignedIn }
 import server/rules
 import server/verbs { Verbs }
 import ../backlog
+import ../catalog { FileId }
 import ../planning/download { Download }
 import ../planning/top_up { Status }
 import ../state { Assignment, database, Reason, State }
@@ -56,7 +57,7 @@ fn step(state: State, id: Str, assignment: Assignment) -> Step {
   Step { id, piece, bytes, sha256: stored.sha256, neighbor, path, expires_at }
 }
 
-fn steps_of(state: State, household: Str, file: Str) -> List<Step> {
+fn steps_of(state: State, household: Str, file: FileId) -> List<Step> {
   // The reply shows the household's assignments for the file, all of them and no others.
   claim every shown in result {
     state.assignments.row(shown.id) is some(row)
@@ -85,7 +86,7 @@ fn steps_of(state: State, household: Str, file: Str) -> List<Step> {
 
 // Asking again is harmless, and a stored reply could name a neighbor who has since stopped sharing.
 // So this ignores an idempotency key.
-fn plan(caller: SignedIn<Text>, request: Request, id: Str) -> Response {
+fn plan(caller: SignedIn<Text>, request: Request, id: FileId) -> Response {
   claim before http.json_of<Plan>(_, sent) {
     any top_up.top_up(_, _, _) returned decided { sent.status == decided }
   }
@@ -111,7 +112,7 @@ fn send_piece(
   caller: SignedIn<Text>,
   edit out: http.Stream,
   request: Request,
-  id: Str,
+  id: FileId,
   piece: Int,
 ) {
   now = Clock.now()

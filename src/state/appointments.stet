@@ -15,18 +15,19 @@ pub data Appointment {
 
 pub data AppointmentIndexes { turn: store.Index<(Text, Int)> }  // by keeper and turn
 
-pub AppointmentIndexes is store.Indexes<Asker, Appointment> {
-  fn add_keys(edit self, key: Asker, appointment: Appointment) {
-    @turn.add((key.1, appointment.turn))
+pub AppointmentIndexes is store.Indexes<FileAndMember, Appointment> {
+  fn add_keys(edit self, key: FileAndMember, appointment: Appointment) {
+    (_, keeper) = key
+    @turn.add((keeper, appointment.turn))
   }
 }
 
 pub fn State.offer_of(self, member: Str) -> Offer { @space.get(member) else Offer {} }
 
-pub fn State.keeps(self, member: Str, file: Str) -> Bool { @appointments.has((file, member)) }
+pub fn State.keeps(self, member: Str, file: FileId) -> Bool { @appointments.has((file, member)) }
 
 // Returns the files' ids, oldest appointment first.
-pub fn State.kept_by(self, member: Str) -> List<Text> {
+pub fn State.kept_by(self, member: Str) -> List<FileId> {
   @appointments.all_by(it => it.turn).under(member).keys().map(((file, _)) => file)
 }
 
@@ -65,7 +66,7 @@ fn State.end_offer(edit self, member: Str, batch: Batch) {
   @set_space(member, 0)
 }
 
-pub fn State.appoint(edit self, member: Str, file: Str) {
+pub fn State.appoint(edit self, member: Str, file: FileId) {
   claim if (old self).is_valid() { @is_valid() }
   claim if succeeds { @appointments.row((file, member)) is not none }
 
@@ -93,7 +94,7 @@ pub fn State.appoint(edit self, member: Str, file: Str) {
   @space.put(member, Offer { ..offer, used_bytes: offer.used_bytes + bytes })
 }
 
-pub fn State.end_appointment(edit self, member: Str, file: Str) {
+pub fn State.end_appointment(edit self, member: Str, file: FileId) {
   claim if (old self).is_valid() { @is_valid() }
   claim @appointments.row((file, member)) is none
     and @appointments.differs_only_at(old @appointments, (file, member))
@@ -104,7 +105,7 @@ pub fn State.end_appointment(edit self, member: Str, file: Str) {
   @appointments.remove((file, member))
 }
 
-fn State.dismiss_keepers(edit self, file: Str, batch: Batch) {
+fn State.dismiss_keepers(edit self, file: FileId, batch: Batch) {
   claim if (old self).is_valid() { @is_valid() }
   claim if succeeds {
     every member: Text { @appointments.row((file, member)) is none }
@@ -134,7 +135,7 @@ const time_at_work = 60s
 const max_time_without_piece = 1h
 
 // This and `note_plan` do nothing unless the member keeps the file.
-fn State.note_new_piece(edit self, member: Str, file: Str, now: Moment) {
+fn State.note_new_piece(edit self, member: Str, file: FileId, now: Moment) {
   claim if (old self).is_valid() { @is_valid() }
 
   _ = @appointments.update((file, member), it => {
@@ -143,7 +144,7 @@ fn State.note_new_piece(edit self, member: Str, file: Str, now: Moment) {
   })
 }
 
-pub fn State.note_plan(edit self, member: Str, file: Str, now: Moment) {
+pub fn State.note_plan(edit self, member: Str, file: FileId, now: Moment) {
   claim if (old self).is_valid() { @is_valid() }
 
   var appointment = @appointments.get((file, member)) else return
@@ -158,7 +159,7 @@ pub fn State.note_plan(edit self, member: Str, file: Str, now: Moment) {
 }
 
 // This only knows of the expiries that `expire` has seen.
-pub fn State.is_at_work(self, member: Str, file: Str, now: Moment) -> Bool {
+pub fn State.is_at_work(self, member: Str, file: FileId, now: Moment) -> Bool {
   claim result == @works_on(member, file, now)
 
   appointment = @appointments.get((file, member)) else return false
@@ -167,7 +168,7 @@ pub fn State.is_at_work(self, member: Str, file: Str, now: Moment) -> Bool {
     or not @assignments_of(member, file).is_empty()
 }
 
-pub spec fn State.works_on(self, member: Text, file: Text, now: Moment) -> Bool {
+pub spec fn State.works_on(self, member: Text, file: FileId, now: Moment) -> Bool {
   @appointments.row((file, member)) is some(appointment)
     and @stalled.row(member) is none
     and ((appointment.active_until is some(end) and now < end) or any id: Text {

@@ -9,7 +9,7 @@ pub const plan_size = 8
 // or expires.
 pub data Assignment {
   household: Text,
-  file: Text,
+  file: FileId,
   piece: Size,
   bytes: Size,
   neighbor: Text?,  // none if the server supplies it
@@ -31,9 +31,10 @@ fn Assignment.renewed_until(self, expires_at: Moment) -> Assignment {
   Assignment { ..self, expires_at, first_expires_at: @due_at() }
 }
 
+// These have the member first, so that all of its assignments can be withdrawn together.
 pub data AssignmentIndexes {
-  download: store.Index<(Text, Text)>,  // by household and file
-  supply: store.Index<(Text, Text)>,    // by neighbor and file
+  download: store.Index<(Text, FileId)>,  // by household
+  supply: store.Index<(Text, FileId)>,    // by neighbor
   expires_at: store.Due,
 }
 
@@ -46,12 +47,12 @@ pub AssignmentIndexes is store.Indexes<Text, Assignment> {
 }
 
 // Returns them with their ids, oldest first. Some may have expired.
-pub fn State.assignments_of(self, household: Str, file: Str) -> List<(Text, Assignment)> {
+pub fn State.assignments_of(self, household: Str, file: FileId) -> List<(Text, Assignment)> {
   @assignments.all_with_key(it => it.download, (household, file)).to_list()
 }
 
 // Returns the pieces that the household is fetching.
-pub fn State.coming_to(self, household: Str, file: Str) -> BitSet {
+pub fn State.coming_to(self, household: Str, file: FileId) -> BitSet {
   claim every piece: Int { result.has(piece) == @is_fetching(household, file, piece) }
 
   var coming = BitSet()
@@ -68,7 +69,7 @@ pub fn State.coming_to(self, household: Str, file: Str) -> BitSet {
 }
 
 // How many assignments for the file name this neighbor.
-pub fn State.count_served(self, neighbor: Str, file: Str) -> Size {
+pub fn State.count_served(self, neighbor: Str, file: FileId) -> Size {
   @assignments.count_by(it => it.supply, (neighbor, file))
 }
 

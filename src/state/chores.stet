@@ -5,7 +5,7 @@ part of state
 pub type Chore =
   | stop_sharing(member: Text)
   | remove_member(member: Text)
-  | remove_file(id: Text)
+  | remove_file(id: FileId)
   | set_home(member: Text, node: Node?)
   | set_link(id: LinkId, kbps: Kbps, allowance_bytes: Allowance)
   | remove_link(id: LinkId)

@@ -4,7 +4,7 @@ import ../planning/top_up
 import ../planning/download
 
 const names: List<Text> = List.filled_by(12, n => "house-{n}")
-const titles: List<Text> = List.filled_by(12, n => "file-{n}")
+const titles: List<FileId> = List.filled_by(12, n => FileId("file-{n}"))
 const radios: List<LinkId> = [("hill", "server"), ("farm", "hill")]
 
 fn pick<T: Copy>(edit rng: Rng, choices: [T]) -> T { choices[rng.below(choices.size)] }
@@ -14,8 +14,8 @@ fn pick<T: Copy>(edit rng: Rng, choices: [T]) -> T { choices[rng.below(choices.s
 fn busy_village(edit rng: Rng) -> State {
   var state = State {}, now = Moment.epoch()
   for id in radios { state.set_link(id, 100_000, 1 << 20) }
-  for name in titles {
-    state.files.insert(name, File { name, bytes: 3072, piece_bytes: 1024, sha256: "" })
+  for file in titles {
+    state.files.insert(file, File { name: Text(file), bytes: 3072, piece_bytes: 1024, sha256: "" })
   }
 
   for name in names {

@@ -17,7 +17,8 @@ pub data ComplaintIndexes { avoid_until: store.Index<(Text, Moment)> }  // by ne
 
 pub ComplaintIndexes is store.Indexes<(Text, Text), Complaint> {
   fn add_keys(edit self, key: (Text, Text), complaint: Complaint) {
-    @avoid_until.add((key.1, complaint.avoid_until))
+    (_, neighbor) = key
+    @avoid_until.add((neighbor, complaint.avoid_until))
   }
 }
 
@@ -119,8 +120,14 @@ fn State.learn_from_delivery(edit self, assignment: Assignment) {
 
 fn State.forget_failures_of(edit self, member: Str, batch: Batch) {
   @stalled.remove(member)
-  batch.remove_where(edit @complaints, key => key.0 == member or key.1 == member)
-  batch.remove_where(edit @bad_copies, key => key.1 == member or key.2 == member)
+  batch.remove_where(
+    edit @complaints,
+    ((household, neighbor)) => household == member or neighbor == member,
+  )
+  batch.remove_where(
+    edit @bad_copies,
+    ((_, household, source)) => household == member or source == member,
+  )
 }
 
 pub fn State.avoids(self, household: Str, neighbor: Str, now: Moment) -> Bool {

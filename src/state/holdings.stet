@@ -1,16 +1,16 @@
 // The pieces that each household holds, or has held.
 part of state
 
-pub fn State.held_by(self, member: Str, file: Str) -> BitSet {
+pub fn State.held_by(self, member: Str, file: FileId) -> BitSet {
   @holdings.get((file, member)) else BitSet()
 }
 
-pub fn State.dropped_by(self, member: Str, file: Str) -> BitSet {
+pub fn State.dropped_by(self, member: Str, file: FileId) -> BitSet {
   @dropped.get((file, member)) else BitSet()
 }
 
 // Returns the pieces that the household has ever reported. Any other is new.
-pub fn State.ever_held_by(self, member: Str, file: Str) -> BitSet {
+pub fn State.ever_held_by(self, member: Str, file: FileId) -> BitSet {
   var reported = @held_by(member, file)
   reported.add_all(@dropped_by(member, file))
   reported
@@ -18,7 +18,7 @@ pub fn State.ever_held_by(self, member: Str, file: Str) -> BitSet {
 
 // Records a household's report that it holds exactly these pieces. That's also how an assignment is
 // completed.
-pub fn State.set_holdings(edit self, member: Str, file: Str, take pieces: BitSet, now: Moment) {
+pub fn State.set_holdings(edit self, member: Str, file: FileId, take pieces: BitSet, now: Moment) {
   claim if (old self).is_valid() { @is_valid() }
   claim identical(@holdings.row((file, member)), some(old pieces))
   claim @holdings.differs_only_at(old @holdings, (file, member))
@@ -47,7 +47,7 @@ pub fn State.set_holdings(edit self, member: Str, file: Str, take pieces: BitSet
   @holdings.put((file, member), pieces)
 }
 
-fn State.learn_from_drop(edit self, member: Str, file: Str, held: BitSet, kept: BitSet) {
+fn State.learn_from_drop(edit self, member: Str, file: FileId, held: BitSet, kept: BitSet) {
   var lost = copy held
   lost.remove_all(kept)
   lost.add_all(@dropped_by(member, file))
@@ -55,7 +55,7 @@ fn State.learn_from_drop(edit self, member: Str, file: Str, held: BitSet, kept: 
 }
 
 // Each household has only a plan's worth for one file, so this needs no batches.
-fn State.withdraw_dropped(edit self, neighbor: Str, file: Str, kept: BitSet) {
+fn State.withdraw_dropped(edit self, neighbor: Str, file: FileId, kept: BitSet) {
   claim if (old self).is_valid() { @is_valid() }
   claim every id: Text {
     if @assignments.row(id) is some(row) and row.neighbor == neighbor and row.file == file {
@@ -74,7 +74,7 @@ fn State.withdraw_dropped(edit self, neighbor: Str, file: Str, kept: BitSet) {
   }
 }
 
-fn State.complete_assignments(edit self, member: Str, file: Str, pieces: BitSet) {
+fn State.complete_assignments(edit self, member: Str, file: FileId, pieces: BitSet) {
   claim if (old self).is_valid() { @is_valid() }
   claim @only_lost_assignments(old self)
 

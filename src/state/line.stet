@@ -2,8 +2,8 @@
 // one.
 part of state
 
-// A file and a household.
-pub type Asker = (Text, Text)
+// A household that's asking for a plan of a file.
+pub type Asker = FileAndMember
 
 // The piece that a household would be given if the links had room, and the links that it would
 // cross.

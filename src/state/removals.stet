@@ -2,7 +2,7 @@
 part of state
 
 // Returns all of the file's, or else at least `enough` of them.
-fn State.assignment_ids_for(self, file: Str, enough: Size) -> List<Text> {
+fn State.assignment_ids_for(self, file: FileId, enough: Size) -> List<Text> {
   claim every id: Text {
     if result.size < enough
         and @assignments.row(id) is some(row)
@@ -30,7 +30,7 @@ fn State.assignment_ids_for(self, file: Str, enough: Size) -> List<Text> {
   ids
 }
 
-pub fn State.remove_file(edit self, id: Str, now: Moment, batch: Batch = Batch {}) {
+pub fn State.remove_file(edit self, id: FileId, now: Moment, batch: Batch = Batch {}) {
   claim if (old self).is_valid() { @is_valid() }
 
   @withdraw(@assignment_ids_for(id, batch.size), batch)
@@ -64,8 +64,8 @@ pub fn State.remove_member(edit self, member: Str, batch: Batch = Batch {}) {
 }
 
 // These tables are in order of file, so it's quicker to try each file than to search them.
-fn State.files_with_rows_of(self, member: Str, limit: Size) -> List<Text> {
-  var files = List<Text>()
+fn State.files_with_rows_of(self, member: Str, limit: Size) -> List<FileId> {
+  var files = List<FileId>()
   for file in @files.all() {
     if files.size == limit { break }
     key = (file.key(), member)

@@ -11,15 +11,15 @@ pub spec fn State.is_valid(self) -> Bool {
 
 pub proof fn new_state_is_valid() { claim State {}.is_valid() }
 
-pub spec fn State.holds(self, member: Text, file: Text, piece: Int) -> Bool {
+pub spec fn State.holds(self, member: Text, file: FileId, piece: Int) -> Bool {
   @holdings.row((file, member)) is some(held) and held.has(piece)
 }
 
-pub spec fn State.has_dropped(self, member: Text, file: Text, piece: Int) -> Bool {
+pub spec fn State.has_dropped(self, member: Text, file: FileId, piece: Int) -> Bool {
   @dropped.row((file, member)) is some(lost) and lost.has(piece)
 }
 
-pub spec fn State.is_fetching(self, member: Text, file: Text, piece: Int) -> Bool {
+pub spec fn State.is_fetching(self, member: Text, file: FileId, piece: Int) -> Bool {
   any id: Text {
     @assignments.row(id) is some(row)
       and row.household == member
@@ -28,7 +28,7 @@ pub spec fn State.is_fetching(self, member: Text, file: Text, piece: Int) -> Boo
   }
 }
 
-pub spec fn State.fetches_nothing_held(self, member: Text, file: Text) -> Bool {
+pub spec fn State.fetches_nothing_held(self, member: Text, file: FileId) -> Bool {
   every piece: Int {
     not (@holds(member, file, piece) and @is_fetching(member, file, piece))
   }
@@ -39,7 +39,7 @@ pub spec fn State.is_sharing(self, member: Text) -> Bool {
   @sharers.row(member) is some(address) and @closed_addresses.row(address) is none
 }
 
-pub spec fn State.offers(self, member: Text, file: Text, piece: Int) -> Bool {
+pub spec fn State.offers(self, member: Text, file: FileId, piece: Int) -> Bool {
   @is_sharing(member) and @holds(member, file, piece)
 }
 
@@ -111,8 +111,10 @@ pub spec fn State.appointed_bytes(self, member: Text) -> Int {
 
 // Whether each appointment has its file's whole size, and is counted against its keeper's offer.
 pub spec fn State.counts_every_kept_file(self) -> Bool {
-  every key: Asker {
-    if @appointments.row(key) is some(row) { @files.row(key.0)?.bytes == row.bytes }
+  every file: FileId {
+    every keeper: Text {
+      if @appointments.row((file, keeper)) is some(row) { @files.row(file)?.bytes == row.bytes }
+    }
   }
     and every member: Text {
       @appointed_bytes(member) == (@space.row(member)?.used_bytes else 0)
