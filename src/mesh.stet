@@ -113,12 +113,12 @@ pub fn routes_from(start: Str, take links: List<(LinkId, Link)>) -> Routes {
 
 pub spec fn Routes.has_least_allowance(self, route: Route) -> Bool {
   every id in route.links {
-    any row in @links {
-      row.0 == id and route.least_allowance <= row.1.allowance_bytes
+    any (other, link) in @links {
+      other == id and route.least_allowance <= link.allowance_bytes
     }
   }
-    and (route.least_allowance == Int.max_value() or any row in @links {
-      route.links.has(row.0) and route.least_allowance == row.1.allowance_bytes
+    and (route.least_allowance == Int.max_value() or any (id, link) in @links {
+      route.links.has(id) and route.least_allowance == link.allowance_bytes
     })
 }
 
@@ -136,7 +136,8 @@ pub fn Routes.to(self, node: Str) -> Route? {
     invariant every other: LinkId { route.links.has(other) == chain.has(other) }
 
     (id, link) = @links[edge]
-    at = if at == id.0 { id.1 } else if at == id.1 { id.0 } else { panic("a path has no gaps") }
+    (a, b) = id
+    at = if at == a { b } else if at == b { a } else { panic("a path has no gaps") }
     spec chain = chain + [id]
     route.links.add(id)
     route.slowest_kbps = min(route.slowest_kbps, link.kbps)

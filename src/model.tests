@@ -485,7 +485,7 @@ pub fn Model.report(edit self, who: Who, title: Title, pieces: [Int]) {
     if @keeps(who, title) { @houses[who].is_stalled = true }
   }
 
-  @houses[who].holds.retain(held => held.0 != title)
+  @houses[who].holds.retain(((of, _)) => of != title)
   for piece in pieces { @houses[who].holds.push((title, piece)) }
   for errand in @errands_of(who, title) {
     if pieces.has(errand.piece) { @deliver(errand) }
@@ -557,7 +557,7 @@ pub fn Model.leave(edit self, who: Who) {
   @expired.retain(errand => errand.who != who and errand.source != who)
   for other in @houses.keys() {
     @houses[other].outages.retain((neighbor, _) => neighbor != who)
-    @houses[other].bad_copies.retain(bad => bad.0 != who)
+    @houses[other].bad_copies.retain(((source, _, _)) => source != who)
   }
 }
 
@@ -581,8 +581,8 @@ pub fn Model.remove_file(edit self, title: Title) {
   for who in @houses.keys() {
     @dismiss(who, title)
     @houses[who].overtime[title] = []
-    @houses[who].holds.retain(held => held.0 != title)
-    @houses[who].has_dropped.retain(dropped => dropped.0 != title)
-    @houses[who].bad_copies.retain(bad => bad.1 != title)
+    @houses[who].holds.retain(((of, _)) => of != title)
+    @houses[who].has_dropped.retain(((of, _)) => of != title)
+    @houses[who].bad_copies.retain(((_, of, _)) => of != title)
   }
 }

@@ -231,8 +231,8 @@ pub spec fn Download.is_current(self, state: State) -> Bool {
   state.homes.row(@household) == @routes.start
     and state.files.row(@file_id) == @file
     and identical(@routes.to(mesh.server_node), some(@server_route))
-    and every row in @routes.links {
-      state.links.row(row.0)?.allowance_bytes == row.1.allowance_bytes
+    and every (id, link) in @routes.links {
+      state.links.row(id)?.allowance_bytes == link.allowance_bytes
     }
 }
 

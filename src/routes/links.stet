@@ -32,11 +32,12 @@ pub LinkView is Json
 
 // `expired_bytes` are still reserved on the link, and the next plan will free them.
 fn view(state: State, id: LinkId, expired_bytes: Int) -> LinkView {
+  (a, b) = id
   link = state.link(id)
   Traffic { carried_bytes, spared_bytes, added_bytes, failures } = state.traffic_on(id)
   LinkView {
-    a: id.0,
-    b: id.1,
+    a,
+    b,
     kbps: link.kbps,
     allowance_bytes: link.allowance_bytes,
     outstanding_bytes: link.outstanding_bytes - expired_bytes,

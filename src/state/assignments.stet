@@ -59,7 +59,7 @@ pub fn State.coming_to(self, household: Str, file: FileId) -> BitSet {
   rows = @assignments_of(household, file)
   for done, (_, assignment) in rows {
     invariant every piece: Int {
-      coming.has(piece) == any i in 0..done { rows[i].1.piece == piece }
+      coming.has(piece) == any (_, row) in rows[..done] { row.piece == piece }
     }
 
     coming.add(assignment.piece)

@@ -49,8 +49,8 @@ pub fn State.stop_sharing(edit self, member: Str, batch: Batch = Batch {}) {
   spellings.push_unique(address)
   rows = @sharers.all().to_list()
   for done, (sharer, given) in rows {
-    invariant every i in 0..done {
-      if spellings.has(rows[i].1) { @is_unnamed(rows[i].0) }
+    invariant every (earlier, its_address) in rows[..done] {
+      if spellings.has(its_address) { @is_unnamed(earlier) }
     }
 
     if spellings.has(given) { @withdraw_from(sharer, batch) }

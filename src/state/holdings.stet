@@ -66,8 +66,8 @@ fn State.withdraw_dropped(edit self, neighbor: Str, file: FileId, kept: BitSet) 
   rows = @assignments.all_with_key(it => it.supply, (neighbor, file)).to_list()
   for done, (id, assignment) in rows {
     invariant @only_lost_assignments(old self)
-    invariant every i in 0..done {
-      @assignments.row(rows[i].0) is none or kept.has(rows[i].1.piece)
+    invariant every (earlier, row) in rows[..done] {
+      @assignments.row(earlier) is none or kept.has(row.piece)
     }
 
     if not kept.has(assignment.piece) { @release(id) }
@@ -98,8 +98,8 @@ fn State.complete_assignments(edit self, member: Str, file: FileId, pieces: BitS
   for done, (id, assignment) in rows {
     invariant @only_lost_assignments(old self)
     invariant if (old self).is_valid() { @is_valid() }
-    invariant every i in 0..done {
-      @assignments.row(rows[i].0) is none or not pieces.has(rows[i].1.piece)
+    invariant every (earlier, row) in rows[..done] {
+      @assignments.row(earlier) is none or not pieces.has(row.piece)
     }
 
     invariant every link: LinkId {

@@ -5,6 +5,11 @@ part of state
 // A household that's asking for a plan of a file.
 pub type Asker = FileAndMember
 
+spec fn household_of(asker: Asker) -> Text {
+  (_, household) = asker
+  household
+}
+
 // The piece that a household would be given if the links had room, and the links that it would
 // cross.
 pub data Need { piece: Size, bytes: Size, route: Set<LinkId> }

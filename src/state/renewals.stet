@@ -40,7 +40,7 @@ pub fn State.renew(edit self, household: Str, id: Str, now: Moment) -> Moment {
   claim if succeeds and (old @assignments).row(id) is some(was) {
     @lasts_as_new(was.route, now, result)
       or (@is_long_overdue(was, now) and any other: Asker {
-        other.1 != household and (old self).is_in_reach(was, other, now)
+        household_of(other) != household and (old self).is_in_reach(was, other, now)
       })
   }
 
@@ -50,7 +50,9 @@ pub fn State.renew(edit self, household: Str, id: Str, now: Moment) -> Moment {
       and now - (was.first_expires_at else was.expires_at) > 1h {
     every other: Asker {
       every link in was.route {
-        if other.1 != household and @lacks_room_on(other, link, now) { result == was.expires_at }
+        if household_of(other) != household and @lacks_room_on(other, link, now) {
+          result == was.expires_at
+        }
       }
     }
   }
@@ -113,13 +115,15 @@ fn State.reset_overtime(edit self, asker: Asker, now: Moment) {
 fn State.last_held_up(self, assignment: Assignment, now: Moment) -> Int? {
   claim if result is not none {
     any other: Asker {
-      other.1 != assignment.household and @is_in_reach(assignment, other, now)
+      household_of(other) != assignment.household and @is_in_reach(assignment, other, now)
     }
   }
 
   claim every link in assignment.route {
     every other: Asker {
-      if other.1 != assignment.household and @lacks_room_on(other, link, now) { result is not none }
+      if household_of(other) != assignment.household and @lacks_room_on(other, link, now) {
+        result is not none
+      }
     }
   }
 
@@ -135,46 +139,47 @@ fn State.last_held_up(self, assignment: Assignment, now: Moment) -> Int? {
 
   var links = copy assignment.route, needed = Map<LinkId, Int>(), last: Int? = none
   rows = @line.all_by(it => it.turn).to_list()
-  for done, ((_, household), place) in rows {
+  for done, (asker, place) in rows {
     invariant every link: LinkId { (needed.get(link) else 0) >= 0 }
     invariant every link in assignment.route { links.has(link) }
     invariant every link in links { @reaches(assignment, link, now) }
     invariant if last is not none {
-      any i in 0..done {
-        rows[i].0.1 != assignment.household and @is_in_reach(assignment, rows[i].0, now)
+      any (other, _) in rows[..done] {
+        household_of(other) != assignment.household and @is_in_reach(assignment, other, now)
       }
     }
 
-    invariant every i in 0..done {
+    invariant every (other, _) in rows[..done] {
       every link in assignment.route {
-        if rows[i].0.1 != assignment.household and @lacks_room_on(rows[i].0, link, now) {
+        if household_of(other) != assignment.household and @lacks_room_on(other, link, now) {
           last is not none
         }
       }
     }
 
-    invariant every i in 0..done {
-      every link in rows[i].1.need.route {
-        if @strands(assignment, rows[i].0, now) {
-          links.has(link) and (needed.get(link) else 0) >= rows[i].1.need.bytes
+    invariant every (own, own_place) in rows[..done] {
+      every link in own_place.need.route {
+        if @strands(assignment, own, now) {
+          links.has(link) and (needed.get(link) else 0) >= own_place.need.bytes
         }
       }
     }
 
-    invariant every j in 0..done {
-      every i in 0..j {
+    invariant every behind, (other, _) in rows[..done] {
+      every (own, _) in rows[..behind] {
         every link: LinkId {
-          if @strands(assignment, rows[i].0, now) and @keeps_from(rows[i].0, rows[j].0, link, now) {
+          if @strands(assignment, own, now) and @keeps_from(own, other, link, now) {
             last is not none
           }
         }
       }
     }
 
-    prove identical(@line.row(rows[done].0), some(place))
+    prove identical(@line.row(asker), some(place))
     if place.ends_at <= now { continue }
     keep(edit needed, place.need)
     if place.need.route.any(id => links.has(id) and @is_short(id, needed.get(id) else 0)) {
+      (_, household) = asker
       if household == assignment.household {
         links.add_all(place.need.route)
       } else {
@@ -199,9 +204,9 @@ fn State.give_way_until(edit self, household: Str, turn: Int) {
       and identical(@line.row(asker)?.need, (old @line).row(asker)?.need)
   }
 
-  for asker in @line.all_by(it => it.turn).before(turn).keys() {
-    if asker.1 == household {
-      _ = @line.update(asker, place => { place.gives_way = true })
+  for (file, owner) in @line.all_by(it => it.turn).before(turn).keys() {
+    if owner == household {
+      _ = @line.update((file, owner), place => { place.gives_way = true })
     }
   }
 }
@@ -227,8 +232,9 @@ spec fn State.waits_on(self, asker: Asker, link: LinkId, now: Moment) -> Bool {
 
 // Whether it's one of the assignment's links, or one that its household is in line for.
 spec fn State.reaches(self, assignment: Assignment, link: LinkId, now: Moment) -> Bool {
-  assignment.route.has(link)
-    or any own: Asker { own.1 == assignment.household and @waits_on(own, link, now) }
+  assignment.route.has(link) or any own: Asker {
+    household_of(own) == assignment.household and @waits_on(own, link, now)
+  }
 }
 
 spec fn State.is_in_reach(self, assignment: Assignment, asker: Asker, now: Moment) -> Bool {
@@ -246,12 +252,13 @@ spec fn State.lacks_room_on(self, asker: Asker, link: LinkId, now: Moment) -> Bo
 
 // Whether it's the place of the assignment's own household, and lacks room on one of its links.
 spec fn State.strands(self, assignment: Assignment, own: Asker, now: Moment) -> Bool {
-  own.1 == assignment.household and any link in assignment.route { @lacks_room_on(own, link, now) }
+  household_of(own) == assignment.household
+    and any link in assignment.route { @lacks_room_on(own, link, now) }
 }
 
 // Whether another household is behind this place for the link, which lacks room for them both.
 spec fn State.keeps_from(self, own: Asker, other: Asker, link: LinkId, now: Moment) -> Bool {
-  own.1 != other.1
+  household_of(own) != household_of(other)
     and @waits_on(own, link, now)
     and @waits_on(other, link, now)
     and @links.row(link) is not none
