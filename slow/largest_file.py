@@ -27,9 +27,9 @@ with server() as olga:
         file = json.loads(olga.send("POST", f"/files?name=all&piece_bytes={PIECE_BYTES}", body()))
     assert file["pieces"] == PIECES and file["sha256"] == digest.hexdigest()
 
-    olga.call("PUT", "/members/olga/node", {"node": "server"})
-    olga.call("PUT", f"/files/{file['id']}/holdings", {"pieces": list(range(PIECES - 1))})
-    [step] = olga.call("POST", f"/files/{file['id']}/plan")["assignments"]
+    olga.place(olga, "server")
+    olga.replace_holdings(file["id"], range(PIECES - 1))
+    [step] = olga.plan(file["id"])["assignments"]
     assert olga.send("GET", step["path"]) == piece(PIECES - 1)
     with timed("removing the file"):
         olga.call("DELETE", f"/files/{file['id']}")

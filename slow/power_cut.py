@@ -1,27 +1,18 @@
 #!/usr/bin/env python3
 """300 households each plan 50 files, or as many as the argument says, and all of their assignments
 expire while the server is off. Set PROGRAM and PORT first."""
-import json
 import os
 import sys
 import time
 from concurrent.futures import ThreadPoolExecutor
 
 sys.path.insert(0, os.path.join(os.path.dirname(__file__), "..", "test"))
-from driver import Member, server, timed
+from driver import server, timed
 
 FILES = int(sys.argv[1]) if sys.argv[1:] else 50
 EIGHT = list(range(8))
 
 with server() as olga, ThreadPoolExecutor(4) as pool:
-    def settle(name):
-        household = Member(name)
-        olga.call("PUT", f"/members/{name}/node", {"node": "hill"})
-        return household
-
-    def plan(household, file):
-        return household.call("POST", f"/files/{file}/plan")["assignments"]
-
     def promptly(member, method, path, body=None):
         start = time.monotonic()
         with timed(f"{method} {path}"):
@@ -31,17 +22,18 @@ with server() as olga, ThreadPoolExecutor(4) as pool:
 
     def sources(file):
         assert promptly(zed, "POST", f"/files/{file}/plan") == 200
-        return [(step["piece"], step["neighbor"]) for step in plan(zed, file)]
+        return [(step["piece"], step["neighbor"]) for step in zed.plan(file)["assignments"]]
 
-    olga.call("PUT", "/links/server/hill", {"kbps": 256, "allowance_bytes": 3_000_000})
-    files = [json.loads(olga.send("POST", f"/files?name={n}&piece_bytes=1024", bytes(8192)))["id"] for n in range(FILES)]
-    kay, zed, *houses = pool.map(settle, ["kay", "zed"] + [f"house{n}" for n in range(300)])
-    kay.call("PUT", "/me/sharing", {"address": "http://kay"})
+    olga.put_link("server", "hill", 256, 3_000_000)
+    files = [olga.upload(n, bytes(8192)) for n in range(FILES)]
+    kay, zed, *houses = pool.map(lambda name: olga.settle(name, "hill"), ["kay", "zed"] + [f"house{n}" for n in range(300)])
+    kay.share()
     for file in files:
-        kay.call("PUT", f"/files/{file}/holdings", {"pieces": EIGHT})
+        kay.replace_holdings(file, EIGHT)
     with timed("planning"):
-        assert sum(pool.map(lambda house: sum(len(plan(house, file)) for file in files), houses)) == 2400 * FILES
-    failure = f"/assignments/{plan(houses[0], files[0])[0]['id']}/failure"
+        assert sum(pool.map(lambda house: sum(len(house.plan(file)["assignments"]) for file in files), houses)) == 2400 * FILES
+    step = houses[0].plan(files[0])["assignments"][0]
+    failure = f"/assignments/{step['id']}/failure"
 
     olga.restart(305)
     assert sources(files[0]) == [(piece, "http://kay") for piece in EIGHT]

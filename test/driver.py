@@ -36,6 +36,41 @@ class Member:
         text = None if body is None else json.dumps(body)
         return json.loads(self.send(method, path, text, {"content-type": "application/json"}) or "null")
 
+    def plan(self, file):
+        return self.call("POST", f"/files/{file}/plan")
+
+    def share(self, address=None):
+        self.call("PUT", "/me/sharing", {"address": address or f"http://{self.name}"})
+
+    def replace_holdings(self, file, pieces):
+        self.call("PUT", f"/files/{file}/holdings", {"pieces": list(pieces)})
+
+    def upload(self, name, contents, piece_bytes=1024):
+        """Returns the file's id. A `piece_bytes` of None leaves that to the server."""
+        query = f"name={name}" + (f"&piece_bytes={piece_bytes}" if piece_bytes else "")
+        return json.loads(self.send("POST", f"/files?{query}", contents))["id"]
+
+    def try_upload(self, name, contents):
+        """Returns the file's id, or None if the server has no memory for it."""
+        try:
+            status, reply = fetch(PORT, "POST", f"/files?name={name}&piece_bytes=1024", contents, self.headers)
+        except ConnectionError:  # It was refused while it was still being sent.
+            return None
+        assert status == 201 or b"memory" in reply, (status, reply)
+        return json.loads(reply)["id"] if status == 201 else None
+
+    def put_link(self, a, b, kbps, allowance_bytes):
+        self.call("PUT", f"/links/{a}/{b}", {"kbps": kbps, "allowance_bytes": allowance_bytes})
+
+    def place(self, household, node):
+        self.call("PUT", f"/members/{household.name}/node", {"node": node})
+
+    def settle(self, name, node):
+        """Returns a new member, whom this operator has placed at the node."""
+        household = Member(name)
+        self.place(household, node)
+        return household
+
 
 @contextlib.contextmanager
 def server(**more_settings):

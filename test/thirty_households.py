@@ -2,7 +2,6 @@
 """Thirty households behind one slow link fetch a file at once, from each other over real sockets."""
 import hashlib
 import http.server
-import json
 import random
 import threading
 import time
@@ -29,12 +28,12 @@ class Household(Member):
 
         listener = http.server.ThreadingHTTPServer(("127.0.0.1", 0), Handler)
         threading.Thread(target=listener.serve_forever, daemon=True).start()
-        operator.call("PUT", f"/members/{self.name}/node", {"node": f"mast-{number % 3}"})
-        self.call("PUT", "/me/sharing", {"address": f"http://127.0.0.1:{listener.server_port}"})
+        operator.place(self, f"mast-{number % 3}")
+        self.share(f"http://127.0.0.1:{listener.server_port}")
 
     def download(self, file):
         deadline = time.monotonic() + 120
-        while (plan := self.call("POST", f"/files/{file}/plan"))["status"] != "complete":
+        while (plan := self.plan(file))["status"] != "complete":
             assert plan["status"] != "blocked" and time.monotonic() < deadline
             if plan["status"] == "wait":
                 time.sleep(0.05)
@@ -52,11 +51,11 @@ class Household(Member):
 
 
 with server() as olga:
-    olga.call("PUT", "/links/server/hill", {"kbps": 256, "allowance_bytes": 3 << 20})
+    olga.put_link("server", "hill", 256, 3 << 20)
     for mast in range(3):
-        olga.call("PUT", f"/links/hill/mast-{mast}", {"kbps": 20_000, "allowance_bytes": 8 << 20})
+        olga.put_link("hill", f"mast-{mast}", 20_000, 8 << 20)
     households = [Household(olga, number) for number in range(30)]
-    file = json.loads(olga.send("POST", "/files?name=atlas.pdf", CONTENTS))["id"]
+    file = olga.upload("atlas.pdf", CONTENTS, piece_bytes=None)
 
     with ThreadPoolExecutor(30) as pool:
         assert all(copy == CONTENTS for copy in pool.map(lambda h: h.download(file), households))
