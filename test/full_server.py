@@ -18,7 +18,8 @@ def spread(name, pieces):
     if not file:
         return None
     statuses = {kay.status_of("PUT", f"/files/{file}/holdings", {"pieces": list(range(pieces))})}
-    statuses |= set(pool.map(lambda house: house.status_of("POST", f"/files/{file}/plan"), houses))
+    if statuses == {204}:  # Otherwise they'd be sent to the server, and Kay's stopping wouldn't withdraw that.
+        statuses |= set(pool.map(lambda house: house.status_of("POST", f"/files/{file}/plan"), houses))
     assert statuses <= {200, 204, 507}, statuses
     return None if 507 in statuses else file
 
