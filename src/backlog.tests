@@ -3,13 +3,11 @@ import runtime
 import tasks
 import server/scenarios { Reply, TestClient, kill, move_clock, start, stored_rows, wait }
 import ./village {
-  ask, leave, log_in, outcome, place, planned, post_file, put_link, renew, report, report_failure,
-  share, sign_up, with_server,
+  all_from, ask, leave, log_in, outcome, place, planned, post_file, put_link, renew, report,
+  report_failure, share, sign_up, with_server,
 }
 
 const eight = List.filled_by(8, piece => piece)
-
-fn all_from(source: Str) -> Text { eight.map(piece => "{piece}:{source}").join(" ") }
 
 // Kay shares files of eight pieces on the hill, and each of the houses at `node` has planned them
 // all. `assignments` are the first house's, for the first file. Zed has asked for nothing yet.
@@ -49,7 +47,7 @@ test "every request gets its usual answer after a power cut" with scenarios {
     kill()
     move_clock(10m)
     start([])
-    expect planned(zed, files[0]) == all_from("kay")
+    expect planned(zed, files[0]) == all_from("kay", eight)
     expect outcome(report(zed, files[0], eight)) == "204"
     for status in [204, 404] {
       expect report_failure(houses[0], assignments[0], "unreachable").status() == status
@@ -59,7 +57,7 @@ test "every request gets its usual answer after a power cut" with scenarios {
     expect outcome(olga.delete("/files/{files[1]}")) == "204"
     expect outcome(olga.delete("/members/house-1")) == "204"
     expect outcome(put_link(olga, "server/hill", 128, 3_000_000)) == "200"
-    expect planned(zed, files[2]) == all_from("server")
+    expect planned(zed, files[2]) == all_from("server", eight)
   })
 }
 
@@ -70,10 +68,10 @@ test "the end of the hour for reporting them doesn't stop the server either" wit
     kill()
     move_clock(10m)
     start([])
-    expect planned(zed, files[0]) == all_from("kay")
+    expect planned(zed, files[0]) == all_from("kay", eight)
     expect outcome(report(zed, files[0], eight)) == "204"
     move_clock(2h)
-    expect planned(zed, files[1]) == all_from("kay")
+    expect planned(zed, files[1]) == all_from("kay", eight)
     expect report_failure(houses[0], assignments[0], "unreachable").status() == 404
   })
 }
@@ -174,7 +172,7 @@ test "nobody is sent to a neighbor who has stopped, though many ask while it's s
     }))
 
     expect statuses == [204, 204, 200, 200, 200, 200]
-    for file in files[1..6] { expect planned(zed, file) == all_from("server") }
+    for file in files[1..6] { expect planned(zed, file) == all_from("server", eight) }
     expect stored_rows("assignments").size == 5 * 8
   })
 }
@@ -185,7 +183,7 @@ test "whatever fails during a long chore, it's done whole or not at all" with sc
     Crowd { olga, zed, files, .. } = crowd
     reply = simulate(() => olga.delete("/members/kay"))
     wait(1m, jumps: 10)
-    source = if planned(zed, files[0]) == all_from("kay") { "kay" } else { "server" }
+    source = if planned(zed, files[0]) == all_from("kay", eight) { "kay" } else { "server" }
     if reply.end is :status(204) { expect source == "server" }
     expect stored_rows("assignments").size == if source == "kay" { 88 } else { 8 }
     expect stored_rows("holdings").size == if source == "kay" { 10 } else { 0 }

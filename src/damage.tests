@@ -3,8 +3,8 @@ import io
 import random
 import server/scenarios { TestClient, read_file_bytes, remove_file, write_file }
 import ./village {
-  ask, contents, log_in, place, planned, put_link, report, report_failure, share, sign_up,
-  with_server,
+  ask, contents, log_in, place, planned, post_file, put_link, report, report_failure, share,
+  sign_up, with_server,
 }
 
 // Ann has been sent to the server for a file's one piece, which is stored at `disk_path`. Bo shares
@@ -16,8 +16,7 @@ fn with_piece(bytes: Int, scene: fn(Fetch)) {
     (olga, ann, bo) = (log_in("olga"), sign_up("ann"), sign_up("bo"))
     _ = (put_link(olga, "server/hill", 256, 3_000_000), put_link(olga, "hill/farm", 64, 3_000_000))
     _ = (place(olga, "ann", "hill"), place(olga, "bo", "farm"), share(bo))
-    path = "/files?name=atlas&piece_bytes={max(bytes, 1024)}"
-    file = olga.call_with_bytes("POST", path, contents(bytes)).text_at("id")
+    file = post_file(olga, "atlas", bytes, piece_bytes: max(bytes, 1024)).text_at("id")
     _ = report(bo, file, [0])
     expect planned(ann, file) == "0:server"
     names = io.list_names("data/blobs") catch _ { panic("uploads have a folder") }

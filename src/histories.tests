@@ -6,13 +6,14 @@ import json
 import random { Rng }
 import sha256
 import server/scenarios { TestClient, kill, move_clock, start }
+import ./chance { pick }
 import ./routes/keepers { Keeping, KeptFile }
 import ./routes/links { LinkList }
-import ./model { Errand, Hop, House, Model, Place, Title, Who }
+import ./model { Errand, Hop, House, Model, Site, Title, Who }
 import ./routes/plans { Plan, Renewal, Step }
 import ./village {
-  contents, keeping, log_in, offer_space, outcome, place, post_file, put_keeper, put_link, renew,
-  report, report_failure, share, sign_up, with_server,
+  contents, keeping, leave, log_in, offer_space, outcome, place, post_file, put_keeper, put_link,
+  renew, replace_holdings, report, report_failure, share, sign_up, with_server,
 }
 
 // Each of its methods takes one step on both the server and the model.
@@ -24,7 +25,7 @@ type Game {
   given: List<Errand> = [],  // every errand that has been in a plan, as it last was
 }
 
-fn Game.join(edit self, who: Who, home: Place) {
+fn Game.join(edit self, who: Who, home: Site) {
   @clients[who] = sign_up(who.name)
   @model.houses[who] = House {}
   @move(who, home)
@@ -33,18 +34,13 @@ fn Game.join(edit self, who: Who, home: Place) {
 
 // Being removed by an operator has every effect of leaving.
 fn Game.leave(edit self, who: Who, is_removed: Bool) {
-  password = json.object().put("password", "{who.name} password").finish()
-  reply = if is_removed {
-    @olga.delete("/members/{who.name}")
-  } else {
-    @clients[who].call("DELETE", "/me", password)
-  }
+  reply = if is_removed { @olga.delete("/members/{who.name}") } else { leave(@clients[who]) }
 
   expect reply.status() == 204 and @clients[who].get("/me").status() == 401
   @model.leave(who)
 }
 
-fn Game.move(edit self, who: Who, home: Place?) {
+fn Game.move(edit self, who: Who, home: Site?) {
   reply = match home {
     some(node) => place(@olga, who.name, node.name)
     none => @olga.delete("/members/{who.name}/node")
@@ -56,7 +52,7 @@ fn Game.move(edit self, who: Who, home: Place?) {
 
 fn Game.set_sharing(edit self, who: Who, shares: Bool) {
   reply = if shares { share(@clients[who]) } else { @clients[who].delete("/me/sharing") }
-  expect reply.status() == if shares and @model.houses[who].place is none { 403 } else { 204 }
+  expect reply.status() == if shares and @model.houses[who].site is none { 403 } else { 204 }
   if reply.status() == 204 { @model.set_sharing(who, shares) }
 }
 
@@ -159,9 +155,8 @@ fn Game.fetch(edit self, who: Who, title: Title, count: Size) {
 }
 
 fn Game.replace_holdings(edit self, who: Who, title: Title, pieces: [Int]) {
-  body = json.object().put("pieces", pieces).finish()
-  status = @clients[who].put("/files/{@files[title]}/holdings", body).status()
-  expect status == if @model.houses[who].place is none { 403 } else { 204 }
+  status = replace_holdings(@clients[who], @files[title], pieces).status()
+  expect status == if @model.houses[who].site is none { 403 } else { 204 }
   if status == 204 { @model.report(who, title, pieces) }
   @check_holdings(who, title)
 }
@@ -297,8 +292,6 @@ fn Game.read_clock(edit self) {
   @model.set_time(Clock.now())
 }
 
-fn pick<T: Copy>(edit rng: Rng, choices: [T]) -> T { choices[rng.below(choices.size)] }
-
 // Most steps get on with a download, so that the rarer ones find assignments to disturb.
 fn Game.take_random_step(edit self, edit rng: Rng) {
   (who, title, hop) = (pick(edit rng, Who.all), pick(edit rng, Title.all), pick(edit rng, Hop.all))
@@ -313,11 +306,11 @@ fn Game.take_random_step(edit self, edit rng: Rng) {
     79..=83 => @set_sharing(who, rng.below(3) > 0)
     84..=89 => @set_link(hop, pick(edit rng, [hop.kbps, hop.other_kbps]), allowance)
     90..=92 => @remove_link(hop)
-    93..=96 => @move(who, Place.all.get(rng.below(6)))
+    93..=96 => @move(who, Site.all.get(rng.below(6)))
     97 => @upload(title)
     98 => {
       @leave(who, rng.below(2) == 0)
-      @join(who, pick(edit rng, Place.all))
+      @join(who, pick(edit rng, Site.all))
     }
     99..=103 => @lose_pieces(who, title)
     104..=107 => @fail_one(edit rng, @model.expired)
@@ -344,7 +337,7 @@ fn Game.finish_together(edit self) {
     @set_link(hop, hop.kbps, max(1024, @model.radios.get(hop)?.allowance else 0))
   }
 
-  for who in Who.all { @move(who, @model.houses[who].place else :wood) }
+  for who in Who.all { @move(who, @model.houses[who].site else :wood) }
 
   // An idle keeper's first plan can end the place that its room was being kept for.
   for who in Who.all {
@@ -388,7 +381,7 @@ test "the server agrees with a plain model, whatever the village does" (seed: u6
       game.set_link(hop, hop.kbps, pick(edit rng, [2148, 4096, 12_000]))
     }
 
-    for who in Who.all { game.join(who, pick(edit rng, Place.all)) }
+    for who in Who.all { game.join(who, pick(edit rng, Site.all)) }
     for title in Title.all { game.upload(title) }
     for _ in 0..154 {
       game.take_random_step(edit rng)

@@ -3,8 +3,8 @@ import server/access_test { Customer }
 import server/request_search
 import server/scenarios { anonymous, kill, start }
 import ./village {
-  ask, log_in, make_keeper, offer_space, place, planned, post_file, put_keeper, put_link, renew,
-  report, report_failure, share, sign_up, with_server,
+  ask, log_in, make_keeper, offer_space, place, planned, post_file, put_keeper, put_link, put_role,
+  renew, report, report_failure, share, sign_up, with_server,
 }
 
 test "anyone may ask whether the server is up" with scenarios {
@@ -45,7 +45,7 @@ test "a restart changes no list and no plan, and the downloads go on" with scena
 fn set_up_household(name: Str) -> Customer {
   (operator, household, spare) = (log_in("olga"), sign_up(name), log_in(name))
   _ = place(operator, name, "hill")
-  _ = operator.put("/members/{name}/role", `{"role":"household"}`)
+  _ = put_role(operator, name, "household")
   _ = (put_link(operator, "server/hill", 256, 4096), put_link(operator, "hill/mill", 1, 1))
   _ = operator.delete("/links/hill/mill")
   count = operator.get("/files").int_at("files.size")

@@ -4,17 +4,17 @@
 pub type Who = ann | bo | cy | di
 pub fn Who.address(self) -> Text { "http://{@name}.mesh" }
 
-pub type Place = hill | farm | mill | wood | server
+pub type Site = hill | farm | mill | wood | server
 
 // The links that may exist: two rings that share a side, and a spur to the wood. NOTES.md leaves a
 // tie between two routes open, so each speed on the rings is a different power of two.
-pub table Hop | a: Place | b: Place | kbps: Int | other_kbps: Int {
-  server_hill | :server  | :hill    | 4         | 512
-  server_mill | :server  | :mill    | 2         | 16
-  hill_farm   | :hill    | :farm    | 256       | 8
-  farm_mill   | :farm    | :mill    | 128       | 1
-  hill_mill   | :hill    | :mill    | 64        | 32
-  farm_wood   | :farm    | :wood    | 256       | 1
+pub table Hop | a: Site | b: Site | kbps: Int | other_kbps: Int {
+  server_hill | :server | :hill   | 4         | 512
+  server_mill | :server | :mill   | 2         | 16
+  hill_farm   | :hill   | :farm   | 256       | 8
+  farm_mill   | :farm   | :mill   | 128       | 1
+  hill_mill   | :hill   | :mill   | 64        | 32
+  farm_wood   | :farm   | :wood   | 256       | 1
 }
 
 // Each has pieces of 1,024 bytes, and a last one of 100. The songs are too long for one plan.
@@ -48,7 +48,7 @@ pub data Outage { count: Int, avoid_until: Moment, is_recent: Bool = true }
 pub data Duty { title: Title, worked_at: Moment? = none, asked_for: Duration = 0s }
 
 pub data House {
-  place: Place? = none,
+  site: Site? = none,
   shares: Bool = false,
   holds: List<(Title, Int)> = [],
   has_dropped: List<(Title, Int)> = [],
@@ -106,7 +106,7 @@ fn Model.slowest_of(self, route: [Hop]) -> Int {
 }
 
 // Tries every chain of links that doesn't use one twice.
-fn Model.fastest(self, from: Place, to: Place, so_far: [Hop]) -> List<Hop>? {
+fn Model.fastest(self, from: Site, to: Site, so_far: [Hop]) -> List<Hop>? {
   if from == to { return copy so_far }
   var routes = List<List<Hop>>()
   for hop, _ in @radios {
@@ -119,8 +119,8 @@ fn Model.fastest(self, from: Place, to: Place, so_far: [Hop]) -> List<Hop>? {
 }
 
 pub fn Model.route(self, who: Who, source: Who?) -> List<Hop>? {
-  end = if source is some(neighbor) { try @houses[neighbor].place } else { Place.server }
-  @fastest(try @houses[who].place, end, [])
+  end = if source is some(neighbor) { try @houses[neighbor].site } else { Site.server }
+  @fastest(try @houses[who].site, end, [])
 }
 
 pub fn Model.load_on(self, hop: Hop) -> Int {
@@ -224,7 +224,7 @@ pub fn Model.plan(edit self, who: Who, title: Title, named: Map<Int, Who>) -> Te
 }
 
 fn Model.top_up(edit self, who: Who, title: Title, named: Map<Int, Who>) -> Text {
-  if @houses[who].place is none { return "not_placed" }
+  if @houses[who].site is none { return "not_placed" }
   server_route = @route(who, none) else return "no_route"
   @review_line()
   wanted = @wanted(who, title)
@@ -544,9 +544,9 @@ pub fn Model.set_sharing(edit self, who: Who, shares: Bool) {
   _ = @offer(who, 0)
 }
 
-pub fn Model.move(edit self, who: Who, place: Place?) {
-  if @houses[who].place == place { return }
-  @houses[who].place = place
+pub fn Model.move(edit self, who: Who, site: Site?) {
+  if @houses[who].site == site { return }
+  @houses[who].site = site
   @errands.retain(errand => errand.who != who and errand.source != who)
 }
 

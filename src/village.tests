@@ -32,8 +32,8 @@ pub fn place(operator: TestClient, name: Str, node: Str) -> Reply {
 // A file's contents, in which no two pieces of 1,024 bytes are alike.
 pub fn contents(bytes: Int) -> List<u8> { List.filled_by(bytes, i => u8(i % 251)) }
 
-pub fn post_file(librarian: TestClient, name: Str, bytes: Int) -> Reply {
-  librarian.call_with_bytes("POST", "/files?name={name}&piece_bytes=1024", contents(bytes))
+pub fn post_file(librarian: TestClient, name: Str, bytes: Int, piece_bytes: Int = 1024) -> Reply {
+  librarian.call_with_bytes("POST", "/files?name={name}&piece_bytes={piece_bytes}", contents(bytes))
 }
 
 pub fn share_at(household: TestClient, address: Str) -> Reply {
@@ -45,6 +45,10 @@ pub fn share(household: TestClient) -> Reply { share_at(household, "http://{hous
 // Adds to what the household holds.
 pub fn report(household: TestClient, file: Str, pieces: [Int]) -> Reply {
   household.post("/files/{file}/holdings", json.object().put("pieces", pieces).finish())
+}
+
+pub fn replace_holdings(household: TestClient, file: Str, pieces: [Int]) -> Reply {
+  household.put("/files/{file}/holdings", json.object().put("pieces", pieces).finish())
 }
 
 pub fn ask(household: TestClient, file: Str) -> Plan {
@@ -59,6 +63,11 @@ pub fn planned(household: TestClient, file: Str) -> Text {
   })
 
   steps.join(" ")
+}
+
+// What `planned` says of these pieces, if they all come from one source.
+pub fn all_from(source: Str, pieces: [Int]) -> Text {
+  pieces.map(piece => "{piece}:{source}").join(" ")
 }
 
 pub data Village { olga: TestClient, ann: TestClient, bo: TestClient, file: Text }
@@ -108,7 +117,7 @@ pub fn outcome(reply: Reply) -> Text {
   }
 }
 
-pub fn appoint(operator: TestClient, name: Str, role: Str) -> Reply {
+pub fn put_role(operator: TestClient, name: Str, role: Str) -> Reply {
   operator.put("/members/{name}/role", json.object().put("role", role).finish())
 }
 
@@ -132,7 +141,7 @@ pub data School {
 pub fn school_village() -> School {
   (olga, lib) = (log_in("olga"), sign_up("lib"))
   (kay, ann, cyd) = (sign_up("kay"), sign_up("ann"), sign_up("cyd"))
-  _ = (appoint(olga, "lib", "librarian"), put_link(olga, "server/hill", 256, 16_384))
+  _ = (put_role(olga, "lib", "librarian"), put_link(olga, "server/hill", 256, 16_384))
   for name in ["kay", "ann", "cyd"] { _ = place(olga, name, "hill") }
   _ = share(kay)
   film = post_file(lib, "film", 100 * 1024).text_at("id")

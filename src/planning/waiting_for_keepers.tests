@@ -2,14 +2,11 @@
 import tasks
 import server/scenarios { move_clock, stored_rows }
 import ../village {
-  School, ask, keeping, kept, make_keeper, place, planned, put_link, report, report_failure,
-  school_village, share, sign_up, states, with_server,
+  School, all_from, ask, keeping, kept, make_keeper, place, planned, put_link, replace_holdings,
+  report, report_failure, school_village, share, sign_up, states, with_server,
 }
 
 fn pieces(first: Int, last: Int) -> List<Int> { List.filled_by(last - first + 1, n => first + n) }
-
-// A plan in short, with these pieces from the server.
-fn from_server(numbers: [Int]) -> Text { numbers.map(piece => "{piece}:server").join(" ") }
 
 fn with_book_kept(scene: fn(School)) {
   with_server(() => {
@@ -23,7 +20,7 @@ test "a household waits for a keeper at work, and gets each piece once it's repo
     with scenarios {
   with_book_kept(school => {
     School { lib, kay, ann, book, note, .. } = school
-    expect planned(kay, book) == from_server(pieces(0, 7))
+    expect planned(kay, book) == all_from("server", pieces(0, 7))
     expect ask(ann, book).status == :wait and stored_rows("line").is_empty()
     expect ann.get("/links").int_at("links.0.outstanding_bytes") == 8192
     _ = report(kay, book, [0, 1])
@@ -40,10 +37,10 @@ test "a household waits for a keeper at work, and gets each piece once it's repo
 test "nobody waits for a keeper until it asks" with scenarios {
   with_book_kept(school => {
     School { kay, ann, book, .. } = school
-    expect planned(ann, book) == from_server(pieces(0, 7))
-    expect planned(kay, book) == from_server(pieces(0, 7))
+    expect planned(ann, book) == all_from("server", pieces(0, 7))
+    expect planned(kay, book) == all_from("server", pieces(0, 7))
     _ = report(ann, book, [0])
-    expect planned(ann, book) == from_server(pieces(1, 7))
+    expect planned(ann, book) == all_from("server", pieces(1, 7))
   })
 }
 
@@ -51,14 +48,14 @@ test "a keeper that's switched off is only waited for for a minute" with scenari
   with_book_kept(school => {
     School { lib, kay, ann, book, .. } = school
     _ = (ask(kay, book), report(kay, book, pieces(0, 7)))
-    expect planned(ann, book) == pieces(0, 7).map(piece => "{piece}:kay").join(" ")
+    expect planned(ann, book) == all_from("kay", pieces(0, 7))
     _ = report(ann, book, pieces(0, 7))
     expect ask(ann, book).status == :wait
     move_clock(61s)
     shown = lib.get("/keepers")
     expect shown.text_at("keepers.0.files.0.state") == "idle"
     expect shown.int_at("keepers.0.files.0.missing") == 12
-    expect planned(ann, book) == from_server(pieces(8, 15))
+    expect planned(ann, book) == all_from("server", pieces(8, 15))
   })
 }
 
@@ -67,8 +64,8 @@ test "after a failure, nobody waits for a keeper until it reports a new piece" w
     School { kay, ann, cyd, book, .. } = school
     steps = ask(kay, book).assignments
     _ = (report(kay, book, [0]), report_failure(kay, steps[1].id, "bad_piece"))
-    expect planned(ann, book) == from_server([1] + pieces(8, 14))
-    _ = (kay.put("/files/{book}/holdings", `{"pieces":[]}`), report(kay, book, [0]))
+    expect planned(ann, book) == all_from("server", [1] + pieces(8, 14))
+    _ = (replace_holdings(kay, book, []), report(kay, book, [0]))
     expect states(kay) == [:idle]
     _ = report(kay, book, [2])
     expect states(kay) == [:working] and planned(cyd, book) == "0:kay 2:kay"
@@ -81,8 +78,8 @@ test "a file's keepers share the work, and are waited for until their appointmen
     School { lib, kay, ann, cyd, book, .. } = school
     _ = share(cyd)
     make_keeper(lib, cyd, book)
-    expect planned(kay, book) == from_server(pieces(0, 7))
-    expect planned(cyd, book) == from_server(pieces(8, 15))
+    expect planned(kay, book) == all_from("server", pieces(0, 7))
+    expect planned(cyd, book) == all_from("server", pieces(8, 15))
     _ = (report(kay, book, pieces(0, 7)), kay.delete("/me/sharing"))
     expect keeping(kay).space_bytes == 0 and kept(kay) == ""
     expect kay.get("/files/{book}/holdings").int_at("pieces.size") == 8
@@ -91,8 +88,8 @@ test "a file's keepers share the work, and are waited for until their appointmen
       expect lib.delete("/files/{book}/keepers/cyd").status() == status
     }
 
-    expect planned(cyd, book) == from_server(pieces(8, 15))
-    expect planned(ann, book) == from_server(pieces(0, 7))
+    expect planned(cyd, book) == all_from("server", pieces(8, 15))
+    expect planned(ann, book) == all_from("server", pieces(0, 7))
   })
 }
 
@@ -102,9 +99,9 @@ test "a household waits for a keeper just if that's nearer than the server" with
     (dee, eve) = (sign_up("dee"), sign_up("eve"))
     _ = put_link(olga, "hill/farm", 128, 16_384)
     _ = (place(olga, "dee", "farm"), place(olga, "eve", "server"))
-    expect planned(kay, book) == from_server(pieces(0, 7))
+    expect planned(kay, book) == all_from("server", pieces(0, 7))
     expect ask(dee, book).status == :wait
-    expect planned(eve, book) == from_server(pieces(8, 15))
+    expect planned(eve, book) == all_from("server", pieces(8, 15))
   })
 }
 
@@ -144,7 +141,7 @@ test "nobody waits for a keeper that they avoid or can't reach, or for a piece t
       step = ask(ann, book).assignments[0]
       if way == 4 { _ = report_failure(ann, step.id, "unreachable") }
       if way == 5 { _ = report_failure(ann, step.id, "bad_piece") }
-      _ = kay.put("/files/{book}/holdings", `{"pieces":[]}`)
+      _ = replace_holdings(kay, book, [])
     }
 
     _ = report(kay, book, [2])
@@ -152,7 +149,7 @@ test "nobody waits for a keeper that they avoid or can't reach, or for a piece t
     if way == 2 { _ = olga.delete("/links/hill/school") }
     if way == 3 { _ = put_link(olga, "hill/school", 10_000, 1023) }
     expect states(kay) == [:working]
-    expect planned(ann, book) == from_server(match way {
+    expect planned(ann, book) == all_from("server", match way {
       0 => []
       1..=4 => [0, 1]
       else => [0]

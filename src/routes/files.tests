@@ -1,6 +1,6 @@
 import tasks
 import server/scenarios { connect_to, power_loss, start, stored_rows, wait, write }
-import ../village { contents, log_in, outcome, post_file, sign_up, with_server }
+import ../village { contents, log_in, outcome, post_file, put_role, sign_up, with_server }
 
 test "an upload is cut into pieces, and outlasts a power cut" with scenarios {
   // A batch is 64 pieces.
@@ -18,7 +18,7 @@ test "an upload is cut into pieces, and outlasts a power cut" with scenarios {
 test "a librarian adds and removes files, and a household only lists them" with scenarios {
   with_server(() => {
     (lin, ann) = (sign_up("lin"), sign_up("ann"))
-    _ = log_in("olga").put("/members/lin/role", `{"role":"librarian"}`)
+    _ = put_role(log_in("olga"), "lin", "librarian")
     id = post_file(lin, "songs", 10).text_at("id")
     expect post_file(lin, "atlas", 10).status() == 201
     expect post_file(ann, "mine", 10).status() == 403

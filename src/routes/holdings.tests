@@ -1,6 +1,8 @@
 import tasks
 import server/scenarios { kill, start, stored_rows }
-import ../village { log_in, place, post_file, report, share, sign_up, with_server }
+import ../village {
+  leave, log_in, place, post_file, replace_holdings, report, share, sign_up, with_server,
+}
 
 // Ann lives on the hill, and there's a file of three pieces.
 fn set_up() -> (scenarios.TestClient, Text) {
@@ -18,7 +20,7 @@ test "a household adds to what it holds, or replaces it" with scenarios {
     kill()
     start([])
     expect ann.get(path).json_at("pieces") == "[0,2]"
-    expect ann.put(path, `{"pieces":[1]}`).status() == 204
+    expect replace_holdings(ann, file, [1]).status() == 204
     expect ann.get(path).json_at("pieces") == "[1]"
   })
 }
@@ -38,14 +40,10 @@ test "a household that leaves or is removed is forgotten" with scenarios {
   (is_removed, stops_first) = (each(false, true), each(false, true))
   with_server(() => {
     (ann, file) = set_up()
-    _ = (share(ann), report(ann, file, [0]), ann.put("/files/{file}/holdings", `{"pieces":[1]}`))
+    _ = (share(ann), report(ann, file, [0]), replace_holdings(ann, file, [1]))
     expect ann.call("DELETE", "/me", `{"password":"not hers"}`).status() == 403
     if stops_first { _ = ann.delete("/me/sharing") }
-    reply = if is_removed {
-      log_in("olga").delete("/members/ann")
-    } else {
-      ann.call("DELETE", "/me", `{"password":"ann password"}`)
-    }
+    reply = if is_removed { log_in("olga").delete("/members/ann") } else { leave(ann) }
 
     expect reply.status() == 204
     for name in ["homes", "sharers", "closed_addresses", "holdings", "dropped"] {

@@ -2,8 +2,8 @@ import tasks
 import server/scenarios { Reply, TestClient, kill, move_clock, start }
 import ../access { Role }
 import ../village {
-  Hill, appoint, ask, leave, outcome, report, share, planned, contents, hill_village, log_in, place,
-  post_file, sign_up, with_server,
+  Hill, ask, contents, hill_village, leave, log_in, outcome, place, planned, post_file, put_role,
+  report, share, sign_up, with_server,
 }
 
 test "an operator places a household, and can take it off the mesh" with scenarios {
@@ -37,9 +37,9 @@ test "an operator appoints a librarian" with scenarios {
   with_server(() => {
     (olga, lin) = (log_in("olga"), sign_up("lin"))
     expect lin.get("/me").text_at("role") == "household"
-    expect olga.put("/members/lin/role", `{"role":"librarian"}`).status() == 204
+    expect put_role(olga, "lin", "librarian").status() == 204
     expect lin.get("/me").text_at("role") == "librarian"
-    expect lin.put("/members/lin/role", `{"role":"operator"}`).status() == 403
+    expect put_role(lin, "lin", "operator").status() == 403
   })
 }
 
@@ -47,7 +47,7 @@ test "a member whose name looks like an e-mail address can be let in and appoint
   with_server(() => {
     (olga, ann) = (log_in("olga"), sign_up("ann@hill.example"))
     expect place(olga, ann.name, "hill").status() == 204
-    expect olga.put("/members/{ann.name}/role", `{"role":"librarian"}`).status() == 204
+    expect put_role(olga, ann.name, "librarian").status() == 204
     expect ann.get("/me").text_at("node") == "hill"
       and ann.get("/me").text_at("role") == "librarian"
     expect olga.delete("/members/{ann.name}/node").status() == 204
@@ -57,7 +57,7 @@ test "a member whose name looks like an e-mail address can be let in and appoint
 test "a librarian's files outlast their removal" with scenarios {
   with_server(() => {
     Hill { olga, ann, cyd, .. } = hill_village()
-    _ = olga.put("/members/ann/role", `{"role":"librarian"}`)
+    _ = put_role(olga, "ann", "librarian")
     file = post_file(ann, "songs", 10).text_at("id")
     expect ann.delete("/members/cyd").status() == 403
     expect olga.delete("/members/ann").status() == 204
@@ -69,14 +69,14 @@ test "a librarian's files outlast their removal" with scenarios {
 test "an operator can be dismissed, unless they're the last" with scenarios {
   with_server(() => {
     Hill { olga, ann, .. } = hill_village()
-    expect appoint(olga, "ann", "operator").status() == 204
-    expect appoint(ann, "olga", "household").status() == 204
+    expect put_role(olga, "ann", "operator").status() == 204
+    expect put_role(ann, "olga", "household").status() == 204
     expect olga.get("/members").status() == 403
 
     // The settings that made the first operator don't bring her back.
     kill()
     start([])
-    expect outcome(appoint(ann, "ann", "household")) == "409 last_operator"
+    expect outcome(put_role(ann, "ann", "household")) == "409 last_operator"
     expect outcome(ann.delete("/members/ann")) == "409 last_operator"
     expect outcome(leave(ann)) == "409 last_operator"
     expect ann.get("/me").text_at("role") == "operator"
@@ -96,20 +96,20 @@ test "the last operator's refused leaving changes nothing" with scenarios {
 }
 
 type Who = olga | ann | cyd
-type Act = leave | remove(Who) | appoint(Who, Role)
+type Act = leave | remove(Who) | set_role(Who, Role)
 
 fn act(member: TestClient, what: Act) -> Reply {
   match what {
     :leave => leave(member)
     :remove(who) => member.delete("/members/{who.name}")
-    :appoint(who, role) => appoint(member, who.name, role.name)
+    :set_role(who, role) => put_role(member, who.name, role.name)
   }
 }
 
 // Olga and Ann are operators, and Cyd isn't. They're in the order of Who.
 fn two_operators() -> List<TestClient> {
   clients: List<TestClient> = [log_in("olga"), sign_up("ann"), sign_up("cyd")]
-  _ = appoint(clients[0], "ann", "operator")
+  _ = put_role(clients[0], "ann", "operator")
   clients
 }
 
@@ -129,7 +129,7 @@ test "an operator may change any role or remove anyone, so long as one is left" 
       (whom, role): (Who, Role?) = match what {
         :leave => (by, none)
         :remove(who) => (who, none)
-        :appoint(who, given) => (who, given)
+        :set_role(who, given) => (who, given)
       }
 
       var next = copy roles
@@ -158,7 +158,7 @@ test "of two operators who step down at once, one stays" with scenarios {
   with_server(() => {
     clients = two_operators()
     outcomes = simulate(only: [], () => tasks.map_index(2, i => {
-      acts: [Act; 3] = [:leave, :remove(Who.all[i]), :appoint(Who.all[i], :librarian)]
+      acts: [Act; 3] = [:leave, :remove(Who.all[i]), :set_role(Who.all[i], :librarian)]
       outcome(act(clients[i], acts[ways[i]]))
     }))
 
@@ -171,9 +171,9 @@ test "of two operators who dismiss each other at once, only one succeeds" with s
   has_third = each(false, true)
   with_server(() => {
     clients = two_operators()
-    if has_third { _ = appoint(clients[0], "cyd", "operator") }
+    if has_third { _ = put_role(clients[0], "cyd", "operator") }
     statuses = simulate(only: [], () => tasks.map_index(2, i => {
-      appoint(clients[i], clients[1 - i].name, "household").status()
+      put_role(clients[i], clients[1 - i].name, "household").status()
     }))
 
     expect statuses.sorted() == [204, 403]

@@ -1,7 +1,7 @@
 import server/scenarios { kill, move_clock, start }
 import ../village {
-  Village, ask, log_in, outcome, place, planned, put_link, report, report_failure, share, sign_up,
-  small_village, with_server,
+  Hill, Village, ask, log_in, outcome, place, planned, put_link, report, report_failure, share,
+  sign_up, small_village, with_server,
 }
 
 test "a link is the same from either end, and outlasts a crash" with scenarios {

@@ -3,8 +3,8 @@ import sha256
 import tasks
 import server/scenarios { kill, move_clock, start }
 import ../village {
-  Village, ask, contents, place, planned, post_file, put_link, report, share, sign_up,
-  small_village, with_server,
+  Village, ask, contents, leave, place, planned, post_file, put_link, replace_holdings, report,
+  share, sign_up, small_village, with_server,
 }
 
 test "a plan stays within the allowance, is the same when asked again, and outlasts a crash"
@@ -54,10 +54,10 @@ test "a neighbor isn't named once it stops sharing, drops the piece, moves or le
     expect planned(again, file) == "0:ann"
     reply = match way {
       0 => ann.delete("/me/sharing")
-      1 => ann.put("/files/{file}/holdings", `{"pieces":[1]}`)
+      1 => replace_holdings(ann, file, [1])
       2 => place(olga, "ann", "island")
       3 => olga.delete("/members/ann/node")
-      else => ann.call("DELETE", "/me", `{"password":"ann password"}`)
+      else => leave(ann)
     }
 
     expect reply.status() == 204 and planned(again, file) == "0:server"

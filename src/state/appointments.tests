@@ -3,7 +3,7 @@ import server/scenarios { kill, move_clock, start, stored_rows }
 import ../routes/keepers
 import ../village {
   School, ask, keeping, kept, leave, make_keeper, offer_space, outcome, place, put_keeper, put_link,
-  report, report_failure, sign_up, states, school_village, share, with_server,
+  replace_holdings, report, report_failure, school_village, share, states, with_server,
 }
 
 test "a member who shares offers up to 2^50 bytes, and the offer outlasts a restart"
@@ -174,7 +174,7 @@ test "an expiry, a failure or a drop leaves a keeper at work on nothing until a 
     School { lib, kay, film, book, note, .. } = school_village()
     for file in [book, film] { make_keeper(lib, kay, file) }
     _ = (report(kay, film, [0]), report(kay, note, [0]))
-    _ = kay.put("/files/{note}/holdings", `{"pieces":[]}`)
+    _ = replace_holdings(kay, note, [])
     step = ask(kay, note).assignments[0]
     move_clock(4m)
     _ = ask(kay, book)
@@ -183,8 +183,8 @@ test "an expiry, a failure or a drop leaves a keeper at work on nothing until a 
       0 => move_clock(2m)
       1 => _ = report_failure(kay, step.id, "unreachable")
       2 => _ = report_failure(kay, step.id, "bad_piece")
-      3 => _ = kay.put("/files/{film}/holdings", `{"pieces":[]}`)
-      else => _ = kay.put("/files/{film}/holdings", `{"pieces":[1]}`)
+      3 => _ = replace_holdings(kay, film, [])
+      else => _ = replace_holdings(kay, film, [1])
     }
 
     expect states(kay) == [:idle, :idle]

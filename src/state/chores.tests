@@ -1,13 +1,12 @@
 import random { Rng }
 import server/members
+import ../chance { pick }
 import ../planning/top_up
 import ../planning/download
 
 const names: List<Text> = List.filled_by(12, n => "house-{n}")
 const titles: List<FileId> = List.filled_by(12, n => FileId("file-{n}"))
 const radios: List<LinkId> = [("hill", "server"), ("farm", "hill")]
-
-fn pick<T: Copy>(edit rng: Rng, choices: [T]) -> T { choices[rng.below(choices.size)] }
 
 // Has rows in every table that a chore removes from, and most of them are for the first member or
 // the first file.

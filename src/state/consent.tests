@@ -3,8 +3,8 @@ import server/scenarios { kill, start, stored_rows }
 import ../planning/download { Download }
 import ../planning/top_up
 import ../village {
-  Hill, Village, ask, hill_village, outcome, place, planned, put_link, report, share, share_at,
-  sign_up, small_village, with_server,
+  Hill, Village, ask, hill_village, leave, outcome, place, planned, put_link, report, share,
+  share_at, sign_up, small_village, with_server,
 }
 
 const house = "http://10.0.0.7:8000"
@@ -47,7 +47,7 @@ test "an address is free again once its household gives another, or leaves" with
     Village { ann, bo, .. } = small_village()
     _ = share_at(ann, house)
     if stops_first { _ = ann.delete("/me/sharing") }
-    _ = if leaves { ann.call("DELETE", "/me", `{"password":"ann password"}`) } else { share(ann) }
+    _ = if leaves { leave(ann) } else { share(ann) }
     expect share_at(bo, house).status() == 204 and stored_rows("closed_addresses").is_empty()
   })
 }

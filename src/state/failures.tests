@@ -2,8 +2,8 @@ import tasks
 import server/scenarios { TestClient, kill, move_clock, start }
 import ../routes/plans { Step }
 import ../village {
-  Hill, Village, ask, hill_village, leave, place, planned, post_file, put_link, report,
-  report_failure, share, sign_up, small_village, with_server,
+  Hill, Village, ask, hill_village, leave, place, planned, post_file, put_link, replace_holdings,
+  report, report_failure, share, sign_up, small_village, with_server,
 }
 
 fn fail_first(household: TestClient, file: Str, reason: Str) {
@@ -117,7 +117,7 @@ test "a household doesn't wait for a copy that it would never ask for" with scen
     fail_first(bo, file, "bad_piece")
 
     // Ann throws her damaged piece away, and fetches it again.
-    _ = ann.put("/files/{file}/holdings", `{"pieces":[1,2]}`)
+    _ = replace_holdings(ann, file, [1, 2])
     expect planned(ann, file) == "0:server"
     expect planned(bo, file) == "0:server"
   })
@@ -154,7 +154,7 @@ test "nobody waits for a household to fetch a piece that it has dropped" with sc
     Hill { ann, cyd, dee, note, .. } = hill_village()
     _ = share(ann)
     expect planned(ann, note) == "0:server" and ask(cyd, note).status == :wait
-    _ = (report(ann, note, [0]), ann.put("/files/{note}/holdings", `{"pieces":[]}`))
+    _ = (report(ann, note, [0]), replace_holdings(ann, note, []))
     kill()
     start([])
     expect planned(ann, note) == "0:server" and planned(cyd, note) == "0:server"
@@ -169,7 +169,7 @@ test "a household that has dropped one piece is still waited for to fetch anothe
   with_server(() => {
     Village { olga, ann, bo, file } = small_village()
     _ = (put_link(olga, "server/hill", 64, 9999), share(ann), report(ann, file, [1]))
-    _ = ann.put("/files/{file}/holdings", `{"pieces":[]}`)
+    _ = replace_holdings(ann, file, [])
     expect planned(ann, file) == "0:server 1:server 2:server" and planned(bo, file) == "1:server"
   })
 }
@@ -178,7 +178,7 @@ test "a piece that's dropped and reported again isn't new" with scenarios {
   (piece, expected) = each((0, "0:server"), (1, ""))
   with_server(() => {
     Hill { ann, cyd, film, note, .. } = hill_village()
-    _ = (share(ann), report(ann, film, [0]), ann.put("/files/{film}/holdings", `{"pieces":[]}`))
+    _ = (share(ann), report(ann, film, [0]), replace_holdings(ann, film, []))
     fail_first(ann, note, "unreachable")
     _ = report(ann, film, [piece])
     expect planned(ann, note) == "0:server" and planned(cyd, note) == expected
@@ -197,7 +197,7 @@ test "an expiry counts even if the assignment would then have been withdrawn" wi
     move_clock(1h)
     reply = match way {
       0 => cy.delete("/me/sharing")
-      1 => cy.call("DELETE", "/me", `{"password":"cy password"}`)
+      1 => leave(cy)
       2 => place(olga, "cy", "farm")
       3 => olga.delete("/members/cy/node")
       4 => olga.delete("/links/hill/mill")

@@ -23,14 +23,10 @@ fn with_rain(scene: fn(Rain)) {
     (olga, ann, cyd) = (log_in("olga"), sign_up("ann"), sign_up("cyd"))
     _ = put_link(olga, "server/hill", 16, 40_000)
     _ = (place(olga, "ann", "hill"), place(olga, "cyd", "hill"))
-    (book, note) = (upload(olga, "book", 20), upload(olga, "note", 1))
+    book = post_file(olga, "book", 20 * 2000, piece_bytes: 2000).text_at("id")
+    note = post_file(olga, "note", 2000, piece_bytes: 2000).text_at("id")
     scene(Rain { olga, ann, cyd, book, note, began: read_clock() })
   })
-}
-
-fn upload(librarian: TestClient, name: Str, pieces: Int) -> Text {
-  path = "/files?name={name}&piece_bytes=2000"
-  librarian.call_with_bytes("POST", path, contents(pieces * 2000)).text_at("id")
 }
 
 // The server's times and `move_clock` go by whole ms.
@@ -349,7 +345,7 @@ test "a keeper that renews stays at work for hours, if it gets new pieces of tha
   is_same_file = each(false, true)
   with_rain(rain => {
     Rain { olga, ann, book, .. } = rain
-    other = upload(olga, "other", 20)
+    other = post_file(olga, "other", 20 * 2000, piece_bytes: 2000).text_at("id")
     _ = share(ann)
     make_keeper(olga, ann, book)
     step = ask(ann, book).assignments[0]
