@@ -123,35 +123,39 @@ test "when all ask at once, the room goes to the first in line" with scenarios {
   })
 }
 
+type Removal = file_is_removed | member_is_removed | member_leaves
+
 test "a place goes with its file or its member" with scenarios {
-  way = each(0..3)
+  way = each(Removal.all)
   with_server(() => {
     Hill { olga, ann, cyd, film, note, .. } = hill_village()
     _ = (ask(ann, film), ask(cyd, note), report(ann, film, [0]))
     _ = match way {
-      0 => olga.delete("/files/{note}")
-      1 => olga.delete("/members/cyd")
-      else => leave(cyd)
+      :file_is_removed => olga.delete("/files/{note}")
+      :member_is_removed => olga.delete("/members/cyd")
+      :member_leaves => leave(cyd)
     }
 
     expect stored_rows("line").is_empty() and planned(ann, film) == "1:server 2:server"
   })
 }
 
+type Reason = awaits_neighbor | holds_the_piece | off_the_mesh | no_link | small_allowance
+
 test "a place ends when it no longer lacks only room, without asking again" with scenarios {
-  way = each(0..5)
+  way = each(Reason.all)
   with_server(() => {
     Hill { olga, ann, cyd, dee, film, note } = hill_village()
     _ = (put_link(olga, "hill/farm", 1000, 1024), place(olga, "cyd", "farm"), share(dee))
     _ = (ask(ann, film), ask(dee, note), ask(cyd, note), report(ann, film, [0, 1]))
     expect planned(dee, note) == "0:server"
-    if way > 0 { _ = dee.delete("/me/sharing") }
+    if way is not :awaits_neighbor { _ = dee.delete("/me/sharing") }
     _ = match way {
-      0 => cyd.get("/me")  // She now waits for Dee.
-      1 => report(cyd, note, [0])
-      2 => olga.delete("/members/cyd/node")
-      3 => olga.delete("/links/hill/farm")
-      else => put_link(olga, "hill/farm", 1000, 1023)
+      :awaits_neighbor => cyd.get("/me")  // She now waits for Dee.
+      :holds_the_piece => report(cyd, note, [0])
+      :off_the_mesh => olga.delete("/members/cyd/node")
+      :no_link => olga.delete("/links/hill/farm")
+      :small_allowance => put_link(olga, "hill/farm", 1000, 1023)
     }
 
     expect planned(ann, film) == "2:server"

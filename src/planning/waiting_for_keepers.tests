@@ -129,30 +129,32 @@ test "with a keeper, the slow link carries a file once for thirty who don't shar
   })
 }
 
+type Hitch = nothing | off_the_mesh | no_link | small_allowance | unreachable | bad_piece | dropped
+
 test "nobody waits for a keeper that they avoid or can't reach, or for a piece that it can't give"
     with scenarios {
-  way = each(0..7)
+  way = each(Hitch.all)
   with_book_kept(school => {
     School { olga, kay, ann, book, .. } = school
     _ = (put_link(olga, "hill/school", 10_000, 1024), place(olga, "kay", "school"))
     _ = report(ann, book, pieces(2, 19))
-    if way >= 4 {
+    if way is :unreachable | :bad_piece | :dropped {
       _ = report(kay, book, [0])
       step = ask(ann, book).assignments[0]
-      if way == 4 { _ = report_failure(ann, step.id, "unreachable") }
-      if way == 5 { _ = report_failure(ann, step.id, "bad_piece") }
+      if way is :unreachable { _ = report_failure(ann, step.id, "unreachable") }
+      if way is :bad_piece { _ = report_failure(ann, step.id, "bad_piece") }
       _ = replace_holdings(kay, book, [])
     }
 
     _ = report(kay, book, [2])
-    if way == 1 { _ = olga.delete("/members/kay/node") }
-    if way == 2 { _ = olga.delete("/links/hill/school") }
-    if way == 3 { _ = put_link(olga, "hill/school", 10_000, 1023) }
+    if way is :off_the_mesh { _ = olga.delete("/members/kay/node") }
+    if way is :no_link { _ = olga.delete("/links/hill/school") }
+    if way is :small_allowance { _ = put_link(olga, "hill/school", 10_000, 1023) }
     expect states(kay) == [:working]
     expect planned(ann, book) == all_from("server", match way {
-      0 => []
-      1..=4 => [0, 1]
-      else => [0]
+      :nothing => []
+      :off_the_mesh | :no_link | :small_allowance | :unreachable => [0, 1]
+      :bad_piece | :dropped => [0]
     })
   })
 }

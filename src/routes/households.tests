@@ -153,13 +153,18 @@ test "an operator may change any role or remove anyone, so long as one is left" 
   })
 }
 
+type StepDown = leave | remove_self | demote_self
+
 test "of two operators who step down at once, one stays" with scenarios {
-  ways = [each(0..3), each(0..3)]
+  ways = [each(StepDown.all), each(StepDown.all)]
   with_server(() => {
     clients = two_operators()
     outcomes = simulate(only: [], () => tasks.map_index(2, i => {
-      acts: [Act; 3] = [:leave, :remove(Who.all[i]), :set_role(Who.all[i], :librarian)]
-      outcome(act(clients[i], acts[ways[i]]))
+      outcome(act(clients[i], match ways[i] {
+        :leave => :leave
+        :remove_self => :remove(Who.all[i])
+        :demote_self => :set_role(Who.all[i], :librarian)
+      }))
     }))
 
     expect outcomes.sorted() == ["204", "409 last_operator"]

@@ -44,20 +44,22 @@ test "the rare piece comes first, and a neighbor is only named once it agrees" w
   })
 }
 
+type Withdrawal = stops_sharing | drops_the_piece | moves | is_taken_off | leaves
+
 test "a neighbor isn't named once it stops sharing, drops the piece, moves or leaves"
     with scenarios {
-  way = each(0..5)
+  way = each(Withdrawal.all)
   with_server(() => {
     Village { olga, ann, bo, file } = small_village()
     _ = (share(ann), report(ann, file, [0]), report(bo, file, [1, 2]))
     again = bo.with_header("idempotency-key", "k")
     expect planned(again, file) == "0:ann"
     reply = match way {
-      0 => ann.delete("/me/sharing")
-      1 => replace_holdings(ann, file, [1])
-      2 => place(olga, "ann", "island")
-      3 => olga.delete("/members/ann/node")
-      else => leave(ann)
+      :stops_sharing => ann.delete("/me/sharing")
+      :drops_the_piece => replace_holdings(ann, file, [1])
+      :moves => place(olga, "ann", "island")
+      :is_taken_off => olga.delete("/members/ann/node")
+      :leaves => leave(ann)
     }
 
     expect reply.status() == 204 and planned(again, file) == "0:server"

@@ -21,21 +21,23 @@ test "a member who shares offers up to 2^50 bytes, and the offer outlasts a rest
   })
 }
 
+type Ending = offers_nothing | stops_sharing | leaves | is_removed
+
 test "an offer of 0, stopping sharing, leaving or removal ends the offer and every appointment"
     with scenarios {
-  way = each(0..4)
+  way = each(Ending.all)
   with_server(() => {
     School { olga, lib, kay, book, note, .. } = school_village()
     for file in [book, note] { make_keeper(lib, kay, file) }
     reply = match way {
-      0 => offer_space(kay, 0)
-      1 => kay.delete("/me/sharing")
-      2 => leave(kay)
-      else => olga.delete("/members/kay")
+      :offers_nothing => offer_space(kay, 0)
+      :stops_sharing => kay.delete("/me/sharing")
+      :leaves => leave(kay)
+      :is_removed => olga.delete("/members/kay")
     }
 
     expect reply.status() == 204
-    if way < 2 { expect share(kay).status() == 204 }
+    if way is :offers_nothing | :stops_sharing { expect share(kay).status() == 204 }
     expect stored_rows("space").is_empty() and stored_rows("appointments").is_empty()
   })
 }
@@ -167,9 +169,11 @@ test "an assignment keeps a keeper at work, even one from before its appointment
   })
 }
 
+type Setback = expiry | unreachable | bad_piece | drop | drop_with_new_piece
+
 test "an expiry, a failure or a drop leaves a keeper at work on nothing until a new piece"
     with scenarios {
-  way = each(0..5)
+  way = each(Setback.all)
   with_server(() => {
     School { lib, kay, film, book, note, .. } = school_village()
     for file in [book, film] { make_keeper(lib, kay, file) }
@@ -180,11 +184,11 @@ test "an expiry, a failure or a drop leaves a keeper at work on nothing until a 
     _ = ask(kay, book)
     expect states(kay) == [:working, :idle]  // She doesn't keep the note that she dropped.
     match way {
-      0 => move_clock(2m)
-      1 => _ = report_failure(kay, step.id, "unreachable")
-      2 => _ = report_failure(kay, step.id, "bad_piece")
-      3 => _ = replace_holdings(kay, film, [])
-      else => _ = replace_holdings(kay, film, [1])
+      :expiry => move_clock(2m)
+      :unreachable => _ = report_failure(kay, step.id, "unreachable")
+      :bad_piece => _ = report_failure(kay, step.id, "bad_piece")
+      :drop => _ = replace_holdings(kay, film, [])
+      :drop_with_new_piece => _ = replace_holdings(kay, film, [1])
     }
 
     expect states(kay) == [:idle, :idle]

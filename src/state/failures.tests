@@ -185,8 +185,10 @@ test "a piece that's dropped and reported again isn't new" with scenarios {
   })
 }
 
+type Withdrawal = stops_sharing | leaves | moves | is_taken_off | link_is_removed | file_is_removed
+
 test "an expiry counts even if the assignment would then have been withdrawn" with scenarios {
-  way = each(0..6)
+  way = each(Withdrawal.all)
   with_server(() => {
     Village { olga, ann, bo, file } = small_village()
     (cy, songs) = (sign_up("cy"), post_file(olga, "songs", 10).text_at("id"))
@@ -196,12 +198,12 @@ test "an expiry counts even if the assignment would then have been withdrawn" wi
     expect planned(ann, songs) == "0:cy"
     move_clock(1h)
     reply = match way {
-      0 => cy.delete("/me/sharing")
-      1 => leave(cy)
-      2 => place(olga, "cy", "farm")
-      3 => olga.delete("/members/cy/node")
-      4 => olga.delete("/links/hill/mill")
-      else => olga.delete("/files/{songs}")
+      :stops_sharing => cy.delete("/me/sharing")
+      :leaves => leave(cy)
+      :moves => place(olga, "cy", "farm")
+      :is_taken_off => olga.delete("/members/cy/node")
+      :link_is_removed => olga.delete("/links/hill/mill")
+      :file_is_removed => olga.delete("/files/{songs}")
     }
 
     expect reply.status() == 204
@@ -279,29 +281,39 @@ test "late reports that come at once count once, free no room and end no newer a
   })
 }
 
+// `is_still_heard` is whether an assignment that had already expired can be reported afterward.
+table Upset           | is_still_heard: Bool {
+  file_is_removed     | false
+  neighbor_is_removed | false
+  neighbor_leaves     | false
+  neighbor_stops      | true
+  household_moves     | true
+  link_is_removed     | true
+}
+
 test "a late report is refused if its assignment was withdrawn, or its file or neighbor is gone"
     with scenarios {
-  (way, has_expired) = (each(0..6), each(false, true))
+  (way, has_expired) = (each(Upset.all), each(false, true))
   with_server(() => {
     Village { olga, ann, bo, file } = small_village()
     _ = (share(ann), report(ann, file, [0, 1, 2]))
     step = ask(bo, file).assignments[0]
     if has_expired { move_past(step, 1s) }
     _ = match way {
-      0 => olga.delete("/files/{file}")
-      1 => olga.delete("/members/ann")
-      2 => leave(ann)
-      3 => ann.delete("/me/sharing")
-      4 => place(olga, "bo", "hill")
-      else => olga.delete("/links/hill/farm")
+      :file_is_removed => olga.delete("/files/{file}")
+      :neighbor_is_removed => olga.delete("/members/ann")
+      :neighbor_leaves => leave(ann)
+      :neighbor_stops => ann.delete("/me/sharing")
+      :household_moves => place(olga, "bo", "hill")
+      :link_is_removed => olga.delete("/links/hill/farm")
     }
 
     move_past(step, 1m)
     status = report_failure(bo, step.id, "unreachable").status()
-    expect status == if has_expired and way >= 3 { 204 } else { 404 }
+    expect status == if has_expired and way.is_still_heard { 204 } else { 404 }
 
     // A link that was removed comes back with no figures.
-    if way == 5 {
+    if way is :link_is_removed {
       expect put_link(olga, "hill/farm", 1, 1).int_at("failures") == 0
     }
   })

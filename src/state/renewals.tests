@@ -170,23 +170,26 @@ test "a renewal that repeats an idempotency key isn't given an old answer" with 
   })
 }
 
+type Ending = arrives | is_reported_failed | is_withdrawn
+
 test "a renewal that comes at once with the end of its assignment doesn't bring it back"
     with scenarios {
-  way = each(0..3)
+  way = each(Ending.all)
   with_rain(rain => {
     Rain { olga, ann, note, .. } = rain
     step = ask(ann, note).assignments[0]
     rain.move_to(200)
     statuses = simulate(only: [], () => tasks.map_index(3, i => match (i, way) {
-      (1, 0) => report(ann, note, [0]).status()
-      (1, 1) => report_failure(ann, step.id, "unreachable").status()
-      (1, _) => put_link(olga, "server/hill", 16, 0).status()
+      (1, :arrives) => report(ann, note, [0]).status()
+      (1, :is_reported_failed) => report_failure(ann, step.id, "unreachable").status()
+      (1, :is_withdrawn) => put_link(olga, "server/hill", 16, 0).status()
       else => renew(ann, step.id).status()
     }))
 
-    expect statuses is [200 | 404, _, 200 | 404] and statuses[1] == if way == 2 { 200 } else { 204 }
+    expect statuses is [200 | 404, _, 200 | 404]
+      and statuses[1] == if way is :is_withdrawn { 200 } else { 204 }
     expect rain.figure("outstanding_bytes") == 0 and renew(ann, step.id).status() == 404
-    expect rain.figure("carried_bytes") == if way == 0 { 2000 } else { 0 }
+    expect rain.figure("carried_bytes") == if way is :arrives { 2000 } else { 0 }
   })
 }
 
@@ -220,29 +223,32 @@ test "an assignment that's an hour late gets no more time while another househol
   })
 }
 
+// Who is in line.
+type Waiting = nobody | only_ann | cyd_gone_silent | cyd_on_another_route | cyd_further_on
+
 test "an assignment that holds nobody up is renewed for as long as its household asks"
     with scenarios {
-  way = each(0..5)
+  way = each(Waiting.all)
   with_rain(rain => {
     Rain { olga, ann, cyd, book, note, .. } = rain
-    _ = put_link(olga, "server/hill", 16, if way == 4 { 6000 } else { 2000 })
+    _ = put_link(olga, "server/hill", 16, if way is :cyd_further_on { 6000 } else { 2000 })
     step = ask(ann, note).assignments[0]
     rain.keep_renewing(ann, step, 0, 7500)
     match way {
-      0 => {}
-      1 => expect ask(ann, book).status == :wait  // Only she is in line.
-      2 => expect ask(cyd, book).status == :wait  // Cyd then stops asking.
-      else => {
+      :nobody => {}
+      :only_ann => expect ask(ann, book).status == :wait
+      :cyd_gone_silent => expect ask(cyd, book).status == :wait
+      :cyd_on_another_route | :cyd_further_on => {
         // Cyd lacks room on another link, and this one is no part of her route or has room for her.
         _ = (put_link(olga, "server/farm", 16, 2000), put_link(olga, "hill/mill", 16, 2000))
-        _ = place(olga, "cyd", if way == 3 { "farm" } else { "mill" })
+        _ = place(olga, "cyd", if way is :cyd_on_another_route { "farm" } else { "mill" })
         expect planned(cyd, note) == "0:server" and ask(cyd, book).status == :wait
       }
     }
 
-    seconds = if way == 2 { 7561 } else { 7510 }
+    seconds = if way is :cyd_gone_silent { 7561 } else { 7510 }
     rain.move_to(seconds)
-    expect rain.renewed(ann, step) == seconds + if way == 4 { 304 } else { 302 }
+    expect rain.renewed(ann, step) == seconds + if way is :cyd_further_on { 304 } else { 302 }
   })
 }
 

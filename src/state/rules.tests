@@ -96,8 +96,17 @@ test "only a household says whether it shares, and what it holds" {
     == (id == "ann")
 }
 
+table Meddling    | only_ends: Bool {
+  stop_sharing    | true
+  reopen_address  | true
+  forget_holdings | true
+  give_address    | false
+  close_address   | false
+  report_holdings | false
+}
+
 test "someone else only ends my sharing or my holdings as an operator who removes me" {
-  (role, is_removed, way) = (each(Role.all), each(false, true), each(0..6))
+  (role, is_removed, way) = (each(Role.all), each(false, true), each(Meddling.all))
   var tx = change_by("olga", role)
   id = members.add_account(edit tx, "ann", members.no_password(), database).id
   if is_removed {
@@ -112,16 +121,16 @@ test "someone else only ends my sharing or my holdings as an operator who remove
   before.holdings.insert(("f", id), BitSet())
   var after = copy before
   match way {
-    0 => after.sharers.remove(id)
-    1 => after.closed_addresses.remove("http://b")
-    2 => after.holdings.remove(("f", id))
-    3 => after.sharers.put(id, "http://c")
-    4 => after.closed_addresses.put("http://a", id)
-    else => after.holdings.put(("f", id), BitSet.of([0]))
+    :stop_sharing => after.sharers.remove(id)
+    :reopen_address => after.closed_addresses.remove("http://b")
+    :forget_holdings => after.holdings.remove(("f", id))
+    :give_address => after.sharers.put(id, "http://c")
+    :close_address => after.closed_addresses.put("http://a", id)
+    :report_holdings => after.holdings.put(("f", id), BitSet.of([0]))
   }
 
   saved_state.run_rules(before, after, edit tx)
-  expect (tx.broken_rule is none) == (role is :operator and is_removed and way < 3)
+  expect (tx.broken_rule is none) == (role is :operator and is_removed and way.only_ends)
 }
 
 test "only a placed household gives an address" {
