@@ -16,7 +16,7 @@
 11. A keeper that's switched off, or gets no further, never stops me from finishing.
 12. A renewal never shortens my time, and never brings back an assignment that has ended.
 13. I can stop sharing at any time, and a librarian can remove a file, even when the server's memory is
-    full.
+    full. README.md's known limits say where the machine stands in the way.
 
 ## Other rules
 **Members**
